@@ -1,0 +1,2 @@
+# fur
+Grows thousands of hairs or grass blades from a few guide curves.
