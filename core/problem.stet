@@ -1,0 +1,22 @@
+// The ways in which input can be refused. Each number is a position in one of the caller's lists.
+import vectors { Vec3 }
+
+// An area is found from the fourth power of a length, which has to fit in an F64.
+pub const max_coordinate = 1e60
+
+pub type Problem = bad_vertex(Int) | bad_triangle(Int) | no_area
+
+pub Problem is Shown {
+  fn text(self) -> Text {
+    match self {
+      :bad_vertex(i) => "vertex {i} has a coordinate that isn't a number within 1e60 of 0"
+      :bad_triangle(i) => "triangle {i} names a vertex that doesn't exist"
+      :no_area => "the surface has no area to grow on"
+    }
+  }
+}
+
+// This is false for NaN too.
+pub fn is_in_range(point: Vec3<F64>) -> Bool {
+  point.is_finite() and point.max_abs_component() <= max_coordinate
+}

@@ -1,0 +1,173 @@
+// A triangle mesh, with the neighbors and smooth normals that are needed to travel over it.
+import arrays
+import vectors { vec3 }
+import extra/space { Bounds }
+import extra/space
+import extra/space/bvh
+import extra/space/shapes
+import ./problem { Problem, is_in_range }
+
+pub type Vector = vectors.Vec3<F64>
+
+// Strands grow on the side from which a triangle's corners run counterclockwise.
+pub data Mesh { vertices: List<Vector>, triangles: List<[Int; 3]> }
+
+// A place on the surface. The weights are those of the triangle's three corners, and add up to 1.
+pub data Spot { triangle: Int, weights: Vector }
+
+// Edge k of a triangle runs from its corner k to the next corner.
+pub data Edge { triangle: Int, index: Int }
+
+pub type Surface {
+  pub readonly vertices: List<Vector>,
+  // Where the mesh has several vertices in one place, as on a texture's seam, these use the first.
+  pub readonly triangles: List<[Int; 3]>,
+  pub readonly vertex_normals: List<Vector>,
+  // For each edge of each triangle, the same edge in its neighbor.
+  twins: List<[Edge?; 3]>,
+  tree: bvh.Tree,
+}
+
+pub const corner_weights: [Vector; 3] = [
+  vec3(1.0, 0.0, 0.0),
+  vec3(0.0, 1.0, 0.0),
+  vec3(0.0, 0.0, 1.0),
+]
+
+pub fn next_corner(corner: Int) -> Int {
+  if corner == 2 { 0 } else { corner + 1 }
+}
+
+pub fn Surface.new(mesh: Mesh) -> Surface {
+  if mesh.vertices.find_where(vertex => not is_in_range(vertex)) is some(i) {
+    fail Problem.bad_vertex(i)
+  }
+
+  for i, corners in mesh.triangles {
+    if corners.any(vertex => not (0 <= vertex < mesh.vertices.size)) {
+      fail Problem.bad_triangle(i)
+    }
+  }
+
+  triangles = welded_triangles(mesh)
+  var boxes = List<Bounds<F64>>(), vertex_normals = List.filled(mesh.vertices.size, Vector.zero())
+  for corners in triangles {
+    points = arrays.map(corners, vertex => mesh.vertices[vertex])
+    normal = area_vector(points).normalize() else {
+      boxes.push(Bounds.empty())  // Nothing is ever placed on a triangle that has no area.
+      continue
+    }
+
+    boxes.push(Bounds.from_points(points))
+
+    // Weighting by angle makes the normal independent of how a flat face was split.
+    for k in 0..3 {
+      angle = space.angle_between(points[(k + 1) % 3] - points[k], points[(k + 2) % 3] - points[k])
+      vertex_normals[corners[k]] += normal * angle
+    }
+  }
+
+  if boxes.all(box => box.is_empty()) { fail Problem.no_area }
+
+  Surface {
+    vertices: mesh.vertices,
+    vertex_normals: vertex_normals.map(sum => sum.normalize_or_zero()),
+    twins: paired_edges(triangles),
+    triangles,
+    tree: bvh.new(boxes),
+  }
+}
+
+fn welded_triangles(mesh: Mesh) -> List<[Int; 3]> {
+  var first_at = Map<(u64, u64, u64), Int>(), welded = List<Int>()
+  for i, vertex in mesh.vertices {
+    place = vertex + 0.0  // This turns -0.0 into 0.0.
+    welded.push(first_at.get_or_insert((place.x.bits(), place.y.bits(), place.z.bits()), i))
+  }
+
+  mesh.triangles.map(corners => arrays.map(corners, vertex => welded[vertex]))
+}
+
+// Two triangles are neighbors if they run along one edge in opposite directions.
+fn paired_edges(triangles: [[Int; 3]]) -> List<[Edge?; 3]> {
+  var twins = List<[Edge?; 3]>.filled(triangles.size, [none; 3]), unpaired = Map<(Int, Int), Edge>()
+  for triangle, corners in triangles {
+    // The neighbors of a collapsed triangle meet each other directly.
+    if any k in 0..3 { corners[k] == corners[next_corner(k)] } { continue }
+
+    for index in 0..3 {
+      (from, to) = (corners[index], corners[next_corner(index)])
+      edge = Edge { triangle, index }
+      if unpaired.swap_remove((to, from)) is some(twin) {
+        twins[triangle][index] = twin
+        twins[twin.triangle][twin.index] = edge
+      } else {
+        unpaired[(from, to)] = edge
+      }
+    }
+  }
+
+  twins
+}
+
+// Points along a triangle's normal, and is as long as its area.
+fn area_vector(points: [Vector; 3]) -> Vector {
+  (points[1] - points[0]).cross(points[2] - points[0]) / 2.0
+}
+
+pub fn weighted_sum(values: [Vector; 3], weights: Vector) -> Vector {
+  values[0] * weights.x + values[1] * weights.y + values[2] * weights.z
+}
+
+// The length of the diagonal of the box around the surface.
+pub fn Surface.size(self) -> F64 { @tree.bounds().size().length() }
+
+pub fn Surface.corners(self, triangle: Int) -> [Vector; 3] {
+  arrays.map(@triangles[triangle], vertex => @vertices[vertex])
+}
+
+pub fn Surface.area(self, triangle: Int) -> F64 { area_vector(@corners(triangle)).length() }
+
+// Returns none at the surface's border.
+pub fn Surface.twin(self, edge: Edge) -> Edge? { @twins[edge.triangle][edge.index] }
+
+pub fn Surface.position(self, spot: Spot) -> Vector {
+  weighted_sum(@corners(spot.triangle), spot.weights)
+}
+
+// The unit normal at a spot, which turns smoothly from one triangle to the next.
+pub fn Surface.normal(self, spot: Spot) -> Vector {
+  flat = area_vector(@corners(spot.triangle)).normalize() else panic("a spot's triangle has area")
+  normals = arrays.map(@triangles[spot.triangle], vertex => @vertex_normals[vertex])
+
+  // At a knife's edge, the normals around a vertex can cancel or point into this triangle.
+  if weighted_sum(normals, spot.weights).normalize() is some(smooth) and smooth.dot(flat) > 0.0 {
+    smooth
+  } else {
+    flat
+  }
+}
+
+pub fn Surface.nearest_spot(self, point: Vector) -> Spot {
+  nearest = @tree.nearest(point, F64.infinity(), triangle => {
+    [a, b, c] = @corners(triangle)
+    shapes.closest_point_on_triangle(point, a, b, c)
+  }) else panic("the surface has a triangle with area")
+
+  Spot { triangle: nearest.item, weights: weights_of(nearest.point, @corners(nearest.item)) }
+}
+
+// Each corner's weight is the area of the triangle that the point makes with the other two.
+fn weights_of(point: Vector, corners: [Vector; 3]) -> Vector {
+  [a, b, c] = corners
+  areas = vec3(
+    area_vector([point, b, c]).length(),
+    area_vector([point, c, a]).length(),
+    area_vector([point, a, b]).length(),
+  )
+
+  total = areas.x + areas.y + areas.z
+
+  // In a sliver, rounding can leave no area at all.
+  if total > 0.0 { areas / total } else { vec3(1.0, 1.0, 1.0) / 3.0 }
+}
