@@ -4,7 +4,13 @@ import vectors { Vec3 }
 // An area is found from the fourth power of a length, which has to fit in an F64.
 pub const max_coordinate = 1e60
 
-pub type Problem = bad_vertex(Int) | bad_triangle(Int) | no_area
+pub type Problem =
+  | bad_vertex(Int)
+  | bad_triangle(Int)
+  | no_area
+  | bad_density_size
+  | bad_density(Int)
+  | no_density
 
 pub Problem is Shown {
   fn text(self) -> Text {
@@ -12,6 +18,9 @@ pub Problem is Shown {
       :bad_vertex(i) => "vertex {i} has a coordinate that isn't a number within 1e60 of 0"
       :bad_triangle(i) => "triangle {i} names a vertex that doesn't exist"
       :no_area => "the surface has no area to grow on"
+      :bad_density_size => "the density map's size doesn't match what it covers"
+      :bad_density(i) => "density value {i} is negative or isn't finite"
+      :no_density => "the density is zero all over the surface"
     }
   }
 }

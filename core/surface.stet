@@ -119,8 +119,7 @@ pub fn weighted_sum(values: [Vector; 3], weights: Vector) -> Vector {
   values[0] * weights.x + values[1] * weights.y + values[2] * weights.z
 }
 
-// The length of the diagonal of the box around the surface.
-pub fn Surface.size(self) -> F64 { @tree.bounds().size().length() }
+pub fn Surface.bounds(self) -> Bounds<F64> { @tree.bounds() }
 
 pub fn Surface.corners(self, triangle: Int) -> [Vector; 3] {
   arrays.map(@triangles[triangle], vertex => @vertices[vertex])

@@ -1,0 +1,56 @@
+// Turns a density map into patches of the surface, over each of which the density is linear.
+import arrays
+import ./problem { Problem }
+import ./surface { Mesh, Surface, Vector, corner_weights, weighted_sum }
+
+// How thickly strands grow from place to place. Only the values' ratios matter.
+pub type Density =
+  | even
+  // One value for each vertex, blended across each triangle.
+  | per_vertex(List<F64>)
+
+// A triangular part of one of the surface's triangles. Each corner is given as a spot's weights.
+pub data Patch { triangle: Int, corners: [Vector; 3], densities: [F64; 3] }
+
+// The densities are scaled to at most 1, so that their totals can't overflow.
+pub fn patches(density: Density, mesh: Mesh) -> List<Patch> {
+  match density {
+    :even => whole_triangles(mesh, List.filled(mesh.vertices.size, 1.0))
+    :per_vertex(values) => {
+      if values.size != mesh.vertices.size { fail Problem.bad_density_size }
+      whole_triangles(mesh, scaled(values))
+    }
+  }
+}
+
+fn scaled(values: [F64]) -> List<F64> {
+  var highest = 0.0
+  for i, value in values {
+    if not (value.is_finite() and value >= 0.0) { fail Problem.bad_density(i) }
+    highest = max(highest, value)
+  }
+
+  if highest == 0.0 { fail Problem.no_density }
+  values.map(value => value / highest)
+}
+
+// This reads the mesh and not the welded surface, since the two sides of a seam may differ.
+fn whole_triangles(mesh: Mesh, values: [F64]) -> List<Patch> {
+  List.filled_by(mesh.triangles.size, triangle => Patch {
+    triangle,
+    corners: corner_weights,
+    densities: arrays.map(mesh.triangles[triangle], vertex => values[vertex]),
+  })
+}
+
+// The patch's area times its mean density, to which its share of the strands is proportional.
+pub fn Patch.mass(self, surface: Surface) -> F64 {
+  [a, b, c] = @corners
+  share_of_triangle = (b - a).xy().cross((c - a).xy()).abs()
+  surface.area(@triangle) * share_of_triangle * @densities.sum() / 3.0
+}
+
+pub fn Patch.center(self, surface: Surface) -> Vector {
+  [a, b, c] = @corners
+  weighted_sum(surface.corners(@triangle), (a + b + c) / 3.0)
+}
