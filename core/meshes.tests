@@ -37,3 +37,23 @@ pub fn turn(fraction: F64) -> F64 { tau * fraction.floor_mod(1.0) }
 pub fn is_near(a: Vector, b: Vector, tolerance: F64 = 1e-9) -> Bool {
   (a - b).length() <= tolerance
 }
+
+// An open tube of radius 1 around the z axis, from 0 to 2.
+pub fn tube(sides: Int) -> Mesh {
+  sheet(sides, 8, (around, up) => vec3(turn(around).cos(), turn(around).sin(), 2.0 * up))
+}
+
+// Removes the triangles whose centers are in the hole.
+pub fn with_hole(take mesh: Mesh, is_in_hole: fn(Vector) -> Bool) -> Mesh {
+  kept = mesh.triangles.filter(corners => {
+    [a, b, c] = corners
+    not is_in_hole((mesh.vertices[a] + mesh.vertices[b] + mesh.vertices[c]) / 3.0)
+  })
+
+  Mesh { ..mesh, triangles: kept }
+}
+
+// Generated numbers of this type often fall on a square's vertices and edges.
+pub type Tick = Int where 0 <= it <= 24
+
+pub fn on_square(x: Tick, y: Tick) -> Vector { vec3(F64(x), F64(y), 0.0) / 24.0 }

@@ -1,0 +1,105 @@
+// Finds the straight way over the surface between two spots.
+//
+// That's the line along which the surface is cut by an upright plane through both of them. It's a
+// straight line on flat ground and a great circle on a ball.
+import arrays
+import vectors { vec3 }
+import extra/space { Quat }
+import ./surface { Edge, Spot, Surface, Vector, corner_weights, next_corner }
+
+// The plane is aimed this far inside each end's triangle, so that it cuts that triangle even if the
+// end is on an edge or a corner.
+const inset = 1e-9
+
+// The part of a way that lies in one triangle. Its ends are given as spots' weights.
+pub data Step { triangle: Int, from: Vector, to: Vector }
+
+// One end of a way. It's a spot, with what every walk from there would otherwise work out again.
+pub type Site {
+  pub readonly spot: Spot,
+  pub readonly position: Vector,
+  pub readonly normal: Vector,
+  // The plane passes through `base + aim`. Adding those would lose the inset to rounding, on a mesh
+  // that's far from the origin.
+  base: Vector,
+  aim: Vector,
+}
+
+pub fn Site.new(surface: Surface, spot: Spot) -> Site {
+  [base, b, c] = surface.corners(spot.triangle)
+  inside = spot.weights.mix(vec3(1.0, 1.0, 1.0) / 3.0, inset)
+  aim = (b - base) * inside.y + (c - base) * inside.z
+  Site { spot, position: surface.position(spot), normal: surface.normal(spot), base, aim }
+}
+
+pub type Outcome =
+  // It holds the way's length.
+  | arrived(F64)
+  // The caller refused a step.
+  | stopped
+  // The way ran off a border, came back to its start or grew too long.
+  | lost
+
+// Offers each step of the way to `may_take` in turn, apart from any that's past `max_length`.
+pub fn walk(
+  surface: Surface,
+  start: Site,
+  goal: Site,
+  max_length: F64,
+  may_take: fn(Step) -> Bool,
+) -> Outcome {
+  left = leftward(start, goal)
+  var triangle = start.spot.triangle, from = start.spot.weights
+  var position = start.position, length = 0.0
+  while triangle != goal.spot.triangle {
+    corners = surface.corners(triangle)
+    offsets = arrays.map(corners, corner => (corner - start.base - start.aim).dot(left))
+
+    // The exit depends only on which side each vertex is on. Neighbors agree about that whatever
+    // the rounding, so a way can't slip between them.
+    index = [0, 1, 2].find_where(k => offsets[k] < 0.0 and offsets[next_corner(k)] >= 0.0)
+      else return :lost
+    next = next_corner(index)
+    along = offsets[index] / (offsets[index] - offsets[next])
+    exit = corners[index].mix(corners[next], along)
+    length += (exit - position).length()
+    if length > max_length { return :lost }
+    if not may_take(Step { triangle, from, to: on_edge(index, along) }) { return :stopped }
+
+    entry = surface.twin(Edge { triangle, index }) else return :lost
+    if entry.triangle == start.spot.triangle { return :lost }
+    (triangle, from, position) = (entry.triangle, on_edge(entry.index, 1.0 - along), exit)
+  }
+
+  length += (goal.position - position).length()
+  if length > max_length { return :lost }
+  if may_take(Step { triangle, from, to: goal.spot.weights }) { :arrived(length) } else { :stopped }
+}
+
+fn on_edge(index: Int, along: F64) -> Vector {
+  corner_weights[index].mix(corner_weights[next_corner(index)], along)
+}
+
+// The normal of the cutting plane. It's zero if no plane is upright, and the walk is then lost.
+fn leftward(start: Site, goal: Site) -> Vector {
+  chord = (goal.base - start.base) + (goal.aim - start.aim)
+  (start.normal + goal.normal).cross(chord).normalize_or_zero()
+}
+
+// Carries a unit tangent along the straight way, keeping its angle to that way.
+pub fn carried(tangent: Vector, start: Site, goal: Site) -> Vector {
+  left = leftward(start, goal)
+  if left.cross(start.normal).normalize() is some(leaving)
+      and left.cross(goal.normal).normalize() is some(arriving) {
+    arriving * tangent.dot(leaving)
+      + goal.normal.cross(arriving) * tangent.dot(start.normal.cross(leaving))
+  } else {
+    tilted(tangent, start.normal, goal.normal)
+  }
+}
+
+// Turns a tangent by the smallest rotation that takes one unit normal to the other.
+pub fn tilted(tangent: Vector, from: Vector, to: Vector) -> Vector {
+  rotation = Quat.rotation_between(from, to) else panic("a normal isn't zero")
+  rotation.rotate(tangent)
+}
