@@ -1,10 +1,97 @@
 // Grows hair, fur or grass on a triangle mesh from a few guide curves.
+//
+//     coat = fur.Coat.new(fur.Groom { mesh, guides })
+//     strands = coat.grow(10_000)
 
 pub module
 
-import ./core/problem
-import ./core/surface
+import parallel
+import ./core/curve { Curve, Segment }
+import ./core/density
+import ./core/guides { Blend, Guides }
+import ./core/problem { is_length }
+import ./core/roots { Roots }
+import ./core/surface { Surface }
+import ./core/walk { Site }
 
 pub type Vector = surface.Vector
 pub type Mesh = surface.Mesh
+pub type Density = density.Density
+pub type Influence = guides.Influence
 pub type Problem = problem.Problem
+
+// Everything that decides how a coat looks.
+pub data Groom {
+  mesh: Mesh,
+  // Each runs from its root to its tip, and is attached where the surface is nearest to its root.
+  guides: List<List<Vector>>,
+  density: Density = :even,
+  seed: Int = 0,
+  // How many segments a strand has before it's trimmed.
+  segments: Int = 12,
+  // If this is set, a strand that no guide reaches stands upright at this length. Otherwise,
+  // growing it fails.
+  unguided_length: F64? = none,
+}
+
+pub data Strand {
+  rank: Size,
+  // The root's triangle, and the weights of that triangle's corners at the root.
+  triangle: Int,
+  barycentric: Vector,
+  // From the root to the tip.
+  points: List<Vector>,
+  // The guides that shaped it, heaviest first. The weights add up to 1, unless there are none.
+  guides: List<Influence>,
+}
+
+// A groom that has been checked and made ready to grow. It stands for an endless list of strands.
+pub type Coat {
+  surface: Surface,
+  roots: Roots,
+  guides: Guides,
+  segments: Size,
+  unguided_length: F64?,
+}
+
+pub fn Coat.new(groom: Groom) -> Coat fails Problem {
+  segments = Size.of(groom.segments) else fail :bad_segments
+  if segments == 0 { fail :bad_segments }
+  if groom.unguided_length is some(length) and not is_length(length) { fail :bad_unguided_length }
+
+  ground = Surface.new(groom.mesh)
+  Coat {
+    roots: Roots.new(ground, density.patches(groom.density, groom.mesh), groom.seed),
+    guides: Guides.new(ground, groom.guides, segments),
+    surface: ground,
+    segments,
+    unguided_length: groom.unguided_length,
+  }
+}
+
+// Grows the strands of ranks 0 to `count - 1`, on all cores. It fails only with `:unguided`.
+pub fn Coat.grow(self, count: Size) -> List<Strand> fails Problem {
+  parallel.filled_by(count, rank => @strand(rank))
+}
+
+// Grows one strand, without those before it. It fails only with `:unguided`.
+pub fn Coat.strand(self, rank: Size) -> Strand fails Problem {
+  root = Site.new(@surface, @roots.spot(@surface, rank))
+  blend = @guides.blend(@surface, root) else @upright(root)
+  Strand {
+    rank,
+    triangle: root.spot.triangle,
+    barycentric: root.spot.weights,
+    points: blend.curve.points(),
+    guides: blend.influences,
+  }
+}
+
+fn Coat.upright(self, root: Site) -> Blend fails Problem {
+  length = @unguided_length else fail :unguided(root.spot.triangle)
+  segment = Segment { direction: root.normal, length: length / F64(@segments) }
+  Blend {
+    curve: Curve { root: root.position, segments: List.filled(@segments, segment) },
+    influences: [],
+  }
+}

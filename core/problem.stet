@@ -11,6 +11,11 @@ pub type Problem =
   | bad_density_size
   | bad_density(Int)
   | no_density
+  | bad_guide(Int)
+  | bad_segments
+  | bad_unguided_length
+  // It holds the triangle of a root that no guide reaches.
+  | unguided(Int)
 
 pub Problem is Shown {
   fn text(self) -> Text {
@@ -21,6 +26,10 @@ pub Problem is Shown {
       :bad_density_size => "the density map's size doesn't match what it covers"
       :bad_density(i) => "density value {i} is negative or isn't finite"
       :no_density => "the density is zero all over the surface"
+      :bad_guide(i) => "guide {i} needs two different points, and coordinates within 1e60 of 0"
+      :bad_segments => "a strand needs at least one segment"
+      :bad_unguided_length => "unguided_length has to be over 0 and at most 1e60"
+      :unguided(i) => "no guide reaches a root on triangle {i}: add one, or set unguided_length"
     }
   }
 }
@@ -29,3 +38,5 @@ pub Problem is Shown {
 pub fn is_in_range(point: Vec3<F64>) -> Bool {
   point.is_finite() and point.max_abs_component() <= max_coordinate
 }
+
+pub fn is_length(length: F64) -> Bool { 0.0 < length <= max_coordinate }
