@@ -12,6 +12,7 @@ pub type Problem =
   | bad_density(Int)
   | no_density
   | bad_guide(Int)
+  | bad_parting(Int)
   | bad_segments
   | bad_unguided_length
   // It holds the triangle of a root that no guide reaches.
@@ -27,6 +28,7 @@ pub Problem is Shown {
       :bad_density(i) => "density value {i} is negative or isn't finite"
       :no_density => "the density is zero all over the surface"
       :bad_guide(i) => "guide {i} needs two different points, and coordinates within 1e60 of 0"
+      :bad_parting(i) => "parting {i} needs two different points, and coordinates within 1e60 of 0"
       :bad_segments => "a strand needs at least one segment"
       :bad_unguided_length => "unguided_length has to be over 0 and at most 1e60"
       :unguided(i) => "no guide reaches a root on triangle {i}: add one, or set unguided_length"

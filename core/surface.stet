@@ -93,7 +93,7 @@ fn paired_edges(triangles: [[Int; 3]]) -> List<[Edge?; 3]> {
   var twins = List<[Edge?; 3]>.filled(triangles.size, [none; 3]), unpaired = Map<(Int, Int), Edge>()
   for triangle, corners in triangles {
     // The neighbors of a collapsed triangle meet each other directly.
-    if any k in 0..3 { corners[k] == corners[next_corner(k)] } { continue }
+    if is_collapsed(corners) { continue }
 
     for index in 0..3 {
       (from, to) = (corners[index], corners[next_corner(index)])
@@ -108,6 +108,10 @@ fn paired_edges(triangles: [[Int; 3]]) -> List<[Edge?; 3]> {
   }
 
   twins
+}
+
+fn is_collapsed(corners: [Int; 3]) -> Bool {
+  any k in 0..3 { corners[k] == corners[next_corner(k)] }
 }
 
 // Points along a triangle's normal, and is as long as its area.
@@ -129,6 +133,19 @@ pub fn Surface.area(self, triangle: Int) -> F64 { area_vector(@corners(triangle)
 
 // Returns none at the surface's border.
 pub fn Surface.twin(self, edge: Edge) -> Edge? { @twins[edge.triangle][edge.index] }
+
+// Flags each vertex that's on a border.
+pub fn Surface.border_vertices(self) -> List<Bool> {
+  var is_on_border = List.filled(@vertices.size, false)
+  for triangle, corners in @triangles {
+    if is_collapsed(corners) { continue }
+    for k in 0..3 {
+      if @twins[triangle][k] is none { is_on_border[corners[k]] = true }
+    }
+  }
+
+  is_on_border
+}
 
 pub fn Surface.position(self, spot: Spot) -> Vector {
   weighted_sum(@corners(spot.triangle), spot.weights)

@@ -11,6 +11,10 @@ import ./surface { Edge, Spot, Surface, Vector, corner_weights, next_corner }
 // end is on an edge or a corner.
 const inset = 1e-9
 
+// A way that's over this many times as long as the gap between its ends doesn't count as straight.
+// Half of a circle is 1.57 times as long.
+pub const max_bend = 2.0
+
 // The part of a way that lies in one triangle. Its ends are given as spots' weights.
 pub data Step { triangle: Int, from: Vector, to: Vector }
 
@@ -31,6 +35,8 @@ pub fn Site.new(surface: Surface, spot: Spot) -> Site {
   aim = (b - base) * inside.y + (c - base) * inside.z
   Site { spot, position: surface.position(spot), normal: surface.normal(spot), base, aim }
 }
+
+pub fn Site.gap(self, other: Site) -> F64 { (other.position - @position).length() }
 
 pub type Outcome =
   // It holds the way's length.

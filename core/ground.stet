@@ -1,0 +1,43 @@
+// The surface with its partings laid on it, which says whether a way crosses one.
+import vectors { Vec2 }
+import ./surface { Surface, Vector }
+import ./tracing
+import ./walk { Outcome, Site, Step, max_bend, walk }
+
+// Steps that come this close, as a fraction of their triangle, count as touching. It's far more
+// than rounding can add up to, so no way slips through a joint in a parting.
+const margin = 1e-12
+
+pub type Ground {
+  pub readonly surface: Surface,
+  // For each triangle, the steps that partings take in it.
+  cuts: List<List<Step>>,
+}
+
+pub fn Ground.new(take surface: Surface, partings: [List<Vector>]) -> Ground {
+  var cuts = List.filled(surface.triangles.size, List<Step>())
+  for step in tracing.traced(surface, partings) { cuts[step.triangle].push(step) }
+  Ground { surface, cuts }
+}
+
+pub fn Ground.meets_parting(self, step: Step) -> Bool {
+  @cuts[step.triangle].any(cut => touch(step, cut))
+}
+
+// Walks straight from one site to another, and stops at the first parting.
+pub fn Ground.straight_way(self, start: Site, goal: Site) -> Outcome {
+  walk(@surface, start, goal, max_bend * start.gap(goal), step => not @meets_parting(step))
+}
+
+// Two of a spot's three weights serve as coordinates in its triangle.
+fn touch(first: Step, second: Step) -> Bool {
+  (a, b, c, d) = (first.from.xy(), first.to.xy(), second.from.xy(), second.to.xy())
+  box_gap = a.min(b).max(c.min(d)) - a.max(b).min(c.max(d))
+  box_gap.x <= margin and box_gap.y <= margin and straddles(a, b, c, d) and straddles(c, d, a, b)
+}
+
+// Whether the segment from `c` to `d` meets the endless line through `a` and `b`.
+fn straddles(a: Vec2<F64>, b: Vec2<F64>, c: Vec2<F64>, d: Vec2<F64>) -> Bool {
+  (side_of_c, side_of_d) = ((b - a).cross(c - a), (b - a).cross(d - a))
+  min(side_of_c, side_of_d) <= margin and max(side_of_c, side_of_d) >= -margin
+}

@@ -1,0 +1,90 @@
+import vectors { vec3 }
+import ./meshes { Tick, ball, on_square, sheet, square, turn, with_hole }
+import ./surface { Mesh }
+
+fn way(ground: Ground, from: Vector, to: Vector) -> Outcome {
+  [start, goal] = [from, to].map(at => Site.new(ground.surface, ground.surface.nearest_spot(at)))
+    else panic("there are two")
+  ground.straight_way(start, goal)
+}
+
+fn parted(mesh: Mesh, parting: List<Vector>) -> Ground { Ground.new(Surface.new(mesh), [parting]) }
+
+// Twice the signed area of a triangle, worked out exactly.
+fn side(a: (Int, Int), b: (Int, Int), c: (Int, Int)) -> Int {
+  (b.0 - a.0) * (c.1 - a.1) - (b.1 - a.1) * (c.0 - a.0)
+}
+
+type Wide = Int where -24 <= it <= 48
+
+test "on flat ground, a way is stopped just when the two lines cross" (
+  a: (Tick, Tick),
+  b: (Tick, Tick),
+  c: (Wide, Wide),
+  d: (Wide, Wide),
+) {
+  if c == d { return }
+  ends = [c, d].map(((x, y)) => vec3(F64(x), F64(y), 0.0) / 24.0)
+  ground = parted(square(each(1, 6)), ends)
+  outcome = way(ground, on_square(a.0, a.1), on_square(b.0, b.1))
+  (from, to): ((Int, Int), (Int, Int)) = ((a.0, a.1), (b.0, b.1))
+  (first, last): ((Int, Int), (Int, Int)) = ((c.0, c.1), (d.0, d.1))
+  across_parting = side(first, last, from) * side(first, last, to)
+  across_way = side(from, to, first) * side(from, to, last)
+  if across_parting < 0 and across_way < 0 { expect outcome == :stopped }
+  if across_parting > 0 or across_way > 0 { expect outcome is :arrived(_) }
+}
+
+test "no way slips through a joint in a parting" {
+  joint = vec3(each(0.5, 0.375, 0.3), 0.5, 0.0)
+  ground = parted(square(4), [vec3(0.5, 0.0, 0.0), joint, vec3(0.5, 1.0, 0.0)])
+  offset = vec3(0.25, each(0.0, 0.125, 0.25, -0.25), 0.0)
+  expect way(ground, joint - offset, joint + offset) == :stopped
+}
+
+test "a parting of a few points wraps around a ball" {
+  height = each(0.8, 1.0, 1.3)
+  ring =
+    List.filled_by(4, i => vec3(turn(F64(i) / 3.0).cos(), turn(F64(i) / 3.0).sin(), 0.0) * height)
+  ground = parted(ball(each(12, 13)), ring)
+  angle = turn(F64(each(0..9)) / 9.0)
+  (north, south) = (vec3(angle.cos(), angle.sin(), 0.2), vec3(angle.cos(), angle.sin(), -0.2))
+  expect way(ground, north, south) == :stopped
+  expect way(ground, north, vec3(0.0, 0.1, 1.0)) is :arrived(_)
+}
+
+test "a parting that's drawn over a valley reaches its floor" {
+  valley = sheet(8, 8, (x, y) => vec3(x, y, 3.0 * (x - 0.5).abs()))
+  ground = parted(valley, [vec3(0.0, 0.45, 1.5), vec3(1.0, 0.45, 1.5)])
+  x = each(0.1, 0.49, 0.5, 0.8)
+  expect way(ground, vec3(x, 0.1, 3.0 * (x - 0.5).abs()), vec3(0.5, 0.9, 0.0)) == :stopped
+}
+
+test "a parting carries on beyond a hole" {
+  mesh = with_hole(square(8), p => 0.25 < p.x < 0.75 and 0.25 < p.y < 0.75)
+  ground = parted(mesh, [vec3(0.5, 0.0, 0.0), vec3(0.5, 1.0, 0.0)])
+  y = each(0.01, 0.2499999, 0.7500001, 0.99)
+  expect way(ground, vec3(0.1, y, 0.0), vec3(0.9, y, 0.0)) == :stopped
+}
+
+test "a parting that isn't a line is refused" {
+  start = Vector.zero()
+  bad: List<Vector> = each([], [start], [start, start], [start, start + vec3(F64.nan(), 0.0, 0.0)])
+  expect parted(square(1), bad) fails :bad_parting(0)
+}
+
+test "what overhangs the surface doesn't part its border" {
+  ground = parted(square(each(1, 4)), [vec3(-1.0, -0.25, 0.0), vec3(2.0, 1.25, 0.0)])
+  expect way(ground, vec3(0.5, 0.1, 0.0), vec3(0.0, 0.125, 0.0)) is :arrived(_)
+  expect way(ground, vec3(0.0, 0.24, 0.0), vec3(0.0, 0.26, 0.0)) == :stopped
+}
+
+test "a parting that only grazes the border doesn't run along it" {
+  ground = parted(square(1), [vec3(-0.5, 0.0, 0.0), vec3(0.0, 0.5, 0.0)])
+  expect way(ground, vec3(0.0, 0.0, 0.0), vec3(0.0, 0.4, 0.0)) is :arrived(_)
+}
+
+test "a parting that leaves at a shallow angle stops at the border" {
+  ground = parted(square(6), [vec3(1.0, -22.0, 0.0) / 24.0, vec3(0.0, 25.0, 0.0) / 24.0])
+  expect way(ground, vec3(0.0, 0.0, 0.0), vec3(0.0, 1.0, 0.0)) is :arrived(_)
+}

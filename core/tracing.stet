@@ -1,0 +1,109 @@
+// Lays parting lines, which are drawn in space, onto the surface as steps within its triangles.
+import ./problem { Problem, is_in_range }
+import ./surface { Edge, Spot, Surface, Vector, next_corner }
+import ./walk { Site, Step, max_bend, walk }
+
+// Where a parting runs off the surface, the place is found to this fraction of the surface's size.
+pub const precision = 1e-6
+
+// Spans are split off center, so that a symmetrical line can't seem to lie flat when it doesn't.
+const split_at = 0.382
+
+// A parting that's drawn over a crease follows it down and up again, if that's at most this many
+// times as far.
+const max_crease_depth = 20.0
+
+// A point of the drawn line, and the nearest place on the surface. It overhangs if that place is on
+// a border and the point isn't.
+type Pin { drawn: Vector, site: Site, is_on_border: Bool, overhangs: Bool }
+
+type Tracer { surface: read Surface, border_vertices: List<Bool>, size: F64, steps: List<Step> }
+
+pub fn traced(surface: Surface, partings: [List<Vector>]) -> List<Step> {
+  size = surface.bounds().size().length()
+  var tracer = Tracer { surface, border_vertices: surface.border_vertices(), size, steps: [] }
+  for i, points in partings {
+    if not points.all(is_in_range) or points.all(point => point == points[0]) {
+      fail Problem.bad_parting(i)
+    }
+
+    for k in 1..points.size { tracer.trace_line(points[k - 1], points[k]) }
+  }
+
+  take tracer.steps
+}
+
+fn Tracer.pin(self, drawn: Vector) -> Pin {
+  // A pin that's all but on an edge is put exactly on it, so that no chink is left at a border.
+  nearest = @surface.nearest_spot(drawn)
+  kept = nearest.weights.map(weight => if weight < precision { 0.0 } else { weight })
+  site = Site.new(@surface, Spot { ..nearest, weights: kept / (kept.x + kept.y + kept.z) })
+
+  is_on_border = @is_on_border(site.spot)
+  is_off_surface = (drawn - site.position).length() > precision * @size
+  Pin { drawn, site, is_on_border, overhangs: is_on_border and is_off_surface }
+}
+
+fn Tracer.is_on_border(self, spot: Spot) -> Bool {
+  for k, vertex in @surface.triangles[spot.triangle] {
+    weight = spot.weights.component(k)
+    opposite = Edge { triangle: spot.triangle, index: next_corner(k) }
+    if weight == 1.0 and @border_vertices[vertex] { return true }
+    if weight == 0.0 and @surface.twin(opposite) is none { return true }
+  }
+
+  false
+}
+
+// Joins two points by the straight way. Where that won't do, as at a border or a hole, the line is
+// split into shorter spans. Spans beyond a border are left out.
+fn Tracer.trace_line(edit self, from: Vector, to: Vector) {
+  tolerance = precision * max(@size, (to - from).length())
+  var start = @pin(from), ahead: List<Pin> = [@pin(to)]
+  while ahead.pop() is some(end) {
+    if (end.drawn - start.drawn).length() <= tolerance {
+      if not (start.overhangs and end.overhangs) { @bridge(start.site, end.site, tolerance) }
+      start = end
+      continue
+    }
+
+    middle = @pin(start.drawn.mix(end.drawn, split_at))
+    drift = (middle.site.position - start.site.position.mix(end.site.position, split_at)).length()
+    is_straight = drift <= tolerance
+    is_outside = is_straight and start.is_on_border and middle.overhangs and end.is_on_border
+
+    // Pulling an overhanging end onto the surface could swing the whole span to one side.
+    may_join = not (start.overhangs or end.overhangs) or (is_straight and not middle.overhangs)
+    if is_outside or (may_join and @join(start.site, end.site, max_bend)) {
+      start = end
+    } else {
+      ahead.extend([end, middle])
+    }
+  }
+}
+
+// Adds the straight way between two sites, or returns false if there's none that's short enough.
+fn Tracer.join(edit self, start: Site, end: Site, max_ratio: F64) -> Bool {
+  before = @steps.size
+  has_arrived = @follow(start, end, max_ratio * start.gap(end))
+  if not has_arrived { @steps.truncate(before) }
+  has_arrived
+}
+
+// Handles a span that's too short to split. Its ends can still land far apart, on either side of a
+// crease or a hole. At a hole, each side is carried right up to the rim so that nothing gets past.
+fn Tracer.bridge(edit self, start: Site, end: Site, tolerance: F64) {
+  if @join(start, end, max_crease_depth) { return }
+  _ = @follow(start, end, max_bend * tolerance)
+  _ = @follow(end, start, max_bend * tolerance)
+}
+
+// Adds as much of the straight way as it can, and returns whether that was all of it.
+fn Tracer.follow(edit self, start: Site, end: Site, max_length: F64) -> Bool {
+  outcome = walk(@surface, start, end, max_length, step => {
+    @steps.push(step)
+    true
+  })
+
+  outcome is :arrived(_)
+}
