@@ -8,6 +8,7 @@ pub module
 import parallel
 import ./core/curve { Curve, Segment }
 import ./core/density
+import ./core/ground { Ground }
 import ./core/guides { Blend, Guides }
 import ./core/problem { is_length }
 import ./core/roots { Roots }
@@ -26,6 +27,8 @@ pub data Groom {
   // Each runs from its root to its tip, and is attached where the surface is nearest to its root.
   guides: List<List<Vector>>,
   density: Density = :even,
+  // Lines on or near the surface, across which no strand borrows from a guide.
+  partings: List<List<Vector>> = [],
   seed: Int = 0,
   // How many segments a strand has before it's trimmed.
   segments: Int = 12,
@@ -47,7 +50,7 @@ pub data Strand {
 
 // A groom that has been checked and made ready to grow. It stands for an endless list of strands.
 pub type Coat {
-  surface: Surface,
+  ground: Ground,
   roots: Roots,
   guides: Guides,
   segments: Size,
@@ -59,11 +62,11 @@ pub fn Coat.new(groom: Groom) -> Coat fails Problem {
   if segments == 0 { fail :bad_segments }
   if groom.unguided_length is some(length) and not is_length(length) { fail :bad_unguided_length }
 
-  ground = Surface.new(groom.mesh)
+  ground = Ground.new(Surface.new(groom.mesh), groom.partings)
   Coat {
-    roots: Roots.new(ground, density.patches(groom.density, groom.mesh), groom.seed),
+    roots: Roots.new(ground.surface, density.patches(groom.density, groom.mesh), groom.seed),
     guides: Guides.new(ground, groom.guides, segments),
-    surface: ground,
+    ground,
     segments,
     unguided_length: groom.unguided_length,
   }
@@ -76,8 +79,8 @@ pub fn Coat.grow(self, count: Size) -> List<Strand> fails Problem {
 
 // Grows one strand, without those before it. It fails only with `:unguided`.
 pub fn Coat.strand(self, rank: Size) -> Strand fails Problem {
-  root = Site.new(@surface, @roots.spot(@surface, rank))
-  blend = @guides.blend(@surface, root) else @upright(root)
+  root = Site.new(@ground.surface, @roots.spot(@ground.surface, rank))
+  blend = @guides.blend(@ground, root) else @upright(root)
   Strand {
     rank,
     triangle: root.spot.triangle,

@@ -1,6 +1,7 @@
 // The surface with its partings laid on it, which says whether a way crosses one.
 import vectors { Vec2 }
-import ./surface { Surface, Vector }
+import extra/space/shapes
+import ./surface { Surface, Vector, weighted_sum }
 import ./tracing
 import ./walk { Outcome, Site, Step, max_bend, walk }
 
@@ -12,12 +13,42 @@ pub type Ground {
   pub readonly surface: Surface,
   // For each triangle, the steps that partings take in it.
   cuts: List<List<Step>>,
+  // The same steps' ends, in space.
+  lines: List<(Vector, Vector)>,
 }
 
 pub fn Ground.new(take surface: Surface, partings: [List<Vector>]) -> Ground {
-  var cuts = List.filled(surface.triangles.size, List<Step>())
-  for step in tracing.traced(surface, partings) { cuts[step.triangle].push(step) }
-  Ground { surface, cuts }
+  var cuts = List.filled(surface.triangles.size, List<Step>()), lines = List<(Vector, Vector)>()
+  for step in tracing.traced(surface, partings) {
+    corners = surface.corners(step.triangle)
+    lines.push((weighted_sum(corners, step.from), weighted_sum(corners, step.to)))
+    cuts[step.triangle].push(step)
+  }
+
+  Ground { surface, cuts, lines }
+}
+
+// Finds where a guide is attached. One that's rooted on a parting belongs to the side toward which
+// it leans, and so is attached a little way to that side. Returns none if it leans to neither.
+pub fn Ground.attachment(self, root: Vector, tip: Vector) -> Site? {
+  site = Site.new(@surface, @surface.nearest_spot(root))
+  if not @is_on_parting(site) { return site }
+
+  reach = try (tip - root).normalize()
+  lean = reach - site.normal * reach.dot(site.normal)
+  aside = site.position + lean * (100.0 * @parting_width())
+  moved = Site.new(@surface, @surface.nearest_spot(aside))
+  if @is_on_parting(moved) { none } else { moved }
+}
+
+// Within this distance of a parting, the error in tracing it could decide which side a point is on.
+fn Ground.parting_width(self) -> F64 { 2.0 * tracing.precision * @surface.size() }
+
+fn Ground.is_on_parting(self, site: Site) -> Bool {
+  width = @parting_width()
+  @lines.any(((from, to)) => {
+    (shapes.closest_point_on_segment(site.position, from, to) - site.position).length() <= width
+  })
 }
 
 pub fn Ground.meets_parting(self, step: Step) -> Bool {

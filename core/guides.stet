@@ -1,9 +1,10 @@
 // Chooses the guides that a root borrows from, and blends them into a curve.
 import vectors { vec3 }
 import ./curve { Curve, Segment }
+import ./ground { Ground }
 import ./nearby { Nearby }
 import ./problem { Problem, is_in_range }
-import ./surface { Surface, Vector, weighted_sum }
+import ./surface { Vector, weighted_sum }
 import ./walk { Site }
 
 // A root blends at most this many guides.
@@ -11,10 +12,6 @@ const max_blended = 4
 
 // A guide has no effect from this many times as far away as the nearest one.
 const reach_ratio = 4.0
-
-// A way that's over this many times as long as the gap between its ends doesn't count as straight.
-// Half of a circle is 1.57 times as long.
-const max_bend = 2.0
 
 // The directions are in the surface's own axes at the root. See `axes`.
 type Guide { site: Site, tangent: Vector, length: F64, directions: List<Vector> }
@@ -30,12 +27,13 @@ pub data Influence { guide: Int, weight: F64 }
 
 pub data Blend { curve: Curve, influences: List<Influence> }
 
-pub fn Guides.new(surface: Surface, curves: [List<Vector>], segments: Size) -> Guides {
+pub fn Guides.new(ground: Ground, curves: [List<Vector>], segments: Size) -> Guides {
   var items = List<Guide>()
   for i, points in curves {
     if not points.all(is_in_range) { fail Problem.bad_guide(i) }
     curve = Curve.through(points) else fail Problem.bad_guide(i)
-    site = Site.new(surface, surface.nearest_spot(curve.root))
+    site =
+      ground.attachment(curve.root, points[points.size - 1]) else fail Problem.guide_on_parting(i)
     tangent = site.normal.unit_perpendicular() else panic("a normal isn't zero")
     [x, y, z] = axes(tangent, site.normal)
     directions = curve.even_directions(segments).map(d => vec3(d.dot(x), d.dot(y), d.dot(z)))
@@ -48,19 +46,18 @@ pub fn Guides.new(surface: Surface, curves: [List<Vector>], segments: Size) -> G
 fn axes(tangent: Vector, normal: Vector) -> [Vector; 3] { [tangent, normal.cross(tangent), normal] }
 
 // Returns none if the root may not borrow from this guide.
-pub fn Guides.source(self, surface: Surface, guide: Int, root: Site) -> Source? {
+pub fn Guides.source(self, ground: Ground, guide: Int, root: Site) -> Source? {
   item = @items[guide]
-  max_length = max_bend * (item.site.position - root.position).length()
-  :arrived(distance) = walk.walk(surface, root, item.site, max_length, _ => true) else return none
+  :arrived(distance) = ground.straight_way(root, item.site) else return none
   Source { guide, distance, tangent: walk.carried(item.tangent, item.site, root) }
 }
 
 // The nearest guides that the root may borrow from, nearest first. It may end with one more than
 // is blended.
-fn Guides.nearest_sources(self, surface: Surface, root: Site) -> List<Source> {
+fn Guides.nearest_sources(self, ground: Ground, root: Site) -> List<Source> {
   var sources = List<Source>()
   @nearby.search(root.position, guide => {
-    if @source(surface, guide, root) is some(source) {
+    if @source(ground, guide, root) is some(source) {
       sources.insert(sources.partition_point(other => other.distance <= source.distance), source)
       sources.truncate(max_blended + 1)
     }
@@ -97,8 +94,8 @@ fn weights(sources: [Source]) -> List<F64> {
 }
 
 // Returns none if no guide reaches the root.
-pub fn Guides.blend(self, surface: Surface, root: Site) -> Blend? {
-  sources = @nearest_sources(surface, root)
+pub fn Guides.blend(self, ground: Ground, root: Site) -> Blend? {
+  sources = @nearest_sources(ground, root)
   nearest = try sources.first()
 
   // Directions and lengths are blended apart, or guides that disagree would give a stunted strand.

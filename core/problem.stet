@@ -12,6 +12,7 @@ pub type Problem =
   | bad_density(Int)
   | no_density
   | bad_guide(Int)
+  | guide_on_parting(Int)
   | bad_parting(Int)
   | bad_segments
   | bad_unguided_length
@@ -28,6 +29,7 @@ pub Problem is Shown {
       :bad_density(i) => "density value {i} is negative or isn't finite"
       :no_density => "the density is zero all over the surface"
       :bad_guide(i) => "guide {i} needs two different points, and coordinates within 1e60 of 0"
+      :guide_on_parting(i) => "guide {i} is rooted on a parting, and leans to neither side"
       :bad_parting(i) => "parting {i} needs two different points, and coordinates within 1e60 of 0"
       :bad_segments => "a strand needs at least one segment"
       :bad_unguided_length => "unguided_length has to be over 0 and at most 1e60"

@@ -125,6 +125,8 @@ pub fn weighted_sum(values: [Vector; 3], weights: Vector) -> Vector {
 
 pub fn Surface.bounds(self) -> Bounds<F64> { @tree.bounds() }
 
+pub fn Surface.size(self) -> F64 { @bounds().size().length() }
+
 pub fn Surface.corners(self, triangle: Int) -> [Vector; 3] {
   arrays.map(@triangles[triangle], vertex => @vertices[vertex])
 }

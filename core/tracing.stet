@@ -17,11 +17,10 @@ const max_crease_depth = 20.0
 // a border and the point isn't.
 type Pin { drawn: Vector, site: Site, is_on_border: Bool, overhangs: Bool }
 
-type Tracer { surface: read Surface, border_vertices: List<Bool>, size: F64, steps: List<Step> }
+type Tracer { surface: read Surface, border_vertices: List<Bool>, steps: List<Step> }
 
 pub fn traced(surface: Surface, partings: [List<Vector>]) -> List<Step> {
-  size = surface.bounds().size().length()
-  var tracer = Tracer { surface, border_vertices: surface.border_vertices(), size, steps: [] }
+  var tracer = Tracer { surface, border_vertices: surface.border_vertices(), steps: [] }
   for i, points in partings {
     if not points.all(is_in_range) or points.all(point => point == points[0]) {
       fail Problem.bad_parting(i)
@@ -40,7 +39,7 @@ fn Tracer.pin(self, drawn: Vector) -> Pin {
   site = Site.new(@surface, Spot { ..nearest, weights: kept / (kept.x + kept.y + kept.z) })
 
   is_on_border = @is_on_border(site.spot)
-  is_off_surface = (drawn - site.position).length() > precision * @size
+  is_off_surface = (drawn - site.position).length() > precision * @surface.size()
   Pin { drawn, site, is_on_border, overhangs: is_on_border and is_off_surface }
 }
 
@@ -58,7 +57,7 @@ fn Tracer.is_on_border(self, spot: Spot) -> Bool {
 // Joins two points by the straight way. Where that won't do, as at a border or a hole, the line is
 // split into shorter spans. Spans beyond a border are left out.
 fn Tracer.trace_line(edit self, from: Vector, to: Vector) {
-  tolerance = precision * max(@size, (to - from).length())
+  tolerance = precision * max(@surface.size(), (to - from).length())
   var start = @pin(from), ahead: List<Pin> = [@pin(to)]
   while ahead.pop() is some(end) {
     if (end.drawn - start.drawn).length() <= tolerance {

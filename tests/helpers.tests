@@ -23,3 +23,16 @@ pub fn length(strand: Strand) -> F64 {
 }
 
 pub fn guide_numbers(strand: Strand) -> List<Int> { strand.guides.map(each => each.guide) }
+
+// A line on the ground.
+pub fn line(points: [(F64, F64)]) -> List<Vector> { points.map(((x, y)) => vec3(x, y, 0.0)) }
+
+// Whether two segments cross, as seen from above. Ones that barely touch don't count.
+pub fn cross(a: Vector, b: Vector, c: Vector, d: Vector) -> Bool {
+  are_apart(a, b, c, d) and are_apart(c, d, a, b)
+}
+
+fn are_apart(a: Vector, b: Vector, c: Vector, d: Vector) -> Bool {
+  (side_of_c, side_of_d) = ((b - a).cross(c - a).z, (b - a).cross(d - a).z)
+  min(side_of_c, side_of_d) < -1e-5 and max(side_of_c, side_of_d) > 1e-5
+}

@@ -1,0 +1,118 @@
+import fur { Coat, Groom, Vector }
+import vectors { vec3 }
+import ../core/meshes { Tick, ball, is_near, on_square, square, turn }
+import ./helpers { cross, grown, guide, guide_numbers, line, reach, root, up }
+
+const leftward: Vector = vec3(-0.2, 0.0, 0.1)
+const rightward: Vector = vec3(0.2, 0.0, 0.1)
+
+test "each side of a parting follows its own guide, even where the other is nearer" {
+  groom = Groom {
+    mesh: square(each(1, 4, 5)),
+    guides: [guide(0.49, 0.5, leftward), guide(1.0, 1.0, rightward)],
+    partings: [line([(0.5, each(0.0, -3.0)), (0.5, 1.0)])],
+  }
+
+  for strand in grown(groom, 300) {
+    is_left = root(strand).x < 0.5
+    expect guide_numbers(strand) == [if is_left { 0 } else { 1 }]
+    expect is_near(reach(strand), if is_left { leftward } else { rightward })
+  }
+}
+
+test "guides mix again past the end of a parting" {
+  groom = Groom {
+    mesh: square(4),
+    guides: [guide(0.3, 0.6), guide(0.7, 0.6)],
+    partings: [line([(0.5, 0.0), (0.5, 0.5)])],
+  }
+
+  for strand in grown(groom, 300) {
+    // The line to the guide on the other side passes x = 0.5 at this height.
+    at = root(strand)
+    passing = 0.6 + (at.y - 0.6) * 0.2 / (0.2 + (at.x - 0.5).abs())
+    if passing < 0.5 { expect strand.guides.size == 1 }
+    if at.y > 0.8 { expect strand.guides.size == 2 }
+  }
+}
+
+test "a ring inside one triangle keeps its guide to itself" {
+  ring = line([(0.6, 0.1), (0.9, 0.1), (0.9, 0.4), (0.6, 0.4), (0.6, 0.1)])
+  guides = [guide(0.7, 0.2), guide(0.5, 0.5), guide(0.95, 0.05)]
+  groom = Groom { mesh: square(1), guides, partings: [ring] }
+  for strand in grown(groom, 300) {
+    is_inside = 0.6 < root(strand).x < 0.9 and 0.1 < root(strand).y < 0.4
+    expect if is_inside { guide_numbers(strand) == [0] } else { not guide_numbers(strand).has(0) }
+  }
+}
+
+test "a parting around a ball keeps the two halves apart" {
+  equator = List.filled_by(5, i => vec3(turn(F64(i) / 4.0).cos(), turn(F64(i) / 4.0).sin(), 0.0))
+  (north, south) = (vec3(0.99, 0.0, 0.1), vec3(0.0, 0.6, -0.8))
+  groom = Groom {
+    mesh: ball(each(12, 13)),
+    guides: [[north, north * 1.2], [south, south * 1.2]],
+    partings: [equator],
+    unguided_length: 0.1,
+  }
+
+  for strand in grown(groom, 400) {
+    if root(strand).z > 0.01 { expect not guide_numbers(strand).has(1) }
+    if root(strand).z < -0.01 { expect guide_numbers(strand) == [1] }
+  }
+}
+
+test "a guide on a parting belongs to the side toward which it leans" {
+  y = each(0.0, 0.5, 0.61)
+  groom = Groom {
+    mesh: square(each(1, 4)),
+    guides: [guide(0.5, y, leftward), guide(0.5, y, rightward)],
+    partings: [line([(0.5, 0.0), (0.5, 1.0)])],
+  }
+
+  for strand in grown(groom, 100) {
+    expect guide_numbers(strand) == [if root(strand).x < 0.5 { 0 } else { 1 }]
+  }
+
+  undecided = guide(0.5, y, each(up, vec3(0.0, 0.2, 0.1)))
+  expect Coat.new(Groom { ..groom, guides: [undecided] }) fails :guide_on_parting(0)
+}
+
+test "a side that has no guide doesn't fall back on the other's" {
+  groom = Groom {
+    mesh: square(3),
+    guides: [guide(0.2, 0.5, leftward)],
+    partings: [line([(0.5, 0.0), (0.5, 1.0)])],
+  }
+
+  expect grown(groom, 10) fails :unguided(_)
+  for strand in grown(Groom { ..groom, unguided_length: 0.1 }, 100) {
+    expect is_near(reach(strand), if root(strand).x < 0.5 { leftward } else { up * 0.1 })
+  }
+}
+
+test "no strand borrows across any parting" (
+  places: [(Tick, Tick)],
+  joints: [(Tick, Tick)],
+  seed: Int,
+) {
+  // The guides are set off the grid, so that none is on the parting.
+  roots = places.map(((x, y)) => on_square(x, y) * 0.97 + vec3(0.0113, 0.0171, 0.0))
+  parting =
+    [on_square(0, 7), on_square(12, 12)] + joints.first_items(5).map(((x, y)) => on_square(x, y))
+  groom = Groom {
+    mesh: square(each(1, 6)),
+    guides: roots.map(at => guide(at.x, at.y, vec3(0.1, 0.0371, 0.1))),
+    partings: [parting],
+    seed,
+    unguided_length: 0.1,
+  }
+
+  for strand in grown(groom, 20) {
+    for number in guide_numbers(strand) {
+      for k in 1..parting.size {
+        expect not cross(root(strand), roots[number], parting[k - 1], parting[k])
+      }
+    }
+  }
+}
