@@ -4,23 +4,14 @@ import ./curve { Curve, Segment }
 import ./ground { Ground }
 import ./nearby { Nearby }
 import ./problem { Problem, is_in_range }
+import ./sources { Source, Sources }
 import ./surface { Vector, weighted_sum }
 import ./walk { Site }
-
-// A root blends at most this many guides.
-const max_blended = 4
-
-// A guide has no effect from this many times as far away as the nearest one.
-const reach_ratio = 4.0
 
 // The directions are in the surface's own axes at the root. See `axes`.
 type Guide { site: Site, tangent: Vector, length: F64, directions: List<Vector> }
 
 pub type Guides { items: List<Guide>, nearby: Nearby }
-
-// A guide as it's seen from a root: how far off it is over the surface, and its tangent once that
-// has been carried to the root.
-pub data Source { guide: Int, distance: F64, tangent: Vector }
 
 // A guide's part in shaping a strand. `guide` is its position in the caller's list.
 pub data Influence { guide: Int, weight: F64 }
@@ -52,61 +43,33 @@ pub fn Guides.source(self, ground: Ground, guide: Int, root: Site) -> Source? {
   Source { guide, distance, tangent: walk.carried(item.tangent, item.site, root) }
 }
 
-// The nearest guides that the root may borrow from, nearest first. It may end with one more than
-// is blended.
-fn Guides.nearest_sources(self, ground: Ground, root: Site) -> List<Source> {
-  var sources = List<Source>()
+fn Guides.nearest_sources(self, ground: Ground, root: Site) -> Sources {
+  var found = Sources.new()
   @nearby.search(root.position, guide => {
-    if @source(ground, guide, root) is some(source) {
-      sources.insert(sources.partition_point(other => other.distance <= source.distance), source)
-      sources.truncate(max_blended + 1)
-    }
+    if @source(ground, guide, root) is some(source) { found.add(source) }
 
     // No way is shorter than the gap between its ends, so farther guides can't matter.
-    fade_distance(sources)
+    found.fade_distance()
   })
 
-  sources
-}
-
-// The distance at which a weight falls to zero. A guide fades out just as another takes its place,
-// so no seam shows where the choice of guides changes.
-fn fade_distance(sources: [Source]) -> F64 {
-  nearest = sources.first() else return F64.infinity()
-  min(reach_ratio * nearest.distance, sources.get(max_blended)?.distance else F64.infinity())
-}
-
-// The weights of the first few sources, which are positive and add up to 1. They're Franke and
-// Little's inverse-distance weights, so a root that's at a guide takes just that guide's shape.
-fn weights(sources: [Source]) -> List<F64> {
-  fade = fade_distance(sources)
-  nearest = sources[0].distance
-  if nearest >= fade { return [1.0] }
-
-  var shares = List<F64>()
-  for source in sources {
-    if source.distance >= fade { break }
-    shares.push(((fade - source.distance) / fade * nearest / source.distance).powi(2))
-  }
-
-  total = shares.sum()
-  shares.map(share => share / total)
+  found
 }
 
 // Returns none if no guide reaches the root.
 pub fn Guides.blend(self, ground: Ground, root: Site) -> Blend? {
-  sources = @nearest_sources(ground, root)
-  nearest = try sources.first()
+  found = @nearest_sources(ground, root)
+  nearest = try found.items.first()
 
   // Directions and lengths are blended apart, or guides that disagree would give a stunted strand.
   var sums = List.filled(@items[nearest.guide].directions.size, Vector.zero())
   var length = 0.0, influences = List<Influence>()
-  for i, weight in weights(sources) {
-    guide = @items[sources[i].guide]
-    here = axes(sources[i].tangent, root.normal)
+  for i, weight in found.weights() {
+    source = found.items[i]
+    guide = @items[source.guide]
+    here = axes(source.tangent, root.normal)
     for k, direction in guide.directions { sums[k] += weighted_sum(here, direction) * weight }
     length += guide.length * weight
-    influences.push(Influence { guide: sources[i].guide, weight })
+    influences.push(Influence { guide: source.guide, weight })
   }
 
   // Where guides cancel exactly, the strand stands up between them.

@@ -1,0 +1,53 @@
+// The few guides that are nearest to a place, and how much each of them counts there.
+import ./surface { Vector }
+
+// A root blends at most this many guides.
+const max_blended = 4
+
+// A guide has no effect from this many times as far away as the nearest one.
+const reach_ratio = 4.0
+
+// A guide as it's seen from some place: how far off it is over the surface, and its tangent once
+// that has been carried to the place.
+pub data Source { guide: Int, distance: F64, tangent: Vector }
+
+// The nearest come first. It may end with one more than is blended.
+pub type Sources { pub readonly items: List<Source> }
+
+pub fn Sources.new() -> Sources { Sources { items: [] } }
+
+// The distance at which a weight falls to zero. A guide fades out just as another takes its place,
+// so no seam shows where the choice of guides changes.
+pub fn Sources.fade_distance(self) -> F64 {
+  nearest = @items.first() else return F64.infinity()
+  min(reach_ratio * nearest.distance, @items.get(max_blended)?.distance else F64.infinity())
+}
+
+// Whether a source is near enough to count, and is for a guide that isn't here yet.
+pub fn Sources.wants(self, source: Source) -> Bool {
+  source.distance < @fade_distance() and not @items.any(other => other.guide == source.guide)
+}
+
+pub fn Sources.add(edit self, source: Source) {
+  @items.insert(@items.partition_point(other => other.distance <= source.distance), source)
+  @items.truncate(max_blended + 1)
+}
+
+// The weights of the first few items, which are positive and add up to 1. They're Franke and
+// Little's inverse-distance weights, so a root that's at a guide takes just that guide's shape.
+pub fn Sources.weights(self) -> List<F64> {
+  require not @items.is_empty()
+
+  fade = @fade_distance()
+  nearest = @items[0].distance
+  if nearest >= fade { return [1.0] }
+
+  var shares = List<F64>()
+  for source in @items {
+    if source.distance >= fade { break }
+    shares.push(((fade - source.distance) / fade * nearest / source.distance).powi(2))
+  }
+
+  total = shares.sum()
+  shares.map(share => share / total)
+}
