@@ -9,20 +9,24 @@ import ./walk { Outcome, Site, Step, max_bend, walk }
 // than rounding can add up to, so no way slips through a joint in a parting.
 const margin = 1e-12
 
+type Cut { parting: Int, step: Step }
+
 pub type Ground {
   pub readonly surface: Surface,
   // For each triangle, the steps that partings take in it.
-  cuts: List<List<Step>>,
+  cuts: List<List<Cut>>,
   // The same steps' ends, in space.
   lines: List<(Vector, Vector)>,
 }
 
 pub fn Ground.new(take surface: Surface, partings: [List<Vector>]) -> Ground {
-  var cuts = List.filled(surface.triangles.size, List<Step>()), lines = List<(Vector, Vector)>()
-  for step in tracing.traced(surface, partings) {
-    corners = surface.corners(step.triangle)
-    lines.push((weighted_sum(corners, step.from), weighted_sum(corners, step.to)))
-    cuts[step.triangle].push(step)
+  var cuts = List.filled(surface.triangles.size, List<Cut>()), lines = List<(Vector, Vector)>()
+  for parting, steps in tracing.traced(surface, partings) {
+    for step in steps {
+      corners = surface.corners(step.triangle)
+      lines.push((weighted_sum(corners, step.from), weighted_sum(corners, step.to)))
+      cuts[step.triangle].push(Cut { parting, step })
+    }
   }
 
   Ground { surface, cuts, lines }
@@ -51,13 +55,50 @@ fn Ground.is_on_parting(self, site: Site) -> Bool {
   })
 }
 
-pub fn Ground.meets_parting(self, step: Step) -> Bool {
-  @cuts[step.triangle].any(cut => touch(step, cut))
+fn Ground.meets_parting(self, step: Step) -> Bool {
+  @cuts[step.triangle].any(cut => touch(step, cut.step))
 }
 
 // Walks straight from one site to another, and stops at the first parting.
 pub fn Ground.straight_way(self, start: Site, goal: Site) -> Outcome {
   walk(@surface, start, goal, max_bend * start.gap(goal), step => not @meets_parting(step))
+}
+
+// Whether the straight way between two sites crosses some parting more often in one direction than
+// in the other, and so ends on its other side. Where that way is broken, as by a hole, this follows
+// it from each end for up to `max_length`.
+pub fn Ground.is_across(self, start: Site, goal: Site, max_length: F64) -> Bool {
+  if @lines.is_empty() { return false }
+
+  var crossings = Map<Int, Int>()
+  if @count_crossings(start, goal, max_length, 1, edit crossings) is :lost {
+    _ = @count_crossings(goal, start, max_length, -1, edit crossings)
+  }
+
+  crossings.any((_, net) => net != 0)
+}
+
+fn Ground.count_crossings(
+  self,
+  start: Site,
+  goal: Site,
+  max_length: F64,
+  sign: Int,
+  edit crossings: Map<Int, Int>,
+) -> Outcome {
+  walk(@surface, start, goal, max_length, step => {
+    for cut in @cuts[step.triangle] {
+      if not touch(step, cut.step) { continue }
+      direction = Int(is_left_of(step, cut.step.to)) - Int(is_left_of(step, cut.step.from))
+      crossings.get_or_insert(cut.parting, 0) += sign * direction
+    }
+
+    true
+  })
+}
+
+fn is_left_of(step: Step, point: Vector) -> Bool {
+  (step.to - step.from).xy().cross((point - step.from).xy()) > 0.0
 }
 
 // Two of a spot's three weights serve as coordinates in its triangle.

@@ -4,14 +4,18 @@ import ./curve { Curve, Segment }
 import ./ground { Ground }
 import ./nearby { Nearby }
 import ./problem { Problem, is_in_range }
+import ./relays { Relays }
 import ./sources { Source, Sources }
 import ./surface { Vector, weighted_sum }
-import ./walk { Site }
+import ./walk { Site, no_turn }
 
-// The directions are in the surface's own axes at the root. See `axes`.
-type Guide { site: Site, tangent: Vector, length: F64, directions: List<Vector> }
+// The directions are in the surface's own axes at the root.
+type Shape { length: F64, directions: List<Vector> }
 
-pub type Guides { items: List<Guide>, nearby: Nearby }
+// Where each guide is attached.
+type Anchors { sites: List<Site>, nearby: Nearby }
+
+pub type Guides { shapes: List<Shape>, anchors: Anchors, relays: Relays }
 
 // A guide's part in shaping a strand. `guide` is its position in the caller's list.
 pub data Influence { guide: Int, weight: F64 }
@@ -19,38 +23,48 @@ pub data Influence { guide: Int, weight: F64 }
 pub data Blend { curve: Curve, influences: List<Influence> }
 
 pub fn Guides.new(ground: Ground, curves: [List<Vector>], segments: Size) -> Guides {
-  var items = List<Guide>()
+  var shapes = List<Shape>(), sites = List<Site>()
   for i, points in curves {
     if not points.all(is_in_range) { fail Problem.bad_guide(i) }
     curve = Curve.through(points) else fail Problem.bad_guide(i)
-    site =
-      ground.attachment(curve.root, points[points.size - 1]) else fail Problem.guide_on_parting(i)
-    tangent = site.normal.unit_perpendicular() else panic("a normal isn't zero")
-    [x, y, z] = axes(tangent, site.normal)
+    tip = points[points.size - 1]
+    site = ground.attachment(curve.root, tip) else fail Problem.guide_on_parting(i)
+    [x, y, z] = site.axes(no_turn)
     directions = curve.even_directions(segments).map(d => vec3(d.dot(x), d.dot(y), d.dot(z)))
-    items.push(Guide { site, tangent, length: curve.length(), directions })
+    shapes.push(Shape { length: curve.length(), directions })
+    sites.push(site)
   }
 
-  Guides { nearby: Nearby.new(items.map(guide => guide.site.position)), items }
+  anchors = Anchors { nearby: Nearby.new(sites.map(site => site.position)), sites }
+  relays = Relays.new(ground, anchors.sites, site => anchors.in_sight(ground, site).found)
+  Guides { shapes, anchors, relays }
 }
 
-fn axes(tangent: Vector, normal: Vector) -> [Vector; 3] { [tangent, normal.cross(tangent), normal] }
+// `is_any_hidden` says that a guide that was near enough had no straight way.
+type Sighting { found: Sources, is_any_hidden: Bool }
 
-// Returns none if the root may not borrow from this guide.
-pub fn Guides.source(self, ground: Ground, guide: Int, root: Site) -> Source? {
-  item = @items[guide]
-  :arrived(distance) = ground.straight_way(root, item.site) else return none
-  Source { guide, distance, tangent: walk.carried(item.tangent, item.site, root) }
-}
-
-fn Guides.nearest_sources(self, ground: Ground, root: Site) -> Sources {
-  var found = Sources.new()
+fn Anchors.in_sight(self, ground: Ground, root: Site) -> Sighting {
+  var found = Sources.new(), is_any_hidden = false
   @nearby.search(root.position, guide => {
-    if @source(ground, guide, root) is some(source) { found.add(source) }
+    if ground.straight_way(root, @sites[guide]) is :arrived(way) {
+      found.add(Source { guide, way: way.reversed() })
+    } else {
+      is_any_hidden = true
+    }
 
     // No way is shorter than the gap between its ends, so farther guides can't matter.
     found.fade_distance()
   })
+
+  Sighting { found, is_any_hidden }
+}
+
+fn Guides.nearest_sources(self, ground: Ground, root: Site) -> Sources {
+  sighting = @anchors.in_sight(ground, root)
+  var found = take sighting.found
+  if sighting.is_any_hidden {
+    @relays.add_detours(edit found, ground, root, @anchors.sites)
+  }
 
   found
 }
@@ -61,14 +75,14 @@ pub fn Guides.blend(self, ground: Ground, root: Site) -> Blend? {
   nearest = try found.items.first()
 
   // Directions and lengths are blended apart, or guides that disagree would give a stunted strand.
-  var sums = List.filled(@items[nearest.guide].directions.size, Vector.zero())
+  var sums = List.filled(@shapes[nearest.guide].directions.size, Vector.zero())
   var length = 0.0, influences = List<Influence>()
   for i, weight in found.weights() {
     source = found.items[i]
-    guide = @items[source.guide]
-    here = axes(source.tangent, root.normal)
-    for k, direction in guide.directions { sums[k] += weighted_sum(here, direction) * weight }
-    length += guide.length * weight
+    shape = @shapes[source.guide]
+    here = root.axes(source.way.turn)
+    for k, direction in shape.directions { sums[k] += weighted_sum(here, direction) * weight }
+    length += shape.length * weight
     influences.push(Influence { guide: source.guide, weight })
   }
 

@@ -1,5 +1,5 @@
 // The few guides that are nearest to a place, and how much each of them counts there.
-import ./surface { Vector }
+import ./walk { Way }
 
 // A root blends at most this many guides.
 const max_blended = 4
@@ -7,9 +7,8 @@ const max_blended = 4
 // A guide has no effect from this many times as far away as the nearest one.
 const reach_ratio = 4.0
 
-// A guide as it's seen from some place: how far off it is over the surface, and its tangent once
-// that has been carried to the place.
-pub data Source { guide: Int, distance: F64, tangent: Vector }
+// A guide, and the way over the surface from it to some place.
+pub data Source { guide: Int, way: Way }
 
 // The nearest come first. It may end with one more than is blended.
 pub type Sources { pub readonly items: List<Source> }
@@ -20,16 +19,16 @@ pub fn Sources.new() -> Sources { Sources { items: [] } }
 // so no seam shows where the choice of guides changes.
 pub fn Sources.fade_distance(self) -> F64 {
   nearest = @items.first() else return F64.infinity()
-  min(reach_ratio * nearest.distance, @items.get(max_blended)?.distance else F64.infinity())
+  min(reach_ratio * nearest.way.length, @items.get(max_blended)?.way.length else F64.infinity())
 }
 
 // Whether a source is near enough to count, and is for a guide that isn't here yet.
 pub fn Sources.wants(self, source: Source) -> Bool {
-  source.distance < @fade_distance() and not @items.any(other => other.guide == source.guide)
+  source.way.length < @fade_distance() and not @items.any(other => other.guide == source.guide)
 }
 
 pub fn Sources.add(edit self, source: Source) {
-  @items.insert(@items.partition_point(other => other.distance <= source.distance), source)
+  @items.insert(@items.partition_point(other => other.way.length <= source.way.length), source)
   @items.truncate(max_blended + 1)
 }
 
@@ -39,13 +38,13 @@ pub fn Sources.weights(self) -> List<F64> {
   require not @items.is_empty()
 
   fade = @fade_distance()
-  nearest = @items[0].distance
+  nearest = @items[0].way.length
   if nearest >= fade { return [1.0] }
 
   var shares = List<F64>()
   for source in @items {
-    if source.distance >= fade { break }
-    shares.push(((fade - source.distance) / fade * nearest / source.distance).powi(2))
+    if source.way.length >= fade { break }
+    shares.push(((fade - source.way.length) / fade * nearest / source.way.length).powi(2))
   }
 
   total = shares.sum()

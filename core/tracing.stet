@@ -19,17 +19,20 @@ type Pin { drawn: Vector, site: Site, is_on_border: Bool, overhangs: Bool }
 
 type Tracer { surface: read Surface, border_vertices: List<Bool>, steps: List<Step> }
 
-pub fn traced(surface: Surface, partings: [List<Vector>]) -> List<Step> {
+// Returns each parting's steps, which run in the direction in which it was drawn.
+pub fn traced(surface: Surface, partings: [List<Vector>]) -> List<List<Step>> {
   var tracer = Tracer { surface, border_vertices: surface.border_vertices(), steps: [] }
+  var all = List<List<Step>>()
   for i, points in partings {
     if not points.all(is_in_range) or points.all(point => point == points[0]) {
       fail Problem.bad_parting(i)
     }
 
     for k in 1..points.size { tracer.trace_line(points[k - 1], points[k]) }
+    all.push(replace(edit tracer.steps, []))
   }
 
-  take tracer.steps
+  all
 }
 
 fn Tracer.pin(self, drawn: Vector) -> Pin {
@@ -94,7 +97,9 @@ fn Tracer.join(edit self, start: Site, end: Site, max_ratio: F64) -> Bool {
 fn Tracer.bridge(edit self, start: Site, end: Site, tolerance: F64) {
   if @join(start, end, max_crease_depth) { return }
   _ = @follow(start, end, max_bend * tolerance)
+  before = @steps.size
   _ = @follow(end, start, max_bend * tolerance)
+  for edit step in @steps[before..] { swap(edit step.from, edit step.to) }
 }
 
 // Adds as much of the straight way as it can, and returns whether that was all of it.

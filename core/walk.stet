@@ -3,8 +3,7 @@
 // That's the line along which the surface is cut by an upright plane through both of them. It's a
 // straight line on flat ground and a great circle on a ball.
 import arrays
-import vectors { vec3 }
-import extra/space { Quat }
+import vectors { Vec2, vec2, vec3 }
 import ./surface { Edge, Spot, Surface, Vector, corner_weights, next_corner }
 
 // The plane is aimed this far inside each end's triangle, so that it cuts that triangle even if the
@@ -23,6 +22,8 @@ pub type Site {
   pub readonly spot: Spot,
   pub readonly position: Vector,
   pub readonly normal: Vector,
+  // Any unit vector along the surface. Headings at this site are measured from it.
+  tangent: Vector,
   // The plane passes through `base + aim`. Adding those would lose the inset to rounding, on a mesh
   // that's far from the origin.
   base: Vector,
@@ -33,14 +34,35 @@ pub fn Site.new(surface: Surface, spot: Spot) -> Site {
   [base, b, c] = surface.corners(spot.triangle)
   inside = spot.weights.mix(vec3(1.0, 1.0, 1.0) / 3.0, inset)
   aim = (b - base) * inside.y + (c - base) * inside.z
-  Site { spot, position: surface.position(spot), normal: surface.normal(spot), base, aim }
+  normal = surface.normal(spot)
+  tangent = normal.unit_perpendicular() else panic("a normal isn't zero")
+  Site { spot, position: surface.position(spot), normal, tangent, base, aim }
 }
 
 pub fn Site.gap(self, other: Site) -> F64 { (other.position - @position).length() }
 
+// The cosine and sine of an angle about a site's normal.
+pub type Turn = Vec2<F64>
+
+pub const no_turn: Turn = vec2(1.0, 0.0)
+
+// The surface's own directions at a site: a heading, the direction to its left, and the normal.
+pub fn Site.axes(self, heading: Turn) -> [Vector; 3] {
+  forward = @tangent * heading.x + @normal.cross(@tangent) * heading.y
+  [forward, @normal.cross(forward), @normal]
+}
+
+// A heading that's carried along the way without steering arrives rotated by `turn`.
+pub data Way { length: F64, turn: Turn }
+
+pub fn Way.reversed(self) -> Way { Way { ..self, turn: vec2(@turn.x, -@turn.y) } }
+
+pub fn Way.followed_by(self, next: Way) -> Way {
+  Way { length: @length + next.length, turn: @turn.rotate(next.turn) }
+}
+
 pub type Outcome =
-  // It holds the way's length.
-  | arrived(F64)
+  | arrived(Way)
   // The caller refused a step.
   | stopped
   // The way ran off a border, came back to its start or grew too long.
@@ -54,9 +76,9 @@ pub fn walk(
   max_length: F64,
   may_take: fn(Step) -> Bool,
 ) -> Outcome {
-  left = leftward(start, goal)
+  left = plane_normal(start, goal)
   var triangle = start.spot.triangle, from = start.spot.weights
-  var position = start.position, length = 0.0
+  var position = start.position, length = 0.0, normal = start.normal, tangent = start.tangent
   while triangle != goal.spot.triangle {
     corners = surface.corners(triangle)
     offsets = arrays.map(corners, corner => (corner - start.base - start.aim).dot(left))
@@ -72,6 +94,13 @@ pub fn walk(
     if length > max_length { return :lost }
     if not may_take(Step { triangle, from, to: on_edge(index, along) }) { return :stopped }
 
+    vertices = surface.triangles[triangle]
+    smooth =
+      surface.vertex_normals[vertices[index]].mix(surface.vertex_normals[vertices[next]], along)
+    if smooth.normalize() is some(next_normal) {
+      (tangent, normal) = (tilted(tangent, normal, next_normal), next_normal)
+    }
+
     entry = surface.twin(Edge { triangle, index }) else return :lost
     if entry.triangle == start.spot.triangle { return :lost }
     (triangle, from, position) = (entry.triangle, on_edge(entry.index, 1.0 - along), exit)
@@ -79,33 +108,27 @@ pub fn walk(
 
   length += (goal.position - position).length()
   if length > max_length { return :lost }
-  if may_take(Step { triangle, from, to: goal.spot.weights }) { :arrived(length) } else { :stopped }
+  if not may_take(Step { triangle, from, to: goal.spot.weights }) { return :stopped }
+
+  tangent = tilted(tangent, normal, goal.normal)
+  [forward, leftward, _] = goal.axes(no_turn)
+  :arrived(Way { length, turn: vec2(tangent.dot(forward), tangent.dot(leftward)) })
 }
 
 fn on_edge(index: Int, along: F64) -> Vector {
   corner_weights[index].mix(corner_weights[next_corner(index)], along)
 }
 
-// The normal of the cutting plane. It's zero if no plane is upright, and the walk is then lost.
-fn leftward(start: Site, goal: Site) -> Vector {
+// It points to the left of the way. It's zero if no plane is upright, and the walk is then lost.
+fn plane_normal(start: Site, goal: Site) -> Vector {
   chord = (goal.base - start.base) + (goal.aim - start.aim)
   (start.normal + goal.normal).cross(chord).normalize_or_zero()
 }
 
-// Carries a unit tangent along the straight way, keeping its angle to that way.
-pub fn carried(tangent: Vector, start: Site, goal: Site) -> Vector {
-  left = leftward(start, goal)
-  if left.cross(start.normal).normalize() is some(leaving)
-      and left.cross(goal.normal).normalize() is some(arriving) {
-    arriving * tangent.dot(leaving)
-      + goal.normal.cross(arriving) * tangent.dot(start.normal.cross(leaving))
-  } else {
-    tilted(tangent, start.normal, goal.normal)
-  }
-}
-
 // Turns a tangent by the smallest rotation that takes one unit normal to the other.
-pub fn tilted(tangent: Vector, from: Vector, to: Vector) -> Vector {
-  rotation = Quat.rotation_between(from, to) else panic("a normal isn't zero")
-  rotation.rotate(tangent)
+fn tilted(tangent: Vector, from: Vector, to: Vector) -> Vector {
+  closeness = 1.0 + from.dot(to)
+
+  // If the normals are opposite, the tangent is at right angles to both already.
+  if closeness < 1e-9 { tangent } else { tangent - (from + to) * (tangent.dot(to) / closeness) }
 }

@@ -18,7 +18,7 @@ test "on flat ground, the steps join up into the straight line" (a: (Tick, Tick)
   })
 
   expect is_near(reached, to)
-  expect ending is :arrived(length) and length.is_near((to - from).length(), 1e-7)
+  expect ending is :arrived(way) and way.length.is_near((to - from).length(), 1e-7)
 }
 
 test "on a ball, the way is a great circle" {
@@ -26,7 +26,7 @@ test "on a ball, the way is a great circle" {
   heading = each(vec3(0.0, 1.0, 0.0), vec3(0.0, 0.0, 1.0), vec3(0.0, -0.6, 0.8))
   from = vec3(1.0, 0.0, 0.0)
   ending = outcome(Surface.new(ball(24)), from, from * angle.cos() + heading * angle.sin())
-  expect ending is :arrived(length) and length.is_near(angle, 0.01)
+  expect ending is :arrived(way) and way.length.is_near(angle, 0.01)
 }
 
 test "a walk ends at a hole, at its limit or at a refused step" {
@@ -53,11 +53,11 @@ test "a tangent that's carried around a tube keeps its angle to the axis" {
   start = site(skin, vec3(1.0, 0.0, 0.5))
   goal = site(skin, vec3(angle.cos(), angle.sin(), each(0.5, 1.7)))
   around = vec3(-angle.sin(), angle.cos(), 0.0)
-  expect is_near(
-    carried(vec3(0.0, 0.6, 0.8), start, goal),
-    around * 0.6 + vec3(0.0, 0.0, 0.8),
-    0.01,
-  )
+  :arrived(way) = walk(skin, start, goal, 100.0, _ => true) else panic("a tube has no holes")
+  [forward, leftward, _] = start.axes(no_turn)
+  combed = vec3(0.0, 0.6, 0.8)
+  heading = vec2(combed.dot(forward), combed.dot(leftward))
+  expect is_near(goal.axes(heading.rotate(way.turn))[0], around * 0.6 + vec3(0.0, 0.0, 0.8), 0.01)
 }
 
 test "a walk arrives on a mesh that's far from the origin" (a: (Tick, Tick), b: (Tick, Tick)) {

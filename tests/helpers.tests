@@ -27,12 +27,19 @@ pub fn guide_numbers(strand: Strand) -> List<Int> { strand.guides.map(each => ea
 // A line on the ground.
 pub fn line(points: [(F64, F64)]) -> List<Vector> { points.map(((x, y)) => vec3(x, y, 0.0)) }
 
-// Whether two segments cross, as seen from above. Ones that barely touch don't count.
-pub fn cross(a: Vector, b: Vector, c: Vector, d: Vector) -> Bool {
-  are_apart(a, b, c, d) and are_apart(c, d, a, b)
+// Whether the line between two points on the ground ends on the other side of a parting.
+pub fn is_across(from: Vector, to: Vector, parting: [Vector]) -> Bool {
+  var net = 0
+  for k in 1..parting.size {
+    (a, b) = (parting[k - 1], parting[k])
+    if is_left(a, b, from) != is_left(a, b, to) {
+      net += Int(is_left(from, to, b)) - Int(is_left(from, to, a))
+    }
+  }
+
+  net != 0
 }
 
-fn are_apart(a: Vector, b: Vector, c: Vector, d: Vector) -> Bool {
-  (side_of_c, side_of_d) = ((b - a).cross(c - a).z, (b - a).cross(d - a).z)
-  min(side_of_c, side_of_d) < -1e-5 and max(side_of_c, side_of_d) > 1e-5
+fn is_left(from: Vector, to: Vector, point: Vector) -> Bool {
+  (to - from).cross(point - from).z > 0.0
 }

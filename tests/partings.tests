@@ -1,7 +1,7 @@
 import fur { Coat, Groom, Vector }
 import vectors { vec3 }
 import ../core/meshes { Tick, ball, is_near, on_square, square, turn }
-import ./helpers { cross, grown, guide, guide_numbers, line, reach, root, up }
+import ./helpers { grown, guide, guide_numbers, is_across, line, reach, root, up }
 
 const leftward: Vector = vec3(-0.2, 0.0, 0.1)
 const rightward: Vector = vec3(0.2, 0.0, 0.1)
@@ -38,11 +38,11 @@ test "guides mix again past the end of a parting" {
 
 test "a ring inside one triangle keeps its guide to itself" {
   ring = line([(0.6, 0.1), (0.9, 0.1), (0.9, 0.4), (0.6, 0.4), (0.6, 0.1)])
-  guides = [guide(0.7, 0.2), guide(0.5, 0.5), guide(0.95, 0.05)]
+  guides = [guide(0.7, 0.2), guide(0.5, 0.2)]
   groom = Groom { mesh: square(1), guides, partings: [ring] }
   for strand in grown(groom, 300) {
     is_inside = 0.6 < root(strand).x < 0.9 and 0.1 < root(strand).y < 0.4
-    expect if is_inside { guide_numbers(strand) == [0] } else { not guide_numbers(strand).has(0) }
+    expect guide_numbers(strand) == [if is_inside { 0 } else { 1 }]
   }
 }
 
@@ -53,11 +53,10 @@ test "a parting around a ball keeps the two halves apart" {
     mesh: ball(each(12, 13)),
     guides: [[north, north * 1.2], [south, south * 1.2]],
     partings: [equator],
-    unguided_length: 0.1,
   }
 
   for strand in grown(groom, 400) {
-    if root(strand).z > 0.01 { expect not guide_numbers(strand).has(1) }
+    if root(strand).z > 0.01 { expect guide_numbers(strand) == [0] }
     if root(strand).z < -0.01 { expect guide_numbers(strand) == [1] }
   }
 }
@@ -110,9 +109,7 @@ test "no strand borrows across any parting" (
 
   for strand in grown(groom, 20) {
     for number in guide_numbers(strand) {
-      for k in 1..parting.size {
-        expect not cross(root(strand), roots[number], parting[k - 1], parting[k])
-      }
+      expect not is_across(root(strand), roots[number], parting)
     }
   }
 }

@@ -1,0 +1,103 @@
+import fur { Groom, Vector }
+import vectors { vec3 }
+import extra/space { angle_between }
+import ../core/meshes { is_near, sheet, square, turn, with_hole }
+import ./helpers { grown, guide, guide_numbers, line, reach, root, up }
+
+const lean: Vector = vec3(0.1, 0.05, 0.1)
+
+fn is_in_pond(point: Vector) -> Bool { 0.25 < point.x < 0.75 and 0.25 < point.y < 0.75 }
+
+test "a guide reaches around a hole, and keeps its direction" {
+  groom = Groom {
+    mesh: with_hole(square(each(4, 16)), is_in_pond),
+    guides: [guide(0.1, 0.5, lean)],
+  }
+
+  for strand in grown(groom, 500) { expect is_near(reach(strand), lean) }
+}
+
+test "a hole is no way past a parting" {
+  groom = Groom {
+    mesh: with_hole(square(8), is_in_pond),
+    guides: [guide(0.2, 0.5), guide(0.8, 0.5)],
+    partings: [line([(0.5, 0.0), (0.5, 1.0)])],
+  }
+
+  for strand in grown(groom, 500) {
+    expect guide_numbers(strand) == [if root(strand).x < 0.5 { 0 } else { 1 }]
+  }
+}
+
+test "every fold of a zigzag parting follows the guide on its own side" {
+  zigzag = List.filled_by(11, i => vec3(if i % 2 == 0 { 0.4 } else { 0.6 }, F64(i) / 10.0, 0.0))
+  groom = Groom {
+    mesh: square(each(1, 10)),
+    guides: [guide(0.3, 0.1), guide(0.7, 0.9)],
+    partings: [zigzag],
+  }
+
+  for strand in grown(groom, 1000) {
+    parting_x = 0.6 - 0.2 * ((root(strand).y * 10.0).floor_mod(2.0) - 1.0).abs()
+    expect guide_numbers(strand) == [if root(strand).x < parting_x { 0 } else { 1 }]
+  }
+}
+
+test "a detour doesn't go around the end of a parting" {
+  groom = Groom {
+    mesh: square(4),
+    guides: [guide(0.4, 0.2)],
+    partings: [line([(0.5, 0.0), (0.5, 0.5)])],
+    unguided_length: 0.1,
+  }
+
+  for strand in grown(groom, 500) {
+    at = root(strand)
+    is_behind = at.x > 0.5 and at.y - 0.2 < 3.0 * (at.x - 0.4)
+    expect strand.guides.is_empty() == is_behind
+  }
+}
+
+test "a short parting on the rim of a thin fold is heeded" {
+  hairpin = sheet(20, 10, (x, y) => vec3((1.0 - 2.0 * x).abs(), y, x * 0.02))
+  groom = Groom {
+    mesh: hairpin,
+    guides: [[vec3(0.2, 0.5, 0.008), vec3(0.2, 0.5, -0.1)]],
+    partings: [[vec3(0.0, 0.2, 0.01), vec3(0.0, 0.8, 0.01)]],
+    unguided_length: 0.1,
+  }
+
+  for strand in grown(groom, 500) {
+    if root(strand).z < 0.01 { expect guide_numbers(strand) == [0] }
+    if root(strand).z > 0.01 and 0.3 < root(strand).y < 0.7 { expect strand.guides == [] }
+  }
+}
+
+// A thin tube that winds nearly twice around the z axis.
+fn on_coil(along: F64, around: F64) -> Vector {
+  (angle, radius) = (12.0 * along, 1.0 + 0.1 * turn(around).cos())
+  vec3(radius * angle.cos(), radius * angle.sin(), 0.1 * turn(around).sin() + along)
+}
+
+fn combed_along_coil(along: F64) -> List<Vector> {
+  [on_coil(along, 0.0), on_coil(along + 0.002, 0.0)]
+}
+
+test "one guide reaches the whole of a coiled tail" {
+  groom = Groom { mesh: sheet(120, 10, on_coil), guides: [combed_along_coil(0.0)] }
+  for strand in grown(groom, 1000) { expect guide_numbers(strand) == [0] }
+}
+
+test "a dozen guides comb a coiled tail along its length, on every side" {
+  guides = List.filled_by(12, i => combed_along_coil((F64(i) + 0.5) / 12.0))
+  for strand in grown(Groom { mesh: sheet(120, 10, on_coil), guides }, 1000) {
+    expect angle_between(reach(strand), up.cross(root(strand))).to_degrees() < 35.0
+  }
+}
+
+test "a guide doesn't jump to a separate piece" {
+  islands = with_hole(square(5), point => 0.4 < point.x < 0.6)
+  for strand in grown(Groom { mesh: islands, guides: [guide(0.4, 0.5), guide(1.0, 1.0)] }, 200) {
+    expect guide_numbers(strand) == [if root(strand).x < 0.5 { 0 } else { 1 }]
+  }
+}
