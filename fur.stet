@@ -7,17 +7,23 @@ pub module
 
 import parallel
 import ./core/curve { Curve, Segment }
+import ./core/curling
 import ./core/density
 import ./core/ground { Ground }
 import ./core/guides { Blend, Guides }
+import ./core/layers { Layers }
 import ./core/problem { is_length }
 import ./core/roots { Roots }
 import ./core/surface { Surface }
+import ./core/trimming
 import ./core/walk { Site }
 
 pub type Vector = surface.Vector
 pub type Mesh = surface.Mesh
 pub type Density = density.Density
+pub type Layer = layers.Layer
+pub type Curl = curling.Curl
+pub type Trim = trimming.Trim
 pub type Influence = guides.Influence
 pub type Problem = problem.Problem
 
@@ -29,6 +35,8 @@ pub data Groom {
   density: Density = :even,
   // Lines on or near the surface, across which no strand borrows from a guide.
   partings: List<List<Vector>> = [],
+  // These are applied in order, after blending.
+  layers: List<Layer> = [],
   seed: Int = 0,
   // How many segments a strand has before it's trimmed.
   segments: Int = 12,
@@ -53,6 +61,7 @@ pub type Coat {
   ground: Ground,
   roots: Roots,
   guides: Guides,
+  layers: Layers,
   segments: Size,
   unguided_length: F64?,
 }
@@ -66,6 +75,7 @@ pub fn Coat.new(groom: Groom) -> Coat fails Problem {
   Coat {
     roots: Roots.new(ground.surface, density.patches(groom.density, groom.mesh), groom.seed),
     guides: Guides.new(ground, groom.guides, segments),
+    layers: Layers.new(groom.layers, groom.seed),
     ground,
     segments,
     unguided_length: groom.unguided_length,
@@ -80,7 +90,8 @@ pub fn Coat.grow(self, count: Size) -> List<Strand> fails Problem {
 // Grows one strand, without those before it. It fails only with `:unguided`.
 pub fn Coat.strand(self, rank: Size) -> Strand fails Problem {
   root = Site.new(@ground.surface, @roots.spot(@ground.surface, rank))
-  blend = @guides.blend(@ground, root) else @upright(root)
+  var blend = @guides.blend(@ground, root) else @upright(root)
+  @layers.apply(edit blend, rank)
   Strand {
     rank,
     triangle: root.spot.triangle,

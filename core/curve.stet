@@ -6,6 +6,11 @@ import ./surface { Vector }
 // The direction is a unit vector.
 pub data Segment { direction: Vector, length: F64 }
 
+// Points the segment along `toward`, or leaves it as it is if that's zero.
+pub fn Segment.aim(edit self, toward: Vector) {
+  if toward.normalize() is some(direction) { @direction = direction }
+}
+
 pub data Curve { root: Vector, segments: List<Segment> }
 
 // Returns the curve through these points, or none unless two of them differ.

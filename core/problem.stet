@@ -14,6 +14,7 @@ pub type Problem =
   | bad_guide(Int)
   | guide_on_parting(Int)
   | bad_parting(Int)
+  | bad_layer(Int)
   | bad_segments
   | bad_unguided_length
   // It holds the triangle of a root that no guide reaches.
@@ -31,6 +32,7 @@ pub Problem is Shown {
       :bad_guide(i) => "guide {i} needs two different points, and coordinates within 1e60 of 0"
       :guide_on_parting(i) => "guide {i} is rooted on a parting, and leans to neither side"
       :bad_parting(i) => "parting {i} needs two different points, and coordinates within 1e60 of 0"
+      :bad_layer(i) => "layer {i} has a setting that's out of range"
       :bad_segments => "a strand needs at least one segment"
       :bad_unguided_length => "unguided_length has to be over 0 and at most 1e60"
       :unguided(i) => "no guide reaches a root on triangle {i}: add one, or set unguided_length"
@@ -44,3 +46,5 @@ pub fn is_in_range(point: Vec3<F64>) -> Bool {
 }
 
 pub fn is_length(length: F64) -> Bool { 0.0 < length <= max_coordinate }
+
+pub fn is_fraction(x: F64) -> Bool { 0.0 <= x <= 1.0 }

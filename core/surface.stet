@@ -189,3 +189,11 @@ fn weights_of(point: Vector, corners: [Vector; 3]) -> Vector {
   // In a sliver, rounding can leave no area at all.
   if total > 0.0 { areas / total } else { vec3(1.0, 1.0, 1.0) / 3.0 }
 }
+
+// Turns a tangent by the smallest rotation that takes one unit normal to the other.
+pub fn tilted(tangent: Vector, from: Vector, to: Vector) -> Vector {
+  closeness = 1.0 + from.dot(to)
+
+  // If the normals are opposite, the tangent is at right angles to both already.
+  if closeness < 1e-9 { tangent } else { tangent - (from + to) * (tangent.dot(to) / closeness) }
+}

@@ -4,7 +4,7 @@
 // straight line on flat ground and a great circle on a ball.
 import arrays
 import vectors { Vec2, vec2, vec3 }
-import ./surface { Edge, Spot, Surface, Vector, corner_weights, next_corner }
+import ./surface { Edge, Spot, Surface, Vector, corner_weights, next_corner, tilted }
 
 // The plane is aimed this far inside each end's triangle, so that it cuts that triangle even if the
 // end is on an edge or a corner.
@@ -123,12 +123,4 @@ fn on_edge(index: Int, along: F64) -> Vector {
 fn plane_normal(start: Site, goal: Site) -> Vector {
   chord = (goal.base - start.base) + (goal.aim - start.aim)
   (start.normal + goal.normal).cross(chord).normalize_or_zero()
-}
-
-// Turns a tangent by the smallest rotation that takes one unit normal to the other.
-fn tilted(tangent: Vector, from: Vector, to: Vector) -> Vector {
-  closeness = 1.0 + from.dot(to)
-
-  // If the normals are opposite, the tangent is at right angles to both already.
-  if closeness < 1e-9 { tangent } else { tangent - (from + to) * (tangent.dot(to) / closeness) }
 }
