@@ -7,6 +7,7 @@ pub module
 
 import parallel
 import ./core/curve { Curve, Segment }
+import ./core/clumping
 import ./core/curling
 import ./core/density
 import ./core/ground { Ground }
@@ -22,6 +23,7 @@ pub type Vector = surface.Vector
 pub type Mesh = surface.Mesh
 pub type Density = density.Density
 pub type Layer = layers.Layer
+pub type Clump = clumping.Clump
 pub type Curl = curling.Curl
 pub type Trim = trimming.Trim
 pub type Influence = guides.Influence
@@ -72,14 +74,10 @@ pub fn Coat.new(groom: Groom) -> Coat fails Problem {
   if groom.unguided_length is some(length) and not is_length(length) { fail :bad_unguided_length }
 
   ground = Ground.new(Surface.new(groom.mesh), groom.partings)
-  Coat {
-    roots: Roots.new(ground.surface, density.patches(groom.density, groom.mesh), groom.seed),
-    guides: Guides.new(ground, groom.guides, segments),
-    layers: Layers.new(groom.layers, groom.seed),
-    ground,
-    segments,
-    unguided_length: groom.unguided_length,
-  }
+  roots = Roots.new(ground.surface, density.patches(groom.density, groom.mesh), groom.seed)
+  guides = Guides.new(ground, groom.guides, segments)
+  layers = Layers.new(groom.layers, groom.seed, ground, roots, guides)
+  Coat { ground, roots, guides, layers, segments, unguided_length: groom.unguided_length }
 }
 
 // Grows the strands of ranks 0 to `count - 1`, on all cores. It fails only with `:unguided`.
@@ -91,7 +89,7 @@ pub fn Coat.grow(self, count: Size) -> List<Strand> fails Problem {
 pub fn Coat.strand(self, rank: Size) -> Strand fails Problem {
   root = Site.new(@ground.surface, @roots.spot(@ground.surface, rank))
   var blend = @guides.blend(@ground, root) else @upright(root)
-  @layers.apply(edit blend, rank)
+  @layers.apply(edit blend, rank, root, @ground, @guides)
   Strand {
     rank,
     triangle: root.spot.triangle,

@@ -27,6 +27,13 @@ pub fn Curve.through(points: [Vector]) -> Curve? {
 
 pub fn Curve.length(self) -> F64 { @segments.sum(segment => segment.length) }
 
+// From the root to the tip.
+pub fn Curve.reach(self) -> Vector {
+  var total = Vector.zero()
+  for segment in @segments { total += segment.direction * segment.length }
+  total
+}
+
 pub fn Curve.points(self) -> List<Vector> {
   var points = List.filled(@segments.size + 1, @root)
   for i, segment in @segments {

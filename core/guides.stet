@@ -59,6 +59,10 @@ fn Anchors.in_sight(self, ground: Ground, root: Site) -> Sighting {
   Sighting { found, is_any_hidden }
 }
 
+pub fn Guides.is_in_sight(self, ground: Ground, guide: Int, root: Site) -> Bool {
+  ground.straight_way(root, @anchors.sites[guide]) is :arrived(_)
+}
+
 fn Guides.nearest_sources(self, ground: Ground, root: Site) -> Sources {
   sighting = @anchors.in_sight(ground, root)
   var found = take sighting.found

@@ -1,37 +1,74 @@
 // Checks a groom's layers, and applies them in order.
+import parallel
 import random
 import splitmix
+import ./clumping { Clump, Clumps, Leader }
 import ./curling { Curl }
-import ./guides { Blend }
+import ./ground { Ground }
+import ./guides { Blend, Guides }
 import ./problem { Problem }
+import ./roots { Roots }
 import ./trimming { Trim }
+import ./walk { Site }
 
-pub type Layer = curl(Curl) | trim(Trim)
+pub type Layer = clump(Clump) | curl(Curl) | trim(Trim)
 
 // A layer that's ready to apply. The numbers are seeds.
-type Stage = curl(Curl, u64) | trim(Trim, u64)
+type Stage = clump(Clumps) | curl(Curl, u64) | trim(Trim, u64)
 
 pub type Layers { stages: List<Stage> }
 
-pub fn Layers.new(layers: [Layer], seed: Int) -> Layers {
+pub fn Layers.new(
+  layers: [Layer],
+  seed: Int,
+  ground: Ground,
+  roots: Roots,
+  guides: Guides,
+) -> Layers {
   // Each kind draws its own seeds, so that adding a curl doesn't change how a trim falls.
   var state = u64.wrap(seed)
   var curl_seeds = splitmix.next(edit state), trim_seeds = splitmix.next(edit state)
-  var stages = List<Stage>()
+  var ready = Layers { stages: [] }
   for i, layer in layers {
-    stages.push(match layer {
+    stage: Stage = match layer {
+      :clump(clump) if clump.is_valid() => {
+        :clump(Clumps.new(clump, ready.leaders(clump.count, ground, roots, guides)))
+      }
       :curl(curl) if curl.is_valid() => :curl(curl, splitmix.next(edit curl_seeds))
       :trim(trim) if trim.is_valid() => :trim(trim, splitmix.next(edit trim_seeds))
-      :curl(_) | :trim(_) => fail Problem.bad_layer(i)
-    })
+      :clump(_) | :curl(_) | :trim(_) => fail Problem.bad_layer(i)
+    }
+
+    ready.stages.push(stage)
   }
 
-  Layers { stages }
+  ready
 }
 
-pub fn Layers.apply(self, edit blend: Blend, rank: Size) {
+// Grows the first strands through the layers so far. One that no guide reaches leads no clump.
+fn Layers.leaders(self, count: Size, ground: Ground, roots: Roots, guides: Guides) -> List<Leader> {
+  grown = parallel.filled_by(count, rank => @leader(rank, ground, roots, guides))
+  grown.filter_map(leader => leader)
+}
+
+fn Layers.leader(self, rank: Size, ground: Ground, roots: Roots, guides: Guides) -> Leader? {
+  root = Site.new(ground.surface, roots.spot(ground.surface, rank))
+  var blend = try guides.blend(ground, root)
+  @apply(edit blend, rank, root, ground, guides)
+  Leader { root, blend }
+}
+
+pub fn Layers.apply(
+  self,
+  edit blend: Blend,
+  rank: Size,
+  root: Site,
+  ground: Ground,
+  guides: Guides,
+) {
   for stage in @stages {
     match stage {
+      :clump(clumps) => clumps.apply(edit blend, root, ground, guides)
       :curl(curl, seed) => curl.apply(edit blend.curve, random_fraction(seed, rank))
       :trim(trim, seed) => trim.apply(edit blend.curve, random_fraction(seed, rank))
     }

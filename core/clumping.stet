@@ -1,0 +1,98 @@
+// Draws strands toward the leaders of their clumps.
+import ./curve { Curve }
+import ./ground { Ground }
+import ./guides { Blend, Guides, Influence }
+import ./nearby { Nearby }
+import ./problem { is_fraction }
+import ./walk { Site }
+
+// A strand that may join none of this many nearest clumps stays loose.
+const max_tried = 6
+
+// The strands of the first `count` ranks each lead a clump, and the others join the nearest. A
+// point that's the fraction t along a strand moves `strength * t^taper` of the way to its leader.
+// So a low taper makes ropes, and a high one gathers only the tips.
+pub data Clump { count: Size, strength: F64 = 0.8, taper: F64 = 1.0 }
+
+internal fn Clump.is_valid(self) -> Bool {
+  @count >= 1 and is_fraction(@strength) and @taper > 0.0 and @taper.is_finite()
+}
+
+// A leading strand, as the earlier layers left it.
+pub data Leader { root: Site, blend: Blend }
+
+pub type Clumps { settings: Clump, leaders: List<Leader>, nearby: Nearby }
+
+pub fn Clumps.new(settings: Clump, take leaders: List<Leader>) -> Clumps {
+  Clumps { settings, nearby: Nearby.new(leaders.map(leader => leader.root.position)), leaders }
+}
+
+pub fn Clumps.apply(self, edit blend: Blend, root: Site, ground: Ground, guides: Guides) {
+  if @settings.strength == 0.0 { return }
+  leader = @leaders[@nearest_joinable(blend, root, ground, guides) else return]
+  if leader.root.spot == root.spot { return }
+
+  @settings.bend(edit blend.curve, leader.blend.curve)
+  mean_pull = @settings.strength / (@settings.taper + 1.0)
+  blend.influences = mixed(blend.influences, leader.blend.influences, mean_pull)
+}
+
+// Following a leader borrows from its guides. Near the end of a parting, a leader that's in sight
+// may have a guide that isn't, so each of those is checked too.
+fn Clumps.nearest_joinable(self, blend: Blend, root: Site, ground: Ground, guides: Guides) -> Int? {
+  var chosen: Int? = none, tried = 0
+  @nearby.search(root.position, i => {
+    leader = @leaders[i]
+    may_join = ground.straight_way(root, leader.root) is :arrived(_)
+      and leader.blend.influences.all(theirs => {
+        blend.influences.any(own => own.guide == theirs.guide)
+          or guides.is_in_sight(ground, theirs.guide, root)
+      })
+
+    if may_join { chosen = i }
+    tried += 1
+    if may_join or tried == max_tried { -1.0 } else { F64.infinity() }
+  })
+
+  chosen
+}
+
+fn Clump.bend(self, edit curve: Curve, leader: Curve) {
+  // Where hair lies flat, a strand may start ahead of its leader. It's matched with the part of the
+  // leader that's beside it, or it would have to double back.
+  head_start = (curve.root - leader.root).dot(leader.reach().normalize_or_zero())
+
+  full_length = curve.length()
+  var tape = leader.tape(), distance = 0.0
+  var unbent = curve.root, last_target = curve.root, reached = curve.root
+  for edit segment in curve.segments {
+    distance += segment.length
+    unbent += segment.direction * segment.length
+    pull = @strength * (distance / full_length).pow(@taper)
+    target = unbent.mix(tape.advance_to(distance + head_start), pull)
+
+    // A segment can't stretch or shrink to end on its target. Only the sideways part of the miss is
+    // made up in the next one, since making up for an overshoot would kink the strand.
+    step = target - last_target
+    along = step.normalize_or_zero()
+    miss = last_target - reached
+    segment.aim(step + miss - along * miss.dot(along))
+    reached += segment.direction * segment.length
+    last_target = target
+  }
+}
+
+// Moves `share` of the weight to the leader's guides.
+fn mixed(own: [Influence], leaders: [Influence], share: F64) -> List<Influence> {
+  var all = own.map(each => Influence { ..each, weight: each.weight * (1.0 - share) })
+  for each in leaders {
+    if all.find_where(other => other.guide == each.guide) is some(i) {
+      all[i].weight += each.weight * share
+    } else {
+      all.push(Influence { ..each, weight: each.weight * share })
+    }
+  }
+
+  all.sort_by(each => -each.weight)
+  all
+}

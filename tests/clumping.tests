@@ -1,0 +1,81 @@
+import fur { Clump, Coat, Curl, Groom, Layer, Vector }
+import vectors { vec3 }
+import ../core/meshes { is_near, square }
+import ./helpers { grown, guide, guide_numbers, is_across, line, reach, root, tip, up }
+
+fn lawn(layers: List<Layer>, comb: Vector = up) -> Groom {
+  Groom { mesh: square(2), guides: [guide(0.5, 0.5, comb)], layers, segments: 24 }
+}
+
+test "tips gather at the nearest leader, by as much as the strength says" {
+  strength = each(0.5, 1.0)
+  strands =
+    grown(lawn([:clump(Clump { count: 16, strength, taper: each(0.5, 1.0, 2.0) })], up * 3.0), 200)
+  for strand in strands {
+    leader = strands[..16].min_by(other => (root(other) - root(strand)).length()) else panic("16")
+    expect is_near(reach(leader), up * 3.0)
+    expected = root(strand).mix(root(leader), strength)
+    expect (tip(strand) - expected).xy().length() < 0.005
+  }
+}
+
+test "a clump of no strength changes nothing" {
+  expect grown(lawn([:clump(Clump { count: 3, strength: 0.0 })]), 20) == grown(lawn([]), 20)
+}
+
+test "hair that lies flat doesn't double back to join a clump" {
+  flat = vec3(0.2, 0.0, 0.01)
+  for strand in grown(lawn([:clump(Clump { count: 4, strength: 1.0 })], flat), 200) {
+    for i in 1..strand.points.size {
+      expect (strand.points[i] - strand.points[i - 1]).dot(flat) > 0.0
+    }
+  }
+}
+
+test "a clump after a curl makes a ringlet" {
+  clump: Layer = :clump(Clump { count: 1, strength: 1.0, taper: 0.01 })
+  groom = lawn([:curl(Curl { radius: 1.0, pitch: 20.0 }), clump], up * 50.0)
+  strands = grown(groom, 20)
+  for strand in strands {
+    expect is_near(strand.points[18], strands[0].points[18], 0.3)
+  }
+}
+
+test "a clump doesn't reach over a parting" {
+  groom = Groom {
+    ..lawn([:clump(Clump { count: 1, strength: 1.0 })]),
+    guides: [guide(0.5, 1.0)],
+    partings: [line([(0.5, 0.0), (0.5, 0.9)])],
+  }
+
+  strands = grown(groom, 200)
+  for strand in strands[1..] {
+    is_loose = is_near(reach(strand), up * 0.2)
+    expect is_loose == is_across(root(strand), root(strands[0]), groom.partings[0])
+  }
+}
+
+test "a leader doesn't pass on a guide that's across a parting from the strand" {
+  groom = Groom {
+    ..lawn([:clump(Clump { count: each(2, 5, 9) })]),
+    guides: [guide(0.45, 0.3), guide(0.55, 0.3)],
+    partings: [line([(0.5, 0.0), (0.5, 0.35)])],
+  }
+
+  for strand in grown(groom, 500) {
+    for number in guide_numbers(strand) {
+      expect not is_across(root(strand), groom.guides[number][0], groom.partings[0])
+    }
+  }
+}
+
+test "a clump whose setting is out of range is refused" {
+  bad = each(
+    Clump { count: 0 },
+    Clump { count: 1, strength: 1.5 },
+    Clump { count: 1, strength: F64.nan() },
+    Clump { count: 1, taper: 0.0 },
+  )
+
+  expect Coat.new(lawn([:clump(bad)])) fails :bad_layer(0)
+}
