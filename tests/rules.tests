@@ -1,0 +1,146 @@
+// Tries the rules in NOTES.md on generated grooms.
+import fur { Clump, Coat, Curl, Groom, Layer, Trim, Vector }
+import vectors { vec3 }
+import ../core/meshes { Tick, ball, is_near, on_square, sheet, square, with_hole }
+import ./helpers { grown, guide, guide_numbers, is_across, length, line, root, up }
+
+type Land = flat | hilly | holed | round
+type Styling = clump(Tick, Tick, Tick) | curl(Tick, Tick) | trim(Tick, Tick)
+type Comb { at: (Tick, Tick), middle: (i8, i8, i8), tip: (i8, i8) }
+
+type Plan {
+  land: Land,
+  combs: List<Comb>,
+  joints: List<(Tick, Tick)>,
+  stylings: List<Styling>,
+  segments: Tick,
+  seed: Int,
+}
+
+const center: Vector = vec3(0.5, 0.5, 0.0)
+
+fn fraction(tick: Tick) -> F64 { F64(tick) / 24.0 }
+
+fn Styling.layer(self) -> Layer {
+  match self {
+    :clump(count, strength, taper) => :clump(Clump {
+      count: count + 1,
+      strength: fraction(strength),
+      taper: 0.01 + 3.0 * fraction(taper),
+    })
+    :curl(radius, pitch) => :curl(Curl { radius: fraction(radius), pitch: 0.001 + fraction(pitch) })
+    :trim(longest, ragged) =>
+      :trim(Trim { max_length: 0.01 + fraction(longest), ragged: fraction(ragged) })
+  }
+}
+
+// The roots are set off the grid, so that none is on the parting.
+fn Comb.points(self) -> List<Vector> {
+  start = on_square(@at.0, @at.1) * 0.97 + vec3(0.0113, 0.0171, 0.0)
+  middle = start + vec3(F64(@middle.0), F64(@middle.1), F64(@middle.2)) / 256.0
+  [start, middle, middle + vec3(F64(@tip.0) + 0.3, F64(@tip.1) + 0.7, 20.0) / 256.0]
+}
+
+fn Plan.groom(self) -> Groom {
+  mesh = match @land {
+    :flat => square(3)
+    :hilly => sheet(6, 6, (x, y) => vec3(x, y, 0.2 * (7.0 * x).sin() * (5.0 * y).cos()))
+    :holed => with_hole(square(6), point => (point - center).length() < 0.25)
+    :round => ball(6)
+  }
+
+  joints = @joints.first_items(4).map(((x, y)) => on_square(x, y))
+  var guides = [guide(0.91, 0.07)] + @combs.first_items(12).map(comb => comb.points())
+
+  // A guide that lands on a parting may be refused, so they're kept off the ball's equator, and
+  // off the corners of the hole, to which those above it would be attached.
+  if @land == :round {
+    guides = guides.map(points => points.map(point => point + up * 0.3))
+  }
+
+  if @land == :holed {
+    guides.retain(points => (points[0] - center).length() > 0.35)
+  }
+
+  Groom {
+    mesh,
+    guides,
+    partings: [line([(0.0, 0.3), (0.5, 0.5)]) + joints],
+    layers: @stylings.first_items(5).map(styling => styling.layer()),
+    seed: @seed,
+    segments: @segments + 1,
+    unguided_length: 0.1,
+  }
+}
+
+test "fewer strands are exactly the first part of more" (plan: Plan, fewer: Tick) {
+  // Two coats are made, so this also shows that a groom always gives the same one.
+  more = grown(plan.groom(), 40)
+  coat = Coat.new(plan.groom())
+  expect coat.grow(fewer) == more[..fewer]
+  expect coat.strand(39) == more[39]
+}
+
+test "clumping and curling keep each strand's length and root" (plan: Plan) {
+  groom = plan.groom()
+  plain = grown(Groom { ..groom, layers: groom.layers.filter(layer => layer is :trim(_)) }, 30)
+  for strand in grown(groom, 30) {
+    before = plain[strand.rank]
+    expect length(strand).is_near(length(before), 1e-13)
+    expect root(strand) == root(before)
+    expect (strand.triangle, strand.barycentric) == (before.triangle, before.barycentric)
+  }
+}
+
+test "no layer brings in a guide from across a parting" (plan: Plan) {
+  groom = Plan { ..plan, land: :flat }.groom()
+  for strand in grown(groom, 40) {
+    for number in guide_numbers(strand) {
+      expect not is_across(root(strand), groom.guides[number][0], groom.partings[0])
+    }
+  }
+}
+
+test "recombing a guide changes only the strands that record it" (plan: Plan, pick: u8) {
+  var groom = plan.groom()
+  before = grown(groom, 40)
+  number = Int(pick) % groom.guides.size
+  start = groom.guides[number][0]
+  groom.guides[number] = [start, start + vec3(-0.3, 0.2, 0.4)]
+  for strand in grown(groom, 40) {
+    if not guide_numbers(before[strand.rank]).has(number) { expect strand == before[strand.rank] }
+  }
+}
+
+test "a strand lists each of its guides once, heaviest first, with weights that add up" (
+  plan: Plan,
+) {
+  for strand in grown(plan.groom(), 30) {
+    weights = strand.guides.map(each => each.weight)
+    expect Set.of(guide_numbers(strand)).size == weights.size
+    expect every i in 1..weights.size { weights[i - 1] >= weights[i] > 0.0 }
+    expect weights.is_empty() or weights.sum().is_near(1.0, 1e-12)
+  }
+}
+
+test "a coat is the same at any scale" {
+  scale = each(2.0.powi(-100), 2.0.powi(100))
+  groom = Groom {
+    mesh: ball(6),
+    guides: [guide(1.0, 0.1), guide(-0.7, 0.7), guide(0.1, -1.0)],
+    partings: [line([(0.8, 0.6), (0.0, 1.0)])],
+    layers: [:clump(Clump { count: 5 })],
+    unguided_length: 0.1,
+  }
+
+  var scaled = Groom { ..groom, unguided_length: 0.1 * scale }
+  for edit vertex in scaled.mesh.vertices { vertex *= scale }
+  scaled.guides = groom.guides.map(points => points.map(point => point * scale))
+  scaled.partings = groom.partings.map(points => points.map(point => point * scale))
+  expected = grown(groom, 50)
+  for strand in grown(scaled, 50) {
+    for i, point in strand.points {
+      expect is_near(point / scale, expected[strand.rank].points[i])
+    }
+  }
+}
