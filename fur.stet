@@ -12,6 +12,7 @@ import ./core/curling
 import ./core/density
 import ./core/ground { Ground }
 import ./core/guides { Blend, Guides }
+import ./core/image
 import ./core/layers { Layers }
 import ./core/problem { is_length }
 import ./core/roots { Roots }
@@ -22,6 +23,7 @@ import ./core/walk { Site }
 pub type Vector = surface.Vector
 pub type Mesh = surface.Mesh
 pub type Density = density.Density
+pub type Image = image.Image
 pub type Layer = layers.Layer
 pub type Clump = clumping.Clump
 pub type Curl = curling.Curl

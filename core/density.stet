@@ -1,5 +1,6 @@
 // Turns a density map into patches of the surface, over each of which the density is linear.
 import arrays
+import ./image { Image }
 import ./problem { Problem }
 import ./surface { Mesh, Surface, Vector, corner_weights, weighted_sum }
 
@@ -8,6 +9,7 @@ pub type Density =
   | even
   // One value for each vertex, blended across each triangle.
   | per_vertex(List<F64>)
+  | image(Image)
 
 // A triangular part of one of the surface's triangles. Each corner is given as a spot's weights.
 pub data Patch { triangle: Int, corners: [Vector; 3], densities: [F64; 3] }
@@ -19,6 +21,16 @@ pub fn patches(density: Density, mesh: Mesh) -> List<Patch> {
     :per_vertex(values) => {
       if values.size != mesh.vertices.size { fail Problem.bad_density_size }
       whole_triangles(mesh, scaled(values))
+    }
+    :image(picture) => {
+      picture.check_fit(mesh)
+      dimmed = Image { ..picture, values: scaled(picture.values) }
+      var found = List<Patch>()
+      for triangle, vertices in mesh.triangles {
+        dimmed.add_patches(triangle, vertices, edit found)
+      }
+
+      found
     }
   }
 }

@@ -10,6 +10,7 @@ pub type Problem =
   | no_area
   | bad_density_size
   | bad_density(Int)
+  | bad_uv(Int)
   | no_density
   | bad_guide(Int)
   | guide_on_parting(Int)
@@ -28,6 +29,7 @@ pub Problem is Shown {
       :no_area => "the surface has no area to grow on"
       :bad_density_size => "the density map's size doesn't match what it covers"
       :bad_density(i) => "density value {i} is negative or isn't finite"
+      :bad_uv(i) => "vertex {i} has a texture coordinate that isn't from 0 to 1"
       :no_density => "the density is zero all over the surface"
       :bad_guide(i) => "guide {i} needs two different points, and coordinates within 1e60 of 0"
       :guide_on_parting(i) => "guide {i} is rooted on a parting, and leans to neither side"

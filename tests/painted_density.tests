@@ -1,0 +1,58 @@
+import fur { Coat, Groom, Image }
+import vectors { vec2 }
+import ../core/meshes { square }
+import ./helpers { grown, guide, root }
+
+fn painted(cells: Int, width: Size, height: Size, values: List<F64>) -> Groom {
+  mesh = square(cells)
+  picture = Image { width, height, values, uvs: mesh.vertices.map(vertex => vertex.xy()) }
+  Groom { mesh, guides: [guide(0.5, 0.5)], density: :image(picture), segments: 1 }
+}
+
+type Shade = Int where 0 <= it <= 3
+
+test "each pixel gets its share of the roots, and a black one gets none" (
+  shades: [Shade; 15],
+  seed: Int,
+) {
+  total = shades.sum()
+  if total == 0 { return }
+  groom = Groom { ..painted(each(1, 4), 5, 3, shades.map(shade => F64(shade))), seed }
+  var found = [0; 15]
+  for strand in grown(groom, 600) {
+    (column, row) =
+      ((root(strand).x * 5.0).to_int_clamped(), (root(strand).y * 3.0).to_int_clamped())
+    found[row * 5 + column] += 1
+  }
+
+  for i, shade in shades {
+    expect if shade == 0 { found[i] == 0 } else { (found[i] - 600 * shade / total).abs() <= 12 }
+  }
+}
+
+test "one bright pixel in a large picture gets every root" {
+  var values = List.filled(256 * 256, 0.0)
+  values[200 * 256 + 17] = 0.5
+  for strand in grown(painted(1, 256, 256, values), 50) {
+    expect 17.0 <= root(strand).x * 256.0 <= 18.0 and 200.0 <= root(strand).y * 256.0 <= 201.0
+  }
+}
+
+test "a mesh whose texture coordinates are all one point takes that pixel" {
+  uvs = List.filled(4, vec2(each(0.5, 1.0), 1.0))
+  groom = painted(1, 1, 1, [1.0])
+  picture = Image { width: 2, height: 1, values: [0.0, 1.0], uvs }
+  expect grown(Groom { ..groom, density: :image(picture) }, 10) == grown(groom, 10)
+}
+
+test "a picture that doesn't fit is refused" {
+  expect Coat.new(painted(1, each(0, 3, 1 << 50), 1 << 20, [1.0])) fails :bad_density_size
+  expect Coat.new(painted(1, 0, 0, [])) fails :no_density
+  expect Coat.new(painted(1, 2, 1, [1.0, -1.0])) fails :bad_density(1)
+
+  groom = painted(1, 1, 1, [1.0])
+  var picture = Image { width: 1, height: 1, values: [1.0], uvs: List.filled(3, vec2(0.0, 0.0)) }
+  expect Coat.new(Groom { ..groom, density: :image(picture) }) fails :bad_density_size
+  picture.uvs.push(vec2(each(-0.1, 1.1, F64.nan()), 0.0))
+  expect Coat.new(Groom { ..groom, density: :image(picture) }) fails :bad_uv(3)
+}
