@@ -1,0 +1,68 @@
+// Times the package on large grooms. Time a built program, since a development run is far slower.
+import fur { Clump, Coat, Curl, Groom, Image, Layer, Mesh, Trim, Vector }
+import random
+import vectors { vec3 }
+import ../demo/grooms
+import ../demo/shapes
+
+const strands = 100_000
+
+fn time(name: Str, groom: Groom) {
+  start = Clock.monotonic()
+  coat = Coat.new(groom)
+  ready = Clock.monotonic()
+  grown = coat.grow(strands)
+  end = Clock.monotonic()
+  Console.print(
+    "{name}: ready in {(ready - start).ms()} ms, {grown.size} strands in {(end - ready).ms()} ms"
+  )
+}
+
+// Guides that rise from vertices picked at random.
+fn scattered_guides(mesh: Mesh, count: Size) -> List<List<Vector>> {
+  var rng = random.new(1), guides = List<List<Vector>>()
+  for root in rng.sample(mesh.vertices, count) {
+    guides.push([root, root * 1.1 + vec3(0.05, 0.03, 0.01)])
+  }
+
+  guides
+}
+
+// A ball that's covered in steep knobs, so that many guides need a detour.
+fn knobbly_ball(rows: Int) -> Mesh {
+  var mesh = shapes.ball(rows)
+  for edit at in mesh.vertices {
+    at *= 1.0 + 0.6 * (9.0 * at.x).sin() * (9.0 * at.y).sin() * (9.0 * at.z).sin()
+  }
+
+  mesh
+}
+
+fn knobbly_groom(guides: Size, layers: List<Layer>) -> Groom {
+  mesh = knobbly_ball(158)
+  Groom { guides: scattered_guides(mesh, guides), mesh, layers }
+}
+
+fn noisy_lawn(pixels: Size) -> Groom {
+  lawn = grooms.lawn()
+  :image(path) = lawn.density else panic("the lawn is painted")
+  var rng = random.new(1), values = List<F64>()
+  for _ in 0..pixels * pixels { values.push(rng.float()) }
+  Groom { ..lawn, density: :image(Image { ..path, width: pixels, height: pixels, values }) }
+}
+
+fn main() {
+  layers: List<Layer> = [
+    :curl(Curl { radius: 0.06, pitch: 0.22 }),
+    :clump(Clump { count: 1000 }),
+    :trim(Trim { ragged: 0.25 }),
+  ]
+
+  time("10,000 triangles, 12 guides", grooms.head(shapes.ball(50), layers))
+  time("100,000 triangles, 12 guides", grooms.head(shapes.ball(158), layers))
+  time("1,000,000 triangles, 12 guides", grooms.head(shapes.ball(500), layers))
+
+  time("100,000 knobbly triangles, 12 guides", knobbly_groom(12, layers))
+  time("100,000 knobbly triangles, 1,000 guides", knobbly_groom(1000, layers))
+  time("a density map of 1024 by 1024", noisy_lawn(1024))
+}
