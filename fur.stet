@@ -84,13 +84,44 @@ pub fn Coat.new(groom: Groom) -> Coat fails Problem {
 
 // Grows the strands of ranks 0 to `count - 1`, on all cores. It fails only with `:unguided`.
 pub fn Coat.grow(self, count: Size) -> List<Strand> fails Problem {
-  parallel.filled_by(count, rank => @strand(rank))
+  claim succeeds == every rank in 0..count { @sprout(rank) is not none }
+  claim if succeeds {
+    result.size == count and every rank in 0..count { identical(some(result[rank]), @sprout(rank)) }
+  }
+
+  sprouts = parallel.filled_by(count, rank => @sprout(rank))
+  var strands = List<Strand>()
+  for rank, sprout in take sprouts { strands.push(sprout else fail @unguided(rank)) }
+  strands
 }
 
 // Grows one strand, without those before it. It fails only with `:unguided`.
 pub fn Coat.strand(self, rank: Size) -> Strand fails Problem {
+  claim succeeds == (@sprout(rank) is not none)
+  claim if succeeds { identical(some(result), @sprout(rank)) }
+
+  @sprout(rank) else fail @unguided(rank)
+}
+
+fn Coat.unguided(self, rank: Size) -> Problem {
+  :unguided(@roots.spot(@ground.surface, rank).triangle)
+}
+
+// Returns none if no guide reaches the root, and there's no `unguided_length`.
+fn Coat.sprout(self, rank: Size) -> Strand? {
+  // The root is where the strand says it is, whatever the guides and layers are.
+  spec spot = @roots.spot(@ground.surface, rank)
+  claim if result is some(strand) {
+    strand.rank == rank
+      and strand.triangle == spot.triangle
+      and identical(strand.barycentric, spot.weights)
+      and identical(strand.points[0], @ground.surface.position(spot))
+  }
+
+  claim if @unguided_length is not none { result is not none }
+
   root = Site.new(@ground.surface, @roots.spot(@ground.surface, rank))
-  var blend = @guides.blend(@ground, root) else @upright(root)
+  var blend = @guides.blend(@ground, root) else @upright(root, try @unguided_length)
   @layers.apply(edit blend, rank, root, @ground, @guides)
   Strand {
     rank,
@@ -101,8 +132,7 @@ pub fn Coat.strand(self, rank: Size) -> Strand fails Problem {
   }
 }
 
-fn Coat.upright(self, root: Site) -> Blend fails Problem {
-  length = @unguided_length else fail :unguided(root.spot.triangle)
+fn Coat.upright(self, root: Site, length: F64) -> Blend {
   segment = Segment { direction: root.normal, length: length / F64(@segments) }
   Blend {
     curve: Curve { root: root.position, segments: List.filled(@segments, segment) },

@@ -1,5 +1,5 @@
 // Draws strands toward the leaders of their clumps.
-import ./curve { Curve }
+import ./curve { Curve, is_only_bent }
 import ./ground { Ground }
 import ./guides { Blend, Guides, Influence }
 import ./nearby { Nearby }
@@ -28,6 +28,8 @@ pub fn Clumps.new(settings: Clump, take leaders: List<Leader>) -> Clumps {
 }
 
 pub fn Clumps.apply(self, edit blend: Blend, root: Site, ground: Ground, guides: Guides) {
+  claim is_only_bent(old blend.curve, blend.curve)
+
   if @settings.strength == 0.0 { return }
   leader = @leaders[@nearest_joinable(blend, root, ground, guides) else return]
   if leader.root.spot == root.spot { return }
@@ -58,6 +60,8 @@ fn Clumps.nearest_joinable(self, blend: Blend, root: Site, ground: Ground, guide
 }
 
 fn Clump.bend(self, edit curve: Curve, leader: Curve) {
+  claim is_only_bent(old curve, curve)
+
   // Where hair lies flat, a strand may start ahead of its leader. It's matched with the part of the
   // leader that's beside it, or it would have to double back.
   head_start = (curve.root - leader.root).dot(leader.reach().normalize_or_zero())

@@ -1,6 +1,6 @@
 // Winds a curve into a helix around its own path.
 import math { tau }
-import ./curve { Curve }
+import ./curve { Curve, is_only_bent }
 import ./problem { is_length }
 import ./surface { tilted }
 
@@ -14,6 +14,8 @@ internal fn Curl.is_valid(self) -> Bool {
 
 // `phase` is the fraction of a turn at which the helix starts.
 internal fn Curl.apply(self, edit curve: Curve, phase: F64) {
+  claim is_only_bent(old curve, curve)
+
   turn_length = (tau * @radius).hypot(@pitch)
   var axis = curve.segments[0].direction, distance = 0.0
   var side = axis.unit_perpendicular() else panic("a direction isn't zero")

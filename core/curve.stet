@@ -8,10 +8,24 @@ pub data Segment { direction: Vector, length: F64 }
 
 // Points the segment along `toward`, or leaves it as it is if that's zero.
 pub fn Segment.aim(edit self, toward: Vector) {
-  if toward.normalize() is some(direction) { @direction = direction }
+  claim identical(@length, old @length)
+  tested claim identical(@direction, old @direction) or (@direction.length() - 1.0).abs() <= 1e-14
+
+  // Squaring a tiny vector would lose digits, and the segment would then be stretched.
+  scaled = toward / toward.max_abs_component()
+  if scaled.normalize() is some(direction) { @direction = direction }
 }
 
 pub data Curve { root: Vector, segments: List<Segment> }
+
+// Whether two curves differ only in the directions of their segments.
+pub spec fn is_only_bent(before: Curve, after: Curve) -> Bool {
+  identical(after.root, before.root)
+    and after.segments.size == before.segments.size
+    and every i in 0..after.segments.size {
+      identical(after.segments[i].length, before.segments[i].length)
+    }
+}
 
 // Returns the curve through these points, or none unless two of them differ.
 pub fn Curve.through(points: [Vector]) -> Curve? {
@@ -35,6 +49,8 @@ pub fn Curve.reach(self) -> Vector {
 }
 
 pub fn Curve.points(self) -> List<Vector> {
+  claim result.size == @segments.size + 1 and identical(result[0], @root)
+
   var points = List.filled(@segments.size + 1, @root)
   for i, segment in @segments {
     points[i + 1] = points[i] + segment.direction * segment.length

@@ -23,3 +23,9 @@ test "directions are taken at even distances, however the points were spaced" {
     == [up, up, up, east]
   expect curve([east, up + east, east]).even_directions(1) == [up]
 }
+
+test "a segment that's aimed along a tiny or a huge vector keeps a unit direction" {
+  var segment = Segment { direction: east, length: 1.0 }
+  segment.aim(up * each(3.7535663909368754e-157, 1e-320, 1e300))
+  expect segment.direction == up
+}

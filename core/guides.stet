@@ -75,6 +75,8 @@ fn Guides.nearest_sources(self, ground: Ground, root: Site) -> Sources {
 
 // Returns none if no guide reaches the root.
 pub fn Guides.blend(self, ground: Ground, root: Site) -> Blend? {
+  claim if result is some(blend) { identical(blend.curve.root, root.position) }
+
   found = @nearest_sources(ground, root)
   nearest = try found.items.first()
 

@@ -4,6 +4,7 @@ import random
 import splitmix
 import ./clumping { Clump, Clumps, Leader }
 import ./curling { Curl }
+import ./curve { is_only_bent }
 import ./ground { Ground }
 import ./guides { Blend, Guides }
 import ./problem { Problem }
@@ -66,6 +67,11 @@ pub fn Layers.apply(
   ground: Ground,
   guides: Guides,
 ) {
+  claim identical(blend.curve.root, old blend.curve.root)
+  claim if not @stages.any(stage => stage is :trim(_, _)) {
+    is_only_bent(old blend.curve, blend.curve)
+  }
+
   for stage in @stages {
     match stage {
       :clump(clumps) => clumps.apply(edit blend, root, ground, guides)

@@ -10,6 +10,8 @@ internal fn Trim.is_valid(self) -> Bool { @max_length > 0.0 and is_fraction(@rag
 
 // `luck` is at least 0 and less than 1.
 internal fn Trim.apply(self, edit curve: Curve, luck: F64) {
+  claim identical(curve.root, old curve.root)
+
   full_length = curve.length()
   var left = min(full_length, @max_length) * (1.0 - @ragged * luck)
   if left >= full_length { return }

@@ -1,0 +1,13 @@
+// Rules about more than one call. This file is only here for its proofs.
+import ./fur { Coat }
+
+// If the longer list can be grown, so can the shorter, and it's the longer one's first part.
+pub fn fewer_is_first_part(coat: Coat, fewer: Size, more: Size) -> ProofOnly<Bool> {
+  require fewer <= more
+
+  claim result
+
+  long = coat.grow(more) catch _ { return proof_only(true) }
+  short = coat.grow(fewer) catch _ { return proof_only(false) }
+  proof_only(identical(short[..], long[..fewer]))
+}
