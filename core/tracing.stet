@@ -64,7 +64,7 @@ fn Tracer.trace_line(edit self, from: Vector, to: Vector) {
   var start = @pin(from), ahead: List<Pin> = [@pin(to)]
   while ahead.pop() is some(end) {
     if (end.drawn - start.drawn).length() <= tolerance {
-      if not (start.overhangs and end.overhangs) { @bridge(start.site, end.site, tolerance) }
+      if not (start.overhangs and end.overhangs) { @bridge(start.site, end.site) }
       start = end
       continue
     }
@@ -93,12 +93,13 @@ fn Tracer.join(edit self, start: Site, end: Site, max_ratio: F64) -> Bool {
 }
 
 // Handles a span that's too short to split. Its ends can still land far apart, on either side of a
-// crease or a hole. At a hole, each side is carried right up to the rim so that nothing gets past.
-fn Tracer.bridge(edit self, start: Site, end: Site, tolerance: F64) {
+// crease or a crack. At a crack, each side is carried right up to the rim so that nothing gets
+// past.
+fn Tracer.bridge(edit self, start: Site, end: Site) {
   if @join(start, end, max_crease_depth) { return }
-  _ = @follow(start, end, max_bend * tolerance)
+  _ = @follow(start, end, max_bend * start.gap(end))
   before = @steps.size
-  _ = @follow(end, start, max_bend * tolerance)
+  _ = @follow(end, start, max_bend * start.gap(end))
   for edit step in @steps[before..] { swap(edit step.from, edit step.to) }
 }
 

@@ -1,6 +1,7 @@
 import fur { Coat, Groom, Vector }
+import math { pi, tau }
 import vectors { vec3 }
-import ../core/meshes { Tick, ball, is_near, on_square, square, turn }
+import ../core/meshes { Tick, ball, is_near, on_square, sheet, square, turn }
 import ./helpers { grown, guide, guide_numbers, is_across, line, reach, root, up }
 
 const leftward: Vector = vec3(-0.2, 0.0, 0.1)
@@ -110,6 +111,30 @@ test "no strand borrows across any parting" (
   for strand in grown(groom, 20) {
     for number in guide_numbers(strand) {
       expect not is_across(root(strand), roots[number], parting)
+    }
+  }
+}
+
+test "a parting has no gap where it crosses a crack in the mesh" {
+  // Rounding keeps this ball's seam from closing.
+  cracked = sheet(24, 13, (around, rise) => {
+    radius = (pi * rise).sin()
+    vec3(radius * (tau * around).cos(), radius * (tau * around).sin(), -(pi * rise).cos())
+  })
+
+  equator = [1, 3, 5, 1].map(
+    sixths => vec3(turn(F64(sixths) / 6.0).cos(), turn(F64(sixths) / 6.0).sin(), 0.0)
+  )
+  (north, south) = (vec3(0.99, 0.01, 0.1), vec3(0.99, -0.01, -0.1))
+  groom = Groom {
+    mesh: cracked,
+    guides: [[north, north * 1.2], [south, south * 1.2]],
+    partings: [equator],
+  }
+
+  for strand in grown(groom, 1000) {
+    if root(strand).z.abs() > 0.01 {
+      expect guide_numbers(strand) == [if root(strand).z > 0.0 { 0 } else { 1 }]
     }
   }
 }
