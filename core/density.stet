@@ -1,8 +1,7 @@
 // Turns a density map into patches of the surface, over each of which the density is linear.
-import arrays
 import ./image { Image }
 import ./problem { Problem }
-import ./surface { Mesh, Surface, Vector, corner_weights, weighted_sum }
+import ./surface { Mesh, Surface, Vector, corner_weights, map_three, weighted_sum }
 
 // How thickly strands grow from place to place. Only the values' ratios matter.
 pub type Density =
@@ -51,7 +50,7 @@ fn whole_triangles(mesh: Mesh, values: [F64]) -> List<Patch> {
   List.filled_by(mesh.triangles.size, triangle => Patch {
     triangle,
     corners: corner_weights,
-    densities: arrays.map(mesh.triangles[triangle], vertex => values[vertex]),
+    densities: map_three(mesh.triangles[triangle], vertex => values[vertex]),
   })
 }
 

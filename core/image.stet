@@ -1,9 +1,8 @@
 // Cuts triangles along the edges of a painted density map's pixels.
-import arrays
 import vectors { Vec2, vec2, vec3 }
 import ./density { Patch }
 import ./problem { Problem, is_fraction }
-import ./surface { Mesh, Vector, corner_weights }
+import ./surface { Mesh, Vector, corner_weights, map_three }
 
 // A picture that's stretched over the mesh. The density is constant over each pixel.
 pub data Image {
@@ -34,7 +33,7 @@ internal fn Image.check_fit(self, mesh: Mesh) {
 
 // Halves a triangle's block until each part has one value, so flat areas of the picture are cheap.
 internal fn Image.add_patches(self, triangle: Int, vertices: [Int; 3], edit patches: List<Patch>) {
-  [a, b, c] = arrays.map(vertices, vertex => @uvs[vertex] * vec2(F64(@width), F64(@height)))
+  [a, b, c] = map_three(vertices, vertex => @uvs[vertex] * vec2(F64(@width), F64(@height)))
   var pieces: List<Piece> = [
     Piece {
       block: @block_around(a.min(b).min(c), a.max(b).max(c)),
@@ -56,7 +55,7 @@ internal fn Image.add_patches(self, triangle: Int, vertices: [Int; 3], edit patc
 
     axis = if block.high[0] - block.low[0] >= block.high[1] - block.low[1] { 0 } else { 1 }
     middle = (block.low[axis] + block.high[axis]) / 2
-    [at_a, at_b, at_c] = arrays.map([a, b, c], place => place.component(axis) - F64(middle))
+    [at_a, at_b, at_c] = map_three([a, b, c], place => place.component(axis) - F64(middle))
     past_middle = vec3(at_a, at_b, at_c)
     var first = block, second = block
     first.high[axis] = middle

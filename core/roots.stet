@@ -3,12 +3,11 @@
 // The surface is laid out along the line from 0 to 1, with nearby places close together and each
 // taking room in proportion to its density. Ranks visit that line in the order of a scrambled van
 // der Corput sequence, in which the first 2^k fall one in each of 2^k equal parts.
-import arrays
 import random
 import extra/space { Bounds }
 import ./density { Patch }
 import ./problem { Problem }
-import ./surface { Spot, Surface, Vector, next_corner, weighted_sum }
+import ./surface { Spot, Surface, Vector, map_three, next_corner, weighted_sum }
 
 // This many halvings keep 16 million roots apart in one patch. Any more are placed at random.
 const halvings = 24
@@ -44,7 +43,7 @@ pub fn Roots.new(surface: Surface, take patches: List<Patch>, seed: Int) -> Root
 // Interleaves the bits of a point's coordinates, so that sorting keeps nearby points together.
 fn morton_key(point: Vector, bounds: Bounds<F64>) -> Int {
   scaled = (point - bounds.low) / bounds.size().max_abs_component() * F64(1 << 20)
-  cell = arrays.map([scaled.x, scaled.y, scaled.z], x => x.to_int_clamped(0, (1 << 20) - 1))
+  cell = map_three([scaled.x, scaled.y, scaled.z], x => x.to_int_clamped(0, (1 << 20) - 1))
   var key = 0
   for bit in 0..20 {
     for axis in 0..3 { key |= ((cell[axis] >> bit) & 1) << (3 * bit + axis) }
@@ -83,7 +82,7 @@ fn Roots.fraction(self, rank: Size) -> F64 {
 fn narrowed(patch: Patch, surface: Surface, fraction: F64) -> [Vector; 3] {
   triangle = surface.corners(patch.triangle)
   var corners = patch.corners, densities = patch.densities, left = fraction
-  var points = arrays.map(corners, weights => weighted_sum(triangle, weights))
+  var points = map_three(corners, weights => weighted_sum(triangle, weights))
   for _ in 0..halvings {
     from = longest_edge(points)
     to = next_corner(from)
@@ -105,6 +104,6 @@ fn narrowed(patch: Patch, surface: Surface, fraction: F64) -> [Vector; 3] {
 }
 
 fn longest_edge(points: [Vector; 3]) -> Int {
-  [a, b, c] = arrays.map([0, 1, 2], k => (points[next_corner(k)] - points[k]).length_squared())
+  [a, b, c] = map_three([0, 1, 2], k => (points[next_corner(k)] - points[k]).length_squared())
   if a >= b and a >= c { 0 } else if b >= c { 1 } else { 2 }
 }

@@ -1,5 +1,4 @@
 // A triangle mesh, with the neighbors and smooth normals that are needed to travel over it.
-import arrays
 import vectors { vec3 }
 import extra/space { Bounds }
 import extra/space
@@ -38,6 +37,11 @@ pub fn next_corner(corner: Int) -> Int {
   if corner == 2 { 0 } else { corner + 1 }
 }
 
+// Unlike `map`, this doesn't allocate.
+pub inline fn map_three<T: Plain, U: Plain>(items: [T; 3], f: fn(T) -> U) -> [U; 3] {
+  [f(items[0]), f(items[1]), f(items[2])]
+}
+
 pub fn Surface.new(mesh: Mesh) -> Surface {
   if mesh.vertices.find_where(vertex => not is_in_range(vertex)) is some(i) {
     fail Problem.bad_vertex(i)
@@ -52,7 +56,7 @@ pub fn Surface.new(mesh: Mesh) -> Surface {
   triangles = welded_triangles(mesh)
   var boxes = List<Bounds<F64>>(), vertex_normals = List.filled(mesh.vertices.size, Vector.zero())
   for corners in triangles {
-    points = arrays.map(corners, vertex => mesh.vertices[vertex])
+    points = map_three(corners, vertex => mesh.vertices[vertex])
     normal = area_vector(points).normalize() else {
       boxes.push(Bounds.empty())  // Nothing is ever placed on a triangle that has no area.
       continue
@@ -85,7 +89,7 @@ fn welded_triangles(mesh: Mesh) -> List<[Int; 3]> {
     welded.push(first_at.get_or_insert((place.x.bits(), place.y.bits(), place.z.bits()), i))
   }
 
-  mesh.triangles.map(corners => arrays.map(corners, vertex => welded[vertex]))
+  mesh.triangles.map(corners => map_three(corners, vertex => welded[vertex]))
 }
 
 // Two triangles are neighbors if they run along one edge in opposite directions.
@@ -128,7 +132,7 @@ pub fn Surface.bounds(self) -> Bounds<F64> { @tree.bounds() }
 pub fn Surface.size(self) -> F64 { @bounds().size().length() }
 
 pub fn Surface.corners(self, triangle: Int) -> [Vector; 3] {
-  arrays.map(@triangles[triangle], vertex => @vertices[vertex])
+  map_three(@triangles[triangle], vertex => @vertices[vertex])
 }
 
 pub fn Surface.area(self, triangle: Int) -> F64 { area_vector(@corners(triangle)).length() }
@@ -156,7 +160,7 @@ pub fn Surface.position(self, spot: Spot) -> Vector {
 // The unit normal at a spot, which turns smoothly from one triangle to the next.
 pub fn Surface.normal(self, spot: Spot) -> Vector {
   flat = area_vector(@corners(spot.triangle)).normalize() else panic("a spot's triangle has area")
-  normals = arrays.map(@triangles[spot.triangle], vertex => @vertex_normals[vertex])
+  normals = map_three(@triangles[spot.triangle], vertex => @vertex_normals[vertex])
 
   // At a knife's edge, the normals around a vertex can cancel or point into this triangle.
   if weighted_sum(normals, spot.weights).normalize() is some(smooth) and smooth.dot(flat) > 0.0 {

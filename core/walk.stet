@@ -2,9 +2,8 @@
 //
 // That's the line along which the surface is cut by an upright plane through both of them. It's a
 // straight line on flat ground and a great circle on a ball.
-import arrays
 import vectors { Vec2, vec2, vec3 }
-import ./surface { Edge, Spot, Surface, Vector, corner_weights, next_corner, tilted }
+import ./surface { Edge, Spot, Surface, Vector, corner_weights, map_three, next_corner, tilted }
 
 // The plane is aimed this far inside each end's triangle, so that it cuts that triangle even if the
 // end is on an edge or a corner.
@@ -81,7 +80,7 @@ pub fn walk(
   var position = start.position, length = 0.0, normal = start.normal, tangent = start.tangent
   while triangle != goal.spot.triangle {
     corners = surface.corners(triangle)
-    offsets = arrays.map(corners, corner => (corner - start.base - start.aim).dot(left))
+    offsets = map_three(corners, corner => (corner - start.base - start.aim).dot(left))
 
     // The exit depends only on which side each vertex is on. Neighbors agree about that whatever
     // the rounding, so a way can't slip between them.
