@@ -1,2 +1,85 @@
 # fur
-Grows thousands of hairs or grass blades from a few guide curves.
+Grows thousands of hairs or grass blades from a few guide curves, with clumping, curl, partings and stable thinning for distant views.
+
+Add it to a Stet project with `stet add PATH_TO_THIS_FOLDER me/fur`.
+
+```stet
+import me/fur { Clump, Coat, Curl, Groom, Mesh, Trim }
+import vectors { vec3 }
+
+fn main() {
+  // A square of ground, combed away from a parting down its middle.
+  coat = Coat.new(Groom {
+    mesh: Mesh {
+      vertices: [vec3(0.0, 0.0, 0.0), vec3(1.0, 0.0, 0.0), vec3(1.0, 1.0, 0.0), vec3(0.0, 1.0, 0.0)],
+      triangles: [[0, 1, 2], [0, 2, 3]],
+    },
+    guides: [
+      [vec3(0.3, 0.5, 0.0), vec3(0.25, 0.5, 0.1), vec3(0.1, 0.5, 0.15)],
+      [vec3(0.7, 0.5, 0.0), vec3(0.75, 0.5, 0.1), vec3(0.9, 0.5, 0.15)],
+    ],
+    density: :per_vertex([1.0, 1.0, 0.2, 0.2]),
+    partings: [[vec3(0.5, 0.0, 0.0), vec3(0.5, 1.0, 0.0)]],
+    layers: [
+      :curl(Curl { radius: 0.01, pitch: 0.12 }),
+      :clump(Clump { count: 80 }),
+      :trim(Trim { ragged: 0.3 }),
+    ],
+    seed: 7,
+  })
+
+  near = coat.grow(5000)
+  far = coat.grow(500)  // Exactly the first 500 of those, and still evenly spread.
+  for strand in far[..3] {
+    Console.print("{strand.rank}: triangle {strand.triangle}, guide {strand.guides[0].guide}")
+  }
+
+  Console.print("{near.size} strands")
+}
+```
+
+The demo draws five heads of hair and a lawn:
+
+    stet build demo/main.stet -o tmp/demo && tmp/demo > tmp/demo.svg
+
+## What goes in
+`Coat.new` checks a `Groom`, and fails with a `Problem` that names what's wrong. Only `mesh` and `guides` are required.
+
+| Field | What it is |
+|-|-|
+| `mesh` | Vertices and triangles. Strands grow on the side from which a triangle runs counterclockwise. Vertices in exactly the same place are joined, so texture seams don't show. |
+| `guides` | Curves from root to tip, each attached where the surface is nearest to its root. |
+| `density` | `:even`, `:per_vertex(values)` or `:image(Image { width, height, values, uvs })`. Only the values' ratios matter. |
+| `partings` | Lines on or near the surface. Their points are joined by the straight way over it, so a few will wrap around a head. Repeat the first point to close a ring. |
+| `layers` | Applied in order. There can be several of a kind, such as large clumps and then small ones. |
+| `seed` | Decides the roots, the start of each curl and a ragged trim. |
+| `segments` | How many segments a strand has before it's trimmed. The default is 12. |
+| `unguided_length` | Lets a strand that no guide reaches stand upright at this length. Without it, growing that strand fails with `:unguided(triangle)`. |
+
+| Layer | What it does |
+|-|-|
+| `:clump(Clump { count, strength, taper })` | The first `count` strands lead clumps, and the rest bend toward the nearest. `strength` is from 0 to 1. A low `taper` makes ropes, and a high one gathers only the tips. |
+| `:curl(Curl { radius, pitch })` | Winds each strand into a helix that advances by `pitch` in each turn. Allow six segments to a turn. Clump afterward for ringlets. |
+| `:trim(Trim { max_length, ragged })` | Cuts each strand to `max_length`, and then by a random share of up to `ragged`. A cut strand may have fewer points. |
+
+## What comes out
+`coat.grow(count)` returns the strands of ranks 0 to `count - 1`, and `coat.strand(rank)` returns one. A `Strand` has its `rank`, its root's `triangle` and `barycentric` weights, its `points`, and the `guides` that shaped it with their weights. For a distant view, draw only the first strands, and make them wider.
+
+A strand blends up to four of the guides that are nearest over the surface. A guide at distance d weighs (1/d − 1/f)², where f is the distance of the fifth nearest, or four times that of the nearest if that's less. Each guide's shape is carried along the surface to the root, so hair that lies flat at a guide lies flat all around a limb. Joining a clump adds its leader's guides. Strands don't collide with the surface or each other.
+
+On four cores, 100,000 curled, clumped and trimmed strands from 12 guides take about 0.6 s on 10,000 triangles, 1.5 s on 100,000 and 9 s on a million. A very knobbly surface takes three times as long, and more guides make it faster. bench/main.stet measures these.
+
+## What's proved, and what's tested
+Proved, for calls that return:
+- Asking a coat for fewer strands gives exactly the first part of the longer list, and succeeds if that did. `strand(rank)` is the same strand as in the list.
+- A strand starts exactly at the spot that its triangle and weights record. No layer moves it. The arithmetic that turns those weights into a point is only tested.
+- Clumping and curling change only the directions of a strand's segments, and not their number or stored lengths. That the directions stay unit vectors, and so that the points keep those lengths within rounding, is only tested.
+- With `unguided_length` set, growing doesn't fail.
+
+Only tested:
+- No strand borrows across a parting, by blending or by clumping. This is compared with plain geometry for generated partings on flat ground, and tried by example on balls, folds, holes and cracks.
+- Recombing a guide changes only the strands that record it.
+- The weights match a plain model, and shapes follow the surface.
+- Roots follow the density map, avoid its zeros and are evenly spread at every count.
+- Two coats from one groom are the same.
+- Bad input is refused, and messy meshes neither crash nor hang. Indexes are checked at run time.

@@ -6,9 +6,9 @@
 pub module
 
 import parallel
-import ./core/curve { Curve, Segment }
 import ./core/clumping
 import ./core/curling
+import ./core/curve { Curve, Segment }
 import ./core/density
 import ./core/ground { Ground }
 import ./core/guides { Blend, Guides }
@@ -71,6 +71,8 @@ pub type Coat {
 }
 
 pub fn Coat.new(groom: Groom) -> Coat fails Problem {
+  claim if succeeds { identical(result.unguided_length, groom.unguided_length) }
+
   segments = Size.of(groom.segments) else fail :bad_segments
   if segments == 0 { fail :bad_segments }
   if groom.unguided_length is some(length) and not is_length(length) { fail :bad_unguided_length }
