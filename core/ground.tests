@@ -1,5 +1,5 @@
 import vectors { vec3 }
-import ./meshes { Tick, ball, on_square, sheet, square, turn, with_hole }
+import ./meshes { Tick, ball, is_near, on_square, sheet, square, turn, with_hole }
 import ./surface { Mesh }
 
 fn way(ground: Ground, from: Vector, to: Vector) -> Outcome {
@@ -87,4 +87,17 @@ test "a parting that only grazes the border doesn't run along it" {
 test "a parting that leaves at a shallow angle stops at the border" {
   ground = parted(square(6), [vec3(1.0, -22.0, 0.0) / 24.0, vec3(0.0, 25.0, 0.0) / 24.0])
   expect way(ground, vec3(0.0, 0.0, 0.0), vec3(0.0, 1.0, 0.0)) is :arrived(_)
+}
+
+test "a parting isn't lost on a bridge between two holes whose rims line up" {
+  mesh = with_hole(square(10), p => 0.3 < p.y < 0.7 and (0.1 < p.x < 0.6 or 0.7 < p.x < 0.9))
+  y = each(0.301, 0.31, 0.35)
+  ground = parted(mesh, [vec3(0.2, y, 0.0), vec3(0.8, y, each(0.0, 0.001))])
+  expect way(ground, vec3(0.65, 0.1, 0.0), vec3(0.65, 0.9, 0.0)) == :stopped
+}
+
+test "a parting isn't lost where it cuts the corner between two holes" {
+  mesh = with_hole(square(4), p => is_near(p, vec3(0.375, 0.375, 0.0), 0.1) or min(p.x, p.y) > 0.5)
+  ground = parted(mesh, [vec3(0.48, 0.35, 0.0), vec3(0.52, 0.6, 0.0)])
+  expect way(ground, vec3(0.501, 0.499, 0.0), vec3(0.7, 0.49, 0.0)) == :stopped
 }

@@ -72,17 +72,27 @@ fn Tracer.trace_line(edit self, from: Vector, to: Vector) {
     middle = @pin(start.drawn.mix(end.drawn, split_at))
     drift = (middle.site.position - start.site.position.mix(end.site.position, split_at)).length()
     is_straight = drift <= tolerance
-    is_outside = is_straight and start.is_on_border and middle.overhangs and end.is_on_border
+    seems_outside = is_straight and start.is_on_border and middle.overhangs and end.is_on_border
 
     // Pulling an overhanging end onto the surface could swing the whole span to one side.
     may_join = not (start.overhangs or end.overhangs) or (is_straight and not middle.overhangs)
-    if is_outside or (may_join and @join(start.site, end.site, max_bend)) {
-      start = end
+    is_done = if seems_outside {
+      is_clear(start, end)
     } else {
-      ahead.extend([end, middle])
+      may_join and @join(start.site, end.site, max_bend)
     }
+
+    if is_done { start = end } else { ahead.extend([end, middle]) }
   }
 }
+
+// Whether a span is too short to reach the surface from either end. A longer one may cross a strip
+// of it between its pins, such as a bridge between two holes.
+fn is_clear(start: Pin, end: Pin) -> Bool {
+  (end.drawn - start.drawn).length() <= start.clearance() + end.clearance()
+}
+
+fn Pin.clearance(self) -> F64 { (@drawn - @site.position).length() }
 
 // Adds the straight way between two sites, or returns false if there's none that's short enough.
 fn Tracer.join(edit self, start: Site, end: Site, max_ratio: F64) -> Bool {

@@ -1,0 +1,159 @@
+// Generated partings on ground that has holes, or isn't flat.
+import fur { Clump, Groom, Layer, Vector }
+import vectors { vec3 }
+import ../core/meshes { Tick, ball, on_square, sheet, square, turn, with_hole }
+import ./helpers { grown, guide, guide_numbers, is_across, root }
+
+const clumps: List<Layer> = [:clump(Clump { count: 3 }), :clump(Clump { count: 11 })]
+
+// The holes are cells of a 6 by 6 grid.
+type Cell = Int where 0 <= it < 36
+
+fn cell_of(point: Vector) -> Int {
+  (point.x * 6.0).to_int_clamped(0, 5) + 6 * (point.y * 6.0).to_int_clamped(0, 5)
+}
+
+// Generated numbers are often small, and the offsets keep these from bunching in a corner.
+fn spread(ticks: [(Tick, Tick)]) -> List<Vector> {
+  List.filled_by(ticks.size, i => on_square((ticks[i].0 + 7 * i) % 25, (ticks[i].1 + 16 * i) % 25))
+}
+
+// These are off the grid, so that none is on a parting, and none is over a hole.
+fn guide_roots(places: [(Tick, Tick)], holes: [Int]) -> List<Vector> {
+  spread(places)
+    .map(at => at * 0.97 + vec3(0.0113, 0.0171, 0.0))
+    .filter(at => not holes.has(cell_of(at)))
+}
+
+// Where the line from `from` to `to` first enters a hole, or `to` if it never does.
+fn before_first_hole(from: Vector, to: Vector, holes: [Int]) -> Vector {
+  var first = 1.0
+  for hole in holes {
+    low = (vec3(F64(hole % 6), F64(hole / 6), 0.0) / 6.0 - from).xy() / (to - from).xy()
+    high = (vec3(F64(hole % 6 + 1), F64(hole / 6 + 1), 0.0) / 6.0 - from).xy() / (to - from).xy()
+    enters = max(min(low.x, high.x), min(low.y, high.y))
+    leaves = min(max(low.x, high.x), max(low.y, high.y))
+    if 0.0 < enters < leaves { first = min(first, enters) }
+  }
+
+  from.mix(to, first)
+}
+
+test "among holes, no strand borrows across a parting that's met before a gap" (
+  places: [(Tick, Tick); 3],
+  ends: [(Tick, Tick); 6],
+  cells: [Cell; 5],
+  seed: Int,
+) {
+  holes = List.filled_by(5, i => (cells[i] + 8 * i) % 36)
+  roots = guide_roots(places, holes)
+
+  // Each parting is straight, so that one crossing settles it, and runs along no hole's rim.
+  points = spread(ends).map(at => at * 1.01 - vec3(0.0047, 0.0031, 0.0))
+  partings = points.chunks(2).map(pair => copy pair).filter(pair => pair[0] != pair[1])
+  groom = Groom {
+    mesh: with_hole(square(6), point => holes.has(cell_of(point))),
+    guides: roots.map(at => guide(at.x, at.y)),
+    partings,
+    layers: clumps,
+    seed,
+    unguided_length: 0.1,
+  }
+
+  for strand in grown(groom, 40) {
+    for number in guide_numbers(strand) {
+      for (from, to) in [(root(strand), roots[number]), (roots[number], root(strand))] {
+        rim = before_first_hole(from, to, holes)
+        expect not partings.any(parting => is_across(from, rim, parting))
+      }
+    }
+  }
+}
+
+// The x of a line that runs from the near border to the far one, by way of these.
+fn divide_at(xs: [F64; 4], y: F64) -> F64 {
+  part = (y * 3.0).to_int_clamped(0, 2)
+  xs[part] + (xs[part + 1] - xs[part]) * (y * 3.0 - F64(part))
+}
+
+test "a parting from border to border keeps its sides apart, over hills and holes" (
+  places: [(Tick, Tick); 4],
+  bends: [Tick; 4],
+  cells: [Cell; 4],
+  height: Tick,
+  seed: Int,
+) {
+  xs = [0, 1, 2, 3].map(i => 0.11 + 0.031 * F64((bends[i] + 9 * i) % 25))
+  divide = [xs[0], xs[1], xs[2], xs[3]]
+  holes = List.filled_by(4, i => (cells[i] + 8 * i) % 36)
+  rise = F64(height) / 100.0
+
+  // The parting is drawn on the hills, and the mesh only comes near them, so it may be laid a
+  // little to one side. Roots that are that close to it aren't judged.
+  roots = guide_roots(places, holes).filter(at => (at.x - divide_at(divide, at.y)).abs() > 0.05)
+  groom = Groom {
+    mesh: with_hole(sheet(18, 18, (x, y) => on_hills(x, y, rise)), at => holes.has(cell_of(at))),
+    guides: roots.map(at => guide(at.x, at.y).map(point => point + hills_under(at, rise))),
+    partings: [
+      List.filled_by(39, i => {
+        y = F64(i - 1) / 36.0
+        on_hills(divide_at(divide, y), y, rise)
+      }),
+    ],
+    layers: clumps,
+    seed,
+    unguided_length: 0.1,
+  }
+
+  for strand in grown(groom, 40) {
+    aside = root(strand).x - divide_at(divide, root(strand).y)
+    if aside.abs() <= 0.05 { continue }
+    for number in guide_numbers(strand) {
+      expect (roots[number].x > divide_at(divide, roots[number].y)) == (aside > 0.0)
+    }
+  }
+}
+
+fn on_hills(x: F64, y: F64, rise: F64) -> Vector {
+  vec3(x, y, rise * (7.0 * x).sin() * (5.0 * y).cos())
+}
+
+fn hills_under(at: Vector, rise: F64) -> Vector { on_hills(at.x, at.y, rise) - at }
+
+fn on_ball(at: Vector) -> Vector {
+  z = 1.9 * at.y - 0.95
+  radius = (1.0 - z * z).sqrt()
+  vec3(radius * turn(at.x).cos(), radius * turn(at.x).sin(), z)
+}
+
+// Whether two great-circle arcs cross, by more than a faceted ball could blur.
+fn plainly_cross(a: Vector, b: Vector, c: Vector, d: Vector) -> Bool {
+  if a.dot(b) < -0.8 or c.dot(d) < -0.8 { return false }  // Opposite points have no one arc.
+  (first, second) = (a.cross(b).normalize_or_zero(), c.cross(d).normalize_or_zero())
+  sides = [first.dot(c), -first.dot(d), -second.dot(a), second.dot(b)]
+  sides.all(side => side > 0.05) or sides.all(side => side < -0.05)
+}
+
+test "on a ball, no strand borrows across any of several open partings" (
+  places: [(Tick, Tick); 3],
+  ends: [(Tick, Tick); 6],
+  seed: Int,
+) {
+  roots = guide_roots(places, []).map(on_ball)
+  points = spread(ends).map(on_ball)
+  partings = points.chunks(2).map(pair => copy pair).filter(pair => pair[0] != pair[1])
+  groom = Groom {
+    mesh: ball(12),
+    guides: roots.map(at => copy [at, at * 1.2 + vec3(0.03, 0.05, 0.07)][..]),
+    partings,
+    layers: clumps,
+    seed,
+    unguided_length: 0.1,
+  }
+
+  for strand in grown(groom, 40) {
+    for number in guide_numbers(strand) {
+      expect not partings.any(arc => plainly_cross(root(strand), roots[number], arc[0], arc[1]))
+    }
+  }
+}
