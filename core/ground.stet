@@ -40,13 +40,13 @@ pub fn Ground.attachment(self, root: Vector, tip: Vector) -> Site? {
 
   reach = try (tip - root).normalize()
   lean = reach - site.normal * reach.dot(site.normal)
-  aside = site.position + lean * (100.0 * @parting_width())
+  aside = site.position + lean * (50.0 * @parting_width())
   moved = Site.new(@surface, @surface.nearest_spot(aside))
   if @is_on_parting(moved) { none } else { moved }
 }
 
 // Within this distance of a parting, the error in tracing it could decide which side a point is on.
-fn Ground.parting_width(self) -> F64 { 2.0 * tracing.precision * @surface.size() }
+fn Ground.parting_width(self) -> F64 { 4.0 * tracing.precision * @surface.size() }
 
 fn Ground.is_on_parting(self, site: Site) -> Bool {
   width = @parting_width()

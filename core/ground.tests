@@ -101,3 +101,43 @@ test "a parting isn't lost where it cuts the corner between two holes" {
   ground = parted(mesh, [vec3(0.48, 0.35, 0.0), vec3(0.52, 0.6, 0.0)])
   expect way(ground, vec3(0.501, 0.499, 0.0), vec3(0.7, 0.49, 0.0)) == :stopped
 }
+
+test "among holes, a parting is laid wherever it's drawn over ground" (
+  is_hole: [Bool; 16],
+  c: (Wide, Wide),
+  d: (Wide, Wide),
+) {
+  if c == d { return }
+  [from, to] = [c, d].map(((x, y)) => vec3(F64(x) + 0.113, F64(y) + 0.271, 0.0) / 24.0)
+    else panic("there are two")
+  ground = parted(with_hole(square(5), point => not is_ground(point, is_hole)), [from, to])
+  for i in 0..=100 {
+    at = from.mix(to, F64(i) / 100.0)
+    if not is_ground(at, is_hole) { continue }
+    expect ground.is_on_parting(Site.new(ground.surface, ground.surface.nearest_spot(at)))
+  }
+}
+
+// The unit square has 5 by 5 cells, and those of its last row and column are never holes.
+fn is_ground(point: Vector, is_hole: [Bool; 16]) -> Bool {
+  if not (0.0 < point.x < 1.0 and 0.0 < point.y < 1.0) { return false }
+  (column, row) = ((point.x * 5.0).to_int_clamped(0, 4), (point.y * 5.0).to_int_clamped(0, 4))
+  column == 4 or row == 4 or not is_hole[4 * row + column]
+}
+
+test "a parting is laid as exactly however far it overhangs" {
+  (through, along) = (vec3(0.3, 0.8, 0.0), vec3(-1.0, 0.4153846, 0.0) * each(1.5, 1e3, 1e6))
+  mesh = with_hole(square(5), p => 0.2 < p.x < 0.4 and 0.6 < p.y < 0.8)
+  ground = parted(mesh, [through - along, through + along * 0.7])
+  for x in [0.0, 0.1, 0.2999, 0.4, 0.7, 1.0] {
+    at = through + along * ((x - through.x) / along.x)
+    expect ground.is_on_parting(Site.new(ground.surface, ground.surface.nearest_spot(at)))
+  }
+}
+
+test "a parting that leaves a mesh far from the origin is laid" {
+  far = vec3(each(1e9, 1e12, 1e13), -1e9, 0.0)
+  mesh = sheet(3, 3, (x, y) => far + vec3(x, y, 0.0))
+  ground = parted(mesh, [far + vec3(-0.3, 0.2, 0.0), far + vec3(1.7, 0.9, 0.0)])
+  expect way(ground, far + vec3(0.5, 0.1, 0.0), far + vec3(0.5, 0.9, 0.0)) == :stopped
+}

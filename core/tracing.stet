@@ -60,9 +60,9 @@ fn Tracer.is_on_border(self, spot: Spot) -> Bool {
 // Joins two points by the straight way. Where that won't do, as at a border or a hole, the line is
 // split into shorter spans. Spans beyond a border are left out.
 fn Tracer.trace_line(edit self, from: Vector, to: Vector) {
-  tolerance = precision * max(@surface.size(), (to - from).length())
   var start = @pin(from), ahead: List<Pin> = [@pin(to)]
   while ahead.pop() is some(end) {
+    tolerance = min(@tolerance(start), @tolerance(end))
     if (end.drawn - start.drawn).length() <= tolerance {
       if not (start.overhangs and end.overhangs) { @bridge(start.site, end.site) }
       start = end
@@ -71,7 +71,7 @@ fn Tracer.trace_line(edit self, from: Vector, to: Vector) {
 
     middle = @pin(start.drawn.mix(end.drawn, split_at))
     drift = (middle.site.position - start.site.position.mix(end.site.position, split_at)).length()
-    is_straight = drift <= tolerance
+    is_straight = drift <= min(tolerance, @tolerance(middle))
     seems_outside = is_straight and start.is_on_border and middle.overhangs and end.is_on_border
 
     // Pulling an overhanging end onto the surface could swing the whole span to one side.
@@ -84,6 +84,12 @@ fn Tracer.trace_line(edit self, from: Vector, to: Vector) {
 
     if is_done { start = end } else { ahead.extend([end, middle]) }
   }
+}
+
+// How exactly the line is followed near a pin. Far from the surface or the origin, rounding allows
+// less, and asking for more would split a span forever.
+fn Tracer.tolerance(self, pin: Pin) -> F64 {
+  max(precision * max(@surface.size(), pin.clearance()), 1e-15 * pin.drawn.max_abs_component())
 }
 
 // Whether a span is too short to reach the surface from either end. A longer one may cross a strip
