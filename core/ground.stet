@@ -61,40 +61,52 @@ fn Ground.meets_parting(self, step: Step) -> Bool {
 
 // Walks straight from one site to another, and stops at the first parting.
 pub fn Ground.straight_way(self, start: Site, goal: Site) -> Outcome {
-  walk(@surface, start, goal, max_bend * start.gap(goal), step => not @meets_parting(step))
+  walk(@surface, start, goal, max_bend * start.gap(goal), (step, _) => not @meets_parting(step))
 }
 
-// Whether the straight way between two sites crosses some parting more often in one direction than
-// in the other, and so ends on its other side. Where that way is broken, as by a hole, this follows
-// it from each end for up to `max_length`.
+// Whether the straight way between two sites, however long, crosses some parting more often in one
+// direction than in the other, and so ends on its other side. Where that way is broken, as by a
+// hole, this follows it from each end for up to `max_length`.
 pub fn Ground.is_across(self, start: Site, goal: Site, max_length: F64) -> Bool {
   if @lines.is_empty() { return false }
 
-  var crossings = Map<Int, Int>()
-  if @count_crossings(start, goal, max_length, 1, edit crossings) is :lost {
-    _ = @count_crossings(goal, start, max_length, -1, edit crossings)
+  outward = @survey(start, goal, F64.infinity())
+  if outward.has_arrived { return is_uneven(outward.crossings) }
+
+  var crossings = outward.crossings.filter(crossing => crossing.distance <= max_length)
+  for crossing in @survey(goal, start, max_length).crossings {
+    crossings.push(Crossing { ..crossing, direction: -crossing.direction })
   }
 
-  crossings.any((_, net) => net != 0)
+  is_uneven(crossings)
 }
 
-fn Ground.count_crossings(
-  self,
-  start: Site,
-  goal: Site,
-  max_length: F64,
-  sign: Int,
-  edit crossings: Map<Int, Int>,
-) -> Outcome {
-  walk(@surface, start, goal, max_length, step => {
+// `direction` is 1 if the parting runs from the way's right to its left, and -1 if it runs the
+// other way. `distance` is how long the way is by the end of that step.
+type Crossing { parting: Int, direction: Int, distance: F64 }
+
+type Survey { crossings: List<Crossing>, has_arrived: Bool }
+
+// Walks straight from one site to another, through any partings.
+fn Ground.survey(self, start: Site, goal: Site, max_length: F64) -> Survey {
+  var crossings = List<Crossing>()
+  outcome = walk(@surface, start, goal, max_length, (step, distance) => {
     for cut in @cuts[step.triangle] {
       if not touch(step, cut.step) { continue }
       direction = Int(is_left_of(step, cut.step.to)) - Int(is_left_of(step, cut.step.from))
-      crossings.get_or_insert(cut.parting, 0) += sign * direction
+      crossings.push(Crossing { parting: cut.parting, direction, distance })
     }
 
     true
   })
+
+  Survey { crossings, has_arrived: outcome is :arrived(_) }
+}
+
+fn is_uneven(crossings: [Crossing]) -> Bool {
+  var net = Map<Int, Int>()
+  for crossing in crossings { net.get_or_insert(crossing.parting, 0) += crossing.direction }
+  net.any((_, total) => total != 0)
 }
 
 fn is_left_of(step: Step, point: Vector) -> Bool {

@@ -121,7 +121,7 @@ fn Tracer.bridge(edit self, start: Site, end: Site) {
 
 // Adds as much of the straight way as it can, and returns whether that was all of it.
 fn Tracer.follow(edit self, start: Site, end: Site, max_length: F64) -> Bool {
-  outcome = walk(@surface, start, end, max_length, step => {
+  outcome = walk(@surface, start, end, max_length, (step, _) => {
     @steps.push(step)
     true
   })

@@ -67,13 +67,14 @@ pub type Outcome =
   // The way ran off a border, came back to its start or grew too long.
   | lost
 
-// Offers each step of the way to `may_take` in turn, apart from any that's past `max_length`.
+// Offers each step of the way to `may_take` in turn, with the way's length at its end, apart from
+// any that's past `max_length`.
 pub fn walk(
   surface: Surface,
   start: Site,
   goal: Site,
   max_length: F64,
-  may_take: fn(Step) -> Bool,
+  may_take: fn(Step, F64) -> Bool,
 ) -> Outcome {
   left = plane_normal(start, goal)
   var triangle = start.spot.triangle, from = start.spot.weights
@@ -91,7 +92,7 @@ pub fn walk(
     exit = corners[index].mix(corners[next], along)
     length += (exit - position).length()
     if length > max_length { return :lost }
-    if not may_take(Step { triangle, from, to: on_edge(index, along) }) { return :stopped }
+    if not may_take(Step { triangle, from, to: on_edge(index, along) }, length) { return :stopped }
 
     vertices = surface.triangles[triangle]
     smooth =
@@ -107,7 +108,7 @@ pub fn walk(
 
   length += (goal.position - position).length()
   if length > max_length { return :lost }
-  if not may_take(Step { triangle, from, to: goal.spot.weights }) { return :stopped }
+  if not may_take(Step { triangle, from, to: goal.spot.weights }, length) { return :stopped }
 
   tangent = tilted(tangent, normal, goal.normal)
   [forward, leftward, _] = goal.axes(no_turn)

@@ -4,14 +4,14 @@ import ./meshes { Tick, ball, is_near, on_square, sheet, square, tube, with_hole
 fn site(surface: Surface, point: Vector) -> Site { Site.new(surface, surface.nearest_spot(point)) }
 
 fn outcome(surface: Surface, from: Vector, to: Vector, max_length: F64 = 100.0) -> Outcome {
-  walk(surface, site(surface, from), site(surface, to), max_length, _ => true)
+  walk(surface, site(surface, from), site(surface, to), max_length, (_, _) => true)
 }
 
 test "on flat ground, the steps join up into the straight line" (a: (Tick, Tick), b: (Tick, Tick)) {
   ground = Surface.new(square(6))
   (from, to) = (on_square(a.0, a.1), on_square(b.0, b.1))
   var reached = from
-  ending = walk(ground, site(ground, from), site(ground, to), 100.0, step => {
+  ending = walk(ground, site(ground, from), site(ground, to), 100.0, (step, _) => {
     expect is_near(ground.position(Spot { triangle: step.triangle, weights: step.from }), reached)
     reached = ground.position(Spot { triangle: step.triangle, weights: step.to })
     true
@@ -35,7 +35,7 @@ test "a walk ends at a hole, at its limit or at a refused step" {
 
   ground = Surface.new(square(3))
   expect outcome(ground, from, to, max_length: 0.79) == :lost
-  expect walk(ground, site(ground, from), site(ground, to), 1.0, _ => false) == :stopped
+  expect walk(ground, site(ground, from), site(ground, to), 1.0, (_, _) => false) == :stopped
 }
 
 test "a walk toward another body doesn't circle forever" {
@@ -53,7 +53,7 @@ test "a tangent that's carried around a tube keeps its angle to the axis" {
   start = site(skin, vec3(1.0, 0.0, 0.5))
   goal = site(skin, vec3(angle.cos(), angle.sin(), each(0.5, 1.7)))
   around = vec3(-angle.sin(), angle.cos(), 0.0)
-  :arrived(way) = walk(skin, start, goal, 100.0, _ => true) else panic("a tube has no holes")
+  :arrived(way) = walk(skin, start, goal, 100.0, (_, _) => true) else panic("a tube has no holes")
   [forward, leftward, _] = start.axes(no_turn)
   combed = vec3(0.0, 0.6, 0.8)
   heading = vec2(combed.dot(forward), combed.dot(leftward))

@@ -101,3 +101,21 @@ test "a guide doesn't jump to a separate piece" {
     expect guide_numbers(strand) == [if root(strand).x < 0.5 { 0 } else { 1 }]
   }
 }
+
+test "a short cut around a tall fin doesn't get past a parting along its crest" {
+  height = each(0.5, 2.0, 10.0)
+  fin = sheet(10, 10, (x, y) => vec3(x, y, if x == 0.5 and 0.35 < y < 0.65 { height } else { 0.0 }))
+  groom = Groom {
+    mesh: fin,
+    guides: [guide(0.3, 0.5)],
+    density: :per_vertex(fin.vertices.map(at => if at.x > 0.65 { 1.0 } else { 0.0 })),
+    partings: [[vec3(0.5, 0.4, height), vec3(0.5, 0.6, height)]],
+    unguided_length: 0.1,
+  }
+
+  behind = grown(groom, 300).filter(strand => root(strand).x > 0.7 and 0.45 < root(strand).y < 0.55)
+  expect behind.size > 10 and behind.all(strand => strand.guides == [])
+
+  // Without the parting, the same strands are reached.
+  expect grown(Groom { ..groom, partings: [] }, 300).all(strand => guide_numbers(strand) == [0])
+}
