@@ -9,6 +9,9 @@ import ./walk { Outcome, Site, Step, max_bend, walk }
 // than rounding can add up to, so no way slips through a joint in a parting.
 const margin = 1e-12
 
+// A guide that's rooted on a parting is moved aside by at most this many times the parting's width.
+const max_strides = 50
+
 type Cut { parting: Int, step: Step }
 
 pub type Ground {
@@ -40,9 +43,16 @@ pub fn Ground.attachment(self, root: Vector, tip: Vector) -> Site? {
 
   reach = try (tip - root).normalize()
   lean = reach - site.normal * reach.dot(site.normal)
-  aside = site.position + lean * (50.0 * @parting_width())
-  moved = Site.new(@surface, @surface.nearest_spot(aside))
-  if @is_on_parting(moved) { none } else { moved }
+
+  // No stride is long enough to clear a parting, so the guide stops short of the next one.
+  var moved: Site? = none
+  for stride in 1..=max_strides {
+    aside = site.position + lean * (F64(stride) * @parting_width())
+    next = Site.new(@surface, @surface.nearest_spot(aside))
+    if not @is_on_parting(next) { moved = next } else if moved is not none { break }
+  }
+
+  moved
 }
 
 // Within this distance of a parting, the error in tracing it could decide which side a point is on.

@@ -116,6 +116,21 @@ test "a guide that's rooted where partings cross belongs to the part into which 
   expect Coat.new(Groom { ..groom, guides: [along_one] }) fails :guide_on_parting(0)
 }
 
+test "a guide that leans off one parting isn't carried over another" {
+  // The second parting is a hair's breadth away, on the side to which the guide leans.
+  y = 0.5 - each(2e-5, 1e-4, 1.9e-4, 1e-3)
+  groom = Groom {
+    mesh: square(each(1, 4)),
+    guides: [guide(0.5, y, vec3(0.1, 0.1, 0.0))],
+    partings: [line([(0.5, 0.0), (0.5, 1.0)]), line([(0.0, 0.5), (1.0, 0.5)])],
+    unguided_length: 0.1,
+  }
+
+  for strand in grown(groom, 100) {
+    expect strand.guides.is_empty() == (quarter(root(strand)) != 1)
+  }
+}
+
 // With so few joints to choose from, partings often share one.
 type Joint = Int where 0 <= it <= 5
 
