@@ -11,12 +11,12 @@ import ./core/curling
 import ./core/curve { Curve, Segment }
 import ./core/density
 import ./core/ground { Ground }
-import ./core/guides { Blend, Guides }
+import ./core/guides { Blend, Guides, is_attached }
 import ./core/image
 import ./core/layers { Layers }
 import ./core/problem { is_length }
 import ./core/roots { Roots }
-import ./core/surface { Surface }
+import ./core/surface { Spot, Surface }
 import ./core/trimming
 import ./core/walk { Site }
 
@@ -70,8 +70,24 @@ pub type Coat {
   unguided_length: F64?,
 }
 
+// Whether the parting rule lets a strand borrow from each guide that it records.
+internal spec fn Coat.heeds_partings(self, strand: Strand) -> Bool {
+  spot = Spot { triangle: strand.triangle, weights: strand.barycentric }
+  @guides.allow(strand.guides, @ground, Site.new(@ground.surface, spot))
+}
+
+// Whether a coat has the groom's surface, partings and guides.
+internal spec fn Coat.is_laid_out_as(self, groom: Groom) -> Bool {
+  Surface.new(groom.mesh) returns skin
+    and Ground.new(skin, groom.partings) returns parted
+    and identical(@ground, parted)
+    and @guides.sites().size == groom.guides.size
+    and every i, points in groom.guides { is_attached(points, @ground, @guides.sites()[i]) }
+}
+
 pub fn Coat.new(groom: Groom) -> Coat fails Problem {
   claim if succeeds { identical(result.unguided_length, groom.unguided_length) }
+  claim if succeeds { result.is_laid_out_as(groom) }
 
   segments = Size.of(groom.segments) else fail :bad_segments
   if segments == 0 { fail :bad_segments }
@@ -120,6 +136,7 @@ fn Coat.sprout(self, rank: Size) -> Strand? {
       and identical(strand.points[0], @ground.surface.position(spot))
   }
 
+  claim if result is some(strand) { @heeds_partings(strand) }
   claim if @unguided_length is not none { result is not none }
 
   root = Site.new(@ground.surface, @roots.spot(@ground.surface, rank))

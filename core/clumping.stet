@@ -29,6 +29,9 @@ pub fn Clumps.new(settings: Clump, take leaders: List<Leader>) -> Clumps {
 
 pub fn Clumps.apply(self, edit blend: Blend, root: Site, ground: Ground, guides: Guides) {
   claim is_only_bent(old blend.curve, blend.curve)
+  claim if guides.allow(old blend.influences, ground, root) {
+    guides.allow(blend.influences, ground, root)
+  }
 
   if @settings.strength == 0.0 { return }
   leader = @leaders[@nearest_joinable(blend, root, ground, guides) else return]
@@ -42,6 +45,10 @@ pub fn Clumps.apply(self, edit blend: Blend, root: Site, ground: Ground, guides:
 // Following a leader borrows from its guides. Near the end of a parting, a leader that's in sight
 // may have a guide that isn't, so each of those is checked too.
 fn Clumps.nearest_joinable(self, blend: Blend, root: Site, ground: Ground, guides: Guides) -> Int? {
+  claim if result is some(i) and guides.allow(blend.influences, ground, root) {
+    0 <= i < @leaders.size and guides.allow(@leaders[i].blend.influences, ground, root)
+  }
+
   var chosen: Int? = none, tried = 0
   @nearby.search(root.position, i => {
     leader = @leaders[i]
@@ -86,8 +93,14 @@ fn Clump.bend(self, edit curve: Curve, leader: Curve) {
   }
 }
 
+spec fn has_guide(influences: [Influence], guide: Int) -> Bool {
+  any each in influences { each.guide == guide }
+}
+
 // Moves `share` of the weight to the leader's guides.
 fn mixed(own: [Influence], leaders: [Influence], share: F64) -> List<Influence> {
+  claim every each in result { has_guide(own, each.guide) or has_guide(leaders, each.guide) }
+
   var all = own.map(each => Influence { ..each, weight: each.weight * (1.0 - share) })
   for each in leaders {
     if all.find_where(other => other.guide == each.guide) is some(i) {

@@ -21,6 +21,9 @@ pub type Ground {
   // The same steps' ends, in space.
   lines: List<(Vector, Vector)>,
 }
+  claim if @lines.is_empty() {
+    every in_triangle in @cuts { in_triangle.is_empty() }
+  }
 
 pub fn Ground.new(take surface: Surface, partings: [List<Vector>]) -> Ground {
   var cuts = List.filled(surface.triangles.size, List<Cut>()), lines = List<(Vector, Vector)>()
@@ -69,6 +72,26 @@ fn Ground.meets_parting(self, step: Step) -> Bool {
   @cuts[step.triangle].any(cut => touch(step, cut.step))
 }
 
+// What the parting rule allows: the straight way from the root to the guide meets no parting, or at
+// least doesn't end on the other side of one.
+pub spec fn Ground.may_borrow(self, root: Site, guide: Site) -> Bool {
+  @is_clear(root, guide) or not @ends_across(root, guide)
+}
+
+pub spec fn Ground.is_clear(self, start: Site, goal: Site) -> Bool {
+  @straight_way(start, goal) is :arrived(_)
+}
+
+spec fn Ground.ends_across(self, start: Site, goal: Site) -> Bool {
+  if @cuts.all(in_triangle => in_triangle.is_empty()) { return false }
+  whole = @survey(start, goal, F64.infinity())
+  whole.has_arrived and any parting: Int { net_crossings(whole.crossings, parting) != 0 }
+}
+
+spec fn net_crossings(crossings: [Crossing], parting: Int) -> Int {
+  crossings.sum(crossing => if crossing.parting == parting { crossing.direction } else { 0 })
+}
+
 // Walks straight from one site to another, and stops at the first parting.
 pub fn Ground.straight_way(self, start: Site, goal: Site) -> Outcome {
   walk(@surface, start, goal, max_bend * start.gap(goal), (step, _) => not @meets_parting(step))
@@ -78,6 +101,8 @@ pub fn Ground.straight_way(self, start: Site, goal: Site) -> Outcome {
 // direction than in the other, and so ends on its other side. Where that way is broken, as by a
 // hole, this follows it from each end for up to `max_length`.
 pub fn Ground.is_across(self, start: Site, goal: Site, max_length: F64) -> Bool {
+  claim if not result { @may_borrow(start, goal) }
+
   if @lines.is_empty() { return false }
 
   outward = @survey(start, goal, F64.infinity())
@@ -114,8 +139,19 @@ fn Ground.survey(self, start: Site, goal: Site, max_length: F64) -> Survey {
 }
 
 fn is_uneven(crossings: [Crossing]) -> Bool {
+  claim if not result {
+    every parting: Int { net_crossings(crossings, parting) == 0 }
+  }
+
   var net = Map<Int, Int>()
-  for crossing in crossings { net.get_or_insert(crossing.parting, 0) += crossing.direction }
+  for i, crossing in crossings {
+    invariant every parting: Int {
+      (net.get(parting) else 0) == net_crossings(crossings[..i], parting)
+    }
+
+    net.get_or_insert(crossing.parting, 0) += crossing.direction
+  }
+
   net.any((_, total) => total != 0)
 }
 

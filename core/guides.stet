@@ -5,7 +5,7 @@ import ./ground { Ground }
 import ./nearby { Nearby }
 import ./problem { Problem, is_in_range }
 import ./relays { Relays }
-import ./sources { Source, Sources }
+import ./sources { Source, Sources, is_allowed }
 import ./surface { Vector, weighted_sum }
 import ./walk { Site, no_turn }
 
@@ -22,9 +22,30 @@ pub data Influence { guide: Int, weight: F64 }
 
 pub data Blend { curve: Curve, influences: List<Influence> }
 
+pub spec fn Guides.sites(self) -> [Site] { @anchors.sites }
+
+// Whether the parting rule lets a strand at `root` borrow from each of these.
+pub spec fn Guides.allow(self, influences: [Influence], ground: Ground, root: Site) -> Bool {
+  every each in influences { is_allowed(each.guide, ground, root, @anchors.sites) }
+}
+
+// Whether a guide that's drawn through these points is attached at `site`.
+pub spec fn is_attached(points: [Vector], ground: Ground, site: Site) -> Bool {
+  points.size > 0
+    and ground.attachment(points[0], points[points.size - 1]) is some(found)
+    and identical(found, site)
+}
+
 pub fn Guides.new(ground: Ground, curves: [List<Vector>], segments: Size) -> Guides {
+  claim if succeeds {
+    result.sites().size == curves.size
+      and every i, points in curves { is_attached(points, ground, result.sites()[i]) }
+  }
+
   var shapes = List<Shape>(), sites = List<Site>()
   for i, points in curves {
+    invariant sites.size == i and every k in 0..i { is_attached(curves[k], ground, sites[k]) }
+
     if not points.all(is_in_range) { fail Problem.bad_guide(i) }
     curve = Curve.through(points) else fail Problem.bad_guide(i)
     tip = points[points.size - 1]
@@ -44,6 +65,8 @@ pub fn Guides.new(ground: Ground, curves: [List<Vector>], segments: Size) -> Gui
 type Sighting { found: Sources, is_any_hidden: Bool }
 
 fn Anchors.in_sight(self, ground: Ground, root: Site) -> Sighting {
+  claim result.found.suit(ground, root, @sites)
+
   var found = Sources.new(), is_any_hidden = false
   @nearby.search(root.position, guide => {
     if ground.straight_way(root, @sites[guide]) is :arrived(way) {
@@ -60,10 +83,14 @@ fn Anchors.in_sight(self, ground: Ground, root: Site) -> Sighting {
 }
 
 pub fn Guides.is_in_sight(self, ground: Ground, guide: Int, root: Site) -> Bool {
+  claim if result { is_allowed(guide, ground, root, @anchors.sites) }
+
   ground.straight_way(root, @anchors.sites[guide]) is :arrived(_)
 }
 
 fn Guides.nearest_sources(self, ground: Ground, root: Site) -> Sources {
+  claim result.suit(ground, root, @anchors.sites)
+
   sighting = @anchors.in_sight(ground, root)
   var found = take sighting.found
   if sighting.is_any_hidden {
@@ -76,6 +103,7 @@ fn Guides.nearest_sources(self, ground: Ground, root: Site) -> Sources {
 // Returns none if no guide reaches the root.
 pub fn Guides.blend(self, ground: Ground, root: Site) -> Blend? {
   claim if result is some(blend) { identical(blend.curve.root, root.position) }
+  claim if result is some(blend) { @allow(blend.influences, ground, root) }
 
   found = @nearest_sources(ground, root)
   nearest = try found.items.first()

@@ -72,6 +72,10 @@ pub fn Layers.apply(
     is_only_bent(old blend.curve, blend.curve)
   }
 
+  claim if guides.allow(old blend.influences, ground, root) {
+    guides.allow(blend.influences, ground, root)
+  }
+
   for stage in @stages {
     match stage {
       :clump(clumps) => clumps.apply(edit blend, root, ground, guides)

@@ -112,6 +112,8 @@ fn accept(
   source: Source,
   guide_sites: [Site],
 ) -> Bool {
+  claim if (old found).suit(ground, site, guide_sites) { found.suit(ground, site, guide_sites) }
+
   if not found.wants(source) { return false }
   if ground.is_across(site, guide_sites[source.guide], source.way.length) { return false }
   found.add(source)
@@ -126,6 +128,8 @@ pub fn Relays.add_detours(
   root: Site,
   guide_sites: [Site],
 ) {
+  claim if (old found).suit(ground, root, guide_sites) { found.suit(ground, root, guide_sites) }
+
   var offered = List<Source>()
   for link in @links(ground, root) {
     for source in @known[link.relay].items {

@@ -1,5 +1,6 @@
 // The few guides that are nearest to a place, and how much each of them counts there.
-import ./walk { Way }
+import ./ground { Ground }
+import ./walk { Site, Way }
 
 // A root blends at most this many guides.
 const max_blended = 4
@@ -12,6 +13,15 @@ pub data Source { guide: Int, way: Way }
 
 // The nearest come first. It may end with one more than is blended.
 pub type Sources { pub readonly items: List<Source> }
+
+// Whether the parting rule lets a root at `site` borrow from each of these.
+pub spec fn Sources.suit(self, ground: Ground, site: Site, guide_sites: [Site]) -> Bool {
+  every source in @items { is_allowed(source.guide, ground, site, guide_sites) }
+}
+
+pub spec fn is_allowed(guide: Int, ground: Ground, site: Site, guide_sites: [Site]) -> Bool {
+  0 <= guide < guide_sites.size and ground.may_borrow(site, guide_sites[guide])
+}
 
 pub fn Sources.new() -> Sources { Sources { items: [] } }
 
@@ -28,6 +38,10 @@ pub fn Sources.wants(self, source: Source) -> Bool {
 }
 
 pub fn Sources.add(edit self, source: Source) {
+  claim every item in @items {
+    item.guide == source.guide or any before in old @items { before.guide == item.guide }
+  }
+
   @items.insert(@items.partition_point(other => other.way.length <= source.way.length), source)
   @items.truncate(max_blended + 1)
 }
