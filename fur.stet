@@ -69,6 +69,7 @@ pub type Coat {
   segments: Size,
   unguided_length: F64?,
 }
+  claim @guides.suit(@ground)
 
 // Whether the parting rule lets a strand borrow from each guide that it records.
 internal spec fn Coat.heeds_partings(self, strand: Strand) -> Bool {

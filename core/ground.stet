@@ -72,17 +72,56 @@ fn Ground.meets_parting(self, step: Step) -> Bool {
   @cuts[step.triangle].any(cut => touch(step, cut.step))
 }
 
-// What the parting rule allows: the straight way from the root to the guide meets no parting, or at
-// least doesn't end on the other side of one.
+// What the parting rule allows: the straight way from the root to the guide meets no parting. Or
+// else some detour meets none, and the straight way doesn't end on the other side of one.
 pub spec fn Ground.may_borrow(self, root: Site, guide: Site) -> Bool {
-  @is_clear(root, guide) or not @ends_across(root, guide)
+  @is_clear(root, guide) or (@has_detour(guide, root) and not @ends_across(root, guide))
 }
 
 pub spec fn Ground.is_clear(self, start: Site, goal: Site) -> Bool {
   @straight_way(start, goal) is :arrived(_)
 }
 
-spec fn Ground.ends_across(self, start: Site, goal: Site) -> Bool {
+// Whether a chain of straight ways that meet no parting joins two sites. None leaves a part of the
+// surface that partings and borders close off.
+pub spec fn Ground.has_detour(self, start: Site, goal: Site) -> Bool {
+  opaque
+  any route: Route { @is_detour(route, start, goal) }
+}
+
+spec data Route { stops: List<Site> }
+
+spec fn Ground.is_detour(self, route: Route, start: Site, goal: Site) -> Bool {
+  stops = route.stops
+  stops.size > 0
+    and identical(stops[0], start)
+    and identical(stops[stops.size - 1], goal)
+    and every i in 1..stops.size { @is_leg(stops[i - 1], stops[i]) }
+}
+
+pub spec fn Ground.is_leg(self, a: Site, b: Site) -> Bool { @is_clear(a, b) or @is_clear(b, a) }
+
+pub proof fn a_leg_is_a_detour(ground: Ground, start: Site, goal: Site) {
+  claim if ground.is_leg(start, goal) { ground.has_detour(start, goal) }
+
+  if ground.is_leg(start, goal) {
+    prove ground.is_detour(Route { stops: [start, goal] }, start, goal)
+  }
+}
+
+pub proof fn a_leg_extends_a_detour(ground: Ground, start: Site, stop: Site, goal: Site) {
+  claim if ground.has_detour(start, stop) and ground.is_leg(stop, goal) {
+    ground.has_detour(start, goal)
+  }
+
+  prove every route: Route {
+    if ground.is_detour(route, start, stop) and ground.is_leg(stop, goal) {
+      ground.is_detour(Route { stops: route.stops + [goal] }, start, goal)
+    }
+  }
+}
+
+pub spec fn Ground.ends_across(self, start: Site, goal: Site) -> Bool {
   if @cuts.all(in_triangle => in_triangle.is_empty()) { return false }
   whole = @survey(start, goal, F64.infinity())
   whole.has_arrived and any parting: Int { net_crossings(whole.crossings, parting) != 0 }
@@ -101,7 +140,7 @@ pub fn Ground.straight_way(self, start: Site, goal: Site) -> Outcome {
 // direction than in the other, and so ends on its other side. Where that way is broken, as by a
 // hole, this follows it from each end for up to `max_length`.
 pub fn Ground.is_across(self, start: Site, goal: Site, max_length: F64) -> Bool {
-  claim if not result { @may_borrow(start, goal) }
+  claim if not result { not @ends_across(start, goal) }
 
   if @lines.is_empty() { return false }
 

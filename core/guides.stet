@@ -22,6 +22,9 @@ pub data Influence { guide: Int, weight: F64 }
 
 pub data Blend { curve: Curve, influences: List<Influence> }
 
+// Whether these guides were laid out on this ground.
+pub spec fn Guides.suit(self, ground: Ground) -> Bool { @relays.suit(ground, @anchors.sites) }
+
 pub spec fn Guides.sites(self) -> [Site] { @anchors.sites }
 
 // Whether the parting rule lets a strand at `root` borrow from each of these.
@@ -37,6 +40,7 @@ pub spec fn is_attached(points: [Vector], ground: Ground, site: Site) -> Bool {
 }
 
 pub fn Guides.new(ground: Ground, curves: [List<Vector>], segments: Size) -> Guides {
+  claim if succeeds { result.suit(ground) }
   claim if succeeds {
     result.sites().size == curves.size
       and every i, points in curves { is_attached(points, ground, result.sites()[i]) }
@@ -89,6 +93,8 @@ pub fn Guides.is_in_sight(self, ground: Ground, guide: Int, root: Site) -> Bool 
 }
 
 fn Guides.nearest_sources(self, ground: Ground, root: Site) -> Sources {
+  proved require @suit(ground)
+
   claim result.suit(ground, root, @anchors.sites)
 
   sighting = @anchors.in_sight(ground, root)
@@ -102,6 +108,8 @@ fn Guides.nearest_sources(self, ground: Ground, root: Site) -> Sources {
 
 // Returns none if no guide reaches the root.
 pub fn Guides.blend(self, ground: Ground, root: Site) -> Blend? {
+  proved require @suit(ground)
+
   claim if result is some(blend) { identical(blend.curve.root, root.position) }
   claim if result is some(blend) { @allow(blend.influences, ground, root) }
 

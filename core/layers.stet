@@ -26,6 +26,8 @@ pub fn Layers.new(
   roots: Roots,
   guides: Guides,
 ) -> Layers {
+  proved require guides.suit(ground)
+
   // Each kind draws its own seeds, so that adding a curl doesn't change how a trim falls.
   var state = u64.wrap(seed)
   var curl_seeds = splitmix.next(edit state), trim_seeds = splitmix.next(edit state)
@@ -48,11 +50,15 @@ pub fn Layers.new(
 
 // Grows the first strands through the layers so far. One that no guide reaches leads no clump.
 fn Layers.leaders(self, count: Size, ground: Ground, roots: Roots, guides: Guides) -> List<Leader> {
+  proved require guides.suit(ground)
+
   grown = parallel.filled_by(count, rank => @leader(rank, ground, roots, guides))
   grown.filter_map(leader => leader)
 }
 
 fn Layers.leader(self, rank: Size, ground: Ground, roots: Roots, guides: Guides) -> Leader? {
+  proved require guides.suit(ground)
+
   root = Site.new(ground.surface, roots.spot(ground.surface, rank))
   var blend = try guides.blend(ground, root)
   @apply(edit blend, rank, root, ground, guides)

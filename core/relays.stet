@@ -5,7 +5,7 @@
 // it. Every leg of such a detour is a straight way that meets no parting.
 import parallel
 import ./density { Patch }
-import ./ground { Ground }
+import ./ground { Ground, a_leg_extends_a_detour, a_leg_is_a_detour }
 import ./nearby { Nearby }
 import ./roots { Roots }
 import ./sources { Source, Sources }
@@ -25,12 +25,57 @@ type Link { relay: Int, way: Way }
 
 type Offer { relay: Int, source: Source }
 
+// Whether each relay knows only guides that it may borrow from.
+pub spec fn Relays.suit(self, ground: Ground, guide_sites: [Site]) -> Bool {
+  @known.size == @sites.size
+    and every relay, known in @known { known.suit(ground, @sites[relay], guide_sites) }
+}
+
+// Whether a source has come to `site` by ways that meet no parting.
+spec fn has_come_to(source: Source, site: Site, ground: Ground, guide_sites: [Site]) -> Bool {
+  0 <= source.guide < guide_sites.size and ground.has_detour(guide_sites[source.guide], site)
+}
+
+spec fn are_legs(links: [Link], site: Site, ground: Ground, sites: [Site]) -> Bool {
+  every link in links {
+    0 <= link.relay < sites.size and ground.is_leg(site, sites[link.relay])
+  }
+}
+
+spec fn have_come(offers: [Offer], ground: Ground, sites: [Site], guide_sites: [Site]) -> Bool {
+  every offer in offers {
+    0 <= offer.relay < sites.size
+      and has_come_to(offer.source, sites[offer.relay], ground, guide_sites)
+  }
+}
+
+proof fn goes_on(
+  source: Source,
+  site: Site,
+  links: [Link],
+  ground: Ground,
+  sites: [Site],
+  guide_sites: [Site],
+) {
+  require has_come_to(source, site, ground, guide_sites), are_legs(links, site, ground, sites)
+
+  claim every link in links { has_come_to(source, sites[link.relay], ground, guide_sites) } by {
+    a_leg_extends_a_detour(ground, guide_sites[source.guide], site, sites[link.relay])
+  }
+}
+
 // `in_sight` returns the nearest guides to which a site has a straight way.
 pub fn Relays.new(
   ground: Ground,
   guide_sites: [Site],
   in_sight: pure fn(Site) -> Sources,
 ) -> Relays {
+  proved require every site: Site {
+    if in_sight(site) returns found { found.suit(ground, site, guide_sites) }
+  }
+
+  claim if succeeds { result.suit(ground, guide_sites) }
+
   sites = scattered(ground.surface)
   nearby = Nearby.new(sites.map(site => site.position))
   var relays = Relays { known: parallel.map(sites, site => in_sight(site)), sites, nearby }
@@ -58,6 +103,8 @@ fn scattered(surface: Surface) -> List<Site> {
 }
 
 fn Relays.links(self, ground: Ground, site: Site) -> List<Link> {
+  claim are_legs(result, site, ground, @sites)
+
   var links = List<Link>(), tried = 0
   @nearby.search(site.position, relay => {
     if ground.straight_way(site, @sites[relay]) is :arrived(way) { links.push(Link { relay, way }) }
@@ -71,21 +118,50 @@ fn Relays.links(self, ground: Ground, site: Site) -> List<Link> {
 
 // Passes guides from relay to relay, nearest first, as in Dijkstra's algorithm.
 fn Relays.spread(edit self, ground: Ground, guide_sites: [Site]) {
+  proved require @suit(ground, guide_sites)
+  claim @suit(ground, guide_sites)
+
   // A link works both ways, even if only one of its ends chose it.
   chosen = parallel.map(@sites, site => @links(ground, site))
+  prove every relay, own in chosen { are_legs(own, @sites[relay], ground, @sites) }
   var links = copy chosen
   for relay, own in chosen {
+    invariant links.size == @sites.size
+      and every k, each in links { are_legs(each, @sites[k], ground, @sites) }
+
     for link in own {
+      invariant links.size == @sites.size
+        and every k, each in links { are_legs(each, @sites[k], ground, @sites) }
+
       links[link.relay].push(Link { relay, way: link.way.reversed() })
     }
   }
 
   var offers = Heap<Offer>()
   for relay, known in @known {
-    for source in known.items { @pass_on(source, links[relay], edit offers) }
+    invariant have_come(offers.items(), ground, @sites, guide_sites)
+
+    for source in known.items {
+      invariant have_come(offers.items(), ground, @sites, guide_sites)
+
+      proof a_leg_is_a_detour(ground, guide_sites[source.guide], @sites[relay])
+      proof goes_on(source, @sites[relay], links[relay], ground, @sites, guide_sites)
+      @pass_on(source, links[relay], edit offers)
+    }
   }
 
   while offers.pop(is_nearer) is some(offer) {
+    invariant identical(@sites, old @sites) and @suit(ground, guide_sites)
+    invariant have_come(offers.items(), ground, @sites, guide_sites)
+
+    proof goes_on(
+      offer.source,
+      @sites[offer.relay],
+      links[offer.relay],
+      ground,
+      @sites,
+      guide_sites,
+    )
     if accept(edit @known[offer.relay], ground, @sites[offer.relay], offer.source, guide_sites) {
       @pass_on(offer.source, links[offer.relay], edit offers)
     }
@@ -93,6 +169,11 @@ fn Relays.spread(edit self, ground: Ground, guide_sites: [Site]) {
 }
 
 fn Relays.pass_on(self, source: Source, links: [Link], edit offers: Heap<Offer>) {
+  claim every offer in offers.items() {
+    (any before in (old offers).items() { identical(before, offer) })
+      or (offer.source.guide == source.guide and any link in links { link.relay == offer.relay })
+  }
+
   for link in links {
     moved = Source { ..source, way: source.way.followed_by(link.way) }
     if @known[link.relay].wants(moved) {
@@ -112,7 +193,10 @@ fn accept(
   source: Source,
   guide_sites: [Site],
 ) -> Bool {
-  claim if (old found).suit(ground, site, guide_sites) { found.suit(ground, site, guide_sites) }
+  claim if has_come_to(source, site, ground, guide_sites)
+      and (old found).suit(ground, site, guide_sites) {
+    found.suit(ground, site, guide_sites)
+  }
 
   if not found.wants(source) { return false }
   if ground.is_across(site, guide_sites[source.guide], source.way.length) { return false }
@@ -128,11 +212,19 @@ pub fn Relays.add_detours(
   root: Site,
   guide_sites: [Site],
 ) {
+  proved require @suit(ground, guide_sites)
+
   claim if (old found).suit(ground, root, guide_sites) { found.suit(ground, root, guide_sites) }
 
   var offered = List<Source>()
   for link in @links(ground, root) {
+    invariant every source in offered { has_come_to(source, root, ground, guide_sites) }
+
     for source in @known[link.relay].items {
+      invariant every each in offered { has_come_to(each, root, ground, guide_sites) }
+
+      proof a_leg_is_a_detour(ground, guide_sites[source.guide], @sites[link.relay])
+      proof a_leg_extends_a_detour(ground, guide_sites[source.guide], @sites[link.relay], root)
       offered.push(Source { ..source, way: source.way.followed_by(link.way.reversed()) })
     }
   }
