@@ -153,7 +153,7 @@ fn Coat.sprout(self, rank: Size) -> Strand? {
 }
 
 fn Coat.upright(self, root: Site, length: F64) -> Blend {
-  segment = Segment { direction: root.normal, length: length / F64(@segments) }
+  segment = Segment.upright(root.normal, length / F64(@segments))
   Blend {
     curve: Curve { root: root.position, segments: List.filled(@segments, segment) },
     influences: [],

@@ -3,17 +3,37 @@
 import vectors { vec3 }
 import ./surface { Vector }
 
-// The direction is a unit vector.
-pub data Segment { direction: Vector, length: F64 }
+pub type Segment { pub readonly direction: Vector, pub length: F64 }
+  claim is_unit(@direction)
+
+pub spec fn is_unit(v: Vector) -> Bool { (v.x * v.x + v.y * v.y + v.z * v.z - 1.0).abs() <= 1e-14 }
+
+// Returns none if `toward` is zero or isn't finite.
+fn unit(toward: Vector) -> Vector? {
+  claim if result is some(direction) { is_unit(direction) }
+
+  // Squaring a tiny vector would lose digits, and the segment would then be stretched.
+  scaled = toward / toward.max_abs_component()
+
+  // Its largest part is now 1, unless the division gave NaN.
+  is_sound = scaled.x.abs() <= 1.0 and scaled.y.abs() <= 1.0 and scaled.z.abs() <= 1.0
+  if is_sound and scaled.length_squared() >= 1.0 { scaled.normalize() } else { none }
+}
+
+// Returns none if `toward` is zero.
+pub fn Segment.along(toward: Vector, length: F64) -> Segment? {
+  Segment { direction: try unit(toward), length }
+}
+
+pub fn Segment.upright(normal: Vector, length: F64) -> Segment {
+  Segment.along(normal, length) else panic("a normal isn't zero")
+}
 
 // Points the segment along `toward`, or leaves it as it is if that's zero.
 pub fn Segment.aim(edit self, toward: Vector) {
   claim identical(@length, old @length)
-  tested claim identical(@direction, old @direction) or (@direction.length() - 1.0).abs() <= 1e-14
 
-  // Squaring a tiny vector would lose digits, and the segment would then be stretched.
-  scaled = toward / toward.max_abs_component()
-  if scaled.normalize() is some(direction) { @direction = direction }
+  if unit(toward) is some(direction) { @direction = direction }
 }
 
 pub data Curve { root: Vector, segments: List<Segment> }
@@ -32,8 +52,8 @@ pub fn Curve.through(points: [Vector]) -> Curve? {
   var segments = List<Segment>()
   for i in 1..points.size {
     step = points[i] - points[i - 1]
-    direction = step.normalize() else continue
-    segments.push(Segment { direction, length: step.length() })
+    length = step.length()
+    if length > 0.0 and Segment.along(step, length) is some(segment) { segments.push(segment) }
   }
 
   if segments.is_empty() { none } else { Curve { root: points[0], segments } }

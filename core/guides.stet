@@ -129,10 +129,7 @@ pub fn Guides.blend(self, ground: Ground, root: Site) -> Blend? {
   }
 
   // Where guides cancel exactly, the strand stands up between them.
-  segments = sums.map(sum => Segment {
-    direction: sum.normalize() else root.normal,
-    length: length / F64(sums.size),
-  })
-
+  part = length / F64(sums.size)
+  segments = sums.map(sum => Segment.along(sum, part) else Segment.upright(root.normal, part))
   Blend { curve: Curve { root: root.position, segments }, influences }
 }

@@ -1,4 +1,5 @@
 import fur { Coat, Curl, Groom, Layer, Strand, Trim }
+import vectors { vec3 }
 import ../core/meshes { is_near, square }
 import ./helpers { grown, guide, length, reach, root, up }
 
@@ -24,6 +25,15 @@ test "neighbors don't curl in step" {
 test "a curl of no radius changes nothing" {
   for strand in grown(lawn([:curl(Curl { radius: 0.0, pitch: 0.1 })]), 5) {
     expect is_near(reach(strand), up)
+  }
+}
+
+test "a curl keeps the length of a strand whose guides all but cancel" {
+  rise = each(0.0, 3e-162, 1e-157, 1e-100)
+  guides = [guide(0.5, 0.5, vec3(1.0, 0.0, rise)), guide(0.5, 0.5, vec3(-1.0, 0.0, rise))]
+  layers: List<Layer> = each([], [:curl(Curl { radius: 0.1, pitch: 0.3 })])
+  for strand in grown(Groom { ..lawn(layers, segments: 1), guides }, 5) {
+    expect length(strand).is_near(1.0, 1e-12)
   }
 }
 
