@@ -8,12 +8,12 @@ pub module
 import parallel
 import ./core/clumping
 import ./core/curling
-import ./core/curve { Curve, Segment }
+import ./core/curve { Curve, Segment, is_spaced_by }
 import ./core/density
 import ./core/ground { Ground }
 import ./core/guides { Blend, Guides, is_attached }
 import ./core/image
-import ./core/layers { Layers }
+import ./core/layers { Layers, after_cuts, seeded, trims_in }
 import ./core/problem { is_length }
 import ./core/roots { Roots }
 import ./core/surface { Spot, Surface }
@@ -77,6 +77,12 @@ internal spec fn Coat.heeds_partings(self, strand: Strand) -> Bool {
   @guides.allow(strand.guides, @ground, Site.new(@ground.surface, spot))
 }
 
+// The lengths of a strand's segments. Of the layers, only the trims have a say.
+internal spec fn Coat.lengths(self, rank: Size) -> [F64] {
+  blend = @unstyled(Site.new(@ground.surface, @roots.spot(@ground.surface, rank))) else return []
+  after_cuts(blend.curve.lengths(), @layers.cuts(), rank)
+}
+
 // Whether a coat has the groom's surface, partings and guides.
 internal spec fn Coat.is_laid_out_as(self, groom: Groom) -> Bool {
   Surface.new(groom.mesh) returns skin
@@ -86,9 +92,23 @@ internal spec fn Coat.is_laid_out_as(self, groom: Groom) -> Bool {
     and every i, points in groom.guides { is_attached(points, @ground, @guides.sites()[i]) }
 }
 
+// Whether a coat has the roots, the blending and the trims that the groom gives, whatever its other
+// layers are.
+internal spec fn Coat.is_made_from(self, groom: Groom) -> Bool {
+  density.patches(groom.density, groom.mesh) returns patches
+    and Roots.new(@ground.surface, patches, groom.seed) returns placed
+    and identical(@roots, placed)
+    and @segments == groom.segments
+    and Guides.new(@ground, groom.guides, @segments) returns laid
+    and identical(@guides, laid)
+    and identical(@unguided_length, groom.unguided_length)
+    and identical(@layers.cuts(), seeded(trims_in(groom.layers), groom.seed))
+}
+
 pub fn Coat.new(groom: Groom) -> Coat fails Problem {
   claim if succeeds { identical(result.unguided_length, groom.unguided_length) }
   claim if succeeds { result.is_laid_out_as(groom) }
+  claim if succeeds { result.is_made_from(groom) }
 
   segments = Size.of(groom.segments) else fail :bad_segments
   if segments == 0 { fail :bad_segments }
@@ -138,10 +158,11 @@ fn Coat.sprout(self, rank: Size) -> Strand? {
   }
 
   claim if result is some(strand) { @heeds_partings(strand) }
+  claim if result is some(strand) { is_spaced_by(strand.points, @lengths(rank)) }
   claim if @unguided_length is not none { result is not none }
 
   root = Site.new(@ground.surface, @roots.spot(@ground.surface, rank))
-  var blend = @guides.blend(@ground, root) else @upright(root, try @unguided_length)
+  var blend = try @unstyled(root)
   @layers.apply(edit blend, rank, root, @ground, @guides)
   Strand {
     rank,
@@ -150,6 +171,11 @@ fn Coat.sprout(self, rank: Size) -> Strand? {
     points: blend.curve.points(),
     guides: blend.influences,
   }
+}
+
+// A strand before any layer is applied.
+fn Coat.unstyled(self, root: Site) -> Blend? {
+  @guides.blend(@ground, root) else @upright(root, try @unguided_length)
 }
 
 fn Coat.upright(self, root: Site, length: F64) -> Blend {

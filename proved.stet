@@ -1,4 +1,6 @@
 // Rules about more than one call. This file is only here for its proofs.
+import ./core/curve { is_spaced_by }
+import ./core/layers { trims_in }
 import ./fur { Coat, Groom }
 
 // If the longer list can be grown, so can the shorter, and it's the longer one's first part.
@@ -16,5 +18,23 @@ pub fn fewer_is_first_part(coat: Coat, fewer: Size, more: Size) -> ProofOnly<Boo
 pub proof fn no_strand_borrows_across(groom: Groom, count: Size) {
   claim if Coat.new(groom) returns coat and coat.grow(count) returns strands {
     coat.is_laid_out_as(groom) and every strand in strands { coat.heeds_partings(strand) }
+  }
+}
+
+// Adding, removing or changing clumps and curls, before or after any trims, leaves a strand with
+// the same root and the same lengths between its points.
+pub proof fn bending_keeps_root_and_lengths(plain: Groom, styled: Groom, count: Size) {
+  require identical(styled, Groom { ..plain, layers: styled.layers })
+  require identical(trims_in(styled.layers), trims_in(plain.layers))
+
+  claim if Coat.new(plain) returns first
+      and Coat.new(styled) returns second
+      and first.grow(count) returns before
+      and second.grow(count) returns after {
+    every rank in 0..count {
+      identical(after[rank].points[0], before[rank].points[0])
+        and is_spaced_by(before[rank].points, first.lengths(rank))
+        and is_spaced_by(after[rank].points, first.lengths(rank))
+    }
   }
 }

@@ -47,6 +47,20 @@ pub spec fn is_only_bent(before: Curve, after: Curve) -> Bool {
     }
 }
 
+pub spec fn Curve.lengths(self) -> [F64] { @segments.map(segment => segment.length) }
+
+// Whether each point is one of these lengths from the one before it, along some unit vector.
+pub spec fn is_spaced_by(points: [Vector], lengths: [F64]) -> Bool {
+  points.size == lengths.size + 1
+    and every i, length in lengths { is_step(points[i], points[i + 1], length) }
+}
+
+pub spec fn is_step(from: Vector, to: Vector, length: F64) -> Bool {
+  any direction: Vector {
+    is_unit(direction) and identical(to, from + direction * length)
+  }
+}
+
 // Returns the curve through these points, or none unless two of them differ.
 pub fn Curve.through(points: [Vector]) -> Curve? {
   var segments = List<Segment>()
@@ -59,7 +73,11 @@ pub fn Curve.through(points: [Vector]) -> Curve? {
   if segments.is_empty() { none } else { Curve { root: points[0], segments } }
 }
 
-pub fn Curve.length(self) -> F64 { @segments.sum(segment => segment.length) }
+pub fn Curve.length(self) -> F64 {
+  claim identical(result, @lengths().sum())
+
+  @segments.sum(segment => segment.length)
+}
 
 // From the root to the tip.
 pub fn Curve.reach(self) -> Vector {
@@ -70,9 +88,14 @@ pub fn Curve.reach(self) -> Vector {
 
 pub fn Curve.points(self) -> List<Vector> {
   claim result.size == @segments.size + 1 and identical(result[0], @root)
+  claim is_spaced_by(result, @lengths())
 
   var points = List.filled(@segments.size + 1, @root)
   for i, segment in @segments {
+    invariant every k in 0..i {
+      identical(points[k + 1], points[k] + @segments[k].direction * @segments[k].length)
+    }
+
     points[i + 1] = points[i] + segment.direction * segment.length
   }
 

@@ -4,7 +4,6 @@ import random
 import splitmix
 import ./clumping { Clump, Clumps, Leader }
 import ./curling { Curl }
-import ./curve { is_only_bent }
 import ./ground { Ground }
 import ./guides { Blend, Guides }
 import ./problem { Problem }
@@ -19,6 +18,56 @@ type Stage = clump(Clumps) | curl(Curl, u64) | trim(Trim, u64)
 
 pub type Layers { stages: List<Stage> }
 
+// A trim, and the seed from which it draws each strand's luck.
+pub spec data Cut { trim: Trim, seed: u64 }
+
+pub spec fn Layers.cuts(self) -> [Cut] { cuts_in(@stages) }
+
+spec fn cuts_in(stages: [Stage]) -> [Cut] {
+  last = stages.last() else return []
+  earlier = cuts_in(stages[..stages.size - 1])
+  if last is :trim(trim, seed) { earlier + [Cut { trim, seed }] } else { earlier }
+}
+
+// A groom's trims in order, without its other layers.
+pub spec fn trims_in(layers: [Layer]) -> [Trim] {
+  last = layers.last() else return []
+  earlier = trims_in(layers[..layers.size - 1])
+  if last is :trim(trim) { earlier + [trim] } else { earlier }
+}
+
+// Each trim's seed depends only on how many trims come before it.
+pub spec fn seeded(trims: [Trim], seed: Int) -> [Cut] {
+  trim = trims.last() else return []
+  earlier = trims[..trims.size - 1]
+  seeded(earlier, seed) + [Cut { trim, seed: draw(trim_state(seed, earlier.size)).value }]
+}
+
+spec fn trim_state(seed: Int, draws: Int) -> u64 {
+  if draws <= 0 {
+    draw(draw(u64.wrap(seed)).state).value
+  } else {
+    draw(trim_state(seed, draws - 1)).state
+  }
+}
+
+spec data Draw { value: u64, state: u64 }
+
+spec fn draw(before: u64) -> Draw {
+  var state = before
+  value = splitmix.next(edit state)
+  Draw { value, state }
+}
+
+// What the trims leave of one strand's segments.
+pub spec fn after_cuts(lengths: [F64], cuts: [Cut], rank: Size) -> [F64] {
+  last = cuts.last() else return lengths
+  last.trim.leaves(
+    after_cuts(lengths, cuts[..cuts.size - 1], rank),
+    random_fraction(last.seed, rank),
+  )
+}
+
 pub fn Layers.new(
   layers: [Layer],
   seed: Int,
@@ -28,11 +77,16 @@ pub fn Layers.new(
 ) -> Layers {
   proved require guides.suit(ground)
 
+  claim if succeeds { identical(result.cuts(), seeded(trims_in(layers), seed)) }
+
   // Each kind draws its own seeds, so that adding a curl doesn't change how a trim falls.
   var state = u64.wrap(seed)
   var curl_seeds = splitmix.next(edit state), trim_seeds = splitmix.next(edit state)
   var ready = Layers { stages: [] }
   for i, layer in layers {
+    invariant identical(ready.cuts(), seeded(trims_in(layers[..i]), seed))
+    invariant trim_seeds == trim_state(seed, trims_in(layers[..i]).size)
+
     stage: Stage = match layer {
       :clump(clump) if clump.is_valid() => {
         :clump(Clumps.new(clump, ready.leaders(clump.count, ground, roots, guides)))
@@ -74,15 +128,17 @@ pub fn Layers.apply(
   guides: Guides,
 ) {
   claim identical(blend.curve.root, old blend.curve.root)
-  claim if not @stages.any(stage => stage is :trim(_, _)) {
-    is_only_bent(old blend.curve, blend.curve)
-  }
-
+  claim identical(blend.curve.lengths(), after_cuts((old blend.curve).lengths(), @cuts(), rank))
   claim if guides.allow(old blend.influences, ground, root) {
     guides.allow(blend.influences, ground, root)
   }
 
-  for stage in @stages {
+  for i, stage in @stages {
+    invariant identical(
+      blend.curve.lengths(),
+      after_cuts((old blend.curve).lengths(), cuts_in(@stages[..i]), rank),
+    )
+
     match stage {
       :clump(clumps) => clumps.apply(edit blend, root, ground, guides)
       :curl(curl, seed) => curl.apply(edit blend.curve, random_fraction(seed, rank))
