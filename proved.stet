@@ -1,7 +1,8 @@
 // Rules about more than one call. This file is only here for its proofs.
-import ./core/curve { is_spaced_by }
+import ./core/curve { is_spaced_by, is_step }
 import ./core/layers { trims_in }
-import ./fur { Coat, Groom }
+import ./core/rounding { a_step_measures_its_length, is_ordinary }
+import ./fur { Coat, Groom, Vector }
 
 // If the longer list can be grown, so can the shorter, and it's the longer one's first part.
 pub fn fewer_is_first_part(coat: Coat, fewer: Size, more: Size) -> ProofOnly<Bool> {
@@ -36,5 +37,24 @@ pub proof fn bending_keeps_root_and_lengths(plain: Groom, styled: Groom, count: 
         and is_spaced_by(before[rank].points, first.lengths(rank))
         and is_spaced_by(after[rank].points, first.lengths(rank))
     }
+  }
+}
+
+// Those lengths are what a caller finds by measuring, within rounding.
+pub proof fn points_measure_their_lengths(coat: Coat, count: Size, rank: Size, i: Size) {
+  require rank < count
+
+  claim if coat.grow(count) returns strands and i + 1 < strands[rank].points.size {
+    (from, to) = (strands[rank].points[i], strands[rank].points[i + 1])
+    length = coat.lengths(rank)[i]
+    if is_ordinary(from, length) { ((to - from).length() - length).abs() <= 1e-10 }
+  }
+
+  prove every from: Vector, to: Vector, length: F64 {
+    if is_step(from, to, length) and is_ordinary(from, length) {
+      ((to - from).length() - length).abs() <= 1e-10
+    }
+  } by {
+    a_step_measures_its_length(from, to, length)
   }
 }
