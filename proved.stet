@@ -1,5 +1,6 @@
 // Rules about more than one call. This file is only here for its proofs.
 import ./core/curve { is_spaced_by, is_step }
+import ./core/inside { is_inside }
 import ./core/layers { trims_in }
 import ./core/rounding { a_step_measures_its_length, is_ordinary }
 import ./fur { Coat, Groom, Vector }
@@ -56,5 +57,12 @@ pub proof fn points_measure_their_lengths(coat: Coat, count: Size, rank: Size, i
     }
   } by {
     a_step_measures_its_length(from, to, length)
+  }
+}
+
+// A root's weights are those of a place in its triangle, within rounding.
+pub proof fn roots_are_inside(coat: Coat, count: Size) {
+  claim if coat.grow(count) returns strands {
+    every strand in strands { is_inside(strand.barycentric, 1e-11) }
   }
 }

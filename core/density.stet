@@ -1,5 +1,6 @@
 // Turns a density map into patches of the surface, over each of which the density is linear.
 import ./image { Image }
+import ./inside { is_inside_after }
 import ./problem { Problem }
 import ./surface { Mesh, Surface, Vector, corner_weights, map_three, weighted_sum }
 
@@ -13,8 +14,17 @@ pub type Density =
 // A triangular part of one of the surface's triangles. Each corner is given as a spot's weights.
 pub data Patch { triangle: Int, corners: [Vector; 3], densities: [F64; 3] }
 
+// A picture's width and height can each be halved 56 times.
+pub spec fn Patch.is_in_triangle(self) -> Bool {
+  every corner in @corners { is_inside_after(corner, 112) }
+}
+
 // The densities are scaled to at most 1, so that their totals can't overflow.
 pub fn patches(density: Density, mesh: Mesh) -> List<Patch> {
+  claim if succeeds {
+    every patch in result { patch.is_in_triangle() }
+  }
+
   match density {
     :even => whole_triangles(mesh, List.filled(mesh.vertices.size, 1.0))
     :per_vertex(values) => {
@@ -35,8 +45,16 @@ pub fn patches(density: Density, mesh: Mesh) -> List<Patch> {
 }
 
 fn scaled(values: [F64]) -> List<F64> {
+  claim if succeeds {
+    every value in result { value == value }
+  }
+
   var highest = 0.0
   for i, value in values {
+    invariant highest.is_finite()
+      and highest >= 0.0
+      and every k in 0..i { 0.0 <= values[k] <= highest }
+
     if not (value.is_finite() and value >= 0.0) { fail Problem.bad_density(i) }
     highest = max(highest, value)
   }

@@ -6,6 +6,10 @@
 import random
 import extra/space { Bounds }
 import ./density { Patch }
+import ./inside {
+  all_stay_inside, is_inside, is_inside_after, mixing_stays_inside, stays_inside,
+  the_middle_stays_inside,
+}
 import ./problem { Problem }
 import ./surface { Spot, Surface, Vector, map_three, next_corner, weighted_sum }
 
@@ -19,8 +23,11 @@ pub type Roots {
   seed: Int,
   scrambling_keys: [u64; 4],
 }
+  claim every patch in @patches { patch.is_in_triangle() }
 
 pub fn Roots.new(surface: Surface, take patches: List<Patch>, seed: Int) -> Roots {
+  proved require every patch in patches { patch.is_in_triangle() }
+
   patches.retain(patch => patch.mass(surface) > 0.0)
   if patches.is_empty() { fail Problem.no_density }
 
@@ -53,6 +60,8 @@ fn morton_key(point: Vector, bounds: Bounds<F64>) -> Int {
 }
 
 pub fn Roots.spot(self, surface: Surface, rank: Size) -> Spot {
+  claim is_inside(result.weights, 1e-11)
+
   mass = @fraction(rank) * @running_mass[@running_mass.size - 1]
 
   // The last patch takes whatever is left, so it isn't searched.
@@ -61,8 +70,17 @@ pub fn Roots.spot(self, surface: Surface, rank: Size) -> Spot {
   [a, b, c] = narrowed(@patches[i], surface, (mass - before) / (@running_mass[i] - before))
 
   var rng = random.stream(@seed, rank)
-  (toward_edge, along_edge) = (rng.float().sqrt(), rng.float())
+  (toward_edge, along_edge) = (fraction_from(edit rng).sqrt(), fraction_from(edit rng))
+  proof mixing_stays_inside(b, c, along_edge, 136)
+  proof stays_inside(a, 136, 137)
+  proof mixing_stays_inside(a, b.mix(c, along_edge), toward_edge, 137)
   Spot { triangle: @patches[i].triangle, weights: a.mix(b.mix(c, along_edge), toward_edge) }
+}
+
+fn fraction_from(edit rng: random.Rng) -> F64 {
+  claim 0.0 <= result <= 1.0
+
+  rng.float()
 }
 
 // A rank's place on the line, which is at least 0 and less than 1.
@@ -80,10 +98,16 @@ fn Roots.fraction(self, rank: Size) -> F64 {
 // Carries the line on inside a patch, by halving it across its longest edge again and again.
 // Returns the corners of the tiny triangle that lies at `fraction` of the patch's mass.
 fn narrowed(patch: Patch, surface: Surface, fraction: F64) -> [Vector; 3] {
+  proved require patch.is_in_triangle()
+
+  claim every corner in result { is_inside_after(corner, 136) }
+
   triangle = surface.corners(patch.triangle)
   var corners = patch.corners, densities = patch.densities, left = fraction
   var points = map_three(corners, weights => weighted_sum(triangle, weights))
-  for _ in 0..halvings {
+  for done in 0..halvings {
+    invariant every corner in corners { is_inside_after(corner, 112 + done) }
+
     from = longest_edge(points)
     to = next_corner(from)
     middle = (densities[from] + densities[to]) / 2.0
@@ -95,6 +119,8 @@ fn narrowed(patch: Patch, surface: Surface, fraction: F64) -> [Vector; 3] {
     left = if is_first { left / first_share } else { (left - first_share) / (1.0 - first_share) }
 
     moved = if is_first { to } else { from }
+    proof the_middle_stays_inside(corners[from], corners[to], 112 + done)
+    proof all_stay_inside(corners, 112 + done, 113 + done)
     corners[moved] = (corners[from] + corners[to]) / 2.0
     points[moved] = (points[from] + points[to]) / 2.0
     densities[moved] = middle
