@@ -66,3 +66,26 @@ pub proof fn roots_are_inside(coat: Coat, count: Size) {
     every strand in strands { is_inside(strand.barycentric, 1e-11) }
   }
 }
+
+// A root's triangle is one of the mesh's, and isn't one on which the density is zero throughout.
+pub proof fn nothing_grows_on_a_bare_triangle(groom: Groom, count: Size) {
+  claim if Coat.new(groom) returns coat and coat.grow(count) returns strands {
+    every strand in strands {
+      0 <= strand.triangle < groom.mesh.triangles.size
+        and not groom.density.is_zero_on(groom.mesh, strand.triangle)
+    }
+  }
+}
+
+// Two coats from one groom are the same, so the first rule above holds between them too.
+pub fn two_coats_agree(groom: Groom, fewer: Size, more: Size) -> ProofOnly<Bool> {
+  require fewer <= more
+
+  claim result
+
+  first = Coat.new(groom) catch _ { return proof_only(true) }
+  long = first.grow(more) catch _ { return proof_only(true) }
+  second = Coat.new(groom) catch _ { return proof_only(false) }
+  short = second.grow(fewer) catch _ { return proof_only(false) }
+  proof_only(identical(short[..], long[..fewer]))
+}

@@ -19,10 +19,28 @@ pub spec fn Patch.is_in_triangle(self) -> Bool {
   every corner in @corners { is_inside_after(corner, 112) }
 }
 
+// Whether the density is zero all over one of the mesh's triangles.
+pub spec fn Density.is_zero_on(self, mesh: Mesh, triangle: Int) -> Bool {
+  vertices = mesh.triangles.get(triangle) else return true
+  match self {
+    :even => false
+    :per_vertex(values) => every vertex in vertices { values.get(vertex) == some(0.0) }
+    :image(picture) => picture.is_black_around(vertices)
+  }
+}
+
+pub spec fn Patch.is_bare(self) -> Bool {
+  every value in @densities { value == 0.0 }
+}
+
+pub spec fn Patch.heeds(self, density: Density, mesh: Mesh) -> Bool {
+  @is_bare() or not density.is_zero_on(mesh, @triangle)
+}
+
 // The densities are scaled to at most 1, so that their totals can't overflow.
 pub fn patches(density: Density, mesh: Mesh) -> List<Patch> {
   claim if succeeds {
-    every patch in result { patch.is_in_triangle() }
+    every patch in result { patch.is_in_triangle() and patch.heeds(density, mesh) }
   }
 
   match density {
@@ -36,6 +54,9 @@ pub fn patches(density: Density, mesh: Mesh) -> List<Patch> {
       dimmed = Image { ..picture, values: scaled(picture.values) }
       var found = List<Patch>()
       for triangle, vertices in mesh.triangles {
+        invariant every patch in found { patch.is_in_triangle() and patch.heeds(density, mesh) }
+
+        prove if picture.is_black_around(vertices) { dimmed.is_black_around(vertices) }
         dimmed.add_patches(triangle, vertices, edit found)
       }
 
@@ -45,6 +66,12 @@ pub fn patches(density: Density, mesh: Mesh) -> List<Patch> {
 }
 
 fn scaled(values: [F64]) -> List<F64> {
+  claim if succeeds {
+    result.size == values.size and every i, value in values {
+      if value == 0.0 { result[i] == 0.0 }
+    }
+  }
+
   claim if succeeds {
     every value in result { value == value }
   }
@@ -74,6 +101,8 @@ fn whole_triangles(mesh: Mesh, values: [F64]) -> List<Patch> {
 
 // The patch's area times its mean density, to which its share of the strands is proportional.
 pub fn Patch.mass(self, surface: Surface) -> F64 {
+  claim if result > 0.0 { not @is_bare() }
+
   [a, b, c] = @corners
   share_of_triangle = (b - a).xy().cross((c - a).xy()).abs()
   surface.area(@triangle) * share_of_triangle * @densities.sum() / 3.0

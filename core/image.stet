@@ -32,6 +32,20 @@ internal spec fn Image.has_sound_uvs(self) -> Bool {
   every uv in @uvs { 0.0 <= uv.x <= 1.0 and 0.0 <= uv.y <= 1.0 }
 }
 
+// Whether every pixel is zero in the box around a triangle's texture coordinates.
+pub spec fn Image.is_black_around(self, vertices: [Int; 3]) -> Bool {
+  box = @block_around(@in_pixels(vertices))
+  every row in box.low[1]..box.high[1] {
+    every column in box.low[0]..box.high[0] { @values.get(row * @width + column) == some(0.0) }
+  }
+}
+
+spec fn Block.is_within(self, outer: Block) -> Bool {
+  every axis in 0..2 {
+    outer.low[axis] <= @low[axis] and @high[axis] <= outer.high[axis]
+  }
+}
+
 spec fn Image.holds(self, block: Block) -> Bool {
   0 <= block.low[0] < block.high[0] <= @width and 0 <= block.low[1] < block.high[1] <= @height
 }
@@ -39,6 +53,23 @@ spec fn Image.holds(self, block: Block) -> Bool {
 spec fn Image.is_sound(self, piece: Piece) -> Bool {
   @holds(piece.block)
     and every corner in piece.outline { is_inside_after(corner, piece.block.cuts()) }
+}
+
+// Whether the new patches are on this triangle, and are bare if the picture is black there.
+internal spec fn Image.has_added(
+  self,
+  before: [Patch],
+  after: [Patch],
+  triangle: Int,
+  vertices: [Int; 3],
+) -> Bool {
+  after.size >= before.size and every i, patch in after {
+    if i < before.size {
+      identical(patch, before[i])
+    } else {
+      patch.triangle == triangle and (patch.is_bare() or not @is_black_around(vertices))
+    }
+  }
 }
 
 internal fn Image.check_fit(self, mesh: Mesh) {
@@ -60,13 +91,11 @@ internal fn Image.add_patches(self, triangle: Int, vertices: [Int; 3], edit patc
   proved require every patch in patches { patch.is_in_triangle() }
 
   claim every patch in patches { patch.is_in_triangle() }
+  claim @has_added(old patches, patches, triangle, vertices)
 
-  [a, b, c] = map_three(vertices, vertex => @uvs[vertex] * vec2(F64(@width), F64(@height)))
+  [a, b, c] = @in_pixels(vertices)
   var pieces: List<Piece> = [
-    Piece {
-      block: @block_around(a.min(b).min(c), a.max(b).max(c)),
-      outline: copy corner_weights[..],
-    },
+    Piece { block: @block_around([a, b, c]), outline: copy corner_weights[..] },
   ]
 
   spec whole = pieces[0].block
@@ -75,7 +104,8 @@ internal fn Image.add_patches(self, triangle: Int, vertices: [Int; 3], edit patc
   prove every corner in corner_weights { is_inside_after(corner, 0) }
   proof all_stay_inside(corner_weights, 0, whole.cuts())
   while pieces.pop() is some(piece) {
-    invariant every each in pieces { @is_sound(each) }
+    invariant every each in pieces { @is_sound(each) and each.block.is_within(whole) }
+    invariant @has_added(old patches, patches, triangle, vertices)
     invariant every patch in patches { patch.is_in_triangle() }
 
     (block, outline) = (piece.block, piece.outline)
@@ -83,6 +113,7 @@ internal fn Image.add_patches(self, triangle: Int, vertices: [Int; 3], edit patc
     if outline.size < 3 { continue }
     if @sole_value(block) is some(value) {
       for k in 2..outline.size {
+        invariant @has_added(old patches, patches, triangle, vertices)
         invariant every patch in patches { patch.is_in_triangle() }
 
         corners = [outline[0], outline[k - 1], outline[k]]
@@ -113,10 +144,16 @@ internal fn Image.add_patches(self, triangle: Int, vertices: [Int; 3], edit patc
   }
 }
 
+fn Image.in_pixels(self, vertices: [Int; 3]) -> [Vec2<F64>; 3] {
+  map_three(vertices, vertex => @uvs[vertex] * vec2(F64(@width), F64(@height)))
+}
+
 // The block has at least one pixel, even if the box is flat or is on the picture's far edge.
-fn Image.block_around(self, low: Vec2<F64>, high: Vec2<F64>) -> Block {
+fn Image.block_around(self, corners: [Vec2<F64>; 3]) -> Block {
   claim @holds(result)
 
+  [a, b, c] = corners
+  (low, high) = (a.min(b).min(c), a.max(b).max(c))
   (column, row) = (low.x.to_int_clamped(0, @width - 1), low.y.to_int_clamped(0, @height - 1))
   Block {
     low: [column, row],
@@ -128,6 +165,11 @@ fn Image.block_around(self, low: Vec2<F64>, high: Vec2<F64>) -> Block {
 }
 
 fn Image.sole_value(self, block: Block) -> F64? {
+  claim if result is some(value)
+      and @values.get(block.low[1] * @width + block.low[0]) == some(0.0) {
+    value == 0.0
+  }
+
   claim if block.high[0] == block.low[0] + 1
       and block.high[1] == block.low[1] + 1
       and every value in @values { value == value } {

@@ -25,8 +25,21 @@ pub type Roots {
 }
   claim every patch in @patches { patch.is_in_triangle() }
 
+pub spec fn Roots.has_patch_on(self, triangle: Int) -> Bool {
+  any patch in @patches { patch.triangle == triangle }
+}
+
+// Whether each patch that can get a root is one of these, and has some density.
+pub spec fn Roots.are_among(self, patches: [Patch]) -> Bool {
+  every own in @patches {
+    not own.is_bare() and any patch in patches { identical(patch, own) }
+  }
+}
+
 pub fn Roots.new(surface: Surface, take patches: List<Patch>, seed: Int) -> Roots {
   proved require every patch in patches { patch.is_in_triangle() }
+
+  claim if succeeds { result.are_among(old patches) }
 
   patches.retain(patch => patch.mass(surface) > 0.0)
   if patches.is_empty() { fail Problem.no_density }
@@ -60,7 +73,7 @@ fn morton_key(point: Vector, bounds: Bounds<F64>) -> Int {
 }
 
 pub fn Roots.spot(self, surface: Surface, rank: Size) -> Spot {
-  claim is_inside(result.weights, 1e-11)
+  claim is_inside(result.weights, 1e-11) and @has_patch_on(result.triangle)
 
   mass = @fraction(rank) * @running_mass[@running_mass.size - 1]
 
