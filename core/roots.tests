@@ -51,6 +51,19 @@ test "nothing grows where the density is zero" (seed: Int) {
   expect root_points(mesh, :per_vertex(map), 50, seed).all(point => point.x > 0.5)
 }
 
+test "the density is over zero at every root" (is_lit: [Bool; 16], seed: Int, first: Size) {
+  if not is_lit.has(true) { return }
+  mesh = square(3)
+  map = is_lit.map(lit => if lit { 1.0 } else { 0.0 })
+  ground = Surface.new(mesh)
+  roots = Roots.new(ground, patches(:per_vertex(map), mesh), seed)
+  for rank in max(first - 50, 0)..max(first, 50) {
+    spot = roots.spot(ground, rank)
+    [a, b, c] = mesh.triangles[spot.triangle]
+    expect spot.weights.dot(vec3(map[a], map[b], map[c])) > 0.0
+  }
+}
+
 test "a root is inside its triangle, whatever its rank" (seed: Int, rank: Size) {
   ground = Surface.new(square(2))
   weights = Roots.new(ground, patches(:even, square(2)), seed).spot(ground, rank).weights

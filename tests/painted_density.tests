@@ -1,6 +1,6 @@
 import fur { Coat, Groom, Image }
-import vectors { vec2 }
-import ../core/meshes { square }
+import vectors { Vec2, vec2 }
+import ../core/meshes { Tick, square }
 import ./helpers { grown, guide, root }
 
 fn painted(cells: Int, width: Size, height: Size, values: List<F64>) -> Groom {
@@ -28,6 +28,40 @@ test "each pixel gets its share of the roots, and a black one gets none" (
   for i, shade in shades {
     expect if shade == 0 { found[i] == 0 } else { (found[i] - 600 * shade / total).abs() <= 12 }
   }
+}
+
+test "no root is on a black pixel, however the picture is turned, mirrored or squeezed" (
+  is_lit: [Bool; 35],
+  places: [(Tick, Tick); 9],
+  seed: Int,
+) {
+  // These are off the grid, so that no triangle lies along the edge between two pixels.
+  uvs = List.filled_by(9, i => {
+    vec2(F64((places[i].0 + 7 * i) % 25) + 0.37, F64((places[i].1 + 16 * i) % 25) + 0.61) / 25.1
+  })
+
+  values = is_lit.map(lit => if lit { 1.0 } else { 0.0 })
+  groom = Groom {
+    ..painted(2, 7, 5, values),
+    density: :image(Image { width: 7, height: 5, values, uvs }),
+    seed,
+  }
+
+  strands = grown(groom, 100) catch :no_density {
+    expect uvs.all(uv => not is_lit[pixel_at(uv)])
+    return
+  }
+
+  for strand in strands {
+    [a, b, c] = groom.mesh.triangles[strand.triangle]
+    weights = strand.barycentric
+    expect weights.x >= 0.0 and weights.y >= 0.0 and weights.z >= 0.0
+    expect is_lit[pixel_at(uvs[a] * weights.x + uvs[b] * weights.y + uvs[c] * weights.z)]
+  }
+}
+
+fn pixel_at(uv: Vec2<F64>) -> Int {
+  (uv.y * 5.0).to_int_clamped(0, 4) * 7 + (uv.x * 7.0).to_int_clamped(0, 6)
 }
 
 test "one bright pixel in a large picture gets every root" {
