@@ -141,3 +141,37 @@ test "a parting that leaves a mesh far from the origin is laid" {
   ground = parted(mesh, [far + vec3(-0.3, 0.2, 0.0), far + vec3(1.7, 0.9, 0.0)])
   expect way(ground, far + vec3(0.5, 0.1, 0.0), far + vec3(0.5, 0.9, 0.0)) == :stopped
 }
+
+fn site_at(ground: Ground, x: F64, y: F64) -> Site {
+  Site.new(ground.surface, ground.surface.nearest_spot(vec3(x, y, 0.0)))
+}
+
+fn pond() -> Mesh {
+  with_hole(square(5), p => 0.4 < p.x < 0.6 and 0.4 < p.y < 0.6)
+}
+
+test "crossings on the two sides of a hole are added up as those of one way" {
+  // This goes up on the left of the hole, and comes down on its right.
+  arch = [(0.3, 0.3), (0.3, 0.9), (0.7, 0.9), (0.7, 0.3)].map(((x, y)) => vec3(x, y, 0.0))
+  ground = parted(pond(), arch)
+  (left, right) = (site_at(ground, 0.1, 0.5), site_at(ground, 0.9, 0.52))
+  under_arch = site_at(ground, 0.65, 0.51)
+  expect not ground.is_across(left, right, 2.0) and not ground.is_across(right, left, 2.0)
+  expect ground.is_across(left, under_arch, 2.0) and ground.is_across(under_arch, left, 2.0)
+}
+
+test "a broken way is judged only as far as the limit, and a whole one to its end" {
+  ground = parted(pond(), [vec3(0.3, 0.0, 0.0), vec3(0.3, 0.9, 0.0)])
+  (left, right) = (site_at(ground, 0.05, 0.5), site_at(ground, 0.9, 0.52))
+  expect ground.is_across(left, right, 0.5) and ground.is_across(right, left, 0.5)
+  expect not ground.is_across(left, right, 0.1) and not ground.is_across(right, left, 0.1)
+  expect ground.is_across(site_at(ground, 0.05, 0.1), site_at(ground, 0.9, 0.12), 0.1)
+}
+
+test "a parting keeps its direction on both sides of a crack" {
+  valley = sheet(9, 8, (x, y) => vec3(x, y, 3.0 * (x - 0.5).abs()))
+  cracked = with_hole(valley, p => (p.x - 0.5).abs() < 0.05)
+  ground = parted(cracked, [vec3(0.0, 0.45, 1.5), vec3(1.0, 0.45, 1.5)])
+  expect ground.lines.any(((from, to)) => from.x > 0.5 and to.x > from.x + 0.01)
+  expect ground.lines.all(((from, to)) => to.x >= from.x - 1e-9)
+}

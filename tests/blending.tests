@@ -87,6 +87,7 @@ test "a strand that no guide reaches is refused, or stands upright if that's ask
   groom = Groom { mesh: Mesh { ..square(1), triangles: [[0, 1, 2]] }, guides: [] }
   expect grown(groom, 0) == []
   expect grown(groom, 1) fails :unguided(0)
+  expect Coat.new(groom).strand(3) fails :unguided(0)
   for strand in grown(Groom { ..groom, unguided_length: 0.3 }, 5) {
     expect strand.guides == [] and is_near(reach(strand), up * 0.3)
   }
