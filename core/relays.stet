@@ -130,20 +130,13 @@ fn Relays.spread(edit self, ground: Ground, guide_sites: [Site]) {
       and every k, each in links { are_legs(each, @sites[k], ground, @sites) }
 
     for link in own {
-      invariant links.size == @sites.size
-        and every k, each in links { are_legs(each, @sites[k], ground, @sites) }
-
       links[link.relay].push(Link { relay, way: link.way.reversed() })
     }
   }
 
   var offers = Heap<Offer>()
   for relay, known in @known {
-    invariant have_come(offers.items(), ground, @sites, guide_sites)
-
     for source in known.items {
-      invariant have_come(offers.items(), ground, @sites, guide_sites)
-
       proof a_leg_is_a_detour(ground, guide_sites[source.guide], @sites[relay])
       proof goes_on(source, @sites[relay], links[relay], ground, @sites, guide_sites)
       @pass_on(source, links[relay], edit offers)
@@ -151,7 +144,6 @@ fn Relays.spread(edit self, ground: Ground, guide_sites: [Site]) {
   }
 
   while offers.pop(is_nearer) is some(offer) {
-    invariant identical(@sites, old @sites) and @suit(ground, guide_sites)
     invariant have_come(offers.items(), ground, @sites, guide_sites)
 
     proof goes_on(
@@ -221,8 +213,6 @@ pub fn Relays.add_detours(
     invariant every source in offered { has_come_to(source, root, ground, guide_sites) }
 
     for source in @known[link.relay].items {
-      invariant every each in offered { has_come_to(each, root, ground, guide_sites) }
-
       proof a_leg_is_a_detour(ground, guide_sites[source.guide], @sites[link.relay])
       proof a_leg_extends_a_detour(ground, guide_sites[source.guide], @sites[link.relay], root)
       offered.push(Source { ..source, way: source.way.followed_by(link.way.reversed()) })

@@ -85,7 +85,6 @@ pub fn Roots.spot(self, surface: Surface, rank: Size) -> Spot {
   var rng = random.stream(@seed, rank)
   (toward_edge, along_edge) = (fraction_from(edit rng).sqrt(), fraction_from(edit rng))
   proof mixing_stays_inside(b, c, along_edge, 136)
-  proof stays_inside(a, 136, 137)
   proof mixing_stays_inside(a, b.mix(c, along_edge), toward_edge, 137)
   Spot { triangle: @patches[i].triangle, weights: a.mix(b.mix(c, along_edge), toward_edge) }
 }
@@ -113,6 +112,7 @@ fn Roots.fraction(self, rank: Size) -> F64 {
 fn narrowed(patch: Patch, surface: Surface, fraction: F64) -> [Vector; 3] {
   proved require patch.is_in_triangle()
 
+  // A patch's corners have been mixed up to 112 times, and each halving is one more.
   claim every corner in result { is_inside_after(corner, 136) }
 
   triangle = surface.corners(patch.triangle)

@@ -30,10 +30,11 @@ proof fn along(from: Vector, direction: Vector, length: F64) {
   claim (measured.length() - length).abs() <= 1e-10
 
   prove direction.x.abs() <= 1.01 and direction.y.abs() <= 1.01 and direction.z.abs() <= 1.01
+
+  // The prover needs this for only one axis, but the argument is the same for each.
   on_one_axis(from.x, direction.x, length)
-  on_one_axis(from.y, direction.y, length)
-  on_one_axis(from.z, direction.z, length)
-  scaled(direction, length)
+  on_one_axis(from.y, direction.y, length)  // As for x.
+  on_one_axis(from.z, direction.z, length)  // As for x.
   on_all_axes(measured, meant, length)
   square_root(measured.length_squared(), length)
 }
@@ -53,20 +54,6 @@ proof fn on_one_axis(from: F64, direction: F64, length: F64) {
   claim squares_agree(measured, meant, length)
 
   prove (measured - meant).abs() <= 1e-12
-  squared(measured, meant, length)
-}
-
-proof fn squared(measured: F64, meant: F64, length: F64) {
-  require 1e-9 <= length <= 1e3, meant.abs() <= 1.02 * length, measured.abs() <= 2e3
-  require (measured - meant).abs() <= 1e-12
-
-  claim (measured * measured - meant * meant).abs() <= 1e-11 * length
-}
-
-proof fn scaled(direction: Vector, length: F64) {
-  require 1e-9 <= length <= 1e3, is_unit(direction)
-
-  claim ((direction * length).length_squared() - length * length).abs() <= 2e-14 * length * length
 }
 
 proof fn on_all_axes(measured: Vector, meant: Vector, length: F64) {

@@ -34,7 +34,6 @@ internal fn Trim.apply(self, edit curve: Curve, luck: F64) {
   // Without this slack, rounding could leave a last segment whose two ends are the same point.
   slack = left * 1e-12
   for i in 0..curve.segments.size {
-    invariant identical(curve, old curve)
     invariant identical(cut_from(curve.lengths(), i, left, slack), @leaves(curve.lengths(), luck))
 
     length = curve.segments[i].length
