@@ -46,11 +46,26 @@ pub fn Ground.attachment(self, root: Vector, tip: Vector) -> Site? {
 
   reach = try (tip - root).normalize()
   lean = reach - site.normal * reach.dot(site.normal)
+  leaning = try @step_aside(site, lean)
 
-  // No stride is long enough to clear a parting, so the guide stops short of the next one.
+  // Stepping square to the parting makes the place depend only on the side, so that recombing the
+  // guide doesn't move it. At a corner or a crossing, that step may end in another part.
+  width = @parting_width()
+  underfoot = @lines.filter(line => distance_to(line, site) <= width)
+  (from, to) =
+    underfoot.max_by(line => (line.1 - line.0).length()) else panic("the site is on a parting")
+  left = site.normal.cross(to - from).normalize_or_zero()
+  if lean.dot(left).abs() * F64(max_strides) <= 1.0 { return leaning }  // It leans off the end.
+  square = @step_aside(site, left * lean.dot(left).sign()) else return leaning
+  if @straight_way(square, leaning) is :arrived(_) { square } else { leaning }
+}
+
+// No stride is long enough to clear a parting, so this stops short of the next one. Returns none if
+// it never gets off the first.
+fn Ground.step_aside(self, site: Site, direction: Vector) -> Site? {
   var moved: Site? = none
   for stride in 1..=max_strides {
-    aside = site.position + lean * (F64(stride) * @parting_width())
+    aside = site.position + direction * (F64(stride) * @parting_width())
     next = Site.new(@surface, @surface.nearest_spot(aside))
     if not @is_on_parting(next) { moved = next } else if moved is not none { break }
   }
@@ -63,9 +78,11 @@ fn Ground.parting_width(self) -> F64 { 4.0 * tracing.precision * @surface.size()
 
 fn Ground.is_on_parting(self, site: Site) -> Bool {
   width = @parting_width()
-  @lines.any(((from, to)) => {
-    (shapes.closest_point_on_segment(site.position, from, to) - site.position).length() <= width
-  })
+  @lines.any(line => distance_to(line, site) <= width)
+}
+
+fn distance_to(line: (Vector, Vector), site: Site) -> F64 {
+  (shapes.closest_point_on_segment(site.position, line.0, line.1) - site.position).length()
 }
 
 fn Ground.meets_parting(self, step: Step) -> Bool {

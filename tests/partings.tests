@@ -78,6 +78,33 @@ test "a guide on a parting belongs to the side toward which it leans" {
   expect Coat.new(Groom { ..groom, guides: [undecided] }) fails :guide_on_parting(0)
 }
 
+test "a guide that leans straight off a parting's end shapes both sides" {
+  groom = Groom {
+    mesh: square(each(1, 4)),
+    guides: [guide(0.5, 0.6, vec3(each(0.0, 1e-9, -1e-9), 0.1, 0.1))],
+    partings: [line([(0.5, 0.0), (0.5, 0.6)])],
+  }
+
+  for strand in grown(groom, 200) { expect guide_numbers(strand) == [0] }
+}
+
+test "recombing a guide on a parting, within its side, changes only the strands that record it" {
+  // It's at the parting's middle or its end. Where it's fifth nearest, it sets the others' weights.
+  y = each(0.4, 0.8)
+  others = [guide(0.6, 0.1), guide(0.9, 0.3), guide(0.7, 0.6), guide(0.8, 0.9), guide(0.1, 0.9)]
+  groom = Groom {
+    mesh: square(each(1, 4)),
+    guides: [guide(0.5, y, vec3(0.1, -0.2, 0.1))] + others,
+    partings: [line([(0.5, 0.0), (0.5, 0.8)])],
+  }
+
+  before = grown(groom, 500)
+  recombed = Groom { ..groom, guides: [guide(0.5, y, vec3(0.2, 0.1, 0.05))] + others }
+  for strand in grown(recombed, 500) {
+    if not guide_numbers(before[strand.rank]).has(0) { expect strand == before[strand.rank] }
+  }
+}
+
 test "a side that has no guide doesn't fall back on the other's" {
   groom = Groom {
     mesh: square(3),
