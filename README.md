@@ -70,16 +70,23 @@ A strand blends up to four of the guides that are nearest over the surface. A gu
 On four cores, 100,000 curled, clumped and trimmed strands from 12 guides take about 0.6 s on 10,000 triangles, 1.5 s on 100,000 and 9 s on a million. A very knobbly surface takes three times as long, and more guides make it faster. bench/main.stet measures these.
 
 ## What's proved, and what's tested
-Proved, for calls that return:
-- Asking a coat for fewer strands gives exactly the first part of the longer list, and succeeds if that did. `strand(rank)` is the same strand as in the list.
-- A strand starts exactly at the spot that its triangle and weights record. No layer moves it. The arithmetic that turns those weights into a point is only tested.
-- Clumping and curling change only the directions of a strand's segments, and not their number or stored lengths. That the directions stay unit vectors, and so that the points keep those lengths within rounding, is only tested.
-- With `unguided_length` set, growing doesn't fail.
+The proofs cover calls that return, so they don't rule out a panic or a hang. The main claims are in proved.stet.
+
+| Proved | Where the proof stops |
+|-|-|
+| **Partings.** Every guide that a strand records, from blending or from a clump, is joined to its root by a chain of straight ways that meet no parting. And the straight way from the root to the guide meets no parting, or doesn't end on the other side of one, or is broken, as by a hole. | The geometry is only tested: laying a parting on the surface, attaching a guide, walking the straight way, and finding where it crosses a parting. So is the judging of a broken way. |
+| **Fewer strands.** Asking for fewer gives exactly the first part of the longer list, and succeeds if that did, even from another coat of the same groom. `strand(rank)` is the same strand as in the list. | It assumes that work on several cores gives a plain loop's result. A test compares 100,000 strands. |
+| **Length.** Grooms that differ only in their clumps and curls, before or after any trims, give each strand the same root and the same segment lengths. Each returned point is one such length from the last, along a vector whose squared length is within 1e-14 of 1. Measuring between the two points gives that length to within 1e-10. | That last bound is for coordinates within 1,000 of the origin, and segments from 1e-9 to 1,000 long. |
+| **Roots.** A strand starts exactly at the spot that its triangle and weights record. The triangle is one of the mesh's. To within 1e-11, each weight is from 0 to 1 and they add up to 1. | The arithmetic that turns the weights into a point is only tested. |
+| **Zero density.** Nothing grows on a triangle whose three vertices have no density, or whose texture coordinates lie in a box of black pixels. | Finding that box is only tested. So is keeping off the zeros of a triangle that's partly lit. |
+| With `unguided_length` set, growing doesn't fail. | |
 
 Only tested:
-- No strand borrows across a parting, by blending or by clumping. This is compared with plain geometry for generated partings on flat ground, and tried by example on balls, folds, holes and cracks.
-- Recombing a guide changes only the strands that record it.
-- The weights match a plain model, and shapes follow the surface.
-- Roots follow the density map, avoid its zeros and are evenly spread at every count.
-- Two coats from one groom are the same.
-- Bad input is refused, and messy meshes neither crash nor hang. Indexes are checked at run time.
+- The parting rule is compared with plain geometry for generated partings: several at once on flat ground, among holes and on a ball, and one that divides hills with holes. Partings that cross, meet or continue each other, and folds, fins and cracks, are tried by example.
+- A guide that's in plain sight, or behind a hole or a bend, does reach the strand.
+- A strand records every guide that shaped it, so recombing another leaves it alone. NOTES.md has an exception for guides on partings.
+- The weights match a plain model, shapes follow the surface, and clumps, curls and trims look as they're described above.
+- Roots follow the density map, and are evenly spread at every count.
+- Good input is accepted, bad input is refused, and messy meshes neither crash nor hang.
+
+Indexes are checked at run time. `stet test --scripts` also runs test/full_size.stet, which tries the main rules on a head of 100,000 strands.
