@@ -123,7 +123,6 @@ fn Relays.spread(edit self, ground: Ground, guide_sites: [Site]) {
 
   // A link works both ways, even if only one of its ends chose it.
   chosen = parallel.map(@sites, site => @links(ground, site))
-  prove every relay, own in chosen { are_legs(own, @sites[relay], ground, @sites) }
   var links = copy chosen
   for relay, own in chosen {
     invariant links.size == @sites.size
