@@ -8,6 +8,12 @@ import ./problem { Problem, is_in_range }
 
 pub type Vector = vectors.Vec3<F64>
 
+// A sliver's corners are in a line, apart from rounding, so its normal could point anywhere. It's a
+// triangle whose width is at most these fractions of the mesh's size and of its own length. The
+// first allows for coordinates that were saved in single precision.
+const sliver_of_mesh = 1e-6
+const sliver_of_length = 1e-2
+
 // Strands grow on the side from which a triangle's corners run counterclockwise.
 pub data Mesh { vertices: List<Vector>, triangles: List<[Int; 3]> }
 
@@ -24,7 +30,11 @@ pub type Surface {
   pub readonly vertex_normals: List<Vector>,
   // For each edge of each triangle, the same edge in its neighbor.
   twins: List<[Edge?; 3]>,
+  // A sliver's is zero. Nothing is ever placed on a triangle that has no area.
+  areas: List<F64>,
   tree: bvh.Tree,
+  borders: List<Edge>,
+  border_tree: bvh.Tree,
 }
 
 pub const corner_weights: [Vector; 3] = [
@@ -54,32 +64,59 @@ pub fn Surface.new(mesh: Mesh) -> Surface {
   }
 
   triangles = welded_triangles(mesh)
-  var boxes = List<Bounds<F64>>(), vertex_normals = List.filled(mesh.vertices.size, Vector.zero())
-  for corners in triangles {
-    points = map_three(corners, vertex => mesh.vertices[vertex])
-    normal = area_vector(points).normalize() else {
-      boxes.push(Bounds.empty())  // Nothing is ever placed on a triangle that has no area.
-      continue
-    }
+  faces = triangles.map(corners => map_three(corners, vertex => mesh.vertices[vertex]))
+  size = size_of(faces)
+  areas = faces.map(face => if is_sliver(face, size) { 0.0 } else { area_vector(face).length() })
+  if areas.all(area => area == 0.0) { fail Problem.no_area }
 
-    boxes.push(Bounds.from_points(points))
+  boxes = List.filled_by(faces.size, i => {
+    if areas[i] > 0.0 { Bounds.from_points(faces[i]) } else { Bounds.empty() }
+  })
+
+  twins = paired_edges(triangles)
+  borders = unpaired_edges(triangles, twins)
+  border_boxes = borders.map(edge => Bounds.from_points(ends_of(edge, faces[edge.triangle])))
+  Surface {
+    vertices: mesh.vertices,
+    vertex_normals: smooth_normals(mesh.vertices, triangles, areas),
+    twins,
+    triangles,
+    areas,
+    tree: bvh.new(boxes),
+    borders,
+    border_tree: bvh.new(border_boxes),
+  }
+}
+
+fn size_of(faces: [[Vector; 3]]) -> F64 {
+  var bounds = Bounds<F64>.empty()
+  for face in faces { bounds = bounds.union(Bounds.from_points(face)) }
+  bounds.size().length()
+}
+
+fn is_sliver(face: [Vector; 3], mesh_size: F64) -> Bool {
+  [a, b, c] = face
+  length = max((b - a).length(), max((c - b).length(), (a - c).length()))
+  max_width = min(sliver_of_mesh * mesh_size, sliver_of_length * length)
+  area_vector(face).length() <= length * max_width / 2.0
+}
+
+fn smooth_normals(vertices: [Vector], triangles: [[Int; 3]], areas: [F64]) -> List<Vector> {
+  var sums = List.filled(vertices.size, Vector.zero())
+  for triangle, corners in triangles {
+    if areas[triangle] == 0.0 { continue }
+    points = map_three(corners, vertex => vertices[vertex])
+    normal = area_vector(points) / areas[triangle]
 
     // Weighting by angle makes the normal independent of how a flat face was split.
     for k in 0..3 {
       angle = space.angle_between(points[(k + 1) % 3] - points[k], points[(k + 2) % 3] - points[k])
-      vertex_normals[corners[k]] += normal * angle
+      sums[corners[k]] += normal * angle
     }
   }
 
-  if boxes.all(box => box.is_empty()) { fail Problem.no_area }
-
-  Surface {
-    vertices: mesh.vertices,
-    vertex_normals: vertex_normals.map(sum => sum.normalize_or_zero()),
-    twins: paired_edges(triangles),
-    triangles,
-    tree: bvh.new(boxes),
-  }
+  // Where faces are back to back, all that's left of their normals is rounding.
+  sums.map(sum => if sum.length() < 1e-9 { Vector.zero() } else { sum.normalize_or_zero() })
 }
 
 fn welded_triangles(mesh: Mesh) -> List<[Int; 3]> {
@@ -114,6 +151,22 @@ fn paired_edges(triangles: [[Int; 3]]) -> List<[Edge?; 3]> {
   twins
 }
 
+fn unpaired_edges(triangles: [[Int; 3]], twins: [[Edge?; 3]]) -> List<Edge> {
+  var edges = List<Edge>()
+  for triangle, corners in triangles {
+    if is_collapsed(corners) { continue }
+    for index in 0..3 {
+      if twins[triangle][index] is none { edges.push(Edge { triangle, index }) }
+    }
+  }
+
+  edges
+}
+
+fn ends_of(edge: Edge, face: [Vector; 3]) -> [Vector; 2] {
+  [face[edge.index], face[next_corner(edge.index)]]
+}
+
 fn is_collapsed(corners: [Int; 3]) -> Bool {
   any k in 0..3 { corners[k] == corners[next_corner(k)] }
 }
@@ -135,7 +188,7 @@ pub fn Surface.corners(self, triangle: Int) -> [Vector; 3] {
   map_three(@triangles[triangle], vertex => @vertices[vertex])
 }
 
-pub fn Surface.area(self, triangle: Int) -> F64 { area_vector(@corners(triangle)).length() }
+pub fn Surface.area(self, triangle: Int) -> F64 { @areas[triangle] }
 
 // Returns none at the surface's border.
 pub fn Surface.twin(self, edge: Edge) -> Edge? { @twins[edge.triangle][edge.index] }
@@ -143,14 +196,21 @@ pub fn Surface.twin(self, edge: Edge) -> Edge? { @twins[edge.triangle][edge.inde
 // Flags each vertex that's on a border.
 pub fn Surface.border_vertices(self) -> List<Bool> {
   var is_on_border = List.filled(@vertices.size, false)
-  for triangle, corners in @triangles {
-    if is_collapsed(corners) { continue }
-    for k in 0..3 {
-      if @twins[triangle][k] is none { is_on_border[corners[k]] = true }
-    }
-  }
-
+  for edge in @borders { is_on_border[@triangles[edge.triangle][edge.index]] = true }
   is_on_border
+}
+
+// Whether a point is no farther from a sliver's border than a sliver can be wide.
+pub fn Surface.is_by_slivers_border(self, point: Vector) -> Bool {
+  var near = List<Int>()
+  width = sliver_of_mesh * @size()
+  @border_tree.query_box(Bounds.from_points([point]).expand(width), edit near)
+  near.any(i => {
+    edge = @borders[i]
+    [from, to] = ends_of(edge, @corners(edge.triangle))
+    @areas[edge.triangle] == 0.0
+      and (shapes.closest_point_on_segment(point, from, to) - point).length() <= width
+  })
 }
 
 pub fn Surface.position(self, spot: Spot) -> Vector {
@@ -190,7 +250,7 @@ fn weights_of(point: Vector, corners: [Vector; 3]) -> Vector {
 
   total = areas.x + areas.y + areas.z
 
-  // In a sliver, rounding can leave no area at all.
+  // In a tiny triangle, rounding can leave no area at all.
   if total > 0.0 { areas / total } else { vec3(1.0, 1.0, 1.0) / 3.0 }
 }
 

@@ -1,4 +1,4 @@
-import ./meshes { ball, is_near, square }
+import ./meshes { ball, is_near, sheet, square }
 
 test "a mesh that can't be grown on is refused" {
   var mesh = square(1)
@@ -43,4 +43,23 @@ test "each side of a two-sided triangle keeps its own normal" {
   weights = vec3(0.2, 0.3, 0.5)
   expect card.normal(Spot { triangle: 0, weights }) == vec3(0.0, 0.0, 1.0)
   expect card.normal(Spot { triangle: 1, weights }) == vec3(0.0, 0.0, -1.0)
+}
+
+test "so does each side of a two-sided slope, whose normals cancel only within rounding" {
+  front = sheet(3, 3, (x, y) => vec3(x, y, 0.37 * x + 0.71 * y))
+  back = front.triangles.map(corners => [corners[2], corners[1], corners[0]])
+  card = Surface.new(Mesh { ..front, triangles: front.triangles + back })
+  outward = vec3(-0.37, -0.71, 1.0).normalize_or_zero()
+  for triangle in 0..36 {
+    normal = card.normal(Spot { triangle, weights: vec3(0.2, 0.3, 0.5) })
+    expect is_near(normal, if triangle < 18 { outward } else { -outward })
+  }
+}
+
+test "a triangle that's only small, or only thin, isn't a sliver" {
+  (length, width) = each((1e-7, 1e-7), (1.0, 1e-5))
+  var mesh = square(1)
+  mesh.vertices.extend([vec3(0.0, 0.0, 1.0), vec3(length, 0.0, 1.0), vec3(0.0, width, 1.0)])
+  mesh.triangles.push([4, 5, 6])
+  expect (Surface.new(mesh).area(2) / (length * width)).is_near(0.5, 1e-12)
 }

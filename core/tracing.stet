@@ -54,7 +54,9 @@ fn Tracer.is_on_border(self, spot: Spot) -> Bool {
     if weight == 0.0 and @surface.twin(opposite) is none { return true }
   }
 
-  false
+  // No pin is placed on a sliver, so one that's beyond it stops at the edge before.
+  is_on_edge = any k in 0..3 { spot.weights.component(k) == 0.0 }
+  is_on_edge and @surface.is_by_slivers_border(@surface.position(spot))
 }
 
 // Joins two points by the straight way. Where that won't do, as at a border or a hole, the line is
