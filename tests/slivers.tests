@@ -101,3 +101,16 @@ test "flat ground grows the same coat however it's split into triangles, and how
     expect is_near(reach(strand), pose.place(leans[side]) - pose.place(Vector.zero()), 1e-4)
   }
 }
+
+test "a guide reaches over an edge that's split at one place from both of its sides" {
+  // The two new vertices are joined, so four triangles run along each half of the diagonal.
+  groom = Groom {
+    mesh: Mesh {
+      vertices: line([(0.0, 0.0), (1.0, 0.0), (0.0, 1.0), (1.0, 1.0), (0.5, 0.5), (0.5, 0.5)]),
+      triangles: [[3, 4, 1], [4, 0, 1], [3, 5, 0], [3, 0, 4], [0, 5, 2], [5, 3, 2]],
+    },
+    guides: [guide(0.9, 0.1)],
+  }
+
+  for strand in grown(groom, 100) { expect guide_numbers(strand) == [0] }
+}
