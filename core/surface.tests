@@ -63,3 +63,27 @@ test "a triangle that's only small, or only thin, isn't a sliver" {
   mesh.triangles.push([4, 5, 6])
   expect (Surface.new(mesh).area(2) / (length * width)).is_near(0.5, 1e-12)
 }
+
+type Corner = Int where 0 <= it <= 3
+
+test "an edge is a border only if no triangle is left to run back along it" (
+  extra: [(Corner, Corner, Corner)],
+) {
+  more = extra.first_items(12).map(((a, b, c)) => [Int(a), Int(b), Int(c)])
+  skin = Surface.new(Mesh { ..square(1), triangles: square(1).triangles + more })
+  var borders = Set<(Int, Int)>()
+  for triangle, corners in skin.triangles {
+    if is_collapsed(corners) { continue }
+    for index in 0..3 {
+      (edge, from, to) = (Edge { triangle, index }, corners[index], corners[next_corner(index)])
+      if skin.twin(edge) is some(twin) {
+        theirs = skin.triangles[twin.triangle]
+        expect skin.twin(twin) == edge
+        expect (theirs[twin.index], theirs[next_corner(twin.index)]) == (to, from)
+      } else {
+        expect not borders.has((to, from))
+        borders.add((from, to))
+      }
+    }
+  }
+}
