@@ -131,7 +131,10 @@ fn welded_triangles(mesh: Mesh) -> List<[Int; 3]> {
 
 // Two triangles are neighbors if they run along one edge in opposite directions.
 fn paired_edges(triangles: [[Int; 3]]) -> List<[Edge?; 3]> {
-  var twins = List<[Edge?; 3]>.filled(triangles.size, [none; 3]), unpaired = Map<(Int, Int), Edge>()
+  var twins = List<[Edge?; 3]>.filled(triangles.size, [none; 3])
+
+  // Several edges may be waiting in one place. Each then names the one that came before it.
+  var unpaired = Map<(Int, Int), Edge>(), earlier = Map<Edge, Edge>()
   for triangle, corners in triangles {
     // The neighbors of a collapsed triangle meet each other directly.
     if is_collapsed(corners) { continue }
@@ -142,7 +145,9 @@ fn paired_edges(triangles: [[Int; 3]]) -> List<[Edge?; 3]> {
       if unpaired.swap_remove((to, from)) is some(twin) {
         twins[triangle][index] = twin
         twins[twin.triangle][twin.index] = edge
+        if earlier.get(twin) is some(next) { unpaired[(to, from)] = next }
       } else {
+        if unpaired.get((from, to)) is some(waiting) { earlier[edge] = waiting }
         unpaired[(from, to)] = edge
       }
     }
