@@ -119,3 +119,19 @@ test "a short cut around a tall fin doesn't get past a parting along its crest" 
   // Without the parting, the same strands are reached.
   expect grown(Groom { ..groom, partings: [] }, 300).all(strand => guide_numbers(strand) == [0])
 }
+
+test "a guide reaches all of its own side of a parting that bends through a pond" {
+  // From the south, the straight way to the first guide crosses the parting on land, and comes back
+  // over the water.
+  groom = Groom {
+    mesh: with_hole(square(10), point => 0.4 < point.x < 0.6 and 0.4 < point.y < 0.6),
+    guides: [guide(0.45, 0.95), guide(0.1, 0.5)],
+    partings: [line([(0.3, 0.0), (0.7, 0.3), (0.3, 0.7), (0.3, 1.0)])],
+  }
+
+  for strand in grown(groom, 500) {
+    at = root(strand)
+    parting_x = if at.y < 0.3 { 0.3 + at.y * 4.0 / 3.0 } else { max(1.0 - at.y, 0.3) }
+    expect guide_numbers(strand) == [Int(at.x < parting_x)]
+  }
+}
