@@ -1,7 +1,7 @@
 // Generated partings on ground that has holes, or isn't flat.
 import fur { Clump, Groom, Layer, Vector }
 import vectors { vec3 }
-import ../core/meshes { Tick, ball, on_square, sheet, square, turn, with_hole }
+import ../core/meshes { Tick, ball, is_near, on_square, sheet, square, turn, with_hole }
 import ./helpers { grown, guide, guide_numbers, is_across, root }
 
 const clumps: List<Layer> = [:clump(Clump { count: 3 }), :clump(Clump { count: 11 })]
@@ -111,6 +111,44 @@ test "a parting from border to border keeps its sides apart, over hills and hole
     for number in guide_numbers(strand) {
       expect (roots[number].x > divide_at(divide, roots[number].y)) == (aside > 0.0)
     }
+  }
+}
+
+test "a parting that divides the ground keeps no guide from its own side, whatever the holes" (
+  places: [Tick; 2],
+  bends: [Tick; 4],
+  cells: [Cell; 4],
+  is_ring: Bool,
+  seed: Int,
+) {
+  // The guides are in two strips, down the west and the east, that have no holes.
+  holes = List.filled_by(4, i => (cells[i] + 7 * i + 8) % 36).filter(cell => 0 < cell % 6 < 5)
+  xs = [0, 1, 2, 3].map(i => 0.21 + 0.024 * F64((bends[i] + 13 * i) % 25))
+  divide = [xs[0], xs[1], xs[2], xs[3]]
+  across = List.filled_by(4, i => vec3(divide[i], F64(i) / 3.0, 0.0))
+  around = [vec3(1.5, 1.5, 0.0), vec3(1.5, -0.5, 0.0), across[0]]
+  groom = Groom {
+    mesh: with_hole(square(6), at => holes.has(cell_of(at))),
+    guides: [guide(0.1, F64(places[0]) / 24.0), guide(0.9, F64(places[1]) / 24.0)],
+    partings: [if is_ring { across + around } else { across }],
+    seed,
+    unguided_length: 0.1,
+  }
+
+  for strand in grown(groom, 60) {
+    at = root(strand)
+    side = Int(at.x > divide_at(divide, at.y))
+    expect guide_numbers(strand).all(number => number == side)
+
+    // A root is cut off from its strip only by holes, and not if a wide lane leads there.
+    has_lane = [-0.04, 0.0, 0.04].all(aside => {
+      (from, to) = (vec3(at.x, at.y + aside, 0.0), vec3(F64(side), at.y + aside + 1e-9, 0.0))
+      Int(from.x > divide_at(divide, from.y)) == side
+        and not holes.has(cell_of(from))
+        and is_near(before_first_hole(from, to, holes), to)
+    })
+
+    if has_lane { expect guide_numbers(strand) == [side] }
   }
 }
 
