@@ -1,13 +1,11 @@
 // The surface with its partings laid on it, which says whether a way crosses one.
-import vectors { Vec2 }
+import parallel
 import extra/space/shapes
+import ./crossing { direction_across, touch }
+import ./dividing { divides }
 import ./surface { Surface, Vector, weighted_sum }
 import ./tracing
 import ./walk { Outcome, Site, Step, max_bend, walk }
-
-// Steps that come this close, as a fraction of their triangle, count as touching. It's far more
-// than rounding can add up to, so no way slips through a joint in a parting.
-const margin = 1e-12
 
 // A guide that's rooted on a parting is moved aside by at most this many times the parting's width.
 const max_strides = 50
@@ -20,6 +18,8 @@ pub type Ground {
   cuts: List<List<Cut>>,
   // The same steps' ends, in space.
   lines: List<(Vector, Vector)>,
+  // For each parting, whether there's no way around it.
+  is_dividing: List<Bool>,
 }
   claim if @lines.is_empty() {
     every in_triangle in @cuts { in_triangle.is_empty() }
@@ -27,15 +27,17 @@ pub type Ground {
 
 pub fn Ground.new(take surface: Surface, partings: [List<Vector>]) -> Ground {
   var cuts = List.filled(surface.triangles.size, List<Cut>()), lines = List<(Vector, Vector)>()
-  for parting, steps in tracing.traced(surface, partings) {
-    for step in steps {
+  traces = tracing.traced(surface, partings)
+  for parting, laid in traces {
+    for step in laid.steps {
       corners = surface.corners(step.triangle)
       lines.push((weighted_sum(corners, step.from), weighted_sum(corners, step.to)))
       cuts[step.triangle].push(Cut { parting, step })
     }
   }
 
-  Ground { surface, cuts, lines }
+  is_dividing = parallel.map(traces, laid => divides(surface, laid))
+  Ground { surface, cuts, lines, is_dividing }
 }
 
 // Finds where a guide is attached. One that's rooted on a parting belongs to the side toward which
@@ -155,7 +157,8 @@ pub fn Ground.straight_way(self, start: Site, goal: Site) -> Outcome {
 
 // Whether the straight way between two sites, however long, crosses some parting more often in one
 // direction than in the other, and so ends on its other side. Where that way is broken, as by a
-// hole, this follows it from each end for up to `max_length`.
+// hole, this follows it from each end for up to `max_length`. The sites have to be joined by a
+// detour that meets no parting.
 pub fn Ground.is_across(self, start: Site, goal: Site, max_length: F64) -> Bool {
   claim if not result { not @ends_across(start, goal) }
 
@@ -169,11 +172,12 @@ pub fn Ground.is_across(self, start: Site, goal: Site, max_length: F64) -> Bool 
     crossings.push(Crossing { ..crossing, direction: -crossing.direction })
   }
 
-  is_uneven(crossings)
+  // The detour shows that the sites are on one side of a parting that has no way around it. If the
+  // straight way crosses that, it comes back over a gap.
+  is_uneven(crossings.filter(crossing => not @is_dividing[crossing.parting]))
 }
 
-// `direction` is 1 if the parting runs from the way's right to its left, and -1 if it runs the
-// other way. `distance` is how long the way is by the end of that step.
+// `distance` is how long the way is by the end of the step that crosses.
 type Crossing { parting: Int, direction: Int, distance: F64 }
 
 type Survey { crossings: List<Crossing>, has_arrived: Bool }
@@ -183,9 +187,10 @@ fn Ground.survey(self, start: Site, goal: Site, max_length: F64) -> Survey {
   var crossings = List<Crossing>()
   outcome = walk(@surface, start, goal, max_length, (step, distance) => {
     for cut in @cuts[step.triangle] {
-      if not touch(step, cut.step) { continue }
-      direction = Int(is_left_of(step, cut.step.to)) - Int(is_left_of(step, cut.step.from))
-      crossings.push(Crossing { parting: cut.parting, direction, distance })
+      direction = direction_across(step, cut.step)
+      if direction != 0 {
+        crossings.push(Crossing { parting: cut.parting, direction, distance })
+      }
     }
 
     true
@@ -209,21 +214,4 @@ fn is_uneven(crossings: [Crossing]) -> Bool {
   }
 
   net.any((_, total) => total != 0)
-}
-
-fn is_left_of(step: Step, point: Vector) -> Bool {
-  (step.to - step.from).xy().cross((point - step.from).xy()) > 0.0
-}
-
-// Two of a spot's three weights serve as coordinates in its triangle.
-fn touch(first: Step, second: Step) -> Bool {
-  (a, b, c, d) = (first.from.xy(), first.to.xy(), second.from.xy(), second.to.xy())
-  box_gap = a.min(b).max(c.min(d)) - a.max(b).min(c.max(d))
-  box_gap.x <= margin and box_gap.y <= margin and straddles(a, b, c, d) and straddles(c, d, a, b)
-}
-
-// Whether the segment from `c` to `d` meets the endless line through `a` and `b`.
-fn straddles(a: Vec2<F64>, b: Vec2<F64>, c: Vec2<F64>, d: Vec2<F64>) -> Bool {
-  (side_of_c, side_of_d) = ((b - a).cross(c - a), (b - a).cross(d - a))
-  min(side_of_c, side_of_d) <= margin and max(side_of_c, side_of_d) >= -margin
 }

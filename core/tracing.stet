@@ -17,19 +17,29 @@ const max_crease_depth = 20.0
 // a border and the point isn't.
 type Pin { drawn: Vector, site: Site, is_on_border: Bool, overhangs: Bool }
 
-type Tracer { surface: read Surface, border_vertices: List<Bool>, steps: List<Step> }
+// A parting as it's laid. Its steps run in the direction in which it was drawn. An end is loose if
+// it's neither on a border nor joined to the other end.
+pub data Trace { steps: List<Step>, has_loose_end: Bool }
 
-// Returns each parting's steps, which run in the direction in which it was drawn.
-pub fn traced(surface: Surface, partings: [List<Vector>]) -> List<List<Step>> {
-  var tracer = Tracer { surface, border_vertices: surface.border_vertices(), steps: [] }
-  var all = List<List<Step>>()
+type Tracer {
+  surface: read Surface,
+  border_vertices: List<Bool>,
+  steps: List<Step> = [],
+  has_loose_end: Bool = false,
+}
+
+pub fn traced(surface: Surface, partings: [List<Vector>]) -> List<Trace> {
+  var tracer = Tracer { surface, border_vertices: surface.border_vertices() }
+  var all = List<Trace>()
   for i, points in partings {
     if not points.all(is_in_range) or points.all(point => point == points[0]) {
       fail Problem.bad_parting(i)
     }
 
+    ends = [points[0], points[points.size - 1]]
+    tracer.has_loose_end = ends[0] != ends[1] and ends.any(end => not tracer.pin(end).is_on_border)
     for k in 1..points.size { tracer.trace_line(points[k - 1], points[k]) }
-    all.push(replace(edit tracer.steps, []))
+    all.push(Trace { steps: replace(edit tracer.steps, []), has_loose_end: tracer.has_loose_end })
   }
 
   all
@@ -115,10 +125,22 @@ fn Tracer.join(edit self, start: Site, end: Site, max_ratio: F64) -> Bool {
 // past.
 fn Tracer.bridge(edit self, start: Site, end: Site) {
   if @join(start, end, max_crease_depth) { return }
-  _ = @follow(start, end, max_bend * start.gap(end))
+  @run_to_rim(start, end)
   before = @steps.size
-  _ = @follow(end, start, max_bend * start.gap(end))
+  @run_to_rim(end, start)
   for edit step in @steps[before..] { swap(edit step.from, edit step.to) }
+}
+
+fn Tracer.run_to_rim(edit self, start: Site, toward: Site) {
+  before = @steps.size
+  _ = @follow(start, toward, max_bend * start.gap(toward))
+  reached = if @steps[before..].last() is some(step) {
+    Spot { triangle: step.triangle, weights: step.to }
+  } else {
+    start.spot
+  }
+
+  if not @is_on_border(reached) { @has_loose_end = true }
 }
 
 // Adds as much of the straight way as it can, and returns whether that was all of it.

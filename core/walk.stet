@@ -115,7 +115,7 @@ pub fn walk(
   :arrived(Way { length, turn: vec2(tangent.dot(forward), tangent.dot(leftward)) })
 }
 
-fn on_edge(index: Int, along: F64) -> Vector {
+pub fn on_edge(index: Int, along: F64) -> Vector {
   corner_weights[index].mix(corner_weights[next_corner(index)], along)
 }
 
