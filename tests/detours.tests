@@ -135,3 +135,16 @@ test "a guide reaches all of its own side of a parting that bends through a pond
     expect guide_numbers(strand) == [Int(at.x < parting_x)]
   }
 }
+
+test "a parting between two holes isn't passed by going around its end" {
+  // The holes are long, so that the straight way is broken on both sides of the parting.
+  groom = Groom {
+    mesh: with_hole(square(10), p => 0.1 < p.y < 0.9 and (0.2 < p.x < 0.4 or 0.6 < p.x < 0.8)),
+    guides: [guide(0.1, 0.5)],
+    partings: [line([(0.5, 0.0), (0.5, 0.8)])],
+    unguided_length: 0.1,
+  }
+
+  behind = grown(groom, 500).filter(strand => root(strand).x > 0.5 and root(strand).y < 0.8)
+  expect behind.size > 100 and behind.all(strand => strand.guides == [])
+}
