@@ -70,6 +70,46 @@ test "among holes, no strand borrows across a parting that's met before a gap" (
   }
 }
 
+test "no strand borrows across a parting on the ground, however many holes are in the way" (
+  places: [(Tick, Tick); 2],
+  ends: [(Tick, Tick); 2],
+  slots: [(Cell, Tick); 3],
+  seed: Int,
+) {
+  // Each slot is a run of holes from south to north, in a column of its own.
+  holes = [0, 1, 2].flat_map(i => {
+    (column, first) = ((slots[i].0 + i) % 2 + 2 * i, slots[i].0 / 18)
+    List.filled_by(5 - slots[i].1 % 3, row => column + 6 * (first + row))
+  })
+
+  roots = guide_roots(places, holes)
+  parting = [
+    vec3(0.2503 + F64((ends[0].0 + 7) % 25) / 48.0, F64(ends[0].1) / 60.0 - 0.1031, 0.0),
+    vec3(0.2503 + F64((ends[1].0 + 8) % 25) / 48.0, 0.8031 - F64(ends[1].1) / 60.0, 0.0),
+  ]
+
+  groom = Groom {
+    mesh: with_hole(square(6), point => holes.has(cell_of(point))),
+    guides: roots.map(at => guide(at.x, at.y)),
+    partings: [parting],
+    layers: clumps,
+    seed,
+    unguided_length: 0.1,
+  }
+
+  for strand in grown(groom, 40) {
+    for number in guide_numbers(strand) {
+      (from, to) = (root(strand), roots[number])
+      if not is_across(from, to, parting) { continue }
+
+      // The part of a parting that overhangs is ignored.
+      [here, there] = parting.map(end => (to - from).cross(end - from).z) else panic("two ends")
+      crossing = parting[0].mix(parting[1], here / (here - there))
+      expect holes.has(cell_of(crossing))
+    }
+  }
+}
+
 // The x of a line that runs from the near border to the far one, by way of these.
 fn divide_at(xs: [F64; 4], y: F64) -> F64 {
   part = (y * 3.0).to_int_clamped(0, 2)
