@@ -148,3 +148,17 @@ test "a parting between two holes isn't passed by going around its end" {
   behind = grown(groom, 500).filter(strand => root(strand).x > 0.5 and root(strand).y < 0.8)
   expect behind.size > 100 and behind.all(strand => strand.guides == [])
 }
+
+test "a parting that cuts off a headland doesn't part the mainland behind it" {
+  // From the south, the straight way to the guide runs over the sea, and lands on the headland.
+  groom = Groom {
+    mesh: with_hole(square(5), p => p.x > 0.2 and 0.2 < p.y < 0.6),
+    guides: [guide(0.9, 0.95), guide(0.95, 0.62)],
+    partings: [line([(0.5, 0.6), (1.0, 0.9)])],
+  }
+
+  for strand in grown(groom, 300) {
+    at = root(strand)
+    expect guide_numbers(strand) == [Int(0.5 < at.y < 0.3 + 0.6 * at.x)]
+  }
+}

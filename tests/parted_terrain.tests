@@ -39,6 +39,36 @@ fn before_first_hole(from: Vector, to: Vector, holes: [Int]) -> Vector {
   from.mix(to, first)
 }
 
+// Where the line between two points crosses a straight parting.
+fn crossing(from: Vector, to: Vector, parting: [Vector]) -> Vector {
+  [here, there] = parting.map(end => (to - from).cross(end - from).z) else panic("it has two ends")
+  parting[0].mix(parting[1], here / (here - there))
+}
+
+// Whether ground joins the two sides of a straight parting, in one cell. If it doesn't, a line that
+// crosses there can come back over a hole, as it would over the tip of a headland.
+fn has_way_around(parting: [Vector], start: Int, holes: [Int]) -> Bool {
+  var reached: List<(Int, Bool)> = [(start, true)], done = 0
+  while reached.get(done) is some((cell, is_left)) {
+    done += 1
+    var edges_crossed = 0
+    for (x, y) in [(1, 0), (0, 1), (-1, 0), (0, -1)] {
+      middle = vec3(F64(2 * (cell % 6) + 1 + x), F64(2 * (cell / 6) + 1 + y), 0.0) / 12.0
+      ends = [-1.0, 1.0].map(sign => middle + vec3(F64(y), F64(x), 0.0) * (sign / 12.0))
+      edges_crossed += Int(is_across(ends[0], ends[1], parting))
+
+      next = cell + x + 6 * y
+      is_ground = 0 <= cell % 6 + x < 6 and 0 <= next < 36 and not holes.has(next)
+      sides = ends.map(end => (parting[1] - parting[0]).cross(end - parting[0]).z > 0.0)
+      if is_ground and sides.has(is_left) { _ = reached.push_unique((next, is_left)) }
+    }
+
+    if edges_crossed < 2 { _ = reached.push_unique((cell, not is_left)) }
+  }
+
+  reached.has((start, false))
+}
+
 test "among holes, no strand borrows across a parting that's met before a gap" (
   places: [(Tick, Tick); 3],
   ends: [(Tick, Tick); 6],
@@ -64,7 +94,10 @@ test "among holes, no strand borrows across a parting that's met before a gap" (
     for number in guide_numbers(strand) {
       for (from, to) in [(root(strand), roots[number]), (roots[number], root(strand))] {
         rim = before_first_hole(from, to, holes)
-        expect not partings.any(parting => is_across(from, rim, parting))
+        for parting in partings {
+          expect not is_across(from, rim, parting)
+            or not has_way_around(parting, cell_of(crossing(from, rim, parting)), holes)
+        }
       }
     }
   }
@@ -103,9 +136,8 @@ test "no strand borrows across a parting on the ground, however many holes are i
       if not is_across(from, to, parting) { continue }
 
       // The part of a parting that overhangs is ignored.
-      [here, there] = parting.map(end => (to - from).cross(end - from).z) else panic("two ends")
-      crossing = parting[0].mix(parting[1], here / (here - there))
-      expect holes.has(cell_of(crossing))
+      cell = cell_of(crossing(from, to, parting))
+      expect holes.has(cell) or not has_way_around(parting, cell, holes)
     }
   }
 }
