@@ -1,7 +1,7 @@
 # Notes
 
 ## Open questions
-- **What is "across" a parting that doesn't divide the surface?** A guide is across it if the straight way over the surface, from the strand's root to the guide's, ends on its other side. So guides mix again past a parting's end, and a seam can show there. A way that crosses a wiggle and comes back isn't across, provided that some detour meets no parting. Where a hole breaks the straight way, only the parts up to the first gap from each end are judged, each for no more than the detour's length. So an open parting between two holes may be passed. A parting that divides the surface keeps no guide from its own side.
+- **What is "across" a parting that doesn't divide the surface?** A guide is across it if the straight way over the surface, from the strand's root to the guide's, ends on its other side. So guides mix again past a parting's end, and a seam can show there. A way that crosses a wiggle and comes back isn't across, provided that some detour meets no parting. The straight way carries on beyond a hole. Where it never arrives, as between two limbs, only the parts up to the first gap from each end are judged, each for no more than the detour's length. A parting that divides the surface keeps no guide from its own side.
 - **Are partings that continue each other one parting?** Each is judged by itself. So a way that crosses one and comes back over the other is across both, and a zigzag that's drawn in pieces can leave strands unguided where one line wouldn't.
 - **May recombing a guide that's rooted on a parting change strands that don't record it?** It does if the guide changes sides. At a corner, a crossing or an end of a parting it also can without that, since the guide is attached a little way along its lean there. Rule 5 has this exception.
 - **What grows where no guide can be reached?** Growing fails and names the triangle, unless the caller gives a length for such strands. They then stand upright and record no guides.

@@ -5,7 +5,7 @@ import ./crossing { direction_across, touch }
 import ./dividing { divides }
 import ./surface { Surface, Vector, weighted_sum }
 import ./tracing
-import ./walk { Outcome, Site, Step, max_bend, walk }
+import ./walk { AtBorder, Outcome, Site, Step, max_bend, walk }
 
 // A guide that's rooted on a parting is moved aside by at most this many times the parting's width.
 const max_strides = 50
@@ -140,10 +140,17 @@ pub proof fn a_leg_extends_a_detour(ground: Ground, start: Site, stop: Site, goa
   }
 }
 
+// A way that has to leap a gap is judged only against the partings that have a way around them.
 pub spec fn Ground.ends_across(self, start: Site, goal: Site) -> Bool {
   if @cuts.all(in_triangle => in_triangle.is_empty()) { return false }
-  whole = @survey(start, goal, F64.infinity())
-  whole.has_arrived and any parting: Int { net_crossings(whole.crossings, parting) != 0 }
+  whole = @survey(start, goal, F64.infinity(), :stop)
+  leaping = @survey(start, goal, F64.infinity(), :leap)
+  if whole.has_arrived {
+    any parting: Int { net_crossings(whole.crossings, parting) != 0 }
+  } else {
+    leaping.has_arrived
+      and any parting: Int { net_crossings(@avoidable(leaping.crossings), parting) != 0 }
+  }
 }
 
 spec fn net_crossings(crossings: [Crossing], parting: Int) -> Int {
@@ -156,25 +163,32 @@ pub fn Ground.straight_way(self, start: Site, goal: Site) -> Outcome {
 }
 
 // Whether the straight way between two sites, however long, crosses some parting more often in one
-// direction than in the other, and so ends on its other side. Where that way is broken, as by a
-// hole, this follows it from each end for up to `max_length`. The sites have to be joined by a
-// detour that meets no parting.
+// direction than in the other, and so ends on its other side. The way leaps any holes. If it still
+// doesn't arrive, this follows it from each end for up to `max_length`. The sites have to be joined
+// by a detour that meets no parting.
 pub fn Ground.is_across(self, start: Site, goal: Site, max_length: F64) -> Bool {
   claim if not result { not @ends_across(start, goal) }
 
   if @lines.is_empty() { return false }
 
-  outward = @survey(start, goal, F64.infinity())
+  outward = @survey(start, goal, F64.infinity(), :stop)
   if outward.has_arrived { return is_uneven(outward.crossings) }
 
+  leaping = @survey(start, goal, F64.infinity(), :leap)
+  if leaping.has_arrived { return is_uneven(@avoidable(leaping.crossings)) }
+
   var crossings = outward.crossings.filter(crossing => crossing.distance <= max_length)
-  for crossing in @survey(goal, start, max_length).crossings {
+  for crossing in @survey(goal, start, max_length, :stop).crossings {
     crossings.push(Crossing { ..crossing, direction: -crossing.direction })
   }
 
-  // The detour shows that the sites are on one side of a parting that has no way around it. If the
-  // straight way crosses that, it comes back over a gap.
-  is_uneven(crossings.filter(crossing => not @is_dividing[crossing.parting]))
+  is_uneven(@avoidable(crossings))
+}
+
+// Keeps the crossings of partings that have a way around them. A detour shows that its ends are on
+// one side of any other, so a broken way that crosses that comes back over a gap.
+fn Ground.avoidable(self, crossings: [Crossing]) -> List<Crossing> {
+  crossings.filter(crossing => not @is_dividing[crossing.parting])
 }
 
 // `distance` is how long the way is by the end of the step that crosses.
@@ -183,7 +197,7 @@ type Crossing { parting: Int, direction: Int, distance: F64 }
 type Survey { crossings: List<Crossing>, has_arrived: Bool }
 
 // Walks straight from one site to another, through any partings.
-fn Ground.survey(self, start: Site, goal: Site, max_length: F64) -> Survey {
+fn Ground.survey(self, start: Site, goal: Site, max_length: F64, at_border: AtBorder) -> Survey {
   var crossings = List<Crossing>()
   outcome = walk(@surface, start, goal, max_length, (step, distance) => {
     for cut in @cuts[step.triangle] {
@@ -194,7 +208,7 @@ fn Ground.survey(self, start: Site, goal: Site, max_length: F64) -> Survey {
     }
 
     true
-  })
+  }, at_border)
 
   Survey { crossings, has_arrived: outcome is :arrived(_) }
 }

@@ -160,12 +160,25 @@ test "crossings on the two sides of a hole are added up as those of one way" {
   expect ground.is_across(left, under_arch, 2.0) and ground.is_across(under_arch, left, 2.0)
 }
 
-test "a broken way is judged only as far as the limit, and a whole one to its end" {
+test "a way that arrives is judged to its end, even over a hole" {
   ground = parted(pond(), [vec3(0.3, 0.0, 0.0), vec3(0.3, 0.9, 0.0)])
-  (left, right) = (site_at(ground, 0.05, 0.5), site_at(ground, 0.9, 0.52))
+  (y, limit) = (each(0.1, 0.5), each(0.1, 0.5))
+  (left, right) = (site_at(ground, 0.05, y), site_at(ground, 0.9, y + 0.02))
+  expect ground.is_across(left, right, limit) and ground.is_across(right, left, limit)
+}
+
+test "a way that never arrives is judged from each end, only as far as the limit" {
+  // The way ends on top of a closed island, which has no rim to land on.
+  var mesh = with_hole(square(5), p => p.x > 0.4)
+  first = mesh.vertices.size
+  island = ball(4)
+  mesh.vertices.extend(island.vertices.map(at => at * 0.1 + vec3(0.9, 0.5, -0.1)))
+  mesh.triangles.extend(island.triangles.map(([a, b, c]) => [first + a, first + b, first + c]))
+  ground = parted(mesh, [vec3(0.3, 0.0, 0.0), vec3(0.3, 0.9, 0.0)])
+  (left, right) = (site_at(ground, 0.05, 0.5), site_at(ground, 0.9, 0.5))
+  expect not ground.survey(left, right, F64.infinity(), :leap).has_arrived
   expect ground.is_across(left, right, 0.5) and ground.is_across(right, left, 0.5)
   expect not ground.is_across(left, right, 0.1) and not ground.is_across(right, left, 0.1)
-  expect ground.is_across(site_at(ground, 0.05, 0.1), site_at(ground, 0.9, 0.12), 0.1)
 }
 
 test "a parting keeps its direction on both sides of a crack" {

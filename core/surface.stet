@@ -218,6 +218,21 @@ pub fn Surface.is_by_slivers_border(self, point: Vector) -> Bool {
   })
 }
 
+// Returns the nearest of the spots that `spot_on` picks, each on one edge of a border.
+pub fn Surface.nearest_on_border(
+  self,
+  point: Vector,
+  max_distance: F64,
+  spot_on: fn(Edge) -> Spot?,
+) -> Spot? {
+  nowhere = vec3(1.0, 1.0, 1.0) * F64.infinity()
+  nearest = try @border_tree.nearest(point, max_distance, i => {
+    if spot_on(@borders[i]) is some(spot) { @position(spot) } else { nowhere }
+  })
+
+  spot_on(@borders[nearest.item])
+}
+
 pub fn Surface.position(self, spot: Spot) -> Vector {
   weighted_sum(@corners(spot.triangle), spot.weights)
 }

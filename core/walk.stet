@@ -67,6 +67,10 @@ pub type Outcome =
   // The way ran off a border, came back to its start or grew too long.
   | lost
 
+// What a way does where it runs off a border. It may leap to where the plane next meets the
+// surface.
+pub type AtBorder = stop | leap
+
 // Offers each step of the way to `may_take` in turn, with the way's length at its end, apart from
 // any that's past `max_length`.
 pub fn walk(
@@ -75,13 +79,15 @@ pub fn walk(
   goal: Site,
   max_length: F64,
   may_take: fn(Step, F64) -> Bool,
+  at_border: AtBorder = :stop,
 ) -> Outcome {
   left = plane_normal(start, goal)
   var triangle = start.spot.triangle, from = start.spot.weights
   var position = start.position, length = 0.0, normal = start.normal, tangent = start.tangent
+  var landed_at = 0.0
   while triangle != goal.spot.triangle {
     corners = surface.corners(triangle)
-    offsets = map_three(corners, corner => (corner - start.base - start.aim).dot(left))
+    offsets = map_three(corners, corner => start.offset(corner, left))
 
     // The exit depends only on which side each vertex is on. Neighbors agree about that whatever
     // the rounding, so a way can't slip between them.
@@ -101,9 +107,17 @@ pub fn walk(
       (tangent, normal) = (tilted(tangent, normal, next_normal), next_normal)
     }
 
-    entry = surface.twin(Edge { triangle, index }) else return :lost
-    if entry.triangle == start.spot.triangle { return :lost }
-    (triangle, from, position) = (entry.triangle, on_edge(entry.index, 1.0 - along), exit)
+    if surface.twin(Edge { triangle, index }) is some(entry) {
+      (triangle, from, position) = (entry.triangle, on_edge(entry.index, 1.0 - along), exit)
+    } else {
+      if at_border == :stop { return :lost }
+      landing = far_rim(surface, start, goal, exit, landed_at) else return :lost
+      (triangle, from, position) = (landing.triangle, landing.weights, surface.position(landing))
+      length += (position - exit).length()
+      landed_at = progress(position, start, goal)
+    }
+
+    if triangle == start.spot.triangle { return :lost }
   }
 
   length += (goal.position - position).length()
@@ -115,12 +129,39 @@ pub fn walk(
   :arrived(Way { length, turn: vec2(tangent.dot(forward), tangent.dot(leftward)) })
 }
 
+// Where a way that left the surface at `exit` comes back onto it. Each landing is farther on than
+// the last, so a way can't leap forever.
+fn far_rim(surface: Surface, start: Site, goal: Site, exit: Vector, landed_at: F64) -> Spot? {
+  left = plane_normal(start, goal)
+
+  // The rims of a crack may overlap, so the landing can be a little way behind the exit.
+  passed = max(landed_at, (landed_at + progress(exit, start, goal)) / 2.0)
+  surface.nearest_on_border(exit, max_bend * (exit - goal.base - goal.aim).length(), edge => {
+    corners = surface.corners(edge.triangle)
+    first = start.offset(corners[edge.index], left)
+    second = start.offset(corners[next_corner(edge.index)], left)
+    if first < 0.0 or second >= 0.0 { return none }
+    spot = Spot { triangle: edge.triangle, weights: on_edge(edge.index, first / (first - second)) }
+    if progress(surface.position(spot), start, goal) > passed { spot } else { none }
+  })
+}
+
+fn progress(point: Vector, start: Site, goal: Site) -> F64 {
+  start.offset(point, chord(start, goal))
+}
+
+// How far a point is from this site in some direction.
+fn Site.offset(self, point: Vector, direction: Vector) -> F64 {
+  (point - @base - @aim).dot(direction)
+}
+
+fn chord(start: Site, goal: Site) -> Vector { (goal.base - start.base) + (goal.aim - start.aim) }
+
 pub fn on_edge(index: Int, along: F64) -> Vector {
   corner_weights[index].mix(corner_weights[next_corner(index)], along)
 }
 
 // It points to the left of the way. It's zero if no plane is upright, and the walk is then lost.
 fn plane_normal(start: Site, goal: Site) -> Vector {
-  chord = (goal.base - start.base) + (goal.aim - start.aim)
-  (start.normal + goal.normal).cross(chord).normalize_or_zero()
+  (start.normal + goal.normal).cross(chord(start, goal)).normalize_or_zero()
 }

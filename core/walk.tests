@@ -65,3 +65,19 @@ test "a walk arrives on a mesh that's far from the origin" (a: (Tick, Tick), b: 
   ground = Surface.new(sheet(6, 6, (x, y) => far + vec3(x, y, 0.0)))
   expect outcome(ground, far + on_square(a.0, a.1), far + on_square(b.0, b.1)) is :arrived(_)
 }
+
+test "a way that leaps holes arrives, and is as long as the straight line" (
+  a: (Tick, Tick),
+  b: (Tick, Tick),
+  is_hole: [Bool; 36],
+) {
+  mesh = with_hole(square(6), p => {
+    cell = (p.x * 6.0).to_int_clamped(0, 5) + 6 * (p.y * 6.0).to_int_clamped(0, 5)
+    cell > 0 and is_hole[cell]
+  })
+
+  ground = Surface.new(mesh)
+  (start, goal) = (site(ground, on_square(a.0, a.1)), site(ground, on_square(b.0, b.1)))
+  ending = walk(ground, start, goal, 100.0, (_, _) => true, :leap)
+  expect ending is :arrived(way) and way.length.is_near(start.gap(goal), 1e-7)
+}
