@@ -13,6 +13,9 @@ const split_at = 0.382
 // times as far.
 const max_crease_depth = 20.0
 
+// A line that has to be split is first draped over the surface, at about this many points.
+const drape_points = 16.0
+
 // A point of the drawn line, and the nearest place on the surface. It overhangs if that place is on
 // a border and the point isn't.
 type Pin { drawn: Vector, site: Site, is_on_border: Bool, overhangs: Bool }
@@ -72,7 +75,10 @@ fn Tracer.is_on_border(self, spot: Spot) -> Bool {
 // Joins two points by the straight way. Where that won't do, as at a border or a hole, the line is
 // split into shorter spans. Spans beyond a border are left out.
 fn Tracer.trace_line(edit self, from: Vector, to: Vector) {
-  var start = @pin(from), ahead: List<Pin> = [@pin(to)]
+  (first, last) = (@pin(from), @pin(to))
+  if not (first.overhangs or last.overhangs) and @join(first.site, last.site, max_bend) { return }
+
+  var start = first, ahead = [last] + @draped(first, last).reversed()
   while ahead.pop() is some(end) {
     tolerance = min(@tolerance(start), @tolerance(end))
     if (end.drawn - start.drawn).length() <= tolerance {
@@ -98,6 +104,29 @@ fn Tracer.trace_line(edit self, from: Vector, to: Vector) {
   }
 }
 
+// Pins a line between its ends, close to the surface. Its chord may pass deep under a dome, where
+// the nearest place is off to one side.
+fn Tracer.draped(self, first: Pin, last: Pin) -> List<Pin> {
+  chord = last.drawn - first.drawn
+  left = (first.site.normal + last.site.normal).cross(chord).normalize_or_zero()
+  gap = first.site.gap(last.site)
+  var points = List<Vector>(), next_length = gap / drape_points, passed = 0.0
+  outcome = walk(@surface, first.site, last.site, max_bend * gap, (step, length) => {
+    // The sites of overhanging ends may be beside the line, so each point is moved back onto it.
+    reached = @surface.position(Spot { triangle: step.triangle, weights: step.to })
+    point = reached - left * (reached - first.drawn).dot(left)
+    along = (point - first.drawn).dot(chord)
+    if length >= next_length and passed < along < chord.length_squared() {
+      points.push(point)
+      (next_length, passed) = (length + gap / drape_points, along)
+    }
+
+    true
+  }, :leap)
+
+  if outcome is :arrived(_) { points.map(point => @pin(point)) } else { [] }
+}
+
 // How exactly the line is followed near a pin. Far from the surface or the origin, rounding allows
 // less, and asking for more would split a span forever.
 fn Tracer.tolerance(self, pin: Pin) -> F64 {
@@ -114,8 +143,10 @@ fn Pin.clearance(self) -> F64 { (@drawn - @site.position).length() }
 
 // Adds the straight way between two sites, or returns false if there's none that's short enough.
 fn Tracer.join(edit self, start: Site, end: Site, max_ratio: F64) -> Bool {
+  // Sites in one place may be in different triangles, and the way between them isn't quite empty.
+  max_length = max(max_ratio * start.gap(end), precision * @surface.size())
   before = @steps.size
-  has_arrived = @follow(start, end, max_ratio * start.gap(end))
+  has_arrived = @follow(start, end, max_length)
   if not has_arrived { @steps.truncate(before) }
   has_arrived
 }
