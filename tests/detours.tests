@@ -1,7 +1,7 @@
-import fur { Groom, Vector }
+import fur { Groom, Mesh, Vector }
 import vectors { vec3 }
 import extra/space { angle_between }
-import ../core/meshes { is_near, sheet, square, turn, with_hole }
+import ../core/meshes { ball, is_near, sheet, square, turn, with_hole }
 import ./helpers { grown, guide, guide_numbers, line, reach, root, up }
 
 const lean: Vector = vec3(0.1, 0.05, 0.1)
@@ -161,4 +161,15 @@ test "a parting that cuts off a headland doesn't part the mainland behind it" {
     at = root(strand)
     expect guide_numbers(strand) == [Int(0.5 < at.y < 0.3 + 0.6 * at.x)]
   }
+}
+
+test "a guide reaches into a spike on the jagged rim of a bald patch" {
+  scalp = with_hole(ball(30), at => at.z < 0.5)
+  narrow = Mesh { ..scalp, vertices: scalp.vertices.map(at => at * vec3(0.6, 1.0, 1.0)) }
+  groom = Groom {
+    mesh: with_hole(narrow, at => (at - vec3(0.0, 0.3233, 0.9463)).length() < 0.17),
+    guides: [[vec3(0.23, -0.33, 0.86), vec3(0.3, -0.4, 1.0)]],
+  }
+
+  for strand in grown(groom, 2000) { expect guide_numbers(strand) == [0] }
 }
