@@ -1,7 +1,8 @@
-import fur { Groom, Mesh, Vector }
+import fur { Density, Groom, Mesh, Vector }
 import vectors { vec3 }
 import extra/space { angle_between }
 import ../core/meshes { ball, is_near, sheet, square, turn, with_hole }
+import ../core/surface { Edge, Surface }
 import ./helpers { grown, guide, guide_numbers, line, reach, root, up }
 
 const lean: Vector = vec3(0.1, 0.05, 0.1)
@@ -172,4 +173,34 @@ test "a guide reaches into a spike on the jagged rim of a bald patch" {
   }
 
   for strand in grown(groom, 2000) { expect guide_numbers(strand) == [0] }
+}
+
+test "a guide reaches every triangle that's joined to its own, however jagged the rim" (
+  is_kept: [Bool; 60],
+  seed: Int,
+) {
+  // Hair grows only on a patch of the rim, whose triangles are far smaller than the relays'
+  // spacing.
+  fine = square(50)
+  is_in_patch = fine.vertices.map(at => 0.39 < at.x < 0.61 and at.y < 0.07)
+  var mesh = Mesh { ..fine, triangles: [] }, tried = 0
+  for corners in fine.triangles {
+    is_at_risk = corners.all(vertex => is_in_patch[vertex])
+    if not is_at_risk or is_kept[tried] != (tried % 3 != 0) { mesh.triangles.push(corners) }
+    tried += Int(is_at_risk)
+  }
+
+  skin = Surface.new(mesh)
+  var is_joined = List.filled(mesh.triangles.size, false)
+  var ahead: List<Int> = [mesh.triangles.size - 1]
+  while ahead.pop() is some(triangle) {
+    if replace(edit is_joined[triangle], true) { continue }
+    ahead += [0, 1, 2].filter_map(index => skin.twin(Edge { triangle, index })?.triangle)
+  }
+
+  density: Density = :per_vertex(is_in_patch.map(is_lit => F64(Int(is_lit))))
+  groom = Groom { mesh, guides: [guide(0.9, 0.9)], density, seed, unguided_length: 0.1 }
+  for strand in grown(groom, 100) {
+    expect strand.guides.is_empty() != is_joined[strand.triangle]
+  }
 }
