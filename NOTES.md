@@ -20,7 +20,7 @@
 - The part of a parting that overhangs a border or a hole is ignored. A parting that stops short of a border leaves a way past.
 - A guide doesn't reach a separate piece of the mesh. An edge is a border unless another triangle runs along it in the opposite direction.
 - A triangle that's narrower than both a millionth of the mesh's size and a hundredth of its own length counts as having no area. It joins its neighbors, but nothing is rooted on it and it doesn't tilt their normals.
-- Detours around holes and bends go by way of 1,024 scattered points, so a passage that's much finer than their spacing may need a guide of its own.
+- Detours around holes and bends go by way of 1,024 scattered points, and a root that sees none of them searches about 64 triangles around it. So a longer passage that's much finer than their spacing may need a guide of its own.
 - Combing that's carried far along a bent limb drifts with the limb's curvature. More guides correct it.
 - A strand joins a clump only if it has a straight way to the leader, and already uses or has a straight way to each of the leader's guides. If none of the six nearest clumps will do, it stays loose.
 - A clump's leader, and a strand that no guide reaches, aren't bent by that clump.

@@ -140,6 +140,24 @@ pub proof fn a_leg_extends_a_detour(ground: Ground, start: Site, stop: Site, goa
   }
 }
 
+pub proof fn detours_join(ground: Ground, start: Site, stop: Site, goal: Site) {
+  claim if ground.has_detour(start, stop) and ground.has_detour(stop, goal) {
+    ground.has_detour(start, goal)
+  }
+
+  prove every first: Route, second: Route {
+    if ground.is_detour(first, start, stop) and ground.is_detour(second, stop, goal) {
+      ground.is_detour(Route { stops: first.stops + second.stops[1..] }, start, goal)
+    }
+  }
+}
+
+pub proof fn staying_is_a_detour(ground: Ground, site: Site) {
+  claim ground.has_detour(site, site)
+
+  prove ground.is_detour(Route { stops: [site] }, site, site)
+}
+
 // A way that has to leap a gap is judged only against the partings that have a way around them.
 pub spec fn Ground.ends_across(self, start: Site, goal: Site) -> Bool {
   if @cuts.all(in_triangle => in_triangle.is_empty()) { return false }

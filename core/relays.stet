@@ -5,8 +5,9 @@
 // it. Every leg of such a detour is a straight way that meets no parting.
 import parallel
 import ./density { Patch }
-import ./ground { Ground, a_leg_extends_a_detour, a_leg_is_a_detour }
+import ./ground { Ground, a_leg_extends_a_detour, a_leg_is_a_detour, detours_join }
 import ./nearby { Nearby }
+import ./nooks { lookouts }
 import ./roots { Roots }
 import ./sources { Source, Sources }
 import ./surface { Surface, corner_weights }
@@ -207,15 +208,10 @@ pub fn Relays.add_detours(
 
   claim if (old found).suit(ground, root, guide_sites) { found.suit(ground, root, guide_sites) }
 
-  var offered = List<Source>()
-  for link in @links(ground, root) {
-    invariant every source in offered { has_come_to(source, root, ground, guide_sites) }
-
-    for source in @known[link.relay].items {
-      proof a_leg_is_a_detour(ground, guide_sites[source.guide], @sites[link.relay])
-      proof a_leg_extends_a_detour(ground, guide_sites[source.guide], @sites[link.relay], root)
-      offered.push(Source { ..source, way: source.way.followed_by(link.way.reversed()) })
-    }
+  links = @links(ground, root)
+  var offered = @offers(links, ground, root, guide_sites)
+  if offered.is_empty() and links.size < max_links {
+    offered = @offers_beyond_nook(ground, root, guide_sites)
   }
 
   offered.sort_by(source => source.way.length)
@@ -225,4 +221,56 @@ pub fn Relays.add_detours(
     tried.push(source.guide)
     _ = accept(edit found, ground, root, source, guide_sites)
   }
+}
+
+// The guides that the linked relays know, with their ways to `site`.
+fn Relays.offers(
+  self,
+  links: [Link],
+  ground: Ground,
+  site: Site,
+  guide_sites: [Site],
+) -> List<Source> {
+  proved require @suit(ground, guide_sites), are_legs(links, site, ground, @sites)
+
+  claim every source in result { has_come_to(source, site, ground, guide_sites) }
+
+  var offered = List<Source>()
+  for link in links {
+    invariant every source in offered { has_come_to(source, site, ground, guide_sites) }
+
+    for source in @known[link.relay].items {
+      proof a_leg_is_a_detour(ground, guide_sites[source.guide], @sites[link.relay])
+      proof a_leg_extends_a_detour(ground, guide_sites[source.guide], @sites[link.relay], site)
+      offered.push(Source { ..source, way: source.way.followed_by(link.way.reversed()) })
+    }
+  }
+
+  offered
+}
+
+// For a root that sees few relays, and none that knows a guide.
+fn Relays.offers_beyond_nook(
+  self,
+  ground: Ground,
+  root: Site,
+  guide_sites: [Site],
+) -> List<Source> {
+  proved require @suit(ground, guide_sites)
+
+  claim every source in result { has_come_to(source, root, ground, guide_sites) }
+
+  var offered = List<Source>()
+  for lookout in lookouts(ground, root)[1..] {
+    invariant every source in offered { has_come_to(source, root, ground, guide_sites) }
+
+    for source in @offers(@links(ground, lookout.site), ground, lookout.site, guide_sites) {
+      proof detours_join(ground, guide_sites[source.guide], lookout.site, root)
+      offered.push(Source { ..source, way: source.way.followed_by(lookout.way) })
+    }
+
+    if not offered.is_empty() { break }
+  }
+
+  offered
 }
