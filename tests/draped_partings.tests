@@ -37,8 +37,9 @@ test "a parting from hairline to hairline goes over the top of a narrow head" {
 type Few = Int where 0 <= it <= 2
 
 // The straight way between any two points at x = 0 stays there, since the surface is symmetrical.
+// Facets move a parting a little, and it can then close off a scrap of a rim that runs beside it.
 fn expect_parted_down_the_middle(groom: Groom) {
-  for strand in grown(groom, 100) {
+  for strand in grown(Groom { ..groom, unguided_length: 0.1 }, 100) {
     if root(strand).x.abs() > 0.06 { expect guide_numbers(strand) == [Int(root(strand).x > 0.0)] }
   }
 }
