@@ -1,6 +1,6 @@
 import fur { Clump, Coat, Curl, Groom, Layer, Vector }
 import vectors { vec3 }
-import ../core/meshes { is_near, square }
+import ../core/meshes { Tick, is_near, square }
 import ./helpers { grown, guide, guide_numbers, is_across, line, reach, root, tip, up }
 
 fn lawn(layers: List<Layer>, comb: Vector = up) -> Groom {
@@ -84,4 +84,27 @@ test "grass that rises and then bends doesn't dive into the ground to join a rop
   blade = [vec3(0.5, 0.5, 0.0), vec3(0.5, 0.5, 0.05), vec3(0.55, 0.5, 0.09), vec3(0.7, 0.5, 0.1)]
   groom = Groom { ..lawn([:clump(Clump { count: 10, taper: 0.3 })]), guides: [blade] }
   for strand in grown(groom, 200) { expect strand.points.all(point => point.z >= 0.0) }
+}
+
+test "if no guide ever slopes down, no clump takes a strand below the ground" (
+  steps: [(i8, i8, Tick); 3],
+  count: Tick,
+  strength: Tick,
+  taper: Tick,
+  segments: Tick,
+  seed: Int,
+) {
+  var blade: List<Vector> = [vec3(0.5, 0.5, 0.0), vec3(0.5, 0.5, 0.02)]
+  for (x, y, rise) in steps {
+    blade.push(blade[blade.size - 1] + vec3(F64(x) + 30.0, F64(y), 4.0 * F64(rise)) / 1000.0)
+  }
+
+  clump = Clump {
+    count: count + 1,
+    strength: 1.0 - F64(strength) / 24.0,
+    taper: 0.05 + F64(taper) / 12.0,
+  }
+
+  groom = Groom { ..lawn([:clump(clump)]), guides: [blade], segments: 25 - segments, seed }
+  for strand in grown(groom, 60) { expect strand.points.all(point => point.z >= -1e-12) }
 }
