@@ -1,9 +1,10 @@
 // Draws strands toward the leaders of their clumps.
-import ./curve { Curve, is_only_bent }
+import ./curve { Curve, Segment, is_only_bent }
 import ./ground { Ground }
 import ./guides { Blend, Guides, Influence }
 import ./nearby { Nearby }
 import ./problem { is_fraction }
+import ./surface { Vector }
 import ./walk { Site }
 
 // A strand that may join none of this many nearest clumps stays loose.
@@ -37,7 +38,7 @@ pub fn Clumps.apply(self, edit blend: Blend, root: Site, ground: Ground, guides:
   leader = @leaders[@nearest_joinable(blend, root, ground, guides) else return]
   if leader.root.spot == root.spot { return }
 
-  @settings.bend(edit blend.curve, leader.blend.curve)
+  @settings.bend(edit blend.curve, leader.blend.curve, root.normal)
   mean_pull = @settings.strength / (@settings.taper + 1.0)
   blend.influences = mixed(blend.influences, leader.blend.influences, mean_pull)
 }
@@ -66,21 +67,29 @@ fn Clumps.nearest_joinable(self, blend: Blend, root: Site, ground: Ground, guide
   chosen
 }
 
-fn Clump.bend(self, edit curve: Curve, leader: Curve) {
+// `up` is the surface's normal at the strand's root.
+fn Clump.bend(self, edit curve: Curve, leader: Curve, up: Vector) {
   claim is_only_bent(old curve, curve)
 
   // Where hair lies flat, a strand may start ahead of its leader. It's matched with the part of the
   // leader that's beside it, or it would have to double back.
-  head_start = (curve.root - leader.root).dot(leader.reach().normalize_or_zero())
+  forward = leader.reach().normalize_or_zero()
+  head_start = (curve.root - leader.root).dot(forward)
+
+  // One that starts behind is led along the surface until it comes to the leader's root.
+  approach = forward - up * forward.dot(up)
 
   full_length = curve.length()
   var tape = leader.tape(), distance = 0.0
-  var unbent = curve.root, last_target = curve.root, reached = curve.root
+  start = curve.root
+  var unbent = start, last_target = start, reached = start
   for edit segment in curve.segments {
     distance += segment.length
     unbent += segment.direction * segment.length
     pull = @strength * (distance / full_length).pow(@taper)
-    target = unbent.mix(tape.advance_to(distance + head_start), pull)
+    beside = distance + head_start
+    lead = if beside < 0.0 { leader.root + approach * beside } else { tape.advance_to(beside) }
+    target = unbent.mix(lead, pull)
 
     // A segment can't stretch or shrink to end on its target. Only the sideways part of the miss is
     // made up in the next one, since making up for an overshoot would kink the strand.
@@ -88,8 +97,22 @@ fn Clump.bend(self, edit curve: Curve, leader: Curve) {
     along = step.normalize_or_zero()
     miss = last_target - reached
     segment.aim(step + miss - along * miss.dot(along))
+
+    // Making up for a miss mustn't take it into the skin.
+    if (target - start).dot(up) >= 0.0 { keep_above(edit segment, (reached - start).dot(up), up) }
     reached += segment.direction * segment.length
     last_target = target
+  }
+}
+
+// Turns a segment up just enough that it falls by no more than `height`.
+fn keep_above(edit segment: Segment, height: F64, up: Vector) {
+  claim identical(segment.length, old segment.length)
+
+  (slope, lowest) = (segment.direction.dot(up), -max(height, 0.0) / segment.length)
+  if slope < lowest {
+    level = (segment.direction - up * slope).normalize_or_zero()
+    segment.aim(level * (1.0 - lowest * lowest).sqrt() + up * lowest)
   }
 }
 

@@ -83,7 +83,7 @@ test "a clump whose setting is out of range is refused" {
 test "grass that rises and then bends doesn't dive into the ground to join a rope" {
   blade = [vec3(0.5, 0.5, 0.0), vec3(0.5, 0.5, 0.05), vec3(0.55, 0.5, 0.09), vec3(0.7, 0.5, 0.1)]
   groom = Groom { ..lawn([:clump(Clump { count: 10, taper: 0.3 })]), guides: [blade] }
-  for strand in grown(groom, 200) { expect strand.points.all(point => point.z >= 0.0) }
+  for strand in grown(groom, 200) { expect strand.points.all(point => point.z >= -1e-12) }
 }
 
 test "if no guide ever slopes down, no clump takes a strand below the ground" (
