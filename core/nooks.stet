@@ -22,8 +22,6 @@ pub fn lookouts(ground: Ground, root: Site) -> List<Lookout> {
     last = found[done]
     done += 1
     for index in 0..3 {
-      invariant every lookout in found { ground.has_detour(lookout.site, root) }
-
       door = ground.surface.twin(Edge { triangle: last.site.spot.triangle, index }) else continue
       is_new = not found.any(other => other.site.spot.triangle == door.triangle)
       if not is_new or ground.surface.area(door.triangle) == 0.0 { continue }

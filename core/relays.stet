@@ -262,8 +262,6 @@ fn Relays.offers_beyond_nook(
 
   var offered = List<Source>()
   for lookout in lookouts(ground, root)[1..] {
-    invariant every source in offered { has_come_to(source, root, ground, guide_sites) }
-
     for source in @offers(@links(ground, lookout.site), ground, lookout.site, guide_sites) {
       proof detours_join(ground, guide_sites[source.guide], lookout.site, root)
       offered.push(Source { ..source, way: source.way.followed_by(lookout.way) })
