@@ -47,10 +47,10 @@ The demo draws five heads of hair and a lawn:
 
 | Field | What it is |
 |-|-|
-| `mesh` | Vertices and triangles. Strands grow on the side from which a triangle runs counterclockwise. Vertices in exactly the same place are joined, so texture seams don't show. |
+| `mesh` | Vertices and triangles. Strands grow on the side from which a triangle runs counterclockwise. Vertices in exactly the same place are joined, so texture seams don't show, and normals are smoothed over every edge. Give a sheet just one side. |
 | `guides` | Curves from root to tip, each attached where the surface is nearest to its root. |
 | `density` | `:even`, `:per_vertex(values)` or `:image(Image { width, height, values, uvs })`. Only the values' ratios matter. |
-| `partings` | Lines on or near the surface. Their points are joined by the straight way over it, so a few will wrap around a head. Repeat the first point to close a ring. |
+| `partings` | Lines on or near the surface. Their points are joined by the straight way over it, so a few will wrap around a head. Repeat the first point to close a ring. Draw each as one line, since pieces can leave strands unguided. |
 | `layers` | Applied in order. There can be several of a kind, such as large clumps and then small ones. |
 | `seed` | Decides the roots, the start of each curl and a ragged trim. |
 | `segments` | How many segments a strand has before it's trimmed. The default is 12. |
@@ -65,16 +65,16 @@ The demo draws five heads of hair and a lawn:
 ## What comes out
 `coat.grow(count)` returns the strands of ranks 0 to `count - 1`, and `coat.strand(rank)` returns one. A `Strand` has its `rank`, its root's `triangle` and `barycentric` weights, its `points`, and the `guides` that shaped it with their weights. For a distant view, draw only the first strands, and make them wider.
 
-A strand blends up to four of the guides that are nearest over the surface. A guide at distance d weighs (1/d − 1/f)², where f is the distance of the fifth nearest, or four times that of the nearest if that's less. Each guide's shape is carried along the surface to the root, so hair that lies flat at a guide lies flat all around a limb. Joining a clump adds its leader's guides. Strands don't collide with the surface or each other.
+A strand blends up to four of the guides that are nearest over the surface. A guide at distance d weighs (1/d − 1/f)², where f is the distance of the fifth nearest, or four times that of the nearest if that's less. Each guide's shape is carried along the surface to the root, so hair that lies flat at a guide lies flat all around a limb. Joining a clump adds its leader's guides. Strands aren't tested for collisions with the surface or each other.
 
-On four cores, 100,000 curled, clumped and trimmed strands from 12 guides take about 0.6 s on 10,000 triangles, 1.5 s on 100,000 and 9 s on a million. A very knobbly surface takes three times as long, and more guides make it faster. bench/main.stet measures these.
+On four cores, 100,000 curled, clumped and trimmed strands from 12 guides take about 0.6 s on 10,000 triangles, 1.5 s on 100,000 and 9 s on a million. A very knobbly surface takes three times as long, and more guides make it faster. bench/main.stet measures these. A density picture costs about 450 bytes for each pixel that differs from its neighbors, so a smooth one of 4096 by 4096 takes 8 GB and 11 s. Scale it down first.
 
 ## What's proved, and what's tested
 The proofs cover calls that return, so they don't rule out a panic or a hang. The main claims are in proved.stet.
 
 | Proved | Where the proof stops |
 |-|-|
-| **Partings.** Every guide that a strand records, from blending or from a clump, is joined to its root by a chain of straight ways that meet no parting. And the straight way from the root to the guide meets no parting, or doesn't end on the other side of one, or is broken, as by a hole. | The geometry is only tested: laying a parting on the surface, attaching a guide, walking the straight way, and finding where it crosses a parting. So is the judging of a broken way. |
+| **Partings.** Every guide that a strand records, from blending or from a clump, is joined to its root by a chain of straight ways that meet no parting. And if the straight way from the root arrives at the guide, it meets no parting or doesn't end on the other side of one. Where it has to leap a hole, that's proved only for partings that don't divide the surface. | The geometry is only tested: laying a parting on the surface, finding whether it divides the surface, attaching a guide, walking the straight way, and finding where it crosses a parting. So is the judging of a way that never arrives. |
 | **Fewer strands.** Asking for fewer gives exactly the first part of the longer list, and succeeds if that did, even from another coat of the same groom. `strand(rank)` is the same strand as in the list. | It assumes that work on several cores gives a plain loop's result. A test compares 100,000 strands. |
 | **Length.** Grooms that differ only in their clumps and curls, before or after any trims, give each strand the same root and the same segment lengths. Each returned point is one such length from the last, along a vector whose squared length is within 1e-14 of 1. Measuring between the two points gives that length to within 1e-10. | That last bound is for coordinates within 1,000 of the origin, and segments from 1e-9 to 1,000 long. |
 | **Roots.** A strand starts exactly at the spot that its triangle and weights record. The triangle is one of the mesh's. To within 1e-11, each weight is from 0 to 1 and they add up to 1. | The arithmetic that turns the weights into a point is only tested. |
@@ -82,10 +82,10 @@ The proofs cover calls that return, so they don't rule out a panic or a hang. Th
 | With `unguided_length` set, growing doesn't fail. | |
 
 Only tested:
-- The parting rule is compared with plain geometry for generated partings: several at once on flat ground, among holes and on a ball, and one that divides hills with holes. Partings that cross, meet or continue each other, and folds, fins and cracks, are tried by example.
-- A guide that's in plain sight, or behind a hole or a bend, does reach the strand.
+- The parting rule is compared with plain geometry for generated partings: several at once on flat ground, among holes and on a ball, one that divides hills with holes, and one of a few points over a scalp or a mound. Partings that cross, meet or continue each other, and folds, fins and cracks, are tried by example.
+- A guide that's in plain sight, or behind a hole, a bend or a jagged rim, does reach the strand. NOTES.md says where it may not.
 - A strand records every guide that shaped it, so recombing another leaves it alone. NOTES.md has an exception for guides on partings.
-- The weights match a plain model, shapes follow the surface, and clumps, curls and trims look as they're described above.
+- The weights match a plain model, shapes follow the surface, and clumps, curls and trims look as they're described above. Slivers in the mesh don't change the coat, and a clump doesn't take rising grass below flat ground.
 - Roots follow the density map, and are evenly spread at every count.
 - Good input is accepted, bad input is refused, and messy meshes neither crash nor hang.
 
