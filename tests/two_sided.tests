@@ -1,0 +1,46 @@
+// Sheets whose triangles are repeated back to back.
+import fur { Coat, Groom, Image, Mesh }
+import vectors { vec2, vec3 }
+import ../core/meshes { square }
+import ./helpers { grown, guide, guide_numbers, line }
+
+fn two_sided(front: Mesh) -> Mesh {
+  Mesh { ..front, triangles: front.triangles + front.triangles.map(([a, b, c]) => [c, b, a]) }
+}
+
+test "a two-sided sheet is refused" {
+  groom = Groom {
+    mesh: two_sided(square(4)),
+    guides: [guide(0.5, 0.5)],
+    unguided_length: each(none, some(0.1)),
+  }
+
+  _ = Coat.new(groom) catch problem {
+    expect "{problem}"
+      == "triangle 32 is back to back with an earlier one: give the sheet just one side"
+    return
+  }
+
+  expect false
+}
+
+test "a back-to-back pair is accepted just if the density is zero all over both" {
+  var mesh = square(4)
+  mesh.vertices += line([(2.0, 0.0), (3.0, 0.0), (2.0, 1.0)])
+  mesh.triangles += [[25, 26, 27], [27, 26, 25]]
+  uvs = mesh.vertices.map(at => vec2(at.x / 3.0, at.y))
+  groom = Groom {
+    mesh,
+    guides: [guide(0.5, 0.5)],
+    density: each(
+      :per_vertex(mesh.vertices.map(at => F64(Int(at.x < 2.0)))),
+      // The last pixel is within the box around the pair, but isn't on it.
+      :image(Image { width: 12, height: 4, values: List.filled_by(48, pixel), uvs }),
+    ),
+  }
+
+  for strand in grown(groom, 100) { expect guide_numbers(strand) == [0] }
+  expect Coat.new(Groom { ..groom, density: :even }) fails _
+}
+
+fn pixel(i: Int) -> F64 { F64(Int(i % 12 < 6 or i == 47)) }
