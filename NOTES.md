@@ -4,10 +4,7 @@
 - **What is "across" a parting that doesn't divide the surface?** A guide is across it if the straight way over the surface, from the strand's root to the guide's, ends on its other side. So guides mix again past a parting's end, and a seam can show there. A way that crosses a wiggle and comes back isn't across, provided that some detour meets no parting. The straight way carries on beyond a hole, where a parting that's drawn over the hole doesn't count. If the way never arrives, as between two limbs, only the parts up to the first gap from each end are judged, each for no more than the detour's length.
 - **Are partings that divide the surface only together one parting?** Each is judged by itself, and only one that divides the surface alone is sure to keep no guide from its own side. So a zigzag that's drawn in pieces, or two rings that halve a doughnut, can leave a tenth of the strands unguided.
 - **How near a parting is "on" it?** Within four millionths of the mesh's size. On a curved mesh, facets move a parting by far more than that. So a guide that's rooted on the drawn line between two of its points usually belongs to whichever side it lands on, whatever its lean. A wider band would take guides that were meant to be beside the parting.
-- **Should a sharp edge stay sharp?** Normals are smoothed over every edge, even where the mesh repeats its vertices to make a crease. So upright grass on a slab of twelve triangles leans outward by up to 54 degrees. The alternative is a crease angle.
-- **Should a two-sided sheet work?** Where each triangle is repeated back to back, a guide or a parting lands on either side, and the triangles may not join up. Such a mesh is accepted, and can grow a wrong coat. It could be refused, or each guide could take the side from which it rises.
 - **May recombing a guide that's rooted on a parting change strands that don't record it?** It does if the guide changes sides. At a corner, a crossing or an end of a parting it also can without that, since the guide is attached a little way along its lean there. Rule 5 has this exception.
-- **What grows where no guide can be reached?** Growing fails and names the triangle, unless the caller gives a length for such strands. They then stand upright and record no guides. One scrap is enough to fail it, such as a triangle that's joined only by a corner, or a strip between a parting and a rim.
 
 ## Rules that always hold
 1. A strand never borrows from a guide across a parting, whether by blending or by joining a clump.
@@ -21,6 +18,7 @@
 ## Other rules
 - A guide that's rooted on a parting belongs to the side toward which its tip leans. If it leans to neither, it's refused, unless it leans off the parting's end. It counts as on the parting within four millionths of the mesh's size.
 - The part of a parting that overhangs a border or a hole is ignored. A parting that stops short of a border leaves a way past.
+- A root that no guide reaches fails the growing, unless `unguided_length` is set. One scrap is enough, such as a triangle that's joined only by a corner, or a strip between a parting and a rim.
 - A guide doesn't reach a separate piece of the mesh. An edge is a border unless another triangle runs along it in the opposite direction. Where more than two share an edge, they're paired by their order in the mesh.
 - A triangle that's narrower than both a millionth of the mesh's size and a hundredth of its own length counts as having no area. It joins its neighbors, but nothing is rooted on it and it doesn't tilt their normals.
 - Detours around holes and bends go by way of 1,024 scattered points, and a root that sees none of them searches about 64 triangles around it. So a longer passage that's much finer than their spacing may need a guide of its own.

@@ -47,7 +47,7 @@ The demo draws five heads of hair and a lawn:
 
 | Field | What it is |
 |-|-|
-| `mesh` | Vertices and triangles. Strands grow on the side from which a triangle runs counterclockwise. Vertices in exactly the same place are joined, so texture seams don't show, and normals are smoothed over every edge. Give a sheet just one side. |
+| `mesh` | Vertices and triangles. Strands grow on the side from which a triangle runs counterclockwise. Vertices in exactly the same place are joined, so texture seams don't show. |
 | `guides` | Curves from root to tip, each attached where the surface is nearest to its root. |
 | `density` | `:even`, `:per_vertex(values)` or `:image(Image { width, height, values, uvs })`. Only the values' ratios matter. |
 | `partings` | Lines on or near the surface. Their points are joined by the straight way over it, so a few will wrap around a head. Repeat the first point to close a ring. Draw each as one line, since pieces can leave strands unguided. |
@@ -55,6 +55,10 @@ The demo draws five heads of hair and a lawn:
 | `seed` | Decides the roots, the start of each curl and a ragged trim. |
 | `segments` | How many segments a strand has before it's trimmed. The default is 12. |
 | `unguided_length` | Lets a strand that no guide reaches stand upright at this length. Without it, growing that strand fails with `:unguided(triangle)`. |
+
+**Give a sheet just one side.** If two triangles have the same three corners and face opposite ways, the mesh is refused with `:two_sided(triangle)`, unless the density is zero all over both. Only such exact pairs are found. A back that's split into other triangles, or is a little way off the front, is accepted and can grow a wrong coat.
+
+**Normals are smoothed over every edge,** however sharp. So upright grass on a coarse slab leans outward, by up to 54 degrees on one of twelve triangles. To avoid that, pass only the slab's top, or add a narrow row of triangles along the top's edges, which keeps the lean within that row.
 
 | Layer | What it does |
 |-|-|

@@ -14,6 +14,7 @@ import ./core/ground { Ground }
 import ./core/guides { Blend, Guides, is_attached }
 import ./core/image
 import ./core/layers { Layers, after_cuts, seeded, trims_in }
+import ./core/mirrors { first_mirror }
 import ./core/problem { is_length }
 import ./core/roots { Roots }
 import ./core/surface { Spot, Surface }
@@ -115,7 +116,9 @@ pub fn Coat.new(groom: Groom) -> Coat fails Problem {
   if groom.unguided_length is some(length) and not is_length(length) { fail :bad_unguided_length }
 
   ground = Ground.new(Surface.new(groom.mesh), groom.partings)
-  roots = Roots.new(ground.surface, density.patches(groom.density, groom.mesh), groom.seed)
+  patches = density.patches(groom.density, groom.mesh)
+  if first_mirror(ground.surface, patches) is some(triangle) { fail :two_sided(triangle) }
+  roots = Roots.new(ground.surface, patches, groom.seed)
   guides = Guides.new(ground, groom.guides, segments)
   layers = Layers.new(groom.layers, groom.seed, ground, roots, guides)
   Coat { ground, roots, guides, layers, segments, unguided_length: groom.unguided_length }

@@ -12,6 +12,8 @@ pub type Problem =
   | bad_density(Int)
   | bad_uv(Int)
   | no_density
+  // It holds the first triangle that mirrors an earlier one.
+  | two_sided(Int)
   | bad_guide(Int)
   | guide_on_parting(Int)
   | bad_parting(Int)
@@ -31,6 +33,8 @@ pub Problem is Shown {
       :bad_density(i) => "density value {i} is negative or isn't finite"
       :bad_uv(i) => "vertex {i} has a texture coordinate that isn't from 0 to 1"
       :no_density => "the density is zero all over the surface"
+      :two_sided(i) =>
+        "triangle {i} is back to back with an earlier one: give the sheet just one side"
       :bad_guide(i) => "guide {i} needs two different points, and coordinates within 1e60 of 0"
       :guide_on_parting(i) => "guide {i} is rooted on a parting, and leans to neither side"
       :bad_parting(i) => "parting {i} needs two different points, and coordinates within 1e60 of 0"

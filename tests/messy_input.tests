@@ -9,6 +9,16 @@ type Point = (Small, Small, Small)
 
 fn point(at: Point) -> Vector { vec3(F64(at.0), F64(at.1), F64(at.2)) }
 
+// Leaves out each triangle that's refused for mirroring another.
+fn one_sided_coat(take groom: Groom) -> Coat {
+  loop {
+    return Coat.new(groom) catch :two_sided(triangle) {
+      _ = groom.mesh.triangles.remove(triangle)
+      continue
+    }
+  }
+}
+
 test "any heap of triangles is refused or grows sound strands" (
   vertices: [Point; 6],
   triangles: [(Corner, Corner, Corner)],
@@ -31,7 +41,7 @@ test "any heap of triangles is refused or grows sound strands" (
     unguided_length: 1.0,
   }
 
-  coat = Coat.new(groom) catch problem {
+  coat = one_sided_coat(groom) catch problem {
     expect problem is :no_area | :guide_on_parting(_)
     return
   }

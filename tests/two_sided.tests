@@ -1,5 +1,5 @@
 // Sheets whose triangles are repeated back to back.
-import fur { Coat, Groom, Image, Mesh, Vector }
+import fur { Coat, Groom, Image, Mesh, Problem, Vector }
 import vectors { vec2, vec3 }
 import ../core/meshes { square }
 import ./helpers { grown, guide, guide_numbers, line }
@@ -15,13 +15,9 @@ test "a two-sided sheet is refused" {
     unguided_length: each(none, some(0.1)),
   }
 
-  _ = Coat.new(groom) catch problem {
-    expect "{problem}"
-      == "triangle 32 is back to back with an earlier one: give the sheet just one side"
-    return
-  }
-
-  expect false
+  expect Coat.new(groom) fails :two_sided(32)
+  expect "{Problem.two_sided(32)}"
+    == "triangle 32 is back to back with an earlier one: give the sheet just one side"
 }
 
 test "a back-to-back pair is accepted just if the density is zero all over both" {
@@ -40,7 +36,7 @@ test "a back-to-back pair is accepted just if the density is zero all over both"
   }
 
   for strand in grown(groom, 100) { expect guide_numbers(strand) == [0] }
-  expect Coat.new(Groom { ..groom, density: :even }) fails _
+  expect Coat.new(Groom { ..groom, density: :even }) fails :two_sided(33)
 }
 
 fn pixel(i: Int) -> F64 { F64(Int(i % 12 < 6 or i == 47)) }
@@ -82,7 +78,7 @@ test "a mesh is refused just if a triangle mirrors an earlier one, and either ha
 
   clashes = List.filled_by(faces.size, i => faces[..i].any(other => faces[i].clashes_with(other)))
   _ = Coat.new(groom) catch problem {
-    expect clashes.find(true) is some(first) and "{problem}".starts_with("triangle {first} is back")
+    expect clashes.find(true) is some(first) and problem == :two_sided(first)
     return
   }
 
