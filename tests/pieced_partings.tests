@@ -1,0 +1,59 @@
+// Partings that are drawn in pieces, end to end.
+import fur { Coat, Groom, Vector }
+import random
+import vectors { vec3 }
+import ../core/meshes { square }
+import ./helpers { grown, guide, guide_numbers, line, root }
+
+// Cuts a line at the points that `is_cut` picks, and shuffles and flips the pieces.
+fn in_pieces(whole: [Vector], seed: Int, is_cut: fn(Int) -> Bool) -> List<List<Vector>> {
+  var rng = random.new(seed), pieces = List<List<Vector>>(), start = 0
+  for k in 1..whole.size {
+    if k + 1 < whole.size and not is_cut(k) { continue }
+    piece = copy whole[start..k + 1]
+    pieces.push(if rng.below(2) == 0 { piece } else { piece.reversed() })
+    start = k
+  }
+
+  rng.shuffle(edit pieces)
+  pieces
+}
+
+test "a zigzag in twelve pieces parts the coat as the whole line does" {
+  zigzag = List.filled_by(13, k => {
+    vec3(if k % 2 == 0 { 0.56 } else { 0.44 }, -0.1 + 0.1 * F64(k), 0.0)
+  })
+
+  whole = Groom { mesh: square(10), guides: [guide(0.4, 0.2), guide(0.6, 0.8)], partings: [zigzag] }
+  in_order = List.filled_by(12, k => copy zigzag[k..k + 2])
+  pieces = Groom { ..whole, partings: each(in_order, in_pieces(zigzag, 1, _ => true)) }
+  expect grown(pieces, 4000).map(guide_numbers) == grown(whole, 4000).map(guide_numbers)
+}
+
+test "two pieces aren't joined where a third ends too" {
+  // The way from the guide to the north crosses both arms of the V, and passes its stem.
+  arms = [line([(0.8, 0.3), (0.3, 0.5)]), line([(0.3, 0.5), (0.8, 0.7)])]
+  stem = line([(0.3, 0.5), (0.2, 0.5)])
+  has_stem = each(false, true)
+  groom = Groom {
+    mesh: square(4),
+    guides: [guide(0.5, 0.1)],
+    partings: if has_stem { arms + [stem] } else { arms },
+    unguided_length: 0.1,
+  }
+
+  north = grown(groom, 500).filter(strand => root(strand).y > 0.8 and 0.4 < root(strand).x < 0.6)
+  expect north.size > 10 and north.all(strand => strand.guides.is_empty() == has_stem)
+}
+
+test "a parting that's given twice parts the coat as it does once" {
+  parting = line([(0.5, 0.1), (0.45, 0.4), (0.5, 0.7)])
+  once = Groom { mesh: square(4), guides: [guide(0.3, 0.4), guide(0.7, 0.4)], partings: [parting] }
+  twice = Groom { ..once, partings: [parting, each(parting, parting.reversed())] }
+  expect grown(twice, 300) == grown(once, 300)
+}
+
+test "a bad piece is named by its place in the groom" {
+  pieces = [line([(0.5, 0.0), (0.5, 0.5)]), line([(0.5, 0.5), (0.5, 1.0)]), line([(0.5, 1.0)])]
+  expect Coat.new(Groom { mesh: square(1), guides: [], partings: pieces }) fails :bad_parting(2)
+}
