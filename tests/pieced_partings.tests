@@ -2,7 +2,7 @@
 import fur { Coat, Groom, Vector }
 import random
 import vectors { vec3 }
-import ../core/meshes { square }
+import ../core/meshes { Tick, ball, on_square, square, with_hole }
 import ./helpers { grown, guide, guide_numbers, line, root }
 
 // Cuts a line at the points that `is_cut` picks, and shuffles and flips the pieces.
@@ -56,4 +56,41 @@ test "a parting that's given twice parts the coat as it does once" {
 test "a bad piece is named by its place in the groom" {
   pieces = [line([(0.5, 0.0), (0.5, 0.5)]), line([(0.5, 0.5), (0.5, 1.0)]), line([(0.5, 1.0)])]
   expect Coat.new(Groom { mesh: square(1), guides: [], partings: pieces }) fails :bad_parting(2)
+}
+
+type Land = flat | holed | round
+
+test "any line parts the coat in the same way, however it's cut, shuffled and flipped" (
+  land: Land,
+  joints: [(Tick, Tick); 6],
+  is_whole_at: [Bool; 7],
+  is_ring: Bool,
+  places: [(Tick, Tick); 2],
+  seed: Int,
+) {
+  // The offsets keep the points apart, and off the guides and the hole's rim.
+  height = if land == :round { 0.6 } else { 0.0 }
+  points = List.filled_by(6, i => {
+    at = on_square((joints[i].0 + 7 * i) % 25, (joints[i].1 + 16 * i) % 25)
+    at * 1.1 + vec3(0.0013 * F64(i * i) - 0.05, 0.0017 * F64(i) - 0.04, height)
+  })
+
+  parting = if is_ring { points + [points[0]] } else { points }
+  whole = Groom {
+    mesh: match land {
+      :flat => square(3)
+      :holed => with_hole(square(5), at => 0.4 < at.x < 0.6 and 0.2 < at.y < 0.6)
+      :round => ball(8)
+    },
+    guides: places.map(((x, y)) => {
+      at = on_square(x, y) * 0.97 + vec3(0.0113, 0.0171, height)
+      copy [at, at + vec3(0.1, 0.0371, 0.1)][..]
+    }),
+    partings: [parting],
+    seed,
+    unguided_length: 0.1,
+  }
+
+  pieces = Groom { ..whole, partings: in_pieces(parting, seed, k => not is_whole_at[k]) }
+  expect grown(pieces, 60).map(guide_numbers) == grown(whole, 60).map(guide_numbers)
 }
