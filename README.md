@@ -50,7 +50,7 @@ The demo draws five heads of hair and a lawn:
 | `mesh` | Vertices and triangles. Strands grow on the side from which a triangle runs counterclockwise. Vertices in exactly the same place are joined, so texture seams don't show. |
 | `guides` | Curves from root to tip, each attached where the surface is nearest to its root. |
 | `density` | `:even`, `:per_vertex(values)` or `:image(Image { width, height, values, uvs })`. Only the values' ratios matter. |
-| `partings` | Lines on or near the surface. Their points are joined by the straight way over it, so a few will wrap around a head. Repeat the first point to close a ring. Draw each as one line, since pieces can leave strands unguided. |
+| `partings` | Lines on or near the surface. Their points are joined by the straight way over it, so a few will wrap around a head. Repeat the first point to close a ring. Pieces that end at exactly the same point count as one line, in any order and direction, unless three or more end there. |
 | `layers` | Applied in order. There can be several of a kind, such as large clumps and then small ones. |
 | `seed` | Decides the roots, the start of each curl and a ragged trim. |
 | `segments` | How many segments a strand has before it's trimmed. The default is 12. |

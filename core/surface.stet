@@ -119,12 +119,17 @@ fn smooth_normals(vertices: [Vector], triangles: [[Int; 3]], areas: [F64]) -> Li
   sums.map(sum => if sum.length() < 1e-9 { Vector.zero() } else { sum.normalize_or_zero() })
 }
 
+// Points that are equal have the same one.
+pub type Place = (u64, u64, u64)
+
+pub fn place_of(point: Vector) -> Place {
+  unsigned = point + 0.0  // This turns -0.0 into 0.0.
+  (unsigned.x.bits(), unsigned.y.bits(), unsigned.z.bits())
+}
+
 fn welded_triangles(mesh: Mesh) -> List<[Int; 3]> {
-  var first_at = Map<(u64, u64, u64), Int>(), welded = List<Int>()
-  for i, vertex in mesh.vertices {
-    place = vertex + 0.0  // This turns -0.0 into 0.0.
-    welded.push(first_at.get_or_insert((place.x.bits(), place.y.bits(), place.z.bits()), i))
-  }
+  var first_at = Map<Place, Int>(), welded = List<Int>()
+  for i, vertex in mesh.vertices { welded.push(first_at.get_or_insert(place_of(vertex), i)) }
 
   mesh.triangles.map(corners => map_three(corners, vertex => welded[vertex]))
 }

@@ -1,5 +1,5 @@
 // Lays parting lines, which are drawn in space, onto the surface as steps within its triangles.
-import ./problem { Problem, is_in_range }
+import ./joining { joined }
 import ./surface { Edge, Spot, Surface, Vector, next_corner }
 import ./walk { Site, Step, max_bend, walk }
 
@@ -31,14 +31,11 @@ type Tracer {
   has_loose_end: Bool = false,
 }
 
+// Partings that continue each other end to end are laid as one.
 pub fn traced(surface: Surface, partings: [List<Vector>]) -> List<Trace> {
   var tracer = Tracer { surface, border_vertices: surface.border_vertices() }
   var all = List<Trace>()
-  for i, points in partings {
-    if not points.all(is_in_range) or points.all(point => point == points[0]) {
-      fail Problem.bad_parting(i)
-    }
-
+  for points in joined(partings) {
     ends = [points[0], points[points.size - 1]]
     tracer.has_loose_end = ends[0] != ends[1] and ends.any(end => not tracer.pin(end).is_on_border)
     for k in 1..points.size { tracer.trace_line(points[k - 1], points[k]) }

@@ -43,3 +43,26 @@ pub fn is_across(from: Vector, to: Vector, parting: [Vector]) -> Bool {
 fn is_left(from: Vector, to: Vector, point: Vector) -> Bool {
   (to - from).cross(point - from).z > 0.0
 }
+
+// Joins any two lines that end where no other does, unless one goes back over the other.
+pub fn whole_lines(partings: List<List<Vector>>) -> List<List<Vector>> {
+  ends = partings.flat_map(points => copy [points[0], points[points.size - 1]][..])
+  for i in 0..partings.size {
+    for k in 0..i {
+      for first in [partings[i], partings[i].reversed()] {
+        for second in [partings[k], partings[k].reversed()] {
+          joint = first[0]
+          if second[0] != joint or ends.count(end => end == joint) != 2 { continue }
+          if first.first_where(at => at != joint) == second.first_where(at => at != joint) {
+            continue
+          }
+
+          others = partings[..k] + partings[k + 1..i] + partings[i + 1..]
+          return whole_lines(others + [first.reversed() + second[1..]])
+        }
+      }
+    }
+  }
+
+  partings
+}

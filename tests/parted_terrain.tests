@@ -2,7 +2,7 @@
 import fur { Clump, Groom, Layer, Vector }
 import vectors { vec3 }
 import ../core/meshes { Tick, ball, is_near, on_square, sheet, square, turn, with_hole }
-import ./helpers { grown, guide, guide_numbers, is_across, root }
+import ./helpers { grown, guide, guide_numbers, is_across, root, whole_lines }
 
 const clumps: List<Layer> = [:clump(Clump { count: 3 }), :clump(Clump { count: 11 })]
 
@@ -236,12 +236,25 @@ fn on_ball(at: Vector) -> Vector {
   vec3(radius * turn(at.x).cos(), radius * turn(at.x).sin(), z)
 }
 
-// Whether two great-circle arcs cross, by more than a faceted ball could blur.
-fn plainly_cross(a: Vector, b: Vector, c: Vector, d: Vector) -> Bool {
-  if a.dot(b) < -0.8 or c.dot(d) < -0.8 { return false }  // Opposite points have no one arc.
+// Returns 1 or -1 if two great-circle arcs cross, by their directions, and 0 if they don't. Returns
+// none if a faceted ball could blur that.
+fn arcs_crossing(a: Vector, b: Vector, c: Vector, d: Vector) -> Int? {
+  if a.dot(b) < -0.8 or c.dot(d) < -0.8 { return none }  // Opposite points have no one arc.
   (first, second) = (a.cross(b).normalize_or_zero(), c.cross(d).normalize_or_zero())
   sides = [first.dot(c), -first.dot(d), -second.dot(a), second.dot(b)]
-  sides.all(side => side > 0.05) or sides.all(side => side < -0.05)
+  if sides.all(side => side > 0.05) { return 1 }
+  if sides.all(side => side < -0.05) { return -1 }
+  if sides.any(side => side > 0.05) and sides.any(side => side < -0.05) { 0 } else { none }
+}
+
+// Whether the arc between two points plainly ends on the other side of a line of arcs.
+fn is_plainly_across(from: Vector, to: Vector, parting: [Vector]) -> Bool {
+  var net = 0
+  for k in 1..parting.size {
+    net += arcs_crossing(from, to, parting[k - 1], parting[k]) else return false
+  }
+
+  net != 0
 }
 
 test "on a ball, no strand borrows across any of several open partings" (
@@ -263,7 +276,8 @@ test "on a ball, no strand borrows across any of several open partings" (
 
   for strand in grown(groom, 40) {
     for number in guide_numbers(strand) {
-      expect not partings.any(arc => plainly_cross(root(strand), roots[number], arc[0], arc[1]))
+      expect not whole_lines(partings)
+        .any(arcs => is_plainly_across(root(strand), roots[number], arcs))
     }
   }
 }

@@ -2,7 +2,7 @@
 import fur { Clump, Coat, Groom, Layer, Vector }
 import vectors { vec3 }
 import ../core/meshes { Tick, ball, on_square, square }
-import ./helpers { grown, guide, guide_numbers, is_across, line, root }
+import ./helpers { grown, guide, guide_numbers, is_across, line, root, whole_lines }
 
 const clumps: List<Layer> = [:clump(Clump { count: 3 }), :clump(Clump { count: 11 })]
 
@@ -158,9 +158,10 @@ test "no strand borrows across any of several partings, or misses a guide in pla
     unguided_length: 0.1,
   }
 
+  lines = whole_lines(partings)
   for strand in grown(groom, 40) {
     for number in guide_numbers(strand) {
-      expect not partings.any(parting => is_across(root(strand), roots[number], parting))
+      expect not lines.any(parting => is_across(root(strand), roots[number], parting))
     }
 
     is_any_in_sight = roots.any(at => partings.all(parting => {
