@@ -4,20 +4,19 @@
 - **What is "across" a parting that doesn't divide the surface?** A guide is across it if the straight way over the surface, from the strand's root to the guide's, ends on its other side. So guides mix again past a parting's end, and a seam can show there. A way that crosses a wiggle and comes back isn't across, provided that some detour meets no parting. The straight way carries on beyond a hole, where a parting that's drawn over the hole doesn't count. If the way never arrives, as between two limbs, only the parts up to the first gap from each end are judged, each for no more than the detour's length.
 - **Are partings that divide the surface only together one parting?** Each is judged by itself, and only one that divides the surface alone is sure to keep no guide from its own side. So two rings that halve a doughnut can leave a tenth of the strands unguided.
 - **How near a parting is "on" it?** Within four millionths of the mesh's size. On a curved mesh, facets move a parting by far more than that. So a guide that's rooted on the drawn line between two of its points usually belongs to whichever side it lands on, whatever its lean. A wider band would take guides that were meant to be beside the parting.
-- **May recombing a guide that's rooted on a parting change strands that don't record it?** It does if the guide changes sides. At a corner, a crossing or an end of a parting it also can without that, since the guide is attached a little way along its lean there. Rule 5 has this exception.
 
 ## Rules that always hold
 1. A strand never borrows from a guide across a parting, whether by blending or by joining a clump.
 2. Asking for fewer strands gives exactly the first part of the longer list.
 3. Clumping and curling keep each strand's length, within rounding.
 4. A strand starts on the triangle that it records, and no layer moves its root.
-5. A strand records every guide that shaped it: recombing any other guide leaves it as it was, unless that guide is rooted on a parting and changes sides, or is rooted on a corner, a crossing or an end of one.
+5. A strand records every guide that shaped it: recombing any other guide leaves it as it was, unless that guide is rooted on a parting and changes sides. At a parting's end, leaning off the end is a third side. At a corner or a crossing, each wedge is a side.
 6. Nothing grows where the density map is zero.
 7. The same input and seed always give the same coat.
 8. A parting that's drawn in pieces parts the coat as the whole line does.
 
 ## Other rules
-- A guide that's rooted on a parting belongs to the side toward which its tip leans. If it leans to neither, it's refused, unless it leans off the parting's end. It counts as on the parting within four millionths of the mesh's size.
+- A guide that's rooted on a parting belongs to the side toward which its tip leans. If it leans to neither by over a fiftieth of its reach, it's refused, unless it leans off the parting's end. It counts as on the parting within four millionths of the mesh's size.
 - A piece of a parting that goes straight back over another doesn't continue it, so a parting that's given twice parts the coat as it does once.
 - The part of a parting that overhangs a border or a hole is ignored. A parting that stops short of a border leaves a way past.
 - A root that no guide reaches fails the growing, unless `unguided_length` is set. One scrap is enough, such as a triangle that's joined only by a corner, or a strip between a parting and a rim.

@@ -88,7 +88,7 @@ The proofs cover calls that return, so they don't rule out a panic or a hang. Th
 Only tested:
 - The parting rule is compared with plain geometry for generated partings: several at once on flat ground, among holes and on a ball, one that divides hills with holes, and one of a few points over a scalp or a mound. Partings that cross, meet or continue each other, and folds, fins and cracks, are tried by example.
 - A guide that's in plain sight, or behind a hole, a bend or a jagged rim, does reach the strand. NOTES.md says where it may not.
-- A strand records every guide that shaped it, so recombing another leaves it alone. NOTES.md has an exception for guides on partings.
+- A strand records every guide that shaped it, so recombing another leaves it alone, unless that one is on a parting and changes sides. That's tried along partings, and at their ends, corners and crossings.
 - The weights match a plain model, shapes follow the surface, and clumps, curls and trims look as they're described above. Slivers in the mesh don't change the coat, and a clump doesn't take rising grass below flat ground.
 - Roots follow the density map, and are evenly spread at every count.
 - Good input is accepted, bad input is refused, and messy meshes neither crash nor hang.

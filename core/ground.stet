@@ -7,9 +7,6 @@ import ./surface { Surface, Vector, weighted_sum }
 import ./tracing
 import ./walk { AtBorder, Outcome, Site, Step, max_bend, walk }
 
-// A guide that's rooted on a parting is moved aside by at most this many times the parting's width.
-const max_strides = 50
-
 type Cut { parting: Int, step: Step }
 
 pub type Ground {
@@ -40,47 +37,16 @@ pub fn Ground.new(take surface: Surface, partings: [List<Vector>]) -> Ground {
   Ground { surface, cuts, lines, is_dividing }
 }
 
-// Finds where a guide is attached. One that's rooted on a parting belongs to the side toward which
-// it leans, and so is attached a little way to that side. Returns none if it leans to neither.
-pub fn Ground.attachment(self, root: Vector, tip: Vector) -> Site? {
-  site = Site.new(@surface, @surface.nearest_spot(root))
-  if not @is_on_parting(site) { return site }
-
-  reach = try (tip - root).normalize()
-  lean = reach - site.normal * reach.dot(site.normal)
-  leaning = try @step_aside(site, lean)
-
-  // Stepping square to the parting makes the place depend only on the side, so that recombing the
-  // guide doesn't move it. At a corner or a crossing, that step may end in another part.
-  width = @parting_width()
-  underfoot = @lines.filter(line => distance_to(line, site) <= width)
-  (from, to) =
-    underfoot.max_by(line => (line.1 - line.0).length()) else panic("the site is on a parting")
-  left = site.normal.cross(to - from).normalize_or_zero()
-  if lean.dot(left).abs() * F64(max_strides) <= 1.0 { return leaning }  // It leans off the end.
-  square = @step_aside(site, left * lean.dot(left).sign()) else return leaning
-  if @straight_way(square, leaning) is :arrived(_) { square } else { leaning }
-}
-
-// No stride is long enough to clear a parting, so this stops short of the next one. Returns none if
-// it never gets off the first.
-fn Ground.step_aside(self, site: Site, direction: Vector) -> Site? {
-  var moved: Site? = none
-  for stride in 1..=max_strides {
-    aside = site.position + direction * (F64(stride) * @parting_width())
-    next = Site.new(@surface, @surface.nearest_spot(aside))
-    if not @is_on_parting(next) { moved = next } else if moved is not none { break }
-  }
-
-  moved
-}
-
 // Within this distance of a parting, the error in tracing it could decide which side a point is on.
-fn Ground.parting_width(self) -> F64 { 4.0 * tracing.precision * @surface.size() }
+pub fn Ground.parting_width(self) -> F64 { 4.0 * tracing.precision * @surface.size() }
 
-fn Ground.is_on_parting(self, site: Site) -> Bool {
+pub fn Ground.is_on_parting(self, site: Site) -> Bool {
   width = @parting_width()
   @lines.any(line => distance_to(line, site) <= width)
+}
+
+pub fn Ground.lines_within(self, site: Site, radius: F64) -> List<(Vector, Vector)> {
+  @lines.filter(line => distance_to(line, site) <= radius)
 }
 
 fn distance_to(line: (Vector, Vector), site: Site) -> F64 {

@@ -1,5 +1,6 @@
 // Chooses the guides that a root borrows from, and blends them into a curve.
 import vectors { vec3 }
+import ./attaching { attachment }
 import ./curve { Curve, Segment }
 import ./ground { Ground }
 import ./nearby { Nearby }
@@ -35,7 +36,7 @@ pub spec fn Guides.allow(self, influences: [Influence], ground: Ground, root: Si
 // Whether a guide that's drawn through these points is attached at `site`.
 pub spec fn is_attached(points: [Vector], ground: Ground, site: Site) -> Bool {
   points.size > 0
-    and ground.attachment(points[0], points[points.size - 1]) is some(found)
+    and attachment(ground, points[0], points[points.size - 1]) is some(found)
     and identical(found, site)
 }
 
@@ -53,7 +54,7 @@ pub fn Guides.new(ground: Ground, curves: [List<Vector>], segments: Size) -> Gui
     if not points.all(is_in_range) { fail Problem.bad_guide(i) }
     curve = Curve.through(points) else fail Problem.bad_guide(i)
     tip = points[points.size - 1]
-    site = ground.attachment(curve.root, tip) else fail Problem.guide_on_parting(i)
+    site = attachment(ground, curve.root, tip) else fail Problem.guide_on_parting(i)
     [x, y, z] = site.axes(no_turn)
     directions = curve.even_directions(segments).map(d => vec3(d.dot(x), d.dot(y), d.dot(z)))
     shapes.push(Shape { length: curve.length(), directions })

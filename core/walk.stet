@@ -38,6 +38,13 @@ pub fn Site.new(surface: Surface, spot: Spot) -> Site {
   Site { spot, position: surface.position(spot), normal, tangent, base, aim }
 }
 
+pub fn Site.nearest(surface: Surface, point: Vector) -> Site {
+  Site.new(surface, surface.nearest_spot(point))
+}
+
+// The part of a vector that lies along the surface.
+pub fn Site.level(self, vector: Vector) -> Vector { vector - @normal * vector.dot(@normal) }
+
 pub fn Site.gap(self, other: Site) -> F64 { (other.position - @position).length() }
 
 // The cosine and sine of an angle about a site's normal.

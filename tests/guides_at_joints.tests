@@ -50,7 +50,7 @@ fn Star.center(self) -> Vector {
 // The edges of the wedges, as fractions of a turn. On the border, that makes the first and last.
 fn Star.edges(self) -> List<F64> {
   count = F64(@spokes)
-  spokes = List.filled_by(@spokes, i => (F64(i) + 0.1 + F64(@skews[i]) / 30.0) / count)
+  spokes = List.filled_by(@spokes, i => (F64(i) + 0.25 + F64(@skews[i]) / 48.0) / count)
   if @is_on_border { return [0.0] + spokes.map(at => at / 2.0) + [0.5] }
   (spokes + [spokes[0] + 1.0]).map(at => at + F64(@spin) / 24.0)
 }
