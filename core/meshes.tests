@@ -31,6 +31,27 @@ pub fn ball(rows: Int) -> Mesh {
   })
 }
 
+// The unit sphere, made by splitting each of an octahedron's triangles in four, again and again.
+pub fn split_octahedron(splits: Int) -> Mesh {
+  var faces = List.filled_by(8, i => {
+    [x, y, z] = [1, 2, 4].map(bit => if i & bit == 0 { 1.0 } else { -1.0 }) else panic("it's three")
+    (a, b, c) = (vec3(x, 0.0, 0.0), vec3(0.0, y, 0.0), vec3(0.0, 0.0, z))
+    if x * y * z > 0.0 { (a, b, c) } else { (a, c, b) }
+  })
+
+  for _ in 0..splits {
+    faces = faces.flat_map(((a, b, c)) => {
+      [ab, bc, ca] = [a + b, b + c, c + a].map(sum => sum / sum.length()) else panic("it's three")
+      copy [(a, ab, ca), (ab, b, bc), (ca, bc, c), (ab, bc, ca)][..]
+    })
+  }
+
+  Mesh {
+    vertices: faces.flat_map(((a, b, c)) => copy [a, b, c][..]),
+    triangles: List.filled_by(faces.size, i => [3 * i, 3 * i + 1, 3 * i + 2]),
+  }
+}
+
 // A whole turn gives exactly the angle that no turn does, so that seams close.
 pub fn turn(fraction: F64) -> F64 { tau * fraction.floor_mod(1.0) }
 
