@@ -74,3 +74,96 @@ test "on flat ground, a guide that's barely beside a parting keeps its side" {
     expect guide_numbers(strand) == [Int(root(strand).x > 0.5)]
   }
 }
+
+type Head = coarse | fine | globe | lumpy
+
+fn Head.mesh(self) -> Mesh {
+  match self {
+    :coarse => split_octahedron(3)
+    :fine => split_octahedron(4)
+    :globe => ball(17)
+    :lumpy => {
+      // Its vertices are slid over the ball, so that no two triangles are alike.
+      var mesh = split_octahedron(4)
+      for edit at in mesh.vertices {
+        slid = at + vec3((91.0 * at.y).sin(), (73.0 * at.z).sin(), (57.0 * at.x).sin()) * 0.02
+        at = slid / slid.length()
+      }
+
+      mesh
+    }
+  }
+}
+
+// A ring, and a place on it for guides.
+data Layout { head: Head, tilt: Tick, spin: Tick, more_points: Tick, place: Tick }
+
+fn Layout.ring(self) -> Ring {
+  (tilt, spin) = (0.3 + F64(@tilt) * 0.13, 0.2 + F64(@spin) * 0.26)
+  across = vec3(tilt.sin() * spin.cos(), tilt.sin() * spin.sin(), tilt.cos())
+  Ring { start: vec3(-spin.sin(), spin.cos(), 0.0), across }
+}
+
+fn Layout.angle(self) -> F64 { 0.5 + F64(@place) * 0.26 }
+
+fn Layout.groom(self, guides: List<List<Vector>>) -> Groom {
+  parting = @ring().parting(0.1, 4 + @more_points * @more_points / 6)
+  Groom { mesh: @head.mesh(), guides, partings: [parting] }
+}
+
+test "on any head, a guide on the drawn parting takes the side toward which it leans" (
+  layout: Layout,
+  lean: Tick,
+) {
+  (ring, aside) = (layout.ring(), 0.01 + F64(lean) / 50.0)
+  groom = layout.groom([ring.lock(layout.angle(), -aside), ring.lock(layout.angle(), aside)])
+  ring.expect_sides(groom, 30, 0, 1)
+}
+
+test "where partings cross on any head, each guide takes the wedge toward which it leans" (
+  layout: Layout,
+  skew: Tick,
+) {
+  (first, angle, between) = (layout.ring(), layout.angle(), 0.6 + F64(skew) * 0.08)
+  (crown, along) = (first.at(angle), first.at(angle + pi / 2.0))
+  second = Ring { start: crown, across: first.across * between.cos() + along * between.sin() }
+  leans = [(-1.0, -1.0), (1.0, -1.0), (-1.0, 1.0), (1.0, 1.0)].map(((a, b)) => {
+    (first.across * a + second.across * b).normalize_or_zero()
+  })
+
+  var groom = layout.groom(leans.map(lean => copy [crown, crown * 1.1 + lean * 0.3][..]))
+  groom.partings.push(second.parting(0.4, 5))
+  for strand in grown(groom, 30) {
+    (a, b) = (root(strand).dot(first.across), root(strand).dot(second.across))
+    if min(a.abs(), b.abs()) <= 0.02 { continue }
+    expect guide_numbers(strand) == [Int(a > 0.0) + 2 * Int(b > 0.0)]
+  }
+}
+
+test "a guide that lands beside a head's parting, and leans to neither side, stays where it lands" (
+  layout: Layout,
+  is_ahead: Bool,
+  along: Tick,
+) {
+  // It's as near as it can be, if the facets aren't to move the parting past it.
+  (ring, side) = (layout.ring(), if is_ahead { 1.0 } else { -1.0 })
+  start = ring.lock(layout.angle(), 0.0, side * 0.01)[0]
+  tip = start * 1.1 + ring.at(layout.angle() + pi / 2.0) * (F64(along) / 50.0)
+  groom = layout.groom([[start, tip], ring.lock(layout.angle(), -side, -0.3 * side)])
+  ring.expect_sides(groom, 30, Int(is_ahead), Int(not is_ahead))
+}
+
+test "recombing a guide on a head's parting, within its side, changes only those that record it" (
+  layout: Layout,
+  is_ahead: Bool,
+) {
+  (ring, angle, side) = (layout.ring(), layout.angle(), if is_ahead { 1.0 } else { -1.0 })
+  others = [-0.6, -0.2, 0.2, 0.6].map(along => ring.lock(angle + along, side, 0.7 * side))
+  var groom = layout.groom([ring.lock(angle, 0.1 * side)] + others)
+  groom.unguided_length = 0.1
+  before = grown(groom, 40)
+  groom.guides[0][1] = ring.lock(angle + 0.3, 0.4 * side)[1]
+  for strand in grown(groom, 40) {
+    if not guide_numbers(before[strand.rank]).has(0) { expect strand == before[strand.rank] }
+  }
+}
