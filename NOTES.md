@@ -3,7 +3,6 @@
 ## Open questions
 - **What is "across" a parting that doesn't divide the surface?** A guide is across it if the straight way over the surface, from the strand's root to the guide's, ends on its other side. So guides mix again past a parting's end, and a seam can show there. A way that crosses a wiggle and comes back isn't across, provided that some detour meets no parting. The straight way carries on beyond a hole, where a parting that's drawn over the hole doesn't count. If the way never arrives, as between two limbs, only the parts up to the first gap from each end are judged, each for no more than the detour's length.
 - **Are partings that divide the surface only together one parting?** Each is judged by itself, and only one that divides the surface alone is sure to keep no guide from its own side. So two rings that halve a doughnut can leave a tenth of the strands unguided.
-- **How near a parting is "on" it?** Within four millionths of the mesh's size. On a curved mesh, facets move a parting by far more than that. So a guide that's rooted on the drawn line between two of its points usually belongs to whichever side it lands on, whatever its lean. A wider band would take guides that were meant to be beside the parting.
 
 ## Rules that always hold
 1. A strand never borrows from a guide across a parting, whether by blending or by joining a clump.
@@ -16,7 +15,7 @@
 8. A parting that's drawn in pieces parts the coat as the whole line does.
 
 ## Other rules
-- A guide that's rooted on a parting belongs to the side toward which its tip leans. If it leans to neither by over a fiftieth of its reach, it's refused, unless it leans off the parting's end. It counts as on the parting within four millionths of the mesh's size.
+- A guide that has to be moved to the side toward which it leans is attached by up to the parting's leeway from where it landed, so a strand at its drawn root may blend a little of other guides.
 - A piece of a parting that goes straight back over another doesn't continue it, so a parting that's given twice parts the coat as it does once.
 - The part of a parting that overhangs a border or a hole is ignored. A parting that stops short of a border leaves a way past.
 - A root that no guide reaches fails the growing, unless `unguided_length` is set. One scrap is enough, such as a triangle that's joined only by a corner, or a strip between a parting and a rim.

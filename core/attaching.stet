@@ -4,19 +4,70 @@
 // little way to that side. The place depends only on the side. It sets other guides' weights, so if
 // recombing moved it, strands that don't record the guide would change.
 import ./ground { Ground }
+import ./line { widest_leeway }
 import ./surface { Vector }
 import ./walk { Site }
-import ./wedges { bisector, spokes }
+import ./wedges { bisector, next_on_right, spokes }
 
 // A guide that's rooted on a parting is moved aside by at most this many times the parting's width.
 const max_strides = 50
 
-// Returns none if the guide is on a parting, and leans to neither side.
-pub fn attachment(ground: Ground, root: Vector, tip: Vector) -> Site? {
-  site = Site.nearest(ground.surface, root)
-  if not ground.is_on_parting(site) { return site }
+// Beside a parting, a guide has to lean by this fraction of its reach to be moved across. Facets
+// make an upright one seem to lean a little.
+const min_lean = 0.05
 
-  lean = site.level(try (tip - root).normalize())
+// Returns none if the guide lands right on a parting, and leans to neither side.
+pub fn attachment(ground: Ground, root: Vector, tip: Vector) -> Site? {
+  landing = Site.nearest(ground.surface, root)
+  lean = landing.level((tip - root).normalize_or_zero())
+  site = if ground.is_on_parting(landing) {
+    try stepped_off(ground, landing, lean)
+  } else {
+    landing
+  }
+
+  // Facets may have moved the guide to the wrong side of a parting that it was drawn on.
+  reach = leeway(ground, landing, (root - landing.position).length())
+  if reach <= ground.parting_width() or lean.length() <= min_lean { return site }
+  radius = reach + 4.0 * ground.parting_width()  // This gets clear of the parting.
+  direction = side_leaned_to(ground, landing, radius, lean, site) else return site
+  moved = Site.nearest(ground.surface, landing.position + direction * radius)
+  if ground.is_on_parting(moved) or is_in_sight(ground, site, moved) { site } else { moved }
+}
+
+// The most leeway of any parting that a root could have been drawn on, or 0 if there's none.
+fn leeway(ground: Ground, landing: Site, lift: F64) -> F64 {
+  var widest = 0.0
+  for line in ground.lines_within(landing, widest_leeway(ground.surface, landing)) {
+    own = line.leeway(ground.surface, landing, lift)
+    if line.distance(landing.position) < own { widest = max(widest, own) }
+  }
+
+  widest
+}
+
+// Partings cut a circle around the landing into arcs. This points to the middle of the one on the
+// side to which a guide leans. If it leans along a parting, it keeps the side that `site` is on.
+// An end has only one arc, so there this points square to the parting.
+fn side_leaned_to(ground: Ground, landing: Site, radius: F64, lean: Vector, site: Site) -> Vector? {
+  around = spokes(ground, landing, radius)
+  nearest = try around.max_by(spoke => spoke.heading.dot(lean))
+  left = landing.normal.cross(nearest.heading)
+  is_decided = lean.dot(left).abs() > min_lean
+  toward = if is_decided { lean } else { site.position - landing.position - nearest.exit * radius }
+  is_left = toward.dot(left) > 0.0
+  if around.size == 1 {
+    if not is_decided { return none }
+    return if is_left { left } else { -left }
+  }
+
+  exits = around.map(spoke => spoke.exit)
+  right_edge = if is_left { nearest.exit } else { next_on_right(landing, nearest.exit, exits) }
+  bisector(landing, right_edge, exits)
+}
+
+// Moves a guide that's right on a parting to the side toward which it leans.
+fn stepped_off(ground: Ground, site: Site, lean: Vector) -> Site? {
   leaning = try step_aside(ground, site, lean)
   for direction in ways_off(ground, site, lean) {
     aside = step_aside(ground, site, direction) else continue
@@ -36,12 +87,12 @@ fn is_in_sight(ground: Ground, first: Site, second: Site) -> Bool {
 // whole of that side is in sight.
 fn ways_off(ground: Ground, site: Site, lean: Vector) -> List<Vector> {
   width = ground.parting_width()
-  (from, to) = ground.lines_within(site, width).max_by(line => (line.1 - line.0).length())
+  underfoot = ground.lines_within(site, width).max_by(line => line.length())
     else panic("the site is on a parting")
-  left = site.normal.cross(to - from).normalize_or_zero()
+  left = site.normal.cross(underfoot.to - underfoot.from).normalize_or_zero()
   square = if lean.dot(left) > 0.0 { left } else { -left }
 
-  edges = spokes(ground, site, 2.0 * width)
+  edges = spokes(ground, site, 2.0 * width).map(spoke => spoke.heading)
   middles = edges.map(edge => bisector(site, edge, edges))
   is_off_end = edges.size == 1 and lean.dot(square) * F64(max_strides) <= 1.0
   is_line = edges.size == 1 or (edges.size == 2 and edges[0].dot(edges[1]) < -0.5)

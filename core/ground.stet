@@ -1,9 +1,9 @@
 // The surface with its partings laid on it, which says whether a way crosses one.
 import parallel
-import extra/space/shapes
 import ./crossing { direction_across, touch }
 import ./dividing { divides }
-import ./surface { Surface, Vector, weighted_sum }
+import ./line { Line }
+import ./surface { Surface, Vector }
 import ./tracing
 import ./walk { AtBorder, Outcome, Site, Step, max_bend, walk }
 
@@ -13,8 +13,8 @@ pub type Ground {
   pub readonly surface: Surface,
   // For each triangle, the steps that partings take in it.
   cuts: List<List<Cut>>,
-  // The same steps' ends, in space.
-  lines: List<(Vector, Vector)>,
+  // The same steps, in space.
+  lines: List<Line>,
   // For each parting, whether there's no way around it.
   is_dividing: List<Bool>,
 }
@@ -23,12 +23,11 @@ pub type Ground {
   }
 
 pub fn Ground.new(take surface: Surface, partings: [List<Vector>]) -> Ground {
-  var cuts = List.filled(surface.triangles.size, List<Cut>()), lines = List<(Vector, Vector)>()
+  var cuts = List.filled(surface.triangles.size, List<Cut>()), lines = List<Line>()
   traces = tracing.traced(surface, partings)
   for parting, laid in traces {
-    for step in laid.steps {
-      corners = surface.corners(step.triangle)
-      lines.push((weighted_sum(corners, step.from), weighted_sum(corners, step.to)))
+    for i, step in laid.steps {
+      lines.push(laid.lines[i])
       cuts[step.triangle].push(Cut { parting, step })
     }
   }
@@ -42,15 +41,11 @@ pub fn Ground.parting_width(self) -> F64 { 4.0 * tracing.precision * @surface.si
 
 pub fn Ground.is_on_parting(self, site: Site) -> Bool {
   width = @parting_width()
-  @lines.any(line => distance_to(line, site) <= width)
+  @lines.any(line => line.distance(site.position) <= width)
 }
 
-pub fn Ground.lines_within(self, site: Site, radius: F64) -> List<(Vector, Vector)> {
-  @lines.filter(line => distance_to(line, site) <= radius)
-}
-
-fn distance_to(line: (Vector, Vector), site: Site) -> F64 {
-  (shapes.closest_point_on_segment(site.position, line.0, line.1) - site.position).length()
+pub fn Ground.lines_within(self, site: Site, radius: F64) -> List<Line> {
+  @lines.filter(line => line.distance(site.position) <= radius)
 }
 
 fn Ground.meets_parting(self, step: Step) -> Bool {

@@ -185,6 +185,6 @@ test "a parting keeps its direction on both sides of a crack" {
   valley = sheet(9, 8, (x, y) => vec3(x, y, 3.0 * (x - 0.5).abs()))
   cracked = with_hole(valley, p => (p.x - 0.5).abs() < 0.05)
   ground = parted(cracked, [vec3(0.0, 0.45, 1.5), vec3(1.0, 0.45, 1.5)])
-  expect ground.lines.any(((from, to)) => from.x > 0.5 and to.x > from.x + 0.01)
-  expect ground.lines.all(((from, to)) => to.x >= from.x - 1e-9)
+  expect ground.lines.any(line => line.from.x > 0.5 and line.to.x > line.from.x + 0.01)
+  expect ground.lines.all(line => line.to.x >= line.from.x - 1e-9)
 }

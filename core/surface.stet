@@ -95,10 +95,14 @@ fn size_of(faces: [[Vector; 3]]) -> F64 {
 }
 
 fn is_sliver(face: [Vector; 3], mesh_size: F64) -> Bool {
-  [a, b, c] = face
-  length = max((b - a).length(), max((c - b).length(), (a - c).length()))
+  length = longest_edge(face)
   max_width = min(sliver_of_mesh * mesh_size, sliver_of_length * length)
   area_vector(face).length() <= length * max_width / 2.0
+}
+
+fn longest_edge(face: [Vector; 3]) -> F64 {
+  [a, b, c] = face
+  max((b - a).length(), max((c - b).length(), (a - c).length()))
 }
 
 fn smooth_normals(vertices: [Vector], triangles: [[Int; 3]], areas: [F64]) -> List<Vector> {
@@ -199,6 +203,15 @@ pub fn Surface.corners(self, triangle: Int) -> [Vector; 3] {
 }
 
 pub fn Surface.area(self, triangle: Int) -> F64 { @areas[triangle] }
+
+pub fn Surface.length(self, triangle: Int) -> F64 { longest_edge(@corners(triangle)) }
+
+// The most that a corner's smooth normal differs from a triangle's own, roughly in radians.
+pub fn Surface.tilt(self, triangle: Int) -> F64 {
+  flat = area_vector(@corners(triangle)).normalize_or_zero()
+  [a, b, c] = map_three(@triangles[triangle], vertex => (@vertex_normals[vertex] - flat).length())
+  max(a, max(b, c))
+}
 
 // Returns none at the surface's border.
 pub fn Surface.twin(self, edge: Edge) -> Edge? { @twins[edge.triangle][edge.index] }

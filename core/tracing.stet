@@ -1,5 +1,6 @@
 // Lays parting lines, which are drawn in space, onto the surface as steps within its triangles.
 import ./joining { joined }
+import ./line { Line }
 import ./surface { Edge, Spot, Surface, Vector, next_corner }
 import ./walk { Site, Step, max_bend, walk }
 
@@ -22,7 +23,12 @@ type Pin { drawn: Vector, site: Site, is_on_border: Bool, overhangs: Bool }
 
 // A parting as it's laid. Its steps run in the direction in which it was drawn. An end is loose if
 // it's neither on a border nor joined to the other end.
-pub data Trace { steps: List<Step>, has_loose_end: Bool }
+pub data Trace {
+  steps: List<Step>,
+  // The same steps, in space.
+  lines: List<Line>,
+  has_loose_end: Bool,
+}
 
 type Tracer {
   surface: read Surface,
@@ -38,8 +44,15 @@ pub fn traced(surface: Surface, partings: [List<Vector>]) -> List<Trace> {
   for points in joined(partings) {
     ends = [points[0], points[points.size - 1]]
     tracer.has_loose_end = ends[0] != ends[1] and ends.any(end => not tracer.pin(end).is_on_border)
-    for k in 1..points.size { tracer.trace_line(points[k - 1], points[k]) }
-    all.push(Trace { steps: replace(edit tracer.steps, []), has_loose_end: tracer.has_loose_end })
+    var lines = List<Line>()
+    for k in 1..points.size {
+      span = (points[k - 1], points[k])
+      tracer.trace_line(span.0, span.1)
+      lines += tracer.steps[lines.size..].map(step => Line.of(surface, step, span))
+    }
+
+    steps = replace(edit tracer.steps, [])
+    all.push(Trace { steps, lines, has_loose_end: tracer.has_loose_end })
   }
 
   all

@@ -7,15 +7,22 @@ import ./walk { Site }
 // Directions that are within this many radians of each other count as one.
 const same_angle = 1e-4
 
-// The directions in which partings leave a circle around a site. They're unit vectors along the
-// surface. There's one at an end, two along a line or at a corner, and more where partings meet.
-pub fn spokes(ground: Ground, site: Site, radius: F64) -> List<Vector> {
-  var found = List<Vector>()
-  for (from, to) in ground.lines_within(site, radius) {
-    for (inner, outer) in [(from, to), (to, from)] {
+// A parting that leaves a circle around a site. `exit` points from the site to where it leaves, and
+// `heading` along it from there. Both are unit vectors along the surface.
+pub data Spoke { exit: Vector, heading: Vector }
+
+// There's one at an end, two along a line or at a corner, and more where partings meet.
+pub fn spokes(ground: Ground, site: Site, radius: F64) -> List<Spoke> {
+  var found = List<Spoke>()
+  for line in ground.lines_within(site, radius) {
+    for (inner, outer) in [(line.from, line.to), (line.to, line.from)] {
       if (outer - site.position).length() <= radius { continue }
-      direction = site.level(outer - inner).normalize() else continue
-      if found.all(other => (other - direction).length() > same_angle) { found.push(direction) }
+      along = (outer - inner).normalize() else continue
+      foot = (inner - site.position) - along * (inner - site.position).dot(along)
+      exit = foot + along * max(radius * radius - foot.length_squared(), 0.0).sqrt()
+      heading = site.level(along).normalize() else continue
+      if found.any(other => (other.heading - heading).length() <= same_angle) { continue }
+      found.push(Spoke { exit: site.level(exit).normalize_or_zero(), heading })
     }
   }
 
@@ -24,10 +31,19 @@ pub fn spokes(ground: Ground, site: Site, radius: F64) -> List<Vector> {
 
 // The direction halfway from one of the edges to the next on its left.
 pub fn bisector(site: Site, edge: Vector, edges: [Vector]) -> Vector {
-  left = site.normal.cross(edge)
-  angles = edges
-    .filter(other => other != edge)
-    .map(other => other.dot(left).atan2(other.dot(edge)).floor_mod(tau))
-  half = (angles.min() else tau) / 2.0
-  edge * half.cos() + left * half.sin()
+  half = (edges.map(other => angle_to(site, edge, other)).min() else tau) / 2.0
+  edge * half.cos() + site.normal.cross(edge) * half.sin()
+}
+
+pub fn next_on_right(site: Site, edge: Vector, edges: [Vector]) -> Vector {
+  edges.min_by(other => angle_to(site, other, edge)) else edge
+}
+
+// How far one direction has to turn left to reach another. It's a whole turn back to itself.
+fn angle_to(site: Site, from: Vector, to: Vector) -> F64 {
+  if from == to {
+    tau
+  } else {
+    to.dot(site.normal.cross(from)).atan2(to.dot(from)).floor_mod(tau)
+  }
 }

@@ -92,5 +92,12 @@ test "any line parts the coat in the same way, however it's cut, shuffled and fl
   }
 
   pieces = Groom { ..whole, partings: in_pieces(parting, seed, k => not is_whole_at[k]) }
-  expect grown(pieces, 60).map(guide_numbers) == grown(whole, 60).map(guide_numbers)
+  expected = grown(whole, 60)
+  for strand in grown(pieces, 60) {
+    // Rounding decides the order of two guides that weigh the same.
+    found = strand.guides.sorted_by(each => each.guide)
+    wanted = expected[strand.rank].guides.sorted_by(each => each.guide)
+    expect found.map(each => each.guide) == wanted.map(each => each.guide)
+    expect every i, each in found { (each.weight - wanted[i].weight).abs() <= 1e-9 }
+  }
 }

@@ -1,7 +1,10 @@
 // Tries the rules in NOTES.md on generated grooms.
 import fur { Clump, Coat, Curl, Groom, Layer, Trim, Vector }
 import vectors { vec3 }
+import ../core/attaching { attachment }
+import ../core/ground { Ground }
 import ../core/meshes { Tick, ball, is_near, on_square, sheet, square, with_hole }
+import ../core/surface { Surface }
 import ./helpers { grown, guide, guide_numbers, is_across, length, line, root, up }
 
 type Land = flat | hilly | holed | round
@@ -101,12 +104,21 @@ test "no layer brings in a guide from across a parting" (plan: Plan) {
   }
 }
 
+// On a curved mesh, a guide that's near the parting counts as on it.
+fn changes_sides(groom: Groom, before: [Vector], after: [Vector]) -> Bool {
+  ground = Ground.new(Surface.new(groom.mesh), groom.partings)
+  first = attachment(ground, before[0], before[before.size - 1]) else return false
+  second = attachment(ground, after[0], after[after.size - 1]) else return false
+  ground.straight_way(first, second) == :stopped
+}
+
 test "recombing a guide changes only the strands that record it" (plan: Plan, pick: u8) {
   var groom = plan.groom()
   before = grown(groom, 40)
   number = Int(pick) % groom.guides.size
   start = groom.guides[number][0]
-  groom.guides[number] = [start, start + vec3(-0.3, 0.2, 0.4)]
+  combed = replace(edit groom.guides[number], [start, start + vec3(-0.3, 0.2, 0.4)])
+  if changes_sides(groom, combed, groom.guides[number]) { return }
   for strand in grown(groom, 40) {
     if not guide_numbers(before[strand.rank]).has(number) { expect strand == before[strand.rank] }
   }
