@@ -1,7 +1,7 @@
 // Surfaces for the tests.
 import math { pi, tau }
 import vectors { vec3 }
-import ./surface { Mesh, Vector }
+import ./surface { Mesh, Place, Vector, place_of }
 
 // A grid of quads, where `place` takes two numbers from 0 to 1.
 pub fn sheet(columns: Int, rows: Int, place: fn(F64, F64) -> Vector) -> Mesh {
@@ -50,6 +50,51 @@ pub fn split_octahedron(splits: Int) -> Mesh {
     vertices: faces.flat_map(((a, b, c)) => copy [a, b, c][..]),
     triangles: List.filled_by(faces.size, i => [3 * i, 3 * i + 1, 3 * i + 2]),
   }
+}
+
+// The skin of a block from (-2.5, -8, -1) to (2.5, 3, 1), without the slot where |x| < 0.5 and
+// y < 0. Each smoothing rounds its edges a little more.
+pub fn body(cell: F64, smoothings: Int) -> Mesh {
+  axes = [vec3(cell, 0.0, 0.0), vec3(0.0, cell, 0.0), vec3(0.0, 0.0, cell)]
+  [wide, tall, deep] = [5.0, 11.0, 2.0].map(size => (size / cell).to_int_clamped(1, 100))
+    else panic("there are three")
+  var mesh = Mesh { vertices: [], triangles: [] }, numbers = Map<Place, Int>()
+  for i in 0..wide * tall * deep {
+    place = vec3(F64(i % wide), F64(i / wide % tall), F64(i / wide / tall))
+    center = vec3(-2.5, -8.0, -1.0) + (place + 0.5) * cell
+    for k in 0..6 {
+      sign = if k < 3 { 1.0 } else { -1.0 }
+      (out, u, v) = (axes[k % 3] * sign, axes[(k + 1) % 3] * sign, axes[(k + 2) % 3])
+      if not is_in_body(center) or is_in_body(center + out) { continue }
+      var quad = List<Int>()
+      for corner in [-u - v, u - v, u + v, v - u].map(aside => center + (out + aside) / 2.0) {
+        quad.push(numbers.get_or_insert(place_of(corner), mesh.vertices.size))
+        if numbers.size > mesh.vertices.size { mesh.vertices.push(corner) }
+      }
+
+      mesh.triangles.extend([[quad[0], quad[1], quad[2]], [quad[0], quad[2], quad[3]]])
+    }
+  }
+
+  for _ in 0..smoothings { smooth(edit mesh) }
+  mesh
+}
+
+fn is_in_body(at: Vector) -> Bool {
+  at.x.abs() < 2.5 and -8.0 < at.y < 3.0 and at.z.abs() < 1.0 and (at.x.abs() > 0.5 or at.y > 0.0)
+}
+
+// Moves each vertex to the middle of the triangles around it.
+fn smooth(edit mesh: Mesh) {
+  var sums = mesh.vertices.map(_ => Vector.zero()), counts = mesh.vertices.map(_ => 0.0)
+  for [a, b, c] in mesh.triangles {
+    for vertex in [a, b, c] {
+      sums[vertex] += mesh.vertices[a] + mesh.vertices[b] + mesh.vertices[c]
+      counts[vertex] += 3.0
+    }
+  }
+
+  mesh.vertices = List.filled_by(sums.size, i => sums[i] / counts[i])
 }
 
 // A whole turn gives exactly the angle that no turn does, so that seams close.

@@ -1,0 +1,41 @@
+// An open parting between two legs, where the straight way never arrives or wanders far.
+import fur { Groom, Mesh, Vector }
+import vectors { vec3 }
+import ../core/meshes { Tick, body }
+import ./helpers { grown, guide_numbers, root }
+
+// It runs from the front, through the crotch, to the back. There's a way around it over the top.
+fn through_crotch(top: F64) -> List<Vector> {
+  front = [vec3(0.01, top, 1.0), vec3(0.01, top / 2.0, 1.0), vec3(0.01, 0.3, 0.9)]
+  front + [vec3(0.01, 0.0, 0.0)] + front.reversed().map(at => at * vec3(1.0, 1.0, -1.0))
+}
+
+// Guide 0 is on the left leg, and guide 1 on the right. Both roots are given as if on the right.
+fn groom_of(mesh: Mesh, left: Vector, right: Vector, top: F64 = 2.6) -> Groom {
+  roots = [left * vec3(-1.0, 1.0, 1.0), right]
+  guides = roots.map(at => copy [at, at + vec3(0.0, -0.5, 0.2)][..])
+  Groom { mesh, guides, partings: [through_crotch(top)] }
+}
+
+fn expect_each_leg_keeps_to_itself(groom: Groom, count: Size) {
+  for strand in grown(groom, count) {
+    if root(strand).y < -1.0 { expect guide_numbers(strand) == [Int(root(strand).x > 0.0)] }
+  }
+}
+
+test "no strand on one leg borrows from the front of the other" {
+  at = vec3(1.5, -4.0, 1.0)
+  expect_each_leg_keeps_to_itself(groom_of(body(0.25, each(0, 3)), at, at), 4000)
+}
+
+test "a guide on the inside or the outside of a leg reaches all of it, and none of the other" {
+  at = vec3(each(0.5, 2.5), -4.0, 0.0)
+  expect_each_leg_keeps_to_itself(groom_of(body(0.25, each(0, 3)), at, at), 4000)
+}
+
+test "guides on two legs still mix past the parting's end" {
+  at = vec3(1.5, -4.0, 1.0)
+  strands = grown(groom_of(body(0.5, 1), at, at, 0.6), 1000)
+  chest = strands.filter(strand => root(strand).y > 2.0 and root(strand).x.abs() < 0.3)
+  expect chest.size > 5 and chest.all(strand => strand.guides.size == 2)
+}
