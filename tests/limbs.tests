@@ -1,7 +1,7 @@
 // An open parting between two legs, where the straight way never arrives or wanders far.
 import fur { Groom, Mesh, Vector }
 import vectors { vec3 }
-import ../core/meshes { Tick, body }
+import ../core/meshes { Tick, body, turn }
 import ./helpers { grown, guide_numbers, root }
 
 // It runs from the front, through the crotch, to the back. There's a way around it over the top.
@@ -38,4 +38,25 @@ test "guides on two legs still mix past the parting's end" {
   strands = grown(groom_of(body(0.5, 1), at, at, 0.6), 1000)
   chest = strands.filter(strand => root(strand).y > 2.0 and root(strand).x.abs() < 0.3)
   expect chest.size > 5 and chest.all(strand => strand.guides.size == 2)
+}
+
+type Smoothings = Int where 0 <= it <= 3
+
+// A place on the right leg, by how far around it and how far down it is.
+fn on_leg(at: (Tick, Tick)) -> Vector {
+  angle = turn(F64(at.0) / 24.0)
+  out = vec3(angle.cos(), 0.0, angle.sin())
+  vec3(1.5, -3.0 - F64(at.1) / 5.0, 0.0) + out / out.max_abs_component()
+}
+
+test "wherever its guide is, each leg follows that one alone" (
+  left: (Tick, Tick),
+  right: (Tick, Tick),
+  smoothings: Smoothings,
+  seed: Int,
+) {
+  groom = groom_of(body(0.5, smoothings), on_leg(left), on_leg(right))
+  for strand in grown(Groom { ..groom, seed, unguided_length: 0.1 }, 150) {
+    if root(strand).y < -1.0 { expect guide_numbers(strand) == [Int(root(strand).x > 0.0)] }
+  }
 }
