@@ -1,7 +1,6 @@
 # Notes
 
 ## Open questions
-- **What is "across" a parting that doesn't divide the surface?** A guide is across it if the straight way over the surface, from the strand's root to the guide's, ends on its other side. So guides mix again past a parting's end, and a seam can show there. A way that crosses a wiggle and comes back isn't across, provided that some detour meets no parting. The straight way carries on beyond a hole, where a parting that's drawn over the hole doesn't count. If the way never arrives, as between two limbs, only the parts up to the first gap from each end are judged, each for no more than the detour's length.
 - **Are partings that divide the surface only together one parting?** Each is judged by itself, and only one that divides the surface alone is sure to keep no guide from its own side. So two rings that halve a doughnut can leave a tenth of the strands unguided.
 
 ## Rules that always hold
@@ -17,6 +16,9 @@
 ## Other rules
 - A guide that has to be moved to the side toward which it leans is attached by up to the parting's leeway from where it landed, so a strand at its drawn root may blend a little of other guides.
 - A piece of a parting that goes straight back over another doesn't continue it, so a parting that's given twice parts the coat as it does once.
+- A way that crosses a wiggle in a parting and comes back isn't across, provided that some detour meets no parting. A seam can show past a parting's end.
+- The straight way carries on beyond a hole, where a parting that's drawn over the hole doesn't count.
+- A parting along the crest of a ridge keeps apart the ground on its two sides, however tall the ridge is, even if the shortest way goes around it.
 - The part of a parting that overhangs a border or a hole is ignored. A parting that stops short of a border leaves a way past.
 - A root that no guide reaches fails the growing, unless `unguided_length` is set. One scrap is enough, such as a triangle that's joined only by a corner, or a strip between a parting and a rim.
 - A guide doesn't reach a separate piece of the mesh. An edge is a border unless another triangle runs along it in the opposite direction. Where more than two share an edge, they're paired by their order in the mesh.

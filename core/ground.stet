@@ -5,7 +5,7 @@ import ./dividing { divides }
 import ./line { Line }
 import ./surface { Surface, Vector }
 import ./tracing
-import ./walk { AtBorder, Outcome, Site, Step, max_bend, walk }
+import ./walk { AtBorder, Outcome, Site, Step, is_over_ridge, is_twisted, max_bend, walk }
 
 type Cut { parting: Int, step: Step }
 
@@ -119,15 +119,16 @@ pub proof fn staying_is_a_detour(ground: Ground, site: Site) {
   prove ground.is_detour(Route { stops: [site] }, site, site)
 }
 
-// A way that has to leap a gap is judged only against the partings that have a way around them.
+// Whether the straight way is short and direct, and ends on the other side of a parting. One that
+// has to leap a gap is judged only against the partings that have a way around them.
 pub spec fn Ground.ends_across(self, start: Site, goal: Site) -> Bool {
   if @cuts.all(in_triangle => in_triangle.is_empty()) { return false }
-  whole = @survey(start, goal, F64.infinity(), :stop)
-  leaping = @survey(start, goal, F64.infinity(), :leap)
-  if whole.has_arrived {
+  if is_twisted(start, goal) { return false }
+  limit = max_bend * start.gap(goal)
+  if @survey(start, goal, limit, :stop) is some(whole) {
     any parting: Int { net_crossings(whole.crossings, parting) != 0 }
   } else {
-    leaping.has_arrived
+    @survey(start, goal, limit, :leap) is some(leaping)
       and any parting: Int { net_crossings(@avoidable(leaping.crossings), parting) != 0 }
   }
 }
@@ -141,27 +142,49 @@ pub fn Ground.straight_way(self, start: Site, goal: Site) -> Outcome {
   walk(@surface, start, goal, max_bend * start.gap(goal), (step, _) => not @meets_parting(step))
 }
 
-// Whether the straight way between two sites, however long, crosses some parting more often in one
-// direction than in the other, and so ends on its other side. The way leaps any holes. If it still
-// doesn't arrive, this follows it from each end for up to `max_length`. The sites have to be joined
-// by a detour that meets no parting.
-pub fn Ground.is_across(self, start: Site, goal: Site, max_length: F64) -> Bool {
+// Whether the way between two sites crosses some parting more often in one direction than in the
+// other, and so ends on its other side. That's the straight way if it's short and direct, leaping
+// any holes. Otherwise it's the shortest way, whose crossings `shortest` returns. The sites have to
+// be joined by a detour of `detour_length` that meets no parting.
+pub fn Ground.is_across(
+  self,
+  start: Site,
+  goal: Site,
+  detour_length: F64,
+  shortest: fn() -> List<Crossing>,
+) -> Bool {
   claim if not result { not @ends_across(start, goal) }
 
   if @lines.is_empty() { return false }
+  if @short_way(start, goal) is some(way) {
+    if not is_uneven(way.crossings) { return false }
 
-  outward = @survey(start, goal, F64.infinity(), :stop)
-  if outward.has_arrived { return is_uneven(outward.crossings) }
-
-  leaping = @survey(start, goal, F64.infinity(), :leap)
-  if leaping.has_arrived { return is_uneven(@avoidable(leaping.crossings)) }
-
-  var crossings = outward.crossings.filter(crossing => crossing.distance <= max_length)
-  for crossing in @survey(goal, start, max_length, :stop).crossings {
-    crossings.push(Crossing { ..crossing, direction: -crossing.direction })
+    // A way between twisted ends swings to one side, and may cross a parting for no good reason.
+    if way.length <= detour_length or not is_twisted(start, goal) { return true }
+  } else if @is_across_ridge(start, goal) {
+    return true
   }
 
-  is_uneven(@avoidable(crossings))
+  @has_avoidable_parting() and is_uneven(@avoidable(shortest()))
+}
+
+// The straight way, if it's short. One that has to leap a gap is judged only against the partings
+// that have a way around them.
+fn Ground.short_way(self, start: Site, goal: Site) -> Survey? {
+  limit = max_bend * start.gap(goal)
+  if @survey(start, goal, limit, :stop) is some(whole) { return whole }
+  leaping = try @survey(start, goal, limit, :leap)
+  Survey { ..leaping, crossings: @avoidable(leaping.crossings) }
+}
+
+pub fn Ground.has_avoidable_parting(self) -> Bool { @is_dividing.has(false) }
+
+// A way that climbs over a ridge is long, but doesn't wander. So a parting along the crest is
+// heeded, even if there's a short cut around the ridge.
+fn Ground.is_across_ridge(self, start: Site, goal: Site) -> Bool {
+  is_over_ridge(@surface, start, goal)
+    and @survey(start, goal, F64.infinity(), :stop) is some(over)
+    and is_uneven(over.crossings)
 }
 
 // Keeps the crossings of partings that have a way around them. A detour shows that its ends are on
@@ -170,26 +193,31 @@ fn Ground.avoidable(self, crossings: [Crossing]) -> List<Crossing> {
   crossings.filter(crossing => not @is_dividing[crossing.parting])
 }
 
-// `distance` is how long the way is by the end of the step that crosses.
-type Crossing { parting: Int, direction: Int, distance: F64 }
+pub type Crossing { parting: Int, direction: Int }
 
-type Survey { crossings: List<Crossing>, has_arrived: Bool }
+pub fn Crossing.reversed(self) -> Crossing { Crossing { ..self, direction: -@direction } }
 
-// Walks straight from one site to another, through any partings.
-fn Ground.survey(self, start: Site, goal: Site, max_length: F64, at_border: AtBorder) -> Survey {
+pub data Survey { crossings: List<Crossing>, length: F64 }
+
+// Walks straight from one site to another, through any partings. Returns none if it doesn't arrive.
+pub fn Ground.survey(
+  self,
+  start: Site,
+  goal: Site,
+  max_length: F64,
+  at_border: AtBorder,
+) -> Survey? {
   var crossings = List<Crossing>()
-  outcome = walk(@surface, start, goal, max_length, (step, distance) => {
+  outcome = walk(@surface, start, goal, max_length, (step, _) => {
     for cut in @cuts[step.triangle] {
       direction = direction_across(step, cut.step)
-      if direction != 0 {
-        crossings.push(Crossing { parting: cut.parting, direction, distance })
-      }
+      if direction != 0 { crossings.push(Crossing { parting: cut.parting, direction }) }
     }
 
     true
   }, at_border)
 
-  Survey { crossings, has_arrived: outcome is :arrived(_) }
+  if outcome is :arrived(way) { Survey { crossings, length: way.length } } else { none }
 }
 
 fn is_uneven(crossings: [Crossing]) -> Bool {

@@ -146,6 +146,8 @@ fn site_at(ground: Ground, x: F64, y: F64) -> Site {
   Site.new(ground.surface, ground.surface.nearest_spot(vec3(x, y, 0.0)))
 }
 
+fn no_way() -> List<Crossing> { panic("the straight way decides") }
+
 fn pond() -> Mesh {
   with_hole(square(5), p => 0.4 < p.x < 0.6 and 0.4 < p.y < 0.6)
 }
@@ -156,18 +158,20 @@ test "crossings on the two sides of a hole are added up as those of one way" {
   ground = parted(pond(), arch)
   (left, right) = (site_at(ground, 0.1, 0.5), site_at(ground, 0.9, 0.52))
   under_arch = site_at(ground, 0.65, 0.51)
-  expect not ground.is_across(left, right, 2.0) and not ground.is_across(right, left, 2.0)
-  expect ground.is_across(left, under_arch, 2.0) and ground.is_across(under_arch, left, 2.0)
+  expect not ground.is_across(left, right, 2.0, no_way)
+    and not ground.is_across(right, left, 2.0, no_way)
+  expect ground.is_across(left, under_arch, 2.0, no_way)
+    and ground.is_across(under_arch, left, 2.0, no_way)
 }
 
 test "a way that arrives is judged to its end, even over a hole" {
   ground = parted(pond(), [vec3(0.3, 0.0, 0.0), vec3(0.3, 0.9, 0.0)])
-  (y, limit) = (each(0.1, 0.5), each(0.1, 0.5))
+  y = each(0.1, 0.5)
   (left, right) = (site_at(ground, 0.05, y), site_at(ground, 0.9, y + 0.02))
-  expect ground.is_across(left, right, limit) and ground.is_across(right, left, limit)
+  expect ground.is_across(left, right, 2.0, no_way) and ground.is_across(right, left, 2.0, no_way)
 }
 
-test "a way that never arrives is judged from each end, only as far as the limit" {
+test "a way that never arrives has no say, and the shortest way decides" {
   // The way ends on top of a closed island, which has no rim to land on.
   var mesh = with_hole(square(5), p => p.x > 0.4)
   first = mesh.vertices.size
@@ -176,9 +180,13 @@ test "a way that never arrives is judged from each end, only as far as the limit
   mesh.triangles.extend(island.triangles.map(([a, b, c]) => [first + a, first + b, first + c]))
   ground = parted(mesh, [vec3(0.3, 0.0, 0.0), vec3(0.3, 0.9, 0.0)])
   (left, right) = (site_at(ground, 0.05, 0.5), site_at(ground, 0.9, 0.5))
-  expect not ground.survey(left, right, F64.infinity(), :leap).has_arrived
-  expect ground.is_across(left, right, 0.5) and ground.is_across(right, left, 0.5)
-  expect not ground.is_across(left, right, 0.1) and not ground.is_across(right, left, 0.1)
+  expect ground.survey(left, right, F64.infinity(), :leap) is none
+  over = Crossing { parting: 0, direction: 1 }
+  for (start, goal) in [(left, right), (right, left)] {
+    expect ground.is_across(start, goal, 2.0, () => [over])
+    expect not ground.is_across(start, goal, 2.0, () => [])
+    expect not ground.is_across(start, goal, 2.0, () => [over, over.reversed()])
+  }
 }
 
 test "a parting keeps its direction on both sides of a crack" {

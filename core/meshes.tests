@@ -56,8 +56,8 @@ pub fn split_octahedron(splits: Int) -> Mesh {
 // y < 0. Each smoothing rounds its edges a little more.
 pub fn body(cell: F64, smoothings: Int) -> Mesh {
   axes = [vec3(cell, 0.0, 0.0), vec3(0.0, cell, 0.0), vec3(0.0, 0.0, cell)]
-  [wide, tall, deep] = [5.0, 11.0, 2.0].map(size => (size / cell).to_int_clamped(1, 100))
-    else panic("there are three")
+  [wide, tall, deep] =
+    [5.0, 11.0, 2.0].map(size => (size / cell).to_int_clamped(1, 100)) else panic("there are three")
   var mesh = Mesh { vertices: [], triangles: [] }, numbers = Map<Place, Int>()
   for i in 0..wide * tall * deep {
     place = vec3(F64(i % wide), F64(i / wide % tall), F64(i / wide / tall))

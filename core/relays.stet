@@ -5,13 +5,14 @@
 // it. Every leg of such a detour is a straight way that meets no parting.
 import parallel
 import ./density { Patch }
-import ./ground { Ground, a_leg_extends_a_detour, a_leg_is_a_detour, detours_join }
+import ./ground { Crossing, Ground, a_leg_extends_a_detour, a_leg_is_a_detour, detours_join }
 import ./nearby { Nearby }
 import ./nooks { lookouts }
 import ./roots { Roots }
+import ./shortest { Shortest, Trail }
 import ./sources { Source, Sources }
 import ./surface { Surface, corner_weights }
-import ./walk { Site, Way }
+import ./walk { Site, Way, max_bend }
 
 const relay_count = 1024
 
@@ -134,6 +135,7 @@ fn Relays.spread(edit self, ground: Ground, guide_sites: [Site]) {
     }
   }
 
+  var shortest = @shortest_ways(ground, chosen)
   var offers = Heap<Offer>()
   for relay, known in @known {
     for source in known.items {
@@ -154,10 +156,45 @@ fn Relays.spread(edit self, ground: Ground, guide_sites: [Site]) {
       @sites,
       guide_sites,
     )
-    if accept(edit @known[offer.relay], ground, @sites[offer.relay], offer.source, guide_sites) {
-      @pass_on(offer.source, links[offer.relay], edit offers)
+    (relay, source) = (offer.relay, offer.source)
+    is_accepted = accept(edit @known[relay], ground, @sites[relay], source, guide_sites, () => {
+      shortest.crossings(source.guide, relay)
+    })
+
+    if is_accepted { @pass_on(source, links[relay], edit offers) }
+  }
+}
+
+// These ways can take each link that a detour can, and can also hop over partings.
+fn Relays.shortest_ways(self, ground: Ground, links: [List<Link>]) -> Shortest {
+  var shortest = Shortest.new(@sites.size)
+  if not ground.has_avoidable_parting() { return shortest }
+
+  hops = parallel.filled_by(@sites.size, relay => @hops(ground, @sites[relay], links[relay]))
+  for relay, known in @known {
+    for hop in hops[relay] { shortest.add_hop(relay, hop) }
+    for source in known.items {
+      shortest.add_start(source.guide, Trail { relay, length: source.way.length })
     }
   }
+
+  shortest
+}
+
+// A relay's links, and the ways over partings to any relays that are as near.
+fn Relays.hops(self, ground: Ground, site: Site, links: [Link]) -> List<Trail> {
+  var hops = links.map(link => Trail { relay: link.relay, length: link.way.length })
+  reach = hops.map(hop => hop.length).max() else 0.0
+  @nearby.search(site.position, relay => {
+    if not links.any(link => link.relay == relay)
+        and ground.survey(site, @sites[relay], max_bend * reach, :stop) is some(found) {
+      hops.push(Trail { relay, length: found.length, crossings: found.crossings })
+    }
+
+    reach
+  })
+
+  hops
 }
 
 fn Relays.pass_on(self, source: Source, links: [Link], edit offers: Heap<Offer>) {
@@ -184,6 +221,7 @@ fn accept(
   site: Site,
   source: Source,
   guide_sites: [Site],
+  shortest: fn() -> List<Crossing>,
 ) -> Bool {
   claim if has_come_to(source, site, ground, guide_sites)
       and (old found).suit(ground, site, guide_sites) {
@@ -191,7 +229,7 @@ fn accept(
   }
 
   if not found.wants(source) { return false }
-  if ground.is_across(site, guide_sites[source.guide], source.way.length) { return false }
+  if ground.is_across(site, guide_sites[source.guide], source.way.length, shortest) { return false }
   found.add(source)
   true
 }
@@ -219,7 +257,9 @@ pub fn Relays.add_detours(
   for source in offered {
     if tried.has(source.guide) { continue }
     tried.push(source.guide)
-    _ = accept(edit found, ground, root, source, guide_sites)
+
+    // The shortest way isn't looked for again, since a relay beside the root accepted this guide.
+    _ = accept(edit found, ground, root, source, guide_sites, () => [])
   }
 }
 

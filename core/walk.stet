@@ -13,6 +13,8 @@ const inset = 1e-9
 // Half of a circle is 1.57 times as long.
 pub const max_bend = 2.0
 
+const max_twist_cosine = 0.866  // This is 30 degrees.
+
 // The part of a way that lies in one triangle. Its ends are given as spots' weights.
 pub data Step { triangle: Int, from: Vector, to: Vector }
 
@@ -134,6 +136,29 @@ pub fn walk(
   tangent = tilted(tangent, normal, goal.normal)
   [forward, leftward, _] = goal.axes(no_turn)
   :arrived(Way { length, turn: vec2(tangent.dot(forward), tangent.dot(leftward)) })
+}
+
+// Whether the surface twists between two sites. On flat ground or a ball it never does, and each
+// one's normal is the mirror image of the other's.
+pub fn is_twisted(start: Site, goal: Site) -> Bool {
+  along = chord(start, goal).normalize_or_zero()
+  mirrored = start.normal - along * (2.0 * start.normal.dot(along))
+  mirrored.dot(goal.normal) < max_twist_cosine
+}
+
+// Whether two sites face the same way, and the straight way between them never doubles back.
+pub fn is_over_ridge(surface: Surface, start: Site, goal: Site) -> Bool {
+  if start.normal.dot(goal.normal) <= 0.0 { return false }
+  slack = 1e-6 * chord(start, goal).length_squared()  // This allows for rounding and the inset.
+  var farthest = 0.0
+  outcome = walk(surface, start, goal, F64.infinity(), (step, _) => {
+    end = surface.position(Spot { triangle: step.triangle, weights: step.to })
+    reached = progress(end, start, goal)
+    farthest = max(farthest, reached)
+    reached >= farthest - slack
+  })
+
+  outcome is :arrived(_)
 }
 
 // Where a way that left the surface at `exit` comes back onto it. Each landing is farther on than
