@@ -109,6 +109,16 @@ pub fn tube(sides: Int) -> Mesh {
   sheet(sides, 8, (around, up) => vec3(turn(around).cos(), turn(around).sin(), 2.0 * up))
 }
 
+// A place on a doughnut around the z axis, whose radii are 1 and 0.3.
+pub fn on_doughnut(around: F64, over: F64) -> Vector {
+  radius = 1.0 + 0.3 * over.cos()
+  vec3(radius * around.cos(), radius * around.sin(), 0.3 * over.sin())
+}
+
+pub fn doughnut(sides: Int) -> Mesh {
+  sheet(3 * sides, sides, (around, over) => on_doughnut(turn(around), turn(over)))
+}
+
 // Removes the triangles whose centers are in the hole.
 pub fn with_hole(take mesh: Mesh, is_in_hole: fn(Vector) -> Bool) -> Mesh {
   kept = mesh.triangles.filter(corners => {

@@ -1,0 +1,97 @@
+// Partings that close off a region together, though none of them does by itself.
+import fur { Groom, Vector }
+import math { tau }
+import vectors { vec3 }
+import ../core/meshes { Tick, doughnut, on_doughnut, square, turn, with_hole }
+import ./helpers { grown, guide, guide_numbers, is_across, line, root }
+
+fn ring_at(angle: F64) -> List<Vector> {
+  List.filled_by(9, k => on_doughnut(angle, turn(F64(k) / 8.0)))
+}
+
+fn lock_at(around: F64, over: F64 = 0.0) -> List<Vector> {
+  [on_doughnut(around, over), on_doughnut(around, over) + vec3(0.05, 0.03, 0.1)]
+}
+
+fn angle_of(at: Vector) -> F64 { at.y.atan2(at.x).floor_mod(tau) }
+
+test "two rings on a doughnut leave each region to its own guide" {
+  groom = Groom {
+    mesh: doughnut(16),
+    guides: [lock_at(0.35), lock_at(2.3)],
+    partings: [ring_at(0.05), ring_at(2.0)],
+  }
+
+  for strand in grown(groom, 3000) {
+    angle = angle_of(root(strand))
+    expect strand.guides.size == 1
+    if min((angle - 0.05).abs(), (angle - 2.0).abs()) < 0.01 { continue }
+    expect guide_numbers(strand) == [Int(not (0.05 < angle < 2.0))]
+  }
+}
+
+// Each strand follows the second guide if it's in the outline, and the first if it isn't.
+fn expect_closed_off(groom: Groom, outline: List<Vector>) {
+  for strand in grown(groom, 500) {
+    is_inside = is_across(vec3(-9.1, -7.3, 0.0), root(strand), outline + [outline[0]])
+    expect guide_numbers(strand) == [Int(is_inside)]
+  }
+}
+
+test "two partings from the border to a pond leave the rest of the lawn to its guide" {
+  groom = Groom {
+    mesh: with_hole(square(5), at => 0.4 < at.x < 0.6 and 0.4 < at.y < 0.6),
+    guides: [guide(0.1, 0.1), guide(0.5, 0.1)],
+    partings: [line([(0.3, 0.0), (0.45, 0.45)]), line([(0.7, 0.0), (0.55, 0.45)])],
+  }
+
+  expect_closed_off(groom, line([(0.3, 0.0), (0.45, 0.45), (0.55, 0.45), (0.7, 0.0)]))
+}
+
+test "so do two that cross, apart from what's behind their loose ends" {
+  groom = Groom {
+    mesh: square(each(1, 4)),
+    guides: [guide(0.1, 0.1), guide(0.5, 0.1)],
+    partings: [line([(0.25, 0.0), (0.6, 0.7)]), line([(0.75, 0.0), (0.4, 0.7)])],
+    unguided_length: 0.1,
+  }
+
+  tails = [line([(0.5, 0.5), (0.6, 0.7)]), line([(0.5, 0.5), (0.4, 0.7)])]
+  for strand in grown(groom, 500) {
+    at = root(strand)
+    if at.y < 0.5 - 2.0 * (at.x - 0.5).abs() {
+      expect guide_numbers(strand) == [1]
+    } else if not tails.any(tail => is_across(groom.guides[0][0], at, tail)) {
+      expect guide_numbers(strand) == [0]
+    } else if groom.partings.any(parting => is_across(groom.guides[0][0], at, parting)) {
+      expect strand.guides == []
+    }
+  }
+}
+
+test "one ring on a doughnut closes nothing off, even with another around the hole" {
+  equator = List.filled_by(25, k => on_doughnut(turn(F64(k) / 24.0), 3.0))
+  groom = Groom {
+    mesh: doughnut(16),
+    guides: [lock_at(0.35)],
+    partings: [ring_at(0.05), equator],
+    unguided_length: 0.1,
+  }
+
+  behind = grown(groom, 500).filter(strand => angle_of(root(strand)) > 5.5)
+  expect behind.size > 10 and behind.all(strand => strand.guides == [])
+}
+
+test "a ring that an open parting runs through is no window in it" {
+  parting = line([(0.5, each(0.0, 0.1)), (0.5, 0.9)])
+  groom = Groom {
+    mesh: square(each(1, 4)),
+    guides: [guide(0.1, 0.5)],
+    partings: [parting, line([(0.4, 0.4), (0.6, 0.4), (0.6, 0.6), (0.4, 0.6), (0.4, 0.4)])],
+    unguided_length: 0.1,
+  }
+
+  for strand in grown(groom, 500) {
+    if is_across(groom.guides[0][0], root(strand), parting) { expect strand.guides == [] }
+  }
+}
