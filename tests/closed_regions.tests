@@ -95,3 +95,84 @@ test "a ring that an open parting runs through is no window in it" {
     if is_across(groom.guides[0][0], root(strand), parting) { expect strand.guides == [] }
   }
 }
+
+type Spokes = Int where 3 <= it <= 5
+
+fn around_hub(fraction: F64, radius: F64) -> Vector {
+  vec3(0.5, 0.5, 0.0) + vec3(turn(fraction).cos(), turn(fraction).sin(), 0.0) * radius
+}
+
+test "each blade of a pinwheel follows its own guide, however the partings bend and meet" (
+  count: Spokes,
+  spin: Tick,
+  swirls: [Tick; 2],
+  is_one_unbroken: Bool,
+  has_pond: Bool,
+  seed: Int,
+) {
+  bends = [0.02 + F64(swirls[0]) / 200.0, 0.14 - F64(swirls[1]) / 200.0]
+  starts = List.filled_by(count, i => F64(i) / F64(count) + F64(spin) / 24.0)
+  spokes = starts.map(at => {
+    radii = [(0.0, 0.0), (0.0, 0.2), (bends[0], 0.33), (bends[0] + bends[1], 0.46), (0.3, 3.0)]
+    radii.map(((bend, radius)) => around_hub(at + bend, radius))
+  })
+
+  groom = Groom {
+    mesh: with_hole(square(each(2, 7)), at => has_pond and (at - spokes[0][0]).length() < 0.05),
+    guides: starts.map(at => around_hub(at + 0.5 / F64(count), 0.12)).map(at => guide(at.x, at.y)),
+    partings: if is_one_unbroken {
+      [spokes[0].reversed() + spokes[1][1..]] + spokes[2..]
+    } else {
+      spokes
+    },
+    seed,
+    unguided_length: 0.1,
+  }
+
+  // Farther out, the border can cut a scrap off a blade.
+  for strand in grown(groom, 100).filter(strand => (root(strand) - spokes[0][0]).length() < 0.45) {
+    blades = List.filled_by(count, i => spokes[i] + spokes[(i + 1) % count].reversed())
+    own = blades.find_where(blade => is_across(vec3(-9.1, -7.3, 0.0), root(strand), blade))
+    expect own is some(blade) and guide_numbers(strand) == [blade]
+  }
+}
+
+test "rings on a doughnut, and rungs that end on them, leave each region to its own guide" (
+  spin: Tick,
+  width: Tick,
+  twist: Tick,
+  places: [Tick; 3],
+  seed: Int,
+) {
+  // The rungs close off a patch of the band between the rings. They end between the rings' points.
+  (first, span) = (0.05 + F64(spin) * 0.25, 0.8 + F64(width) * 0.1)
+  low = 0.3 + F64(twist) * 0.25
+  rungs = [low, low + 2.0].map(over => {
+    List.filled_by(13, k => on_doughnut(first + span * F64(k) / 12.0, over))
+  })
+
+  shares = places.map(place => 0.1 + F64(place) / 30.0)
+  groom = Groom {
+    mesh: doughnut(11),
+    guides: [
+      lock_at(first + span * shares[0], low + 1.0),
+      lock_at(first + span * shares[1], low + 2.6),
+      lock_at(first + span + (tau - span) * shares[2], low),
+    ],
+    partings: [ring_at(first), ring_at(first + span)] + rungs,
+    seed,
+    unguided_length: 0.1,
+  }
+
+  for strand in grown(groom, 100) {
+    at = root(strand)
+    along = (angle_of(at) - first).floor_mod(tau)
+    over = (at.z.atan2(at.xy().length() - 1.0) - low).floor_mod(tau)
+    expect strand.guides.size == 1
+
+    // Facets move the partings a little.
+    if [0.0, span, tau].any(edge => (along - edge).abs() < 0.03) { continue }
+    if [0.0, 2.0, tau].any(edge => (over - edge).abs() < 0.1) { continue }
+    expect guide_numbers(strand) == [if along > span { 2 } else { Int(over > 2.0) }]
+  }
+}
