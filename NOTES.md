@@ -1,7 +1,6 @@
 # Notes
 
 ## Open questions
-- **Are partings that divide the surface only together one parting?** Each is judged by itself, and only one that divides the surface alone is sure to keep no guide from its own side. So two rings that halve a doughnut can leave a tenth of the strands unguided.
 
 ## Rules that always hold
 1. A strand never borrows from a guide across a parting, whether by blending or by joining a clump.
@@ -19,6 +18,8 @@
 - A way that crosses a wiggle in a parting and comes back isn't across, provided that some detour meets no parting. A seam can show past a parting's end.
 - The straight way carries on beyond a hole, where a parting that's drawn over the hole doesn't count.
 - A parting along the crest of a ridge keeps apart the ground on its two sides, however tall the ridge is, even if the shortest way goes around it.
+- A parting that ends within another's leeway, which README.md describes, is carried on to meet it. One that overshoots by about that much has no loose end.
+- A parting that has a loose end in a guide's region still counts where it runs through another region, or along one that's narrower than an eighth of its length. So a ring on an open parting, or a second stroke that weaves over it, is no window.
 - The part of a parting that overhangs a border or a hole is ignored. A parting that stops short of a border leaves a way past.
 - A root that no guide reaches fails the growing, unless `unguided_length` is set. One scrap is enough, such as a triangle that's joined only by a corner, or a strip between a parting and a rim.
 - A guide doesn't reach a separate piece of the mesh. An edge is a border unless another triangle runs along it in the opposite direction. Where more than two share an edge, they're paired by their order in the mesh.

@@ -60,9 +60,11 @@ The demo draws five heads of hair and a lawn:
 - Where the straight way over the surface is short and direct, that's the way that counts. It's short if it's at most twice as long as the gap between its ends. It's direct unless the surface twists by over 30 degrees between them, and a shorter way meets no parting.
 - Otherwise, as between two legs, it's the shortest way over the surface, with partings ignored. **That's found through 1,024 scattered points, so it's only as exact as their spacing,** which is about a thirtieth of the width of a square of the same area. Strands that near the edge of a parting's shadow may go either way, and a parting that's shorter than the spacing may be missed.
 
+A parting that closes off a region keeps no guide from its own region, whether it does so alone or with others, as two rings on a doughnut do. A loose end that sticks out into the region still does.
+
 **A guide on a parting belongs to the side toward which its tip leans.** At a corner or a crossing each wedge is a side, and off an end is a third.
 - It's on the parting if it lands within four millionths of the mesh's size from it. If it then leans to neither side by over a fiftieth of its reach, and not off an end, it's refused.
-- On a curved mesh, facets move both the guide and the line, so there's more leeway: twice the facet's tilt from the smooth normals, times how far the two were moved to lay them on the surface. That's nothing on flat ground, and **at most an eighth of the longest edge of the guide's triangle.** On a unit ball of 8,192 triangles, it's under 0.01. A guide that's farther off keeps the side where it lands. So does one that's only within this leeway and leans to neither side by over a twentieth.
+- On a curved mesh, facets move both the guide and the line, so there's more leeway: twice the facet's tilt from the smooth normals, times how far the guide and that span of the line were moved to lay them on the surface. That's nothing on flat ground, and **at most an eighth of the longest edge of the guide's triangle.** On a unit ball of 8,192 triangles, it's under 0.01. A guide that's farther off keeps the side where it lands. So does one that's only within this leeway and leans to neither side by over a twentieth.
 
 **Give a sheet just one side.** If two triangles have the same three corners and face opposite ways, the mesh is refused with `:two_sided(triangle)`, unless the density is zero all over both. Only such exact pairs are found. A back that's split into other triangles, or is a little way off the front, is accepted and can grow a wrong coat.
 

@@ -17,8 +17,16 @@ pub fn direction_across(step: Step, cut: Step) -> Int {
   }
 }
 
-fn is_left_of(step: Step, point: Vector) -> Bool {
-  (step.to - step.from).xy().cross((point - step.from).xy()) > 0.0
+// The fraction of `cut` at which it crosses `step`.
+pub fn fraction_across(step: Step, cut: Step) -> F64 {
+  (first, last) = (leftness(step, cut.from), leftness(step, cut.to))
+  first / (first - last)
+}
+
+fn is_left_of(step: Step, point: Vector) -> Bool { leftness(step, point) > 0.0 }
+
+fn leftness(step: Step, point: Vector) -> F64 {
+  (step.to - step.from).xy().cross((point - step.from).xy())
 }
 
 // Two of a spot's three weights serve as coordinates in its triangle.

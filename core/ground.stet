@@ -1,43 +1,48 @@
 // The surface with its partings laid on it, which says whether a way crosses one.
 import parallel
-import ./crossing { direction_across, touch }
+import ./abutting { abutted }
+import ./crossing { direction_across, fraction_across, touch }
 import ./dividing { divides }
+import ./enclosures { Enclosures }
 import ./line { Line }
 import ./surface { Surface, Vector }
 import ./tracing
 import ./walk { AtBorder, Outcome, Site, Step, is_over_ridge, is_twisted, max_bend, walk }
 
-type Cut { parting: Int, step: Step }
+// `index` is the step's position in its parting.
+type Cut { parting: Int, index: Int, step: Step }
 
 pub type Ground {
   pub readonly surface: Surface,
   // For each triangle, the steps that partings take in it.
   cuts: List<List<Cut>>,
-  // The same steps, in space.
+  // The partings' steps in space, as far as they were drawn.
   lines: List<Line>,
   // For each parting, whether there's no way around it.
   is_dividing: List<Bool>,
+  // This is none unless there are several partings, and some don't divide the surface alone.
+  enclosures: Enclosures?,
 }
-  claim if @lines.is_empty() {
+  claim if @is_dividing.is_empty() {
     every in_triangle in @cuts { in_triangle.is_empty() }
   }
 
 pub fn Ground.new(take surface: Surface, partings: [List<Vector>]) -> Ground {
-  var cuts = List.filled(surface.triangles.size, List<Cut>()), lines = List<Line>()
-  traces = tracing.traced(surface, partings)
+  drawn = tracing.traced(surface, partings)
+  lines = drawn.flat_map(laid => laid.lines)
+  traces = abutted(surface, drawn)
+  var cuts = List.filled(surface.triangles.size, List<Cut>())
   for parting, laid in traces {
-    for i, step in laid.steps {
-      lines.push(laid.lines[i])
-      cuts[step.triangle].push(Cut { parting, step })
-    }
+    for index, step in laid.steps { cuts[step.triangle].push(Cut { parting, index, step }) }
   }
 
   is_dividing = parallel.map(traces, laid => divides(surface, laid))
-  Ground { surface, cuts, lines, is_dividing }
+  may_enclose = traces.size > 1 and is_dividing.has(false)
+  enclosures = if may_enclose { some(Enclosures.new(surface, traces)) } else { none }
+  Ground { surface, cuts, lines, is_dividing, enclosures }
 }
 
-// Within this distance of a parting, the error in tracing it could decide which side a point is on.
-pub fn Ground.parting_width(self) -> F64 { 4.0 * tracing.precision * @surface.size() }
+pub fn Ground.parting_width(self) -> F64 { tracing.parting_width(@surface) }
 
 pub fn Ground.is_on_parting(self, site: Site) -> Bool {
   width = @parting_width()
@@ -126,10 +131,19 @@ pub spec fn Ground.ends_across(self, start: Site, goal: Site) -> Bool {
   if is_twisted(start, goal) { return false }
   limit = max_bend * start.gap(goal)
   if @survey(start, goal, limit, :stop) is some(whole) {
-    any parting: Int { net_crossings(whole.crossings, parting) != 0 }
+    @crosses_over(whole.crossings, goal)
   } else {
     @survey(start, goal, limit, :leap) is some(leaping)
-      and any parting: Int { net_crossings(@avoidable(leaping.crossings), parting) != 0 }
+      and @crosses_over(@avoidable(leaping.crossings), goal)
+  }
+}
+
+// Whether a way ends on the other side of some parting, even without the stretches that close off
+// a region.
+spec fn Ground.crosses_over(self, crossings: [Crossing], goal: Site) -> Bool {
+  any parting: Int {
+    net_crossings(crossings, parting) != 0
+      and net_crossings(@unexcused(crossings, goal), parting) != 0
   }
 }
 
@@ -155,9 +169,9 @@ pub fn Ground.is_across(
 ) -> Bool {
   claim if not result { not @ends_across(start, goal) }
 
-  if @lines.is_empty() { return false }
+  if @is_dividing.is_empty() { return false }
   if @short_way(start, goal) is some(way) {
-    if not is_uneven(way.crossings) { return false }
+    if not @is_uneven(way.crossings, goal) { return false }
 
     // A way between twisted ends swings to one side, and may cross a parting for no good reason.
     if way.length <= detour_length or not is_twisted(start, goal) { return true }
@@ -165,7 +179,7 @@ pub fn Ground.is_across(
     return true
   }
 
-  @has_avoidable_parting() and is_uneven(@avoidable(shortest()))
+  @has_avoidable_parting() and @is_uneven(@avoidable(shortest()), goal)
 }
 
 // The straight way, if it's short. One that has to leap a gap is judged only against the partings
@@ -184,7 +198,7 @@ pub fn Ground.has_avoidable_parting(self) -> Bool { @is_dividing.has(false) }
 fn Ground.is_across_ridge(self, start: Site, goal: Site) -> Bool {
   is_over_ridge(@surface, start, goal)
     and @survey(start, goal, F64.infinity(), :stop) is some(over)
-    and is_uneven(over.crossings)
+    and @is_uneven(over.crossings, goal)
 }
 
 // Keeps the crossings of partings that have a way around them. A detour shows that its ends are on
@@ -193,7 +207,15 @@ fn Ground.avoidable(self, crossings: [Crossing]) -> List<Crossing> {
   crossings.filter(crossing => not @is_dividing[crossing.parting])
 }
 
-pub type Crossing { parting: Int, direction: Int }
+// Leaves out the crossings of stretches that close off a region. A detour shows that its ends are
+// in one region, so a way that leaves it comes back.
+fn Ground.unexcused(self, crossings: [Crossing], goal: Site) -> List<Crossing> {
+  enclosures = @enclosures else return crossings
+  crossings.filter(each => not enclosures.excuse(goal, each.parting, each.step, each.along))
+}
+
+// It's at the fraction `along` of one of the parting's steps.
+pub type Crossing { parting: Int, step: Int, along: F64, direction: Int }
 
 pub fn Crossing.reversed(self) -> Crossing { Crossing { ..self, direction: -@direction } }
 
@@ -211,7 +233,9 @@ pub fn Ground.survey(
   outcome = walk(@surface, start, goal, max_length, (step, _) => {
     for cut in @cuts[step.triangle] {
       direction = direction_across(step, cut.step)
-      if direction != 0 { crossings.push(Crossing { parting: cut.parting, direction }) }
+      if direction == 0 { continue }
+      along = fraction_across(step, cut.step)
+      crossings.push(Crossing { parting: cut.parting, step: cut.index, along, direction })
     }
 
     true
@@ -220,9 +244,18 @@ pub fn Ground.survey(
   if outcome is :arrived(way) { Survey { crossings, length: way.length } } else { none }
 }
 
-fn is_uneven(crossings: [Crossing]) -> Bool {
-  claim if not result {
-    every parting: Int { net_crossings(crossings, parting) == 0 }
+fn Ground.is_uneven(self, crossings: [Crossing], goal: Site) -> Bool {
+  claim if not result { not @crosses_over(crossings, goal) }
+
+  all = totals(crossings)
+  all.any((_, total) => total != 0)
+    and totals(@unexcused(crossings, goal))
+      .any((parting, total) => total != 0 and (all.get(parting) else 0) != 0)
+}
+
+fn totals(crossings: [Crossing]) -> Map<Int, Int> {
+  claim every parting: Int {
+    (result.get(parting) else 0) == net_crossings(crossings, parting)
   }
 
   var net = Map<Int, Int>()
@@ -234,5 +267,5 @@ fn is_uneven(crossings: [Crossing]) -> Bool {
     net.get_or_insert(crossing.parting, 0) += crossing.direction
   }
 
-  net.any((_, total) => total != 0)
+  net
 }

@@ -181,7 +181,7 @@ test "a way that never arrives has no say, and the shortest way decides" {
   ground = parted(mesh, [vec3(0.3, 0.0, 0.0), vec3(0.3, 0.9, 0.0)])
   (left, right) = (site_at(ground, 0.05, 0.5), site_at(ground, 0.9, 0.5))
   expect ground.survey(left, right, F64.infinity(), :leap) is none
-  over = Crossing { parting: 0, direction: 1 }
+  over = Crossing { parting: 0, step: 0, along: 0.5, direction: 1 }
   for (start, goal) in [(left, right), (right, left)] {
     expect ground.is_across(start, goal, 2.0, () => [over])
     expect not ground.is_across(start, goal, 2.0, () => [])

@@ -2,6 +2,9 @@
 import ./problem { Problem, is_in_range }
 import ./surface { Place, Vector, place_of }
 
+// Unit vectors that are this close differ only by rounding.
+const same_heading = 1e-6
+
 data End { piece: Int, is_last: Bool }
 
 type Joiner { pieces: [List<Vector>], ends: Map<Place, List<End>>, is_used: List<Bool> }
@@ -55,7 +58,7 @@ fn Joiner.continuation(self, end: End) -> End? {
   [first, second] = try @ends.get(place_of(@point_at(end))) else return none
 
   // A piece that goes straight back over another would cancel it, as if neither were there.
-  if @next_point(first) == @next_point(second) { return none }
+  if (@heading(first) - @heading(second)).length() <= same_heading { return none }
   if first == end { second } else { first }
 }
 
@@ -70,6 +73,9 @@ fn Joiner.points_from(self, end: End) -> List<Vector> {
   if end.is_last { @pieces[end.piece].reversed() } else { @pieces[end.piece] }
 }
 
-fn Joiner.next_point(self, end: End) -> Vector? {
-  @points_from(end).first_where(point => point != @point_at(end))
+// The direction in which a piece leaves one of its ends.
+fn Joiner.heading(self, end: End) -> Vector {
+  start = @point_at(end)
+  next = @points_from(end).first_where(point => point != start) else panic("the piece is a line")
+  (next - start).normalize_or_zero()
 }

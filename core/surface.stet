@@ -223,6 +223,13 @@ pub fn Surface.border_vertices(self) -> List<Bool> {
   is_on_border
 }
 
+pub fn Surface.is_by_border(self, point: Vector, distance: F64) -> Bool {
+  @border_tree.nearest(point, distance, i => {
+    [from, to] = ends_of(@borders[i], @corners(@borders[i].triangle))
+    shapes.closest_point_on_segment(point, from, to)
+  }) is not none
+}
+
 // Whether a point is no farther from a sliver's border than a sliver can be wide.
 pub fn Surface.is_by_slivers_border(self, point: Vector) -> Bool {
   var near = List<Int>()

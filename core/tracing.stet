@@ -1,11 +1,11 @@
 // Lays parting lines, which are drawn in space, onto the surface as steps within its triangles.
 import ./joining { joined }
-import ./line { Line }
+import ./line { Line, span }
 import ./surface { Edge, Spot, Surface, Vector, next_corner }
 import ./walk { Site, Step, max_bend, walk }
 
 // Where a parting runs off the surface, the place is found to this fraction of the surface's size.
-pub const precision = 1e-6
+const precision = 1e-6
 
 // Spans are split off center, so that a symmetrical line can't seem to lie flat when it doesn't.
 const split_at = 0.382
@@ -37,6 +37,9 @@ type Tracer {
   has_loose_end: Bool = false,
 }
 
+// Within this distance of a parting, the error in tracing it could decide which side a point is on.
+pub fn parting_width(surface: Surface) -> F64 { 4.0 * precision * surface.size() }
+
 // Partings that continue each other end to end are laid as one.
 pub fn traced(surface: Surface, partings: [List<Vector>]) -> List<Trace> {
   var tracer = Tracer { surface, border_vertices: surface.border_vertices() }
@@ -46,9 +49,8 @@ pub fn traced(surface: Surface, partings: [List<Vector>]) -> List<Trace> {
     tracer.has_loose_end = ends[0] != ends[1] and ends.any(end => not tracer.pin(end).is_on_border)
     var lines = List<Line>()
     for k in 1..points.size {
-      span = (points[k - 1], points[k])
-      tracer.trace_line(span.0, span.1)
-      lines += tracer.steps[lines.size..].map(step => Line.of(surface, step, span))
+      tracer.trace_line(points[k - 1], points[k])
+      lines += span(surface, tracer.steps[lines.size..], points[k - 1], points[k])
     }
 
     steps = replace(edit tracer.steps, [])

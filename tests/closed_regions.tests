@@ -52,11 +52,11 @@ test "so do two that cross, apart from what's behind their loose ends" {
   groom = Groom {
     mesh: square(each(1, 4)),
     guides: [guide(0.1, 0.1), guide(0.5, 0.1)],
-    partings: [line([(0.25, 0.0), (0.6, 0.7)]), line([(0.75, 0.0), (0.4, 0.7)])],
+    partings: [line([(0.25, 0.0), (0.51, 0.52)]), line([(0.75, 0.0), (0.49, 0.52)])],
     unguided_length: 0.1,
   }
 
-  tails = [line([(0.5, 0.5), (0.6, 0.7)]), line([(0.5, 0.5), (0.4, 0.7)])]
+  tails = [line([(0.5, 0.5), (0.51, 0.52)]), line([(0.5, 0.5), (0.49, 0.52)])]
   for strand in grown(groom, 500) {
     at = root(strand)
     if at.y < 0.5 - 2.0 * (at.x - 0.5).abs() {
@@ -137,13 +137,7 @@ test "each blade of a pinwheel follows its own guide, however the partings bend 
   }
 }
 
-test "rings on a doughnut, and rungs that end on them, leave each region to its own guide" (
-  spin: Tick,
-  width: Tick,
-  twist: Tick,
-  places: [Tick; 3],
-  seed: Int,
-) {
+fn expect_ladder_regions(spin: Tick, width: Tick, twist: Tick, places: [Tick; 3], seed: Int) {
   // The rungs close off a patch of the band between the rings. They end between the rings' points.
   (first, span) = (0.05 + F64(spin) * 0.25, 0.8 + F64(width) * 0.1)
   low = 0.3 + F64(twist) * 0.25
@@ -175,4 +169,50 @@ test "rings on a doughnut, and rungs that end on them, leave each region to its 
     if [0.0, 2.0, tau].any(edge => (over - edge).abs() < 0.1) { continue }
     expect guide_numbers(strand) == [if along > span { 2 } else { Int(over > 2.0) }]
   }
+}
+
+test "rings on a doughnut, and rungs that end on them, leave each region to its own guide" (
+  spin: Tick,
+  width: Tick,
+  twist: Tick,
+  places: [Tick; 3],
+  seed: Int,
+) {
+  expect_ladder_regions(spin, width, twist, places, seed)
+}
+
+test "a rung that facets carry just past its ring still closes off a region" {
+  (spin, width, twist) = each((1, 4, 0), (13, 0, 9), (13, 0, 17))
+  expect_ladder_regions(spin, width, twist, [0, 0, each(0, 12, 24)], 0)
+}
+
+test "two open partings that weave along one line on a doughnut are no window in each other" {
+  arcs = [(9, 0.5), (14, 0.3)].map(((points, first)) => {
+    List.filled_by(points, k => on_doughnut(first + 2.0 * F64(k) / F64(points - 1), 1.0))
+  })
+
+  groom = Groom {
+    mesh: doughnut(each(11, 16)),
+    guides: [lock_at(1.5, 0.5)],
+    partings: arcs,
+    unguided_length: 0.1,
+  }
+
+  behind = grown(groom, 3000).filter(strand => {
+    at = root(strand)
+    1.0 < angle_of(at) < 2.0 and 1.2 < at.z.atan2(at.xy().length() - 1.0) < 2.0
+  })
+
+  expect behind.size > 30 and behind.all(strand => strand.guides == [])
+}
+
+test "a way may pass through a square that four crossing strokes close off" {
+  strokes = [0.4, 0.6].flat_map(at => {
+    copy [line([(at, 0.39), (at, 0.61)]), line([(0.39, at), (0.61, at)])][..]
+  })
+
+  guides = [guide(0.1, 0.5), guide(0.5, 0.5)]
+  groom = Groom { mesh: square(each(1, 5)), guides, partings: strokes, unguided_length: 0.1 }
+  behind = grown(groom, 500).filter(strand => root(strand).x > 0.6 and 0.45 < root(strand).y < 0.55)
+  expect behind.size > 10 and behind.all(strand => guide_numbers(strand) == [0])
 }

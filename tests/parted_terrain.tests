@@ -2,7 +2,9 @@
 import fur { Clump, Groom, Layer, Vector }
 import vectors { vec3 }
 import ../core/meshes { Tick, ball, is_near, on_square, sheet, square, turn, with_hole }
-import ./helpers { grown, guide, guide_numbers, is_across, root, whole_lines }
+import ./helpers {
+  crosses_closed_stretch, crossing, grown, guide, guide_numbers, is_across, root, whole_lines,
+}
 
 const clumps: List<Layer> = [:clump(Clump { count: 3 }), :clump(Clump { count: 11 })]
 
@@ -37,12 +39,6 @@ fn before_first_hole(from: Vector, to: Vector, holes: [Int]) -> Vector {
   }
 
   from.mix(to, first)
-}
-
-// Where the line between two points crosses a straight parting.
-fn crossing(from: Vector, to: Vector, parting: [Vector]) -> Vector {
-  [here, there] = parting.map(end => (to - from).cross(end - from).z) else panic("it has two ends")
-  parting[0].mix(parting[1], here / (here - there))
 }
 
 // Whether ground joins the two sides of a straight parting, in one cell. If it doesn't, a line that
@@ -97,6 +93,13 @@ test "among holes, no strand borrows across a parting that's met before a gap" (
         for parting in partings {
           expect not is_across(from, rim, parting)
             or not has_way_around(parting, cell_of(crossing(from, rim, parting)), holes)
+            or crosses_closed_stretch(
+              from,
+              rim,
+              parting,
+              partings,
+              at => not holes.has(cell_of(at)),
+            )
         }
       }
     }
@@ -247,6 +250,10 @@ fn arcs_crossing(a: Vector, b: Vector, c: Vector, d: Vector) -> Int? {
   if sides.any(side => side > 0.05) and sides.any(side => side < -0.05) { 0 } else { none }
 }
 
+fn may_cross(from: Vector, to: Vector, arc: [Vector]) -> Bool {
+  arcs_crossing(from, to, arc[0], arc[1]) != some(0)
+}
+
 // Whether the arc between two points plainly ends on the other side of a line of arcs.
 fn is_plainly_across(from: Vector, to: Vector, parting: [Vector]) -> Bool {
   var net = 0
@@ -274,10 +281,14 @@ test "on a ball, no strand borrows across any of several open partings" (
     unguided_length: 0.1,
   }
 
+  // Three arcs that all meet close off a triangle, which a way may enter and leave.
+  may_close = partings.size == 3
+    and [0, 1, 2].all(i => may_cross(partings[i][0], partings[i][1], partings[(i + 1) % 3]))
   for strand in grown(groom, 40) {
     for number in guide_numbers(strand) {
-      expect not whole_lines(partings)
-        .any(arcs => is_plainly_across(root(strand), roots[number], arcs))
+      (from, to) = (root(strand), roots[number])
+      if may_close and partings.count(arc => may_cross(from, to, arc)) >= 2 { continue }
+      expect not whole_lines(partings).any(arcs => is_plainly_across(from, to, arcs))
     }
   }
 }

@@ -49,7 +49,14 @@ test "two pieces aren't joined where a third ends too" {
 test "a parting that's given twice parts the coat as it does once" {
   parting = line([(0.5, 0.1), (0.45, 0.4), (0.5, 0.7)])
   once = Groom { mesh: square(4), guides: [guide(0.3, 0.4), guide(0.7, 0.4)], partings: [parting] }
-  twice = Groom { ..once, partings: [parting, each(parting, parting.reversed())] }
+  finer: List<Vector> = [
+    parting[0],
+    parting[0].mix(parting[1], 0.3),
+    parting[1],
+    parting[1].mix(parting[2], 0.3),
+    parting[2],
+  ]
+  twice = Groom { ..once, partings: [parting, each(parting, parting.reversed(), finer)] }
   expect grown(twice, 300) == grown(once, 300)
 }
 

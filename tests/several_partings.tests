@@ -2,7 +2,9 @@
 import fur { Clump, Coat, Groom, Layer, Vector }
 import vectors { vec3 }
 import ../core/meshes { Tick, ball, on_square, square }
-import ./helpers { grown, guide, guide_numbers, is_across, line, root, whole_lines }
+import ./helpers {
+  crosses_closed_stretch, grown, guide, guide_numbers, is_across, line, root, whole_lines,
+}
 
 const clumps: List<Layer> = [:clump(Clump { count: 3 }), :clump(Clump { count: 11 })]
 
@@ -161,7 +163,11 @@ test "no strand borrows across any of several partings, or misses a guide in pla
   lines = whole_lines(partings)
   for strand in grown(groom, 40) {
     for number in guide_numbers(strand) {
-      expect not lines.any(parting => is_across(root(strand), roots[number], parting))
+      (from, to) = (root(strand), roots[number])
+      for parting in lines {
+        expect not is_across(from, to, parting)
+          or crosses_closed_stretch(from, to, parting, lines, _ => true)
+      }
     }
 
     is_any_in_sight = roots.any(at => partings.all(parting => {
