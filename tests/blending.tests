@@ -103,3 +103,17 @@ test "bad guides and settings are refused" {
     unguided_length: each(0.0, F64.nan()),
   }) fails :bad_unguided_length
 }
+
+test "a narrow row of triangles along a slab's edges keeps the grass within it upright" {
+  marks = [0.0, 0.0, 0.01, 0.99, 1.0, 1.0]
+  slab = sheet(5, 5, (u, v) => {
+    [x, y] = [u, v].map(share => marks[(5.0 * share).round().to_int_clamped(0, 5)])
+      else panic("there are two")
+    vec3(x, y, if 0.0 < u < 1.0 and 0.0 < v < 1.0 { 0.0 } else { -0.2 })
+  })
+
+  for strand in grown(Groom { mesh: slab, guides: [guide(0.5, 0.5)] }, 200) {
+    at = root(strand)
+    if 0.01 < at.x < 0.99 and 0.01 < at.y < 0.99 { expect is_near(reach(strand), up * 0.2) }
+  }
+}
