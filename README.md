@@ -65,6 +65,7 @@ A parting that closes off a region keeps no guide from its own region, whether i
 **A guide on a parting belongs to the side toward which its tip leans.** At a corner or a crossing each wedge is a side, and off an end is a third.
 - It's on the parting if it lands within four millionths of the mesh's size from it. If it then leans to neither side by over a fiftieth of its reach, and not off an end, it's refused.
 - On a curved mesh, facets move both the guide and the line, so there's more leeway: twice the facet's tilt from the smooth normals, times how far the guide and that span of the line were moved to lay them on the surface. That's nothing on flat ground, and **at most an eighth of the longest edge of the guide's triangle.** On a unit ball of 8,192 triangles, it's under 0.01. A guide that's farther off keeps the side where it lands. So does one that's only within this leeway and leans to neither side by over a twentieth.
+- A long span that ends beyond a rim can be laid farther off than that. On a scalp, give such a parting a point every 30 degrees or so.
 
 **Give a sheet just one side.** If two triangles have the same three corners and face opposite ways, the mesh is refused with `:two_sided(triangle)`, unless the density is zero all over both. Only such exact pairs are found. A back that's split into other triangles, or is a little way off the front, is accepted and can grow a wrong coat.
 

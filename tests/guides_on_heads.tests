@@ -2,7 +2,7 @@
 import fur { Groom, Mesh, Vector }
 import math { pi, tau }
 import vectors { vec3 }
-import ../core/meshes { Tick, ball, sheet, split_octahedron, turn }
+import ../core/meshes { Tick, ball, sheet, split_octahedron, turn, with_hole }
 import ./helpers { grown, guide, guide_numbers, line, root }
 
 // A great circle of the unit ball, in the plane that's square to `across`.
@@ -165,5 +165,66 @@ test "recombing a guide on a head's parting, within its side, changes only those
   groom.guides[0][1] = ring.lock(angle + 0.3, 0.4 * side)[1]
   for strand in grown(groom, 40) {
     if not guide_numbers(before[strand.rank]).has(0) { expect strand == before[strand.rank] }
+  }
+}
+
+test "so does recombing one at the crown, where the parting ends or turns a corner" (
+  layout: Layout,
+  has_corner: Bool,
+  pick: u8,
+) {
+  (ring, angle) = (layout.ring(), layout.angle())
+  (crown, along) = (ring.at(angle), ring.at(angle + pi / 2.0))
+
+  // Each lean is how far along the ring and across it. The corner turns across.
+  sides = if has_corner {
+    [((-1.0, 0.4), (-0.4, 1.0)), ((-1.0, -0.4), (0.4, 1.0)), ((1.0, 0.0), (0.0, -1.0))]
+  } else {
+    [((-1.0, 0.4), (1.0, 0.4)), ((-1.0, -0.4), (1.0, -0.4)), ((0.3, 0.0), (0.2, 0.0))]
+  }
+
+  (first, second) = sides[Int(pick) % 3]
+  tips = [first, second].map(((a, b)) => crown * 1.1 + (along * a + ring.across * b) * 0.2)
+  others = [-0.6, -0.2, 0.2, 0.6].map(aside => ring.lock(angle + 0.6, 0.1, aside))
+  var groom = layout.groom([[crown, tips[0]]] + others)
+  groom.partings = [[ring.at(angle - 1.0), crown]]
+  if has_corner { groom.partings[0].push(ring.lock(angle, 0.0, 1.0)[0]) }
+  groom.unguided_length = 0.1
+  before = grown(groom, 100)
+  groom.guides[0][1] = tips[1]
+  for strand in grown(groom, 100) {
+    if not guide_numbers(before[strand.rank]).has(0) { expect strand == before[strand.rank] }
+  }
+}
+
+test "a pair of guides takes its sides along a parting that overhangs a narrow scalp" (
+  layout: Layout,
+  narrowness: Tick,
+) {
+  (ring, turned) = (turned_ring(), 0.26 * F64(layout.spin))
+  squeeze = 0.3 * F64(narrowness) / 24.0
+  var mesh = layout.head.mesh()
+  for edit at in mesh.vertices {
+    at = vec3(
+      at.x * turned.cos() - at.y * turned.sin(),
+      at.x * turned.sin() + at.y * turned.cos(),
+      at.z,
+    )
+    at -= ring.across * (at.dot(ring.across) * squeeze)
+  }
+
+  // Longer spans can be laid beyond the leeway, as README.md says.
+  (spans, angle) = (5 + layout.more_points / 6, 0.6 + F64(layout.place) * 0.08)
+  groom = Groom {
+    mesh: with_hole(mesh, at => at.dot(ring.at(pi / 2.0)) < 0.3),
+    guides: [ring.lock(angle, -0.3), ring.lock(angle, 0.3)],
+    partings: [List.filled_by(spans + 1, k => ring.at(pi * F64(k) / F64(spans)))],
+    unguided_length: 0.1,
+  }
+
+  // The parting can cut a scrap off the jagged rim.
+  for strand in grown(groom, 40).filter(strand => root(strand).dot(ring.at(pi / 2.0)) > 0.5) {
+    aside = root(strand).dot(ring.across)
+    if aside.abs() > 0.04 { expect guide_numbers(strand) == [Int(aside > 0.0)] }
   }
 }
