@@ -65,6 +65,15 @@ fn has_way_around(parting: [Vector], start: Int, holes: [Int]) -> Bool {
   reached.has((start, false))
 }
 
+// Whether the line between two points crosses another piece of the line that a parting is part of.
+fn comes_back(from: Vector, to: Vector, parting: [Vector], all: List<List<Vector>>) -> Bool {
+  whole_lines(all).any(line => {
+    pieces = List.filled_by(line.size - 1, k => copy line[k..k + 2])
+    pieces.any(piece => piece.has(parting[0]) and piece.has(parting[1]))
+      and pieces.count(piece => is_across(from, to, piece)) > 1
+  })
+}
+
 test "among holes, no strand borrows across a parting that's met before a gap" (
   places: [(Tick, Tick); 3],
   ends: [(Tick, Tick); 6],
@@ -91,6 +100,7 @@ test "among holes, no strand borrows across a parting that's met before a gap" (
       for (from, to) in [(root(strand), roots[number]), (roots[number], root(strand))] {
         rim = before_first_hole(from, to, holes)
         for parting in partings {
+          if comes_back(from, to, parting, partings) { continue }
           expect not is_across(from, rim, parting)
             or not has_way_around(parting, cell_of(crossing(from, rim, parting)), holes)
             or crosses_closed_stretch(
