@@ -1,6 +1,8 @@
 # Notes
 
 ## Open questions
+- **Should a loose end that sticks out of a closed region keep a guide from the rest of its own?** It does, since it's an open parting there and rule 1 comes first. So strokes that overshoot each other can leave strands behind their ends unguided.
+- **Is the slot between two legs of a flat sheet a hole?** It's taken as one, so the straight way leaps it and decides. A parting from the crotch up then doesn't keep the legs apart, though the way around its end usually makes the other guide too far to count.
 
 ## Rules that always hold
 1. A strand never borrows from a guide across a parting, whether by blending or by joining a clump.
@@ -13,12 +15,13 @@
 8. A parting that's drawn in pieces parts the coat as the whole line does.
 
 ## Other rules
-- A guide that has to be moved to the side toward which it leans is attached by up to the parting's leeway from where it landed, so a strand at its drawn root may blend a little of other guides.
+- A guide that lands on the wrong side of a curved mesh's parting is moved by the parting's leeway, which README.md describes. If two partings run side by side within that, it counts as on both.
 - A piece of a parting that goes straight back over another doesn't continue it, so a parting that's given twice parts the coat as it does once.
 - A way that crosses a wiggle in a parting and comes back isn't across, provided that some detour meets no parting. A seam can show past a parting's end.
+- Where the surface curves, two guides' shadows can overlap just past a parting's end, and a strand there then needs a guide of its own.
 - The straight way carries on beyond a hole, where a parting that's drawn over the hole doesn't count.
 - A parting along the crest of a ridge keeps apart the ground on its two sides, however tall the ridge is, even if the shortest way goes around it.
-- A parting that ends within another's leeway, which README.md describes, is carried on to meet it. One that overshoots by about that much has no loose end.
+- A parting that ends within another's leeway is carried on to meet it. One that overshoots by about that much has no loose end.
 - A parting that has a loose end in a guide's region still counts where it runs through another region, or along one that's narrower than an eighth of its length. So a ring on an open parting, or a second stroke that weaves over it, is no window.
 - The part of a parting that overhangs a border or a hole is ignored. A parting that stops short of a border leaves a way past.
 - A root that no guide reaches fails the growing, unless `unguided_length` is set. One scrap is enough, such as a triangle that's joined only by a corner, or a strip between a parting and a rim.

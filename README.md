@@ -57,8 +57,8 @@ The demo draws five heads of hair and a lawn:
 | `unguided_length` | Lets a strand that no guide reaches stand upright at this length. Without it, growing that strand fails with `:unguided(triangle)`. |
 
 **A guide is across a parting** if the way from the strand's root to it ends on the parting's other side. So guides mix again past a parting's end.
-- Where the straight way over the surface is short and direct, that's the way that counts. It's short if it's at most twice as long as the gap between its ends. It's direct unless the surface twists by over 30 degrees between them, and a shorter way meets no parting.
-- Otherwise, as between two legs, it's the shortest way over the surface, with partings ignored. **That's found through 1,024 scattered points, so it's only as exact as their spacing,** which is about a thirtieth of the width of a square of the same area. Strands that near the edge of a parting's shadow may go either way, and a parting that's shorter than the spacing may be missed.
+- Where the straight way over the surface is short and direct, that's the way that counts. It's short if it's at most twice as long as the gap between its ends. It stops being direct only if the surface twists by over 30 degrees between them and there's also a shorter way that meets no parting.
+- Otherwise, as between two legs, it's the shortest way over the surface, with partings ignored. **That's found through 1,024 scattered points, so it's only as exact as their spacing,** which is about a thirtieth of the width of a square of the same area. A strand that's within that distance of the edge of a parting's shadow may go either way, and a shorter parting may be missed.
 
 A parting that closes off a region keeps no guide from its own region, whether it does so alone or with others, as two rings on a doughnut do. A loose end that sticks out into the region still does.
 
@@ -82,14 +82,14 @@ A parting that closes off a region keeps no guide from its own region, whether i
 
 A strand blends up to four of the guides that are nearest over the surface. A guide at distance d weighs (1/d − 1/f)², where f is the distance of the fifth nearest, or four times that of the nearest if that's less. Each guide's shape is carried along the surface to the root, so hair that lies flat at a guide lies flat all around a limb. Joining a clump adds its leader's guides. Strands aren't tested for collisions with the surface or each other.
 
-On four cores, 100,000 curled, clumped and trimmed strands from 12 guides take about 0.6 s on 10,000 triangles, 1.5 s on 100,000 and 9 s on a million. A very knobbly surface takes three times as long, and more guides make it faster. bench/main.stet measures these. A density picture costs about 450 bytes for each pixel that differs from its neighbors, so a smooth one of 4096 by 4096 takes 8 GB and 11 s. Scale it down first.
+On four cores, 100,000 curled, clumped and trimmed strands from 12 guides take about 0.6 s on 10,000 triangles, 1.5 s on 100,000 and 9 s on a million. A very knobbly surface takes three times as long, and more guides make it faster. bench/main.stet measures these. A density picture costs about 450 bytes for each pixel that differs from its neighbors, so a smooth one of 4096 by 4096 takes 8 GB and 11 s. Scale it down first. Partings cost little unless hundreds of them cross: 1,000 that all run over the same two triangles take 7 s and 1.6 GB.
 
 ## What's proved, and what's tested
 The proofs cover calls that return, so they don't rule out a panic or a hang. The main claims are in proved.stet.
 
 | Proved | Where the proof stops |
 |-|-|
-| **Partings.** Every guide that a strand records, from blending or from a clump, is joined to its root by a chain of straight ways that meet no parting. And if the straight way from the root arrives at the guide, it meets no parting or doesn't end on the other side of one. Where it has to leap a hole, that's proved only for partings that don't divide the surface. | The geometry is only tested: laying a parting on the surface, finding whether it divides the surface, attaching a guide, walking the straight way, and finding where it crosses a parting. So is the judging of a way that never arrives. |
+| **Partings.** Every guide that a strand records, from blending or from a clump, is joined to its root by a chain of straight ways that meet no parting. And if the straight way from the root is short, and the surface twists by at most 30 degrees between its ends, it meets no parting or doesn't end on the other side of one. Stretches that were found to close off a region are left out of that. Where the way has to leap a hole, so are partings that divide the surface. | The geometry is only tested: joining pieces, laying a parting on the surface, finding what divides the surface or closes off a region, attaching a guide, walking the straight way, and finding where it crosses a parting. So is the judging of a way that's long, twisted or never arrives, as between two legs. |
 | **Fewer strands.** Asking for fewer gives exactly the first part of the longer list, and succeeds if that did, even from another coat of the same groom. `strand(rank)` is the same strand as in the list. | It assumes that work on several cores gives a plain loop's result. A test compares 100,000 strands. |
 | **Length.** Grooms that differ only in their clumps and curls, before or after any trims, give each strand the same root and the same segment lengths. Each returned point is one such length from the last, along a vector whose squared length is within 1e-14 of 1. Measuring between the two points gives that length to within 1e-10. | That last bound is for coordinates within 1,000 of the origin, and segments from 1e-9 to 1,000 long. |
 | **Roots.** A strand starts exactly at the spot that its triangle and weights record. The triangle is one of the mesh's. To within 1e-11, each weight is from 0 to 1 and they add up to 1. | The arithmetic that turns the weights into a point is only tested. |
@@ -97,7 +97,9 @@ The proofs cover calls that return, so they don't rule out a panic or a hang. Th
 | With `unguided_length` set, growing doesn't fail. | |
 
 Only tested:
-- The parting rule is compared with plain geometry for generated partings: several at once on flat ground, among holes and on a ball, one that divides hills with holes, and one of a few points over a scalp or a mound. Partings that cross, meet or continue each other, and folds, fins and cracks, are tried by example.
+- The parting rule is compared with plain geometry for generated partings: several at once on flat ground, among holes and on a ball, one that divides hills with holes, and one of a few points over a scalp or a mound. Folds, fins and cracks are tried by example.
+- A line in pieces parts the coat as the whole line does. Each region that partings close off together keeps its own guide, on flat ground and on a doughnut. Each of two legs follows its own guide, wherever that is.
+- A guide on the drawn parting takes the side toward which it leans, on flat ground and on generated heads.
 - A guide that's in plain sight, or behind a hole, a bend or a jagged rim, does reach the strand. NOTES.md says where it may not.
 - A strand records every guide that shaped it, so recombing another leaves it alone, unless that one is on a parting and changes sides. That's tried along partings, and at their ends, corners and crossings.
 - The weights match a plain model, shapes follow the surface, and clumps, curls and trims look as they're described above. Slivers in the mesh don't change the coat, and a clump doesn't take rising grass below flat ground.

@@ -58,7 +58,7 @@ fn Ground.meets_parting(self, step: Step) -> Bool {
 }
 
 // What the parting rule allows: the straight way from the root to the guide meets no parting. Or
-// else some detour meets none, and the straight way doesn't end on the other side of one.
+// else some detour meets none, and a short, untwisted straight way doesn't end across one.
 pub spec fn Ground.may_borrow(self, root: Site, guide: Site) -> Bool {
   @is_clear(root, guide) or (@has_detour(guide, root) and not @ends_across(root, guide))
 }
@@ -124,8 +124,8 @@ pub proof fn staying_is_a_detour(ground: Ground, site: Site) {
   prove ground.is_detour(Route { stops: [site] }, site, site)
 }
 
-// Whether the straight way is short and direct, and ends on the other side of a parting. One that
-// has to leap a gap is judged only against the partings that have a way around them.
+// Whether the straight way is short and untwisted, and ends on the other side of a parting. One
+// that has to leap a gap is judged only against the partings that have a way around them.
 pub spec fn Ground.ends_across(self, start: Site, goal: Site) -> Bool {
   if @cuts.all(in_triangle => in_triangle.is_empty()) { return false }
   if is_twisted(start, goal) { return false }
