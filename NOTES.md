@@ -1,20 +1,24 @@
 # Notes
 
 ## Open questions
-- **Should a loose end that sticks out of a closed region keep a guide from the rest of its own?** It does, since it's an open parting there and rule 1 comes first. So strokes that overshoot each other can leave strands behind their ends unguided.
-- **Is the slot between two legs of a flat sheet a hole?** It's taken as one, so the straight way leaps it and decides. A parting from the crotch up then doesn't keep the legs apart, though the way around its end usually makes the other guide too far to count.
+None.
 
 ## Rules that always hold
 1. A strand never borrows from a guide across a parting, whether by blending or by joining a clump.
-2. Asking for fewer strands gives exactly the first part of the longer list.
+2. Asking for fewer strands gives exactly the first part of the longer list, whether or not they're kept out.
 3. Clumping and curling keep each strand's length, within rounding.
 4. A strand starts on the triangle that it records, and no layer moves its root.
 5. A strand records every guide that shaped it: recombing any other guide leaves it as it was, unless that guide is rooted on a parting and changes sides. At a parting's end, leaning off the end is a third side. At a corner or a crossing, each wedge is a side.
 6. Nothing grows where the density map is zero.
 7. The same input and seed always give the same coat.
 8. A parting that's drawn in pieces parts the coat as the whole line does.
+9. When strands are kept out, none goes in, unless it's marked as blocked. To go in is to pass through a triangle of the mesh or an obstacle from front to back, or to leave the root toward the back of its own triangle.
+10. Keeping a strand out never changes its root, its segment lengths or its guides.
+11. A strand that doesn't go in and keeps the gap, and one that's blocked, are exactly as the layers left them.
 
 ## Other rules
+- A loose end that sticks out of a closed region still parts that region. So strokes that overshoot each other can leave strands behind their ends unguided.
+- The slot between two legs of a flat sheet is a hole, so the straight way leaps it and decides. A parting from the crotch up doesn't keep the legs apart, though the way around its end usually makes the other guide too far to count.
 - A guide that lands on the wrong side of a curved mesh's parting is moved by the parting's leeway, which README.md describes. If two partings run side by side within that, it counts as on both.
 - A piece of a parting that goes straight back over another doesn't continue it, so a parting that's given twice parts the coat as it does once.
 - A way that crosses a wiggle in a parting and comes back isn't across, provided that some detour meets no parting. A seam can show past a parting's end.
