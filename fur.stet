@@ -13,6 +13,7 @@ import ./core/density
 import ./core/ground { Ground }
 import ./core/guides { Blend, Guides, is_attached }
 import ./core/image
+import ./core/keeping_out { Keeper }
 import ./core/layers { Layers, after_cuts, seeded, trims_in }
 import ./core/mirrors { first_mirror }
 import ./core/problem { is_length }
@@ -29,6 +30,7 @@ pub type Layer = layers.Layer
 pub type Clump = clumping.Clump
 pub type Curl = curling.Curl
 pub type Trim = trimming.Trim
+pub type KeepOut = keeping_out.KeepOut
 pub type Influence = guides.Influence
 pub type Problem = problem.Problem
 
@@ -48,6 +50,8 @@ pub data Groom {
   // If this is set, a strand that no guide reaches stands upright at this length. Otherwise,
   // growing it fails.
   unguided_length: F64? = none,
+  // If this is set, strands are turned aside by the mesh and any obstacles, after the layers.
+  keep_out: KeepOut? = none,
 }
 
 pub data Strand {
@@ -59,6 +63,8 @@ pub data Strand {
   points: List<Vector>,
   // The guides that shaped it, heaviest first. The weights add up to 1, unless there are none.
   guides: List<Influence>,
+  // No way was found to keep it from going in, so it's as the layers left it.
+  is_blocked: Bool = false,
 }
 
 // A groom that has been checked and made ready to grow. It stands for an endless list of strands.
@@ -69,6 +75,7 @@ pub type Coat {
   layers: Layers,
   segments: Size,
   unguided_length: F64?,
+  keeper: Keeper?,
 }
   claim @guides.suit(@ground)
 
@@ -121,7 +128,8 @@ pub fn Coat.new(groom: Groom) -> Coat fails Problem {
   roots = Roots.new(ground.surface, patches, groom.seed)
   guides = Guides.new(ground, groom.guides, segments)
   layers = Layers.new(groom.layers, groom.seed, ground, roots, guides)
-  Coat { ground, roots, guides, layers, segments, unguided_length: groom.unguided_length }
+  keeper = groom.keep_out.map(settings => Keeper.new(settings, ground.surface))
+  Coat { ground, roots, guides, layers, segments, unguided_length: groom.unguided_length, keeper }
 }
 
 // Grows the strands of ranks 0 to `count - 1`, on all cores. It fails only with `:unguided`.
@@ -167,12 +175,21 @@ fn Coat.sprout(self, rank: Size) -> Strand? {
   root = Site.new(@ground.surface, @roots.spot(@ground.surface, rank))
   var blend = try @unstyled(root)
   @layers.apply(edit blend, rank, root, @ground, @guides)
+  var is_blocked = false
+  if @keeper is some(keeper) {
+    match keeper.kept_out(blend.curve, root.spot.triangle) {
+      some(kept) => blend.curve = kept
+      none => is_blocked = true
+    }
+  }
+
   Strand {
     rank,
     triangle: root.spot.triangle,
     barycentric: root.spot.weights,
     points: blend.curve.points(),
     guides: blend.influences,
+    is_blocked,
   }
 }
 

@@ -20,6 +20,8 @@ pub type Problem =
   | bad_layer(Int)
   | bad_segments
   | bad_unguided_length
+  | bad_gap
+  | bad_obstacle(Int)
   // It holds the triangle of a root that no guide reaches.
   | unguided(Int)
 
@@ -41,6 +43,9 @@ pub Problem is Shown {
       :bad_layer(i) => "layer {i} has a setting that's out of range"
       :bad_segments => "a strand needs at least one segment"
       :bad_unguided_length => "unguided_length has to be over 0 and at most 1e60"
+      :bad_gap => "the gap has to be over 0 and at most 1e60"
+      :bad_obstacle(i) =>
+        "obstacle {i} names a missing vertex, or has a coordinate that isn't within 1e60 of 0"
       :unguided(i) => "no guide reaches a root on triangle {i}: add one, or set unguided_length"
     }
   }

@@ -100,7 +100,7 @@ fn is_sliver(face: [Vector; 3], mesh_size: F64) -> Bool {
   area_vector(face).length() <= length * max_width / 2.0
 }
 
-fn longest_edge(face: [Vector; 3]) -> F64 {
+pub fn longest_edge(face: [Vector; 3]) -> F64 {
   [a, b, c] = face
   max((b - a).length(), max((c - b).length(), (a - c).length()))
 }
@@ -186,7 +186,7 @@ fn is_collapsed(corners: [Int; 3]) -> Bool {
 }
 
 // Points along a triangle's normal, and is as long as its area.
-fn area_vector(points: [Vector; 3]) -> Vector {
+pub fn area_vector(points: [Vector; 3]) -> Vector {
   (points[1] - points[0]).cross(points[2] - points[0]) / 2.0
 }
 

@@ -1,0 +1,82 @@
+// The triangles that stop strands: the mesh's own, and then those of the obstacles.
+import extra/space { Bounds }
+import extra/space/bvh
+import extra/space/shapes { Ray }
+import ./problem { Problem, is_in_range }
+import ./surface { Mesh, Surface, Vector, area_vector, longest_edge, map_three }
+
+// Rounding moves a point by less than this fraction of its largest coordinate.
+const rounding = 1e-14
+
+// The normal is a unit vector that points to the front.
+pub data Face { corners: [Vector; 3], normal: Vector }
+
+fn Face.new(corners: [Vector; 3]) -> Face {
+  Face { corners, normal: area_vector(corners).normalize_or_zero() }
+}
+
+// How far a point is in front of the face's plane.
+pub fn Face.height(self, point: Vector) -> F64 { (point - @corners[0]).dot(@normal) }
+
+// How far off the face rounding can leave a point that was meant to be on it.
+fn Face.slack(self) -> F64 {
+  [a, b, c] = map_three(@corners, corner => corner.max_abs_component())
+  rounding * max(a, max(b, c))
+}
+
+// This is stricter than the surface's own test, since strands would slip through its slivers.
+fn Face.has_area(self) -> Bool {
+  2.0 * area_vector(@corners).length() > longest_edge(@corners) * @slack()
+}
+
+pub type Barriers { faces: List<Face>, tree: bvh.Tree }
+
+pub fn Barriers.new(surface: Surface, obstacles: [Mesh]) -> Barriers {
+  var faces = List.filled_by(surface.triangles.size, i => Face.new(surface.corners(i)))
+  for i, obstacle in obstacles {
+    if not is_sound(obstacle) { fail Problem.bad_obstacle(i) }
+    for corners in obstacle.triangles {
+      faces.push(Face.new(map_three(corners, vertex => obstacle.vertices[vertex])))
+    }
+  }
+
+  boxes = faces.map(face => {
+    if face.has_area() { Bounds.from_points(face.corners) } else { Bounds.empty() }
+  })
+
+  Barriers { faces, tree: bvh.new(boxes) }
+}
+
+fn is_sound(obstacle: Mesh) -> Bool {
+  obstacle.vertices.all(is_in_range)
+    and obstacle.triangles.all(corners => corners.all(i => 0 <= i < obstacle.vertices.size))
+}
+
+// Whether a strand that's rooted on this triangle of the mesh goes in anywhere.
+pub fn Barriers.is_entered_by(self, points: [Vector], triangle: Int) -> Bool {
+  any i in 1..points.size {
+    @entry(points[i - 1], points[i], if i == 1 { triangle } else { none }) is not none
+  }
+}
+
+// Returns the first face by which a segment goes in. If it starts at a strand's root, `rooted_on`
+// is that root's triangle.
+pub fn Barriers.entry(self, from: Vector, to: Vector, rooted_on: Int?) -> Face? {
+  step = to - from
+  triangle = rooted_on else return @first_met(from, to, face => step.dot(face.normal) < 0.0)
+  own = @faces[triangle]
+  if step.dot(own.normal) < 0.0 { return own }
+
+  // A strand doesn't pass through a face on which it starts, whichever side rounding puts it on.
+  @first_met(from, to, face => step.dot(face.normal) < 0.0 and face.height(from) > own.slack())
+}
+
+fn Barriers.first_met(self, from: Vector, to: Vector, counts: fn(Face) -> Bool) -> Face? {
+  ray = try Ray.new(from, to - from)
+  hit = try @tree.cast_ray(ray, 1.0, i => {
+    [a, b, c] = @faces[i].corners
+    if counts(@faces[i]) { ray.intersect_triangle(a, b, c) } else { none }
+  })
+
+  @faces[hit.item]
+}
