@@ -1,7 +1,7 @@
 // The triangles that stop strands: the mesh's own, and then those of the obstacles.
 import extra/space { Bounds }
 import extra/space/bvh
-import extra/space/shapes { Ray }
+import extra/space/shapes { Ray, closest_point_on_triangle }
 import ./problem { Problem, is_in_range }
 import ./surface { Mesh, Surface, Vector, area_vector, longest_edge, map_three }
 
@@ -79,4 +79,17 @@ fn Barriers.first_met(self, from: Vector, to: Vector, counts: fn(Face) -> Bool) 
   })
 
   @faces[hit.item]
+}
+
+// A face that's near a point, and the place on it that's nearest.
+pub data Contact { face: Face, place: Vector }
+
+// Returns the nearest face within `distance` of a point.
+pub fn Barriers.nearest(self, point: Vector, distance: F64) -> Contact? {
+  nearest = try @tree.nearest(point, distance, i => {
+    [a, b, c] = @faces[i].corners
+    closest_point_on_triangle(point, a, b, c)
+  })
+
+  Contact { face: @faces[nearest.item], place: nearest.point }
 }

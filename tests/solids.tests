@@ -1,8 +1,11 @@
 // Obstacles for the tests, and a plain model of going in that shares no code with the package.
-import fur { Groom, KeepOut, Mesh, Strand, Vector }
+import fur { Groom, KeepOut, Layer, Mesh, Strand, Vector }
 import vectors { vec3 }
+import extra/space
 import extra/space { Bounds }
 import extra/space/bvh
+import ../core/meshes { split_octahedron }
+import ./helpers { grown, root }
 
 pub fn kept_out(groom: Groom, obstacles: List<Mesh> = [], gap: F64 = 0.01) -> Groom {
   Groom { ..groom, keep_out: KeepOut { gap, obstacles } }
@@ -43,6 +46,34 @@ pub fn room() -> Mesh {
       [1, 5, 7],
     ],
   }
+}
+
+// The ticket's head, or a scalp that's combed in the same way.
+pub fn head(layers: List<Layer> = [], mesh: Mesh = split_octahedron(5)) -> Groom {
+  guides = List.filled_by(8, i => {
+    east = F64(45 * i).to_radians()
+    var points = List.filled_by(8, k => {
+      down = F64(20 + 10 * k).to_radians()
+      at = vec3(down.sin() * east.cos(), down.sin() * east.sin(), down.cos())
+      if k == 0 { at } else { at * 1.05 }
+    })
+
+    points.push(points[7] - vec3(0.0, 0.0, 1.3))
+    points
+  })
+
+  density = mesh.vertices.map(at => max(0.0, at.z - 0.4))
+  Groom { mesh, guides, density: :per_vertex(density), layers, segments: 48 }
+}
+
+pub fn shoulders() -> Mesh {
+  panel(vec3(-3.0, -3.0, -1.2), vec3(6.0, 0.0, 0.0), vec3(0.0, 6.0, 0.0))
+}
+
+// The angle at each point between the root and the tip.
+pub fn bends(strand: Strand) -> List<F64> {
+  at = strand.points
+  List.filled_by(at.size - 2, i => space.angle_between(at[i + 1] - at[i], at[i + 2] - at[i + 1]))
 }
 
 // Every triangle of a groom and its obstacles. The tree only saves trying those that are far off.
@@ -94,4 +125,71 @@ pub fn Scene.is_entered_by(self, strand: Strand) -> Bool {
   (points[1] - points[0]).dot(normal(@faces[strand.triangle])) < 0.0
     or @is_passed(points[0], points[1], 1e-12)
     or any i in 2..points.size { @is_passed(points[i - 1], points[i], -1e-300) }
+}
+
+fn distance(face: [Vector; 3], point: Vector) -> F64 {
+  if covers(face, point) { return height(face, point).abs() }
+  var least = F64.infinity()
+  for k in 0..3 {
+    (edge, offset) = (face[(k + 1) % 3] - face[k], point - face[k])
+    along = (offset.dot(edge) / edge.length_squared()).clamp(0.0, 1.0)
+    least = min(least, (offset - edge * along).length())
+  }
+
+  least
+}
+
+pub fn Scene.is_near(self, point: Vector, limit: F64) -> Bool {
+  @around([point], limit).any(face => distance(face, point) < limit)
+}
+
+// Whether each point that's over `start` along the strand keeps the gap, to within 1%.
+pub fn Scene.is_kept_off_by(self, strand: Strand, gap: F64, start: F64 = 0.0) -> Bool {
+  var along = 0.0
+  for i in 1..strand.points.size {
+    along += (strand.points[i] - strand.points[i - 1]).length()
+    if along > start and @is_near(strand.points[i], 0.99 * min(gap, along / 10.0)) { return false }
+  }
+
+  true
+}
+
+pub fn expect_only_bent(before: Strand, after: Strand) {
+  expect Strand { ..after, points: before.points, is_blocked: false } == before
+  expect root(after) == root(before) and after.points.size == before.points.size
+  for i in 1..after.points.size {
+    old_length = (before.points[i] - before.points[i - 1]).length()
+    expect ((after.points[i] - after.points[i - 1]).length() - old_length).abs() < 1e-13
+  }
+}
+
+// A groom's strands without keeping out, and with it.
+pub data Trial { scene: Scene, before: List<Strand>, after: List<Strand> }
+
+// Expects that none goes in, none is blocked, and each is only bent.
+pub fn tried(groom: Groom, count: Size = 2000) -> Trial {
+  trial = Trial {
+    scene: Scene.new(groom),
+    before: grown(Groom { ..groom, keep_out: none }, count),
+    after: grown(groom, count),
+  }
+
+  for strand in trial.after {
+    expect not strand.is_blocked and not trial.scene.is_entered_by(strand)
+    expect_only_bent(trial.before[strand.rank], strand)
+  }
+
+  trial
+}
+
+// Expects that every point keeps the gap, and that the strands that were fine are as they were.
+pub fn Trial.expect_gap(self, gap: F64 = 0.01) {
+  for rank, before in @before {
+    if @after[rank] == before {
+      expect @scene.is_kept_off_by(before, gap)
+    } else {
+      expect @scene.is_kept_off_by(@after[rank], gap)
+      expect @scene.is_entered_by(before) or not @scene.is_kept_off_by(before, gap)
+    }
+  }
 }

@@ -1,0 +1,95 @@
+// Finds a direction for one segment, as near as it can to the one that's wanted.
+//
+// Each try that fails gives a plane to stay in front of, and the next try heeds all of them. So a
+// wall takes one more try, a crease two and a corner three.
+import vectors { vec3 }
+import ./surface { Vector }
+
+const max_planes = 12
+
+// Where there's no room for the gap, it's narrowed by this factor until there is, but not below
+// this share of itself.
+const narrowing = 0.8
+const min_share = 1e-6
+
+// It's added to a vector that mustn't point exactly at a wall, and is square to no likely one.
+const skew: Vector = vec3(0.8e-3, 0.5e-3, 0.3e-3)
+
+// A plane from which a segment's end has to keep the gap. The segment starts `height` in front.
+pub data Plane { normal: Vector, height: F64 }
+
+// What's asked of a segment. If it can't have the `wanted` direction, it goes `onward` along what
+// it meets. The more squarely it meets that, the more it turns toward `aside`.
+pub data Wish { wanted: Vector, onward: Vector, aside: Vector, length: F64, gap: F64 }
+
+// A direction, and the gap that it keeps.
+pub data Course { direction: Vector, gap: F64 }
+
+// `objection` returns the plane of something that's in a course's way, or none if it will do.
+pub fn Wish.steer(self, objection: fn(Course) -> Plane?) -> Course? {
+  var course = Course { direction: @wanted, gap: @gap }, planes = List<Plane>()
+  while objection(course) is some(plane) {
+    if planes.size == max_planes { return none }
+    planes.push(plane)
+    course = try @widest_course(planes, course.gap)
+  }
+
+  course
+}
+
+fn Wish.widest_course(self, planes: [Plane], widest: F64) -> Course? {
+  var gap = widest
+  while gap > @gap * min_share {
+    if @best_direction(planes, gap) is some(direction) { return Course { direction, gap } }
+    gap *= narrowing
+  }
+
+  none
+}
+
+// Only directions that end just at the gap from one or two of the planes are considered, so that
+// the segment doesn't bounce off.
+fn Wish.best_direction(self, planes: [Plane], gap: F64) -> Vector? {
+  cones = planes.map(plane => Cone { axis: plane.normal, slope: (gap - plane.height) / @length })
+  var choices = List<Vector>()
+  for i, cone in cones {
+    if cone.slope.abs() > 1.0 { continue }
+    choices.push(cone.toward(@heading_along(cone.axis)))
+    for other in cones[..i] {
+      if cone.meeting(other) is some(both) { choices.extend(both) }
+    }
+  }
+
+  choices.retain(choice => cones.all(cone => choice.dot(cone.axis) >= cone.slope - 1e-12))
+  try choices.max_by(choice => choice.dot(@onward + @aside * 0.1))
+}
+
+// A unit vector along a plane.
+fn Wish.heading_along(self, normal: Vector) -> Vector {
+  lost = max(-@onward.dot(normal), 0.0)
+  aside = level(@aside + skew, normal).normalize_or_zero()
+  heading = level(@onward, normal) + aside * lost
+  if heading.length() > 1e-3 { return heading.normalize_or_zero() }
+  normal.unit_perpendicular() else panic("a normal isn't zero")
+}
+
+// The part of a vector that's square to a unit normal.
+pub fn level(vector: Vector, normal: Vector) -> Vector { vector - normal * vector.dot(normal) }
+
+// The unit vectors whose part along `axis` is `slope`.
+type Cone { axis: Vector, slope: F64 }
+
+fn Cone.toward(self, heading: Vector) -> Vector {
+  @axis * @slope + heading * (1.0 - @slope * @slope).sqrt()
+}
+
+// The two directions that are on both cones, if there are any.
+fn Cone.meeting(self, other: Cone) -> [Vector; 2]? {
+  along = try @axis.cross(other.axis).normalize()
+  across = along.cross(@axis)
+  sideways = (other.slope - @slope * @axis.dot(other.axis)) / across.dot(other.axis)
+  left = 1.0 - @slope * @slope - sideways * sideways
+  if not (left >= 0.0) { return none }
+  middle = @axis * @slope + across * sideways
+  [middle + along * left.sqrt(), middle - along * left.sqrt()]
+}
