@@ -1,4 +1,5 @@
 // The triangles that stop strands: the mesh's own, and then those of the obstacles.
+import vectors { vec3 }
 import extra/space { Bounds }
 import extra/space/bvh
 import extra/space/shapes { Ray, closest_point_on_triangle }
@@ -71,6 +72,12 @@ pub fn Barriers.entry(self, from: Vector, to: Vector, rooted_on: Int?) -> Face? 
   @first_met(from, to, face => step.dot(face.normal) < 0.0 and face.height(from) > own.slack())
 }
 
+// Whether a segment passes through a face from back to front. Leaving a face that it starts on
+// doesn't count.
+pub fn Barriers.is_left_by(self, from: Vector, to: Vector) -> Bool {
+  @first_met(from, to, face => face.height(from) < -face.slack()) is not none
+}
+
 fn Barriers.first_met(self, from: Vector, to: Vector, counts: fn(Face) -> Bool) -> Face? {
   ray = try Ray.new(from, to - from)
   hit = try @tree.cast_ray(ray, 1.0, i => {
@@ -84,11 +91,12 @@ fn Barriers.first_met(self, from: Vector, to: Vector, counts: fn(Face) -> Bool) 
 // A face that's near a point, and the place on it that's nearest.
 pub data Contact { face: Face, place: Vector }
 
-// Returns the nearest face within `distance` of a point.
-pub fn Barriers.nearest(self, point: Vector, distance: F64) -> Contact? {
+// Returns the nearest face that counts, within `distance` of a point.
+pub fn Barriers.nearest(self, point: Vector, distance: F64, counts: fn(Face) -> Bool) -> Contact? {
+  nowhere = vec3(1.0, 1.0, 1.0) * F64.infinity()
   nearest = try @tree.nearest(point, distance, i => {
     [a, b, c] = @faces[i].corners
-    closest_point_on_triangle(point, a, b, c)
+    if counts(@faces[i]) { closest_point_on_triangle(point, a, b, c) } else { nowhere }
   })
 
   Contact { face: @faces[nearest.item], place: nearest.point }

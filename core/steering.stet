@@ -15,8 +15,9 @@ const min_share = 1e-6
 // It's added to a vector that mustn't point exactly at a wall, and is square to no likely one.
 const skew: Vector = vec3(0.8e-3, 0.5e-3, 0.3e-3)
 
-// A plane from which a segment's end has to keep the gap. The segment starts `height` in front.
-pub data Plane { normal: Vector, height: F64 }
+// A plane from which a segment's end has to keep the gap. The segment starts `height` in front. It
+// may fall short of the gap if it rises by `max_slope` of its length.
+pub data Plane { normal: Vector, height: F64, max_slope: F64 = F64.infinity() }
 
 // What's asked of a segment. If it can't have the `wanted` direction, it goes `onward` along what
 // it meets. The more squarely it meets that, the more it turns toward `aside`.
@@ -50,7 +51,10 @@ fn Wish.widest_course(self, planes: [Plane], widest: F64) -> Course? {
 // Only directions that end just at the gap from one or two of the planes are considered, so that
 // the segment doesn't bounce off.
 fn Wish.best_direction(self, planes: [Plane], gap: F64) -> Vector? {
-  cones = planes.map(plane => Cone { axis: plane.normal, slope: (gap - plane.height) / @length })
+  cones = planes.map(plane => {
+    Cone { axis: plane.normal, slope: min((gap - plane.height) / @length, plane.max_slope) }
+  })
+
   var choices = List<Vector>()
   for i, cone in cones {
     if cone.slope.abs() > 1.0 { continue }

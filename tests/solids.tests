@@ -4,7 +4,7 @@ import vectors { vec3 }
 import extra/space
 import extra/space { Bounds }
 import extra/space/bvh
-import ../core/meshes { split_octahedron }
+import ../core/meshes { split_octahedron, with_hole }
 import ./helpers { grown, root }
 
 pub fn kept_out(groom: Groom, obstacles: List<Mesh> = [], gap: F64 = 0.01) -> Groom {
@@ -65,6 +65,9 @@ pub fn head(layers: List<Layer> = [], mesh: Mesh = split_octahedron(5)) -> Groom
   density = mesh.vertices.map(at => max(0.0, at.z - 0.4))
   Groom { mesh, guides, density: :per_vertex(density), layers, segments: 48 }
 }
+
+// The upper half of a coarse ball, which is sunk into the head by up to 0.015.
+pub fn scalp() -> Mesh { with_hole(split_octahedron(3), at => at.z < 0.0) }
 
 pub fn shoulders() -> Mesh {
   panel(vec3(-3.0, -3.0, -1.2), vec3(6.0, 0.0, 0.0), vec3(0.0, 6.0, 0.0))
