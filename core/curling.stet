@@ -12,11 +12,14 @@ internal fn Curl.is_valid(self) -> Bool {
   (@radius == 0.0 or is_length(@radius)) and is_length(@pitch)
 }
 
+// How much of a strand goes into one turn.
+internal fn Curl.turn_length(self) -> F64 { (tau * @radius).hypot(@pitch) }
+
 // `phase` is the fraction of a turn at which the helix starts.
 internal fn Curl.apply(self, edit curve: Curve, phase: F64) {
   claim is_only_bent(old curve, curve)
 
-  turn_length = (tau * @radius).hypot(@pitch)
+  turn_length = @turn_length()
   var axis = curve.segments[0].direction, distance = 0.0
   var side = axis.unit_perpendicular() else panic("a direction isn't zero")
   for edit segment in curve.segments {

@@ -1,36 +1,44 @@
 // Keeps strands out of the mesh and the obstacles, after all of the layers.
 import ./barriers { Barriers }
+import ./coils { Coil, Swerve }
 import ./curve { Curve }
 import ./problem { Problem, is_length }
 import ./progress { Progress }
 import ./steering { Course, Wish }
 import ./surface { Mesh, Surface, Vector }
 
+// A curl's axis starts to turn this many of its radii before it has to.
+const foresight = 2.5
+
 // Strands keep `gap` from the groom's mesh and from the obstacles, which grow nothing.
 pub data KeepOut { gap: F64, obstacles: List<Mesh> = [] }
 
 // A `KeepOut` that has been checked and made ready.
-pub type Keeper { gap: F64, barriers: Barriers }
+pub type Keeper { gap: F64, barriers: Barriers, turn_length: F64 }
 
-pub fn Keeper.new(settings: KeepOut, surface: Surface) -> Keeper {
+// `turn_length` is how much of a strand goes into one turn of its curl, or 0 if it has none.
+pub fn Keeper.new(settings: KeepOut, surface: Surface, turn_length: F64) -> Keeper {
   if not is_length(settings.gap) { fail Problem.bad_gap }
-  Keeper { gap: settings.gap, barriers: Barriers.new(surface, settings.obstacles) }
+  Keeper { gap: settings.gap, barriers: Barriers.new(surface, settings.obstacles), turn_length }
 }
 
 // Returns none if the strand is blocked. `triangle` is its root's.
 pub fn Keeper.kept_out(self, curve: Curve, triangle: Int) -> Curve? {
-  kept = if @first_fault(curve, triangle) is none { curve } else { try @bent(curve, triangle) }
+  kept = match @first_fault(curve, triangle) {
+    some(distance) => try @bent(curve, triangle, distance)
+    none => curve
+  }
 
   // Whatever the search came up with, this has the last word.
   if @barriers.is_entered_by(kept.points(), triangle) { none } else { kept }
 }
 
-// The first segment that goes in, or whose end doesn't keep the gap.
-fn Keeper.first_fault(self, curve: Curve, triangle: Int) -> Size? {
+// How far along a strand is the first segment that goes in, or whose end doesn't keep the gap.
+fn Keeper.first_fault(self, curve: Curve, triangle: Int) -> F64? {
   var progress = Progress.new(@barriers, curve, triangle)
-  for i, segment in curve.segments {
+  for segment in curve.segments {
     course = Course { direction: segment.direction, gap: progress.open_gap(@gap) }
-    if progress.objection(course) is not none { return i }
+    if progress.objection(course) is not none { return progress.distance }
     progress.advance(course)
   }
 
@@ -38,27 +46,49 @@ fn Keeper.first_fault(self, curve: Curve, triangle: Int) -> Size? {
 }
 
 // Each segment keeps its own direction if it can, wherever the earlier ones have taken it. So a
-// strand has its old shape again once it's past what turned it.
-fn Keeper.bent(self, curve: Curve, triangle: Int) -> Curve? {
-  var bent = curve, progress = Progress.new(@barriers, curve, triangle)
-  var turn = Vector.zero()
+// strand has its old shape again once it's past what turned it. A curl is first turned as a whole,
+// from one turn before the first fault, or it would be flattened.
+fn Keeper.bent(self, curve: Curve, triangle: Int, fault: F64) -> Curve? {
+  coil = Coil.new(curve, @turn_length)
   lean = curve.reach().normalize_or_zero()
+  var bent = curve, progress = Progress.new(@barriers, curve, triangle)
+  var of_axis = Swerve {}, of_segment = Swerve {}
   for edit segment in bent.segments {
-    wanted = segment.direction
+    aside = coil.axis(progress.distance) + lean * 0.2
+    if progress.distance + coil.turn_length >= fault {
+      of_axis = @axis_swerve(coil, progress, of_axis, aside)
+    }
 
-    // Carrying on as the last segment was turned keeps a strand from going to and fro in a hollow.
-    course = try Wish {
-      wanted,
-      onward: wanted + turn,
-      aside: wanted + lean * 0.2,
-      length: segment.length,
-      gap: progress.open_gap(@gap),
-    }.steer(course => progress.objection(course))
-
-    if course.direction != wanted { segment.aim(course.direction) }
-    turn = segment.direction - wanted
+    wanted = of_axis.apply(segment.direction)
+    wish = wish_after(of_segment, wanted, aside, segment.length, progress.open_gap(@gap))
+    course = try wish.steer(course => progress.objection(course))
+    if course.direction != segment.direction { segment.aim(course.direction) }
+    of_segment = Swerve { from: wanted, to: segment.direction }
     progress.advance(Course { ..course, direction: segment.direction })
   }
 
   bent
+}
+
+// Steers a curl's axis like a strand whose gap is wider by the curl's radius.
+fn Keeper.axis_swerve(self, coil: Coil, progress: Progress, last: Swerve, aside: Vector) -> Swerve {
+  (axis, spoke) = (coil.axis(progress.distance), coil.spoke(progress.distance))
+  radius = spoke.length()
+  if radius == 0.0 or axis == Vector.zero() { return Swerve {} }
+
+  // A curl that's pressed against something can have its axis inside that.
+  var center = progress.point + last.apply(spoke)
+  if @barriers.entry(progress.point, center, none) is not none { center = progress.point }
+
+  wish = wish_after(last, axis, aside, foresight * radius, progress.open_gap(@gap) + radius)
+  course = wish.steer(course => {
+    progress.objection_to_axis(center, center + course.direction * wish.length, course.gap)
+  }) else return last
+
+  Swerve { from: axis, to: course.direction }
+}
+
+// Going on as the last segment was turned keeps a strand from going to and fro in a hollow.
+fn wish_after(last: Swerve, wanted: Vector, aside: Vector, length: F64, gap: F64) -> Wish {
+  Wish { wanted, onward: wanted + (last.to - last.from), aside, length, gap }
 }

@@ -65,6 +65,16 @@ pub fn Progress.objection(self, course: Course) -> Plane? {
   @plane_of(slow.face, true)
 }
 
+// Like `objection`, for the axis of a curl. It runs from `center` to `to`, and passes any back.
+pub fn Progress.objection_to_axis(self, center: Vector, to: Vector, gap: F64) -> Plane? {
+  if @barriers.entry(center, to, none) is some(face) {
+    return Plane { normal: face.normal, height: face.height(center) }
+  }
+
+  contact = try @barriers.nearest(to, gap * enough, face => not is_behind(face, to, gap))
+  plane_between(contact, center, to, gap)
+}
+
 fn Progress.plane_of(self, face: Face, is_coming_out: Bool) -> Plane {
   max_slope = if is_coming_out { way_out_slope } else { F64.infinity() }
   Plane { normal: face.normal, height: face.height(@point), max_slope }

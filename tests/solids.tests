@@ -1,5 +1,5 @@
 // Obstacles for the tests, and a plain model of going in that shares no code with the package.
-import fur { Groom, KeepOut, Layer, Mesh, Strand, Vector }
+import fur { Clump, Curl, Groom, KeepOut, Layer, Mesh, Strand, Vector }
 import vectors { vec3 }
 import extra/space
 import extra/space { Bounds }
@@ -68,6 +68,13 @@ pub fn head(layers: List<Layer> = [], mesh: Mesh = split_octahedron(5)) -> Groom
 
 // The upper half of a coarse ball, which is sunk into the head by up to 0.015.
 pub fn scalp() -> Mesh { with_hole(split_octahedron(3), at => at.z < 0.0) }
+
+pub fn ringlets() -> List<Layer> {
+  [
+    :curl(Curl { radius: 0.06, pitch: 0.25 }),
+    :clump(Clump { count: 100, strength: 0.85, taper: 0.25 }),
+  ]
+}
 
 pub fn shoulders() -> Mesh {
   panel(vec3(-3.0, -3.0, -1.2), vec3(6.0, 0.0, 0.0), vec3(0.0, 6.0, 0.0))

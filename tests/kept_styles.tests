@@ -1,0 +1,70 @@
+// Keeping strands out leaves curls round and clumps together.
+import fur { Coat, Curl, Groom, Mesh, Strand }
+import vectors { vec3 }
+import ../core/meshes { split_octahedron, square }
+import ./helpers { guide, length, tip, up }
+import ./solids { Trial, bends, head, kept_out, panel, ringlets, scalp, shoulders, tried }
+
+fn median(values: [F64]) -> F64 { values.sorted()[values.size / 2] }
+
+// At the median, how much of its bending a strand has kept.
+fn Trial.kept_bending(self) -> F64 {
+  median(@after.map(strand => bends(strand).sum() / bends(@before[strand.rank]).sum()))
+}
+
+// How far each strand's tip is from its leader's, which is the one whose tip was nearest before.
+fn Trial.spreads(self, strands: [Strand], leaders: Size) -> List<F64> {
+  @before[leaders..].map(strand => {
+    leader = @before[..leaders].find_min_by(each => (tip(each) - tip(strand)).length())
+      else panic("there are leaders")
+    (tip(strands[strand.rank]) - tip(strands[leader])).length()
+  })
+}
+
+test "cases 1 and 3: ringlets stay out of the head, and of a copy of it, in their style" {
+  set_time_limit(120s)
+  obstacles: List<Mesh> = if each(false, true) { [split_octahedron(5)] } else { [] }
+  groom = kept_out(head(ringlets()), obstacles)
+  trial = tried(groom)
+  expect trial.before.all(strand => trial.scene.is_entered_by(strand))
+  trial.expect_gap()
+  expect 0.85 < trial.kept_bending() < 1.15
+
+  near = trial.after.sum(strand => strand.points[1..].count(at => trial.scene.is_near(at, 0.02)))
+  expect near < 2000 * 48 / 2
+  expect (median(trial.spreads(trial.before, 100)) - 0.046).abs() < 0.001
+  expect median(trial.spreads(trial.after, 100)) < 0.08
+
+  coat = Coat.new(groom)
+  expect coat.grow(300) == trial.after[..300] and coat.strand(1234) == trial.after[1234]
+}
+
+test "case 3: ringlets on a sunken scalp come out of the head, and stay out" {
+  set_time_limit(120s)
+  trial = tried(kept_out(head(ringlets(), scalp()), [split_octahedron(5)], 0.02))
+  for strand in trial.after {
+    expect trial.scene.is_kept_off_by(strand, 0.02, 0.3)
+    for i, point in strand.points {
+      expect length(strand) * F64(i) / 48.0 <= 0.3 or point.length() > 0.998
+    }
+  }
+}
+
+test "a curl that meets a ceiling lies along it, and is still round" {
+  groom = Groom {
+    mesh: square(1),
+    guides: [guide(0.5, 0.5, vec3(each(0.0, 0.3, 2.0), 0.0, 3.0))],
+    layers: [:curl(Curl { radius: 0.06, pitch: each(0.1, 0.25, 0.6) })],
+    segments: 80,
+  }
+
+  ceiling = panel(vec3(-5.0, -5.0, 0.3), vec3(0.0, 10.0, 0.0), vec3(10.0, 0.0, 0.0))
+  trial = tried(kept_out(groom, [ceiling]), 30)
+  trial.expect_gap()
+  expect 0.9 < trial.kept_bending() < 1.1
+  for strand in trial.after {
+    heights = strand.points[60..].map(point => point.z).sorted()
+    (lowest, highest) = (heights[0], heights[heights.size - 1])
+    expect highest > 0.27 and 0.1 < highest - lowest < 0.14
+  }
+}
