@@ -36,6 +36,7 @@ pub fn Clumps.apply(self, edit blend: Blend, root: Site, ground: Ground, guides:
 
   if @settings.strength == 0.0 { return }
   leader = @leaders[@nearest_joinable(blend, root, ground, guides) else return]
+  blend.lead = leader.blend.lead
   if leader.root.spot == root.spot { return }
 
   @settings.bend(edit blend.curve, leader.blend.curve, root.normal)

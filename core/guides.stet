@@ -21,7 +21,8 @@ pub type Guides { shapes: List<Shape>, anchors: Anchors, relays: Relays }
 // A guide's part in shaping a strand. `guide` is its position in the caller's list.
 pub data Influence { guide: Int, weight: F64 }
 
-pub data Blend { curve: Curve, influences: List<Influence> }
+// In a clump, `lead` is the curve that all of its strands follow.
+pub data Blend { curve: Curve, influences: List<Influence>, lead: Frozen<Curve>? = none }
 
 // Whether these guides were laid out on this ground.
 pub spec fn Guides.suit(self, ground: Ground) -> Bool { @relays.suit(ground, @anchors.sites) }

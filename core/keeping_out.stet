@@ -22,10 +22,11 @@ pub fn Keeper.new(settings: KeepOut, surface: Surface, turn_length: F64) -> Keep
   Keeper { gap: settings.gap, barriers: Barriers.new(surface, settings.obstacles), turn_length }
 }
 
-// Returns none if the strand is blocked. `triangle` is its root's.
-pub fn Keeper.kept_out(self, curve: Curve, triangle: Int) -> Curve? {
+// Returns none if the strand is blocked. `triangle` is its root's. Where it meets something head
+// on, it turns the way that `lead` would, so that a clump turns as one.
+pub fn Keeper.kept_out(self, curve: Curve, triangle: Int, lead: Curve) -> Curve? {
   kept = match @first_fault(curve, triangle) {
-    some(distance) => try @bent(curve, triangle, distance)
+    some(distance) => try @bent(curve, triangle, lead, distance)
     none => curve
   }
 
@@ -48,13 +49,14 @@ fn Keeper.first_fault(self, curve: Curve, triangle: Int) -> F64? {
 // Each segment keeps its own direction if it can, wherever the earlier ones have taken it. So a
 // strand has its old shape again once it's past what turned it. A curl is first turned as a whole,
 // from one turn before the first fault, or it would be flattened.
-fn Keeper.bent(self, curve: Curve, triangle: Int, fault: F64) -> Curve? {
+fn Keeper.bent(self, curve: Curve, triangle: Int, lead: Curve, fault: F64) -> Curve? {
   coil = Coil.new(curve, @turn_length)
-  lean = curve.reach().normalize_or_zero()
+  lead_coil = Coil.new(lead, @turn_length)
+  lean = lead.reach().normalize_or_zero()
   var bent = curve, progress = Progress.new(@barriers, curve, triangle)
   var of_axis = Swerve {}, of_segment = Swerve {}
   for edit segment in bent.segments {
-    aside = coil.axis(progress.distance) + lean * 0.2
+    aside = lead_coil.axis(progress.distance) + lean * 0.2
     if progress.distance + coil.turn_length >= fault {
       of_axis = @axis_swerve(coil, progress, of_axis, aside)
     }

@@ -123,6 +123,9 @@ fn Layers.leader(self, rank: Size, ground: Ground, roots: Roots, guides: Guides)
   root = Site.new(ground.surface, roots.spot(ground.surface, rank))
   var blend = try guides.blend(ground, root)
   @apply(edit blend, rank, root, ground, guides)
+
+  // A small clump in a large one follows the large one's lead.
+  if blend.lead is none { blend.lead = Frozen.of(blend.curve) }
   Leader { root, blend }
 }
 

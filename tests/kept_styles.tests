@@ -1,5 +1,5 @@
 // Keeping strands out leaves curls round and clumps together.
-import fur { Coat, Curl, Groom, Mesh, Strand }
+import fur { Clump, Coat, Curl, Groom, Layer, Mesh, Strand }
 import vectors { vec3 }
 import ../core/meshes { split_octahedron, square }
 import ./helpers { guide, length, tip, up }
@@ -67,4 +67,23 @@ test "a curl that meets a ceiling lies along it, and is still round" {
     (lowest, highest) = (heights[0], heights[heights.size - 1])
     expect highest > 0.27 and 0.1 < highest - lowest < 0.14
   }
+}
+
+test "a clump that meets something head on turns as one" {
+  clump: Layer = :clump(Clump { count: 20, strength: 0.9, taper: each(0.25, 1.0) })
+  curl: Layer = :curl(Curl { radius: 0.03, pitch: 0.2 })
+  wisps: Layer = :clump(Clump { count: 60, strength: 0.5 })
+  layers: List<Layer> = each([clump], [curl, clump], [clump, curl], [clump, wisps])
+  groom = if each(false, true) {
+    kept_out(head(layers, split_octahedron(3)), [shoulders()])
+  } else {
+    grass = Groom { mesh: square(1), guides: [guide(0.5, 0.5, up * 1.5)], layers, segments: 48 }
+    kept_out(grass, [panel(vec3(-5.0, -5.0, 0.8), vec3(0.0, 10.0, 0.0), vec3(10.0, 0.0, 0.0))])
+  }
+
+  trial = tried(groom, 200)
+  trial.expect_gap()
+
+  // If each strand chose for itself, the grass's tips would be 0.5 or more apart.
+  expect median(trial.spreads(trial.after, 20)) < median(trial.spreads(trial.before, 20)) + 0.06
 }
