@@ -4,7 +4,7 @@ import ./coils { Coil, Swerve }
 import ./curve { Curve }
 import ./problem { Problem, is_length }
 import ./progress { Progress }
-import ./steering { Course, Wish }
+import ./steering { Course, Wish, min_share }
 import ./surface { Mesh, Surface, Vector }
 
 // A curl's axis starts to turn this many of its radii before it has to.
@@ -54,7 +54,7 @@ fn Keeper.bent(self, curve: Curve, triangle: Int, lead: Curve, fault: F64) -> Cu
   lead_coil = Coil.new(lead, @turn_length)
   lean = lead.reach().normalize_or_zero()
   var bent = curve, progress = Progress.new(@barriers, curve, triangle)
-  var of_axis = Swerve {}, of_segment = Swerve {}
+  var of_axis = Swerve {}, of_segment = Swerve {}, is_cramped = false
   for edit segment in bent.segments {
     aside = lead_coil.axis(progress.distance) + lean * 0.2
     if progress.distance + coil.turn_length >= fault {
@@ -63,13 +63,23 @@ fn Keeper.bent(self, curve: Curve, triangle: Int, lead: Curve, fault: F64) -> Cu
 
     wanted = of_axis.apply(segment.direction)
     wish = wish_after(of_segment, wanted, aside, segment.length, progress.open_gap(@gap))
-    course = try wish.steer(course => progress.objection(course))
+    course = try next_course(wish, progress, is_cramped)
+    is_cramped = course.gap < wish.gap
     if course.direction != segment.direction { segment.aim(course.direction) }
     of_segment = Swerve { from: wanted, to: segment.direction }
     progress.advance(Course { ..course, direction: segment.direction })
   }
 
   bent
+}
+
+// A strand that's already cramped doesn't look all around for room again, which would be slow.
+fn next_course(wish: Wish, progress: Progress, is_cramped: Bool) -> Course? {
+  steered = wish.steer(course => progress.objection(course))
+  if steered is some(found) and (found.gap == wish.gap or is_cramped) { return found }
+  wish.sweep(wish.gap, course => progress.objection(course))
+    else steered
+    else wish.sweep(wish.gap * min_share, course => progress.objection(course))
 }
 
 // Steers a curl's axis like a strand whose gap is wider by the curl's radius.

@@ -1,16 +1,19 @@
 // Finds a direction for one segment, as near as it can to the one that's wanted.
 //
 // Each try that fails gives a plane to stay in front of, and the next try heeds all of them. So a
-// wall takes one more try, a crease two and a corner three.
+// wall takes one more try, a crease two and a corner three. Planes can hide a way between things,
+// so the last resort is to try directions all around.
+import math { pi }
 import vectors { vec3 }
 import ./surface { Vector }
 
-const max_planes = 12
+const max_planes = 24
+const swept_directions = 256
 
 // Where there's no room for the gap, it's narrowed by this factor until there is, but not below
 // this share of itself.
 const narrowing = 0.8
-const min_share = 1e-6
+pub const min_share = 1e-6
 
 // It's added to a vector that mustn't point exactly at a wall, and is square to no likely one.
 const skew: Vector = vec3(0.8e-3, 0.5e-3, 0.3e-3)
@@ -36,6 +39,25 @@ pub fn Wish.steer(self, objection: fn(Course) -> Plane?) -> Course? {
   }
 
   course
+}
+
+// Like `steer`, but tries directions all around, from `onward` to its opposite.
+pub fn Wish.sweep(self, gap: F64, objection: fn(Course) -> Plane?) -> Course? {
+  axis = @onward.normalize() else @wanted
+  side = axis.unit_perpendicular() else panic("a direction isn't zero")
+  for i in 0..swept_directions {
+    // Turning by the golden angle spreads them evenly.
+    angle = F64(i) * pi * (3.0 - 5.0.sqrt())
+    cone = Cone { axis, slope: 1.0 - 2.0 * F64(i) / F64(swept_directions - 1) }
+    course = Course {
+      direction: cone.toward(side * angle.cos() + axis.cross(side) * angle.sin()),
+      gap,
+    }
+
+    if objection(course) is none { return course }
+  }
+
+  none
 }
 
 fn Wish.widest_course(self, planes: [Plane], widest: F64) -> Course? {

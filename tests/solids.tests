@@ -23,6 +23,10 @@ pub fn flipped(mesh: Mesh) -> Mesh {
   Mesh { ..mesh, triangles: mesh.triangles.map(([a, b, c]) => [a, c, b]) }
 }
 
+pub fn moved(mesh: Mesh, scale: F64, offset: Vector) -> Mesh {
+  Mesh { ..mesh, vertices: mesh.vertices.map(vertex => vertex * scale + offset) }
+}
+
 pub fn two_sided(mesh: Mesh) -> Mesh {
   Mesh { ..mesh, triangles: mesh.triangles + flipped(mesh).triangles }
 }

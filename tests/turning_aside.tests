@@ -3,7 +3,7 @@ import fur { Groom, Mesh }
 import vectors { vec3 }
 import ../core/meshes { sheet, square }
 import ./helpers { guide, length, reach, root, tip, up }
-import ./solids { bends, head, kept_out, panel, room, shoulders, tried, two_sided }
+import ./solids { bends, flipped, head, kept_out, panel, room, shoulders, tried, two_sided }
 
 test "case 2: long hair lies on the shoulders" {
   set_time_limit(120s)
@@ -51,15 +51,17 @@ test "two long segments fit in a room, though the second may have no room for it
   _ = tried(kept_out(Groom { mesh: room(), guides: [], unguided_length: 2.0, segments: 2 }))
 }
 
+// It carries the square on, or strands would find room over its rim.
+fn floor() -> Mesh { flipped(ceiling(0.0)) }
+
 fn ceiling(height: F64) -> Mesh {
   panel(vec3(-2.0, -2.0, height), vec3(0.0, 5.0, 0.0), vec3(5.0, 0.0, 0.0))
 }
 
 test "a strand that meets something head on turns once, and runs straight along it" {
   (comb, level) = each((up, 0.29), (-up, 0.01))
-  groom = Groom { mesh: sheet(1, 1, (x, y) => vec3(x, y, 0.0)), guides: [guide(0.5, 0.5, comb)] }
-  floor = panel(vec3(-2.0, -2.0, 0.0), vec3(5.0, 0.0, 0.0), vec3(0.0, 5.0, 0.0))
-  trial = tried(kept_out(groom, [ceiling(0.3), floor]), 50)
+  groom = Groom { mesh: square(1), guides: [guide(0.5, 0.5, comb)] }
+  trial = tried(kept_out(groom, [ceiling(0.3), floor()]), 50)
   trial.expect_gap()
   for strand in trial.after {
     expect strand.points[5..].all(point => (point.z - level).abs() < 1e-9)
@@ -89,8 +91,7 @@ test "a guide that lies exactly on a slope is lifted off it" {
 test "where there's no room for the gap, a strand runs down the middle" {
   height = each(0.015, 0.001)
   groom = Groom { mesh: square(4), guides: [guide(0.5, 0.5, vec3(0.2, 0.0, 0.1))] }
-  for strand in tried(kept_out(groom, [ceiling(height)]), 100).after {
-    if root(strand).x > 0.7 { continue }
+  for strand in tried(kept_out(groom, [ceiling(height), floor()]), 100).after {
     expect reach(strand).x > 0.2
     expect strand.points[5..].all(point => 0.39 * height < point.z < 0.61 * height)
   }
