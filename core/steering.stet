@@ -31,11 +31,11 @@ pub data Course { direction: Vector, gap: F64 }
 
 // `objection` returns the plane of something that's in a course's way, or none if it will do.
 pub fn Wish.steer(self, objection: fn(Course) -> Plane?) -> Course? {
-  var course = Course { direction: @wanted, gap: @gap }, planes = List<Plane>()
+  var course = Course { direction: @wanted, gap: @gap }, planes = List<Plane>(), share = 1.0
   while objection(course) is some(plane) {
     if planes.size == max_planes { return none }
     planes.push(plane)
-    course = try @widest_course(planes, course.gap)
+    course = try @widest_course(planes, edit share)
   }
 
   course
@@ -60,11 +60,12 @@ pub fn Wish.sweep(self, gap: F64, objection: fn(Course) -> Plane?) -> Course? {
   none
 }
 
-fn Wish.widest_course(self, planes: [Plane], widest: F64) -> Course? {
-  var gap = widest
-  while gap > @gap * min_share {
+// `share` is how much of the gap there may be room for.
+fn Wish.widest_course(self, planes: [Plane], edit share: F64) -> Course? {
+  while share > min_share {
+    gap = @gap * share
     if @best_direction(planes, gap) is some(direction) { return Course { direction, gap } }
-    gap *= narrowing
+    share *= narrowing
   }
 
   none

@@ -2,6 +2,7 @@
 import fur { Clump, Coat, Curl, Groom, Mesh, Trim, Vector }
 import vectors { vec3 }
 import ./helpers { length }
+import ./solids { kept_out, moved, room }
 
 type Small = Int where 0 <= it <= 2
 type Corner = Int where 0 <= it <= 5
@@ -67,4 +68,19 @@ test "the largest coordinates don't overflow" {
 
   coat = Coat.new(groom) catch :guide_on_parting(_) { return }
   for strand in coat.grow(20) { expect strand.points.all(at => at.is_finite()) }
+}
+
+test "the largest and smallest gaps and obstacles don't overflow" {
+  (size, far) = (each(1e60, 1.0, 1e-60), each(1e60, 1.0, 1e-60))
+  groom = Groom {
+    mesh: moved(room(), size, Vector.zero()),
+    guides: [],
+    layers: [:curl(Curl { radius: far / 20.0, pitch: far / 5.0 })],
+    unguided_length: far,
+  }
+
+  obstacle = moved(room(), each(1e60, 1e-60), Vector.zero())
+  for strand in Coat.new(kept_out(groom, [obstacle], each(1e60, 1.0, 5e-324))).grow(5) {
+    expect strand.points.all(at => at.is_finite())
+  }
 }

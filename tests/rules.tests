@@ -1,11 +1,12 @@
 // Tries the rules in NOTES.md on generated grooms.
-import fur { Clump, Coat, Curl, Groom, Layer, Trim, Vector }
+import fur { Clump, Coat, Curl, Groom, Layer, Mesh, Trim, Vector }
 import vectors { vec3 }
 import ../core/attaching { attachment }
 import ../core/ground { Ground }
 import ../core/meshes { Tick, ball, is_near, on_square, sheet, square, with_hole }
 import ../core/surface { Surface }
 import ./helpers { grown, guide, guide_numbers, is_across, length, line, root, up }
+import ./solids { Scene, expect_only_bent, kept_out, moved, shoulders }
 
 type Land = flat | hilly | holed | round
 type Styling = clump(Tick, Tick, Tick) | curl(Tick, Tick) | trim(Tick, Tick)
@@ -113,7 +114,10 @@ fn changes_sides(groom: Groom, before: [Vector], after: [Vector]) -> Bool {
 }
 
 test "recombing a guide changes only the strands that record it" (plan: Plan, pick: u8) {
-  var groom = plan.groom()
+  expect_recombing_is_recorded(plan.groom(), pick)
+}
+
+fn expect_recombing_is_recorded(take groom: Groom, pick: u8) {
   before = grown(groom, 40)
   number = Int(pick) % groom.guides.size
   start = groom.guides[number][0]
@@ -153,6 +157,85 @@ test "a coat is the same at any scale" {
   for strand in grown(scaled, 50) {
     for i, point in strand.points {
       expect is_near(point / scale, expected[strand.rank].points[i])
+    }
+  }
+}
+
+// A heap of triangles over the land, which may cross it and each other, or have no area.
+type Clutter { corners: [(Tick, Tick, Tick); 8], gap: Tick }
+
+fn Clutter.gap_length(self) -> F64 { 0.001 + fraction(@gap) * fraction(@gap) / 5.0 }
+
+fn Clutter.around(self, groom: Groom) -> Groom {
+  vertices = @corners.map(((x, y, z)) => on_square(x, y) + up * (fraction(z) - 0.26))
+  obstacles = [
+    Mesh { vertices, triangles: [[0, 1, 2], [2, 1, 3], [3, 4, 5]] },
+    Mesh { vertices, triangles: [[5, 6, 7], [7, 6, 5], [0, 4, 7]] },
+  ]
+
+  kept_out(groom, obstacles, @gap_length())
+}
+
+test "keeping out only bends, and leaves no strand going in unless it's blocked" (
+  plan: Plan,
+  clutter: Clutter,
+) {
+  groom = clutter.around(plan.groom())
+  scene = Scene.new(groom)
+  plain = grown(plan.groom(), 30)
+  for strand in grown(groom, 30) {
+    before = plain[strand.rank]
+    expect_only_bent(before, strand)
+    expect if strand.is_blocked {
+      strand.points == before.points
+    } else {
+      not scene.is_entered_by(strand)
+    }
+
+    if not scene.is_entered_by(before) {
+      expect not strand.is_blocked
+      if scene.is_kept_off_by(before, clutter.gap_length()) { expect strand == before }
+    }
+  }
+}
+
+test "fewer strands that are kept out are exactly the first part of more" (
+  plan: Plan,
+  clutter: Clutter,
+  fewer: Tick,
+) {
+  groom = clutter.around(plan.groom())
+  more = grown(groom, 30)
+  coat = Coat.new(groom)
+  expect coat.grow(fewer) == more[..fewer] and coat.strand(29) == more[29]
+}
+
+test "a strand that's kept out still records every guide that shaped it" (
+  plan: Plan,
+  clutter: Clutter,
+  pick: u8,
+) {
+  expect_recombing_is_recorded(clutter.around(plan.groom()), pick)
+}
+
+test "strands are kept out in the same way at any scale" {
+  scale = each(2.0.powi(-100), 2.0.powi(100))
+  coats = [1.0, scale].map(size => {
+    groom = Groom {
+      mesh: moved(ball(6), size, Vector.zero()),
+      guides: [[up * size, vec3(1.5, 0.2, -1.0) * size]],
+      layers: [:curl(Curl { radius: 0.06 * size, pitch: 0.25 * size })],
+      segments: 40,
+      unguided_length: size,
+    }
+
+    grown(kept_out(groom, [moved(shoulders(), size, Vector.zero())], 0.01 * size), 50)
+  })
+
+  for strand in coats[1] {
+    expect not strand.is_blocked
+    for i, point in strand.points {
+      expect is_near(point / scale, coats[0][strand.rank].points[i])
     }
   }
 }
