@@ -13,8 +13,9 @@ fn time(name: Str, groom: Groom) {
   ready = Clock.monotonic()
   grown = coat.grow(strands)
   end = Clock.monotonic()
+  blocked = grown.count(strand => strand.is_blocked)
   Console.print(
-    "{name}: ready in {(ready - start).ms()} ms, {grown.size} strands in {(end - ready).ms()} ms"
+    "{name}: ready in {(ready - start).ms()} ms, {grown.size} strands in {(end - ready).ms()} ms, {blocked} blocked"
   )
 }
 
@@ -51,6 +52,28 @@ fn noisy_lawn(pixels: Size) -> Groom {
   Groom { ..lawn, density: :image(Image { ..path, width: pixels, height: pixels, values }) }
 }
 
+// A dome on which the ends of the hair rest.
+fn shoulders(rows: Int) -> Mesh {
+  ball = shapes.ball(rows)
+  Mesh {
+    ..ball,
+    vertices: ball.vertices.map(at => at.times(vec3(3.0, 3.0, 1.0)) - vec3(0.0, 0.0, 1.2)),
+  }
+}
+
+// It faces the head, from less than two gaps away.
+fn cap(rows: Int) -> Mesh {
+  ball = shapes.ball(rows)
+  Mesh {
+    vertices: ball.vertices.map(at => at * 1.015),
+    triangles: ball.triangles.map(([a, b, c]) => [a, c, b]),
+  }
+}
+
+fn dressed(layers: List<Layer>, obstacle: Mesh) -> Groom {
+  grooms.kept_head(shapes.ball(158), layers, [obstacle])
+}
+
 fn main() {
   layers: List<Layer> = [
     :curl(Curl { radius: 0.06, pitch: 0.22 }),
@@ -61,6 +84,12 @@ fn main() {
   time("10,000 triangles, 12 guides", grooms.head(shapes.ball(50), layers))
   time("100,000 triangles, 12 guides", grooms.head(shapes.ball(158), layers))
   time("1,000,000 triangles, 12 guides", grooms.head(shapes.ball(500), layers))
+
+  time("10,000 triangles, kept out", grooms.kept_head(shapes.ball(50), layers))
+  time("100,000 triangles, kept out", grooms.kept_head(shapes.ball(158), layers))
+  time("1,000,000 triangles, kept out", grooms.kept_head(shapes.ball(500), layers))
+  time("100,000 triangles, kept out of 100,000 more", dressed(layers, shoulders(158)))
+  time("the same, under a cap with no room", dressed(layers, cap(158)))
 
   time("100,000 knobbly triangles, 12 guides", knobbly_groom(12, layers))
   time("100,000 knobbly triangles, 1,000 guides", knobbly_groom(1000, layers))

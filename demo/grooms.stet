@@ -1,5 +1,5 @@
 // A head of hair and a lawn. In both, z is up and the viewer looks along y.
-import fur { Clump, Groom, Image, Layer, Mesh, Trim, Vector }
+import fur { Clump, Groom, Image, KeepOut, Layer, Mesh, Trim, Vector }
 import vectors { vec3 }
 import ./shapes
 
@@ -32,6 +32,11 @@ pub fn head(mesh: Mesh, layers: List<Layer>) -> Groom {
     layers,
     segments: 24,
   }
+}
+
+// The same, with its strands kept out of the head and any obstacles.
+pub fn kept_head(mesh: Mesh, layers: List<Layer>, obstacles: List<Mesh> = []) -> Groom {
+  Groom { ..head(mesh, layers), keep_out: KeepOut { gap: 0.01, obstacles } }
 }
 
 fn blade(x: F64, y: F64, height: F64, wind: F64) -> List<Vector> {

@@ -13,10 +13,11 @@ fn main() {
   curls: Layer = :curl(Curl { radius: 0.06, pitch: 0.22 })
   ragged: Layer = :trim(Trim { ragged: 0.25 })
 
-  combed = Coat.new(grooms.head(ball, [])).grow(4000)
-  clumped = Coat.new(grooms.head(ball, [tufts, wisps, ragged])).grow(4000)
-  curled = Coat.new(grooms.head(ball, [curls, ropes, ragged])).grow(4000)
-  cropped = Coat.new(grooms.head(ball, [:trim(Trim { max_length: 0.3 }), wisps, ragged])).grow(4000)
+  combed = Coat.new(grooms.kept_head(ball, [])).grow(4000)
+  clumped = Coat.new(grooms.kept_head(ball, [tufts, wisps, ragged])).grow(4000)
+  curled = Coat.new(grooms.kept_head(ball, [curls, ropes, ragged])).grow(4000)
+  cropped =
+    Coat.new(grooms.kept_head(ball, [:trim(Trim { max_length: 0.3 }), wisps, ragged])).grow(4000)
   lawn = grooms.lawn()
   corners = [0, 1, 3, 2].map(vertex => lawn.mesh.vertices[vertex])
 
