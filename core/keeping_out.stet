@@ -57,7 +57,7 @@ fn Keeper.bent(self, curve: Curve, triangle: Int, lead: Curve, fault: F64) -> Cu
   var of_axis = Swerve {}, of_segment = Swerve {}, is_cramped = false
   for edit segment in bent.segments {
     aside = lead_coil.axis(progress.distance) + lean * 0.2
-    if progress.distance + coil.turn_length >= fault {
+    if progress.distance + coil.turn_length >= fault and not is_cramped {
       of_axis = @axis_swerve(coil, progress, of_axis, aside)
     }
 
@@ -92,7 +92,14 @@ fn Keeper.axis_swerve(self, coil: Coil, progress: Progress, last: Swerve, aside:
   var center = progress.point + last.apply(spoke)
   if @barriers.entry(progress.point, center, none) is not none { center = progress.point }
 
-  wish = wish_after(last, axis, aside, foresight * radius, progress.open_gap(@gap) + radius)
+  // It straightens out again as gradually as it turns, or the curl would have a kink.
+  reach = max(foresight * radius, progress.length())
+  eased = axis + (last.to - last.from) * (1.0 - progress.length() / reach)
+  wish = Wish {
+    ..wish_after(last, axis, aside, reach, progress.open_gap(@gap) + radius),
+    wanted: eased.normalize() else axis,
+  }
+
   course = wish.steer(course => {
     progress.objection_to_axis(center, center + course.direction * wish.length, course.gap)
   }) else return last

@@ -33,7 +33,8 @@ pub fn Progress.new(barriers: Barriers, curve: Curve, triangle: Int) -> Progress
   Progress { barriers, curve, triangle, index: 0, point: curve.root, distance: 0.0 }
 }
 
-fn Progress.length(self) -> F64 { @curve.segments[@index].length }
+// How long the next segment is.
+pub fn Progress.length(self) -> F64 { @curve.segments[@index].length }
 
 fn Progress.end(self, direction: Vector) -> Vector { @point + direction * @length() }
 

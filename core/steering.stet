@@ -71,12 +71,15 @@ fn Wish.widest_course(self, planes: [Plane], edit share: F64) -> Course? {
   none
 }
 
-// Only directions that end just at the gap from one or two of the planes are considered, so that
-// the segment doesn't bounce off.
+// Apart from the wanted one, only directions that end just at the gap from one or two of the planes
+// are considered, so that the segment doesn't bounce off.
 fn Wish.best_direction(self, planes: [Plane], gap: F64) -> Vector? {
   cones = planes.map(plane => {
     Cone { axis: plane.normal, slope: min((gap - plane.height) / @length, plane.max_slope) }
   })
+
+  // Narrowing the gap may have made room for it.
+  if cones.all(cone => cone.allows(@wanted)) { return @wanted }
 
   var choices = List<Vector>()
   for i, cone in cones {
@@ -87,7 +90,7 @@ fn Wish.best_direction(self, planes: [Plane], gap: F64) -> Vector? {
     }
   }
 
-  choices.retain(choice => cones.all(cone => choice.dot(cone.axis) >= cone.slope - 1e-12))
+  choices.retain(choice => cones.all(cone => cone.allows(choice)))
   try choices.max_by(choice => choice.dot(@onward + @aside * 0.1))
 }
 
@@ -105,6 +108,9 @@ pub fn level(vector: Vector, normal: Vector) -> Vector { vector - normal * vecto
 
 // The unit vectors whose part along `axis` is `slope`.
 type Cone { axis: Vector, slope: F64 }
+
+// Whether a direction rises at least as steeply, apart from rounding.
+fn Cone.allows(self, direction: Vector) -> Bool { direction.dot(@axis) >= @slope - 1e-12 }
 
 fn Cone.toward(self, heading: Vector) -> Vector {
   @axis * @slope + heading * (1.0 - @slope * @slope).sqrt()

@@ -69,6 +69,38 @@ test "a curl that meets a ceiling lies along it, and is still round" {
   }
 }
 
+test "a curl straightens out gradually as it comes out from under a shelf" {
+  layers: List<Layer> = [:curl(Curl { radius: 0.1, pitch: 0.4 })]
+  groom = Groom {
+    mesh: square(1),
+    guides: [guide(0.5, 0.5, vec3(0.6, 0.0, 4.0))],
+    layers,
+    segments: 120,
+  }
+
+  shelf = panel(vec3(-1.0, -1.0, 0.6), vec3(0.0, 3.0, 0.0), vec3(2.2, 0.0, 0.0))
+  trial = tried(kept_out(groom, [shelf]), 50)
+  expect trial.after.all(strand => tip(strand).z > 0.8)
+
+  // The curl's own bends are 0.3, and turning all at once would give over 1.
+  expect median(trial.after.map(strand => bends(strand).max() else 0.0)) < 0.7
+}
+
+test "a faint curl doesn't make a strand bounce" {
+  layers: List<Layer> = [:curl(Curl { radius: each(1e-12, 1e-5, 1e-4, 1e-3), pitch: 0.3 })]
+  groom = Groom {
+    mesh: square(1),
+    guides: [guide(0.5, 0.5, vec3(0.5, 0.0, 1.0))],
+    layers,
+    segments: 24,
+  }
+
+  ceiling = panel(vec3(-5.0, -5.0, 0.3), vec3(0.0, 10.0, 0.0), vec3(10.0, 0.0, 0.0))
+  for strand in tried(kept_out(groom, [ceiling]), 20).after {
+    expect strand.points[10..].all(point => point.z > 0.286)
+  }
+}
+
 test "a clump that meets something head on turns as one" {
   clump: Layer = :clump(Clump { count: 20, strength: 0.9, taper: each(0.25, 1.0) })
   curl: Layer = :curl(Curl { radius: 0.03, pitch: 0.2 })

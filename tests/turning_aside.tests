@@ -89,10 +89,10 @@ test "a guide that lies exactly on a slope is lifted off it" {
 }
 
 test "where there's no room for the gap, a strand runs down the middle" {
-  height = each(0.015, 0.001)
-  groom = Groom { mesh: square(4), guides: [guide(0.5, 0.5, vec3(0.2, 0.0, 0.1))] }
+  (height, segments) = (each(0.015, 0.001), each(12, 600))
+  groom = Groom { mesh: square(4), guides: [guide(0.5, 0.5, vec3(0.2, 0.0, 0.1))], segments }
   for strand in tried(kept_out(groom, [ceiling(height), floor()]), 100).after {
     expect reach(strand).x > 0.2
-    expect strand.points[5..].all(point => 0.39 * height < point.z < 0.61 * height)
+    expect strand.points[segments * 5 / 12..].all(point => 0.39 * height < point.z < 0.61 * height)
   }
 }
