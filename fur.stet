@@ -14,7 +14,7 @@ import ./core/ground { Ground }
 import ./core/guides { Blend, Guides, is_attached }
 import ./core/image
 import ./core/keeping_out { Keeper }
-import ./core/layers { Layers, after_cuts, seeded, trims_in, widest_turn }
+import ./core/layers { Layers, after_cuts, seeded, trims_in, turn_lengths }
 import ./core/mirrors { first_mirror }
 import ./core/problem { is_length }
 import ./core/roots { Roots }
@@ -129,7 +129,7 @@ pub fn Coat.new(groom: Groom) -> Coat fails Problem {
   guides = Guides.new(ground, groom.guides, segments)
   layers = Layers.new(groom.layers, groom.seed, ground, roots, guides)
   keeper =
-    groom.keep_out.map(settings => Keeper.new(settings, ground.surface, widest_turn(groom.layers)))
+    groom.keep_out.map(settings => Keeper.new(settings, ground.surface, turn_lengths(groom.layers)))
   Coat { ground, roots, guides, layers, segments, unguided_length: groom.unguided_length, keeper }
 }
 

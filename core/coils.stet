@@ -6,13 +6,15 @@ import ./surface { Vector, tilted }
 // A curve that has `turn_length` of strand in each turn of its curl. That's 0 if it has none.
 pub type Coil { points: List<Vector>, distances: List<F64>, pub readonly turn_length: F64 }
 
-pub fn Coil.new(curve: Curve, turn_length: F64) -> Coil {
+// It takes the first of these curls that shows.
+pub fn Coil.new(curve: Curve, turn_lengths: [F64]) -> Coil {
   var distances: List<F64> = [0.0]
   for i, segment in curve.segments { distances.push(distances[i] + segment.length) }
 
   // Less than a turn, or a turn of under three segments, doesn't look like a curl.
-  is_round = 3.0 * curve.segments[0].length <= turn_length <= curve.length()
-  Coil { points: curve.points(), distances, turn_length: if is_round { turn_length } else { 0.0 } }
+  (shortest, longest) = (3.0 * curve.segments[0].length, curve.length())
+  turn_length = turn_lengths.first_where(length => shortest <= length <= longest) else 0.0
+  Coil { points: curve.points(), distances, turn_length }
 }
 
 fn Coil.length(self) -> F64 { @distances[@distances.size - 1] }

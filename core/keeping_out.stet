@@ -14,12 +14,12 @@ const foresight = 2.5
 pub data KeepOut { gap: F64, obstacles: List<Mesh> = [] }
 
 // A `KeepOut` that has been checked and made ready.
-pub type Keeper { gap: F64, barriers: Barriers, turn_length: F64 }
+pub type Keeper { gap: F64, barriers: Barriers, turn_lengths: List<F64> }
 
-// `turn_length` is how much of a strand goes into one turn of its curl, or 0 if it has none.
-pub fn Keeper.new(settings: KeepOut, surface: Surface, turn_length: F64) -> Keeper {
+// `turn_lengths` are those of the groom's curls, widest first.
+pub fn Keeper.new(settings: KeepOut, surface: Surface, take turn_lengths: List<F64>) -> Keeper {
   if not is_length(settings.gap) { fail Problem.bad_gap }
-  Keeper { gap: settings.gap, barriers: Barriers.new(surface, settings.obstacles), turn_length }
+  Keeper { gap: settings.gap, barriers: Barriers.new(surface, settings.obstacles), turn_lengths }
 }
 
 // Returns none if the strand is blocked. `triangle` is its root's. Where it meets something head
@@ -50,8 +50,8 @@ fn Keeper.first_fault(self, curve: Curve, triangle: Int) -> F64? {
 // strand has its old shape again once it's past what turned it. A curl is first turned as a whole,
 // from one turn before the first fault, or it would be flattened.
 fn Keeper.bent(self, curve: Curve, triangle: Int, lead: Curve, fault: F64) -> Curve? {
-  coil = Coil.new(curve, @turn_length)
-  lead_coil = Coil.new(lead, @turn_length)
+  coil = Coil.new(curve, @turn_lengths)
+  lead_coil = Coil.new(lead, @turn_lengths)
   lean = lead.reach().normalize_or_zero()
   var bent = curve, progress = Progress.new(@barriers, curve, triangle)
   var of_axis = Swerve {}, of_segment = Swerve {}, is_cramped = false

@@ -102,11 +102,11 @@ pub fn Layers.new(
   ready
 }
 
-// How much of a strand goes into one turn of the widest curl, or 0 if there's none.
-pub fn widest_turn(layers: [Layer]) -> F64 {
+// How much of a strand goes into one turn of each curl, widest first.
+pub fn turn_lengths(layers: [Layer]) -> List<F64> {
   curls =
     layers.filter_map(layer => if layer is :curl(curl) and curl.radius > 0.0 { curl } else { none })
-  (curls.max_by(curl => curl.radius) else return 0.0).turn_length()
+  curls.sorted_by(curl => -curl.radius).map(curl => curl.turn_length())
 }
 
 // Grows the first strands through the layers so far. One that no guide reaches leads no clump.

@@ -69,6 +69,13 @@ test "a curl that meets a ceiling lies along it, and is still round" {
   }
 }
 
+test "ringlets stay round under a second curl, whether that's finer or too long to show" {
+  other: Layer = :curl(each(Curl { radius: 0.004, pitch: 0.12 }, Curl { radius: 0.1, pitch: 9.0 }))
+  trial = tried(kept_out(head([other] + ringlets(), split_octahedron(3))), 200)
+  trial.expect_gap()
+  expect 0.95 < trial.kept_bending() < 1.05
+}
+
 test "a curl straightens out gradually as it comes out from under a shelf" {
   layers: List<Layer> = [:curl(Curl { radius: 0.1, pitch: 0.4 })]
   groom = Groom {
