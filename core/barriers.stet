@@ -30,6 +30,37 @@ fn Face.has_area(self) -> Bool {
   2.0 * area_vector(@corners).length() > longest_edge(@corners) * @slack()
 }
 
+// Whether an endless line passes through the face. Each corner is slid along the line onto one
+// plane, in the same way for every face that has it, so no line slips between two faces.
+fn Face.is_on_line(self, point: Vector, direction: Vector) -> Bool {
+  axis = direction.dominant_axis()
+  slant = direction / direction.component(axis)
+  [a, b, c] = map_three(@corners, corner => {
+    offset = corner - point
+    offset - slant * offset.component(axis)
+  })
+
+  [x, y, z] = map_three([a.cross(b), b.cross(c), c.cross(a)], turn => turn.component(axis))
+  min(x, min(y, z)) >= 0.0 or max(x, max(y, z)) <= 0.0
+}
+
+// How far along a segment it meets the face, from 0 to 1. This and `nearest_place` go by heights,
+// which stay exact on a vast floor, where a mix of its corners wouldn't.
+fn Face.crossing(self, from: Vector, to: Vector) -> F64? {
+  (start, end) = (@height(from), @height(to))
+  share = start / (start - end)
+  if 0.0 <= share <= 1.0 and @is_on_line(from, to - from) { share } else { none }
+}
+
+fn Face.nearest_place(self, point: Vector) -> Vector {
+  [a, b, c] = @corners
+  if @is_on_line(point, @normal) {
+    point - @normal * @height(point)
+  } else {
+    closest_point_on_triangle(point, a, b, c)
+  }
+}
+
 pub type Barriers { faces: List<Face>, tree: bvh.Tree }
 
 pub fn Barriers.new(surface: Surface, obstacles: [Mesh]) -> Barriers {
@@ -81,8 +112,7 @@ pub fn Barriers.is_left_by(self, from: Vector, to: Vector) -> Bool {
 fn Barriers.first_met(self, from: Vector, to: Vector, counts: fn(Face) -> Bool) -> Face? {
   ray = try Ray.new(from, to - from)
   hit = try @tree.cast_ray(ray, 1.0, i => {
-    [a, b, c] = @faces[i].corners
-    if counts(@faces[i]) { ray.intersect_triangle(a, b, c) } else { none }
+    if counts(@faces[i]) { @faces[i].crossing(from, to) } else { none }
   })
 
   @faces[hit.item]
@@ -95,8 +125,7 @@ pub data Contact { face: Face, place: Vector }
 pub fn Barriers.nearest(self, point: Vector, distance: F64, counts: fn(Face) -> Bool) -> Contact? {
   nowhere = vec3(1.0, 1.0, 1.0) * F64.infinity()
   nearest = try @tree.nearest(point, distance, i => {
-    [a, b, c] = @faces[i].corners
-    if counts(@faces[i]) { closest_point_on_triangle(point, a, b, c) } else { nowhere }
+    if counts(@faces[i]) { @faces[i].nearest_place(point) } else { nowhere }
   })
 
   Contact { face: @faces[nearest.item], place: nearest.point }

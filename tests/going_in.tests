@@ -2,10 +2,10 @@
 import fur { Coat, Groom, Mesh }
 import vectors { vec3 }
 import ../core/barriers { Barriers }
-import ../core/meshes { ball, square }
+import ../core/meshes { ball, split_octahedron, square }
 import ../core/surface { Surface }
 import ./helpers { grown, guide, up }
-import ./solids { Scene, flipped, kept_out, panel, room }
+import ./solids { Scene, flipped, kept_out, moved, panel, room }
 
 fn lawn() -> Groom {
   Groom { mesh: square(4), guides: [guide(0.5, 0.5, vec3(0.2, 0.0, 0.1))] }
@@ -62,6 +62,19 @@ test "a sliver stops a strand, so it leaves no crack" {
   crack = panel(vec3(0.0, 0.5, 0.05), vec3(0.0, 1e-9, 0.0), vec3(1.0, 0.0, 0.0))
   start = vec3(0.3, 0.5 + 5e-10, 0.0)
   expect Barriers.new(Surface.new(square(1)), [crack]).is_entered_by([start, start + up], 1)
+}
+
+test "no segment slips through an edge or a corner" (splits: Bool, outside: (i8, i8, i8)) {
+  mesh = moved(split_octahedron(if splits { 2 } else { 1 }), 0.3, vec3(0.1, 0.7, 5.0))
+  barriers = Barriers.new(Surface.new(square(1)), [mesh])
+  aside = vec3(F64(outside.0), F64(outside.1), F64(outside.2)) / 2000.0
+  for [a, b, _] in mesh.triangles {
+    for share in [0.0, 0.3, 0.5] {
+      place = mesh.vertices[a].mix(mesh.vertices[b], share)
+      out = place - vec3(0.1, 0.7, 5.0) + aside
+      expect barriers.entry(place + out, place - out * 0.1, none) is not none
+    }
+  }
 }
 
 test "the strands that go in are those that plain geometry finds" (

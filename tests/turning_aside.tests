@@ -2,7 +2,7 @@
 import fur { Groom, Mesh }
 import vectors { vec3 }
 import ../core/meshes { sheet, square }
-import ./helpers { guide, length, reach, root, tip, up }
+import ./helpers { grown, guide, length, reach, root, tip, up }
 import ./solids { bends, flipped, head, kept_out, panel, room, shoulders, tried, two_sided }
 
 test "case 2: long hair lies on the shoulders" {
@@ -66,6 +66,15 @@ test "a strand that meets something head on turns once, and runs straight along 
   for strand in trial.after {
     expect strand.points[5..].all(point => (point.z - level).abs() < 1e-9)
     expect bends(strand).sum() < 1.6 and reach(strand).xy().length() > 0.7
+  }
+}
+
+test "a ceiling stops strands, however vast it is" {
+  size = each(1e3, 1e9, 1e15, 1e60)
+  vast = panel(vec3(-size, -size, 0.3), vec3(0.0, 2.0 * size, 0.0), vec3(2.0 * size, 0.0, 0.0))
+  groom = Groom { mesh: square(1), guides: [guide(0.5, 0.5, vec3(2.0, 0.7, 1.0))] }
+  for strand in grown(kept_out(groom, [vast]), 100) {
+    expect not strand.is_blocked and strand.points.all(point => point.z <= 0.3 - 0.0099)
   }
 }
 
