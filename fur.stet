@@ -113,10 +113,30 @@ internal spec fn Coat.is_made_from(self, groom: Groom) -> Bool {
     and identical(@layers.cuts(), seeded(trims_in(groom.layers), groom.seed))
 }
 
+// Whether a coat has the layers that the groom gives, and keeps strands out as it asks.
+internal spec fn Coat.is_styled_as(self, groom: Groom) -> Bool {
+  Layers.new(groom.layers, groom.seed, @ground, @roots, @guides) returns ready
+    and identical(@layers, ready)
+    and match groom.keep_out {
+      some(settings) => Keeper.new(
+        settings,
+        @ground.surface,
+        turn_lengths(groom.layers),
+      ) returns keeper and identical(@keeper, some(keeper))
+      none => @keeper is none
+    }
+}
+
+// Whether a strand goes into the mesh or an obstacle, in a coat whose strands are kept out.
+internal spec fn Coat.is_entered_by(self, strand: Strand) -> Bool {
+  @keeper is some(keeper) and keeper.is_entered_by(strand.points, strand.triangle)
+}
+
 pub fn Coat.new(groom: Groom) -> Coat fails Problem {
   claim if succeeds { identical(result.unguided_length, groom.unguided_length) }
   claim if succeeds { result.is_laid_out_as(groom) }
   claim if succeeds { result.is_made_from(groom) }
+  claim if succeeds { result.is_styled_as(groom) }
 
   segments = Size.of(groom.segments) else fail :bad_segments
   if segments == 0 { fail :bad_segments }
@@ -171,6 +191,7 @@ fn Coat.sprout(self, rank: Size) -> Strand? {
 
   claim if result is some(strand) { @heeds_partings(strand) }
   claim if result is some(strand) { is_spaced_by(strand.points, @lengths(rank)) }
+  claim if result is some(strand) { strand.is_blocked == @is_entered_by(strand) }
   claim if @unguided_length is not none { result is not none }
 
   root = Site.new(@ground.surface, @roots.spot(@ground.surface, rank))

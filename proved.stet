@@ -41,6 +41,36 @@ pub proof fn bending_keeps_root_and_lengths(plain: Groom, styled: Groom, count: 
   }
 }
 
+// When strands are kept out, the ones that are marked as blocked are exactly those that go in.
+pub proof fn only_blocked_strands_go_in(groom: Groom, count: Size) {
+  claim if Coat.new(groom) returns coat and coat.grow(count) returns strands {
+    coat.is_styled_as(groom)
+      and every strand in strands { strand.is_blocked == coat.is_entered_by(strand) }
+  }
+}
+
+// Keeping a strand out leaves it with the same root, guides and lengths between its points. One
+// that's blocked has the same points too.
+pub proof fn keeping_out_only_bends(plain: Groom, kept: Groom, count: Size) {
+  require identical(plain, Groom { ..kept, keep_out: none })
+
+  claim if Coat.new(plain) returns first
+      and Coat.new(kept) returns second
+      and first.grow(count) returns before
+      and second.grow(count) returns after {
+    every rank in 0..count {
+      after[rank].rank == before[rank].rank
+        and after[rank].triangle == before[rank].triangle
+        and identical(after[rank].barycentric, before[rank].barycentric)
+        and identical(after[rank].points[0], before[rank].points[0])
+        and identical(after[rank].guides, before[rank].guides)
+        and is_spaced_by(before[rank].points, first.lengths(rank))
+        and is_spaced_by(after[rank].points, first.lengths(rank))
+        and if after[rank].is_blocked { identical(after[rank].points, before[rank].points) }
+    }
+  }
+}
+
 // Those lengths are what a caller finds by measuring, within rounding.
 pub proof fn points_measure_their_lengths(coat: Coat, count: Size, rank: Size, i: Size) {
   require rank < count

@@ -1,7 +1,7 @@
 // Keeps strands out of the mesh and the obstacles, after all of the layers.
 import ./barriers { Barriers }
 import ./coils { Coil, Swerve }
-import ./curve { Curve }
+import ./curve { Curve, is_only_bent }
 import ./problem { Problem, is_length }
 import ./progress { Progress }
 import ./steering { Course, Wish, min_share }
@@ -25,13 +25,22 @@ pub fn Keeper.new(settings: KeepOut, surface: Surface, take turn_lengths: List<F
 // Returns none if the strand is blocked. `triangle` is its root's. Where it meets something head
 // on, it turns the way that `lead` would, so that a clump turns as one.
 pub fn Keeper.kept_out(self, curve: Curve, triangle: Int, lead: Curve) -> Curve? {
-  kept = match @first_fault(curve, triangle) {
-    some(distance) => try @bent(curve, triangle, lead, distance)
-    none => curve
+  claim if result is some(kept) { is_only_bent(curve, kept) }
+  claim if result is some(kept) { not @is_entered_by(kept.points(), triangle) }
+  claim if result is none { @is_entered_by(curve.points(), triangle) }
+
+  // Whatever the search comes up with, the check has the last word.
+  if @first_fault(curve, triangle) is some(distance)
+      and @bent(curve, triangle, lead, distance) is some(bent)
+      and not @is_entered_by(bent.points(), triangle) {
+    return bent
   }
 
-  // Whatever the search came up with, this has the last word.
-  if @barriers.is_entered_by(kept.points(), triangle) { none } else { kept }
+  if @is_entered_by(curve.points(), triangle) { none } else { curve }
+}
+
+pub fn Keeper.is_entered_by(self, points: [Vector], triangle: Int) -> Bool {
+  @barriers.is_entered_by(points, triangle)
 }
 
 // How far along a strand is the first segment that goes in, or whose end doesn't keep the gap.
@@ -50,6 +59,8 @@ fn Keeper.first_fault(self, curve: Curve, triangle: Int) -> F64? {
 // strand has its old shape again once it's past what turned it. A curl is first turned as a whole,
 // from one turn before the first fault, or it would be flattened.
 fn Keeper.bent(self, curve: Curve, triangle: Int, lead: Curve, fault: F64) -> Curve? {
+  claim if result is some(bent) { is_only_bent(curve, bent) }
+
   coil = Coil.new(curve, @turn_lengths)
   lead_coil = Coil.new(lead, @turn_lengths)
   lean = lead.reach().normalize_or_zero()
