@@ -74,6 +74,18 @@ fn dressed(layers: List<Layer>, obstacle: Mesh) -> Groom {
   grooms.kept_head(shapes.ball(158), layers, [obstacle])
 }
 
+// Its hair is twice as long, and is combed into the head.
+fn sunken(groom: Groom) -> Groom {
+  guides = groom.guides.map(points => {
+    List.filled_by(
+      points.size,
+      i => points[0] + (points[i] * (1.0 - 0.05 * F64(i)) - points[0]) * 2.0,
+    )
+  })
+
+  Groom { ..groom, guides, segments: 48 }
+}
+
 fn main() {
   layers: List<Layer> = [
     :curl(Curl { radius: 0.06, pitch: 0.22 }),
@@ -89,7 +101,8 @@ fn main() {
   time("100,000 triangles, kept out", grooms.kept_head(shapes.ball(158), layers))
   time("1,000,000 triangles, kept out", grooms.kept_head(shapes.ball(500), layers))
   time("100,000 triangles, kept out of 100,000 more", dressed(layers, shoulders(158)))
-  time("the same, under a cap with no room", dressed(layers, cap(158)))
+  time("the same, with 48 segments that all go in", sunken(dressed(layers, shoulders(158))))
+  time("100,000 triangles, under a cap with no room", dressed(layers, cap(158)))
 
   time("100,000 knobbly triangles, 12 guides", knobbly_groom(12, layers))
   time("100,000 knobbly triangles, 1,000 guides", knobbly_groom(1000, layers))
