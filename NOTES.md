@@ -1,7 +1,7 @@
 # Notes
 
 ## Open questions
-None.
+- **Should hair be drawn out of a head when its scalp is sunk by over two gaps?** It isn't. A strand that lies between them doesn't go in and keeps the gap, so it's left there, hidden. It comes out once it rises, or has no room. A gap of over half the depth brings all of it out.
 
 ## Rules that always hold
 1. A strand never borrows from a guide across a parting, whether by blending or by joining a clump.
@@ -36,6 +36,11 @@ None.
 - A strand joins a clump only if it has a straight way to the leader, and already uses or has a straight way to each of the leader's guides. If none of the six nearest clumps will do, it stays loose.
 - A strand that starts behind its leader is drawn along the surface toward the leader's root. A clump doesn't bend a strand below the level of its root, unless the strand or its leader is headed there.
 - A clump's leader, and a strand that no guide reaches, aren't bent by that clump.
+- A strand keeps the gap from the back of a triangle too, unless it passes through within ten gaps, or has no room behind it. Then it's on its way out, for as long as it climbs by a tenth of its length. If it's slower than that, it's turned out by up to 30 degrees.
+- Room for the gap is looked for one segment at a time, and earlier ones aren't moved. Where there's none, a point keeps at least about four fifths of what there is. A strand will turn sharply to reach room.
+- A strand in a clump that meets something head on turns the way that its leader would. One that's straight and exactly head on takes a fixed direction.
+- A strand that needs no bending stays as it was, even if the rest of its clump is turned.
+- Any triangle that's wider than rounding stops strands, even a sliver of the mesh on which nothing grows. One that a root lies on doesn't stop its strand from leaving, unless it's the root's own.
 - Roots depend only on the mesh, the density map and the seed. Adding a layer doesn't change the random choices of layers of other kinds.
 - A density picture is constant over each pixel, and doesn't repeat: texture coordinates outside 0 to 1 are refused.
-- Coordinates and lengths beyond 1e60 are refused, since areas would overflow.
+- Coordinates, lengths and gaps beyond 1e60 are refused, since areas would overflow.

@@ -38,7 +38,7 @@ fn main() {
 }
 ```
 
-The demo draws five heads of hair and a lawn:
+The demo draws a lawn, and five heads whose hair is kept out of them:
 
     stet build demo/main.stet -o tmp/demo && tmp/demo > tmp/demo.svg
 
@@ -55,6 +55,7 @@ The demo draws five heads of hair and a lawn:
 | `seed` | Decides the roots, the start of each curl and a ragged trim. |
 | `segments` | How many segments a strand has before it's trimmed. The default is 12. |
 | `unguided_length` | Lets a strand that no guide reaches stand upright at this length. Without it, growing that strand fails with `:unguided(triangle)`. |
+| `keep_out` | Keeps strands out of the mesh and any obstacles. See below. |
 
 **A guide is across a parting** if the way from the strand's root to it ends on the parting's other side. So guides mix again past a parting's end.
 - Where the straight way over the surface is short and direct, that's the way that counts. It's short if it's at most twice as long as the gap between its ends. It stops being direct only if the surface twists by over 30 degrees between them and there's also a shorter way that meets no parting.
@@ -77,12 +78,42 @@ A parting that closes off a region keeps no guide from its own region, whether i
 | `:curl(Curl { radius, pitch })` | Winds each strand into a helix that advances by `pitch` in each turn. Allow six segments to a turn. Clump afterward for ringlets. |
 | `:trim(Trim { max_length, ragged })` | Cuts each strand to `max_length`, and then by a random share of up to `ragged`. A cut strand may have fewer points. |
 
+## Keeping strands out
+Without `keep_out`, strands pass through anything. With it, they're turned aside after all of the layers:
+
+```stet
+import me/fur { Coat, Groom, KeepOut, Mesh, Strand }
+
+fn hair(groom: Groom, shoulders: Mesh, collar: Mesh) -> List<Strand> {
+  keep_out = KeepOut { gap: 0.01, obstacles: [shoulders, collar] }
+  Coat.new(Groom { ..groom, keep_out }).grow(5000).filter(strand => not strand.is_blocked)
+}
+```
+
+- **No strand goes in, unless it's blocked.** To go in is to pass through a triangle of the mesh or an obstacle from front to back, anywhere along a segment, or to leave the root toward the back of its own triangle. Back to front is allowed, so hair on a slightly sunken scalp comes out. Give a collar both sides if it's to stop hair from both.
+- **Each point keeps the gap,** to within 1%. At a distance s along the strand, the gap is at most s/10. A point comes closer only where there's no room, or on its way out from behind something.
+- **Strands are only bent.** One that doesn't go in and keeps the gap isn't touched. Any other runs along what it meets, and takes up its own directions again when it's past. A clump turns as one, and so does the widest `:curl` of which the strand has a whole turn, in three or more segments. Other curls, such as those drawn into a guide, are flattened where they touch.
+- **Obstacles** grow nothing, and don't change roots or blending. They may be open, be empty or overlap, and triangles with no area are ignored. One with a missing vertex or a coordinate out of range is refused with `:bad_obstacle(index)`, and a gap that isn't a positive length with `:bad_gap`.
+
+**A strand is blocked if no way is found for one of its segments.** They're placed in order from the root, and never taken back. Each gets up to 24 turns along what's in its way, and then 256 directions all around, about 13 degrees apart. A blocked strand is returned as the layers left it, with `is_blocked` set. That happens to one that's boxed in, and shorter segments usually free it.
+
+On four cores, for 100,000 curled, clumped and trimmed strands of 24 segments:
+
+| Head | Without | Kept out |
+|-|-|-|
+| 10,000 triangles | 0.4 s | 1.4 s |
+| 100,000 triangles | 1 s | 2.7 s |
+| The same, with an obstacle of 100,000 more | | 3 s |
+| The same, with 48 segments that are combed into the head | | 10 s |
+| 100,000 triangles, under a cap of 100,000 that leaves no room anywhere | | 18 s |
+| A million triangles | 7 s | 11 s |
+
 ## What comes out
-`coat.grow(count)` returns the strands of ranks 0 to `count - 1`, and `coat.strand(rank)` returns one. A `Strand` has its `rank`, its root's `triangle` and `barycentric` weights, its `points`, and the `guides` that shaped it with their weights. For a distant view, draw only the first strands, and make them wider.
+`coat.grow(count)` returns the strands of ranks 0 to `count - 1`, and `coat.strand(rank)` returns one. A `Strand` has its `rank`, its root's `triangle` and `barycentric` weights, its `points`, the `guides` that shaped it with their weights, and `is_blocked`. For a distant view, draw only the first strands, and make them wider.
 
-A strand blends up to four of the guides that are nearest over the surface. A guide at distance d weighs (1/d − 1/f)², where f is the distance of the fifth nearest, or four times that of the nearest if that's less. Each guide's shape is carried along the surface to the root, so hair that lies flat at a guide lies flat all around a limb. Joining a clump adds its leader's guides. Strands aren't tested for collisions with the surface or each other.
+A strand blends up to four of the guides that are nearest over the surface. A guide at distance d weighs (1/d − 1/f)², where f is the distance of the fifth nearest, or four times that of the nearest if that's less. Each guide's shape is carried along the surface to the root, so hair that lies flat at a guide lies flat all around a limb. Joining a clump adds its leader's guides. Strands don't collide with each other.
 
-On four cores, 100,000 curled, clumped and trimmed strands from 12 guides take about 0.6 s on 10,000 triangles, 1.5 s on 100,000 and 9 s on a million. A very knobbly surface takes three times as long, and more guides make it faster. bench/main.stet measures these. A density picture costs about 450 bytes for each pixel that differs from its neighbors, so a smooth one of 4096 by 4096 takes 8 GB and 11 s. Scale it down first. Partings cost little unless hundreds of them cross: 1,000 that all run over the same two triangles take 7 s and 1.6 GB.
+On four cores, 100,000 curled, clumped and trimmed strands from 12 guides take about 0.4 s on 10,000 triangles, 1 s on 100,000 and 7 s on a million. A very knobbly surface takes three times as long, and more guides make it faster. bench/main.stet measures these. A density picture costs about 450 bytes for each pixel that differs from its neighbors, so a smooth one of 4096 by 4096 takes 8 GB and 11 s. Scale it down first. Partings cost little unless hundreds of them cross: 1,000 that all run over the same two triangles take 7 s and 1.6 GB.
 
 ## What's proved, and what's tested
 The proofs cover calls that return, so they don't rule out a panic or a hang. The main claims are in proved.stet.
@@ -94,6 +125,7 @@ The proofs cover calls that return, so they don't rule out a panic or a hang. Th
 | **Length.** Grooms that differ only in their clumps and curls, before or after any trims, give each strand the same root and the same segment lengths. Each returned point is one such length from the last, along a vector whose squared length is within 1e-14 of 1. Measuring between the two points gives that length to within 1e-10. | That last bound is for coordinates within 1,000 of the origin, and segments from 1e-9 to 1,000 long. |
 | **Roots.** A strand starts exactly at the spot that its triangle and weights record. The triangle is one of the mesh's. To within 1e-11, each weight is from 0 to 1 and they add up to 1. | The arithmetic that turns the weights into a point is only tested. |
 | **Zero density.** Nothing grows on a triangle whose three vertices have no density, or whose texture coordinates lie in a box of black pixels. | Finding that box is only tested. So is keeping off the zeros of a triangle that's partly lit. |
+| **Keeping out.** The strands that are marked as blocked are exactly those that go in. That's checked on every strand, after it's bent. Keeping out leaves each strand's rank, root, segment lengths and guides as they were, and a blocked strand's points too. | The check itself is only tested: gathering the triangles, and finding where a segment passes through one. So is the search, and hence that few strands are blocked. |
 | With `unguided_length` set, growing doesn't fail. | |
 
 Only tested:
@@ -103,7 +135,8 @@ Only tested:
 - A guide that's in plain sight, or behind a hole, a bend or a jagged rim, does reach the strand. NOTES.md says where it may not.
 - A strand records every guide that shaped it, so recombing another leaves it alone, unless that one is on a parting and changes sides. That's tried along partings, and at their ends, corners and crossings.
 - The weights match a plain model, shapes follow the surface, and clumps, curls and trims look as they're described above. Slivers in the mesh don't change the coat, and a clump doesn't take rising grass below flat ground.
+- Going in and the gap are compared with plain geometry, on heads and among generated heaps of triangles. A strand that needs no bending isn't touched, none is blocked in generated creases, pits and funnels, curls stay round and clumps stay together.
 - Roots follow the density map, and are evenly spread at every count.
 - Good input is accepted, bad input is refused, and messy meshes neither crash nor hang.
 
-Indexes are checked at run time. `stet test --scripts` also runs test/full_size.stet, which tries the main rules on a head of 100,000 strands.
+Indexes are checked at run time. `stet test --scripts` also runs the two scripts in test/, which try the main rules on heads of 100,000 strands.
