@@ -37,7 +37,7 @@
 - A strand that starts behind its leader is drawn along the surface toward the leader's root. A clump doesn't bend a strand below the level of its root, unless the strand or its leader is headed there.
 - A clump's leader, and a strand that no guide reaches, aren't bent by that clump.
 - A strand keeps the gap from the back of a triangle too, unless it passes through within ten gaps, or has no room behind it. Then it's on its way out, for as long as it climbs by a tenth of its length. If it's slower than that, it's turned out by up to 30 degrees.
-- Room for the gap is looked for one segment at a time, and earlier ones aren't moved. Where there's none, a point keeps at least about four fifths of what there is. A strand will turn sharply to reach room.
+- Room for the gap is looked for one segment at a time, and earlier ones aren't moved. Where there's none, the gap is narrowed by a fifth at a time until it fits. A strand will turn sharply to reach room.
 - A strand in a clump that meets something head on turns the way that its leader would. One that's straight and exactly head on takes a fixed direction.
 - A strand that needs no bending stays as it was, even if the rest of its clump is turned.
 - Any triangle that's wider than rounding stops strands, even a sliver of the mesh on which nothing grows. One that a root lies on doesn't stop its strand from leaving, unless it's the root's own.

@@ -41,7 +41,10 @@ fn main() {
   for strand in strands {
     before = plain[strand.rank]
     insist(not strand.is_blocked, "strand {strand.rank} isn't blocked")
-    insist(Strand { ..strand, points: before.points } == before, "only the points change")
+    insist(strand.guides == before.guides, "the guides stay")
+    insist(strand.triangle == before.triangle, "the root keeps its triangle")
+    insist(strand.barycentric == before.barycentric, "the root keeps its weights")
+    insist(strand.rank == before.rank, "the rank stays")
     insist(strand.points[0] == before.points[0], "the root stays")
     insist(not dips(strand, Vector.zero()), "strand {strand.rank} stays out of the head")
 
