@@ -1,20 +1,23 @@
 # Notes
 
 ## Open questions
-- **Should hair be drawn out of a head when its scalp is sunk by over two gaps?** It isn't. A strand that lies between them doesn't go in and keeps the gap, so it's left there, hidden. It comes out once it rises, or has no room. A gap of over half the depth brings all of it out.
+None.
 
 ## Rules that always hold
 1. A strand never borrows from a guide across a parting, whether by blending or by joining a clump.
-2. Asking for fewer strands gives exactly the first part of the longer list, whether or not they're kept out.
-3. Clumping and curling keep each strand's length, within rounding.
+2. Asking for fewer strands gives exactly the first part of the longer list, whether or not they're kept out, and for lighter strands at any one tolerance.
+3. Clumping and curling keep each full strand's length, within rounding.
 4. A strand starts on the triangle that it records, and no layer moves its root.
 5. A strand records every guide that shaped it: recombing any other guide leaves it as it was, unless that guide is rooted on a parting and changes sides. At a parting's end, leaning off the end is a third side. At a corner or a crossing, each wedge is a side.
 6. Nothing grows where the density map is zero.
 7. The same input and seed always give the same coat.
 8. A parting that's drawn in pieces parts the coat as the whole line does.
-9. When strands are kept out, none goes in, unless it's marked as blocked. To go in is to pass through a triangle of the mesh or an obstacle from front to back, or to leave the root toward the back of its own triangle.
-10. Keeping a strand out never changes its root, its segment lengths or its guides.
-11. A strand that doesn't go in and keeps the gap, and one that's blocked, are exactly as the layers left them.
+9. When strands are kept out, none goes in, whether full or lighter, unless it's marked as blocked. To go in is to pass through a triangle of the mesh or an obstacle from front to back, or to leave the root toward the back of its own triangle.
+10. Keeping a full strand out never changes its root, its segment lengths or its guides.
+11. A full strand that doesn't go in and keeps the gap, and one that's blocked, are exactly as the layers left them.
+12. A lighter strand has only points of the full strand, in order, with its root and tip. All else about it is the same.
+13. Each point that's left out is within the tolerance, allowing for rounding, of the segment between the kept points on either side of it.
+14. Asking for lighter strands doesn't change the full ones.
 
 ## Other rules
 - A loose end that sticks out of a closed region still parts that region. So strokes that overshoot each other can leave strands behind their ends unguided.
@@ -37,10 +40,12 @@
 - A strand that starts behind its leader is drawn along the surface toward the leader's root. A clump doesn't bend a strand below the level of its root, unless the strand or its leader is headed there.
 - A clump's leader, and a strand that no guide reaches, aren't bent by that clump.
 - A strand keeps the gap from the back of a triangle too, unless it passes through within ten gaps, or has no room behind it. Then it's on its way out, for as long as it climbs by a tenth of its length. If it's slower than that, it's turned out by up to 30 degrees.
+- Hair isn't drawn out of a head when its scalp is sunk by over two gaps. A strand that lies between them doesn't go in and keeps the gap, so it's left there, hidden. It comes out once it rises, or has no room. A gap of over half the depth brings all of it out.
 - Room for the gap is looked for one segment at a time, and earlier ones aren't moved. Where there's none, the gap is narrowed by a fifth at a time until it fits. A strand will turn sharply to reach room.
 - A strand in a clump that meets something head on turns the way that its leader would. One that's straight and exactly head on takes a fixed direction.
 - A strand that needs no bending stays as it was, even if the rest of its clump is turned.
 - Any triangle that's wider than rounding stops strands, even a sliver of the mesh on which nothing grows. One that a root lies on doesn't stop its strand from leaving, unless it's the root's own.
+- A lighter strand keeps a point that the tolerance would let go, if it would go in without it. Its segments may come closer than the gap. A blocked strand is lightened by the tolerance alone, and stays marked even if it then no longer goes in.
 - Roots depend only on the mesh, the density map and the seed. Adding a layer doesn't change the random choices of layers of other kinds.
 - A density picture is constant over each pixel, and doesn't repeat: texture coordinates outside 0 to 1 are refused.
-- Coordinates, lengths and gaps beyond 1e60 are refused, since areas would overflow.
+- Coordinates, lengths, gaps and tolerances beyond 1e60 are refused, since areas would overflow.
