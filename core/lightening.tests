@@ -1,0 +1,36 @@
+import vectors { vec3 }
+
+fn flat(places: [(F64, F64)]) -> List<Vector> { places.map(((x, y)) => vec3(x, y, 0.0)) }
+
+test "a point that's exactly the tolerance away is left out" {
+  peak = flat([(0.0, 0.0), (1.0, 0.25), (2.0, 0.0)])
+  expect kept_numbers(peak, 0.25) == [0, 2]
+  expect kept_numbers(peak, 0.2499) == [0, 1, 2]
+}
+
+test "a point beyond either end of a segment is measured from that end" {
+  overshoot = flat([(0.0, 0.0), (each(-0.5, 1.5), 0.0), (1.0, 0.0)])
+  expect kept_numbers(overshoot, 0.51) == [0, 2]
+  expect kept_numbers(overshoot, 0.49) == [0, 1, 2]
+}
+
+test "a strand that ends at its root keeps both ends" {
+  there_and_back = flat([(0.0, 0.0), (0.5, 0.0), (1.0, 0.0), (0.5, 0.0), (0.0, 0.0)])
+  expect kept_numbers(there_and_back, 0.1) == [0, 2, 4]
+  expect kept_numbers(there_and_back, 1.0) == [0, 4]
+}
+
+test "points in the same place are left out" {
+  expect kept_numbers(List.filled(each(2, 3, 9), vec3(1.0, 2.0, 3.0)), 1e-300).size == 2
+}
+
+test "a corner is found wherever it is" {
+  corner = each(1..40)
+  bent = List.filled_by(41, i => vec3(F64(min(i, corner)), F64(max(i - corner, 0)), 0.0))
+  expect kept_numbers(bent, 0.01) == [0, corner, 40]
+}
+
+test "a long zigzag keeps every point, and soon" {
+  zigzag = List.filled_by(200_000, i => vec3(F64(i), F64(i % 2), 0.0))
+  expect kept_numbers(zigzag, 0.1).size == zigzag.size
+}
