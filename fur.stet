@@ -15,6 +15,7 @@ import ./core/guides { Blend, Guides, is_attached }
 import ./core/image
 import ./core/keeping_out { Keeper }
 import ./core/layers { Layers, after_cuts, seeded, trims_in, turn_lengths }
+import ./core/lightening { kept_numbers }
 import ./core/mirrors { first_mirror }
 import ./core/problem { is_length }
 import ./core/roots { Roots }
@@ -160,10 +161,7 @@ pub fn Coat.grow(self, count: Size) -> List<Strand> fails Problem {
     result.size == count and every rank in 0..count { identical(some(result[rank]), @sprout(rank)) }
   }
 
-  sprouts = parallel.filled_by(count, rank => @sprout(rank))
-  var strands = List<Strand>()
-  for rank, sprout in take sprouts { strands.push(sprout else fail @unguided(rank)) }
-  strands
+  @gathered(parallel.filled_by(count, rank => @sprout(rank)))
 }
 
 // Grows one strand, without those before it. It fails only with `:unguided`.
@@ -172,6 +170,26 @@ pub fn Coat.strand(self, rank: Size) -> Strand fails Problem {
   claim if succeeds { identical(some(result), @sprout(rank)) }
 
   @sprout(rank) else fail @unguided(rank)
+}
+
+// Like `grow`, but each strand leaves out points that are within `tolerance` of what's left of it.
+// That's a length in the mesh's units. It fails only with `:bad_tolerance` or `:unguided`.
+pub fn Coat.grow_lighter(self, count: Size, tolerance: F64) -> List<Strand> fails Problem {
+  if not is_length(tolerance) { fail :bad_tolerance }
+  @gathered(parallel.filled_by(count, rank => @lighter_sprout(rank, tolerance)))
+}
+
+// Grows one of the strands of `grow_lighter`, without those before it.
+pub fn Coat.lighter_strand(self, rank: Size, tolerance: F64) -> Strand fails Problem {
+  if not is_length(tolerance) { fail :bad_tolerance }
+  @lighter_sprout(rank, tolerance) else fail @unguided(rank)
+}
+
+// Fails at the first rank that didn't sprout.
+fn Coat.gathered(self, take sprouts: List<Strand?>) -> List<Strand> fails Problem {
+  var strands = List<Strand>()
+  for rank, sprout in take sprouts { strands.push(sprout else fail @unguided(rank)) }
+  strands
 }
 
 fn Coat.unguided(self, rank: Size) -> Problem {
@@ -213,6 +231,14 @@ fn Coat.sprout(self, rank: Size) -> Strand? {
     guides: blend.influences,
     is_blocked,
   }
+}
+
+fn Coat.lighter_sprout(self, rank: Size, tolerance: F64) -> Strand? {
+  var strand = try @sprout(rank)
+
+  // They go in a new list, so that the caller doesn't hold the room for all of them.
+  strand.points = kept_numbers(strand.points, tolerance).map(i => strand.points[i])
+  strand
 }
 
 // A strand before any layer is applied.

@@ -22,6 +22,7 @@ pub type Problem =
   | bad_unguided_length
   | bad_gap
   | bad_obstacle(Int)
+  | bad_tolerance
   // It holds the triangle of a root that no guide reaches.
   | unguided(Int)
 
@@ -46,6 +47,7 @@ pub Problem is Shown {
       :bad_gap => "the gap has to be over 0 and at most 1e60"
       :bad_obstacle(i) =>
         "obstacle {i} names a missing vertex, or has a coordinate that isn't within 1e60 of 0"
+      :bad_tolerance => "the tolerance has to be over 0 and at most 1e60"
       :unguided(i) => "no guide reaches a root on triangle {i}: add one, or set unguided_length"
     }
   }

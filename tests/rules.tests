@@ -6,6 +6,7 @@ import ../core/ground { Ground }
 import ../core/meshes { Tick, ball, is_near, on_square, sheet, square, with_hole }
 import ../core/surface { Surface }
 import ./helpers { grown, guide, guide_numbers, is_across, length, line, root, up }
+import ./lighter { expect_lighter }
 import ./solids { Scene, expect_only_bent, kept_out, moved, shoulders }
 
 type Land = flat | hilly | holed | round
@@ -159,6 +160,29 @@ test "a coat is the same at any scale" {
       expect is_near(point / scale, expected[strand.rank].points[i])
     }
   }
+}
+
+// From twice the width of the land down to about a ten-millionth of it.
+fn tolerance_at(tick: Tick) -> F64 { 2.0.powi(1 - tick) }
+
+test "a lighter strand is the full one, less some points within the tolerance" (
+  plan: Plan,
+  tick: Tick,
+) {
+  coat = Coat.new(plan.groom())
+  _ = expect_lighter(coat, 30, tolerance_at(tick))
+}
+
+test "fewer lighter strands are exactly the first part of more" (
+  plan: Plan,
+  tick: Tick,
+  fewer: Tick,
+) {
+  tolerance = tolerance_at(tick)
+  more = Coat.new(plan.groom()).grow_lighter(30, tolerance)
+  coat = Coat.new(plan.groom())
+  expect coat.grow_lighter(fewer, tolerance) == more[..fewer]
+  expect coat.lighter_strand(29, tolerance) == more[29]
 }
 
 // A heap of triangles over the land, which may cross it and each other, or have no area.

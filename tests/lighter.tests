@@ -1,0 +1,163 @@
+// Lighter strands, and a plain model of their rules that shares no code with the package.
+import fur { Clump, Coat, Curl, Groom, Problem, Strand, Trim, Vector }
+import vectors { vec3 }
+import extra/space/shapes { closest_point_on_segment }
+import ../core/meshes { is_near, square }
+import ./helpers { grown, line, root, tip, up }
+import ./solids { moved }
+
+// Whether `kept` is `points` with some left out, each within `limit` of the segment that skips it.
+// A strand can pass one place twice, so every way of matching them up is tried.
+fn is_lighter(kept: [Vector], points: [Vector], limit: F64) -> Bool {
+  if kept[0] != points[0] { return false }
+  if kept.size == 1 { return points.size == 1 }
+  for i in 1..points.size {
+    if is_lighter(kept[1..], points[i..], limit) { return true }
+    if (closest_point_on_segment(points[i], kept[0], kept[1]) - points[i]).length() > limit {
+      return false
+    }
+  }
+
+  false
+}
+
+// Returns a coat's lighter strands, and expects each to stand for the full one.
+pub fn expect_lighter(coat: Coat, count: Size, tolerance: F64) -> List<Strand> {
+  lighter = coat.grow_lighter(count, tolerance)
+  expect lighter.size == count
+  for rank, full in coat.grow(count) {
+    expect Strand { ..lighter[rank], points: full.points } == full
+    expect is_lighter(lighter[rank].points, full.points, tolerance + 1e-14)
+  }
+
+  lighter
+}
+
+test "the model refuses a lost end, a moved point, a wrong order and a point that's too far" {
+  [a, b, c, d] = [up * 0.0, up, up + vec3(1.0, 0.0, 0.0), vec3(1.0, 0.0, 0.0)]
+  expect is_lighter([a, d], [a, b, c, d], 1.0) and is_lighter([a, b, d], [a, b, c, d], 0.71)
+  expect not is_lighter([a, d], [a, b, c, d], 0.99) and not is_lighter([a, b, d], [a, b, c, d], 0.7)
+  expect not is_lighter([b, d], [a, b, c, d], 9.0) and not is_lighter([a, c], [a, b, c, d], 9.0)
+  expect not is_lighter([a, b * 2.0, d], [a, b, c, d], 9.0)
+  expect not is_lighter([a, c, b, d], [a, b, c, d], 9.0)
+}
+
+// Its one guide runs from the middle of the square through these points.
+fn lawn(points: List<Vector>, segments: Int = 12) -> Groom {
+  Groom { mesh: square(4), guides: [[vec3(0.5, 0.5, 0.0)] + points], segments }
+}
+
+fn cornered() -> Groom { lawn([vec3(0.5, 0.5, 0.2), vec3(0.7, 0.5, 0.2)]) }
+
+test "case 1: a straight strand keeps only its root and its tip" {
+  coat = Coat.new(lawn([vec3(0.6, 0.5, 0.2)]))
+  lighter = expect_lighter(coat, 1000, 0.001)
+  for full in coat.grow(1000) {
+    expect full.points.size == 13 and lighter[full.rank].points == [root(full), tip(full)]
+  }
+}
+
+test "case 1: a strand of one segment is exactly the full strand" {
+  coat = Coat.new(lawn([vec3(0.6, 0.5, 0.2)], 1))
+  expect coat.grow_lighter(1000, 0.001) == coat.grow(1000)
+}
+
+test "case 2: a corner is kept, and nothing else" {
+  coat = Coat.new(cornered())
+  lighter = expect_lighter(coat, 1000, 0.001)
+  for full in coat.grow(1000) {
+    expect lighter[full.rank].points == [full.points[0], full.points[6], full.points[12]]
+  }
+}
+
+test "case 2: a corner is left out only if it's within the tolerance" {
+  coat = Coat.new(cornered())
+  expect expect_lighter(coat, 1000, 0.15).all(strand => strand.points.size == 2)
+  expect expect_lighter(coat, 1000, 0.14).all(strand => strand.points.size >= 3)
+}
+
+test "case 3: a strand that comes straight back keeps the point where it turns" {
+  coat = Coat.new(lawn([vec3(0.5, 0.5, 0.3), vec3(0.5, 0.5, 0.1)], 10))
+  for strand in expect_lighter(coat, 1000, 0.01) {
+    expect strand.points.size == 3
+    for i, height in [0.0, 0.3, 0.1] {
+      expect is_near(strand.points[i], root(strand) + up * height)
+    }
+  }
+}
+
+test "case 4: one coat serves several tolerances, and its full strands don't change" {
+  coat = Coat.new(Groom {
+    ..lawn([vec3(0.5, 0.5, 1.0)], 48),
+    layers: [:curl(Curl { radius: 0.02, pitch: 0.25 })],
+  })
+
+  before = coat.grow(1000)
+  expect expect_lighter(coat, 1000, 0.0001).all(strand => strand.points.size == 49)
+  expect expect_lighter(coat, 1000, 0.01).all(strand => strand.points.size <= 18)
+  expect expect_lighter(coat, 1000, 0.1).all(strand => strand.points.size == 2)
+  expect coat.grow(1000) == before
+}
+
+test "case 5: a parted, clumped and trimmed coat loses most of its points" {
+  coat = Coat.new(Groom {
+    mesh: square(4),
+    guides: [
+      [vec3(0.3, 0.5, 0.0), vec3(0.25, 0.5, 0.1), vec3(0.1, 0.5, 0.15)],
+      [vec3(0.7, 0.5, 0.0), vec3(0.75, 0.5, 0.1), vec3(0.9, 0.5, 0.15)],
+    ],
+    partings: [line([(0.5, 0.0), (0.5, 1.0)])],
+    layers: [:clump(Clump { count: 80, strength: 0.8, taper: 1.0 }), :trim(Trim { ragged: 0.3 })],
+    segments: 48,
+  })
+
+  lighter = expect_lighter(coat, 1000, 0.002)
+  expect coat.grow(1000).sum(strand => strand.points.size) == 42_361
+  expect lighter.sum(strand => strand.points.size) <= 5000
+  expect coat.grow_lighter(100, 0.002) == lighter[..100]
+  expect coat.lighter_strand(777, 0.002) == lighter[777]
+}
+
+test "case 6: a tolerance that isn't a positive length is refused" {
+  tolerance = each(0.0, -1.0, F64.infinity(), 0.0 / 0.0, 2e60)
+  coat = Coat.new(cornered())
+  expect coat.grow_lighter(each(0, 1000), tolerance) fails :bad_tolerance
+  expect coat.lighter_strand(0, tolerance) fails :bad_tolerance
+  expect "{Problem.bad_tolerance}" == "the tolerance has to be over 0 and at most 1e60"
+}
+
+test "case 6: asking for no strands gives an empty list" {
+  expect Coat.new(cornered()).grow_lighter(0, 0.01).is_empty()
+}
+
+test "the least and the greatest tolerances are accepted" {
+  coat = Coat.new(cornered())
+  expect expect_lighter(coat, 20, 5e-324).all(strand => strand.points.size >= 3)
+  expect expect_lighter(coat, 20, 1e60).all(strand => strand.points.size == 2)
+}
+
+test "a root that no guide reaches fails as it does for full strands" {
+  groom = Groom { ..cornered(), partings: [line([(0.9, 0.0), (0.9, 1.0)])] }
+  coat = Coat.new(groom)
+  upright = grown(Groom { ..groom, unguided_length: 0.1 }, 100)
+  Strand { rank, triangle, .. } =
+    upright.first_where(strand => strand.guides.is_empty()) else panic("some are past the parting")
+  expect coat.grow(100) fails :unguided(found) and found == triangle
+  expect coat.grow_lighter(100, 0.01) fails :unguided(found) and found == triangle
+  expect coat.lighter_strand(rank, 0.01) fails :unguided(found) and found == triangle
+  _ = expect_lighter(coat, rank, 0.01)
+}
+
+test "the same points are kept at any scale" {
+  scale = each(2.0.powi(-100), 2.0.powi(190))
+  groom = cornered()
+  coat = Coat.new(Groom {
+    mesh: moved(groom.mesh, scale, Vector.zero()),
+    guides: [groom.guides[0].map(point => point * scale)],
+  })
+
+  for full in coat.grow(20) {
+    expect coat.lighter_strand(full.rank, 0.001 * scale).points
+      == [full.points[0], full.points[6], full.points[12]]
+  }
+}
