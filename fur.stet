@@ -15,7 +15,7 @@ import ./core/guides { Blend, Guides, is_attached }
 import ./core/image
 import ./core/keeping_out { Keeper }
 import ./core/layers { Layers, after_cuts, seeded, trims_in, turn_lengths }
-import ./core/lightening { kept_numbers }
+import ./core/lightening { Lightening }
 import ./core/mirrors { first_mirror }
 import ./core/problem { is_length }
 import ./core/roots { Roots }
@@ -235,9 +235,15 @@ fn Coat.sprout(self, rank: Size) -> Strand? {
 
 fn Coat.lighter_sprout(self, rank: Size, tolerance: F64) -> Strand? {
   var strand = try @sprout(rank)
+  lightening = Lightening {
+    points: strand.points,
+    tolerance,
+    triangle: strand.triangle,
+    keeper: if strand.is_blocked { none } else { @keeper },
+  }
 
   // They go in a new list, so that the caller doesn't hold the room for all of them.
-  strand.points = kept_numbers(strand.points, tolerance).map(i => strand.points[i])
+  strand.points = lightening.kept_numbers().map(i => strand.points[i])
   strand
 }
 

@@ -43,6 +43,11 @@ pub fn Keeper.is_entered_by(self, points: [Vector], triangle: Int) -> Bool {
   @barriers.is_entered_by(points, triangle)
 }
 
+// If the segment starts at a strand's root, `rooted_on` is that root's triangle.
+pub fn Keeper.is_entered_between(self, from: Vector, to: Vector, rooted_on: Int?) -> Bool {
+  @barriers.entry(from, to, rooted_on) is not none
+}
+
 // How far along a strand is the first segment that goes in, or whose end doesn't keep the gap.
 fn Keeper.first_fault(self, curve: Curve, triangle: Int) -> F64? {
   var progress = Progress.new(@barriers, curve, triangle)

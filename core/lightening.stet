@@ -1,16 +1,20 @@
 // Chooses the points of a strand that a distant view needs.
+import ./keeping_out { Keeper }
 import ./surface { Vector }
 
-// Returns the numbers of the points to keep, in order. The first and the last are among them.
-pub fn kept_numbers(points: [Vector], tolerance: F64) -> List<Size> {
-  require points.size >= 2
+// A full strand that's rooted on `triangle`. With a keeper, no shortcut may go in.
+pub data Lightening { points: [Vector], tolerance: F64, triangle: Int, keeper: read Keeper? }
 
-  tip = points.size - 1
-  if is_straight(points, 0, tip, tolerance) { return [0, tip] }
+// Returns the numbers of the points to keep, in order. The first and the last are among them.
+pub fn Lightening.kept_numbers(self) -> List<Size> {
+  require @points.size >= 2
+
+  tip = @points.size - 1
+  if @can_skip(0, tip) { return [0, tip] }
 
   var kept: List<Size> = [0], last: Size = 0
   while last < tip {
-    last = far_end(points, last, tolerance)
+    last = @far_end(last)
     kept.push(last)
   }
 
@@ -20,19 +24,32 @@ pub fn kept_numbers(points: [Vector], tolerance: F64) -> List<Size> {
 // Finds a point far along to which the strand can go straight from `start`. The stride doubles
 // until that fails, and is then halved. Trying each point in turn, or splitting the strand at its
 // worst point, can take time that grows with the square of its size.
-fn far_end(points: [Vector], start: Size, tolerance: F64) -> Size {
-  var reached = start + 1, missed = points.size
+fn Lightening.far_end(self, start: Size) -> Size {
+  var reached = start + 1, missed = @points.size
   while missed - reached > 1 {
-    end = if missed == points.size {
+    end = if missed == @points.size {
       min(2 * reached - start, missed - 1)
     } else {
       (reached + missed) / 2
     }
 
-    if is_straight(points, start, end, tolerance) { reached = end } else { missed = end }
+    if @can_skip(start, end) { reached = end } else { missed = end }
   }
 
   reached
+}
+
+fn Lightening.can_skip(self, start: Size, end: Size) -> Bool {
+  is_straight(@points, start, end, @tolerance) and not @goes_in(start, end)
+}
+
+fn Lightening.goes_in(self, start: Size, end: Size) -> Bool {
+  @keeper is some(keeper)
+    and keeper.is_entered_between(
+      @points[start],
+      @points[end],
+      if start == 0 { @triangle } else { none },
+    )
 }
 
 // Whether the points between two others are within the tolerance of the segment that joins those.

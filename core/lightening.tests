@@ -2,6 +2,10 @@ import vectors { vec3 }
 
 fn flat(places: [(F64, F64)]) -> List<Vector> { places.map(((x, y)) => vec3(x, y, 0.0)) }
 
+fn kept_numbers(points: [Vector], tolerance: F64) -> List<Size> {
+  Lightening { points, tolerance, triangle: 0, keeper: none }.kept_numbers()
+}
+
 test "a point that's exactly the tolerance away is left out" {
   peak = flat([(0.0, 0.0), (1.0, 0.25), (2.0, 0.0)])
   expect kept_numbers(peak, 0.25) == [0, 2]

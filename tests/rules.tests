@@ -234,6 +234,14 @@ test "fewer strands that are kept out are exactly the first part of more" (
   expect coat.grow(fewer) == more[..fewer] and coat.strand(29) == more[29]
 }
 
+test "no lighter strand goes in unless it's blocked" (plan: Plan, clutter: Clutter, tick: Tick) {
+  groom = clutter.around(plan.groom())
+  scene = Scene.new(groom)
+  for strand in expect_lighter(Coat.new(groom), 30, tolerance_at(tick / 3)) {
+    expect strand.is_blocked or not scene.is_entered_by(strand)
+  }
+}
+
 test "a strand that's kept out still records every guide that shaped it" (
   plan: Plan,
   clutter: Clutter,
