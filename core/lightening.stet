@@ -2,6 +2,10 @@
 import ./keeping_out { Keeper }
 import ./surface { Vector }
 
+// A segment's end is only looked for to within one part in this many of the points that it spans.
+// Each try goes over all of them, so finding it exactly would be slow for a very fine strand.
+const precision = 32
+
 // A full strand that's rooted on `triangle`. With a keeper, no shortcut may go in.
 pub data Lightening { points: [Vector], tolerance: F64, triangle: Int, keeper: read Keeper? }
 
@@ -26,7 +30,7 @@ pub fn Lightening.kept_numbers(self) -> List<Size> {
 // worst point, can take time that grows with the square of its size.
 fn Lightening.far_end(self, start: Size) -> Size {
   var reached = start + 1, missed = @points.size
-  while missed - reached > 1 {
+  while missed - reached > max(1, (reached - start) / precision) {
     end = if missed == @points.size {
       min(2 * reached - start, missed - 1)
     } else {

@@ -34,6 +34,13 @@ test "a corner is found wherever it is" {
   expect kept_numbers(bent, 0.01) == [0, corner, 40]
 }
 
+test "a corner of a very fine strand costs only a few points" {
+  corner = each(1, 1000, 12_345, 19_999)
+  bent = List.filled_by(20_001, i => vec3(F64(min(i, corner)), F64(max(i - corner, 0)), 0.0))
+  kept = kept_numbers(bent, 0.01)
+  expect kept.has(corner) and kept.size <= 5
+}
+
 test "a long zigzag keeps every point, and soon" {
   zigzag = List.filled_by(200_000, i => vec3(F64(i), F64(i % 2), 0.0))
   expect kept_numbers(zigzag, 0.1).size == zigzag.size
