@@ -1,5 +1,5 @@
 // Times the package on large grooms. Time a built program, since a development run is far slower.
-import fur { Clump, Coat, Curl, Groom, Image, Layer, Mesh, Trim, Vector }
+import fur { Clump, Coat, Curl, Groom, Image, Layer, Mesh, Problem, Strand, Trim, Vector }
 import random
 import vectors { vec3 }
 import ../demo/grooms
@@ -17,6 +17,27 @@ fn time(name: Str, groom: Groom) {
   Console.print(
     "{name}: ready in {(ready - start).ms()} ms, {grown.size} strands in {(end - ready).ms()} ms, {blocked} blocked"
   )
+}
+
+// Compares lighter strands with full ones, in their points and in the best of three times.
+fn time_lighter(name: Str, groom: Groom, tolerances: [F64], count: Size = strands) {
+  coat = Coat.new(groom)
+  Console.print("{name}: full, {measure(() => coat.grow(count))}")
+  for tolerance in tolerances {
+    Console.print("  at {tolerance}, {measure(() => coat.grow_lighter(count, tolerance))}")
+  }
+}
+
+fn measure(grow: fn() -> List<Strand> fails Problem) -> Text {
+  var best = 1h, points = 0
+  for _ in 0..3 {
+    start = Clock.monotonic()
+    grown = grow()
+    best = min(best, Clock.monotonic() - start)
+    points = grown.sum(strand => strand.points.size)
+  }
+
+  "{points.with_commas()} points in {best.ms()} ms"
 }
 
 // Guides that rise from vertices picked at random.
@@ -86,6 +107,12 @@ fn sunken(groom: Groom) -> Groom {
   Groom { ..groom, guides, segments: 48 }
 }
 
+// These are the quickest strands to grow, so lightening them adds the most.
+fn one_guide(segments: Int) -> Groom {
+  guide = List.filled_by(200, i => vec3(1.0 - (F64(i) / 99.0).cos(), 0.0, (F64(i) / 99.0).sin()))
+  Groom { mesh: grooms.lawn().mesh, guides: [guide], segments }
+}
+
 fn main() {
   layers: List<Layer> = [
     :curl(Curl { radius: 0.06, pitch: 0.22 }),
@@ -107,4 +134,13 @@ fn main() {
   time("100,000 knobbly triangles, 12 guides", knobbly_groom(12, layers))
   time("100,000 knobbly triangles, 1,000 guides", knobbly_groom(1000, layers))
   time("a density map of 1024 by 1024", noisy_lawn(1024))
+
+  tolerances = [0.001, 0.01, 0.03, 0.1]
+  tufts: List<Layer> = [:clump(Clump { count: 1000 }), :trim(Trim { ragged: 0.25 })]
+  time_lighter("clumped", grooms.head(shapes.ball(50), tufts), tolerances)
+  time_lighter("clumped and kept out", grooms.kept_head(shapes.ball(50), tufts), tolerances)
+  time_lighter("curled and kept out", grooms.kept_head(shapes.ball(50), layers), tolerances)
+  time_lighter("kept out of 200,000 triangles", dressed([], shoulders(158)), tolerances)
+  time_lighter("one guide, 48 segments", one_guide(48), tolerances)
+  time_lighter("one guide, 10,000 segments", one_guide(10_000), tolerances, 1000)
 }
