@@ -15,7 +15,7 @@ import ./core/guides { Blend, Guides, is_attached }
 import ./core/image
 import ./core/keeping_out { Keeper }
 import ./core/layers { Layers, after_cuts, seeded, trims_in, turn_lengths }
-import ./core/lightening { Lightening }
+import ./core/lightening { Lightening, is_lighter }
 import ./core/mirrors { first_mirror }
 import ./core/problem { is_length }
 import ./core/roots { Roots }
@@ -175,12 +175,22 @@ pub fn Coat.strand(self, rank: Size) -> Strand fails Problem {
 // Like `grow`, but each strand leaves out points that are within `tolerance` of what's left of it.
 // That's a length in the mesh's units. It fails only with `:bad_tolerance` or `:unguided`.
 pub fn Coat.grow_lighter(self, count: Size, tolerance: F64) -> List<Strand> fails Problem {
+  claim succeeds == (is_length(tolerance) and every rank in 0..count { @sprout(rank) is not none })
+  claim if succeeds {
+    result.size == count and every rank in 0..count {
+      identical(some(result[rank]), @lighter_sprout(rank, tolerance))
+    }
+  }
+
   if not is_length(tolerance) { fail :bad_tolerance }
   @gathered(parallel.filled_by(count, rank => @lighter_sprout(rank, tolerance)))
 }
 
 // Grows one of the strands of `grow_lighter`, without those before it.
 pub fn Coat.lighter_strand(self, rank: Size, tolerance: F64) -> Strand fails Problem {
+  claim succeeds == (is_length(tolerance) and @sprout(rank) is not none)
+  claim if succeeds { identical(some(result), @lighter_sprout(rank, tolerance)) }
+
   if not is_length(tolerance) { fail :bad_tolerance }
   @lighter_sprout(rank, tolerance) else fail @unguided(rank)
 }
@@ -234,6 +244,14 @@ fn Coat.sprout(self, rank: Size) -> Strand? {
 }
 
 fn Coat.lighter_sprout(self, rank: Size, tolerance: F64) -> Strand? {
+  claim (result is none) == (@sprout(rank) is none)
+  claim if result is some(lighter) and @sprout(rank) is some(full) {
+    is_lighter(lighter.points, full.points, tolerance)
+      and identical(Strand { ..lighter, points: full.points }, full)
+  }
+
+  claim if result is some(lighter) { lighter.is_blocked or not @is_entered_by(lighter) }
+
   var strand = try @sprout(rank)
   lightening = Lightening {
     points: strand.points,
@@ -242,8 +260,7 @@ fn Coat.lighter_sprout(self, rank: Size, tolerance: F64) -> Strand? {
     keeper: if strand.is_blocked { none } else { @keeper },
   }
 
-  // They go in a new list, so that the caller doesn't hold the room for all of them.
-  strand.points = lightening.kept_numbers().map(i => strand.points[i])
+  strand.points = lightening.kept_points()
   strand
 }
 

@@ -2,8 +2,9 @@
 import ./core/curve { is_spaced_by, is_step }
 import ./core/inside { is_inside }
 import ./core/layers { trims_in }
+import ./core/lightening { is_lighter }
 import ./core/rounding { a_step_measures_its_length, is_ordinary }
-import ./fur { Coat, Groom, Vector }
+import ./fur { Coat, Groom, Strand, Vector }
 
 // If the longer list can be grown, so can the shorter, and it's the longer one's first part.
 pub fn fewer_is_first_part(coat: Coat, fewer: Size, more: Size) -> ProofOnly<Bool> {
@@ -117,5 +118,39 @@ pub fn two_coats_agree(groom: Groom, fewer: Size, more: Size) -> ProofOnly<Bool>
   long = first.grow(more) catch _ { return proof_only(true) }
   second = Coat.new(groom) catch _ { return proof_only(false) }
   short = second.grow(fewer) catch _ { return proof_only(false) }
+  proof_only(identical(short[..], long[..fewer]))
+}
+
+// A lighter strand is the full one, less some points that are within the tolerance.
+pub proof fn lighter_only_leaves_out_near_points(coat: Coat, count: Size, tolerance: F64) {
+  claim if coat.grow(count) returns full and coat.grow_lighter(count, tolerance) returns lighter {
+    lighter.size == count and every rank in 0..count {
+      is_lighter(lighter[rank].points, full[rank].points, tolerance)
+        and identical(Strand { ..lighter[rank], points: full[rank].points }, full[rank])
+    }
+  }
+}
+
+// Leaving points out never takes a strand into the mesh or an obstacle.
+pub proof fn only_blocked_lighter_strands_go_in(groom: Groom, count: Size, tolerance: F64) {
+  claim if Coat.new(groom) returns coat and coat.grow_lighter(count, tolerance) returns strands {
+    coat.is_styled_as(groom)
+      and every strand in strands { strand.is_blocked or not coat.is_entered_by(strand) }
+  }
+}
+
+// At any one tolerance, fewer lighter strands are the first part of more.
+pub fn fewer_lighter_is_first_part(
+  coat: Coat,
+  fewer: Size,
+  more: Size,
+  tolerance: F64,
+) -> ProofOnly<Bool> {
+  require fewer <= more
+
+  claim result
+
+  long = coat.grow_lighter(more, tolerance) catch _ { return proof_only(true) }
+  short = coat.grow_lighter(fewer, tolerance) catch _ { return proof_only(false) }
   proof_only(identical(short[..], long[..fewer]))
 }

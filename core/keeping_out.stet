@@ -40,12 +40,26 @@ pub fn Keeper.kept_out(self, curve: Curve, triangle: Int, lead: Curve) -> Curve?
 }
 
 pub fn Keeper.is_entered_by(self, points: [Vector], triangle: Int) -> Bool {
+  claim result == not @lets_all_pass(points, triangle)
+
   @barriers.is_entered_by(points, triangle)
 }
 
 // If the segment starts at a strand's root, `rooted_on` is that root's triangle.
 pub fn Keeper.is_entered_between(self, from: Vector, to: Vector, rooted_on: Int?) -> Bool {
+  claim result == not @lets_pass(from, to, rooted_on)
+
   @barriers.entry(from, to, rooted_on) is not none
+}
+
+pub spec fn Keeper.lets_pass(self, from: Vector, to: Vector, rooted_on: Int?) -> Bool {
+  @barriers.entry(from, to, rooted_on) is none
+}
+
+pub spec fn Keeper.lets_all_pass(self, points: [Vector], triangle: Int) -> Bool {
+  every i in 1..points.size {
+    @lets_pass(points[i - 1], points[i], if i == 1 { triangle } else { none })
+  }
 }
 
 // How far along a strand is the first segment that goes in, or whose end doesn't keep the gap.

@@ -9,15 +9,72 @@ const precision = 32
 // A full strand that's rooted on `triangle`. With a keeper, no shortcut may go in.
 pub data Lightening { points: [Vector], tolerance: F64, triangle: Int, keeper: read Keeper? }
 
-// Returns the numbers of the points to keep, in order. The first and the last are among them.
-pub fn Lightening.kept_numbers(self) -> List<Size> {
+// Whether `lighter` has only points of `full`, in order and with both ends, and each that's left
+// out is within the tolerance of the segment that skips it.
+pub spec fn is_lighter(lighter: [Vector], full: [Vector], tolerance: F64) -> Bool {
+  any numbers: List<Size> { is_lighter_by(numbers, lighter, full, tolerance) }
+}
+
+spec fn is_lighter_by(numbers: [Size], lighter: [Vector], full: [Vector], tolerance: F64) -> Bool {
+  numbers.size == lighter.size
+    and numbers.size >= 2
+    and numbers[0] == 0
+    and numbers[numbers.size - 1] == full.size - 1
+    and every k, number in numbers { number < full.size and identical(lighter[k], full[number]) }
+    and every k in 1..numbers.size {
+      numbers[k - 1] < numbers[k] and skips_only_near(full, numbers[k - 1], numbers[k], tolerance)
+    }
+}
+
+spec fn skips_only_near(points: [Vector], start: Int, end: Int, tolerance: F64) -> Bool {
+  0 <= start < end < points.size
+    and every i in start + 1..end { is_near(points[i], points[start], points[end], tolerance) }
+}
+
+// Whether some place on a segment is within the tolerance of a point.
+spec fn is_near(point: Vector, from: Vector, to: Vector, tolerance: F64) -> Bool {
+  any share: F64 {
+    0.0 <= share <= 1.0 and ((point - from) - (to - from) * share).length() <= tolerance
+  }
+}
+
+// They're in a new list, so that the caller doesn't hold the room for all of the points.
+pub fn Lightening.kept_points(self) -> List<Vector> {
   require @points.size >= 2
+
+  claim is_lighter(result, @points, @tolerance)
+  claim if @keeper is some(keeper) and keeper.lets_all_pass(@points, @triangle) {
+    keeper.lets_all_pass(result, @triangle)
+  }
+
+  numbers = @kept_numbers()
+  kept = numbers.map(i => @points[i])
+  prove is_lighter_by(numbers, kept, @points, @tolerance)
+  kept
+}
+
+// Whether the lighter strand may have a segment from one of these points to the other.
+spec fn Lightening.may_join(self, start: Size, end: Size) -> Bool {
+  skips_only_near(@points, start, end, @tolerance)
+    and if end > start + 1 and @keeper is some(keeper) {
+      keeper.lets_pass(@points[start], @points[end], if start == 0 { @triangle } else { none })
+    }
+}
+
+fn Lightening.kept_numbers(self) -> List<Size> {
+  require @points.size >= 2
+
+  claim result.size >= 2 and result[0] == 0 and result[result.size - 1] == @points.size - 1
+  claim every k in 1..result.size { @may_join(result[k - 1], result[k]) }
 
   tip = @points.size - 1
   if @can_skip(0, tip) { return [0, tip] }
 
   var kept: List<Size> = [0], last: Size = 0
   while last < tip {
+    invariant kept.size >= 1 and kept[0] == 0 and kept[kept.size - 1] == last and last <= tip
+    invariant every k in 1..kept.size { @may_join(kept[k - 1], kept[k]) }
+
     last = @far_end(last)
     kept.push(last)
   }
@@ -29,8 +86,14 @@ pub fn Lightening.kept_numbers(self) -> List<Size> {
 // until that fails, and is then halved. Trying each point in turn, or splitting the strand at its
 // worst point, can take time that grows with the square of its size.
 fn Lightening.far_end(self, start: Size) -> Size {
+  require start + 1 < @points.size
+
+  claim @may_join(start, result)
+
   var reached = start + 1, missed = @points.size
   while missed - reached > max(1, (reached - start) / precision) {
+    invariant @may_join(start, reached) and missed <= @points.size
+
     end = if missed == @points.size {
       min(2 * reached - start, missed - 1)
     } else {
@@ -58,6 +121,10 @@ fn Lightening.goes_in(self, start: Size, end: Size) -> Bool {
 
 // Whether the points between two others are within the tolerance of the segment that joins those.
 fn is_straight(points: [Vector], start: Size, end: Size, tolerance: F64) -> Bool {
+  require start < end < points.size
+
+  claim if result { skips_only_near(points, start, end, tolerance) }
+
   (from, step) = (points[start], points[end] - points[start])
   per_square = 1.0 / step.length_squared()
   for i in start + 1..end {
