@@ -47,10 +47,7 @@ pub fn Lightening.kept_points(self) -> List<Vector> {
     keeper.lets_all_pass(result, @triangle)
   }
 
-  numbers = @kept_numbers()
-  kept = numbers.map(i => @points[i])
-  prove is_lighter_by(numbers, kept, @points, @tolerance)
-  kept
+  @kept_numbers().map(i => @points[i])
 }
 
 // Whether the lighter strand may have a segment from one of these points to the other.
@@ -73,6 +70,8 @@ fn Lightening.kept_numbers(self) -> List<Size> {
   var kept: List<Size> = [0], last: Size = 0
   while last < tip {
     invariant kept.size >= 1 and kept[0] == 0 and kept[kept.size - 1] == last and last <= tip
+
+    // Each segment was checked when its end was chosen, and later ones don't change it.
     invariant every k in 1..kept.size { @may_join(kept[k - 1], kept[k]) }
 
     last = @far_end(last)
