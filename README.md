@@ -109,11 +109,41 @@ On four cores, for 100,000 curled, clumped and trimmed strands of 24 segments:
 | A million triangles | 7 s | 11 s |
 
 ## What comes out
-`coat.grow(count)` returns the strands of ranks 0 to `count - 1`, and `coat.strand(rank)` returns one. A `Strand` has its `rank`, its root's `triangle` and `barycentric` weights, its `points`, the `guides` that shaped it with their weights, and `is_blocked`. For a distant view, draw only the first strands, and make them wider.
+`coat.grow(count)` returns the strands of ranks 0 to `count - 1`, and `coat.strand(rank)` returns one. A `Strand` has its `rank`, its root's `triangle` and `barycentric` weights, its `points`, the `guides` that shaped it with their weights, and `is_blocked`. For a distant view, draw only the first strands, and make them wider. They can also be lighter, as below.
 
 A strand blends up to four of the guides that are nearest over the surface. A guide at distance d weighs (1/d − 1/f)², where f is the distance of the fifth nearest, or four times that of the nearest if that's less. Each guide's shape is carried along the surface to the root, so hair that lies flat at a guide lies flat all around a limb. Joining a clump adds its leader's guides. Strands don't collide with each other.
 
 On four cores, 100,000 curled, clumped and trimmed strands from 12 guides take about 0.4 s on 10,000 triangles, 1 s on 100,000 and 7 s on a million. A very knobbly surface takes three times as long, and more guides make it faster. bench/main.stet measures these. A density picture costs about 450 bytes for each pixel that differs from its neighbors, so a smooth one of 4096 by 4096 takes 8 GB and 11 s. Scale it down first. Partings cost little unless hundreds of them cross: 1,000 that all run over the same two triangles take 7 s and 1.6 GB.
+
+## Lighter strands
+For a distant view, give a tolerance in the mesh's units, such as the width of a pixel at that distance. One coat serves any number of tolerances.
+
+```stet
+import me/fur { Coat }
+
+fn report(coat: Coat) {
+  far = coat.grow_lighter(500, 0.01)
+  one = coat.lighter_strand(77, 0.01)  // The same as far[77].
+  Console.print("{far.sum(strand => strand.points.size)} points, {one.points.size} in strand 77")
+}
+```
+
+- **A lighter strand is the full one with some points left out.** The root and the tip stay, and no point is moved. Each that's left out is within the tolerance of the segment between the kept points on either side of it. It may not have the fewest points possible.
+- **Its other fields are the full strand's.** It may measure shorter, since what this page says of lengths is about full strands.
+- **With `keep_out`, it still doesn't go in, unless it's blocked.** It keeps the points that it needs to get around a head, however large the tolerance. Between its points, it may come closer than the gap.
+- A tolerance that isn't over 0 and at most 1e60 is refused with `:bad_tolerance`.
+
+These are the points in 100,000 trimmed strands of 24 segments, kept out of the demo's head, whose radius is 1:
+
+| Tolerance | Clumped | Curled and clumped |
+|-|-|-|
+| Full strands | 2,250,946 | 2,250,946 |
+| 0.001 | 1,288,424 | 2,245,343 |
+| 0.01 | 615,395 | 1,997,506 |
+| 0.03 | 400,593 | 916,545 |
+| 0.1 | 300,000 | 415,187 |
+
+There they take up to a tenth longer to grow than full strands. Plain strands from one guide, with hundreds of segments or more, take up to about twice as long. bench/main.stet measures both.
 
 ## What's proved, and what's tested
 The proofs cover calls that return, so they don't rule out a panic or a hang. The main claims are in proved.stet.
@@ -122,11 +152,12 @@ The proofs cover calls that return, so they don't rule out a panic or a hang. Th
 |-|-|
 | **Partings.** Every guide that a strand records, from blending or from a clump, is joined to its root by a chain of straight ways that meet no parting. And if the straight way from the root is short, and the surface twists by at most 30 degrees between its ends, it meets no parting or doesn't end on the other side of one. Stretches that were found to close off a region are left out of that. Where the way has to leap a hole, so are partings that divide the surface. | The geometry is only tested: joining pieces, laying a parting on the surface, finding what divides the surface or closes off a region, attaching a guide, walking the straight way, and finding where it crosses a parting. So is the judging of a way that's long, twisted or never arrives, as between two legs. |
 | **Fewer strands.** Asking for fewer gives exactly the first part of the longer list, and succeeds if that did, even from another coat of the same groom. `strand(rank)` is the same strand as in the list. | It assumes that work on several cores gives a plain loop's result. A test compares 100,000 strands. |
-| **Length.** Grooms that differ only in their clumps and curls, before or after any trims, give each strand the same root and the same segment lengths. Each returned point is one such length from the last, along a vector whose squared length is within 1e-14 of 1. Measuring between the two points gives that length to within 1e-10. | That last bound is for coordinates within 1,000 of the origin, and segments from 1e-9 to 1,000 long. |
+| **Length.** Grooms that differ only in their clumps and curls, before or after any trims, give each full strand the same root and the same segment lengths. Each returned point is one such length from the last, along a vector whose squared length is within 1e-14 of 1. Measuring between the two points gives that length to within 1e-10. | That last bound is for coordinates within 1,000 of the origin, and segments from 1e-9 to 1,000 long. |
 | **Roots.** A strand starts exactly at the spot that its triangle and weights record. The triangle is one of the mesh's. To within 1e-11, each weight is from 0 to 1 and they add up to 1. | The arithmetic that turns the weights into a point is only tested. |
 | **Zero density.** Nothing grows on a triangle whose three vertices have no density, or whose texture coordinates lie in a box of black pixels. | Finding that box is only tested. So is keeping off the zeros of a triangle that's partly lit. |
-| **Keeping out.** The strands that are marked as blocked are exactly those that go in. That's checked on every strand, after it's bent. Keeping out leaves each strand's rank, root, segment lengths and guides as they were, and a blocked strand's points too. | The check itself is only tested: gathering the triangles, and finding where a segment passes through one. So is the search, and hence that few strands are blocked. |
-| With `unguided_length` set, growing doesn't fail. | |
+| **Keeping out.** The full strands that are marked as blocked are exactly those that go in. That's checked on every strand, after it's bent. Keeping out leaves each strand's rank, root, segment lengths and guides as they were, and a blocked strand's points too. | The check itself is only tested: gathering the triangles, and finding where a segment passes through one. So is the search, and hence that few strands are blocked. |
+| **Lighter strands.** Each has only points of the full strand, in order, with its root and tip, and the same other fields. Each point that's left out is within the tolerance of some place on the segment that skips it. None that's kept out goes in, unless it's blocked. Fewer are exactly the first part of more, and `lighter_strand` gives the same one as the list. Asking succeeds just when the tolerance is accepted and the full strands grow. | Distances are as floating point measures them. That any points are left out is only tested, and so are which tolerances are accepted, which problem is reported and finding where a segment goes in. |
+| With `unguided_length` set, growing full strands doesn't fail. | |
 
 Only tested:
 - The parting rule is compared with plain geometry for generated partings: several at once on flat ground, among holes and on a ball, one that divides hills with holes, and one of a few points over a scalp or a mound. Folds, fins and cracks are tried by example.
@@ -139,4 +170,4 @@ Only tested:
 - Roots follow the density map, and are evenly spread at every count.
 - Good input is accepted, bad input is refused, and messy meshes neither crash nor hang.
 
-Indexes are checked at run time. `stet test --scripts` also runs the two scripts in test/, which try the main rules on heads of 100,000 strands.
+Indexes are checked at run time. `stet test --scripts` also runs the three scripts in test/, which try the main rules on heads of 100,000 strands.
