@@ -55,7 +55,9 @@ fn Plan.groom(self) -> Groom {
   }
 
   joints = @joints.first_items(4).map(((x, y)) => on_square(x, y))
-  var guides = [guide(0.91, 0.07)] + @combs.first_items(12).map(comb => comb.points())
+
+  // The first guide is upright, so it's off every line between two places on the grid.
+  var guides = [guide(0.912, 0.073)] + @combs.first_items(12).map(comb => comb.points())
 
   // A guide that lands on a parting may be refused, so they're kept off the ball's equator, and
   // off the corners of the hole, to which those above it would be attached.
@@ -64,7 +66,7 @@ fn Plan.groom(self) -> Groom {
   }
 
   if @land == :holed {
-    guides.retain(points => (points[0] - center).length() > 0.35)
+    guides.retain(points => (points[0] - center).length() > 0.375)
   }
 
   Groom {
@@ -76,6 +78,22 @@ fn Plan.groom(self) -> Groom {
     segments: @segments + 1,
     unguided_length: 0.1,
   }
+}
+
+test "an upright guide that's exactly on a slanting parting is refused" {
+  parting = [on_square(24, 0), on_square(6, 14)]
+  groom = Groom { mesh: square(3), guides: [guide(0.91, 0.07)], partings: [parting] }
+  expect Coat.new(groom) fails :guide_on_parting(0)
+}
+
+test "an upright guide over a hole is refused if it's attached where a parting runs" {
+  groom = Groom {
+    mesh: with_hole(square(6), point => (point - center).length() < 0.25),
+    guides: [guide(0.3346, 0.1788)],
+    partings: [[on_square(8, 5), on_square(8, 0)]],
+  }
+
+  expect Coat.new(groom) fails :guide_on_parting(0)
 }
 
 test "fewer strands are exactly the first part of more" (plan: Plan, fewer: Tick) {
