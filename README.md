@@ -146,18 +146,18 @@ These are the points in 100,000 trimmed strands of 24 segments, kept out of the 
 There they take up to a tenth longer to grow than full strands. Plain strands from one guide, with hundreds of segments or more, take up to about twice as long. bench/main.stet measures both.
 
 ## What's proved, and what's tested
-The proofs cover calls that return, so they don't rule out a panic or a hang. The main claims are in proved.stet.
+The main claims are in proved.stet. They're about grooms that are accepted and calls that return, so they don't rule out a panic or a slow call. The rules about lists assume that work on several cores gives the same result as on one.
 
 | Proved | Where the proof stops |
 |-|-|
-| **Partings.** Every guide that a strand records, from blending or from a clump, is joined to its root by a chain of straight ways that meet no parting. And if the straight way from the root is short, and the surface twists by at most 30 degrees between its ends, it meets no parting or doesn't end on the other side of one. Stretches that were found to close off a region are left out of that. Where the way has to leap a hole, so are partings that divide the surface. | The geometry is only tested: joining pieces, laying a parting on the surface, finding what divides the surface or closes off a region, attaching a guide, walking the straight way, and finding where it crosses a parting. So is the judging of a way that's long, twisted or never arrives, as between two legs. |
-| **Fewer strands.** Asking for fewer gives exactly the first part of the longer list, and succeeds if that did, even from another coat of the same groom. `strand(rank)` is the same strand as in the list. | It assumes that work on several cores gives a plain loop's result. A test compares 100,000 strands. |
-| **Length.** Grooms that differ only in their clumps and curls, before or after any trims, give each full strand the same root and the same segment lengths. Each returned point is one such length from the last, along a vector whose squared length is within 1e-14 of 1. Measuring between the two points gives that length to within 1e-10. | That last bound is for coordinates within 1,000 of the origin, and segments from 1e-9 to 1,000 long. |
+| **Partings.** A strand never records a guide that partings cut off from it completely. Nor does it record one that's across a parting by the straight way, if that way is short and the surface twists by at most 30 degrees between its ends. | For that second rule, a parting doesn't count where it was found to close off a region, since the first rule covers that. Longer or more twisted ways, as between two legs, are only tested. So is the geometry: where partings and guides land, what the partings close off, and where a way runs and crosses them. That a strand records every guide that shaped it, and joins no clump across a parting, is only tested too. |
+| **Fewer strands.** Asking for fewer gives exactly the first part of the longer list, even from another coat of the same groom. If the longer list grows, so does the shorter. `strand(rank)` is the same strand as in the list. | |
+| **Length.** Adding, removing or changing clumps and curls never changes a full strand's root or the lengths of its segments, even among trims. Measuring between its points gives those lengths to within 1e-10. | That bound is for coordinates within 1,000 of the origin, and segments from 1e-9 to 1,000 long. |
 | **Roots.** A strand starts exactly at the spot that its triangle and weights record. The triangle is one of the mesh's. To within 1e-11, each weight is from 0 to 1 and they add up to 1. | The arithmetic that turns the weights into a point is only tested. |
 | **Zero density.** Nothing grows on a triangle whose three vertices have no density, or whose texture coordinates lie in a box of black pixels. | Finding that box is only tested. So is keeping off the zeros of a triangle that's partly lit. |
-| **Keeping out.** The full strands that are marked as blocked are exactly those that go in. That's checked on every strand, after it's bent. Keeping out leaves each strand's rank, root, segment lengths and guides as they were, and a blocked strand's points too. | The check itself is only tested: gathering the triangles, and finding where a segment passes through one. So is the search, and hence that few strands are blocked. |
-| **Lighter strands.** Each has only points of the full strand, in order, with its root and tip, and the same other fields. Each point that's left out is within the tolerance of some place on the segment that skips it. None that's kept out goes in, unless it's blocked. Fewer are exactly the first part of more, and `lighter_strand` gives the same one as the list. Asking succeeds just when the tolerance is accepted and the full strands grow. | Distances are as floating point measures them. That any points are left out is only tested, and so are which tolerances are accepted, which problem is reported and finding where a segment goes in. |
-| With `unguided_length` set, growing full strands doesn't fail. | |
+| **Keeping out.** With `keep_out`, no strand goes in unless it's marked as blocked, whether it's full or lighter. Each full strand is checked after it's bent, and is marked only if it does go in. Keeping out doesn't change a full strand's rank, root, segment lengths or guides, and a blocked one keeps its points too. | Finding where a segment goes in is only tested. That leaves out an obstacle's triangle on which the root lies, so grass grows unmarked through a crate that rests exactly on the ground. That strands keep the gap, and that few are blocked, are only tested too. |
+| **Lighter strands.** Each has only points of the full strand, in order, with its root and tip, and the same other fields. Each point that's left out is within the tolerance of the segment that skips it, allowing for rounding. Fewer are exactly the first part of more, and `lighter_strand` gives the same one as the list. They grow whenever the full strands do, if the tolerance is accepted. | That any points are left out is only tested. So are which tolerances are accepted, and which problem is reported. |
+| **Unguided strands.** With `unguided_length` set, growing full strands doesn't fail. | That a guide reaches the strands that it should is only tested. |
 
 Only tested:
 - The parting rule is compared with plain geometry for generated partings: several at once on flat ground, among holes and on a ball, one that divides hills with holes, and one of a few points over a scalp or a mound. Folds, fins and cracks are tried by example.
