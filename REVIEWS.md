@@ -41,3 +41,43 @@ README.md or NOTES.md names most of these. Each could hurt a user, and the first
 - **Guides don't reach all of a finely folded or coiled mesh,** so growing fails with `:unguided`. One guide missed 24% of a unit sheet with 20 pleats 0.6 deep, and 82% of a spring of 20 turns. Twelve guides missed 54% of 40 pleats 0.4 deep. NOTES.md warns only of narrow passages.
 - **Strokes that overshoot at the corners leave roots unguided.** Four in the shape of a #, with one guide inside and two outside, left 22%.
 - **A parting from the crotch up can keep two flat legs apart,** though NOTES.md says that it doesn't. On the unit square, with a slot up to y = 0.6 and a parting on to 0.8, a guide at (0.25, 0.3) reached none of the other leg's 1,149 roots.
+
+## 2027-01-09, second review, at a38e234
+Four more bugs: two of clumps' shapes, one of time and one of the roots' spread. The code hasn't changed since the review above, so I didn't try its three again.
+
+**What I tried,** through a built caller on four cores. That review looked mostly at partings and obstacles, so I looked at layers, blending and roots:
+- 5,000 generated grooms on eight kinds of mesh, including voxels, cones and twisted bands, with extreme layers, density maps, obstacles and tolerances. 131 were refused. The rest had no panic, hang, changed length or root on a black pixel. In 2,000 that had partings, recombing a guide changed strands that don't record it only where it was within a parting's leeway. Without partings, it never did.
+- Weights against README.md's formula on balls and tubes, 80 density maps against their known shares, and curls against their radius and pitch. They agreed, to within 0.08 for a weight on a thin tube.
+- Clumps, curls and trims in different orders on flat ground, balls and heads, which I drew and looked at.
+- Times with up to 100,000 guides or clumps, 20 layers, 400 segments and wide gaps.
+
+Below, `sheet` and `ball` are from demo/shapes.stet. Unless it says otherwise, the mesh is the unit square as `sheet(4, 4, …)`, 1,000 strands grow, and settings have their defaults.
+
+### Bugs, worst first
+**1. On a curved mesh, a clump buries upright fur in the skin.**
+- Input: `ball(40)`, with one guide from (0, 0, 1) to (0, 0, 1.1). The only layer is the demo's ropes, `Clump { count: 110, strength: 0.85, taper: 0.25 }`.
+- Right: every strand stays outside the ball, as it does without the layer. NOTES.md says that a clump doesn't bend a strand below the level of its root, unless the strand or its leader is headed there. Here both head straight out.
+- Seen: **185 strands go over 0.01 into the ball,** and 135 end there. Strand 466 goes 0.048 deep, which is half of its length. For each of the 185, the nearest leader points within 20 degrees of the strand's own normal. A plain `Clump { count: 20 }` buries 19. `keep_out` hides it.
+
+**2. Ringlets end in straight spikes that stick out of the coat.**
+- Input: one guide through (0.5, 0.5, 0), (0.55, 0.5, 0.1) and (1, 0.5, 0.2), and 48 segments. The layers are `Curl { radius: 0.02, pitch: 0.06 }` and then `Clump { count: 10, strength: 0.9, taper: 0.3 }`.
+- Right: curled locks that stay about as low as their leaders. README.md says "Clump afterward for ringlets". No leader rises above 0.124, and nor does any strand without the clump.
+- Seen: **spikes up to a height of 0.40,** with or without `keep_out`. In 87 strands, the last 12 or more segments have lost their curl, and turn by under 10 degrees at each joint. Strand 811 has 20 such.
+- Upright hair does it too, if it's trimmed before it's clumped. Take a guide from (0.5, 0.5, 0) to (0.5, 0.5, 1), `Curl { radius: 0.03, pitch: 0.1 }`, `Trim { ragged: 0.5 }` and the same clump. Then 115 strands end in such a spike. With the trim last, none does.
+
+**3. Growing takes over a minute when many guides cover only part of a round mesh.**
+- Input: `ball(160)`, with 2,000 guides on its cap and no parting. Guide i runs from p to 1.1p, where p is on the unit ball at z = 1 − 0.2(i + 0.5)/2000, and at 2.4i radians around. Grow 100,000.
+- Right: a few seconds. README.md says that more guides make it faster. Twelve guides on the same cap take 2 s, and 2,000 over the whole ball take 0.2 s.
+- Seen: **71 s**, and 10 s with 200 guides. This resembles bug 2 of the review above, but needs no parting.
+
+**4. On long, thin triangles, roots are spread little better than at random.**
+- Input: the unit square as `sheet(256, 1, …)`, which is how a modeler's cylinder is cut. Grow 1,024, and count the roots in 8 by 8 equal cells.
+- Right: close to 16 in each. README.md says that roots are "evenly spread at every count", and thinning for a distant view relies on it. `sheet(1, 1, …)` gives exactly 16, and `sheet(23, 23, …)` gives 12 to 20.
+- Seen: **8 to 24,** and 6 to 30 over seeds 0 to 19. The variance is 12.5, against 15.75 for random roots. core/roots.tests allows 0.4 of random, but tries only meshes of square cells.
+
+### For the owner to decide
+None of these gives a warning.
+- **Blending can send strands under the ground, though no guide goes there.** Take a guide through (0.3, 0.5, 0), (0.28, 0.5, 0.1) and (0, 0.5, 0.05), and its mirror image in x = 0.5. Then 218 strands end underground, by up to 0.14. With twelve arching guides combed at random, 62 went under. README.md does say that strands pass through anything without `keep_out`.
+- **Curls that are drawn into guides blend into tall, straight hair.** Take two helices at x = 0.3 and 0.7, each 0.3 tall with four turns of radius 0.04, and half a turn out of step. At 48 segments, 217 strands were over 0.6 tall, and up to 1.05. One such guide at 4 segments made every strand 1.05 tall.
+- **A pinhole in the mesh can hide the nearest guide.** I took a random 396 of 80,000 triangles out of the unit square, under 20 by 20 guides. For 135 of 10,000 strands, a guide that should weigh over a half weighed under a tenth. NOTES.md warns only of narrow passages.
+- **Clumps are slow on pieces that are far apart.** With 20,000 clumps and 100,000 strands, two unit lawns take 9 s when they're 300 apart, and 0.1 s when they're 2 apart.
