@@ -1,7 +1,7 @@
 import fur { Clump, Coat, Curl, Groom, Layer, Vector }
 import vectors { vec3 }
-import ../core/meshes { Tick, is_near, square }
-import ./helpers { grown, guide, guide_numbers, is_across, line, reach, root, tip, up }
+import ../core/meshes { Tick, ball, is_near, square }
+import ./helpers { grown, guide, guide_numbers, is_across, line, mean_stray, reach, root, tip, up }
 
 fn lawn(layers: List<Layer>, comb: Vector = up) -> Groom {
   Groom { mesh: square(2), guides: [guide(0.5, 0.5, comb)], layers, segments: 24 }
@@ -107,4 +107,20 @@ test "if no guide ever slopes down, no clump takes a strand below the ground" (
 
   groom = Groom { ..lawn([:clump(clump)]), guides: [blade], segments: 25 - segments, seed }
   for strand in grown(groom, 60) { expect strand.points.all(point => point.z >= -1e-12) }
+}
+
+fn furry_ball(clump: Clump) -> Groom {
+  Groom { mesh: ball(40), guides: [[up, up * 1.1]], layers: [:clump(clump)] }
+}
+
+test "case 1: ropes of short fur stay out of a ball, and still gather" {
+  strands = grown(furry_ball(Clump { count: 110, strength: 0.85, taper: 0.25 }), 1000)
+  expect strands.count(strand => strand.points.any(point => point.length() < 0.997)) == 0
+  expect mean_stray(strands, 110) <= 0.09
+}
+
+test "case 2: short fur stays out of a ball, though its leaders are far around it" {
+  (strength, taper) = each((0.8, 1.0), (1.0, 0.25))
+  strands = grown(furry_ball(Clump { count: 20, strength, taper }), 1000)
+  expect strands.count(strand => strand.points.any(point => point.length() < 0.997)) == 0
 }
