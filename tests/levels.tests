@@ -1,0 +1,79 @@
+// How far below the level of its root a strand may go, on every kind of ground.
+import fur { Clump, Groom, Layer, Mesh, Strand, Trim, Vector }
+import vectors { vec3 }
+import ../core/meshes { Tick, ball, body, doughnut, sheet, square, tube }
+import ../core/surface { Spot, Surface, weighted_sum }
+import ../core/walk { Site, no_turn }
+import ./helpers { grown, root }
+import ./solids { flipped }
+
+const rounding = 1e-12
+
+type Land = flat | steps | hills | round | hollow | limb | ring | blocky
+
+fn Land.mesh(self) -> Mesh {
+  match self {
+    :flat => square(3)
+    :steps => sheet(8, 2, (x, y) => vec3(x, y, (3.0 * x).floor() / 6.0))
+    :hills => sheet(6, 6, (x, y) => vec3(x, y, 0.2 * (7.0 * x).sin() * (5.0 * y).cos()))
+    :round => ball(6)
+    :hollow => flipped(ball(6))
+    :limb => tube(12)
+    :ring => doughnut(6)
+    :blocky => body(1.0, 0)
+  }
+}
+
+// How far a strand's lowest point is below the level of its root.
+fn depth(strand: Strand, surface: Surface) -> F64 {
+  normal = surface.normal(Spot { triangle: strand.triangle, weights: strand.barycentric })
+  strand.points.map(point => (root(strand) - point).dot(normal)).max() else panic("it has points")
+}
+
+// A guide from the middle of a triangle. Its points are given in the surface's own directions.
+fn combed(surface: Surface, pick: u8, shape: [Vector]) -> List<Vector> {
+  triangles = List.filled_by(surface.triangles.size, i => i).filter(i => surface.area(i) > 0.0)
+  triangle = triangles[Int(pick) * triangles.size / 256]
+  site = Site.new(surface, Spot { triangle, weights: vec3(1.0, 1.0, 1.0) / 3.0 })
+  [site.position] + shape.map(point => site.position + weighted_sum(site.axes(no_turn), point))
+}
+
+type Gathering { count: Tick, strength: Tick, taper: Tick }
+
+fn Gathering.layer(self) -> Layer {
+  :clump(Clump {
+    count: @count + 1,
+    strength: 1.0 - F64(@strength) / 24.0,
+    taper: 0.05 + F64(@taper) / 8.0,
+  })
+}
+
+test "if no strand is headed below the level of its root, no clump takes one there" (
+  land: Land,
+  pick: u8,
+  points: [(i8, i8, u8); 3],
+  gatherings: (Gathering, Gathering?),
+  ragged: Tick,
+  segments: Tick,
+  seed: Int,
+) {
+  surface = Surface.new(land.mesh())
+
+  // It may lie flat, or droop, but it stays above the ground.
+  shape = points.map(((x, y, z)) => vec3(F64(x) + 0.5, F64(y), F64(z)) / 500.0)
+  plain = Groom {
+    mesh: land.mesh(),
+    guides: [combed(surface, pick, shape)],
+    layers: [:trim(Trim { ragged: F64(ragged) / 24.0 })],
+    segments: 25 - segments,
+    seed,
+    unguided_length: 0.1,
+  }
+
+  // Few segments can overshoot a sharp turn.
+  if grown(plain, 50).any(strand => depth(strand, surface) > rounding / 10.0) { return }
+
+  var groom = Groom { ..plain, layers: plain.layers + [gatherings.0.layer()] }
+  if gatherings.1 is some(second) { groom.layers.push(second.layer()) }
+  for strand in grown(groom, 50) { expect depth(strand, surface) <= rounding }
+}
