@@ -18,6 +18,7 @@ None.
 12. A lighter strand has only points of the full strand, in order, with its root and tip. All else about it is the same.
 13. Each point that's left out is within the tolerance, allowing for rounding, of the segment between the kept points on either side of it.
 14. Asking for lighter strands doesn't change the full ones.
+15. On any mesh, a clump doesn't bend a strand below the level of its root, unless the strand or its leader is headed there. That level is square to the smooth normal, and a leader is judged by its own root's.
 
 ## Other rules
 - A loose end that sticks out of a closed region still parts that region. So strokes that overshoot each other can leave strands behind their ends unguided.
@@ -37,7 +38,7 @@ None.
 - Detours around holes and bends go by way of 1,024 scattered points, and a root that sees none of them searches about 64 triangles around it. So a longer passage that's much finer than their spacing may need a guide of its own.
 - Combing that's carried far along a bent limb drifts with the limb's curvature. More guides correct it.
 - A strand joins a clump only if it has a straight way to the leader, and already uses or has a straight way to each of the leader's guides. If none of the six nearest clumps will do, it stays loose.
-- A strand that starts behind its leader is drawn along the surface toward the leader's root. A clump doesn't bend a strand below the level of its root, unless the strand or its leader is headed there.
+- A strand that starts behind its leader is drawn along the surface toward the leader's root. Where it or its leader dips below the level of its own root, the clump may take it up to twice as far below.
 - A clump's leader, and a strand that no guide reaches, aren't bent by that clump.
 - A strand keeps the gap from the back of a triangle too, unless it passes through within ten gaps, or has no room behind it. Then it's on its way out, for as long as it climbs by a tenth of its length. If it's slower than that, it's turned out by up to 30 degrees.
 - Hair isn't drawn out of a head when its scalp is sunk by over two gaps. A strand that lies between them doesn't go in and keeps the gap, so it's left there, hidden. It comes out once it rises, or has no room. A gap of over half the depth brings all of it out.

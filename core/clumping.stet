@@ -1,5 +1,5 @@
 // Draws strands toward the leaders of their clumps.
-import ./curve { Curve, Segment, is_only_bent }
+import ./curve { Curve, is_only_bent }
 import ./ground { Ground }
 import ./guides { Blend, Guides, Influence }
 import ./nearby { Nearby }
@@ -9,6 +9,10 @@ import ./walk { Site }
 
 // A strand that may join none of this many nearest clumps stays loose.
 const max_tried = 6
+
+// A strand may go this many times as far below the level of its root as it or its leader goes below
+// its own. That leaves hanging hair free to gather, and a slight dip doesn't let it be buried.
+const max_sinking = 2.0
 
 // The strands of the first `count` ranks each lead a clump, and the others join the nearest. A
 // point that's the fraction t along a strand moves `strength * t^taper` of the way to its leader.
@@ -39,7 +43,7 @@ pub fn Clumps.apply(self, edit blend: Blend, root: Site, ground: Ground, guides:
   blend.lead = leader.blend.lead
   if leader.root.spot == root.spot { return }
 
-  @settings.bend(edit blend.curve, leader.blend.curve, root.normal)
+  @settings.bend(edit blend.curve, leader, root.normal)
   mean_pull = @settings.strength / (@settings.taper + 1.0)
   blend.influences = mixed(blend.influences, leader.blend.influences, mean_pull)
 }
@@ -69,19 +73,20 @@ fn Clumps.nearest_joinable(self, blend: Blend, root: Site, ground: Ground, guide
 }
 
 // `up` is the surface's normal at the strand's root.
-fn Clump.bend(self, edit curve: Curve, leader: Curve, up: Vector) {
+fn Clump.bend(self, edit curve: Curve, leader: Leader, up: Vector) {
   claim is_only_bent(old curve, curve)
 
   // Where hair lies flat, a strand may start ahead of its leader. It's matched with the part of the
   // leader that's beside it, or it would have to double back.
-  forward = leader.reach().normalize_or_zero()
-  head_start = (curve.root - leader.root).dot(forward)
+  lock = leader.blend.curve
+  forward = lock.reach().normalize_or_zero()
+  head_start = (curve.root - lock.root).dot(forward)
 
   // One that starts behind is led along the surface until it comes to the leader's root.
   approach = forward - up * forward.dot(up)
 
-  full_length = curve.length()
-  var tape = leader.tape(), distance = 0.0
+  (full_length, lock_length) = (curve.length(), lock.length())
+  var tape = lock.tape(), distance = 0.0
   start = curve.root
   var unbent = start, last_target = start, reached = start
   for edit segment in curve.segments {
@@ -89,7 +94,8 @@ fn Clump.bend(self, edit curve: Curve, leader: Curve, up: Vector) {
     unbent += segment.direction * segment.length
     pull = @strength * (distance / full_length).pow(@taper)
     beside = distance + head_start
-    lead = if beside < 0.0 { leader.root + approach * beside } else { tape.advance_to(beside) }
+    on_lock = tape.advance_to(beside.clamp(0.0, lock_length))
+    lead = if beside < 0.0 { lock.root + approach * beside } else { tape.advance_to(beside) }
     target = unbent.mix(lead, pull)
 
     // A segment can't stretch or shrink to end on its target. Only the sideways part of the miss is
@@ -99,21 +105,13 @@ fn Clump.bend(self, edit curve: Curve, leader: Curve, up: Vector) {
     miss = last_target - reached
     segment.aim(step + miss - along * miss.dot(along))
 
-    // Making up for a miss mustn't take it into the skin.
-    if (target - start).dot(up) >= 0.0 { keep_above(edit segment, (reached - start).dot(up), up) }
+    // A target can be in the skin just because that curves away to the leader's root. So whether
+    // the leader is headed down is judged by its own level.
+    dip = max((start - unbent).dot(up), (lock.root - on_lock).dot(leader.root.normal))
+    depth = if dip > 0.0 and (start - target).dot(up) > 0.0 { max_sinking * dip } else { 0.0 }
+    segment.fall_at_most((reached - start).dot(up) + depth, up)
     reached += segment.direction * segment.length
     last_target = target
-  }
-}
-
-// Turns a segment up just enough that it falls by no more than `height`.
-fn keep_above(edit segment: Segment, height: F64, up: Vector) {
-  claim identical(segment.length, old segment.length)
-
-  (slope, lowest) = (segment.direction.dot(up), -max(height, 0.0) / segment.length)
-  if slope < lowest {
-    level = (segment.direction - up * slope).normalize_or_zero()
-    segment.aim(level * (1.0 - lowest * lowest).sqrt() + up * lowest)
   }
 }
 
