@@ -1,5 +1,5 @@
 // How far below the level of its root a strand may go, on every kind of ground.
-import fur { Clump, Groom, Layer, Mesh, Strand, Trim, Vector }
+import fur { Clump, Curl, Groom, Layer, Mesh, Strand, Trim, Vector }
 import vectors { vec3 }
 import ../core/meshes { Tick, ball, body, doughnut, sheet, square, tube }
 import ../core/surface { Spot, Surface, weighted_sum }
@@ -53,6 +53,7 @@ test "if no strand is headed below the level of its root, no clump takes one the
   pick: u8,
   points: [(i8, i8, u8); 3],
   gatherings: (Gathering, Gathering?),
+  radius: Tick?,
   ragged: Tick,
   segments: Tick,
   seed: Int,
@@ -61,16 +62,17 @@ test "if no strand is headed below the level of its root, no clump takes one the
 
   // It may lie flat, or droop, but it stays above the ground.
   shape = points.map(((x, y, z)) => vec3(F64(x) + 0.5, F64(y), F64(z)) / 500.0)
+  curl: Layer = :curl(Curl { radius: F64(radius else 0) / 1000.0, pitch: 0.2 })
   plain = Groom {
     mesh: land.mesh(),
     guides: [combed(surface, pick, shape)],
-    layers: [:trim(Trim { ragged: F64(ragged) / 24.0 })],
+    layers: [curl, :trim(Trim { ragged: F64(ragged) / 24.0 })],
     segments: 25 - segments,
     seed,
     unguided_length: 0.1,
   }
 
-  // Few segments can overshoot a sharp turn.
+  // A curl can dip, and few segments can overshoot a sharp turn.
   if grown(plain, 50).any(strand => depth(strand, surface) > rounding / 10.0) { return }
 
   var groom = Groom { ..plain, layers: plain.layers + [gatherings.0.layer()] }

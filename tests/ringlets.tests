@@ -1,8 +1,9 @@
 // A curl that's clumped stays curled to its tip, and goes on with its lock.
 import fur { Clump, Curl, Groom, Layer, Strand, Trim, Vector }
+import math { tau }
 import vectors { vec3 }
-import ../core/meshes { square }
-import ./helpers { grown, guide, length, mean_stray, up }
+import ../core/meshes { Tick, square }
+import ./helpers { grown, guide, length, mean_stray, root, tip, up }
 import ./solids { bends }
 
 fn ropes() -> Layer { :clump(Clump { count: 10, strength: 0.9, taper: 0.3 }) }
@@ -31,5 +32,74 @@ test "case 4: ringlets that are longer than their leaders have no spikes" {
   expect strands.count(ends_in_spike) == 0
   for strand in strands {
     expect length(strand).is_near(length(loose[strand.rank]), 1e-13)
+  }
+}
+
+// Straight hair that's curled, trimmed and then clumped.
+type Style {
+  length: Tick,
+  lean: Tick,
+  segments_in_turn: Int where 6 <= it <= 14,
+  tightness: Tick,
+  ragged: Tick,
+  leaders: Tick,
+  slackness: Tick,
+  taper: Tick,
+}
+
+fn Style.heading(self) -> Vector {
+  angle = F64(@lean) / 20.0
+  vec3(angle.sin(), 0.0, angle.cos())
+}
+
+fn Style.strand_length(self) -> F64 { 0.4 + F64(@length) / 30.0 }
+
+fn Style.curl(self) -> Curl {
+  turn_length = @strand_length() * F64(@segments_in_turn) / 48.0
+  angle = (45.0 + 1.25 * F64(@tightness)).to_radians()
+  Curl { radius: turn_length * angle.sin() / tau, pitch: turn_length * angle.cos() }
+}
+
+fn Style.trim(self) -> Layer { :trim(Trim { ragged: F64(@ragged) / 40.0 }) }
+
+fn Style.clump(self) -> Clump {
+  Clump {
+    count: 6 + @leaders,
+    strength: 1.0 - F64(@slackness) / 24.0,
+    taper: 0.05 + F64(@taper) / 8.0,
+  }
+}
+
+fn Style.groom(self) -> Groom {
+  lawn(guide(0.5, 0.5, @heading() * @strand_length()), [:curl(@curl()), @trim()])
+}
+
+fn Style.expect_ringlets(self, groom: Groom) {
+  loose = grown(groom, 60)
+  for strand in grown(Groom { ..groom, layers: groom.layers + [:clump(@clump())] }, 60) {
+    // Its last turn may be stretched, but it's still a curl.
+    before = loose[strand.rank]
+    turn = @segments_in_turn
+    expect bends(strand).last_items(turn).sum() > bends(before).last_items(turn).sum() / 3.0
+
+    // It doesn't stray from the line of its lock, beyond the width of the two curls.
+    leader = loose[..@clump().count].min_by(each => (root(each) - root(strand)).length())
+      else panic("there are leaders")
+    [was, now] = [before, strand].map(each => (tip(each) - root(leader)).cross(@heading()).length())
+      else panic("there are two")
+    expect now < was + 4.0 * @curl().radius
+  }
+}
+
+test "a curl stays curled to its tip, and goes on with its lock" (style: Style, seed: Int) {
+  style.expect_ringlets(Groom { ..style.groom(), seed })
+}
+
+test "upright ringlets stand no higher than loose curls, at any strength" (slackness: Tick) {
+  curl: Layer = :curl(Curl { radius: 0.03, pitch: 0.1 })
+  clump: Layer = :clump(Clump { count: 10, strength: 1.0 - F64(slackness) / 24.0, taper: 0.3 })
+  top = tip(grown(lawn(guide(0.5, 0.5, up), [curl]), 1)[0]).z
+  for strand in grown(lawn(guide(0.5, 0.5, up), [curl, clump]), 60) {
+    expect tip(strand).z < 1.1 * top
   }
 }
