@@ -2,6 +2,7 @@
 import ./curve { Curve, is_only_bent }
 import ./ground { Ground }
 import ./guides { Blend, Guides, Influence }
+import ./leading { Lead, Leader }
 import ./nearby { Nearby }
 import ./problem { is_fraction }
 import ./surface { Vector }
@@ -14,6 +15,14 @@ const max_tried = 6
 // its own. That leaves hanging hair free to gather, and a slight dip doesn't let it be buried.
 const max_sinking = 2.0
 
+// A clump that's at least this strong brings its curls fully in step.
+const strength_in_step = 1.0 / 3.0
+
+// Drawing a curl aside quickly would pull it straight. So at the tip, a tight one is drawn by at
+// most this much of each segment's length. A looser one may be drawn faster, as may one nearer the
+// root.
+const max_stretch = 0.4
+
 // The strands of the first `count` ranks each lead a clump, and the others join the nearest. A
 // point that's the fraction t along a strand moves `strength * t^taper` of the way to its leader.
 // So a low taper makes ropes, and a high one gathers only the tips.
@@ -22,9 +31,6 @@ pub data Clump { count: Size, strength: F64 = 0.8, taper: F64 = 1.0 }
 internal fn Clump.is_valid(self) -> Bool {
   @count >= 1 and is_fraction(@strength) and @taper > 0.0 and @taper.is_finite()
 }
-
-// A leading strand, as the earlier layers left it.
-pub data Leader { root: Site, blend: Blend }
 
 pub type Clumps { settings: Clump, leaders: List<Leader>, nearby: Nearby }
 
@@ -43,7 +49,8 @@ pub fn Clumps.apply(self, edit blend: Blend, root: Site, ground: Ground, guides:
   blend.lead = leader.blend.lead
   if leader.root.spot == root.spot { return }
 
-  @settings.bend(edit blend.curve, leader, root.normal)
+  targets = @settings.targets(edit blend, leader, root.normal)
+  follow(edit blend.curve, targets, root.normal)
   mean_pull = @settings.strength / (@settings.taper + 1.0)
   blend.influences = mixed(blend.influences, leader.blend.influences, mean_pull)
 }
@@ -72,31 +79,46 @@ fn Clumps.nearest_joinable(self, blend: Blend, root: Site, ground: Ground, guide
   chosen
 }
 
-// `up` is the surface's normal at the strand's root.
-fn Clump.bend(self, edit curve: Curve, leader: Leader, up: Vector) {
-  claim is_only_bent(old curve, curve)
+// Where the end of each segment is drawn to. `up` is the surface's normal at the strand's root.
+fn Clump.targets(self, edit blend: Blend, leader: Leader, up: Vector) -> List<Lead> {
+  claim identical(blend.curve, old blend.curve)
+    and identical(blend.influences, old blend.influences)
 
-  // Where hair lies flat, a strand may start ahead of its leader. It's matched with the part of the
-  // leader that's beside it, or it would have to double back.
-  lock = leader.blend.curve
-  forward = lock.reach().normalize_or_zero()
-  head_start = (curve.root - lock.root).dot(forward)
+  // Two curls that are out of step would cancel when they're mixed.
+  turn = leader.lag(blend) * min(@strength / strength_in_step, 1.0)
+  turned = blend.windings.map(winding => winding.turned(turn.cos(), turn.sin()))
+  before = replace(edit blend.windings, turned)
 
-  // One that starts behind is led along the surface until it comes to the leader's root.
-  approach = forward - up * forward.dot(up)
-
-  (full_length, lock_length) = (curve.length(), lock.length())
-  var tape = lock.tape(), distance = 0.0
-  start = curve.root
-  var unbent = start, last_target = start, reached = start
-  for edit segment in curve.segments {
+  var targets = leader.leads(blend, up)
+  full_length = blend.curve.length()
+  var unbent = blend.curve.root, distance = 0.0, pull = 0.0
+  for i, segment in blend.curve.segments {
     distance += segment.length
     unbent += segment.direction * segment.length
-    pull = @strength * (distance / full_length).pow(@taper)
-    beside = distance + head_start
-    on_lock = tape.advance_to(beside.clamp(0.0, lock_length))
-    lead = if beside < 0.0 { lock.root + approach * beside } else { tape.advance_to(beside) }
-    target = unbent.mix(lead, pull)
+    along = distance / full_length
+    var most = 1.0
+    if blend.windings.get(i) is some(winding) {
+      unbent += (winding.sway - before[i].sway) * segment.length
+      stride = max_stretch * segment.length / (along * winding.side().length())
+      most = pull + stride / (targets[i].point - unbent).length()
+    }
+
+    pull = min(@strength * along.pow(@taper), most)
+    targets[i].point = unbent.mix(targets[i].point, pull)
+  }
+
+  targets
+}
+
+// Bends a curve toward its targets.
+fn follow(edit curve: Curve, targets: [Lead], up: Vector) {
+  claim is_only_bent(old curve, curve)
+
+  start = curve.root
+  var last_target = start, reached = start, own_dip = 0.0
+  for i, edit segment in curve.segments {
+    target = targets[i].point
+    own_dip -= segment.direction.dot(up) * segment.length
 
     // A segment can't stretch or shrink to end on its target. Only the sideways part of the miss is
     // made up in the next one, since making up for an overshoot would kink the strand.
@@ -107,7 +129,7 @@ fn Clump.bend(self, edit curve: Curve, leader: Leader, up: Vector) {
 
     // A target can be in the skin just because that curves away to the leader's root. So whether
     // the leader is headed down is judged by its own level.
-    dip = max((start - unbent).dot(up), (lock.root - on_lock).dot(leader.root.normal))
+    dip = max(own_dip, targets[i].dip)
     depth = if dip > 0.0 and (start - target).dot(up) > 0.0 { max_sinking * dip } else { 0.0 }
     segment.fall_at_most((reached - start).dot(up) + depth, up)
     reached += segment.direction * segment.length

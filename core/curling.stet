@@ -3,6 +3,7 @@ import math { tau }
 import ./curve { Curve, is_only_bent }
 import ./problem { is_length }
 import ./surface { tilted }
+import ./windings { Winding, unwound }
 
 // Both are in the mesh's units. `pitch` is how far the helix advances in one turn. Each turn needs
 // six or more segments to look round.
@@ -15,14 +16,16 @@ internal fn Curl.is_valid(self) -> Bool {
 // How much of a strand goes into one turn.
 internal fn Curl.turn_length(self) -> F64 { (tau * @radius).hypot(@pitch) }
 
-// `phase` is the fraction of a turn at which the helix starts.
-internal fn Curl.apply(self, edit curve: Curve, phase: F64) {
+// `phase` is the fraction of a turn at which the helix starts. The curl is added to `windings`.
+internal fn Curl.apply(self, edit curve: Curve, edit windings: List<Winding>, phase: F64) {
   claim is_only_bent(old curve, curve)
+
+  if windings.is_empty() and @radius > 0.0 { windings = unwound(curve) }
 
   turn_length = @turn_length()
   var axis = curve.segments[0].direction, distance = 0.0
   var side = axis.unit_perpendicular() else panic("a direction isn't zero")
-  for edit segment in curve.segments {
+  for i, edit segment in curve.segments {
     side = tilted(side, axis, segment.direction)
     axis = segment.direction
     middle = distance + segment.length / 2.0
@@ -34,5 +37,6 @@ internal fn Curl.apply(self, edit curve: Curve, phase: F64) {
     angle = tau * (phase + middle.floor_mod(turn_length) / turn_length)
     around = side * angle.cos() + axis.cross(side) * angle.sin()
     segment.aim(axis * (@pitch / turn_length) + around * (opening * tau * @radius / turn_length))
+    if edit windings.get(i) is some(winding) { winding.sway += segment.direction - axis }
   }
 }

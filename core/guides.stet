@@ -9,6 +9,7 @@ import ./relays { Relays }
 import ./sources { Source, Sources, is_allowed }
 import ./surface { Vector, weighted_sum }
 import ./walk { Site, no_turn }
+import ./windings { Winding }
 
 // The directions are in the surface's own axes at the root.
 type Shape { length: F64, directions: List<Vector> }
@@ -21,8 +22,14 @@ pub type Guides { shapes: List<Shape>, anchors: Anchors, relays: Relays }
 // A guide's part in shaping a strand. `guide` is its position in the caller's list.
 pub data Influence { guide: Int, weight: F64 }
 
-// In a clump, `lead` is the curve that all of its strands follow.
-pub data Blend { curve: Curve, influences: List<Influence>, lead: Frozen<Curve>? = none }
+// In a clump, `lead` is the curve that all of its strands follow. `windings` is empty unless the
+// curve is curled. It then has one for each segment, and any that were trimmed off.
+pub data Blend {
+  curve: Curve,
+  influences: List<Influence>,
+  lead: Frozen<Curve>? = none,
+  windings: List<Winding> = [],
+}
 
 // Whether these guides were laid out on this ground.
 pub spec fn Guides.suit(self, ground: Ground) -> Bool { @relays.suit(ground, @anchors.sites) }

@@ -2,10 +2,11 @@
 import parallel
 import random
 import splitmix
-import ./clumping { Clump, Clumps, Leader }
+import ./clumping { Clump, Clumps }
 import ./curling { Curl }
 import ./ground { Ground }
 import ./guides { Blend, Guides }
+import ./leading { Leader }
 import ./problem { Problem }
 import ./roots { Roots }
 import ./trimming { Trim }
@@ -151,7 +152,8 @@ pub fn Layers.apply(
 
     match stage {
       :clump(clumps) => clumps.apply(edit blend, root, ground, guides)
-      :curl(curl, seed) => curl.apply(edit blend.curve, random_fraction(seed, rank))
+      :curl(curl, seed) =>
+        curl.apply(edit blend.curve, edit blend.windings, random_fraction(seed, rank))
       :trim(trim, seed) => trim.apply(edit blend.curve, random_fraction(seed, rank))
     }
   }

@@ -1,0 +1,33 @@
+// How a strand's segments wind around the axis of its curl.
+import ./coils { Swerve }
+import ./curve { Curve }
+import ./steering { level }
+import ./surface { Vector }
+
+// A segment heads along the unit vector `axis`, and its curl adds `sway` to that.
+pub data Winding { axis: Vector, sway: Vector = Vector.zero() }
+
+// The part of the sway that's square to the axis.
+pub fn Winding.side(self) -> Vector { level(@sway, @axis) }
+
+// The same curl, farther around its axis by the angle that has this cosine and sine.
+pub fn Winding.turned(self, cos: F64, sin: F64) -> Winding {
+  side = @side()
+  Winding { ..self, sway: @sway - side + side * cos + @axis.cross(side) * sin }
+}
+
+// The same curl, around another axis.
+pub fn Winding.tilted_to(self, axis: Vector) -> Winding {
+  Winding { axis, sway: Swerve { from: @axis, to: axis }.apply(@sway) }
+}
+
+// How far this has to be turned to be in step with another.
+pub fn Winding.angle_to(self, other: Winding) -> F64 {
+  (from, to) = (@tilted_to(other.axis).side(), other.side())
+  from.cross(to).dot(other.axis).atan2(from.dot(to))
+}
+
+// The windings of a curve that has no curl.
+pub fn unwound(curve: Curve) -> List<Winding> {
+  curve.segments.map(segment => Winding { axis: segment.direction })
+}
