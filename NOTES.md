@@ -40,6 +40,7 @@ None.
 - A strand joins a clump only if it has a straight way to the leader, and already uses or has a straight way to each of the leader's guides. If none of the six nearest clumps will do, it stays loose.
 - A strand that starts behind its leader is drawn along the surface toward the leader's root. Where it or its leader dips below the level of its own root, the clump may take it up to twice as far below.
 - A strand that reaches farther than its leader goes on the way that the leader was heading, leaving any curl aside. It keeps its own curl there, and on its way to the leader's root.
+- To a clump, a strand is curled if a `:curl` came earlier, or if its blended guides bend by over a full circle in all.
 - A clump turns each curl around its axis to be in step with the leader's, fully so from a strength of a third. It gathers a curled strand less than its strength says where that would pull the curl straight, as with a high taper or a far leader.
 - A clump's leader, and a strand that no guide reaches, aren't bent by that clump.
 - A strand keeps the gap from the back of a triangle too, unless it passes through within ten gaps, or has no room behind it. Then it's on its way out, for as long as it climbs by a tenth of its length. If it's slower than that, it's turned out by up to 30 degrees.

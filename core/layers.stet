@@ -11,13 +11,15 @@ import ./problem { Problem }
 import ./roots { Roots }
 import ./trimming { Trim }
 import ./walk { Site }
+import ./windings { drawn_into }
 
 pub type Layer = clump(Clump) | curl(Curl) | trim(Trim)
 
 // A layer that's ready to apply. The numbers are seeds.
 type Stage = clump(Clumps) | curl(Curl, u64) | trim(Trim, u64)
 
-pub type Layers { stages: List<Stage> }
+// `has_clump` is of all the groom's layers, even while leaders are grown through the first few.
+pub type Layers { stages: List<Stage>, has_clump: Bool }
 
 // A trim, and the seed from which it draws each strand's luck.
 pub spec data Cut { trim: Trim, seed: u64 }
@@ -83,7 +85,7 @@ pub fn Layers.new(
   // Each kind draws its own seeds, so that adding a curl doesn't change how a trim falls.
   var state = u64.wrap(seed)
   var curl_seeds = splitmix.next(edit state), trim_seeds = splitmix.next(edit state)
-  var ready = Layers { stages: [] }
+  var ready = Layers { stages: [], has_clump: layers.any(layer => layer is :clump(_)) }
   for i, layer in layers {
     invariant identical(ready.cuts(), seeded(trims_in(layers[..i]), seed))
     invariant trim_seeds == trim_state(seed, trims_in(layers[..i]).size)
@@ -143,6 +145,9 @@ pub fn Layers.apply(
   claim if guides.allow(old blend.influences, ground, root) {
     guides.allow(blend.influences, ground, root)
   }
+
+  // Only a clump needs this, but a trim could leave too little of the curl to find it by.
+  if @has_clump { blend.windings = drawn_into(blend.curve) }
 
   for i, stage in @stages {
     invariant identical(

@@ -1,5 +1,6 @@
 // How a strand's segments wind around the axis of its curl.
-import ./coils { Swerve }
+import math { tau }
+import ./coils { Coil, Swerve }
 import ./curve { Curve }
 import ./steering { level }
 import ./surface { Vector }
@@ -30,4 +31,28 @@ pub fn Winding.angle_to(self, other: Winding) -> F64 {
 // The windings of a curve that has no curl.
 pub fn unwound(curve: Curve) -> List<Winding> {
   curve.segments.map(segment => Winding { axis: segment.direction })
+}
+
+// The windings of a curl that was drawn into the guides. It's empty unless the curve's bends add up
+// to over a full circle.
+pub fn drawn_into(curve: Curve) -> List<Winding> {
+  var bending = 0.0
+  for i in 1..curve.segments.size {
+    bending += (curve.segments[i].direction - curve.segments[i - 1].direction).length()
+  }
+
+  if bending <= tau { return [] }
+
+  // In each turn, a helix bends by a full circle times the sine of its angle to its axis.
+  length = curve.length()
+  sine = (1.0 - (curve.reach().length() / length).powi(2)).sqrt()
+  coil = Coil.new(curve, [length * tau * sine / bending])
+  if coil.turn_length == 0.0 { return [] }
+
+  var distance = 0.0
+  curve.segments.map(segment => {
+    axis = coil.axis(distance + segment.length / 2.0).normalize() else segment.direction
+    distance += segment.length
+    Winding { axis, sway: segment.direction - axis }
+  })
 }

@@ -95,6 +95,11 @@ test "a curl stays curled to its tip, and goes on with its lock" (style: Style, 
   style.expect_ringlets(Groom { ..style.groom(), seed })
 }
 
+test "so does a curl that's drawn into a guide" (style: Style, seed: Int) {
+  drawn = grown(Groom { ..style.groom(), layers: [:curl(style.curl())], seed }, 1)[0]
+  style.expect_ringlets(Groom { ..lawn(drawn.points, [style.trim()]), seed })
+}
+
 test "upright ringlets stand no higher than loose curls, at any strength" (slackness: Tick) {
   curl: Layer = :curl(Curl { radius: 0.03, pitch: 0.1 })
   clump: Layer = :clump(Clump { count: 10, strength: 1.0 - F64(slackness) / 24.0, taper: 0.3 })
