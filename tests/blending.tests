@@ -117,3 +117,32 @@ test "a narrow row of triangles along a slab's edges keeps the grass within it u
     if 0.01 < at.x < 0.99 and 0.01 < at.y < 0.99 { expect is_near(reach(strand), up * 0.2) }
   }
 }
+
+// It rises, and then droops toward `heading` to end 0.05 above the ground.
+fn drooping(x: F64, y: F64, heading: Vector) -> List<Vector> {
+  start = vec3(x, y, 0.0)
+  [start, start + heading * 0.02 + up * 0.1, start + heading * 0.3 + up * 0.05]
+}
+
+test "case 5: strands between guides that are combed apart stay above the ground" {
+  guides: List<List<Vector>> = if each(false, true) {
+    List.filled_by(12, k => {
+      heading = vec3((2.4 * F64(k)).cos(), (2.4 * F64(k)).sin(), 0.0)
+      drooping((F64(k % 4) + 0.5) / 4.0, (F64(k / 4) + 0.5) / 3.0, heading)
+    })
+  } else {
+    [drooping(0.3, 0.5, vec3(-1.0, 0.0, 0.0)), drooping(0.7, 0.5, vec3(1.0, 0.0, 0.0))]
+  }
+
+  strands = grown(Groom { mesh: square(4), guides }, 1000)
+  expect strands.count(strand => strand.points.any(point => point.z < -1e-12)) == 0
+  for strand in strands {
+    expect length(strand).is_near(0.38641, 1e-5)
+    for i, weight in plain_weights(guides.map(points => points[0]), root(strand)) {
+      expect (strand.guides.first_where(each => each.guide == i)?.weight else 0.0).is_near(
+        weight,
+        1e-6,
+      )
+    }
+  }
+}
