@@ -4,7 +4,7 @@ import vectors { vec3 }
 import ../core/meshes { Tick, ball, body, doughnut, sheet, square, tube }
 import ../core/surface { Spot, Surface, weighted_sum }
 import ../core/walk { Site, no_turn }
-import ./helpers { grown, root }
+import ./helpers { grown, guide, root, tip }
 import ./solids { flipped }
 
 const rounding = 1e-12
@@ -78,4 +78,48 @@ test "if no strand is headed below the level of its root, no clump takes one the
   var groom = Groom { ..plain, layers: plain.layers + [gatherings.0.layer()] }
   if gatherings.1 is some(second) { groom.layers.push(second.layer()) }
   for strand in grown(groom, 50) { expect depth(strand, surface) <= rounding }
+}
+
+type Comb { pick: u8, points: [(i8, i8, i8); 2] }
+
+// It rises a little, and may then go anywhere.
+fn Comb.guide(self, surface: Surface) -> List<Vector> {
+  shape = @points.map(((x, y, z)) => vec3(F64(x), F64(y), F64(z) + 64.0) / 500.0)
+  combed(surface, @pick, [vec3(0.0, 0.0, 0.2), shape[0], shape[1]])
+}
+
+test "blending takes no strand farther below its root than the lowest of its guides would" (
+  land: Land,
+  combs: [Comb; 3],
+  segments: Tick,
+  seed: Int,
+) {
+  surface = Surface.new(land.mesh())
+  groom = Groom {
+    mesh: land.mesh(),
+    guides: combs.map(comb => comb.guide(surface)),
+    segments: 25 - segments,
+    seed,
+    unguided_length: 0.1,
+  }
+
+  // A lone guide takes every strand that it reaches equally far down.
+  alone = groom.guides.map(points => {
+    strands = grown(Groom { ..groom, guides: [points] }, 30)
+    strands.map(strand => depth(strand, surface)).max() else panic("there are strands")
+  })
+
+  for strand in grown(groom, 30) {
+    lowest = strand.guides.map(each => alone[each.guide]).max() else 0.0
+    expect depth(strand, surface) <= lowest + rounding
+  }
+}
+
+test "between guides that are combed apart and downward, hair goes as low as they do" {
+  // On one root, they cancel exactly.
+  apart = each(0.2, 0.0)
+  guides = [-1.0, 1.0].map(side => guide(0.5 + side * apart, 0.5, vec3(side * 0.4, 0.0, -0.3)))
+  for strand in grown(Groom { mesh: square(2), guides }, 200) {
+    expect tip(strand).z.is_near(-0.3, rounding)
+  }
 }
