@@ -19,6 +19,7 @@ None.
 13. Each point that's left out is within the tolerance, allowing for rounding, of the segment between the kept points on either side of it.
 14. Asking for lighter strands doesn't change the full ones.
 15. On any mesh, a clump doesn't bend a strand below the level of its root, unless the strand or its leader is headed there. That level is square to the smooth normal, and a leader is judged by its own root's.
+16. Blending takes no strand farther below that level than the lowest of its guides alone would, allowing for rounding.
 
 ## Other rules
 - A loose end that sticks out of a closed region still parts that region. So strokes that overshoot each other can leave strands behind their ends unguided.
@@ -37,6 +38,7 @@ None.
 - A triangle that's narrower than both a millionth of the mesh's size and a hundredth of its own length counts as having no area. It joins its neighbors, but nothing is rooted on it and it doesn't tilt their normals.
 - Detours around holes and bends go by way of 1,024 scattered points, and a root that sees none of them searches about 64 triangles around it. So a longer passage that's much finer than their spacing may need a guide of its own.
 - Combing that's carried far along a bent limb drifts with the limb's curvature. More guides correct it.
+- A blended strand that would go lower than its guides falls less steeply wherever they disagree, so that it only just gets as low. Any other is left as it's blended.
 - A strand joins a clump only if it has a straight way to the leader, and already uses or has a straight way to each of the leader's guides. If none of the six nearest clumps will do, it stays loose.
 - A strand that starts behind its leader is drawn along the surface toward the leader's root. Where it or its leader dips below the level of its own root, the clump may take it up to twice as far below.
 - A strand that reaches farther than its leader goes on the way that the leader was heading, leaving any curl aside. It keeps its own curl there, and on its way to the leader's root.

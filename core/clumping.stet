@@ -118,7 +118,7 @@ fn follow(edit curve: Curve, targets: [Lead], up: Vector) {
   var last_target = start, reached = start, own_dip = 0.0
   for i, edit segment in curve.segments {
     target = targets[i].point
-    own_dip -= segment.direction.dot(up) * segment.length
+    own_dip -= segment.rise(up)
 
     // A segment can't stretch or shrink to end on its target. Only the sideways part of the miss is
     // made up in the next one, since making up for an overshoot would kink the strand.
@@ -131,7 +131,7 @@ fn follow(edit curve: Curve, targets: [Lead], up: Vector) {
     // the leader is headed down is judged by its own level.
     dip = max(own_dip, targets[i].dip)
     depth = if dip > 0.0 and (start - target).dot(up) > 0.0 { max_sinking * dip } else { 0.0 }
-    segment.fall_at_most((reached - start).dot(up) + depth, up)
+    segment.rise_at_least(min((start - reached).dot(up) - depth, 0.0), up)
     reached += segment.direction * segment.length
     last_target = target
   }

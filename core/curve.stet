@@ -36,19 +36,20 @@ pub fn Segment.aim(edit self, toward: Vector) {
   if unit(toward) is some(direction) { @direction = direction }
 }
 
-// Turns the segment up just enough that it falls by no more than `height`, or than 0 if that's
-// more.
-pub fn Segment.fall_at_most(edit self, height: F64, up: Vector) {
+pub fn Segment.rise(self, up: Vector) -> F64 { @direction.dot(up) * @length }
+
+// Turns the segment up just enough that it rises by `height`, which may be negative.
+pub fn Segment.rise_at_least(edit self, height: F64, up: Vector) {
   claim identical(@length, old @length)
 
-  lowest = -max(height, 0.0) / @length
-  if @direction.dot(up) >= lowest { return }
+  if @rise(up) >= height { return }
+  slope = height / @length
 
   // One that points straight down has no heading of its own.
   heading = unit(up.cross(@direction).cross(up))
     else up.unit_perpendicular()
     else panic("a normal isn't zero")
-  @aim(heading * (1.0 - lowest * lowest).sqrt() + up * lowest)
+  @aim(heading * max(1.0 - slope * slope, 0.0).sqrt() + up * slope)
 }
 
 pub data Curve { root: Vector, segments: List<Segment> }

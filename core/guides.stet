@@ -11,8 +11,25 @@ import ./surface { Vector, weighted_sum }
 import ./walk { Site, no_turn }
 import ./windings { Winding }
 
-// The directions are in the surface's own axes at the root.
-type Shape { length: F64, directions: List<Vector> }
+// Rounding can leave a strand too low by about this fraction of its length.
+const rounding = 1e-14
+
+// The directions are in the surface's own axes at the root. `depth` is how far below the root's
+// level they take a strand of this length.
+type Shape { length: F64, directions: List<Vector>, depth: F64 }
+
+fn Shape.new(length: F64, take directions: List<Vector>) -> Shape {
+  var shape = Shape { length, directions, depth: 0.0 }, height = 0.0
+  for k in 0..shape.directions.size {
+    height += shape.rise(k)
+    shape.depth = max(shape.depth, -height)
+  }
+
+  shape
+}
+
+// How far one of its segments rises.
+fn Shape.rise(self, k: Int) -> F64 { @directions[k].z * (@length / F64(@directions.size)) }
 
 // Where each guide is attached.
 type Anchors { sites: List<Site>, nearby: Nearby }
@@ -65,7 +82,7 @@ pub fn Guides.new(ground: Ground, curves: [List<Vector>], segments: Size) -> Gui
     site = attachment(ground, curve.root, tip) else fail Problem.guide_on_parting(i)
     [x, y, z] = site.axes(no_turn)
     directions = curve.even_directions(segments).map(d => vec3(d.dot(x), d.dot(y), d.dot(z)))
-    shapes.push(Shape { length: curve.length(), directions })
+    shapes.push(Shape.new(curve.length(), directions))
     sites.push(site)
   }
 
@@ -139,6 +156,30 @@ pub fn Guides.blend(self, ground: Ground, root: Site) -> Blend? {
 
   // Where guides cancel exactly, the strand stands up between them.
   part = length / F64(sums.size)
-  segments = sums.map(sum => Segment.along(sum, part) else Segment.upright(root.normal, part))
+  var segments = sums.map(sum => Segment.along(sum, part) else Segment.upright(root.normal, part))
+  if influences.size > 1 { @keep_above(edit segments, influences, root.normal) }
   Blend { curve: Curve { root: root.position, segments }, influences }
+}
+
+// Where guides droop apart, their headings cancel and only their fall is left, so a blend can dive
+// lower than any of them. A strand that rose and fell by the mean of its guides never would. So all
+// of its segments are turned the same share of the way to that, which leaves no hook at its tip.
+fn Guides.keep_above(self, edit segments: [Segment], influences: [Influence], up: Vector) {
+  depth = influences.map(each => @shapes[each.guide].depth).max() else panic("it has guides")
+  slack = rounding * segments.sum(segment => segment.length)
+  var lifts = List<F64>(), height = 0.0, lifted = 0.0, share = 0.0
+  for k, segment in segments {
+    mean = influences.sum(each => @shapes[each.guide].rise(k) * each.weight)
+    lifts.push(max(mean - segment.rise(up), 0.0))
+    height += segment.rise(up)
+    lifted += lifts[k]
+
+    // Only rounding can ask for more than all of the way.
+    if height + depth < -slack { share = max(share, min((-depth - height) / lifted, 1.0)) }
+  }
+
+  if share == 0.0 { return }
+  for k, edit segment in segments {
+    segment.rise_at_least(segment.rise(up) + lifts[k] * share, up)
+  }
 }

@@ -32,7 +32,7 @@ test "cases 1 and 3: ringlets stay out of the head, and of a copy of it, in thei
 
   near = trial.after.sum(strand => strand.points[1..].count(at => trial.scene.is_near(at, 0.02)))
   expect near < 2000 * 48 / 2
-  expect (median(trial.spreads(trial.before, 100)) - 0.039).abs() < 0.001
+  expect (median(trial.spreads(trial.before, 100)) - 0.04).abs() < 0.001
   expect median(trial.spreads(trial.after, 100)) < 0.08
 
   coat = Coat.new(groom)

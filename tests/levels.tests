@@ -5,7 +5,7 @@ import ../core/meshes { Tick, ball, body, doughnut, sheet, square, tube }
 import ../core/surface { Spot, Surface, weighted_sum }
 import ../core/walk { Site, no_turn }
 import ./helpers { grown, guide, root, tip }
-import ./solids { flipped }
+import ./solids { bends, flipped }
 
 const rounding = 1e-12
 
@@ -121,5 +121,8 @@ test "between guides that are combed apart and downward, hair goes as low as the
   guides = [-1.0, 1.0].map(side => guide(0.5 + side * apart, 0.5, vec3(side * 0.4, 0.0, -0.3)))
   for strand in grown(Groom { mesh: square(2), guides }, 200) {
     expect tip(strand).z.is_near(-0.3, rounding)
+
+    // It doesn't dive and then turn off at that level.
+    expect bends(strand).all(angle => angle < 1e-6)
   }
 }

@@ -10,7 +10,7 @@ test "case 2: long hair lies on the shoulders" {
   trial = tried(kept_out(head(), [shoulders()]))
   trial.expect_gap()
   long = trial.before.filter(strand => tip(strand).z < -1.2)
-  expect long.size == 1803
+  expect long.size == 1786
   expect 10 * long.count(strand => tip(trial.after[strand.rank]).z < -1.15) >= 9 * long.size
 }
 
