@@ -1,0 +1,88 @@
+// Times grooms against others that should cost about as much.
+import fur { Coat, Groom, Strand, Vector }
+import vectors { vec3 }
+import ../demo/shapes
+
+const count = 100_000
+
+fn insist(holds: Bool, rule: Str) {
+  if not holds { panic("broken: {rule}") }
+}
+
+data Timed { strands: List<Strand>, seconds: F64 }
+
+fn timed(groom: Groom, strands: Size) -> Timed {
+  start = Clock.monotonic()
+  grown = Coat.new(groom).grow(strands)
+  Timed { strands: grown, seconds: (Clock.monotonic() - start).float_seconds() }
+}
+
+// Grows a groom, in at most `limit` times as long as `usual` takes. Other scripts run beside this
+// one, so a near miss is timed again.
+fn grown_in_time(
+  name: Str,
+  groom: Groom,
+  usual: Groom,
+  limit: F64,
+  strands: Size = count,
+) -> List<Strand> {
+  var ratio = 0.0
+  for _ in 0..4 {
+    run = timed(groom, strands)
+    ratio = run.seconds / timed(usual, strands).seconds
+    Console.print("{name}: {run.seconds.to_fixed(2)} s, or {ratio.to_fixed(1)} times as long")
+    if ratio <= limit { return run.strands }
+    if ratio > 4.0 * limit { break }
+  }
+
+  panic("broken: {name} takes {ratio.to_fixed(1)} times as long, and not {limit}")
+}
+
+fn capped_ball(guides: Size) -> Groom {
+  roots = List.filled_by(guides, i => {
+    (z, angle) = (1.0 - 0.2 * (F64(i) + 0.5) / F64(guides), 2.4 * F64(i))
+    radius = (1.0 - z * z).sqrt()
+    vec3(radius * angle.cos(), radius * angle.sin(), z)
+  })
+
+  Groom { mesh: shapes.ball(160), guides: roots.map(at => copy [at, at * 1.1][..]) }
+}
+
+fn upright(x: F64, y: F64) -> List<Vector> { [vec3(x, y, 0.0), vec3(x, y, 0.05)] }
+
+// Its guides are all on the left.
+fn parted_square(columns: Size, rows: Size) -> Groom {
+  Groom {
+    mesh: shapes.sheet(224, 224, (x, y) => vec3(x, y, 0.0)),
+    guides: List.filled_by(columns * rows, i => {
+      upright((F64(i / rows) + 0.5) / F64(2 * columns), (F64(i % rows) + 0.5) / F64(rows))
+    }),
+    partings: [[vec3(0.5, 0.0, 0.0), vec3(0.5, 1.0, 0.0)]],
+  }
+}
+
+fn with_right_guide(groom: Groom) -> Groom {
+  Groom { ..groom, guides: [upright(0.75, 0.5)] + groom.guides }
+}
+
+fn try_many_guides() {
+  for strand in grown_in_time("case 6", capped_ball(2000), capped_ball(12), 3.0) {
+    insist(not strand.guides.is_empty(), "strand {strand.rank} has a guide")
+  }
+
+  (many, usual) = (parted_square(40, 50), with_right_guide(parted_square(3, 4)))
+  for strand in grown_in_time("case 7", with_right_guide(many), usual, 3.0) {
+    is_right = strand.points[0].x > 0.5
+    insist(
+      not strand.guides.is_empty() and strand.guides.all(each => (each.guide == 0) == is_right),
+      "strand {strand.rank} follows its own side",
+    )
+  }
+
+  bare = Groom { ..many, unguided_length: 0.05 }
+  for strand in grown_in_time("case 7, with no guide on the right", bare, usual, 3.0) {
+    insist(strand.guides.is_empty() == (strand.points[0].x > 0.5), "just the left is guided")
+  }
+}
+
+fn main() { try_many_guides() }
