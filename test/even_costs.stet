@@ -1,5 +1,7 @@
 // Times grooms against others that should cost about as much.
-import fur { Coat, Groom, Strand, Vector }
+import fur { Coat, Groom, Mesh, Strand, Vector }
+import math { tau }
+import random
 import vectors { vec3 }
 import ../demo/shapes
 
@@ -85,4 +87,56 @@ fn try_many_guides() {
   }
 }
 
-fn main() { try_many_guides() }
+// Most roots on these are far from the part where x is under 0.3, or can't see much of it.
+fn awkward_grounds() -> List<(Text, Groom)> {
+  square = shapes.sheet(100, 100, (x, y) => vec3(x, y, 0.0))
+  ball = shapes.ball(80)
+  limb = shapes.sheet(40, 200, (u, v) => {
+    angle = tau * u.floor_mod(1.0)
+    vec3(2.0 * v, 0.1 * angle.cos(), 0.1 * angle.sin())
+  })
+
+  parting = [vec3(0.3, 0.0, 0.0), vec3(0.3, 0.8, 0.0)]
+  [
+    ("a ball", bald(placed(ball, at => at + vec3(1.0, 0.0, 0.0)))),
+    ("a thin ear", bald(placed(ball, at => vec3(0.3 + at.x / 20.0, at.y, at.z)))),
+    ("a limb", bald(limb)),
+    ("a slot", bald(cut(square, 0.9))),
+    ("two islands", bald(cut(square, 1.0))),
+    ("an open parting", Groom { ..bald(square), partings: [parting] }),
+  ]
+}
+
+fn bald(mesh: Mesh) -> Groom { Groom { mesh, guides: [], unguided_length: 0.05 } }
+
+fn placed(mesh: Mesh, place: fn(Vector) -> Vector) -> Mesh {
+  Mesh { ..mesh, vertices: mesh.vertices.map(place) }
+}
+
+// Cuts a slot into a square, from y = 0 to `end`.
+fn cut(square: Mesh, end: F64) -> Mesh {
+  triangles = square.triangles.filter(corners => {
+    at = square.vertices[corners[0]]
+    not (0.3 < at.x < 0.33 and at.y < end)
+  })
+
+  Mesh { ..square, triangles }
+}
+
+fn with_guides_at_left(groom: Groom, guides: Size) -> Groom {
+  var rng = random.new(1)
+  roots = rng.sample(groom.mesh.vertices.filter(at => at.x < 0.295), guides)
+  Groom { ..groom, guides: roots.map(at => copy [at, at + vec3(0.01, 0.02, 0.03)][..]) }
+}
+
+fn try_awkward_grounds() {
+  for (name, ground) in awkward_grounds() {
+    (many, few) = (with_guides_at_left(ground, 1000), with_guides_at_left(ground, 12))
+    _ = grown_in_time("1,000 guides, with {name}", many, few, 3.0, 30_000)
+  }
+}
+
+fn main() {
+  try_awkward_grounds()
+  try_many_guides()
+}
