@@ -37,6 +37,7 @@ None.
 - A guide doesn't reach a separate piece of the mesh. An edge is a border unless another triangle runs along it in the opposite direction. Where more than two share an edge, they're paired by their order in the mesh.
 - A triangle that's narrower than both a millionth of the mesh's size and a hundredth of its own length counts as having no area. It joins its neighbors, but nothing is rooted on it and it doesn't tilt their normals.
 - Detours around holes and bends go by way of 1,024 scattered points, and a root that sees none of them searches about 64 triangles around it. So a longer passage that's much finer than their spacing may need a guide of its own.
+- A root tries the 16 guides that are nearest in space, any that are about as near as the scattered points around it, and those that these points found. So where a crowd of guides is partly hidden, or beyond rough ground, it may blend some that are a little farther than the nearest. It tries them all before it's left unguided, unless eight points around it are in sight and no guide reaches any.
 - Combing that's carried far along a bent limb drifts with the limb's curvature. More guides correct it.
 - A blended strand that would go lower than its guides falls less steeply wherever they disagree, so that it only just gets as low. Any other is left as it's blended.
 - A strand joins a clump only if it has a straight way to the leader, and already uses or has a straight way to each of the leader's guides. If none of the six nearest clumps will do, it stays loose.

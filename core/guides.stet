@@ -1,12 +1,12 @@
 // Chooses the guides that a root borrows from, and blends them into a curve.
 import vectors { vec3 }
+import ./anchors { Anchors }
 import ./attaching { attachment }
 import ./curve { Curve, Segment }
 import ./ground { Ground }
-import ./nearby { Nearby }
 import ./problem { Problem, is_in_range }
 import ./relays { Relays }
-import ./sources { Source, Sources, is_allowed }
+import ./sources { Sources, is_allowed }
 import ./surface { Vector, weighted_sum }
 import ./walk { Site, no_turn }
 import ./windings { Winding }
@@ -30,9 +30,6 @@ fn Shape.new(length: F64, take directions: List<Vector>) -> Shape {
 
 // How far one of its segments rises.
 fn Shape.rise(self, k: Int) -> F64 { @directions[k].z * (@length / F64(@directions.size)) }
-
-// Where each guide is attached.
-type Anchors { sites: List<Site>, nearby: Nearby }
 
 pub type Guides { shapes: List<Shape>, anchors: Anchors, relays: Relays }
 
@@ -86,30 +83,13 @@ pub fn Guides.new(ground: Ground, curves: [List<Vector>], segments: Size) -> Gui
     sites.push(site)
   }
 
-  anchors = Anchors { nearby: Nearby.new(sites.map(site => site.position)), sites }
-  relays = Relays.new(ground, anchors.sites, site => anchors.in_sight(ground, site).found)
+  anchors = Anchors.new(sites)
+  relays = Relays.new(
+    ground,
+    anchors.sites,
+    (site, scouts) => anchors.settled(anchors.in_sight(ground, site, scouts), ground, site),
+  )
   Guides { shapes, anchors, relays }
-}
-
-// `is_any_hidden` says that a guide that was near enough had no straight way.
-type Sighting { found: Sources, is_any_hidden: Bool }
-
-fn Anchors.in_sight(self, ground: Ground, root: Site) -> Sighting {
-  claim result.found.suit(ground, root, @sites)
-
-  var found = Sources.new(), is_any_hidden = false
-  @nearby.search(root.position, guide => {
-    if ground.straight_way(root, @sites[guide]) is :arrived(way) {
-      found.add(Source { guide, way: way.reversed() })
-    } else {
-      is_any_hidden = true
-    }
-
-    // No way is shorter than the gap between its ends, so farther guides can't matter.
-    found.fade_distance()
-  })
-
-  Sighting { found, is_any_hidden }
 }
 
 pub fn Guides.is_in_sight(self, ground: Ground, guide: Int, root: Site) -> Bool {
@@ -123,13 +103,12 @@ fn Guides.nearest_sources(self, ground: Ground, root: Site) -> Sources {
 
   claim result.suit(ground, root, @anchors.sites)
 
-  sighting = @anchors.in_sight(ground, root)
-  var found = take sighting.found
+  var sighting = @anchors.in_sight(ground, root, @relays)
   if sighting.is_any_hidden {
-    @relays.add_detours(edit found, ground, root, @anchors.sites)
+    @relays.add_detours(edit sighting.found, ground, root, @anchors.sites)
   }
 
-  found
+  @anchors.settled(sighting, ground, root)
 }
 
 // Returns none if no guide reaches the root.

@@ -16,6 +16,9 @@ import ./walk { Site, Way, max_bend }
 
 const relay_count = 1024
 
+// Only this many try every guide that could matter, and they then advise the rest.
+const scout_count = 32
+
 // A place links to this many relays that are in sight, and tries no more than `max_tried`.
 const max_links = 8
 const max_tried = 48
@@ -66,23 +69,29 @@ proof fn goes_on(
   }
 }
 
-// `in_sight` returns the nearest guides to which a site has a straight way.
+// `in_sight` returns the nearest guides to which a site has a straight way, with some relays'
+// advice.
 pub fn Relays.new(
   ground: Ground,
   guide_sites: [Site],
-  in_sight: pure fn(Site) -> Sources,
+  in_sight: pure fn(Site, read Relays?) -> Sources,
 ) -> Relays {
-  proved require every site: Site {
-    if in_sight(site) returns found { found.suit(ground, site, guide_sites) }
+  proved require every site: Site, scouts: Relays? {
+    if in_sight(site, scouts) returns found { found.suit(ground, site, guide_sites) }
   }
 
   claim if succeeds { result.suit(ground, guide_sites) }
 
   sites = scattered(ground.surface)
-  nearby = Nearby.new(sites.map(site => site.position))
-  var relays = Relays { known: parallel.map(sites, site => in_sight(site)), sites, nearby }
+  first = sites[..scout_count]
+  scouts = Relays.at(first, parallel.map(first, site => in_sight(site, none)))
+  var relays = Relays.at(sites, parallel.map(sites, site => in_sight(site, scouts)))
   relays.spread(ground, guide_sites)
   relays
+}
+
+fn Relays.at(take sites: List<Site>, take known: List<Sources>) -> Relays {
+  Relays { nearby: Nearby.new(sites.map(site => site.position)), sites, known }
 }
 
 // Half of the relays are spread by area and half by triangle, so that thin, detailed parts such as
@@ -232,6 +241,30 @@ fn accept(
   if ground.is_across(site, guide_sites[source.guide], source.way.length, shortest) { return false }
   found.add(source)
   true
+}
+
+// What the relays around a site can tell it.
+pub data Advice {
+  guides: List<Int>,
+  // They can't speak for guides that are this near to the site, which may lie between them.
+  radius: F64,
+  // The site isn't in a nook, and yet none of them knows a guide.
+  is_out_of_reach: Bool,
+}
+
+// Returns none if the site sees no relay.
+pub fn Relays.advice(self, ground: Ground, site: Site) -> Advice? {
+  links = @links(ground, site)
+  var guides = List<Int>()
+  for link in links {
+    for source in @known[link.relay].items { guides.push_unique(source.guide) }
+  }
+
+  Advice {
+    radius: try links.map(link => link.way.length).max(),
+    is_out_of_reach: guides.is_empty() and links.size == max_links,
+    guides,
+  }
 }
 
 // Adds the guides that reach a root by way of the relays around it.
