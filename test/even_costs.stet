@@ -1,5 +1,5 @@
 // Times grooms against others that should cost about as much.
-import fur { Coat, Groom, Mesh, Strand, Vector }
+import fur { Coat, Groom, KeepOut, Mesh, Strand, Vector }
 import math { tau }
 import random
 import vectors { vec3 }
@@ -136,7 +136,34 @@ fn try_awkward_grounds() {
   }
 }
 
+// The axis of a tilted tube, and two directions that are square to it.
+const along: Vector = vec3(1.0, 1.0, 1.0) / 3.0.sqrt()
+const out: Vector = vec3(1.0, -1.0, 0.0) / 2.0.sqrt()
+const around: Vector = along.cross(out)
+
+fn tube(sides: Int, rows: Int) -> Groom {
+  mesh = shapes.sheet(sides, rows, (u, v) => {
+    angle = tau * u.floor_mod(1.0)
+    along * (4.0 * v) + (out * angle.cos() + around * angle.sin()) * 0.3
+  })
+
+  root = along * 2.0 + out * 0.3
+  guide = [root, root + out * 0.1, root + around * 0.3]
+  Groom { mesh, guides: [guide], segments: 48, keep_out: KeepOut { gap: 0.01 } }
+}
+
+fn try_tilted_tube() {
+  for strand in grown_in_time("case 8", tube(256, 1), tube(256, 100), 4.0) {
+    insist(not strand.is_blocked, "strand {strand.rank} isn't blocked")
+    insist(
+      strand.points[1..].all(point => point.cross(along).length() > 0.3),
+      "strand {strand.rank} stays out of the tube",
+    )
+  }
+}
+
 fn main() {
+  try_tilted_tube()
   try_awkward_grounds()
   try_many_guides()
 }
