@@ -4,6 +4,7 @@ import extra/space { Bounds }
 import extra/space/bvh
 import extra/space/shapes { Ray, closest_point_on_triangle }
 import ./problem { Problem, is_in_range }
+import ./slicing { slice_boxes, slice_counts }
 import ./surface { Mesh, Surface, Vector, area_vector, longest_edge, map_three }
 
 // Rounding moves a point by less than this fraction of its largest coordinate.
@@ -61,7 +62,9 @@ fn Face.nearest_place(self, point: Vector) -> Vector {
   }
 }
 
-pub type Barriers { faces: List<Face>, tree: bvh.Tree }
+// The tree's items are slices of the faces, in order, and `owners` has each one's face. A search
+// takes a slice for its whole face, since the place that it finds there is in one of the slices.
+pub type Barriers { faces: List<Face>, owners: List<Int>, tree: bvh.Tree }
 
 pub fn Barriers.new(surface: Surface, obstacles: [Mesh]) -> Barriers {
   var faces = List.filled_by(surface.triangles.size, i => Face.new(surface.corners(i)))
@@ -72,11 +75,19 @@ pub fn Barriers.new(surface: Surface, obstacles: [Mesh]) -> Barriers {
     }
   }
 
-  boxes = faces.map(face => {
-    if face.has_area() { Bounds.from_points(face.corners) } else { Bounds.empty() }
-  })
+  solid = List.filled_by(faces.size, i => i).filter(i => faces[i].has_area())
+  var boxes = List<Bounds<F64>>(), owners = List<Int>()
+  for k, count in slice_counts(solid.map(i => faces[i].corners)) {
+    face = faces[solid[k]]
+    owners.grow_by(count, solid[k])
+    if count == 1 {
+      boxes.push(Bounds.from_points(face.corners))
+    } else {
+      for box in slice_boxes(face.corners, count) { boxes.push(box.expand(face.slack())) }
+    }
+  }
 
-  Barriers { faces, tree: bvh.new(boxes) }
+  Barriers { faces, owners, tree: bvh.new(boxes) }
 }
 
 fn is_sound(obstacle: Mesh) -> Bool {
@@ -112,11 +123,14 @@ pub fn Barriers.is_left_by(self, from: Vector, to: Vector) -> Bool {
 fn Barriers.first_met(self, from: Vector, to: Vector, counts: fn(Face) -> Bool) -> Face? {
   ray = try Ray.new(from, to - from)
   hit = try @tree.cast_ray(ray, 1.0, i => {
-    if counts(@faces[i]) { @faces[i].crossing(from, to) } else { none }
+    face = @face_of(i)
+    if counts(face) { face.crossing(from, to) } else { none }
   })
 
-  @faces[hit.item]
+  @face_of(hit.item)
 }
+
+fn Barriers.face_of(self, slice: Int) -> read Face { @faces[@owners[slice]] }
 
 // A face that's near a point, and the place on it that's nearest.
 pub data Contact { face: Face, place: Vector }
@@ -125,8 +139,9 @@ pub data Contact { face: Face, place: Vector }
 pub fn Barriers.nearest(self, point: Vector, distance: F64, counts: fn(Face) -> Bool) -> Contact? {
   nowhere = vec3(1.0, 1.0, 1.0) * F64.infinity()
   nearest = try @tree.nearest(point, distance, i => {
-    if counts(@faces[i]) { @faces[i].nearest_place(point) } else { nowhere }
+    face = @face_of(i)
+    if counts(face) { face.nearest_place(point) } else { nowhere }
   })
 
-  Contact { face: @faces[nearest.item], place: nearest.point }
+  Contact { face: @face_of(nearest.item), place: nearest.point }
 }
