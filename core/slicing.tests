@@ -1,6 +1,6 @@
-import arrays
 import vectors { vec3 }
 import ./meshes { Tick }
+import ./surface { map_three }
 
 test "each place on a triangle is in a slice's box" (
   at: [(i8, i8, i8); 3],
@@ -8,7 +8,7 @@ test "each place on a triangle is in a slice's box" (
   across: Tick,
   along: Tick,
 ) {
-  corners = arrays.map(at, ((x, y, z)) => vec3(F64(x), F64(y), F64(z)))
+  corners = map_three(at, ((x, y, z)) => vec3(F64(x), F64(y), F64(z)))
   if area_vector(corners) == Vector.zero() { return }
   place = corners[0].mix(corners[1], F64(across) / 24.0).mix(corners[2], F64(along) / 24.0)
   expect slice_boxes(corners, count + 1).any(box => box.expand(1e-12).contains_point(place))
