@@ -74,8 +74,8 @@ A parting that closes off a region keeps no guide from its own region, whether i
 
 | Layer | What it does |
 |-|-|
-| `:clump(Clump { count, strength, taper })` | The first `count` strands lead clumps, and the rest bend toward the nearest. `strength` is from 0 to 1. A low `taper` makes ropes, and a high one gathers only the tips. |
-| `:curl(Curl { radius, pitch })` | Winds each strand into a helix that advances by `pitch` in each turn. Allow six segments to a turn. Clump afterward for ringlets. |
+| `:clump(Clump { count, strength, taper })` | The first `count` strands lead clumps, and the rest bend toward the nearest. `strength` is from 0 to 1. A low `taper` makes ropes, and a high one gathers only the tips. It doesn't bend a strand below the level of its root, unless the strand or its leader is headed there. |
+| `:curl(Curl { radius, pitch })` | Winds each strand into a helix that advances by `pitch` in each turn. Allow six segments to a turn. Clump afterward for ringlets, which wind in step and stay curled to their tips. |
 | `:trim(Trim { max_length, ragged })` | Cuts each strand to `max_length`, and then by a random share of up to `ragged`. A cut strand may have fewer points. |
 
 ## Keeping strands out
@@ -108,12 +108,18 @@ On four cores, for 100,000 curled, clumped and trimmed strands of 24 segments:
 | 100,000 triangles, under a cap of 100,000 that leaves no room anywhere | | 18 s |
 | A million triangles | 7 s | 11 s |
 
+Long, thin triangles may be at any tilt, in the mesh or an obstacle. Keeping 100,000 strands of 48 segments out of a plain cylinder takes about 0.2 s when it's upright, and under 1 s when it's tilted. Among 900 tilted poles, it takes 3 s.
+
 ## What comes out
 `coat.grow(count)` returns the strands of ranks 0 to `count - 1`, and `coat.strand(rank)` returns one. A `Strand` has its `rank`, its root's `triangle` and `barycentric` weights, its `points`, the `guides` that shaped it with their weights, and `is_blocked`. For a distant view, draw only the first strands, and make them wider. They can also be lighter, as below.
 
-A strand blends up to four of the guides that are nearest over the surface. A guide at distance d weighs (1/d − 1/f)², where f is the distance of the fifth nearest, or four times that of the nearest if that's less. Each guide's shape is carried along the surface to the root, so hair that lies flat at a guide lies flat all around a limb. Joining a clump adds its leader's guides. Strands don't collide with each other.
+A strand blends up to four of the guides that are nearest over the surface. A guide at distance d weighs (1/d − 1/f)², where f is the distance of the fifth nearest, or four times that of the nearest if that's less. Each guide's shape is carried along the surface to the root, so hair that lies flat at a guide lies flat all around a limb. Blending takes no strand farther below the level of its root than the lowest of its guides alone would. Joining a clump adds its leader's guides. Strands don't collide with each other.
 
-On four cores, 100,000 curled, clumped and trimmed strands from 12 guides take about 0.4 s on 10,000 triangles, 1 s on 100,000 and 7 s on a million. A very knobbly surface takes three times as long, and more guides make it faster. bench/main.stet measures these. A density picture costs about 450 bytes for each pixel that differs from its neighbors, so a smooth one of 4096 by 4096 takes 8 GB and 11 s. Scale it down first. Partings cost little unless hundreds of them cross: 1,000 that all run over the same two triangles take 7 s and 1.6 GB.
+On four cores, 100,000 curled, clumped and trimmed strands from 12 guides take about 0.4 s on 10,000 triangles, 1 s on 100,000 and 7 s on a million. A very knobbly surface takes three times as long, and more guides make it faster if they're spread over it. bench/main.stet measures these.
+
+Thousands of guides in one part of the mesh cost up to about twice as much as twelve there. That's because a root doesn't try them all, so **where a crowd of them is partly hidden, or beyond rough ground, it may blend some that are a little farther than the nearest.** It's still slow where no guide reaches a narrow place, or the edge of an open parting's shadow, since a root there does try them all. A guide of its own cures that.
+
+A density picture costs about 450 bytes for each pixel that differs from its neighbors, so a smooth one of 4096 by 4096 takes 8 GB and 11 s. Scale it down first. Partings cost little unless hundreds of them cross: 1,000 that all run over the same two triangles take 7 s and 1.6 GB.
 
 ## Lighter strands
 For a distant view, give a tolerance in the mesh's units, such as the width of a pixel at that distance. One coat serves any number of tolerances.
@@ -138,10 +144,10 @@ These are the points in 100,000 trimmed strands of 24 segments, kept out of the 
 | Tolerance | Clumped | Curled and clumped |
 |-|-|-|
 | Full strands | 2,250,946 | 2,250,946 |
-| 0.001 | 1,288,424 | 2,245,343 |
-| 0.01 | 615,395 | 1,997,506 |
-| 0.03 | 400,593 | 916,545 |
-| 0.1 | 300,000 | 415,187 |
+| 0.001 | 1,282,639 | 2,246,832 |
+| 0.01 | 614,944 | 2,066,229 |
+| 0.03 | 400,006 | 849,755 |
+| 0.1 | 300,000 | 470,999 |
 
 There they take up to a tenth longer to grow than full strands. Plain strands from one guide, with hundreds of segments or more, take up to about twice as long. bench/main.stet measures both.
 
@@ -165,9 +171,11 @@ Only tested:
 - A guide on the drawn parting takes the side toward which it leans, on flat ground and on generated heads.
 - A guide that's in plain sight, or behind a hole, a bend or a jagged rim, does reach the strand. NOTES.md says where it may not.
 - A strand records every guide that shaped it, so recombing another leaves it alone, unless that one is on a parting and changes sides. That's tried along partings, and at their ends, corners and crossings.
-- The weights match a plain model, shapes follow the surface, and clumps, curls and trims look as they're described above. Slivers in the mesh don't change the coat, and a clump doesn't take rising grass below flat ground.
+- The weights match a plain model, shapes follow the surface, and clumps, curls and trims look as they're described above. Slivers in the mesh don't change the coat.
+- On generated grooms, on flat, stepped, round and hollow ground, neither a clump nor blending takes a strand lower than it may. A clumped curl keeps over a third of the bending in its last turn and stays with its lock, even if it's drawn into the guide.
+- A crowd of guides takes no strand's guide away. Such a crowd costs little on balls, limbs, slots and parted ground, and so does tilting a pole.
 - Going in and the gap are compared with plain geometry, on heads and among generated heaps of triangles. A strand that needs no bending isn't touched, none is blocked in generated creases, pits and funnels, curls stay round and clumps stay together.
 - Roots follow the density map, and are evenly spread at every count.
 - Good input is accepted, bad input is refused, and messy meshes neither crash nor hang.
 
-Indexes are checked at run time. `stet test --scripts` also runs the three scripts in test/, which try the main rules on heads of 100,000 strands.
+Indexes are checked at run time. `stet test --scripts` also runs the scripts in test/. Three try the main rules on heads of 100,000 strands, and one compares times.
