@@ -1,4 +1,5 @@
-import ./meshes { ball, sheet, square, tube, turn, with_hole }
+import ../tests/support/meshes { ball, sheet, square, tube, with_hole }
+import ../tests/support/places { turn }
 import ./surface { Mesh }
 import ./tracing { traced }
 

@@ -1,5 +1,6 @@
 import vectors { vec3 }
-import ./meshes { Tick, ball, is_near, on_square, sheet, square, turn, with_hole }
+import ../tests/support/meshes { ball, sheet, square, with_hole }
+import ../tests/support/places { Tick, is_near, on_square, turn }
 import ./surface { Mesh }
 
 fn way(ground: Ground, from: Vector, to: Vector) -> Outcome {

@@ -1,5 +1,6 @@
 import vectors { vec3 }
-import ./meshes { Tick, doughnut, on_doughnut, on_square, square, turn }
+import ../tests/support/meshes { doughnut, on_doughnut, square }
+import ../tests/support/places { Tick, on_square, turn }
 import ./surface { Mesh }
 import ./tracing { traced }
 

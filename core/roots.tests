@@ -1,6 +1,6 @@
 import vectors { vec3 }
+import ../tests/support/meshes { sheet, square }
 import ./density { Density, patches }
-import ./meshes { sheet, square }
 import ./surface { Mesh }
 
 fn root_points(mesh: Mesh, map: Density, count: Size, seed: Int = 1) -> List<Vector> {

@@ -1,5 +1,5 @@
 import vectors { vec3 }
-import ./meshes { Tick }
+import ../tests/support/places { Tick }
 import ./surface { map_three }
 
 test "each place on a triangle is in a slice's box" (

@@ -1,4 +1,5 @@
-import ./meshes { ball, is_near, sheet, square }
+import ../tests/support/meshes { ball, sheet, square }
+import ../tests/support/places { is_near }
 
 test "a mesh that can't be grown on is refused" {
   var mesh = square(1)

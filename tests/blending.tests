@@ -1,7 +1,9 @@
 import fur { Coat, Groom, Mesh, Vector }
 import vectors { vec3 }
-import ../core/meshes { Tick, ball, is_near, on_square, sheet, square, tube }
-import ./helpers { grown, guide, guide_numbers, length, reach, root, up }
+import ./support/grooms { guide }
+import ./support/meshes { ball, sheet, square, tube }
+import ./support/places { Tick, is_near, on_square, up }
+import ./support/strands as helpers { grown, guide_numbers, length, reach, root }
 
 test "on flat ground, every strand copies a lone guide" {
   shape = [Vector.zero(), vec3(0.0, 0.0, 0.1), vec3(0.06, -0.08, 0.1)]

@@ -2,8 +2,11 @@
 import fur { Groom, Vector }
 import math { tau }
 import vectors { vec3 }
-import ../core/meshes { Tick, doughnut, on_doughnut, square, turn, with_hole }
-import ./helpers { grown, guide, guide_numbers, is_across, line, root }
+import ./support/grooms { guide }
+import ./support/meshes { doughnut, on_doughnut, square, with_hole }
+import ./support/parting_model { is_across }
+import ./support/places { Tick, line, turn }
+import ./support/strands { grown, guide_numbers, root }
 
 fn ring_at(angle: F64) -> List<Vector> {
   List.filled_by(9, k => on_doughnut(angle, turn(F64(k) / 8.0)))

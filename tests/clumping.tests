@@ -1,7 +1,10 @@
 import fur { Clump, Coat, Curl, Groom, Layer, Vector }
 import vectors { vec3 }
-import ../core/meshes { Tick, ball, is_near, square }
-import ./helpers { grown, guide, guide_numbers, is_across, line, mean_stray, reach, root, tip, up }
+import ./support/grooms { guide }
+import ./support/meshes { ball, square }
+import ./support/parting_model { is_across }
+import ./support/places { Tick, is_near, line, up }
+import ./support/strands as helpers { grown, guide_numbers, mean_stray, reach, root, tip }
 
 fn lawn(layers: List<Layer>, comb: Vector = up) -> Groom {
   Groom { mesh: square(2), guides: [guide(0.5, 0.5, comb)], layers, segments: 24 }

@@ -1,9 +1,10 @@
 // A strand may pass through a triangle from behind, and then stays out.
 import fur { Groom, Mesh, Vector }
 import vectors { vec3 }
-import ../core/meshes { split_octahedron, square }
-import ./helpers { guide, length, root, tip }
-import ./solids { bends, head, kept_out, panel, scalp, tried, two_sided }
+import ./support/going_in_model { tried }
+import ./support/grooms { guide, head, kept_out, scalp }
+import ./support/meshes { panel, split_octahedron, square, two_sided }
+import ./support/strands { bends, length, root, tip }
 
 // It stands at x = 0.5, and faces along the x axis.
 fn fence() -> Mesh {

@@ -1,8 +1,11 @@
 // One part of a mesh has more guides than a strand can afford to try.
 import fur { Groom, Vector }
 import vectors { vec3 }
-import ../core/meshes { Tick, ball, square }
-import ./helpers { grown, guide, guide_numbers, is_across, line, root, up }
+import ./support/grooms { guide }
+import ./support/meshes { ball, square }
+import ./support/parting_model { is_across }
+import ./support/places { Tick, line, up }
+import ./support/strands { grown, guide_numbers, root }
 
 // They fill the left half of the unit square.
 fn crowd() -> List<List<Vector>> {

@@ -1,7 +1,9 @@
 import fur { Coat, Curl, Groom, Layer, Strand, Trim }
 import vectors { vec3 }
-import ../core/meshes { is_near, square }
-import ./helpers { grown, guide, length, reach, root, up }
+import ./support/grooms { guide }
+import ./support/meshes { square }
+import ./support/places { is_near, up }
+import ./support/strands { grown, length, reach, root }
 
 fn lawn(layers: List<Layer>, segments: Int = 12) -> Groom {
   Groom { mesh: square(2), guides: [guide(0.5, 0.5, up)], layers, segments }

@@ -1,9 +1,11 @@
 import fur { Density, Groom, Mesh, Vector }
 import vectors { vec3 }
 import extra/space { angle_between }
-import ../core/meshes { ball, is_near, sheet, square, turn, with_hole }
 import ../core/surface { Edge, Surface }
-import ./helpers { grown, guide, guide_numbers, line, reach, root, up }
+import ./support/grooms { guide }
+import ./support/meshes { ball, sheet, square, with_hole }
+import ./support/places { is_near, line, turn, up }
+import ./support/strands { grown, guide_numbers, reach, root }
 
 const lean: Vector = vec3(0.1, 0.05, 0.1)
 

@@ -2,8 +2,10 @@
 import fur { Groom, Mesh, Vector }
 import math { pi }
 import vectors { vec3 }
-import ../core/meshes { Tick, ball, sheet, with_hole }
-import ./helpers { grown, guide, guide_numbers, line, root }
+import ./support/grooms { guide }
+import ./support/meshes { ball, sheet, with_hole }
+import ./support/places { Tick, line }
+import ./support/strands { grown, guide_numbers, root }
 
 // A place on a head of this width, `back` radians over the top from the face, and `aside` to the
 // right.

@@ -2,10 +2,12 @@
 import fur { Coat, Groom, Mesh }
 import vectors { vec3 }
 import ../core/barriers { Barriers }
-import ../core/meshes { ball, split_octahedron, square }
 import ../core/surface { Surface }
-import ./helpers { grown, guide, up }
-import ./solids { Scene, flipped, kept_out, moved, panel, room }
+import ./support/going_in_model { Scene }
+import ./support/grooms { guide, kept_out }
+import ./support/meshes { ball, flipped, moved, panel, room, split_octahedron, square }
+import ./support/places { up }
+import ./support/strands { grown }
 
 fn lawn() -> Groom {
   Groom { mesh: square(4), guides: [guide(0.5, 0.5, vec3(0.2, 0.0, 0.1))] }

@@ -2,8 +2,10 @@
 import fur { Groom, Vector }
 import math { tau }
 import vectors { vec3 }
-import ../core/meshes { Tick, square, turn }
-import ./helpers { grown, guide, guide_numbers, line, root, up }
+import ./support/grooms { guide }
+import ./support/meshes { square }
+import ./support/places { Tick, line, turn, up }
+import ./support/strands { grown, guide_numbers, root }
 
 fn expect_recombing_is_recorded(groom: Groom, tip: Vector, count: Size) {
   before = grown(groom, count)

@@ -2,8 +2,10 @@
 import fur { Groom, Mesh, Vector }
 import math { pi, tau }
 import vectors { vec3 }
-import ../core/meshes { Tick, ball, sheet, split_octahedron, turn, with_hole }
-import ./helpers { grown, guide, guide_numbers, line, root }
+import ./support/grooms { guide }
+import ./support/meshes { ball, sheet, split_octahedron, with_hole }
+import ./support/places { Tick, line, turn }
+import ./support/strands { grown, guide_numbers, root }
 
 // A great circle of the unit ball, in the plane that's square to `across`.
 data Ring { start: Vector, across: Vector }

@@ -1,9 +1,12 @@
 // Keeping strands out leaves curls round and clumps together.
 import fur { Clump, Coat, Curl, Groom, Layer, Mesh, Strand }
 import vectors { vec3 }
-import ../core/meshes { split_octahedron, square }
-import ./helpers { guide, length, tip, up }
-import ./solids { Trial, bends, head, kept_out, panel, ringlets, scalp, shoulders, tried }
+import ./support/going_in_model { Trial, tried }
+import ./support/grooms { guide, head, kept_out, ringlets, scalp, shoulders }
+import ./support/meshes { panel, split_octahedron, square }
+import ./support/places { up }
+import ./support/strands as helpers { length, tip }
+import ./support/strands { bends }
 
 fn median(values: [F64]) -> F64 { values.sorted()[values.size / 2] }
 

@@ -1,11 +1,13 @@
 // How far below the level of its root a strand may go, on every kind of ground.
 import fur { Clump, Curl, Groom, Layer, Mesh, Strand, Trim, Vector }
 import vectors { vec3 }
-import ../core/meshes { Tick, ball, body, doughnut, sheet, square, tube }
 import ../core/surface { Spot, Surface, weighted_sum }
 import ../core/walk { Site, no_turn }
-import ./helpers { grown, guide, root, tip }
-import ./solids { bends, flipped }
+import ./support/grooms { guide }
+import ./support/meshes { ball, body, doughnut, flipped, sheet, square, tube }
+import ./support/places { Tick }
+import ./support/strands as helpers { grown, root, tip }
+import ./support/strands { bends }
 
 const rounding = 1e-12
 

@@ -1,10 +1,11 @@
 // A segment that skips points cuts a corner, and mustn't cut it through a head or an obstacle.
 import fur { Coat, Groom, Strand }
 import vectors { vec3 }
-import ../core/meshes { split_octahedron, square }
-import ./helpers { guide, root, tip }
-import ./lighter { expect_lighter }
-import ./solids { Scene, head, kept_out, panel, ringlets, room, scalp, shoulders, two_sided }
+import ./support/going_in_model { Scene }
+import ./support/grooms { guide, head, kept_out, ringlets, scalp, shoulders }
+import ./support/lighter_model { expect_lighter }
+import ./support/meshes { panel, room, split_octahedron, square, two_sided }
+import ./support/strands as helpers { root, tip }
 
 // Expects that no lighter strand is blocked or goes in.
 fn lighter(groom: Groom, tolerance: F64) -> List<Strand> {

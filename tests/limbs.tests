@@ -1,8 +1,9 @@
 // An open parting between two legs, where the straight way never arrives or wanders far.
 import fur { Groom, Mesh, Vector }
 import vectors { vec3 }
-import ../core/meshes { Tick, body, turn }
-import ./helpers { grown, guide_numbers, root }
+import ./support/meshes { body }
+import ./support/places { Tick, turn }
+import ./support/strands as helpers { grown, guide_numbers, root }
 
 // It runs from the front, through the crotch, to the back. There's a way around it over the top.
 fn through_crotch(top: F64) -> List<Vector> {

@@ -2,10 +2,11 @@
 import fur { Groom, Mesh, Vector }
 import vectors { vec3 }
 import ../core/barriers { Barriers }
-import ../core/meshes { Tick, sheet, turn }
 import ../core/surface { Surface }
-import ./helpers { guide, up }
-import ./solids { Scene, kept_out, panel, tried }
+import ./support/going_in_model { Scene, tried }
+import ./support/grooms { guide, kept_out }
+import ./support/meshes { panel, sheet }
+import ./support/places { Tick, turn, up }
 
 // It's 4 long, and its radius goes from 0.3 at the foot to anything less at the top.
 type Pole { tilt: (i8, i8, i8), sides: Int where 2 <= it <= 8, narrowing: Tick, is_obstacle: Bool }

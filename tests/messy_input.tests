@@ -1,8 +1,9 @@
 // Meshes with slivers, repeats, flipped faces and edges that many triangles share.
 import fur { Clump, Coat, Curl, Groom, Mesh, Trim, Vector }
 import vectors { vec3 }
-import ./helpers { length }
-import ./solids { kept_out, moved, room }
+import ./support/grooms { kept_out }
+import ./support/meshes { moved, room }
+import ./support/strands { length }
 
 type Small = Int where 0 <= it <= 2
 type Corner = Int where 0 <= it <= 5

@@ -1,7 +1,9 @@
 import fur { Coat, Groom, Image }
 import vectors { Vec2, vec2 }
-import ../core/meshes { Tick, square }
-import ./helpers { grown, guide, root }
+import ./support/grooms { guide }
+import ./support/meshes { square }
+import ./support/places { Tick }
+import ./support/strands as helpers { grown, root }
 
 fn painted(cells: Int, width: Size, height: Size, values: List<F64>) -> Groom {
   mesh = square(cells)

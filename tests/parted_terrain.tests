@@ -1,10 +1,11 @@
 // Generated partings on ground that has holes, or isn't flat.
 import fur { Clump, Groom, Layer, Vector }
 import vectors { vec3 }
-import ../core/meshes { Tick, ball, is_near, on_square, sheet, square, turn, with_hole }
-import ./helpers {
-  crosses_closed_stretch, crossing, grown, guide, guide_numbers, is_across, root, whole_lines,
-}
+import ./support/grooms { guide }
+import ./support/meshes { ball, sheet, square, with_hole }
+import ./support/parting_model { crosses_closed_stretch, crossing, is_across, whole_lines }
+import ./support/places { Tick, is_near, on_square, turn }
+import ./support/strands { grown, guide_numbers, root }
 
 const clumps: List<Layer> = [:clump(Clump { count: 3 }), :clump(Clump { count: 11 })]
 

@@ -1,8 +1,11 @@
 import fur { Coat, Groom, Vector }
 import math { pi, tau }
 import vectors { vec3 }
-import ../core/meshes { Tick, ball, is_near, on_square, sheet, square, turn }
-import ./helpers { grown, guide, guide_numbers, is_across, line, reach, root, up }
+import ./support/grooms { guide }
+import ./support/meshes { ball, sheet, square }
+import ./support/parting_model { is_across }
+import ./support/places { Tick, is_near, line, on_square, turn, up }
+import ./support/strands { grown, guide_numbers, reach, root }
 
 const leftward: Vector = vec3(-0.2, 0.0, 0.1)
 const rightward: Vector = vec3(0.2, 0.0, 0.1)

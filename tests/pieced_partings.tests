@@ -2,8 +2,10 @@
 import fur { Coat, Groom, Vector }
 import random
 import vectors { vec3 }
-import ../core/meshes { Tick, ball, on_square, square, with_hole }
-import ./helpers { grown, guide, guide_numbers, line, root }
+import ./support/grooms { guide }
+import ./support/meshes { ball, square, with_hole }
+import ./support/places { Tick, line, on_square }
+import ./support/strands { grown, guide_numbers, root }
 
 // Cuts a line at the points that `is_cut` picks, and shuffles and flips the pieces.
 fn in_pieces(whole: [Vector], seed: Int, is_cut: fn(Int) -> Bool) -> List<List<Vector>> {

@@ -2,9 +2,11 @@
 import fur { Clump, Curl, Groom, Layer, Strand, Trim, Vector }
 import math { tau }
 import vectors { vec3 }
-import ../core/meshes { Tick, square }
-import ./helpers { grown, guide, length, mean_stray, root, tip, up }
-import ./solids { bends }
+import ./support/grooms { guide }
+import ./support/meshes { square }
+import ./support/places { Tick, up }
+import ./support/strands as helpers { grown, length, mean_stray, root, tip }
+import ./support/strands { bends }
 
 fn ropes() -> Layer { :clump(Clump { count: 10, strength: 0.9, taper: 0.3 }) }
 

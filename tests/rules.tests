@@ -3,11 +3,14 @@ import fur { Clump, Coat, Curl, Groom, Layer, Mesh, Trim, Vector }
 import vectors { vec3 }
 import ../core/attaching { attachment }
 import ../core/ground { Ground }
-import ../core/meshes { Tick, ball, is_near, on_square, sheet, square, with_hole }
 import ../core/surface { Surface }
-import ./helpers { grown, guide, guide_numbers, is_across, length, line, root, up }
-import ./lighter { expect_lighter }
-import ./solids { Scene, expect_only_bent, kept_out, moved, shoulders }
+import ./support/going_in_model { Scene, expect_only_bent }
+import ./support/grooms { guide, kept_out, shoulders }
+import ./support/lighter_model { expect_lighter }
+import ./support/meshes { ball, moved, sheet, square, with_hole }
+import ./support/parting_model { is_across }
+import ./support/places { Tick, is_near, line, on_square, up }
+import ./support/strands { grown, guide_numbers, length, root }
 
 type Land = flat | hilly | holed | round
 type Styling = clump(Tick, Tick, Tick) | curl(Tick, Tick) | trim(Tick, Tick)

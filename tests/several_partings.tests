@@ -1,10 +1,11 @@
 // Partings that cross, meet or continue each other.
 import fur { Clump, Coat, Groom, Layer, Vector }
 import vectors { vec3 }
-import ../core/meshes { Tick, ball, on_square, square }
-import ./helpers {
-  crosses_closed_stretch, grown, guide, guide_numbers, is_across, line, root, whole_lines,
-}
+import ./support/grooms { guide }
+import ./support/meshes { ball, square }
+import ./support/parting_model { crosses_closed_stretch, is_across, whole_lines }
+import ./support/places { Tick, line, on_square }
+import ./support/strands { grown, guide_numbers, root }
 
 const clumps: List<Layer> = [:clump(Clump { count: 3 }), :clump(Clump { count: 11 })]
 

@@ -1,8 +1,10 @@
 // A polygon that has three corners in a line is often split so that they make a triangle.
 import fur { Groom, Mesh, Vector }
 import vectors { vec3 }
-import ../core/meshes { Tick, is_near, on_square, square }
-import ./helpers { grown, guide, guide_numbers, line, reach, root, up }
+import ./support/grooms { guide }
+import ./support/meshes { square }
+import ./support/places { Tick, is_near, line, on_square, up }
+import ./support/strands { grown, guide_numbers, reach, root }
 
 // Turns the ground into a slope, on which rounding gives a sliver some area.
 fn on_slope(at: Vector) -> Vector {

@@ -1,9 +1,11 @@
 // Only a strand that's boxed in is blocked.
 import fur { Curl, Groom, Layer, Vector }
 import vectors { vec3 }
-import ../core/meshes { Tick, ball, sheet, square, turn }
-import ./helpers { grown, guide, root, up }
-import ./solids { flipped, kept_out, moved, tried, two_sided }
+import ./support/going_in_model { tried }
+import ./support/grooms { guide, kept_out }
+import ./support/meshes { ball, flipped, moved, sheet, square, two_sided }
+import ./support/places { Tick, turn, up }
+import ./support/strands { grown, root }
 
 type Comb = (i8, i8, i8)
 

@@ -1,9 +1,11 @@
 // Strands are turned along what they meet, and keep the gap.
 import fur { Groom, Mesh }
 import vectors { vec3 }
-import ../core/meshes { sheet, square }
-import ./helpers { grown, guide, length, reach, root, tip, up }
-import ./solids { bends, flipped, head, kept_out, panel, room, shoulders, tried, two_sided }
+import ./support/going_in_model { tried }
+import ./support/grooms { guide, head, kept_out, shoulders }
+import ./support/meshes { flipped, panel, room, sheet, square, two_sided }
+import ./support/places { up }
+import ./support/strands { bends, grown, length, reach, root, tip }
 
 test "case 2: long hair lies on the shoulders" {
   set_time_limit(120s)

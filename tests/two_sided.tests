@@ -1,8 +1,10 @@
 // Sheets whose triangles are repeated back to back.
 import fur { Coat, Groom, Image, Mesh, Problem, Vector }
 import vectors { vec2, vec3 }
-import ../core/meshes { square }
-import ./helpers { grown, guide, guide_numbers, line }
+import ./support/grooms { guide }
+import ./support/meshes { square }
+import ./support/places { line }
+import ./support/strands { grown, guide_numbers }
 
 fn two_sided(front: Mesh) -> Mesh {
   Mesh { ..front, triangles: front.triangles + front.triangles.map(([a, b, c]) => [c, b, a]) }

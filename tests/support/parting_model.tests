@@ -1,51 +1,6 @@
-import fur { Coat, Groom, Strand, Vector }
+// A plain model of partings on flat ground, which shares no code with the package.
+import fur { Vector }
 import vectors { vec3 }
-import extra/space/shapes { closest_point_on_segment }
-
-pub const up: Vector = vec3(0.0, 0.0, 1.0)
-
-pub fn grown(groom: Groom, count: Size) -> List<Strand> { Coat.new(groom).grow(count) }
-
-// A straight guide on the ground, from a root to a tip that's `reach` away.
-pub fn guide(x: F64, y: F64, reach: Vector = vec3(0.0, 0.0, 0.2)) -> List<Vector> {
-  [vec3(x, y, 0.0), vec3(x, y, 0.0) + reach]
-}
-
-pub fn root(strand: Strand) -> Vector { strand.points[0] }
-
-pub fn tip(strand: Strand) -> Vector { strand.points[strand.points.size - 1] }
-
-pub fn reach(strand: Strand) -> Vector { tip(strand) - root(strand) }
-
-pub fn length(strand: Strand) -> F64 {
-  var total = 0.0
-  for i in 1..strand.points.size { total += (strand.points[i] - strand.points[i - 1]).length() }
-  total
-}
-
-pub fn guide_numbers(strand: Strand) -> List<Int> { strand.guides.map(each => each.guide) }
-
-// The mean distance from a tip to the nearest place along the leader whose root is nearest to its
-// own. The leaders are left out of it.
-pub fn mean_stray(strands: [Strand], leaders: Size) -> F64 {
-  var total = 0.0
-  for strand in strands[leaders..] {
-    leader = strands[..leaders].min_by(each => (root(each) - root(strand)).length())
-      else panic("there are leaders")
-    var least = F64.infinity()
-    for i in 1..leader.points.size {
-      place = closest_point_on_segment(tip(strand), leader.points[i - 1], leader.points[i])
-      least = min(least, (place - tip(strand)).length())
-    }
-
-    total += least
-  }
-
-  total / F64(strands.size - leaders)
-}
-
-// A line on the ground.
-pub fn line(points: [(F64, F64)]) -> List<Vector> { points.map(((x, y)) => vec3(x, y, 0.0)) }
 
 // Whether the line between two points on the ground ends on the other side of a parting.
 pub fn is_across(from: Vector, to: Vector, parting: [Vector]) -> Bool {

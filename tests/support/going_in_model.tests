@@ -1,94 +1,10 @@
-// Obstacles for the tests, and a plain model of going in that shares no code with the package.
+// A plain model of going in and of the gap, which shares no code with the package.
 import fur { Clump, Curl, Groom, KeepOut, Layer, Mesh, Strand, Vector }
 import vectors { vec3 }
-import extra/space
 import extra/space { Bounds }
 import extra/space/bvh
-import ../core/meshes { split_octahedron, with_hole }
-import ./helpers { grown, root }
-
-pub fn kept_out(groom: Groom, obstacles: List<Mesh> = [], gap: F64 = 0.01) -> Groom {
-  Groom { ..groom, keep_out: KeepOut { gap, obstacles } }
-}
-
-// A parallelogram, which faces along `first.cross(second)`.
-pub fn panel(corner: Vector, first: Vector, second: Vector) -> Mesh {
-  Mesh {
-    vertices: [corner, corner + first, corner + first + second, corner + second],
-    triangles: [[0, 1, 2], [0, 2, 3]],
-  }
-}
-
-pub fn flipped(mesh: Mesh) -> Mesh {
-  Mesh { ..mesh, triangles: mesh.triangles.map(([a, b, c]) => [a, c, b]) }
-}
-
-pub fn moved(mesh: Mesh, scale: F64, offset: Vector) -> Mesh {
-  Mesh { ..mesh, vertices: mesh.vertices.map(vertex => vertex * scale + offset) }
-}
-
-pub fn two_sided(mesh: Mesh) -> Mesh {
-  Mesh { ..mesh, triangles: mesh.triangles + flipped(mesh).triangles }
-}
-
-// The unit cube, facing inward.
-pub fn room() -> Mesh {
-  Mesh {
-    vertices: List.filled_by(8, i => vec3(F64(i % 2), F64(i / 2 % 2), F64(i / 4))),
-    triangles: [
-      [0, 1, 3],
-      [0, 3, 2],
-      [4, 7, 5],
-      [4, 6, 7],
-      [0, 5, 1],
-      [0, 4, 5],
-      [2, 3, 7],
-      [2, 7, 6],
-      [0, 2, 6],
-      [0, 6, 4],
-      [1, 7, 3],
-      [1, 5, 7],
-    ],
-  }
-}
-
-// The ticket's head, or a scalp that's combed in the same way.
-pub fn head(layers: List<Layer> = [], mesh: Mesh = split_octahedron(5)) -> Groom {
-  guides = List.filled_by(8, i => {
-    east = F64(45 * i).to_radians()
-    var points = List.filled_by(8, k => {
-      down = F64(20 + 10 * k).to_radians()
-      at = vec3(down.sin() * east.cos(), down.sin() * east.sin(), down.cos())
-      if k == 0 { at } else { at * 1.05 }
-    })
-
-    points.push(points[7] - vec3(0.0, 0.0, 1.3))
-    points
-  })
-
-  density = mesh.vertices.map(at => max(0.0, at.z - 0.4))
-  Groom { mesh, guides, density: :per_vertex(density), layers, segments: 48 }
-}
-
-// The upper half of a coarse ball, which is sunk into the head by up to 0.015.
-pub fn scalp() -> Mesh { with_hole(split_octahedron(3), at => at.z < 0.0) }
-
-pub fn ringlets() -> List<Layer> {
-  [
-    :curl(Curl { radius: 0.06, pitch: 0.25 }),
-    :clump(Clump { count: 100, strength: 0.85, taper: 0.25 }),
-  ]
-}
-
-pub fn shoulders() -> Mesh {
-  panel(vec3(-3.0, -3.0, -1.2), vec3(6.0, 0.0, 0.0), vec3(0.0, 6.0, 0.0))
-}
-
-// The angle at each point between the root and the tip.
-pub fn bends(strand: Strand) -> List<F64> {
-  at = strand.points
-  List.filled_by(at.size - 2, i => space.angle_between(at[i + 1] - at[i], at[i + 2] - at[i + 1]))
-}
+import ./meshes { split_octahedron, with_hole }
+import ./strands { grown, root }
 
 // Every triangle of a groom and its obstacles. The tree only saves trying those that are far off.
 pub type Scene { faces: List<[Vector; 3]>, tree: bvh.Tree }

@@ -1,7 +1,8 @@
-// Surfaces for the tests.
+// Meshes to grow on, and to use as obstacles.
 import math { pi, tau }
 import vectors { vec3 }
-import ./surface { Mesh, Place, Vector, place_of }
+import ../../core/surface { Mesh, Place, Vector, place_of }
+import ./places { turn }
 
 // A grid of quads, where `place` takes two numbers from 0 to 1.
 pub fn sheet(columns: Int, rows: Int, place: fn(F64, F64) -> Vector) -> Mesh {
@@ -97,13 +98,6 @@ fn smooth(edit mesh: Mesh) {
   mesh.vertices = List.filled_by(sums.size, i => sums[i] / counts[i])
 }
 
-// A whole turn gives exactly the angle that no turn does, so that seams close.
-pub fn turn(fraction: F64) -> F64 { tau * fraction.floor_mod(1.0) }
-
-pub fn is_near(a: Vector, b: Vector, tolerance: F64 = 1e-9) -> Bool {
-  (a - b).length() <= tolerance
-}
-
 // An open tube of radius 1 around the z axis, from 0 to 2.
 pub fn tube(sides: Int) -> Mesh {
   sheet(sides, 8, (around, up) => vec3(turn(around).cos(), turn(around).sin(), 2.0 * up))
@@ -129,7 +123,43 @@ pub fn with_hole(take mesh: Mesh, is_in_hole: fn(Vector) -> Bool) -> Mesh {
   Mesh { ..mesh, triangles: kept }
 }
 
-// Generated numbers of this type often fall on a square's vertices and edges.
-pub type Tick = Int where 0 <= it <= 24
+// A parallelogram, which faces along `first.cross(second)`.
+pub fn panel(corner: Vector, first: Vector, second: Vector) -> Mesh {
+  Mesh {
+    vertices: [corner, corner + first, corner + first + second, corner + second],
+    triangles: [[0, 1, 2], [0, 2, 3]],
+  }
+}
 
-pub fn on_square(x: Tick, y: Tick) -> Vector { vec3(F64(x), F64(y), 0.0) / 24.0 }
+pub fn flipped(mesh: Mesh) -> Mesh {
+  Mesh { ..mesh, triangles: mesh.triangles.map(([a, b, c]) => [a, c, b]) }
+}
+
+pub fn moved(mesh: Mesh, scale: F64, offset: Vector) -> Mesh {
+  Mesh { ..mesh, vertices: mesh.vertices.map(vertex => vertex * scale + offset) }
+}
+
+pub fn two_sided(mesh: Mesh) -> Mesh {
+  Mesh { ..mesh, triangles: mesh.triangles + flipped(mesh).triangles }
+}
+
+// The unit cube, facing inward.
+pub fn room() -> Mesh {
+  Mesh {
+    vertices: List.filled_by(8, i => vec3(F64(i % 2), F64(i / 2 % 2), F64(i / 4))),
+    triangles: [
+      [0, 1, 3],
+      [0, 3, 2],
+      [4, 7, 5],
+      [4, 6, 7],
+      [0, 5, 1],
+      [0, 4, 5],
+      [2, 3, 7],
+      [2, 7, 6],
+      [0, 2, 6],
+      [0, 6, 4],
+      [1, 7, 3],
+      [1, 5, 7],
+    ],
+  }
+}
