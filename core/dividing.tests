@@ -1,5 +1,6 @@
-import ../tests/support/meshes { ball, sheet, square, tube, with_hole }
-import ../tests/support/places { turn }
+import ../demo/shapes { ball, sheet }
+import ../tests/support/meshes { square, tube, with_hole }
+import ../tests/support/places { line, turn }
 import ./surface { Mesh }
 import ./tracing { traced }
 
@@ -7,8 +8,6 @@ fn is_divided(mesh: Mesh, parting: List<Vector>) -> Bool {
   skin = Surface.new(mesh)
   divides(skin, traced(skin, [parting])[0])
 }
-
-fn on_ground(points: [(F64, F64)]) -> List<Vector> { points.map(((x, y)) => vec3(x, y, 0.0)) }
 
 fn ring(radius: F64, z: F64) -> List<Vector> {
   List.filled_by(
@@ -19,17 +18,17 @@ fn ring(radius: F64, z: F64) -> List<Vector> {
 
 test "a parting divides the ground if it runs from border to border, or is a ring" {
   mesh = square(each(1, 4, 5))
-  expect is_divided(mesh, on_ground([(0.5, 0.0), (0.5, 0.5), (0.5, 1.0)]))
-  expect is_divided(mesh, on_ground([(-1.0, 0.1), (2.0, 0.7)]))
-  expect is_divided(mesh, on_ground([(0.6, 0.1), (0.9, 0.1), (0.9, 0.4), (0.6, 0.1)]))
-  expect not is_divided(mesh, on_ground([(0.5, 0.0), (0.5, each(0.01, 0.999))]))
-  expect not is_divided(mesh, on_ground([(0.6, 0.1), (0.9, 0.1), (0.9, 0.4), (0.6, 0.11)]))
+  expect is_divided(mesh, line([(0.5, 0.0), (0.5, 0.5), (0.5, 1.0)]))
+  expect is_divided(mesh, line([(-1.0, 0.1), (2.0, 0.7)]))
+  expect is_divided(mesh, line([(0.6, 0.1), (0.9, 0.1), (0.9, 0.4), (0.6, 0.1)]))
+  expect not is_divided(mesh, line([(0.5, 0.0), (0.5, each(0.01, 0.999))]))
+  expect not is_divided(mesh, line([(0.6, 0.1), (0.9, 0.1), (0.9, 0.4), (0.6, 0.11)]))
 }
 
 test "a parting that ends at a hole doesn't divide the ground, and one that goes through does" {
   pond = with_hole(square(5), p => 0.4 < p.x < 0.6 and 0.4 < p.y < 0.6)
-  expect not is_divided(pond, on_ground([(0.5, 0.0), (0.5, each(0.4, 0.5))]))
-  expect is_divided(pond, on_ground([(0.5, 0.0), (0.5, 1.0)]))
+  expect not is_divided(pond, line([(0.5, 0.0), (0.5, each(0.4, 0.5))]))
+  expect is_divided(pond, line([(0.5, 0.0), (0.5, 1.0)]))
 }
 
 test "a ring divides a ball or a tube, but not a doughnut, and a line along a tube doesn't" {

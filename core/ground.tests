@@ -1,6 +1,7 @@
 import vectors { vec3 }
-import ../tests/support/meshes { ball, sheet, square, with_hole }
-import ../tests/support/places { Tick, is_near, on_square, turn }
+import ../demo/shapes { ball, sheet }
+import ../tests/support/meshes { square, with_hole }
+import ../tests/support/places { Tick, is_near, line, on_square, turn }
 import ./surface { Mesh }
 
 fn way(ground: Ground, from: Vector, to: Vector) -> Outcome {
@@ -155,7 +156,7 @@ fn pond() -> Mesh {
 
 test "crossings on the two sides of a hole are added up as those of one way" {
   // This goes up on the left of the hole, and comes down on its right.
-  arch = [(0.3, 0.3), (0.3, 0.9), (0.7, 0.9), (0.7, 0.3)].map(((x, y)) => vec3(x, y, 0.0))
+  arch = line([(0.3, 0.3), (0.3, 0.9), (0.7, 0.9), (0.7, 0.3)])
   ground = parted(pond(), arch)
   (left, right) = (site_at(ground, 0.1, 0.5), site_at(ground, 0.9, 0.52))
   under_arch = site_at(ground, 0.65, 0.51)
@@ -194,6 +195,6 @@ test "a parting keeps its direction on both sides of a crack" {
   valley = sheet(9, 8, (x, y) => vec3(x, y, 3.0 * (x - 0.5).abs()))
   cracked = with_hole(valley, p => (p.x - 0.5).abs() < 0.05)
   ground = parted(cracked, [vec3(0.0, 0.45, 1.5), vec3(1.0, 0.45, 1.5)])
-  expect ground.lines.any(line => line.from.x > 0.5 and line.to.x > line.from.x + 0.01)
-  expect ground.lines.all(line => line.to.x >= line.from.x - 1e-9)
+  expect ground.lines.any(laid => laid.from.x > 0.5 and laid.to.x > laid.from.x + 0.01)
+  expect ground.lines.all(laid => laid.to.x >= laid.from.x - 1e-9)
 }

@@ -1,25 +1,24 @@
 import vectors { vec3 }
-
-fn flat(places: [(F64, F64)]) -> List<Vector> { places.map(((x, y)) => vec3(x, y, 0.0)) }
+import ../tests/support/places { line }
 
 fn kept_numbers(points: [Vector], tolerance: F64) -> List<Size> {
   Lightening { points, tolerance, triangle: 0, keeper: none }.kept_numbers()
 }
 
 test "a point that's exactly the tolerance away is left out" {
-  peak = flat([(0.0, 0.0), (1.0, 0.25), (2.0, 0.0)])
+  peak = line([(0.0, 0.0), (1.0, 0.25), (2.0, 0.0)])
   expect kept_numbers(peak, 0.25) == [0, 2]
   expect kept_numbers(peak, 0.2499) == [0, 1, 2]
 }
 
 test "a point beyond either end of a segment is measured from that end" {
-  overshoot = flat([(0.0, 0.0), (each(-0.5, 1.5), 0.0), (1.0, 0.0)])
+  overshoot = line([(0.0, 0.0), (each(-0.5, 1.5), 0.0), (1.0, 0.0)])
   expect kept_numbers(overshoot, 0.51) == [0, 2]
   expect kept_numbers(overshoot, 0.49) == [0, 1, 2]
 }
 
 test "a strand that ends at its root keeps both ends" {
-  there_and_back = flat([(0.0, 0.0), (0.5, 0.0), (1.0, 0.0), (0.5, 0.0), (0.0, 0.0)])
+  there_and_back = line([(0.0, 0.0), (0.5, 0.0), (1.0, 0.0), (0.5, 0.0), (0.0, 0.0)])
   expect kept_numbers(there_and_back, 0.1) == [0, 2, 4]
   expect kept_numbers(there_and_back, 1.0) == [0, 4]
 }

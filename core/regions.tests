@@ -1,6 +1,6 @@
 import vectors { vec3 }
 import ../tests/support/meshes { doughnut, on_doughnut, square }
-import ../tests/support/places { Tick, on_square, turn }
+import ../tests/support/places { Tick, off_grid, on_square, spread, turn }
 import ./surface { Mesh }
 import ./tracing { traced }
 
@@ -22,11 +22,7 @@ test "lines from border to border make a region of each part that's on one side 
     [on_square(0, (ends[2].0 + 8) % 25), on_square(24, (ends[2].1 + 8) % 25)],
   ]
 
-  points = List.filled_by(8, i => {
-    at = on_square((places[i].0 + 7 * i) % 25, (places[i].1 + 16 * i) % 25)
-    at * 0.97 + vec3(0.011317, 0.017191, 0.0)
-  })
-
+  points = spread(places).map(off_grid)
   sides = points.map(at => lines.map(line => (line[1] - line[0]).cross(at - line[0]).z > 0.0))
   found = regions_of(square(each(1, 4, 6)), lines, points)
   for i in 0..8 {

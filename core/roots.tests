@@ -1,5 +1,6 @@
 import vectors { vec3 }
-import ../tests/support/meshes { sheet, square }
+import ../demo/shapes { sheet }
+import ../tests/support/meshes { square }
 import ./density { Density, patches }
 import ./surface { Mesh }
 

@@ -1,4 +1,5 @@
-import ../tests/support/meshes { ball, sheet, square }
+import ../demo/shapes as demo { ball, sheet }
+import ../tests/support/meshes { square, two_sided }
 import ../tests/support/places { is_near }
 
 test "a mesh that can't be grown on is refused" {
@@ -47,9 +48,7 @@ test "each side of a two-sided triangle keeps its own normal" {
 }
 
 test "so does each side of a two-sided slope, whose normals cancel only within rounding" {
-  front = sheet(3, 3, (x, y) => vec3(x, y, 0.37 * x + 0.71 * y))
-  back = front.triangles.map(corners => [corners[2], corners[1], corners[0]])
-  card = Surface.new(Mesh { ..front, triangles: front.triangles + back })
+  card = Surface.new(two_sided(sheet(3, 3, (x, y) => vec3(x, y, 0.37 * x + 0.71 * y))))
   outward = vec3(-0.37, -0.71, 1.0).normalize_or_zero()
   for triangle in 0..36 {
     normal = card.normal(Spot { triangle, weights: vec3(0.2, 0.3, 0.5) })

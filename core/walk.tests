@@ -1,5 +1,6 @@
 import math { pi }
-import ../tests/support/meshes { ball, sheet, square, tube, with_hole }
+import ../demo/shapes { ball, sheet }
+import ../tests/support/meshes { square, tube, with_hole }
 import ../tests/support/places { Tick, is_near, on_square }
 
 fn site(surface: Surface, point: Vector) -> Site { Site.new(surface, surface.nearest_spot(point)) }

@@ -1,4 +1,4 @@
-// Meshes for the demo. A real program would load its own.
+// Meshes for the demo, the benchmark and the tests. A real program would load its own.
 import fur { Mesh, Vector }
 import math { pi, tau }
 import vectors { vec3 }
@@ -19,7 +19,8 @@ pub fn sheet(columns: Int, rows: Int, place: fn(F64, F64) -> Vector) -> Mesh {
   mesh
 }
 
-// The unit sphere. The vertices of its seam and of each pole are exactly equal, so they're joined.
+// The unit sphere. As in a textured model, it repeats the vertices of its seam and its poles.
+// They're exactly equal, so they're joined.
 pub fn ball(rows: Int) -> Mesh {
   sheet(2 * rows, rows, (around, up) => {
     radius = if up == 1.0 { 0.0 } else { (pi * up).sin() }

@@ -4,12 +4,9 @@ import math { tau }
 import random
 import vectors { vec3 }
 import ../demo/shapes
+import ./support/checks { insist }
 
 const count = 100_000
-
-fn insist(holds: Bool, rule: Str) {
-  if not holds { panic("broken: {rule}") }
-}
 
 data Timed { strands: List<Strand>, seconds: F64 }
 

@@ -2,6 +2,7 @@
 import fur { Clump, Coat, Curl, Groom, Layer, Strand, Trim }
 import ../demo/grooms
 import ../demo/shapes
+import ./support/checks { insist }
 
 const count = 100_000
 
@@ -9,10 +10,6 @@ fn length(strand: Strand) -> F64 {
   var total = 0.0
   for i in 1..strand.points.size { total += (strand.points[i] - strand.points[i - 1]).length() }
   total
-}
-
-fn insist(holds: Bool, rule: Str) {
-  if not holds { panic("broken: {rule}") }
 }
 
 fn main() {

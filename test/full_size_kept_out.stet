@@ -1,29 +1,14 @@
 // Keeps 100,000 strands out of a head and an obstacle that have 100,000 triangles each.
 import fur { Clump, Coat, Curl, Groom, Layer, Mesh, Strand, Vector }
 import vectors { vec3 }
-import extra/space/shapes as geometry { closest_point_on_segment }
 import ../demo/grooms
 import ../demo/shapes
+import ./support/checks { dips, insist }
 
 const count = 100_000
 
 // The obstacle is a ball that overlaps the head, like a shoulder.
 const shoulder: Vector = vec3(1.2, 0.0, -0.6)
-
-// No facet of either ball is farther than this below the unit sphere.
-const sag = 1e-4
-
-fn insist(holds: Bool, rule: Str) {
-  if not holds { panic("broken: {rule}") }
-}
-
-// Whether a segment after the first one dips into the unit ball around `center`.
-fn dips(strand: Strand, center: Vector) -> Bool {
-  points = strand.points
-  any i in 2..points.size {
-    (closest_point_on_segment(center, points[i - 1], points[i]) - center).length() < 1.0 - sag
-  }
-}
 
 fn step(strand: Strand, i: Int) -> F64 { (strand.points[i] - strand.points[i - 1]).length() }
 
@@ -36,7 +21,7 @@ fn main() {
   insist(Coat.new(groom).grow(33_333) == strands[..33_333], "fewer are the first part")
 
   plain = Coat.new(Groom { ..groom, keep_out: none }).grow(count)
-  insist(plain.count(strand => dips(strand, Vector.zero())) > 1000, "the head is in the way")
+  insist(plain.count(strand => dips(strand)) > 1000, "the head is in the way")
   insist(plain.count(strand => dips(strand, shoulder)) > 1000, "the shoulder is in the way")
   for strand in strands {
     before = plain[strand.rank]
@@ -46,7 +31,7 @@ fn main() {
     insist(strand.barycentric == before.barycentric, "the root keeps its weights")
     insist(strand.rank == before.rank, "the rank stays")
     insist(strand.points[0] == before.points[0], "the root stays")
-    insist(not dips(strand, Vector.zero()), "strand {strand.rank} stays out of the head")
+    insist(not dips(strand), "strand {strand.rank} stays out of the head")
 
     // One that's rooted under the shoulder may stay there.
     is_free = (strand.points[0] - shoulder).length() > 1.0

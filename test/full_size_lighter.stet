@@ -1,21 +1,10 @@
 // Lightens 100,000 strands that are kept out of a head, and a few that have a million segments.
 import fur { Clump, Coat, Groom, Layer, Strand, Trim, Vector }
-import extra/space/shapes as geometry { closest_point_on_segment }
 import ../demo/grooms
 import ../demo/shapes
+import ./support/checks { dips, distance, insist }
 
 const count = 100_000
-
-// No facet of the head is farther than this below the unit sphere.
-const sag = 1e-4
-
-fn insist(holds: Bool, rule: Str) {
-  if not holds { panic("broken: {rule}") }
-}
-
-fn distance(point: Vector, from: Vector, to: Vector) -> F64 {
-  (closest_point_on_segment(point, from, to) - point).length()
-}
 
 // None of these strands passes one place twice, so equal points are the same point.
 fn check(lighter: Strand, full: Strand, tolerance: F64) {
@@ -35,13 +24,6 @@ fn check(lighter: Strand, full: Strand, tolerance: F64) {
   insist(next == kept.size, "every point is one of the full strand's, in order")
 }
 
-// Whether a segment after the first one dips into the head.
-fn dips(points: [Vector]) -> Bool {
-  any i in 2..points.size {
-    distance(Vector.zero(), points[i - 1], points[i]) < 1.0 - sag
-  }
-}
-
 fn main() {
   layers: List<Layer> = [:clump(Clump { count: 200 }), :trim(Trim { ragged: 0.25 })]
   groom = Groom { ..grooms.kept_head(shapes.ball(158), layers), segments: 48 }
@@ -55,7 +37,7 @@ fn main() {
     insist(coat.lighter_strand(count - 1, tolerance) == lighter[count - 1], "one is as in the list")
     for strand in lighter {
       check(strand, full[strand.rank], tolerance)
-      insist(not dips(strand.points), "strand {strand.rank} stays out of the head")
+      insist(not dips(strand), "strand {strand.rank} stays out of the head")
     }
   }
 

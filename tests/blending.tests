@@ -1,7 +1,8 @@
 import fur { Coat, Groom, Mesh, Vector }
 import vectors { vec3 }
+import ../demo/shapes { ball, sheet }
 import ./support/grooms { guide }
-import ./support/meshes { ball, sheet, square, tube }
+import ./support/meshes { square, tube }
 import ./support/places { Tick, is_near, on_square, up }
 import ./support/strands as helpers { grown, guide_numbers, length, reach, root }
 

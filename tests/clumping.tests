@@ -1,7 +1,8 @@
 import fur { Clump, Coat, Curl, Groom, Layer, Vector }
 import vectors { vec3 }
+import ../demo/shapes { ball }
 import ./support/grooms { guide }
-import ./support/meshes { ball, square }
+import ./support/meshes { square }
 import ./support/parting_model { is_across }
 import ./support/places { Tick, is_near, line, up }
 import ./support/strands as helpers { grown, guide_numbers, mean_stray, reach, root, tip }

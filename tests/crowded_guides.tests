@@ -1,8 +1,9 @@
 // One part of a mesh has more guides than a strand can afford to try.
 import fur { Groom, Vector }
 import vectors { vec3 }
+import ../demo/shapes { ball }
 import ./support/grooms { guide }
-import ./support/meshes { ball, square }
+import ./support/meshes { square }
 import ./support/parting_model { is_across }
 import ./support/places { Tick, line, up }
 import ./support/strands { grown, guide_numbers, root }

@@ -2,8 +2,9 @@ import fur { Density, Groom, Mesh, Vector }
 import vectors { vec3 }
 import extra/space { angle_between }
 import ../core/surface { Edge, Surface }
+import ../demo/shapes { ball, sheet }
 import ./support/grooms { guide }
-import ./support/meshes { ball, sheet, square, with_hole }
+import ./support/meshes { square, with_hole }
 import ./support/places { is_near, line, turn, up }
 import ./support/strands { grown, guide_numbers, reach, root }
 

@@ -2,8 +2,9 @@
 import fur { Groom, Mesh, Vector }
 import math { pi }
 import vectors { vec3 }
+import ../demo/shapes { ball, sheet }
 import ./support/grooms { guide }
-import ./support/meshes { ball, sheet, with_hole }
+import ./support/meshes { with_hole }
 import ./support/places { Tick, line }
 import ./support/strands { grown, guide_numbers, root }
 

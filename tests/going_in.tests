@@ -3,9 +3,10 @@ import fur { Coat, Groom, Mesh }
 import vectors { vec3 }
 import ../core/barriers { Barriers }
 import ../core/surface { Surface }
+import ../demo/shapes { ball }
 import ./support/going_in_model { Scene }
 import ./support/grooms { guide, kept_out }
-import ./support/meshes { ball, flipped, moved, panel, room, split_octahedron, square }
+import ./support/meshes { flipped, moved, panel, room, split_octahedron, square }
 import ./support/places { up }
 import ./support/strands { grown }
 

@@ -2,8 +2,9 @@
 import fur { Groom, Mesh, Vector }
 import math { pi, tau }
 import vectors { vec3 }
+import ../demo/shapes { ball, sheet }
 import ./support/grooms { guide }
-import ./support/meshes { ball, sheet, split_octahedron, with_hole }
+import ./support/meshes { split_octahedron, with_hole }
 import ./support/places { Tick, line, turn }
 import ./support/strands { grown, guide_numbers, root }
 

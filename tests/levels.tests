@@ -3,8 +3,9 @@ import fur { Clump, Curl, Groom, Layer, Mesh, Strand, Trim, Vector }
 import vectors { vec3 }
 import ../core/surface { Spot, Surface, weighted_sum }
 import ../core/walk { Site, no_turn }
+import ../demo/shapes { ball, sheet }
 import ./support/grooms { guide }
-import ./support/meshes { ball, body, doughnut, flipped, sheet, square, tube }
+import ./support/meshes { body, doughnut, flipped, square, tube }
 import ./support/places { Tick }
 import ./support/strands as helpers { grown, root, tip }
 import ./support/strands { bends }

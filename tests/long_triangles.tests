@@ -3,9 +3,10 @@ import fur { Groom, Mesh, Vector }
 import vectors { vec3 }
 import ../core/barriers { Barriers }
 import ../core/surface { Surface }
+import ../demo/shapes { sheet }
 import ./support/going_in_model { Scene, tried }
 import ./support/grooms { guide, kept_out }
-import ./support/meshes { panel, sheet }
+import ./support/meshes { panel }
 import ./support/places { Tick, turn, up }
 
 // It's 4 long, and its radius goes from 0.3 at the foot to anything less at the top.

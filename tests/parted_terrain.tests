@@ -1,10 +1,11 @@
 // Generated partings on ground that has holes, or isn't flat.
 import fur { Clump, Groom, Layer, Vector }
 import vectors { vec3 }
+import ../demo/shapes { ball, sheet }
 import ./support/grooms { guide }
-import ./support/meshes { ball, sheet, square, with_hole }
+import ./support/meshes { square, with_hole }
 import ./support/parting_model { crosses_closed_stretch, crossing, is_across, whole_lines }
-import ./support/places { Tick, is_near, on_square, turn }
+import ./support/places { Tick, is_near, off_grid, on_square, spread, turn }
 import ./support/strands { grown, guide_numbers, root }
 
 const clumps: List<Layer> = [:clump(Clump { count: 3 }), :clump(Clump { count: 11 })]
@@ -16,16 +17,9 @@ fn cell_of(point: Vector) -> Int {
   (point.x * 6.0).to_int_clamped(0, 5) + 6 * (point.y * 6.0).to_int_clamped(0, 5)
 }
 
-// Generated numbers are often small, and the offsets keep these from bunching in a corner.
-fn spread(ticks: [(Tick, Tick)]) -> List<Vector> {
-  List.filled_by(ticks.size, i => on_square((ticks[i].0 + 7 * i) % 25, (ticks[i].1 + 16 * i) % 25))
-}
-
-// These are off the grid, so that none is on a parting, and none is over a hole.
+// None of these is on a parting, or over a hole.
 fn guide_roots(places: [(Tick, Tick)], holes: [Int]) -> List<Vector> {
-  spread(places)
-    .map(at => at * 0.97 + vec3(0.0113, 0.0171, 0.0))
-    .filter(at => not holes.has(cell_of(at)))
+  spread(places).map(off_grid).filter(at => not holes.has(cell_of(at)))
 }
 
 // Where the line from `from` to `to` first enters a hole, or `to` if it never does.

@@ -1,10 +1,11 @@
 import fur { Coat, Groom, Vector }
 import math { pi, tau }
 import vectors { vec3 }
+import ../demo/shapes { ball, sheet }
 import ./support/grooms { guide }
-import ./support/meshes { ball, sheet, square }
+import ./support/meshes { square }
 import ./support/parting_model { is_across }
-import ./support/places { Tick, is_near, line, on_square, turn, up }
+import ./support/places { Tick, is_near, line, off_grid, on_square, turn, up }
 import ./support/strands { grown, guide_numbers, reach, root }
 
 const leftward: Vector = vec3(-0.2, 0.0, 0.1)
@@ -126,8 +127,7 @@ test "no strand borrows across any parting" (
   joints: [(Tick, Tick)],
   seed: Int,
 ) {
-  // The guides are set off the grid, so that none is on the parting.
-  roots = places.map(((x, y)) => on_square(x, y) * 0.97 + vec3(0.0113, 0.0171, 0.0))
+  roots = places.map(((x, y)) => off_grid(on_square(x, y)))
   parting =
     [on_square(0, 7), on_square(12, 12)] + joints.first_items(5).map(((x, y)) => on_square(x, y))
   groom = Groom {

@@ -2,9 +2,10 @@
 import fur { Coat, Groom, Vector }
 import random
 import vectors { vec3 }
+import ../demo/shapes { ball }
 import ./support/grooms { guide }
-import ./support/meshes { ball, square, with_hole }
-import ./support/places { Tick, line, on_square }
+import ./support/meshes { square, with_hole }
+import ./support/places { Tick, line, off_grid, on_square, spread, up }
 import ./support/strands { grown, guide_numbers, root }
 
 // Cuts a line at the points that `is_cut` picks, and shuffles and flips the pieces.
@@ -79,9 +80,9 @@ test "any line parts the coat in the same way, however it's cut, shuffled and fl
 ) {
   // The offsets keep the points apart, and off the guides and the hole's rim.
   height = if land == :round { 0.6 } else { 0.0 }
+  on_grid = spread(joints)
   points = List.filled_by(6, i => {
-    at = on_square((joints[i].0 + 7 * i) % 25, (joints[i].1 + 16 * i) % 25)
-    at * 1.1 + vec3(0.0013 * F64(i * i) - 0.05, 0.0017 * F64(i) - 0.04, height)
+    on_grid[i] * 1.1 + vec3(0.0013 * F64(i * i) - 0.05, 0.0017 * F64(i) - 0.04, height)
   })
 
   parting = if is_ring { points + [points[0]] } else { points }
@@ -92,7 +93,7 @@ test "any line parts the coat in the same way, however it's cut, shuffled and fl
       :round => ball(8)
     },
     guides: places.map(((x, y)) => {
-      at = on_square(x, y) * 0.97 + vec3(0.0113, 0.0171, height)
+      at = off_grid(on_square(x, y)) + up * height
       copy [at, at + vec3(0.1, 0.0371, 0.1)][..]
     }),
     partings: [parting],

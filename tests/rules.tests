@@ -4,12 +4,13 @@ import vectors { vec3 }
 import ../core/attaching { attachment }
 import ../core/ground { Ground }
 import ../core/surface { Surface }
+import ../demo/shapes { ball, sheet }
 import ./support/going_in_model { Scene, expect_only_bent }
 import ./support/grooms { guide, kept_out, shoulders }
 import ./support/lighter_model { expect_lighter }
-import ./support/meshes { ball, moved, sheet, square, with_hole }
+import ./support/meshes { moved, square, with_hole }
 import ./support/parting_model { is_across }
-import ./support/places { Tick, is_near, line, on_square, up }
+import ./support/places { Tick, is_near, line, off_grid, on_square, up }
 import ./support/strands { grown, guide_numbers, length, root }
 
 type Land = flat | hilly | holed | round
@@ -42,9 +43,8 @@ fn Styling.layer(self) -> Layer {
   }
 }
 
-// The roots are set off the grid, so that none is on the parting.
 fn Comb.points(self) -> List<Vector> {
-  start = on_square(@at.0, @at.1) * 0.97 + vec3(0.0113, 0.0171, 0.0)
+  start = off_grid(on_square(@at.0, @at.1))
   middle = start + vec3(F64(@middle.0), F64(@middle.1), F64(@middle.2)) / 256.0
   [start, middle, middle + vec3(F64(@tip.0) + 0.3, F64(@tip.1) + 0.7, 20.0) / 256.0]
 }

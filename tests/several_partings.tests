@@ -1,10 +1,11 @@
 // Partings that cross, meet or continue each other.
 import fur { Clump, Coat, Groom, Layer, Vector }
 import vectors { vec3 }
+import ../demo/shapes { ball }
 import ./support/grooms { guide }
-import ./support/meshes { ball, square }
+import ./support/meshes { square }
 import ./support/parting_model { crosses_closed_stretch, is_across, whole_lines }
-import ./support/places { Tick, line, on_square }
+import ./support/places { Tick, line, off_grid, on_square, spread }
 import ./support/strands { grown, guide_numbers, root }
 
 const clumps: List<Layer> = [:clump(Clump { count: 3 }), :clump(Clump { count: 11 })]
@@ -143,12 +144,8 @@ test "no strand borrows across any of several partings, or misses a guide in pla
   paths: [(Joint, Joint, Joint); 4],
   seed: Int,
 ) {
-  // The guides are set off the grid, so that none is on a parting.
-  roots = places.map(((x, y)) => on_square(x, y) * 0.97 + vec3(0.0113, 0.0171, 0.0))
-
-  // Generated numbers are often small, and the offsets keep the joints from bunching in a corner.
-  points =
-    List.filled_by(6, i => on_square((joints[i].0 + 7 * i) % 25, (joints[i].1 + 16 * i) % 25))
+  roots = places.map(((x, y)) => off_grid(on_square(x, y)))
+  points = spread(joints)
   partings = paths
     .map(((a, b, c)) => [a, (b + 1) % 6, (c + 2) % 6].map(joint => points[joint]))
     .filter(parting => parting.any(point => point != parting[0]))

@@ -1,9 +1,10 @@
 // Only a strand that's boxed in is blocked.
 import fur { Curl, Groom, Layer, Vector }
 import vectors { vec3 }
+import ../demo/shapes { ball, sheet }
 import ./support/going_in_model { tried }
 import ./support/grooms { guide, kept_out }
-import ./support/meshes { ball, flipped, moved, sheet, square, two_sided }
+import ./support/meshes { flipped, moved, square, two_sided }
 import ./support/places { Tick, turn, up }
 import ./support/strands { grown, root }
 

@@ -1,9 +1,10 @@
 // Strands are turned along what they meet, and keep the gap.
 import fur { Groom, Mesh }
 import vectors { vec3 }
+import ../demo/shapes { sheet }
 import ./support/going_in_model { tried }
 import ./support/grooms { guide, head, kept_out, shoulders }
-import ./support/meshes { flipped, panel, room, sheet, square, two_sided }
+import ./support/meshes { flipped, panel, room, square, two_sided }
 import ./support/places { up }
 import ./support/strands { bends, grown, length, reach, root, tip }
 

@@ -2,13 +2,9 @@
 import fur { Coat, Groom, Image, Mesh, Problem, Vector }
 import vectors { vec2, vec3 }
 import ./support/grooms { guide }
-import ./support/meshes { square }
+import ./support/meshes { square, two_sided }
 import ./support/places { line }
 import ./support/strands { grown, guide_numbers }
-
-fn two_sided(front: Mesh) -> Mesh {
-  Mesh { ..front, triangles: front.triangles + front.triangles.map(([a, b, c]) => [c, b, a]) }
-}
 
 test "a two-sided sheet is refused" {
   groom = Groom {

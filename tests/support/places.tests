@@ -19,3 +19,11 @@ pub fn line(points: [(F64, F64)]) -> List<Vector> { points.map(((x, y)) => vec3(
 pub type Tick = Int where 0 <= it <= 24
 
 pub fn on_square(x: Tick, y: Tick) -> Vector { vec3(F64(x), F64(y), 0.0) / 24.0 }
+
+// Moves a place a little off that grid, to keep it off the partings that are drawn on it.
+pub fn off_grid(at: Vector) -> Vector { at * 0.97 + vec3(0.0113, 0.0171, 0.0) }
+
+// Generated numbers are often small, and the offsets keep these from bunching in a corner.
+pub fn spread(ticks: [(Tick, Tick)]) -> List<Vector> {
+  List.filled_by(ticks.size, i => on_square((ticks[i].0 + 7 * i) % 25, (ticks[i].1 + 16 * i) % 25))
+}
