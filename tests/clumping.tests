@@ -1,20 +1,16 @@
 import fur { Clump, Coat, Curl, Groom, Layer, Vector }
 import vectors { vec3 }
 import ../demo/shapes { ball }
-import ./support/grooms { guide }
+import ./support/grooms { guide, lawn }
 import ./support/meshes { square }
 import ./support/parting_model { is_across }
 import ./support/places { Tick, is_near, line, up }
 import ./support/strands as helpers { grown, guide_numbers, mean_stray, reach, root, tip }
 
-fn lawn(layers: List<Layer>, comb: Vector = up) -> Groom {
-  Groom { mesh: square(2), guides: [guide(0.5, 0.5, comb)], layers, segments: 24 }
-}
-
 test "tips gather at the nearest leader, by as much as the strength says" {
   strength = each(0.5, 1.0)
-  strands =
-    grown(lawn([:clump(Clump { count: 16, strength, taper: each(0.5, 1.0, 2.0) })], up * 3.0), 200)
+  clump = Clump { count: 16, strength, taper: each(0.5, 1.0, 2.0) }
+  strands = grown(lawn([:clump(clump)], guide(0.5, 0.5, up * 3.0), 24), 200)
   for strand in strands {
     leader = strands[..16].min_by(other => (root(other) - root(strand)).length()) else panic("16")
     expect is_near(reach(leader), up * 3.0)
@@ -24,12 +20,14 @@ test "tips gather at the nearest leader, by as much as the strength says" {
 }
 
 test "a clump of no strength changes nothing" {
-  expect grown(lawn([:clump(Clump { count: 3, strength: 0.0 })]), 20) == grown(lawn([]), 20)
+  slack: Layer = :clump(Clump { count: 3, strength: 0.0 })
+  expect grown(lawn([slack], segments: 24), 20) == grown(lawn(segments: 24), 20)
 }
 
 test "hair that lies flat doesn't double back to join a clump" {
   flat = vec3(0.2, 0.0, 0.01)
-  for strand in grown(lawn([:clump(Clump { count: 4, strength: 1.0 })], flat), 200) {
+  groom = lawn([:clump(Clump { count: 4, strength: 1.0 })], guide(0.5, 0.5, flat), 24)
+  for strand in grown(groom, 200) {
     for i in 1..strand.points.size {
       expect (strand.points[i] - strand.points[i - 1]).dot(flat) > 0.0
     }
@@ -38,7 +36,7 @@ test "hair that lies flat doesn't double back to join a clump" {
 
 test "a clump after a curl makes a ringlet" {
   clump: Layer = :clump(Clump { count: 1, strength: 1.0, taper: 0.01 })
-  groom = lawn([:curl(Curl { radius: 1.0, pitch: 20.0 }), clump], up * 50.0)
+  groom = lawn([:curl(Curl { radius: 1.0, pitch: 20.0 }), clump], guide(0.5, 0.5, up * 50.0), 24)
   strands = grown(groom, 20)
   for strand in strands {
     expect is_near(strand.points[18], strands[0].points[18], 0.3)
@@ -47,8 +45,7 @@ test "a clump after a curl makes a ringlet" {
 
 test "a clump doesn't reach over a parting" {
   groom = Groom {
-    ..lawn([:clump(Clump { count: 1, strength: 1.0 })]),
-    guides: [guide(0.5, 1.0)],
+    ..lawn([:clump(Clump { count: 1, strength: 1.0 })], guide(0.5, 1.0), 24),
     partings: [line([(0.5, 0.0), (0.5, 0.9)])],
   }
 
@@ -61,7 +58,7 @@ test "a clump doesn't reach over a parting" {
 
 test "a leader doesn't pass on a guide that's across a parting from the strand" {
   groom = Groom {
-    ..lawn([:clump(Clump { count: each(2, 5, 9) })]),
+    ..lawn([:clump(Clump { count: each(2, 5, 9) })], segments: 24),
     guides: [guide(0.45, 0.3), guide(0.55, 0.3)],
     partings: [line([(0.5, 0.0), (0.5, 0.35)])],
   }
@@ -86,7 +83,7 @@ test "a clump whose setting is out of range is refused" {
 
 test "grass that rises and then bends doesn't dive into the ground to join a rope" {
   blade = [vec3(0.5, 0.5, 0.0), vec3(0.5, 0.5, 0.05), vec3(0.55, 0.5, 0.09), vec3(0.7, 0.5, 0.1)]
-  groom = Groom { ..lawn([:clump(Clump { count: 10, taper: 0.3 })]), guides: [blade] }
+  groom = lawn([:clump(Clump { count: 10, taper: 0.3 })], blade, 24)
   for strand in grown(groom, 200) { expect strand.points.all(point => point.z >= -1e-12) }
 }
 
@@ -109,7 +106,7 @@ test "if no guide ever slopes down, no clump takes a strand below the ground" (
     taper: 0.05 + F64(taper) / 12.0,
   }
 
-  groom = Groom { ..lawn([:clump(clump)]), guides: [blade], segments: 25 - segments, seed }
+  groom = Groom { ..lawn([:clump(clump)], blade, 25 - segments), seed }
   for strand in grown(groom, 60) { expect strand.points.all(point => point.z >= -1e-12) }
 }
 

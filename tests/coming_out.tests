@@ -2,7 +2,7 @@
 import fur { Groom, Mesh, Vector }
 import vectors { vec3 }
 import ./support/going_in_model { tried }
-import ./support/grooms { guide, head, kept_out, scalp }
+import ./support/grooms { guide, head, kept_out, lawn, scalp }
 import ./support/meshes { panel, split_octahedron, square, two_sided }
 import ./support/strands { bends, length, root, tip }
 
@@ -11,12 +11,9 @@ fn fence() -> Mesh {
   panel(vec3(0.5, -1.0, -1.0), vec3(0.0, 3.0, 0.0), vec3(0.0, 0.0, 2.0))
 }
 
-fn lawn(reach: Vector, segments: Int) -> Groom {
-  Groom { mesh: square(4), guides: [guide(0.2, 0.5, reach)], segments }
-}
-
 test "case 5: a fence with one side is passed from behind" {
-  trial = tried(kept_out(lawn(vec3(0.4, 0.0, 0.2), each(2, 12, 200)), [fence()]))
+  groom = lawn([], guide(0.2, 0.5, vec3(0.4, 0.0, 0.2)), each(2, 12, 200))
+  trial = tried(kept_out(groom, [fence()]))
   for strand in trial.after {
     if root(strand).x >= 0.12 and root(strand).x < 0.5 {
       expect strand == trial.before[strand.rank] and tip(strand).x > 0.5
@@ -32,7 +29,7 @@ test "a strand that doesn't come out keeps the gap from a back" {
     vec3(0.2, 0.5, 0.4),
   ])
 
-  trial = tried(kept_out(Groom { mesh: square(4), guides: [points] }, [fence()]), 1000)
+  trial = tried(kept_out(lawn([], points), [fence()]), 1000)
   behind = trial.before.filter(strand => strand.points.all(point => point.x < 0.5))
   expect behind.any(strand => not trial.scene.is_kept_off_by(strand, 0.01))
   for strand in behind {
@@ -43,7 +40,7 @@ test "a strand that doesn't come out keeps the gap from a back" {
 
 test "a strand that has come out can't go back" {
   points = [vec3(0.2, 0.5, 0.0), vec3(0.5, 0.5, 0.2), vec3(0.0, 0.5, 0.4)]
-  trial = tried(kept_out(Groom { mesh: square(4), guides: [points], segments: 30 }, [fence()]), 300)
+  trial = tried(kept_out(lawn([], points, 30), [fence()]), 300)
   for strand in trial.after {
     if 0.25 < root(strand).x < 0.45 {
       expect tip(strand).x.is_near(0.51, 1e-9) and trial.scene.is_kept_off_by(strand, 0.01, 0.4)
@@ -52,8 +49,8 @@ test "a strand that has come out can't go back" {
 }
 
 test "the back of a collar's other side is no way out" {
-  tried(kept_out(lawn(vec3(each(0.4, -0.4, 0.01), 0.0, 0.2), 100), [two_sided(fence())]), 300)
-    .expect_gap()
+  groom = lawn([], guide(0.2, 0.5, vec3(each(0.4, -0.4, 0.01), 0.0, 0.2)), 100)
+  tried(kept_out(groom, [two_sided(fence())]), 300).expect_gap()
 }
 
 test "hair that's combed into a sunken scalp comes out of the head, without a kink" {

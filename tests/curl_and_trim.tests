@@ -1,13 +1,9 @@
 import fur { Coat, Curl, Groom, Layer, Strand, Trim }
 import vectors { vec3 }
-import ./support/grooms { guide }
+import ./support/grooms { guide, lawn }
 import ./support/meshes { square }
 import ./support/places { is_near, up }
 import ./support/strands { grown, length, reach, root }
-
-fn lawn(layers: List<Layer>, segments: Int = 12) -> Groom {
-  Groom { mesh: square(2), guides: [guide(0.5, 0.5, up)], layers, segments }
-}
 
 test "a curl has the radius and pitch that were asked for" {
   // One turn is 0.1 long, and so takes 50 segments.
@@ -50,7 +46,7 @@ test "a trim cuts the tip off, and leaves the rest where it was" {
 }
 
 test "a trim never lengthens a strand" {
-  expect grown(lawn([:trim(Trim { max_length: 1.5 })]), 5) == grown(lawn([]), 5)
+  expect grown(lawn([:trim(Trim { max_length: 1.5 })]), 5) == grown(lawn(), 5)
 }
 
 test "a ragged trim spreads the lengths evenly" {

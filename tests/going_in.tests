@@ -5,14 +5,12 @@ import ../core/barriers { Barriers }
 import ../core/surface { Surface }
 import ../demo/shapes { ball }
 import ./support/going_in_model { Scene }
-import ./support/grooms { guide, kept_out }
+import ./support/grooms { guide, kept_out, lawn }
 import ./support/meshes { flipped, moved, panel, room, split_octahedron, square }
 import ./support/places { up }
 import ./support/strands { grown }
 
-fn lawn() -> Groom {
-  Groom { mesh: square(4), guides: [guide(0.5, 0.5, vec3(0.2, 0.0, 0.1))] }
-}
+fn leaning() -> Groom { lawn([], guide(0.5, 0.5, vec3(0.2, 0.0, 0.1))) }
 
 fn roof() -> Mesh {
   panel(vec3(0.0, 0.0, 0.05), vec3(0.0, 1.0, 0.0), vec3(1.0, 0.0, 0.0))
@@ -20,18 +18,18 @@ fn roof() -> Mesh {
 
 test "case 7: a gap that isn't a positive length is refused" {
   gap = each(0.0, -1.0, F64.infinity(), 0.0 / 0.0, 2e60)
-  expect Coat.new(kept_out(lawn(), [], gap)) fails :bad_gap
+  expect Coat.new(kept_out(leaning(), [], gap)) fails :bad_gap
 }
 
 test "case 7: the problem names the obstacle that has a missing vertex" {
   broken = Mesh { ..roof(), triangles: [[0, 1, 2], [0, 2, each(4, -1)]] }
-  expect Coat.new(kept_out(lawn(), [roof(), room(), broken])) fails :bad_obstacle(2)
+  expect Coat.new(kept_out(leaning(), [roof(), room(), broken])) fails :bad_obstacle(2)
 }
 
 test "the problem names the obstacle that has a coordinate out of range" {
   var broken = roof()
   broken.vertices[3].y = each(-2e60, F64.infinity(), 0.0 / 0.0)
-  expect Coat.new(kept_out(lawn(), [roof(), broken, room()])) fails :bad_obstacle(1)
+  expect Coat.new(kept_out(leaning(), [roof(), broken, room()])) fails :bad_obstacle(1)
 }
 
 test "case 7: an obstacle with no area gives the same coat as none" {
@@ -43,7 +41,7 @@ test "case 7: an obstacle with no area gives the same coat as none" {
     Mesh { vertices, triangles: [[0, 0, 0], [0, 1, 1], [0, 1, 2], [2, 1, 0]] },
   )
 
-  expect grown(kept_out(lawn(), [obstacle]), 2000) == grown(kept_out(lawn()), 2000)
+  expect grown(kept_out(leaning(), [obstacle]), 2000) == grown(kept_out(leaning()), 2000)
 }
 
 test "case 6: a segment that's too long for its room is blocked, and left as it was" {

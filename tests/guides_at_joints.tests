@@ -2,7 +2,7 @@
 import fur { Groom, Vector }
 import math { tau }
 import vectors { vec3 }
-import ./support/grooms { guide }
+import ./support/grooms { guide, lawn }
 import ./support/meshes { square }
 import ./support/places { Tick, line, turn, up }
 import ./support/strands { grown, guide_numbers, root }
@@ -16,29 +16,30 @@ fn expect_recombing_is_recorded(groom: Groom, tip: Vector, count: Size) {
   }
 }
 
-fn lawn(first: List<Vector>, others: [(F64, F64)], partings: List<List<Vector>>) -> Groom {
+// The first guide is the one to recomb, and the others stand upright at these places.
+fn parted(first: List<Vector>, others: [(F64, F64)], partings: List<List<Vector>>) -> Groom {
   guides = [first] + others.map(((x, y)) => guide(x, y))
-  Groom { mesh: square(4), guides, partings, unguided_length: 0.1 }
+  Groom { ..lawn(), guides, partings, unguided_length: 0.1 }
 }
 
 const northeast: List<(F64, F64)> = [(0.6, 0.9), (0.9, 0.9), (0.9, 0.6), (0.7, 0.7)]
 
 test "recombing a guide off a parting's end changes only the strands that record it" {
   first: List<Vector> = [vec3(0.5, 0.6, 0.0), vec3(0.5, 0.7, 0.1)]
-  groom = lawn(first, northeast, [line([(0.5, 0.0), (0.5, 0.6)])])
+  groom = parted(first, northeast, [line([(0.5, 0.0), (0.5, 0.6)])])
   expect_recombing_is_recorded(groom, vec3(0.5, 0.9, 0.1), 5000)
 }
 
 test "so does recombing one within its wedge of a crossing" {
   first: List<Vector> = [vec3(0.5, 0.5, 0.0), vec3(0.6, 0.6, 0.1)]
-  groom = lawn(first, northeast, [line([(0.5, 0.0), (0.5, 1.0)]), line([(0.0, 0.5), (1.0, 0.5)])])
+  groom = parted(first, northeast, [line([(0.5, 0.0), (0.5, 1.0)]), line([(0.0, 0.5), (1.0, 0.5)])])
   expect_recombing_is_recorded(groom, vec3(0.7, 0.6, 0.1), 5000)
 }
 
 test "so does recombing one within a corner" {
   first: List<Vector> = [vec3(0.5, 0.5, 0.0), vec3(0.6, 0.4, 0.1)]
   others = [(0.6, 0.1), (0.9, 0.1), (0.9, 0.4), (0.7, 0.3)]
-  groom = lawn(first, others, [line([(0.5, 0.0), (0.5, 0.5), (1.0, 0.5)])])
+  groom = parted(first, others, [line([(0.5, 0.0), (0.5, 0.5), (1.0, 0.5)])])
   expect_recombing_is_recorded(groom, vec3(0.7, 0.4, 0.1), 5000)
 }
 

@@ -5,27 +5,12 @@ import ../core/surface { Spot, Surface, weighted_sum }
 import ../core/walk { Site, no_turn }
 import ../demo/shapes { ball, sheet }
 import ./support/grooms { guide }
-import ./support/meshes { body, doughnut, flipped, square, tube }
+import ./support/meshes { Land, body, doughnut, flipped, square, tube }
 import ./support/places { Tick }
 import ./support/strands as helpers { grown, root, tip }
 import ./support/strands { bends }
 
 const rounding = 1e-12
-
-type Land = flat | steps | hills | round | hollow | limb | ring | blocky
-
-fn Land.mesh(self) -> Mesh {
-  match self {
-    :flat => square(3)
-    :steps => sheet(8, 2, (x, y) => vec3(x, y, (3.0 * x).floor() / 6.0))
-    :hills => sheet(6, 6, (x, y) => vec3(x, y, 0.2 * (7.0 * x).sin() * (5.0 * y).cos()))
-    :round => ball(6)
-    :hollow => flipped(ball(6))
-    :limb => tube(12)
-    :ring => doughnut(6)
-    :blocky => body(1.0, 0)
-  }
-}
 
 // How far a strand's lowest point is below the level of its root.
 fn depth(strand: Strand, surface: Surface) -> F64 {

@@ -2,20 +2,16 @@
 import fur { Clump, Coat, Curl, Groom, Problem, Strand, Trim, Vector }
 import vectors { vec3 }
 import extra/space/shapes { closest_point_on_segment }
+import ./support/grooms { guide, lawn }
 import ./support/lighter_model { expect_lighter }
 import ./support/meshes { moved, square }
 import ./support/places { is_near, line, up }
 import ./support/strands { grown, root, tip }
 
-// Its one guide runs from the middle of the square through these points.
-fn lawn(points: List<Vector>, segments: Int = 12) -> Groom {
-  Groom { mesh: square(4), guides: [[vec3(0.5, 0.5, 0.0)] + points], segments }
-}
-
-fn cornered() -> Groom { lawn([vec3(0.5, 0.5, 0.2), vec3(0.7, 0.5, 0.2)]) }
+fn cornered() -> Groom { lawn([], guide(0.5, 0.5) + [vec3(0.7, 0.5, 0.2)]) }
 
 test "case 1: a straight strand keeps only its root and its tip" {
-  coat = Coat.new(lawn([vec3(0.6, 0.5, 0.2)]))
+  coat = Coat.new(lawn([], [vec3(0.5, 0.5, 0.0), vec3(0.6, 0.5, 0.2)]))
   lighter = expect_lighter(coat, 1000, 0.001)
   for full in coat.grow(1000) {
     expect full.points.size == 13 and lighter[full.rank].points == [root(full), tip(full)]
@@ -23,7 +19,7 @@ test "case 1: a straight strand keeps only its root and its tip" {
 }
 
 test "case 1: a strand of one segment is exactly the full strand" {
-  coat = Coat.new(lawn([vec3(0.6, 0.5, 0.2)], 1))
+  coat = Coat.new(lawn([], [vec3(0.5, 0.5, 0.0), vec3(0.6, 0.5, 0.2)], 1))
   expect coat.grow_lighter(1000, 0.001) == coat.grow(1000)
 }
 
@@ -42,7 +38,7 @@ test "case 2: a corner is left out only if it's within the tolerance" {
 }
 
 test "case 3: a strand that comes straight back keeps the point where it turns" {
-  coat = Coat.new(lawn([vec3(0.5, 0.5, 0.3), vec3(0.5, 0.5, 0.1)], 10))
+  coat = Coat.new(lawn([], guide(0.5, 0.5, up * 0.3) + [vec3(0.5, 0.5, 0.1)], 10))
   for strand in expect_lighter(coat, 1000, 0.01) {
     expect strand.points.size == 3
     for i, height in [0.0, 0.3, 0.1] {
@@ -52,11 +48,7 @@ test "case 3: a strand that comes straight back keeps the point where it turns" 
 }
 
 test "case 4: one coat serves several tolerances, and its full strands don't change" {
-  coat = Coat.new(Groom {
-    ..lawn([vec3(0.5, 0.5, 1.0)], 48),
-    layers: [:curl(Curl { radius: 0.02, pitch: 0.25 })],
-  })
-
+  coat = Coat.new(lawn([:curl(Curl { radius: 0.02, pitch: 0.25 })], segments: 48))
   before = coat.grow(1000)
   expect expect_lighter(coat, 1000, 0.0001).all(strand => strand.points.size == 49)
   expect expect_lighter(coat, 1000, 0.01).all(strand => strand.points.size <= 18)

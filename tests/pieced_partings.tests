@@ -4,7 +4,7 @@ import random
 import vectors { vec3 }
 import ../demo/shapes { ball }
 import ./support/grooms { guide }
-import ./support/meshes { square, with_hole }
+import ./support/meshes { Land, square, with_hole }
 import ./support/places { Tick, line, off_grid, on_square, spread, up }
 import ./support/strands { grown, guide_numbers, root }
 
@@ -68,18 +68,18 @@ test "a bad piece is named by its place in the groom" {
   expect Coat.new(Groom { mesh: square(1), guides: [], partings: pieces }) fails :bad_parting(2)
 }
 
-type Land = flat | holed | round
-
 test "any line parts the coat in the same way, however it's cut, shuffled and flipped" (
-  land: Land,
+  pick: u8,
   joints: [(Tick, Tick); 6],
   is_whole_at: [Bool; 7],
   is_ring: Bool,
   places: [(Tick, Tick); 2],
   seed: Int,
 ) {
+  land = [Land.flat, :slot, :fine_round][Int(pick) % 3]
+
   // The offsets keep the points apart, and off the guides and the hole's rim.
-  height = if land == :round { 0.6 } else { 0.0 }
+  height = if land == :fine_round { 0.6 } else { 0.0 }
   on_grid = spread(joints)
   points = List.filled_by(6, i => {
     on_grid[i] * 1.1 + vec3(0.0013 * F64(i * i) - 0.05, 0.0017 * F64(i) - 0.04, height)
@@ -87,11 +87,7 @@ test "any line parts the coat in the same way, however it's cut, shuffled and fl
 
   parting = if is_ring { points + [points[0]] } else { points }
   whole = Groom {
-    mesh: match land {
-      :flat => square(3)
-      :holed => with_hole(square(5), at => 0.4 < at.x < 0.6 and 0.2 < at.y < 0.6)
-      :round => ball(8)
-    },
+    mesh: land.mesh(),
     guides: places.map(((x, y)) => {
       at = off_grid(on_square(x, y)) + up * height
       copy [at, at + vec3(0.1, 0.0371, 0.1)][..]

@@ -2,17 +2,13 @@
 import fur { Clump, Curl, Groom, Layer, Strand, Trim, Vector }
 import math { tau }
 import vectors { vec3 }
-import ./support/grooms { guide }
+import ./support/grooms { guide, lawn }
 import ./support/meshes { square }
 import ./support/places { Tick, up }
 import ./support/strands as helpers { grown, length, mean_stray, root, tip }
 import ./support/strands { bends }
 
 fn ropes() -> Layer { :clump(Clump { count: 10, strength: 0.9, taper: 0.3 }) }
-
-fn lawn(comb: List<Vector>, layers: List<Layer>) -> Groom {
-  Groom { mesh: square(4), guides: [comb], layers, segments: 48 }
-}
 
 // Whether its last six segments turn by under 10 degrees at each joint between them.
 fn ends_in_spike(strand: Strand) -> Bool {
@@ -21,7 +17,7 @@ fn ends_in_spike(strand: Strand) -> Bool {
 
 test "case 3: leaning ringlets have no spikes, and still gather" {
   comb = [vec3(0.5, 0.5, 0.0), vec3(0.55, 0.5, 0.1), vec3(1.0, 0.5, 0.2)]
-  strands = grown(lawn(comb, [:curl(Curl { radius: 0.02, pitch: 0.06 }), ropes()]), 1000)
+  strands = grown(lawn([:curl(Curl { radius: 0.02, pitch: 0.06 }), ropes()], comb, 48), 1000)
   expect strands.count(ends_in_spike) == 0
   expect strands.all(strand => strand.points.all(point => point.z <= 0.2))
   expect mean_stray(strands, 10) <= 0.07
@@ -29,8 +25,8 @@ test "case 3: leaning ringlets have no spikes, and still gather" {
 
 test "case 4: ringlets that are longer than their leaders have no spikes" {
   layers: List<Layer> = [:curl(Curl { radius: 0.03, pitch: 0.1 }), :trim(Trim { ragged: 0.5 })]
-  loose = grown(lawn(guide(0.5, 0.5, up), layers), 1000)
-  strands = grown(lawn(guide(0.5, 0.5, up), layers + [ropes()]), 1000)
+  loose = grown(lawn(layers, segments: 48), 1000)
+  strands = grown(lawn(layers + [ropes()], segments: 48), 1000)
   expect strands.count(ends_in_spike) == 0
   for strand in strands {
     expect length(strand).is_near(length(loose[strand.rank]), 1e-13)
@@ -73,7 +69,7 @@ fn Style.clump(self) -> Clump {
 }
 
 fn Style.groom(self) -> Groom {
-  lawn(guide(0.5, 0.5, @heading() * @strand_length()), [:curl(@curl()), @trim()])
+  lawn([:curl(@curl()), @trim()], guide(0.5, 0.5, @heading() * @strand_length()), 48)
 }
 
 fn Style.expect_ringlets(self, groom: Groom) {
@@ -99,14 +95,12 @@ test "a curl stays curled to its tip, and goes on with its lock" (style: Style, 
 
 test "so does a curl that's drawn into a guide" (style: Style, seed: Int) {
   drawn = grown(Groom { ..style.groom(), layers: [:curl(style.curl())], seed }, 1)[0]
-  style.expect_ringlets(Groom { ..lawn(drawn.points, [style.trim()]), seed })
+  style.expect_ringlets(Groom { ..lawn([style.trim()], drawn.points, 48), seed })
 }
 
 test "upright ringlets stand no higher than loose curls, at any strength" (slackness: Tick) {
   curl: Layer = :curl(Curl { radius: 0.03, pitch: 0.1 })
   clump: Layer = :clump(Clump { count: 10, strength: 1.0 - F64(slackness) / 24.0, taper: 0.3 })
-  top = tip(grown(lawn(guide(0.5, 0.5, up), [curl]), 1)[0]).z
-  for strand in grown(lawn(guide(0.5, 0.5, up), [curl, clump]), 60) {
-    expect tip(strand).z < 1.1 * top
-  }
+  top = tip(grown(lawn([curl], segments: 48), 1)[0]).z
+  for strand in grown(lawn([curl, clump], segments: 48), 60) { expect tip(strand).z < 1.1 * top }
 }

@@ -8,17 +8,17 @@ import ../demo/shapes { ball, sheet }
 import ./support/going_in_model { Scene, expect_only_bent }
 import ./support/grooms { guide, kept_out, shoulders }
 import ./support/lighter_model { expect_lighter }
-import ./support/meshes { moved, square, with_hole }
+import ./support/meshes { Land, moved, square, with_hole }
 import ./support/parting_model { is_across }
 import ./support/places { Tick, is_near, line, off_grid, on_square, up }
 import ./support/strands { grown, guide_numbers, length, root }
 
-type Land = flat | hilly | holed | round
 type Styling = clump(Tick, Tick, Tick) | curl(Tick, Tick) | trim(Tick, Tick)
 type Comb { at: (Tick, Tick), middle: (i8, i8, i8), tip: (i8, i8) }
 
 type Plan {
-  land: Land,
+  // Its guides and partings are placed to suit these.
+  land: Land where it is :flat | :hills | :pond | :round,
   combs: List<Comb>,
   joints: List<(Tick, Tick)>,
   stylings: List<Styling>,
@@ -50,13 +50,6 @@ fn Comb.points(self) -> List<Vector> {
 }
 
 fn Plan.groom(self) -> Groom {
-  mesh = match @land {
-    :flat => square(3)
-    :hilly => sheet(6, 6, (x, y) => vec3(x, y, 0.2 * (7.0 * x).sin() * (5.0 * y).cos()))
-    :holed => with_hole(square(6), point => (point - center).length() < 0.25)
-    :round => ball(6)
-  }
-
   joints = @joints.first_items(4).map(((x, y)) => on_square(x, y))
 
   // The first guide is upright, so it's off every line between two places on the grid.
@@ -68,12 +61,12 @@ fn Plan.groom(self) -> Groom {
     guides = guides.map(points => points.map(point => point + up * 0.3))
   }
 
-  if @land == :holed {
+  if @land == :pond {
     guides.retain(points => (points[0] - center).length() > 0.375)
   }
 
   Groom {
-    mesh,
+    mesh: @land.mesh(),
     guides,
     partings: [line([(0.0, 0.3), (0.5, 0.5)]) + joints],
     layers: @stylings.first_items(5).map(styling => styling.layer()),
@@ -91,7 +84,7 @@ test "an upright guide that's exactly on a slanting parting is refused" {
 
 test "an upright guide over a hole is refused if it's attached where a parting runs" {
   groom = Groom {
-    mesh: with_hole(square(6), point => (point - center).length() < 0.25),
+    mesh: Land.pond.mesh(),
     guides: [guide(0.3346, 0.1788)],
     partings: [[on_square(8, 5), on_square(8, 0)]],
   }

@@ -1,18 +1,28 @@
 // Guides and grooms that several tests start from.
 import fur { Clump, Curl, Groom, KeepOut, Layer, Mesh, Vector }
 import vectors { vec3 }
-import ./meshes { panel, split_octahedron, with_hole }
+import ./meshes { panel, split_octahedron, square, with_hole }
+import ./places { up }
 
 // A straight guide on the ground, from a root to a tip that's `reach` away.
 pub fn guide(x: F64, y: F64, reach: Vector = vec3(0.0, 0.0, 0.2)) -> List<Vector> {
   [vec3(x, y, 0.0), vec3(x, y, 0.0) + reach]
 }
 
+// The unit square with one guide, which by default stands in its middle and is 1 tall.
+pub fn lawn(
+  layers: List<Layer> = [],
+  comb: List<Vector> = guide(0.5, 0.5, up),
+  segments: Int = 12,
+) -> Groom {
+  Groom { mesh: square(4), guides: [comb], layers, segments }
+}
+
 pub fn kept_out(groom: Groom, obstacles: List<Mesh> = [], gap: F64 = 0.01) -> Groom {
   Groom { ..groom, keep_out: KeepOut { gap, obstacles } }
 }
 
-// The ticket's head, or a scalp that's combed in the same way.
+// The unit ball with long hair that hangs from its top, or a scalp that's combed in the same way.
 pub fn head(layers: List<Layer> = [], mesh: Mesh = split_octahedron(5)) -> Groom {
   guides = List.filled_by(8, i => {
     east = F64(45 * i).to_radians()

@@ -1,7 +1,7 @@
 // Meshes to grow on, and to use as obstacles.
 import vectors { vec3 }
 import ../../core/surface { Mesh, Place, Vector, place_of }
-import ../../demo/shapes { sheet }
+import ../../demo/shapes { ball, sheet }
 import ./places { turn }
 
 // The square from (0, 0) to (1, 1), facing up the z axis.
@@ -136,5 +136,35 @@ pub fn room() -> Mesh {
       [1, 7, 3],
       [1, 5, 7],
     ],
+  }
+}
+
+// The kinds of ground that generated tests choose from.
+pub type Land =
+  | flat
+  | steps
+  | hills
+  | pond
+  | slot
+  | round
+  | fine_round
+  | hollow
+  | limb
+  | ring
+  | blocky
+
+pub fn Land.mesh(self) -> Mesh {
+  match self {
+    :flat => square(3)
+    :steps => sheet(8, 2, (x, y) => vec3(x, y, (3.0 * x).floor() / 6.0))
+    :hills => sheet(6, 6, (x, y) => vec3(x, y, 0.2 * (7.0 * x).sin() * (5.0 * y).cos()))
+    :pond => with_hole(square(6), at => (at - vec3(0.5, 0.5, 0.0)).length() < 0.25)
+    :slot => with_hole(square(5), at => 0.4 < at.x < 0.6 and 0.2 < at.y < 0.6)
+    :round => ball(6)
+    :fine_round => ball(8)
+    :hollow => flipped(ball(6))
+    :limb => tube(12)
+    :ring => doughnut(6)
+    :blocky => body(1.0, 0)
   }
 }
