@@ -65,12 +65,12 @@ fn with_right_guide(groom: Groom) -> Groom {
 }
 
 fn try_many_guides() {
-  for strand in grown_in_time("case 6", capped_ball(2000), capped_ball(12), 3.0) {
+  for strand in grown_in_time("a crowd on a cap", capped_ball(2000), capped_ball(12), 3.0) {
     insist(not strand.guides.is_empty(), "strand {strand.rank} has a guide")
   }
 
   (many, usual) = (parted_square(40, 50), with_right_guide(parted_square(3, 4)))
-  for strand in grown_in_time("case 7", with_right_guide(many), usual, 3.0) {
+  for strand in grown_in_time("a crowd beside a parting", with_right_guide(many), usual, 3.0) {
     is_right = strand.points[0].x > 0.5
     insist(
       not strand.guides.is_empty() and strand.guides.all(each => (each.guide == 0) == is_right),
@@ -79,7 +79,7 @@ fn try_many_guides() {
   }
 
   bare = Groom { ..many, unguided_length: 0.05 }
-  for strand in grown_in_time("case 7, with no guide on the right", bare, usual, 3.0) {
+  for strand in grown_in_time("the same, with a bare side", bare, usual, 3.0) {
     insist(strand.guides.is_empty() == (strand.points[0].x > 0.5), "just the left is guided")
   }
 }
@@ -150,7 +150,7 @@ fn tube(sides: Int, rows: Int) -> Groom {
 }
 
 fn try_tilted_tube() {
-  for strand in grown_in_time("case 8", tube(256, 1), tube(256, 100), 4.0) {
+  for strand in grown_in_time("a tilted tube", tube(256, 1), tube(256, 100), 4.0) {
     insist(not strand.is_blocked, "strand {strand.rank} isn't blocked")
     insist(
       strand.points[1..].all(point => point.cross(along).length() > 0.3),

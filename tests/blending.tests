@@ -127,7 +127,7 @@ fn drooping(x: F64, y: F64, heading: Vector) -> List<Vector> {
   [start, start + heading * 0.02 + up * 0.1, start + heading * 0.3 + up * 0.05]
 }
 
-test "case 5: strands between guides that are combed apart stay above the ground" {
+test "strands between guides that are combed apart stay above the ground" {
   guides: List<List<Vector>> = if each(false, true) {
     List.filled_by(12, k => {
       heading = vec3((2.4 * F64(k)).cos(), (2.4 * F64(k)).sin(), 0.0)

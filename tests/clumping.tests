@@ -114,13 +114,13 @@ fn furry_ball(clump: Clump) -> Groom {
   Groom { mesh: ball(40), guides: [[up, up * 1.1]], layers: [:clump(clump)] }
 }
 
-test "case 1: ropes of short fur stay out of a ball, and still gather" {
+test "ropes of short fur stay out of a ball, and still gather" {
   strands = grown(furry_ball(Clump { count: 110, strength: 0.85, taper: 0.25 }), 1000)
   expect strands.count(strand => strand.points.any(point => point.length() < 0.997)) == 0
   expect mean_stray(strands, 110) <= 0.09
 }
 
-test "case 2: short fur stays out of a ball, though its leaders are far around it" {
+test "short fur stays out of a ball, though its leaders are far around it" {
   (strength, taper) = each((0.8, 1.0), (1.0, 0.25))
   strands = grown(furry_ball(Clump { count: 20, strength, taper }), 1000)
   expect strands.count(strand => strand.points.any(point => point.length() < 0.997)) == 0

@@ -11,7 +11,7 @@ fn fence() -> Mesh {
   panel(vec3(0.5, -1.0, -1.0), vec3(0.0, 3.0, 0.0), vec3(0.0, 0.0, 2.0))
 }
 
-test "case 5: a fence with one side is passed from behind" {
+test "a fence with one side is passed from behind" {
   groom = lawn([], guide(0.2, 0.5, vec3(0.4, 0.0, 0.2)), each(2, 12, 200))
   trial = tried(kept_out(groom, [fence()]))
   for strand in trial.after {

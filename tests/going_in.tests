@@ -16,12 +16,12 @@ fn roof() -> Mesh {
   panel(vec3(0.0, 0.0, 0.05), vec3(0.0, 1.0, 0.0), vec3(1.0, 0.0, 0.0))
 }
 
-test "case 7: a gap that isn't a positive length is refused" {
+test "a gap that isn't a positive length is refused" {
   gap = each(0.0, -1.0, F64.infinity(), 0.0 / 0.0, 2e60)
   expect Coat.new(kept_out(leaning(), [], gap)) fails :bad_gap
 }
 
-test "case 7: the problem names the obstacle that has a missing vertex" {
+test "the problem names the obstacle that has a missing vertex" {
   broken = Mesh { ..roof(), triangles: [[0, 1, 2], [0, 2, each(4, -1)]] }
   expect Coat.new(kept_out(leaning(), [roof(), room(), broken])) fails :bad_obstacle(2)
 }
@@ -32,7 +32,7 @@ test "the problem names the obstacle that has a coordinate out of range" {
   expect Coat.new(kept_out(leaning(), [roof(), broken, room()])) fails :bad_obstacle(1)
 }
 
-test "case 7: an obstacle with no area gives the same coat as none" {
+test "an obstacle with no area gives the same coat as none" {
   // These are in a line that runs through the grass, apart from rounding.
   vertices = [0.1, 0.3, 0.7].map(t => vec3(0.1, 0.2, 0.03) + vec3(0.9, 0.7, 0.1) * t)
   obstacle = each(
@@ -44,7 +44,7 @@ test "case 7: an obstacle with no area gives the same coat as none" {
   expect grown(kept_out(leaning(), [obstacle]), 2000) == grown(kept_out(leaning()), 2000)
 }
 
-test "case 6: a segment that's too long for its room is blocked, and left as it was" {
+test "a segment that's too long for its room is blocked, and left as it was" {
   groom = Groom { mesh: room(), guides: [], unguided_length: 2.0, segments: 1 }
   before = grown(groom, 100)
   after = grown(kept_out(groom), 100)

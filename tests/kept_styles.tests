@@ -24,7 +24,7 @@ fn Trial.spreads(self, strands: [Strand], leaders: Size) -> List<F64> {
   })
 }
 
-test "cases 1 and 3: ringlets stay out of the head, and of a copy of it, in their style" {
+test "ringlets stay out of the head, and of a copy of it, in their style" {
   set_time_limit(120s)
   obstacles: List<Mesh> = if each(false, true) { [split_octahedron(5)] } else { [] }
   groom = kept_out(head(ringlets()), obstacles)
@@ -42,7 +42,7 @@ test "cases 1 and 3: ringlets stay out of the head, and of a copy of it, in thei
   expect coat.grow(300) == trial.after[..300] and coat.strand(1234) == trial.after[1234]
 }
 
-test "case 3: ringlets on a sunken scalp come out of the head, and stay out" {
+test "ringlets on a sunken scalp come out of the head, and stay out" {
   set_time_limit(120s)
   trial = tried(kept_out(head(ringlets(), scalp()), [split_octahedron(5)], 0.02))
   for strand in trial.after {

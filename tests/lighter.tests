@@ -10,7 +10,7 @@ import ./support/strands { grown, root, tip }
 
 fn cornered() -> Groom { lawn([], guide(0.5, 0.5) + [vec3(0.7, 0.5, 0.2)]) }
 
-test "case 1: a straight strand keeps only its root and its tip" {
+test "a straight strand keeps only its root and its tip" {
   coat = Coat.new(lawn([], [vec3(0.5, 0.5, 0.0), vec3(0.6, 0.5, 0.2)]))
   lighter = expect_lighter(coat, 1000, 0.001)
   for full in coat.grow(1000) {
@@ -18,12 +18,12 @@ test "case 1: a straight strand keeps only its root and its tip" {
   }
 }
 
-test "case 1: a strand of one segment is exactly the full strand" {
+test "a strand of one segment is exactly the full strand" {
   coat = Coat.new(lawn([], [vec3(0.5, 0.5, 0.0), vec3(0.6, 0.5, 0.2)], 1))
   expect coat.grow_lighter(1000, 0.001) == coat.grow(1000)
 }
 
-test "case 2: a corner is kept, and nothing else" {
+test "a corner is kept, and nothing else" {
   coat = Coat.new(cornered())
   lighter = expect_lighter(coat, 1000, 0.001)
   for full in coat.grow(1000) {
@@ -31,13 +31,13 @@ test "case 2: a corner is kept, and nothing else" {
   }
 }
 
-test "case 2: a corner is left out only if it's within the tolerance" {
+test "a corner is left out only if it's within the tolerance" {
   coat = Coat.new(cornered())
   expect expect_lighter(coat, 1000, 0.15).all(strand => strand.points.size == 2)
   expect expect_lighter(coat, 1000, 0.14).all(strand => strand.points.size >= 3)
 }
 
-test "case 3: a strand that comes straight back keeps the point where it turns" {
+test "a strand that comes straight back keeps the point where it turns" {
   coat = Coat.new(lawn([], guide(0.5, 0.5, up * 0.3) + [vec3(0.5, 0.5, 0.1)], 10))
   for strand in expect_lighter(coat, 1000, 0.01) {
     expect strand.points.size == 3
@@ -47,7 +47,7 @@ test "case 3: a strand that comes straight back keeps the point where it turns" 
   }
 }
 
-test "case 4: one coat serves several tolerances, and its full strands don't change" {
+test "one coat serves several tolerances, and its full strands don't change" {
   coat = Coat.new(lawn([:curl(Curl { radius: 0.02, pitch: 0.25 })], segments: 48))
   before = coat.grow(1000)
   expect expect_lighter(coat, 1000, 0.0001).all(strand => strand.points.size == 49)
@@ -56,7 +56,7 @@ test "case 4: one coat serves several tolerances, and its full strands don't cha
   expect coat.grow(1000) == before
 }
 
-test "case 5: a parted, clumped and trimmed coat loses most of its points" {
+test "a parted, clumped and trimmed coat loses most of its points" {
   coat = Coat.new(Groom {
     mesh: square(4),
     guides: [
@@ -75,7 +75,7 @@ test "case 5: a parted, clumped and trimmed coat loses most of its points" {
   expect coat.lighter_strand(777, 0.002) == lighter[777]
 }
 
-test "case 6: a tolerance that isn't a positive length is refused" {
+test "a tolerance that isn't a positive length is refused" {
   tolerance = each(0.0, -1.0, F64.infinity(), 0.0 / 0.0, 2e60)
   coat = Coat.new(cornered())
   expect coat.grow_lighter(each(0, 1000), tolerance) fails :bad_tolerance
@@ -83,7 +83,7 @@ test "case 6: a tolerance that isn't a positive length is refused" {
   expect "{Problem.bad_tolerance}" == "the tolerance has to be over 0 and at most 1e60"
 }
 
-test "case 6: asking for no strands gives an empty list" {
+test "asking for no strands gives an empty list" {
   expect Coat.new(cornered()).grow_lighter(0, 0.01).is_empty()
 }
 

@@ -15,7 +15,7 @@ fn ends_in_spike(strand: Strand) -> Bool {
   bends(strand).last_items(5).all(angle => angle.to_degrees() < 10.0)
 }
 
-test "case 3: leaning ringlets have no spikes, and still gather" {
+test "leaning ringlets have no spikes, and still gather" {
   comb = [vec3(0.5, 0.5, 0.0), vec3(0.55, 0.5, 0.1), vec3(1.0, 0.5, 0.2)]
   strands = grown(lawn([:curl(Curl { radius: 0.02, pitch: 0.06 }), ropes()], comb, 48), 1000)
   expect strands.count(ends_in_spike) == 0
@@ -23,7 +23,7 @@ test "case 3: leaning ringlets have no spikes, and still gather" {
   expect mean_stray(strands, 10) <= 0.07
 }
 
-test "case 4: ringlets that are longer than their leaders have no spikes" {
+test "ringlets that are longer than their leaders have no spikes" {
   layers: List<Layer> = [:curl(Curl { radius: 0.03, pitch: 0.1 }), :trim(Trim { ragged: 0.5 })]
   loose = grown(lawn(layers, segments: 48), 1000)
   strands = grown(lawn(layers + [ropes()], segments: 48), 1000)

@@ -8,7 +8,7 @@ import ./support/meshes { flipped, panel, room, square, two_sided }
 import ./support/places { up }
 import ./support/strands { bends, grown, length, reach, root, tip }
 
-test "case 2: long hair lies on the shoulders" {
+test "long hair lies on the shoulders" {
   set_time_limit(120s)
   trial = tried(kept_out(head(), [shoulders()]))
   trial.expect_gap()
@@ -17,7 +17,7 @@ test "case 2: long hair lies on the shoulders" {
   expect 10 * long.count(strand => tip(trial.after[strand.rank]).z < -1.15) >= 9 * long.size
 }
 
-test "case 4: grass that's combed into the ground lies along it" {
+test "grass that's combed into the ground lies along it" {
   groom = Groom { mesh: square(4), guides: [guide(0.5, 0.5, vec3(0.2, 0.0, -0.05))] }
   trial = tried(kept_out(groom))
   trial.expect_gap()
@@ -31,7 +31,7 @@ test "case 4: grass that's combed into the ground lies along it" {
   }
 }
 
-test "case 5: a fence with two sides stops whole segments" {
+test "a fence with two sides stops whole segments" {
   groom = Groom { mesh: square(4), guides: [guide(0.2, 0.5, vec3(0.4, 0.0, 0.2))], segments: 2 }
   fence = panel(vec3(0.5, -1.0, -1.0), vec3(0.0, 3.0, 0.0), vec3(0.0, 0.0, 2.0))
   trial = tried(kept_out(groom, [two_sided(fence)]))
@@ -43,7 +43,7 @@ test "case 5: a fence with two sides stops whole segments" {
   }
 }
 
-test "case 6: short segments find their way around a room" {
+test "short segments find their way around a room" {
   groom = Groom { mesh: room(), guides: [], unguided_length: 2.0, segments: each(40, 3, 7, 200) }
   trial = tried(kept_out(groom), 100)
   trial.expect_gap()
