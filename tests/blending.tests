@@ -1,10 +1,11 @@
 import fur { Coat, Groom, Mesh, Vector }
 import vectors { vec3 }
 import ../demo/shapes { ball, sheet }
-import ./support/grooms { guide }
+import ./support/grooms { guide, lawn }
 import ./support/meshes { square, tube }
 import ./support/places { Tick, is_near, on_square, up }
 import ./support/strands as helpers { grown, guide_numbers, length, reach, root }
+import ./support/strands { weight_of }
 
 test "on flat ground, every strand copies a lone guide" {
   shape = [Vector.zero(), vec3(0.0, 0.0, 0.1), vec3(0.06, -0.08, 0.1)]
@@ -58,8 +59,7 @@ test "weights and lengths match a plain model" (places: Set<(Tick, Tick)>, seed:
   for strand in grown(Groom { mesh: square(4), guides, seed }, 10) {
     var expected_length = 0.0
     for i, weight in plain_weights(roots, root(strand)) {
-      found = strand.guides.first_where(each => each.guide == i)?.weight else 0.0
-      expect found.is_near(weight, 1e-6)
+      expect weight_of(strand, i).is_near(weight, 1e-6)
       expected_length += weight * (guides[i][1] - guides[i][0]).length()
     }
 
@@ -73,6 +73,17 @@ test "guides that share a root don't spoil the weights" {
     expect strand.guides.sum(each => each.weight).is_near(1.0, 1e-12)
     expect is_near(reach(strand), up * 0.2)
   }
+}
+
+test "four guides on one root weigh the same, and five count as just the first" {
+  guides =
+    List.filled_by(5, i => guide(0.5, 0.5, vec3(0.1 * F64(i).cos(), 0.1 * F64(i).sin(), 0.2)))
+  for strand in grown(Groom { ..lawn(), guides: guides[..4] }, 1000) {
+    expect guide_numbers(strand).sorted() == [0, 1, 2, 3]
+    expect strand.guides.all(each => each.weight.is_near(0.25, 1e-12))
+  }
+
+  expect grown(Groom { ..lawn(), guides }, 1000) == grown(lawn([], guides[0]), 1000)
 }
 
 test "nearness is measured over the surface, and not through the air" {
@@ -142,10 +153,7 @@ test "strands between guides that are combed apart stay above the ground" {
   for strand in strands {
     expect length(strand).is_near(0.38641, 1e-5)
     for i, weight in plain_weights(guides.map(points => points[0]), root(strand)) {
-      expect (strand.guides.first_where(each => each.guide == i)?.weight else 0.0).is_near(
-        weight,
-        1e-6,
-      )
+      expect weight_of(strand, i).is_near(weight, 1e-6)
     }
   }
 }

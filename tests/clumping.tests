@@ -1,4 +1,4 @@
-import fur { Clump, Coat, Curl, Groom, Layer, Vector }
+import fur { Clump, Coat, Curl, Groom, Layer, Trim, Vector }
 import vectors { vec3 }
 import ../demo/shapes { ball }
 import ./support/grooms { guide, lawn }
@@ -6,6 +6,7 @@ import ./support/meshes { square }
 import ./support/parting_model { is_across }
 import ./support/places { Tick, is_near, line, up }
 import ./support/strands as helpers { grown, guide_numbers, mean_stray, reach, root, tip }
+import ./support/strands { weight_of }
 
 test "tips gather at the nearest leader, by as much as the strength says" {
   strength = each(0.5, 1.0)
@@ -67,6 +68,37 @@ test "a leader doesn't pass on a guide that's across a parting from the strand" 
     for number in guide_numbers(strand) {
       expect not is_across(root(strand), groom.guides[number][0], groom.partings[0])
     }
+  }
+}
+
+fn short_and_tall(layers: List<Layer>) -> Groom {
+  Groom { ..lawn(layers), guides: [guide(0.25, 0.5, up * 0.2), guide(0.75, 0.5, up * 0.4)] }
+}
+
+test "joining a clump moves a share of the weight to the leader's guides" {
+  loose = grown(short_and_tall([]), 1000)
+  clumped = grown(short_and_tall([:clump(Clump { count: 1, strength: 0.8, taper: 1.0 })]), 1000)
+  expect clumped[0] == loose[0]
+  for strand in clumped {
+    for number in [0, 1] {
+      expected = 0.6 * weight_of(loose[strand.rank], number) + 0.4 * weight_of(loose[0], number)
+      expect weight_of(strand, number).is_near(expected, 1e-12)
+    }
+  }
+}
+
+test "if every strand leads a clump, none is changed" {
+  clump: Layer = :clump(Clump { count: 1000, strength: 0.8, taper: 1.0 })
+  expect grown(short_and_tall([clump]), 1000) == grown(short_and_tall([]), 1000)
+}
+
+test "a strand that no guide reaches isn't clumped, but is trimmed" {
+  layers: List<Layer> = [
+    :clump(Clump { count: 10, strength: 1.0 }),
+    :trim(Trim { max_length: 0.1 }),
+  ]
+  for strand in grown(Groom { ..lawn(layers), guides: [], unguided_length: 0.3 }, 1000) {
+    expect strand.guides == [] and strand.points.size == 5 and is_near(reach(strand), up * 0.1)
   }
 }
 

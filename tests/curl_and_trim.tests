@@ -1,4 +1,4 @@
-import fur { Coat, Curl, Groom, Layer, Strand, Trim }
+import fur { Clump, Coat, Curl, Groom, Layer, Strand, Trim }
 import vectors { vec3 }
 import ./support/grooms { guide, lawn }
 import ./support/meshes { square }
@@ -47,6 +47,12 @@ test "a trim cuts the tip off, and leaves the rest where it was" {
 
 test "a trim never lengthens a strand" {
   expect grown(lawn([:trim(Trim { max_length: 1.5 })]), 5) == grown(lawn(), 5)
+}
+
+test "a trim or a clump that does nothing doesn't change a later curl" {
+  curl: Layer = :curl(Curl { radius: 0.05, pitch: 0.4 })
+  idle: Layer = each(:trim(Trim { max_length: 5.0 }), :clump(Clump { count: 10, strength: 0.0 }))
+  expect grown(lawn([idle, curl]), 1000) == grown(lawn([curl]), 1000)
 }
 
 test "a ragged trim spreads the lengths evenly" {

@@ -1,8 +1,9 @@
 // An open parting between two legs, where the straight way never arrives or wanders far.
 import fur { Groom, Mesh, Vector }
 import vectors { vec3 }
-import ./support/meshes { body }
-import ./support/places { Tick, turn }
+import ./support/grooms { guide }
+import ./support/meshes { body, square, with_hole }
+import ./support/places { Tick, line, turn }
 import ./support/strands as helpers { grown, guide_numbers, root }
 
 // It runs from the front, through the crotch, to the back. There's a way around it over the top.
@@ -60,4 +61,19 @@ test "wherever its guide is, each leg follows that one alone" (
   for strand in grown(Groom { ..groom, seed, unguided_length: 0.1 }, 150) {
     if root(strand).y < -1.0 { expect guide_numbers(strand) == [Int(root(strand).x > 0.0)] }
   }
+}
+
+test "a parting from the crotch up can keep the legs of a flat sheet apart" {
+  groom = Groom {
+    mesh: with_hole(square(10), at => 0.4 < at.x < 0.6 and at.y < 0.6),
+    guides: [guide(0.25, 0.3)],
+    partings: [line([(0.5, 0.6), (0.5, 0.8)])],
+    unguided_length: 0.1,
+  }
+
+  legs = grown(groom, 1000).filter(strand => root(strand).y < 0.6)
+  for strand in legs { expect strand.guides.is_empty() == (root(strand).x > 0.5) }
+
+  // Without the parting, the guide reaches both.
+  expect grown(Groom { ..groom, partings: [] }, 1000).all(strand => guide_numbers(strand) == [0])
 }

@@ -1,6 +1,6 @@
 import fur { Coat, Groom, Image }
 import vectors { Vec2, vec2 }
-import ./support/grooms { guide }
+import ./support/grooms { guide, lawn }
 import ./support/meshes { square }
 import ./support/places { Tick }
 import ./support/strands as helpers { grown, root }
@@ -91,4 +91,12 @@ test "a picture that doesn't fit is refused" {
   expect Coat.new(Groom { ..groom, density: :image(picture) }) fails :bad_density_size
   picture.uvs.push(vec2(each(-0.1, 1.1, F64.nan()), 0.0))
   expect Coat.new(Groom { ..groom, density: :image(picture) }) fails :bad_uv(3)
+}
+
+test "only the ratios of the densities at vertices matter" {
+  xs = lawn().mesh.vertices.map(at => at.x)
+  expect grown(Groom { ..lawn(), density: :per_vertex(xs.map(_ => 7.0)) }, 1000)
+    == grown(lawn(), 1000)
+  expect grown(Groom { ..lawn(), density: :per_vertex(xs.map(x => 8.0 * x)) }, 1000)
+    == grown(Groom { ..lawn(), density: :per_vertex(xs) }, 1000)
 }

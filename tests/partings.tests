@@ -1,4 +1,4 @@
-import fur { Coat, Groom, Vector }
+import fur { Clump, Coat, Curl, Groom, Mesh, Trim, Vector }
 import math { pi, tau }
 import vectors { vec3 }
 import ../demo/shapes { ball, sheet }
@@ -167,4 +167,30 @@ test "a parting has no gap where it crosses a crack in the mesh" {
       expect guide_numbers(strand) == [if root(strand).z > 0.0 { 0 } else { 1 }]
     }
   }
+}
+
+test "a parted and styled square gives the same first strands as it always has" {
+  groom = Groom {
+    mesh: Mesh {
+      vertices: line([(0.0, 0.0), (1.0, 0.0), (1.0, 1.0), (0.0, 1.0)]),
+      triangles: [[0, 1, 2], [0, 2, 3]],
+    },
+    guides: [
+      [vec3(0.3, 0.5, 0.0), vec3(0.25, 0.5, 0.1), vec3(0.1, 0.5, 0.15)],
+      [vec3(0.7, 0.5, 0.0), vec3(0.75, 0.5, 0.1), vec3(0.9, 0.5, 0.15)],
+    ],
+    density: :per_vertex([1.0, 1.0, 0.2, 0.2]),
+    partings: [line([(0.5, 0.0), (0.5, 1.0)])],
+    layers: [
+      :curl(Curl { radius: 0.01, pitch: 0.12 }),
+      :clump(Clump { count: 80 }),
+      :trim(Trim { ragged: 0.3 }),
+    ],
+    seed: 7,
+  }
+
+  strands = grown(groom, 5000)
+  expect strands.size == 5000
+  expect strands[..3].map(strand => (strand.triangle, strand.guides[0].guide))
+    == [(0, 1), (1, 0), (0, 1)]
 }

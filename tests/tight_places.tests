@@ -1,10 +1,10 @@
 // Only a strand that's boxed in is blocked.
-import fur { Curl, Groom, Layer, Vector }
+import fur { Curl, Groom, Layer, Mesh, Vector }
 import vectors { vec3 }
 import ../demo/shapes { ball, sheet }
 import ./support/going_in_model { tried }
-import ./support/grooms { guide, kept_out }
-import ./support/meshes { flipped, moved, square, two_sided }
+import ./support/grooms { guide, kept_out, lawn }
+import ./support/meshes { flipped, moved, room, square, two_sided }
 import ./support/places { Tick, turn, up }
 import ./support/strands { grown, root }
 
@@ -62,4 +62,15 @@ test "a strand that's driven into a funnel keeps the gap" (comb: Comb, segments:
   floor = flipped(square(1))  // This keeps strands from coming up through the ground.
   tried(kept_out(Groom { ..groom, segments: segments + 1 }, [two_sided(funnel), floor]), 20)
     .expect_gap()
+}
+
+test "grass finds its way out from under a crate that's just off the ground" {
+  (low, high) = (vec3(0.3, 0.3, 0.001), vec3(0.7, 0.7, 0.2))
+  crate =
+    flipped(Mesh { ..room(), vertices: room().vertices.map(at => low + at.times(high - low)) })
+  strands = tried(kept_out(lawn([], guide(0.5, 0.5, up * 0.3)), [crate]), 1000).after
+  expect strands.count(strand => 0.3 < root(strand).x < 0.7 and 0.3 < root(strand).y < 0.7) == 162
+  for strand in strands {
+    expect not strand.points.any(at => at.max(low) == at and at.min(high) == at)
+  }
 }

@@ -26,6 +26,11 @@ pub fn bends(strand: Strand) -> List<F64> {
 
 pub fn guide_numbers(strand: Strand) -> List<Int> { strand.guides.map(each => each.guide) }
 
+// It's 0 for a guide that the strand doesn't record.
+pub fn weight_of(strand: Strand, guide: Int) -> F64 {
+  strand.guides.first_where(each => each.guide == guide)?.weight else 0.0
+}
+
 // The mean distance from a tip to the nearest place along the leader whose root is nearest to its
 // own. The leaders are left out of it.
 pub fn mean_stray(strands: [Strand], leaders: Size) -> F64 {
