@@ -10,6 +10,7 @@ import ./core/clumping
 import ./core/curling
 import ./core/curve { Curve, Segment, is_spaced_by }
 import ./core/density
+import ./core/geometry/vector
 import ./core/ground { Ground }
 import ./core/guides { Blend, Guides, is_attached }
 import ./core/image
@@ -23,7 +24,7 @@ import ./core/surface { Spot, Surface }
 import ./core/trimming
 import ./core/walk { Site }
 
-pub type Vector = surface.Vector
+pub type Vector = vector.Vector
 pub type Mesh = surface.Mesh
 pub type Density = density.Density
 pub type Image = image.Image

@@ -1,7 +1,8 @@
 // Closes the chink that facets or rounding leave where one parting was drawn to end on another.
+import ./geometry/vector { Vector }
 import ./line { Line }
 import ./network { Network }
-import ./surface { Surface, Vector }
+import ./surface { Surface }
 import ./tracing { Trace, parting_width }
 import ./walk { Site, Step, max_bend, walk }
 

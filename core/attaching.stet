@@ -3,9 +3,9 @@
 // One that's rooted on a parting belongs to the side toward which it leans, and so is attached a
 // little way to that side. The place depends only on the side. It sets other guides' weights, so if
 // recombing moved it, strands that don't record the guide would change.
+import ./geometry/vector { Vector, level }
 import ./ground { Ground }
 import ./line { widest_leeway }
-import ./surface { Vector }
 import ./walk { Site }
 import ./wedges { bisector, next_on_right, spokes }
 
@@ -19,7 +19,7 @@ const min_lean = 0.05
 // Returns none if the guide lands right on a parting, and leans to neither side.
 pub fn attachment(ground: Ground, root: Vector, tip: Vector) -> Site? {
   landing = Site.nearest(ground.surface, root)
-  lean = landing.level((tip - root).normalize_or_zero())
+  lean = level((tip - root).normalize_or_zero(), landing.normal)
   site = if ground.is_on_parting(landing) {
     try stepped_off(ground, landing, lean)
   } else {

@@ -1,11 +1,12 @@
 // The triangles that stop strands: the mesh's own, and then those of the obstacles.
-import vectors { vec3 }
 import extra/space { Bounds }
 import extra/space/bvh
 import extra/space/shapes { Ray, closest_point_on_triangle }
+import ./geometry/triangle { area_vector, map_three, triangle_length }
+import ./geometry/vector { Vector, nowhere }
 import ./problem { Problem, is_in_range }
 import ./slicing { slice_boxes, slice_counts }
-import ./surface { Mesh, Surface, Vector, area_vector, longest_edge, map_three }
+import ./surface { Mesh, Surface }
 
 // Rounding moves a point by less than this fraction of its largest coordinate.
 const rounding = 1e-14
@@ -28,7 +29,7 @@ fn Face.slack(self) -> F64 {
 
 // This is stricter than the surface's own test, since strands would slip through its slivers.
 fn Face.has_area(self) -> Bool {
-  2.0 * area_vector(@corners).length() > longest_edge(@corners) * @slack()
+  2.0 * area_vector(@corners).length() > triangle_length(@corners) * @slack()
 }
 
 // Whether an endless line passes through the face. Each corner is slid along the line onto one
@@ -137,7 +138,6 @@ pub data Contact { face: Face, place: Vector }
 
 // Returns the nearest face that counts, within `distance` of a point.
 pub fn Barriers.nearest(self, point: Vector, distance: F64, counts: fn(Face) -> Bool) -> Contact? {
-  nowhere = vec3(1.0, 1.0, 1.0) * F64.infinity()
   nearest = try @tree.nearest(point, distance, i => {
     face = @face_of(i)
     if counts(face) { face.nearest_place(point) } else { nowhere }

@@ -1,11 +1,11 @@
 // Draws strands toward the leaders of their clumps.
 import ./curve { Curve, is_only_bent }
+import ./geometry/vector { Vector }
 import ./ground { Ground }
 import ./guides { Blend, Guides, Influence }
 import ./leading { Lead, Leader }
 import ./nearby { Nearby }
 import ./problem { is_fraction }
-import ./surface { Vector }
 import ./walk { Site }
 
 // A strand that may join none of this many nearest clumps stays loose.

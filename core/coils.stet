@@ -1,7 +1,6 @@
 // Finds the axis around which a curled strand winds, so that the curl can be turned as a whole.
 import ./curve { Curve }
-import ./steering { level }
-import ./surface { Vector, tilted }
+import ./geometry/vector { Vector, level }
 
 // A curve that has `turn_length` of strand in each turn of its curl. That's 0 if it has none.
 pub type Coil { points: List<Vector>, distances: List<F64>, pub readonly turn_length: F64 }
@@ -45,12 +44,4 @@ pub fn Coil.spoke(self, distance: F64) -> Vector {
   ahead = distance + @turn_length / 2.0
   opposite = @point(if ahead <= @length() { ahead } else { ahead - @turn_length })
   level(opposite - @point(distance), @axis(distance)) / 2.0
-}
-
-// The smallest rotation that takes one unit vector to another.
-pub data Swerve { from: Vector = Vector.zero(), to: Vector = Vector.zero() }
-
-pub fn Swerve.apply(self, vector: Vector) -> Vector {
-  if @from == @to { return vector }
-  @to * vector.dot(@from) + tilted(level(vector, @from), @from, @to)
 }

@@ -1,6 +1,6 @@
 // Finds whether two steps in one triangle cross.
 import vectors { Vec2 }
-import ./surface { Vector }
+import ./geometry/vector { Vector }
 import ./walk { Step }
 
 // Steps that come this close, as a fraction of their triangle, count as touching. It's far more

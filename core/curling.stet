@@ -1,8 +1,8 @@
 // Winds a curve into a helix around its own path.
 import math { tau }
 import ./curve { Curve, is_only_bent }
+import ./geometry/vector { tilted }
 import ./problem { is_length }
-import ./surface { tilted }
 import ./windings { Winding, unwound }
 
 // Both are in the mesh's units. `pitch` is how far the helix advances in one turn. Each turn needs

@@ -1,7 +1,7 @@
 // A strand's shape, kept as the direction and length of each segment. Code that changes only the
 // directions can neither stretch a strand nor move its root.
 import vectors { vec3 }
-import ./surface { Vector }
+import ./geometry/vector { Vector }
 
 pub type Segment { pub readonly direction: Vector, pub length: F64 }
   claim is_unit(@direction)

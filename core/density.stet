@@ -1,8 +1,10 @@
 // Turns a density map into patches of the surface, over each of which the density is linear.
+import ./geometry/triangle { corner_weights, map_three, weighted_sum }
+import ./geometry/vector { Vector }
 import ./image { Image }
 import ./inside { is_inside_after }
 import ./problem { Problem }
-import ./surface { Mesh, Surface, Vector, corner_weights, map_three, weighted_sum }
+import ./surface { Mesh, Surface }
 
 // How thickly strands grow from place to place. Only the values' ratios matter.
 pub type Density =

@@ -1,9 +1,11 @@
 // Finds whether a parting divides the surface, so that there's no way around it.
 import vectors { vec3 }
 import ./crossing { direction_across }
-import ./surface { Edge, Surface, Vector }
+import ./geometry/triangle { on_edge }
+import ./geometry/vector { Vector }
+import ./surface { Edge, Surface }
 import ./tracing { Trace }
-import ./walk { Step, on_edge }
+import ./walk { Step }
 
 // The search goes from a hub in each triangle to a door in each edge. Both are off center, where no
 // parting is likely to have a joint.

@@ -2,10 +2,11 @@
 //
 // A stretch runs between places where its parting meets a parting or a border. It closes something
 // off if it has a different region on each side, and is loose if it has the same one.
+import ./geometry/vector { Vector }
 import ./line { Line }
 import ./network { Network }
 import ./regions { Regions }
-import ./surface { Surface, Vector }
+import ./surface { Surface }
 import ./tracing { Trace, parting_width }
 import ./walk { Site }
 

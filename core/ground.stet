@@ -4,8 +4,9 @@ import ./abutting { abutted }
 import ./crossing { direction_across, fraction_across, touch }
 import ./dividing { divides }
 import ./enclosures { Enclosures }
+import ./geometry/vector { Vector }
 import ./line { Line }
-import ./surface { Surface, Vector }
+import ./surface { Surface }
 import ./tracing
 import ./walk { AtBorder, Outcome, Site, Step, is_over_ridge, is_twisted, max_bend, walk }
 

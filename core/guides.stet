@@ -3,11 +3,12 @@ import vectors { vec3 }
 import ./anchors { Anchors }
 import ./attaching { attachment }
 import ./curve { Curve, Segment }
+import ./geometry/triangle { weighted_sum }
+import ./geometry/vector { Vector }
 import ./ground { Ground }
 import ./problem { Problem, is_in_range }
 import ./relays { Relays }
 import ./sources { Sources, is_allowed }
-import ./surface { Vector, weighted_sum }
 import ./walk { Site, no_turn }
 import ./windings { Winding }
 

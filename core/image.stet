@@ -1,12 +1,14 @@
 // Cuts triangles along the edges of a painted density map's pixels.
 import vectors { Vec2, vec2, vec3 }
 import ./density { Patch }
+import ./geometry/triangle { corner_weights, map_three }
+import ./geometry/vector { Vector }
 import ./inside {
   all_stay_inside, is_inside_after, log2, log2_is_small, log2_rises, mixing_stays_inside,
   stays_inside, the_crossing_is_between,
 }
 import ./problem { Problem, is_fraction }
-import ./surface { Mesh, Vector, corner_weights, map_three }
+import ./surface { Mesh }
 
 // A picture that's stretched over the mesh. The density is constant over each pixel.
 pub data Image {

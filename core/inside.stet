@@ -1,6 +1,6 @@
 // Why a root stays inside its triangle, though each step toward it rounds. This file is only here
 // for its proofs.
-import ./surface { Vector }
+import ./geometry/vector { Vector }
 
 // Whether weights are those of a place in their triangle, to within `slack`.
 pub spec fn is_inside(weights: Vector, slack: F64) -> Bool {

@@ -1,6 +1,6 @@
 // Joins partings that continue each other end to end into one line.
+import ./geometry/vector { Place, Vector, place_of }
 import ./problem { Problem, is_in_range }
-import ./surface { Place, Vector, place_of }
 
 // Unit vectors that are this close differ only by rounding.
 const same_heading = 1e-6

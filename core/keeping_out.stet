@@ -1,14 +1,20 @@
 // Keeps strands out of the mesh and the obstacles, after all of the layers.
 import ./barriers { Barriers }
-import ./coils { Coil, Swerve }
+import ./coils { Coil }
 import ./curve { Curve, is_only_bent }
+import ./geometry/vector { Swerve, Vector }
 import ./problem { Problem, is_length }
 import ./progress { Progress }
 import ./steering { Course, Wish, min_share }
-import ./surface { Mesh, Surface, Vector }
+import ./surface { Mesh, Surface }
 
 // A curl's axis starts to turn this many of its radii before it has to.
 const foresight = 2.5
+
+// A strand turns aside the way that its clump is heading. Where that's square to what it meets, the
+// clump's reach from root to tip settles it. That counts this much: enough to outweigh a ripple in
+// the heading, and too little to overrule a real slant.
+const reach_weight = 0.2
 
 // Strands keep `gap` from the groom's mesh and from the obstacles, which grow nothing.
 pub data KeepOut { gap: F64, obstacles: List<Mesh> = [] }
@@ -86,7 +92,7 @@ fn Keeper.bent(self, curve: Curve, triangle: Int, lead: Curve, fault: F64) -> Cu
   var bent = curve, progress = Progress.new(@barriers, curve, triangle)
   var of_axis = Swerve {}, of_segment = Swerve {}, is_cramped = false
   for edit segment in bent.segments {
-    aside = lead_coil.axis(progress.distance) + lean * 0.2
+    aside = lead_coil.axis(progress.distance) + lean * reach_weight
     if progress.distance + coil.turn_length >= fault and not is_cramped {
       of_axis = @axis_swerve(coil, progress, of_axis, aside)
     }

@@ -1,8 +1,7 @@
 // Finds the place toward which a leader draws each point of a strand.
 import ./curve { Curve }
+import ./geometry/vector { Vector, level }
 import ./guides { Blend }
-import ./steering { level }
-import ./surface { Vector }
 import ./walk { Site }
 
 // A leading strand, as the earlier layers left it.

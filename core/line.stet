@@ -1,6 +1,8 @@
 // A step of a parting, in space.
 import extra/space/shapes
-import ./surface { Surface, Vector, weighted_sum }
+import ./geometry/triangle { weighted_sum }
+import ./geometry/vector { Vector }
+import ./surface { Surface }
 import ./walk { Site, Step }
 
 // What's drawn on a parting is taken to land within this fraction of a triangle's length from it.

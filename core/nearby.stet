@@ -1,10 +1,8 @@
 // Goes through a set of points, from the nearest to the farthest.
-import vectors { vec3 }
+import vectors
 import extra/space { Bounds }
 import extra/space/bvh
-import ./surface { Vector }
-
-const nowhere: Vector = vec3(1.0, 1.0, 1.0) * F64.infinity()
+import ./geometry/vector { Vector, nowhere }
 
 pub type Nearby { points: List<Vector>, tree: bvh.Tree, first_width: F64 }
 

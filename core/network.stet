@@ -1,8 +1,9 @@
 // The steps of all the partings, for finding where they meet.
 import extra/space { Bounds }
 import extra/space/bvh
+import ./geometry/vector { Vector }
 import ./line { Line, widest_leeway }
-import ./surface { Surface, Vector }
+import ./surface { Surface }
 import ./tracing { Trace, parting_width }
 import ./walk { Site }
 

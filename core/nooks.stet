@@ -1,7 +1,8 @@
 // Feels a way out of a nook, such as a spike on a jagged rim, from one triangle to the next.
+import ./geometry/triangle { on_edge }
 import ./ground { Ground, a_leg_is_a_detour, detours_join, staying_is_a_detour }
 import ./surface { Edge, Spot }
-import ./walk { Site, Way, no_turn, on_edge }
+import ./walk { Site, Way, no_turn }
 
 // The search ends once it has this many.
 const max_lookouts = 64

@@ -1,8 +1,8 @@
 // Follows a strand out from its root, and says what's wrong with each next segment.
 import ./barriers { Barriers, Contact, Face }
 import ./curve { Curve }
+import ./geometry/vector { Vector }
 import ./steering { Course, Plane }
-import ./surface { Vector }
 
 // A point keeps the gap if it keeps this much of it.
 const enough = 0.99

@@ -4,8 +4,10 @@
 // another. The steps then divide each slab into rooms, and a region is a set of rooms that adjoin.
 import graph { UnionFind }
 import vectors { Vec2, vec2 }
-import ./surface { Edge, Spot, Surface, Vector, corner_weights, next_corner }
-import ./walk { Step, on_edge }
+import ./geometry/triangle { corner_weights, next_corner, on_edge }
+import ./geometry/vector { Vector }
+import ./surface { Edge, Spot, Surface }
+import ./walk { Step }
 
 // An opening that's narrower than this fraction of a triangle is closed. Steps are only laid to
 // within a hundredth of it.

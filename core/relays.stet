@@ -5,13 +5,14 @@
 // it. Every leg of such a detour is a straight way that meets no parting.
 import parallel
 import ./density { Patch }
+import ./geometry/triangle { corner_weights }
 import ./ground { Crossing, Ground, a_leg_extends_a_detour, a_leg_is_a_detour, detours_join }
 import ./nearby { Nearby }
 import ./nooks { lookouts }
 import ./roots { Roots }
 import ./shortest { Shortest, Trail }
 import ./sources { Source, Sources }
-import ./surface { Surface, corner_weights }
+import ./surface { Surface }
 import ./walk { Site, Way, max_bend }
 
 const relay_count = 1024

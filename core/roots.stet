@@ -6,12 +6,13 @@
 import random
 import extra/space { Bounds }
 import ./density { Patch }
+import ./geometry/triangle { longest_edge, map_three, next_corner, weighted_sum }
+import ./geometry/vector { Vector }
 import ./inside {
-  all_stay_inside, is_inside, is_inside_after, mixing_stays_inside, stays_inside,
-  the_middle_stays_inside,
+  all_stay_inside, is_inside, is_inside_after, mixing_stays_inside, the_middle_stays_inside,
 }
 import ./problem { Problem }
-import ./surface { Spot, Surface, Vector, map_three, next_corner, weighted_sum }
+import ./surface { Spot, Surface }
 
 // This many halvings keep 16 million roots apart in one patch. Any more are placed at random.
 const halvings = 24
@@ -140,9 +141,4 @@ fn narrowed(patch: Patch, surface: Surface, fraction: F64) -> [Vector; 3] {
   }
 
   corners
-}
-
-fn longest_edge(points: [Vector; 3]) -> Int {
-  [a, b, c] = map_three([0, 1, 2], k => (points[next_corner(k)] - points[k]).length_squared())
-  if a >= b and a >= c { 0 } else if b >= c { 1 } else { 2 }
 }

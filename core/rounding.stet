@@ -1,6 +1,6 @@
 // How far rounding can move a strand's points. This file is only here for its proofs.
 import ./curve { is_step, is_unit }
-import ./surface { Vector }
+import ./geometry/vector { Vector }
 
 // The scales for which the bound is proved. The prover needs fixed ones.
 pub spec fn is_ordinary(from: Vector, length: F64) -> Bool {

@@ -3,7 +3,8 @@
 // The box around a long, slanting triangle is mostly empty, and overlaps its neighbors' boxes. So
 // such a triangle is sliced across, and each slice gets a box of its own.
 import extra/space { Bounds }
-import ./surface { Vector, area_vector }
+import ./geometry/triangle { area_vector, longest_first }
+import ./geometry/vector { Vector }
 
 // A slice's box is about this many times as thick as its triangle is wide.
 const looseness = 1.5
@@ -52,11 +53,4 @@ pub fn slice_boxes(corners: [Vector; 3], count: Size) -> List<Bounds<F64>> {
   edit at_apex = boxes[(foot * F64(count)).to_int_clamped(0, count - 1)]
   at_apex = at_apex.expand_to_point(apex)
   boxes
-}
-
-// The same corners, starting with the ends of the longest edge.
-fn longest_first(corners: [Vector; 3]) -> [Vector; 3] {
-  [a, b, c] = corners
-  (ab, bc, ca) = ((b - a).length_squared(), (c - b).length_squared(), (a - c).length_squared())
-  if ab >= max(bc, ca) { [a, b, c] } else if bc >= ca { [b, c, a] } else { [c, a, b] }
 }

@@ -1,6 +1,6 @@
 import vectors { vec3 }
 import ../tests/support/places { Tick }
-import ./surface { map_three }
+import ./geometry/triangle { map_three }
 
 test "each place on a triangle is in a slice's box" (
   at: [(i8, i8, i8); 3],

@@ -5,7 +5,7 @@
 // so the last resort is to try directions all around.
 import math { pi }
 import vectors { vec3 }
-import ./surface { Vector }
+import ./geometry/vector { Vector, level }
 
 const max_planes = 24
 const swept_directions = 256
@@ -14,6 +14,10 @@ const swept_directions = 256
 // this share of itself.
 const narrowing = 0.8
 pub const min_share = 1e-6
+
+// In choosing a direction, `aside` counts this much beside `onward`. It settles a near tie, such as
+// which way to go along a crease that's met head on, and otherwise has little say.
+const aside_weight = 0.1
 
 // It's added to a vector that mustn't point exactly at a wall, and is square to no likely one.
 const skew: Vector = vec3(0.8e-3, 0.5e-3, 0.3e-3)
@@ -91,7 +95,7 @@ fn Wish.best_direction(self, planes: [Plane], gap: F64) -> Vector? {
   }
 
   choices.retain(choice => cones.all(cone => cone.allows(choice)))
-  try choices.max_by(choice => choice.dot(@onward + @aside * 0.1))
+  try choices.max_by(choice => choice.dot(@onward + @aside * aside_weight))
 }
 
 // A unit vector along a plane.
@@ -102,9 +106,6 @@ fn Wish.heading_along(self, normal: Vector) -> Vector {
   if heading.length() > 1e-3 { return heading.normalize_or_zero() }
   normal.unit_perpendicular() else panic("a normal isn't zero")
 }
-
-// The part of a vector that's square to a unit normal.
-pub fn level(vector: Vector, normal: Vector) -> Vector { vector - normal * vector.dot(normal) }
 
 // The unit vectors whose part along `axis` is `slope`.
 type Cone { axis: Vector, slope: F64 }

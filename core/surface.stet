@@ -4,9 +4,9 @@ import extra/space { Bounds }
 import extra/space
 import extra/space/bvh
 import extra/space/shapes
+import ./geometry/triangle { area_vector, map_three, next_corner, triangle_length, weighted_sum }
+import ./geometry/vector { Place, Vector, nowhere, place_of }
 import ./problem { Problem, is_in_range }
-
-pub type Vector = vectors.Vec3<F64>
 
 // A sliver's corners are in a line, apart from rounding, so its normal could point anywhere. It's a
 // triangle whose width is at most these fractions of the mesh's size and of its own length. The
@@ -35,21 +35,6 @@ pub type Surface {
   tree: bvh.Tree,
   borders: List<Edge>,
   border_tree: bvh.Tree,
-}
-
-pub const corner_weights: [Vector; 3] = [
-  vec3(1.0, 0.0, 0.0),
-  vec3(0.0, 1.0, 0.0),
-  vec3(0.0, 0.0, 1.0),
-]
-
-pub fn next_corner(corner: Int) -> Int {
-  if corner == 2 { 0 } else { corner + 1 }
-}
-
-// Unlike `map`, this doesn't allocate.
-pub inline fn map_three<T: Plain, U: Plain>(items: [T; 3], f: fn(T) -> U) -> [U; 3] {
-  [f(items[0]), f(items[1]), f(items[2])]
 }
 
 pub fn Surface.new(mesh: Mesh) -> Surface {
@@ -95,14 +80,9 @@ fn size_of(faces: [[Vector; 3]]) -> F64 {
 }
 
 fn is_sliver(face: [Vector; 3], mesh_size: F64) -> Bool {
-  length = longest_edge(face)
+  length = triangle_length(face)
   max_width = min(sliver_of_mesh * mesh_size, sliver_of_length * length)
   area_vector(face).length() <= length * max_width / 2.0
-}
-
-pub fn longest_edge(face: [Vector; 3]) -> F64 {
-  [a, b, c] = face
-  max((b - a).length(), max((c - b).length(), (a - c).length()))
 }
 
 fn smooth_normals(vertices: [Vector], triangles: [[Int; 3]], areas: [F64]) -> List<Vector> {
@@ -121,14 +101,6 @@ fn smooth_normals(vertices: [Vector], triangles: [[Int; 3]], areas: [F64]) -> Li
 
   // Where faces are back to back, all that's left of their normals is rounding.
   sums.map(sum => if sum.length() < 1e-9 { Vector.zero() } else { sum.normalize_or_zero() })
-}
-
-// Points that are equal have the same one.
-pub type Place = (u64, u64, u64)
-
-pub fn place_of(point: Vector) -> Place {
-  unsigned = point + 0.0  // This turns -0.0 into 0.0.
-  (unsigned.x.bits(), unsigned.y.bits(), unsigned.z.bits())
 }
 
 fn welded_triangles(mesh: Mesh) -> List<[Int; 3]> {
@@ -185,15 +157,6 @@ fn is_collapsed(corners: [Int; 3]) -> Bool {
   any k in 0..3 { corners[k] == corners[next_corner(k)] }
 }
 
-// Points along a triangle's normal, and is as long as its area.
-pub fn area_vector(points: [Vector; 3]) -> Vector {
-  (points[1] - points[0]).cross(points[2] - points[0]) / 2.0
-}
-
-pub fn weighted_sum(values: [Vector; 3], weights: Vector) -> Vector {
-  values[0] * weights.x + values[1] * weights.y + values[2] * weights.z
-}
-
 pub fn Surface.bounds(self) -> Bounds<F64> { @tree.bounds() }
 
 pub fn Surface.size(self) -> F64 { @bounds().size().length() }
@@ -204,7 +167,7 @@ pub fn Surface.corners(self, triangle: Int) -> [Vector; 3] {
 
 pub fn Surface.area(self, triangle: Int) -> F64 { @areas[triangle] }
 
-pub fn Surface.length(self, triangle: Int) -> F64 { longest_edge(@corners(triangle)) }
+pub fn Surface.length(self, triangle: Int) -> F64 { triangle_length(@corners(triangle)) }
 
 // The most that a corner's smooth normal differs from a triangle's own, roughly in radians.
 pub fn Surface.tilt(self, triangle: Int) -> F64 {
@@ -250,7 +213,6 @@ pub fn Surface.nearest_on_border(
   max_distance: F64,
   spot_on: fn(Edge) -> Spot?,
 ) -> Spot? {
-  nowhere = vec3(1.0, 1.0, 1.0) * F64.infinity()
   nearest = try @border_tree.nearest(point, max_distance, i => {
     if spot_on(@borders[i]) is some(spot) { @position(spot) } else { nowhere }
   })
@@ -297,12 +259,4 @@ fn weights_of(point: Vector, corners: [Vector; 3]) -> Vector {
 
   // In a tiny triangle, rounding can leave no area at all.
   if total > 0.0 { areas / total } else { vec3(1.0, 1.0, 1.0) / 3.0 }
-}
-
-// Turns a tangent by the smallest rotation that takes one unit normal to the other.
-pub fn tilted(tangent: Vector, from: Vector, to: Vector) -> Vector {
-  closeness = 1.0 + from.dot(to)
-
-  // If the normals are opposite, the tangent is at right angles to both already.
-  if closeness < 1e-9 { tangent } else { tangent - (from + to) * (tangent.dot(to) / closeness) }
 }

@@ -1,7 +1,9 @@
 // Lays parting lines, which are drawn in space, onto the surface as steps within its triangles.
+import ./geometry/triangle { next_corner }
+import ./geometry/vector { Vector }
 import ./joining { joined }
 import ./line { Line, span }
-import ./surface { Edge, Spot, Surface, Vector, next_corner }
+import ./surface { Edge, Spot, Surface }
 import ./walk { Site, Step, max_bend, walk }
 
 // Where a parting runs off the surface, the place is found to this fraction of the surface's size.

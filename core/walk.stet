@@ -3,7 +3,9 @@
 // That's the line along which the surface is cut by an upright plane through both of them. It's a
 // straight line on flat ground and a great circle on a ball.
 import vectors { Vec2, vec2, vec3 }
-import ./surface { Edge, Spot, Surface, Vector, corner_weights, map_three, next_corner, tilted }
+import ./geometry/triangle { map_three, next_corner, on_edge }
+import ./geometry/vector { Vector, tilted }
+import ./surface { Edge, Spot, Surface }
 
 // The plane is aimed this far inside each end's triangle, so that it cuts that triangle even if the
 // end is on an edge or a corner.
@@ -43,9 +45,6 @@ pub fn Site.new(surface: Surface, spot: Spot) -> Site {
 pub fn Site.nearest(surface: Surface, point: Vector) -> Site {
   Site.new(surface, surface.nearest_spot(point))
 }
-
-// The part of a vector that lies along the surface.
-pub fn Site.level(self, vector: Vector) -> Vector { vector - @normal * vector.dot(@normal) }
 
 pub fn Site.gap(self, other: Site) -> F64 { (other.position - @position).length() }
 
@@ -188,10 +187,6 @@ fn Site.offset(self, point: Vector, direction: Vector) -> F64 {
 }
 
 fn chord(start: Site, goal: Site) -> Vector { (goal.base - start.base) + (goal.aim - start.aim) }
-
-pub fn on_edge(index: Int, along: F64) -> Vector {
-  corner_weights[index].mix(corner_weights[next_corner(index)], along)
-}
 
 // It points to the left of the way. It's zero if no plane is upright, and the walk is then lost.
 fn plane_normal(start: Site, goal: Site) -> Vector {

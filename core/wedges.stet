@@ -1,7 +1,7 @@
 // Finds the wedges into which partings cut the surface around a site.
 import math { tau }
+import ./geometry/vector { Vector, level }
 import ./ground { Ground }
-import ./surface { Vector }
 import ./walk { Site }
 
 // Directions that are within this many radians of each other count as one.
@@ -20,9 +20,9 @@ pub fn spokes(ground: Ground, site: Site, radius: F64) -> List<Spoke> {
       along = (outer - inner).normalize() else continue
       foot = (inner - site.position) - along * (inner - site.position).dot(along)
       exit = foot + along * max(radius * radius - foot.length_squared(), 0.0).sqrt()
-      heading = site.level(along).normalize() else continue
+      heading = level(along, site.normal).normalize() else continue
       if found.any(other => (other.heading - heading).length() <= same_angle) { continue }
-      found.push(Spoke { exit: site.level(exit).normalize_or_zero(), heading })
+      found.push(Spoke { exit: level(exit, site.normal).normalize_or_zero(), heading })
     }
   }
 

@@ -1,9 +1,8 @@
 // How a strand's segments wind around the axis of its curl.
 import math { tau }
-import ./coils { Coil, Swerve }
+import ./coils { Coil }
 import ./curve { Curve }
-import ./steering { level }
-import ./surface { Vector }
+import ./geometry/vector { Swerve, Vector, level }
 
 // A segment heads along the unit vector `axis`, and its curl adds `sway` to that.
 pub data Winding { axis: Vector, sway: Vector = Vector.zero() }

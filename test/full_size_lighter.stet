@@ -1,5 +1,5 @@
 // Lightens 100,000 strands that are kept out of a head, and a few that have a million segments.
-import fur { Clump, Coat, Groom, Layer, Strand, Trim, Vector }
+import fur { Clump, Coat, Groom, Layer, Strand, Trim }
 import ../demo/grooms
 import ../demo/shapes
 import ./support/checks { dips, distance, insist }

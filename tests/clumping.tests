@@ -2,7 +2,6 @@ import fur { Clump, Coat, Curl, Groom, Layer, Trim, Vector }
 import vectors { vec3 }
 import ../demo/shapes { ball }
 import ./support/grooms { guide, lawn }
-import ./support/meshes { square }
 import ./support/parting_model { is_across }
 import ./support/places { Tick, is_near, line, up }
 import ./support/strands as helpers { grown, guide_numbers, mean_stray, reach, root, tip }

@@ -1,9 +1,9 @@
 // A strand may pass through a triangle from behind, and then stays out.
-import fur { Groom, Mesh, Vector }
+import fur { Groom, Mesh }
 import vectors { vec3 }
 import ./support/going_in_model { tried }
 import ./support/grooms { guide, head, kept_out, lawn, scalp }
-import ./support/meshes { panel, split_octahedron, square, two_sided }
+import ./support/meshes { panel, split_octahedron, two_sided }
 import ./support/strands { bends, length, root, tip }
 
 // It stands at x = 0.5, and faces along the x axis.

@@ -1,9 +1,8 @@
-import fur { Clump, Coat, Curl, Groom, Layer, Strand, Trim }
+import fur { Clump, Coat, Curl, Groom, Layer, Trim }
 import vectors { vec3 }
 import ./support/grooms { guide, lawn }
-import ./support/meshes { square }
 import ./support/places { is_near, up }
-import ./support/strands { grown, length, reach, root }
+import ./support/strands { grown, length, reach }
 
 test "a curl has the radius and pitch that were asked for" {
   // One turn is 0.1 long, and so takes 50 segments.

@@ -1,6 +1,6 @@
 // Guides that are rooted on a parting as it's drawn, which a curved mesh's facets then move.
 import fur { Groom, Mesh, Vector }
-import math { pi, tau }
+import math { pi }
 import vectors { vec3 }
 import ../demo/shapes { ball, sheet }
 import ./support/grooms { guide }

@@ -1,11 +1,11 @@
 // How far below the level of its root a strand may go, on every kind of ground.
-import fur { Clump, Curl, Groom, Layer, Mesh, Strand, Trim, Vector }
+import fur { Clump, Curl, Groom, Layer, Strand, Trim, Vector }
 import vectors { vec3 }
-import ../core/surface { Spot, Surface, weighted_sum }
+import ../core/geometry/triangle { weighted_sum }
+import ../core/surface { Spot, Surface }
 import ../core/walk { Site, no_turn }
-import ../demo/shapes { ball, sheet }
 import ./support/grooms { guide }
-import ./support/meshes { Land, body, doughnut, flipped, square, tube }
+import ./support/meshes { Land, square }
 import ./support/places { Tick }
 import ./support/strands as helpers { grown, root, tip }
 import ./support/strands { bends }

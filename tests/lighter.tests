@@ -1,7 +1,6 @@
 // Strands that leave out points, for a distant view.
 import fur { Clump, Coat, Curl, Groom, Problem, Strand, Trim, Vector }
 import vectors { vec3 }
-import extra/space/shapes { closest_point_on_segment }
 import ./support/grooms { guide, lawn }
 import ./support/lighter_model { expect_lighter }
 import ./support/meshes { moved, square }

@@ -4,7 +4,7 @@ import vectors { vec3 }
 import ../core/barriers { Barriers }
 import ../core/surface { Surface }
 import ../demo/shapes { sheet }
-import ./support/going_in_model { Scene, tried }
+import ./support/going_in_model { tried }
 import ./support/grooms { guide, kept_out }
 import ./support/meshes { panel }
 import ./support/places { Tick, turn, up }

@@ -5,7 +5,7 @@ import ../demo/shapes { ball, sheet }
 import ./support/grooms { guide }
 import ./support/meshes { square, with_hole }
 import ./support/parting_model { crosses_closed_stretch, crossing, is_across, whole_lines }
-import ./support/places { Tick, is_near, off_grid, on_square, spread, turn }
+import ./support/places { Tick, is_near, off_grid, spread, turn }
 import ./support/strands { grown, guide_numbers, root }
 
 const clumps: List<Layer> = [:clump(Clump { count: 3 }), :clump(Clump { count: 11 })]

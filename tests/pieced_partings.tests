@@ -2,9 +2,8 @@
 import fur { Coat, Groom, Vector }
 import random
 import vectors { vec3 }
-import ../demo/shapes { ball }
 import ./support/grooms { guide }
-import ./support/meshes { Land, square, with_hole }
+import ./support/meshes { Land, square }
 import ./support/places { Tick, line, off_grid, on_square, spread, up }
 import ./support/strands { grown, guide_numbers, root }
 

@@ -3,8 +3,7 @@ import fur { Clump, Curl, Groom, Layer, Strand, Trim, Vector }
 import math { tau }
 import vectors { vec3 }
 import ./support/grooms { guide, lawn }
-import ./support/meshes { square }
-import ./support/places { Tick, up }
+import ./support/places { Tick }
 import ./support/strands as helpers { grown, length, mean_stray, root, tip }
 import ./support/strands { bends }
 

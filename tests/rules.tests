@@ -4,11 +4,11 @@ import vectors { vec3 }
 import ../core/attaching { attachment }
 import ../core/ground { Ground }
 import ../core/surface { Surface }
-import ../demo/shapes { ball, sheet }
+import ../demo/shapes { ball }
 import ./support/going_in_model { Scene, expect_only_bent }
 import ./support/grooms { guide, kept_out, shoulders }
 import ./support/lighter_model { expect_lighter }
-import ./support/meshes { Land, moved, square, with_hole }
+import ./support/meshes { Land, moved, square }
 import ./support/parting_model { is_across }
 import ./support/places { Tick, is_near, line, off_grid, on_square, up }
 import ./support/strands { grown, guide_numbers, length, root }

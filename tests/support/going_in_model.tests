@@ -1,9 +1,7 @@
 // A plain model of going in and of the gap, which shares no code with the package.
-import fur { Clump, Curl, Groom, KeepOut, Layer, Mesh, Strand, Vector }
-import vectors { vec3 }
+import fur { Groom, Strand, Vector }
 import extra/space { Bounds }
 import extra/space/bvh
-import ./meshes { split_octahedron, with_hole }
 import ./strands { grown, root }
 
 // Every triangle of a groom and its obstacles. The tree only saves trying those that are far off.

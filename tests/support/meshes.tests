@@ -1,6 +1,7 @@
 // Meshes to grow on, and to use as obstacles.
 import vectors { vec3 }
-import ../../core/surface { Mesh, Place, Vector, place_of }
+import ../../core/geometry/vector { Place, Vector, place_of }
+import ../../core/surface { Mesh }
 import ../../demo/shapes { ball, sheet }
 import ./places { turn }
 

@@ -1,6 +1,5 @@
 // Grows strands, and measures them.
 import fur { Coat, Groom, Strand, Vector }
-import vectors { vec3 }
 import extra/space { angle_between }
 import extra/space/shapes { closest_point_on_segment }
 
