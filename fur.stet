@@ -6,23 +6,23 @@
 pub module
 
 import parallel
-import ./core/clumping
-import ./core/curling
-import ./core/curve { Curve, Segment, is_spaced_by }
-import ./core/density
+import ./core/curves/curve { Curve, Segment, is_spaced_by }
 import ./core/geometry/vector
-import ./core/ground { Ground }
-import ./core/guides { Blend, Guides, is_attached }
-import ./core/image
-import ./core/keeping_out { Keeper }
-import ./core/layers { Layers, after_cuts, seeded, trims_in, turn_lengths }
+import ./core/guides/guides { Blend, Guides, is_attached }
+import ./core/keeping_out/keeping_out { Keeper }
+import ./core/layers/clumping
+import ./core/layers/curling
+import ./core/layers/layers { Layers, after_cuts, seeded, trims_in, turn_lengths }
+import ./core/layers/trimming
 import ./core/lightening { Lightening, is_lighter }
-import ./core/mirrors { first_mirror }
+import ./core/partings/ground { Ground }
 import ./core/problem { is_length }
-import ./core/roots { Roots }
-import ./core/surface { Spot, Surface }
-import ./core/trimming
-import ./core/walk { Site }
+import ./core/roots/density
+import ./core/roots/image
+import ./core/roots/mirrors { first_mirror }
+import ./core/roots/roots { Roots }
+import ./core/surface/surface { Spot, Surface }
+import ./core/surface/walk { Site }
 
 pub type Vector = vector.Vector
 pub type Mesh = surface.Mesh

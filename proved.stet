@@ -1,9 +1,9 @@
 // Rules about more than one call. This file is only here for its proofs.
-import ./core/curve { is_spaced_by, is_step }
-import ./core/inside { is_inside }
-import ./core/layers { trims_in }
+import ./core/curves/curve { is_spaced_by, is_step }
+import ./core/curves/rounding { a_step_measures_its_length, is_ordinary }
+import ./core/layers/layers { trims_in }
 import ./core/lightening { is_lighter }
-import ./core/rounding { a_step_measures_its_length, is_ordinary }
+import ./core/roots/inside { is_inside }
 import ./fur { Coat, Groom, Strand, Vector }
 
 // If the longer list can be grown, so can the shorter, and it's the longer one's first part.

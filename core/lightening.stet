@@ -1,6 +1,6 @@
 // Chooses the points of a strand that a distant view needs.
 import ./geometry/vector { Vector }
-import ./keeping_out { Keeper }
+import ./keeping_out/keeping_out { Keeper }
 
 // A segment's end is only looked for to within one part in this many of the points that it spans.
 // Each try goes over all of them, so finding it exactly would be slow for a very fine strand.

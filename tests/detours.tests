@@ -1,7 +1,7 @@
 import fur { Density, Groom, Mesh, Vector }
 import vectors { vec3 }
 import extra/space { angle_between }
-import ../core/surface { Edge, Surface }
+import ../core/surface/surface { Edge, Surface }
 import ../demo/shapes { ball, sheet }
 import ./support/grooms { guide }
 import ./support/meshes { square, with_hole }

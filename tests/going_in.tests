@@ -1,8 +1,8 @@
 // What counts as going in, and which settings are refused.
 import fur { Coat, Groom, Mesh }
 import vectors { vec3 }
-import ../core/barriers { Barriers }
-import ../core/surface { Surface }
+import ../core/keeping_out/barriers { Barriers }
+import ../core/surface/surface { Surface }
 import ../demo/shapes { ball }
 import ./support/going_in_model { Scene }
 import ./support/grooms { guide, kept_out, lawn }

@@ -2,8 +2,8 @@
 import fur { Clump, Curl, Groom, Layer, Strand, Trim, Vector }
 import vectors { vec3 }
 import ../core/geometry/triangle { weighted_sum }
-import ../core/surface { Spot, Surface }
-import ../core/walk { Site, no_turn }
+import ../core/surface/surface { Spot, Surface }
+import ../core/surface/walk { Site, no_turn }
 import ./support/grooms { guide }
 import ./support/meshes { Land, square }
 import ./support/places { Tick }

@@ -1,8 +1,8 @@
 // Poles and cones of long, thin triangles, at any tilt.
 import fur { Groom, Mesh, Vector }
 import vectors { vec3 }
-import ../core/barriers { Barriers }
-import ../core/surface { Surface }
+import ../core/keeping_out/barriers { Barriers }
+import ../core/surface/surface { Surface }
 import ../demo/shapes { sheet }
 import ./support/going_in_model { tried }
 import ./support/grooms { guide, kept_out }

@@ -1,9 +1,9 @@
 // Tries the rules in NOTES.md on generated grooms.
 import fur { Clump, Coat, Curl, Groom, Layer, Mesh, Trim, Vector }
 import vectors { vec3 }
-import ../core/attaching { attachment }
-import ../core/ground { Ground }
-import ../core/surface { Surface }
+import ../core/guides/attaching { attachment }
+import ../core/partings/ground { Ground }
+import ../core/surface/surface { Surface }
 import ../demo/shapes { ball }
 import ./support/going_in_model { Scene, expect_only_bent }
 import ./support/grooms { guide, kept_out, shoulders }

@@ -1,7 +1,7 @@
 // Meshes to grow on, and to use as obstacles.
 import vectors { vec3 }
 import ../../core/geometry/vector { Place, Vector, place_of }
-import ../../core/surface { Mesh }
+import ../../core/surface/surface { Mesh }
 import ../../demo/shapes { ball, sheet }
 import ./places { turn }
 

@@ -1,43 +1,0 @@
-// Closes the chink that facets or rounding leave where one parting was drawn to end on another.
-import ./geometry/vector { Vector }
-import ./line { Line }
-import ./network { Network }
-import ./surface { Surface }
-import ./tracing { Trace, parting_width }
-import ./walk { Site, Step, max_bend, walk }
-
-// Carries each loose end on to the nearest other parting, if it's within that one's leeway.
-pub fn abutted(surface: Surface, take traces: List<Trace>) -> List<Trace> {
-  if traces.size < 2 { return traces }
-  network = Network.new(traces)
-  for parting, edit trace in traces {
-    if not trace.has_loose_end or trace.lines.is_empty() { continue }
-    (first, last) = (trace.lines[0], trace.lines[trace.lines.size - 1])
-    before = way_on(surface, network, parting, first, first.from)
-      .reversed()
-      .map(step => Step { ..step, from: step.to, to: step.from })
-    after = way_on(surface, network, parting, last, last.to)
-    trace.lines = before.map(step => Line.of(surface, step, first.lift))
-      + trace.lines
-      + after.map(step => Line.of(surface, step, last.lift))
-    trace.steps = before + trace.steps + after
-  }
-
-  traces
-}
-
-fn way_on(surface: Surface, network: Network, parting: Int, own: Line, end: Vector) -> List<Step> {
-  (start, width) = (Site.nearest(surface, end), parting_width(surface))
-  others = network.candidates(surface, start, own.lift)
-    .map(each => each.member)
-    .filter(other => other.parting != parting)
-  nearest = others.min_by(other => other.line.distance(end)) else return []
-  goal = Site.nearest(surface, nearest.line.nearest(end))
-  var steps = List<Step>()
-  outcome = walk(surface, start, goal, max(width, max_bend * start.gap(goal)), (step, _) => {
-    steps.push(step)
-    true
-  })
-
-  if outcome is :arrived(_) { steps } else { [] }
-}

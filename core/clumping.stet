@@ -1,159 +1,0 @@
-// Draws strands toward the leaders of their clumps.
-import ./curve { Curve, is_only_bent }
-import ./geometry/vector { Vector }
-import ./ground { Ground }
-import ./guides { Blend, Guides, Influence }
-import ./leading { Lead, Leader }
-import ./nearby { Nearby }
-import ./problem { is_fraction }
-import ./walk { Site }
-
-// A strand that may join none of this many nearest clumps stays loose.
-const max_tried = 6
-
-// A strand may go this many times as far below the level of its root as it or its leader goes below
-// its own. That leaves hanging hair free to gather, and a slight dip doesn't let it be buried.
-const max_sinking = 2.0
-
-// A clump that's at least this strong brings its curls fully in step.
-const strength_in_step = 1.0 / 3.0
-
-// Drawing a curl aside quickly would pull it straight. So at the tip, a tight one is drawn by at
-// most this much of each segment's length. A looser one may be drawn faster, as may one nearer the
-// root.
-const max_stretch = 0.4
-
-// The strands of the first `count` ranks each lead a clump, and the others join the nearest. A
-// point that's the fraction t along a strand moves `strength * t^taper` of the way to its leader.
-// So a low taper makes ropes, and a high one gathers only the tips.
-pub data Clump { count: Size, strength: F64 = 0.8, taper: F64 = 1.0 }
-
-internal fn Clump.is_valid(self) -> Bool {
-  @count >= 1 and is_fraction(@strength) and @taper > 0.0 and @taper.is_finite()
-}
-
-pub type Clumps { settings: Clump, leaders: List<Leader>, nearby: Nearby }
-
-pub fn Clumps.new(settings: Clump, take leaders: List<Leader>) -> Clumps {
-  Clumps { settings, nearby: Nearby.new(leaders.map(leader => leader.root.position)), leaders }
-}
-
-pub fn Clumps.apply(self, edit blend: Blend, root: Site, ground: Ground, guides: Guides) {
-  claim is_only_bent(old blend.curve, blend.curve)
-  claim if guides.allow(old blend.influences, ground, root) {
-    guides.allow(blend.influences, ground, root)
-  }
-
-  if @settings.strength == 0.0 { return }
-  leader = @leaders[@nearest_joinable(blend, root, ground, guides) else return]
-  blend.lead = leader.blend.lead
-  if leader.root.spot == root.spot { return }
-
-  targets = @settings.targets(edit blend, leader, root.normal)
-  follow(edit blend.curve, targets, root.normal)
-  mean_pull = @settings.strength / (@settings.taper + 1.0)
-  blend.influences = mixed(blend.influences, leader.blend.influences, mean_pull)
-}
-
-// Following a leader borrows from its guides. Near the end of a parting, a leader that's in sight
-// may have a guide that isn't, so each of those is checked too.
-fn Clumps.nearest_joinable(self, blend: Blend, root: Site, ground: Ground, guides: Guides) -> Int? {
-  claim if result is some(i) and guides.allow(blend.influences, ground, root) {
-    0 <= i < @leaders.size and guides.allow(@leaders[i].blend.influences, ground, root)
-  }
-
-  var chosen: Int? = none, tried = 0
-  @nearby.search(root.position, i => {
-    leader = @leaders[i]
-    may_join = ground.straight_way(root, leader.root) is :arrived(_)
-      and leader.blend.influences.all(theirs => {
-        blend.influences.any(own => own.guide == theirs.guide)
-          or guides.is_in_sight(ground, theirs.guide, root)
-      })
-
-    if may_join { chosen = i }
-    tried += 1
-    if may_join or tried == max_tried { -1.0 } else { F64.infinity() }
-  })
-
-  chosen
-}
-
-// Where the end of each segment is drawn to. `up` is the surface's normal at the strand's root.
-fn Clump.targets(self, edit blend: Blend, leader: Leader, up: Vector) -> List<Lead> {
-  claim identical(blend.curve, old blend.curve)
-    and identical(blend.influences, old blend.influences)
-
-  // Two curls that are out of step would cancel when they're mixed.
-  turn = leader.lag(blend) * min(@strength / strength_in_step, 1.0)
-  turned = blend.windings.map(winding => winding.turned(turn.cos(), turn.sin()))
-  before = replace(edit blend.windings, turned)
-
-  var targets = leader.leads(blend, up)
-  full_length = blend.curve.length()
-  var unbent = blend.curve.root, distance = 0.0, pull = 0.0
-  for i, segment in blend.curve.segments {
-    distance += segment.length
-    unbent += segment.direction * segment.length
-    along = distance / full_length
-    var most = 1.0
-    if blend.windings.get(i) is some(winding) {
-      unbent += (winding.sway - before[i].sway) * segment.length
-      stride = max_stretch * segment.length / (along * winding.side().length())
-      most = pull + stride / (targets[i].point - unbent).length()
-    }
-
-    pull = min(@strength * along.pow(@taper), most)
-    targets[i].point = unbent.mix(targets[i].point, pull)
-  }
-
-  targets
-}
-
-// Bends a curve toward its targets.
-fn follow(edit curve: Curve, targets: [Lead], up: Vector) {
-  claim is_only_bent(old curve, curve)
-
-  start = curve.root
-  var last_target = start, reached = start, own_dip = 0.0
-  for i, edit segment in curve.segments {
-    target = targets[i].point
-    own_dip -= segment.rise(up)
-
-    // A segment can't stretch or shrink to end on its target. Only the sideways part of the miss is
-    // made up in the next one, since making up for an overshoot would kink the strand.
-    step = target - last_target
-    along = step.normalize_or_zero()
-    miss = last_target - reached
-    segment.aim(step + miss - along * miss.dot(along))
-
-    // A target can be in the skin just because that curves away to the leader's root. So whether
-    // the leader is headed down is judged by its own level.
-    dip = max(own_dip, targets[i].dip)
-    depth = if dip > 0.0 and (start - target).dot(up) > 0.0 { max_sinking * dip } else { 0.0 }
-    segment.rise_at_least(min((start - reached).dot(up) - depth, 0.0), up)
-    reached += segment.direction * segment.length
-    last_target = target
-  }
-}
-
-spec fn has_guide(influences: [Influence], guide: Int) -> Bool {
-  any each in influences { each.guide == guide }
-}
-
-// Moves `share` of the weight to the leader's guides.
-fn mixed(own: [Influence], leaders: [Influence], share: F64) -> List<Influence> {
-  claim every each in result { has_guide(own, each.guide) or has_guide(leaders, each.guide) }
-
-  var all = own.map(each => Influence { ..each, weight: each.weight * (1.0 - share) })
-  for each in leaders {
-    if all.find_where(other => other.guide == each.guide) is some(i) {
-      all[i].weight += each.weight * share
-    } else {
-      all.push(Influence { ..each, weight: each.weight * share })
-    }
-  }
-
-  all.sort_by(each => -each.weight)
-  all
-}
