@@ -228,7 +228,7 @@ fn Coat.sprout(self, rank: Size) -> Strand? {
   @layers.apply(edit blend, rank, root, @ground, @guides)
   var is_blocked = false
   if @keeper is some(keeper) {
-    match keeper.kept_out(blend.curve, root.spot.triangle, blend.lead?.value else blend.curve) {
+    match keeper.kept_out(blend.curve, root.spot.triangle, blend.lead?.value) {
       some(kept) => blend.curve = kept
       none => is_blocked = true
     }

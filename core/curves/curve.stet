@@ -1,6 +1,6 @@
 // A strand's shape, kept as the direction and length of each segment. Code that changes only the
 // directions can neither stretch a strand nor move its root.
-import vectors { vec3 }
+import vectors
 import ../geometry/vector { Vector }
 
 pub type Segment { pub readonly direction: Vector, pub length: F64 }
@@ -116,42 +116,4 @@ pub fn Curve.points(self) -> List<Vector> {
   }
 
   points
-}
-
-// Reads points off a curve by their distance along it, without going back.
-pub type Tape { curve: read Curve, index: Size, start: Vector, start_distance: F64 }
-
-pub fn Curve.tape(self) -> Tape {
-  Tape { curve: self, index: 0, start: @root, start_distance: 0.0 }
-}
-
-// Beyond either end, the curve is taken to carry straight on.
-pub fn Tape.advance_to(edit self, distance: F64) -> Vector {
-  loop {
-    segment = @curve.segments[@index]
-    if @index + 1 == @curve.segments.size or distance <= @start_distance + segment.length {
-      return @start + segment.direction * (distance - @start_distance)
-    }
-
-    @start += segment.direction * segment.length
-    @start_distance += segment.length
-    @index += 1
-  }
-}
-
-// The direction of each of `count` equally long parts of the curve.
-pub fn Curve.even_directions(self, count: Size) -> List<Vector> {
-  // Measuring from the origin keeps a distant root from costing precision.
-  at_origin = Curve { ..self, root: vec3(0.0, 0.0, 0.0) }
-  part = @length() / F64(count)
-  var tape = at_origin.tape(), from = at_origin.root
-  var direction = @segments[0].direction, directions = List<Vector>()
-  for i in 0..count {
-    to = tape.advance_to(part * F64(i + 1))
-    direction = (to - from).normalize() else direction  // A part may fold right back on itself.
-    directions.push(direction)
-    from = to
-  }
-
-  directions
 }

@@ -1,3 +1,5 @@
+import vectors { vec3 }
+
 const east: Vector = vec3(1.0, 0.0, 0.0)
 const up: Vector = vec3(0.0, 0.0, 1.0)
 
@@ -8,20 +10,6 @@ test "a curve gives back its points, without repeats" {
   expect bent.points() == [east, east + up * 3.0, east * 2.0 + up * 3.0]
   expect bent.length() == 4.0
   expect Curve.through([]) is none and Curve.through([up, up]) is none
-}
-
-test "a tape carries straight on beyond both ends" {
-  bent = curve([east, east + up, east * 2.0 + up])
-  var tape = bent.tape()
-  expect tape.advance_to(-1.0) == east - up
-  expect tape.advance_to(1.5) == east * 1.5 + up
-  expect tape.advance_to(4.0) == east * 4.0 + up
-}
-
-test "directions are taken at even distances, however the points were spaced" {
-  expect curve([east, east + up * 3.0, east * 2.0 + up * 3.0]).even_directions(4)
-    == [up, up, up, east]
-  expect curve([east, up + east, east]).even_directions(1) == [up]
 }
 
 test "a segment that's aimed along a tiny or a huge vector keeps a unit direction" {

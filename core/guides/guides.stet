@@ -1,6 +1,7 @@
 // Chooses the guides that a root borrows from, and blends them into a curve.
 import vectors { vec3 }
 import ../curves/curve { Curve, Segment }
+import ../curves/ruler { Ruler, even_directions }
 import ../geometry/triangle { weighted_sum }
 import ../geometry/vector { Vector }
 import ../layers/windings { Winding }
@@ -38,11 +39,11 @@ pub type Guides { shapes: List<Shape>, anchors: Anchors, relays: Relays }
 pub data Influence { guide: Int, weight: F64 }
 
 // In a clump, `lead` is the curve that all of its strands follow. `windings` is empty unless the
-// curve is curled. It then has one for each segment, and any that were trimmed off.
+// curve is curled. It then has one for each segment.
 pub data Blend {
   curve: Curve,
   influences: List<Influence>,
-  lead: Frozen<Curve>? = none,
+  lead: Frozen<Ruler>? = none,
   windings: List<Winding> = [],
 }
 
@@ -79,7 +80,7 @@ pub fn Guides.new(ground: Ground, curves: [List<Vector>], segments: Size) -> Gui
     tip = points[points.size - 1]
     site = attachment(ground, curve.root, tip) else fail Problem.guide_on_parting(i)
     [x, y, z] = site.axes(no_turn)
-    directions = curve.even_directions(segments).map(d => vec3(d.dot(x), d.dot(y), d.dot(z)))
+    directions = even_directions(curve, segments).map(d => vec3(d.dot(x), d.dot(y), d.dot(z)))
     shapes.push(Shape.new(curve.length(), directions))
     sites.push(site)
   }

@@ -1,6 +1,7 @@
 // Keeps strands out of the mesh and the obstacles, after all of the layers.
 import ../curves/coils { Coil }
 import ../curves/curve { Curve, is_only_bent }
+import ../curves/ruler { Ruler }
 import ../geometry/vector { Swerve, Vector }
 import ../problem { Problem, is_length }
 import ../surface/surface { Mesh, Surface }
@@ -29,15 +30,15 @@ pub fn Keeper.new(settings: KeepOut, surface: Surface, take turn_lengths: List<F
 }
 
 // Returns none if the strand is blocked. `triangle` is its root's. Where it meets something head
-// on, it turns the way that `lead` would, so that a clump turns as one.
-pub fn Keeper.kept_out(self, curve: Curve, triangle: Int, lead: Curve) -> Curve? {
+// on, it turns the way that `clump_path` would, so that a clump turns as one.
+pub fn Keeper.kept_out(self, curve: Curve, triangle: Int, clump_path: read Ruler?) -> Curve? {
   claim if result is some(kept) { is_only_bent(curve, kept) }
   claim if result is some(kept) { not @is_entered_by(kept.points(), triangle) }
   claim if result is none { @is_entered_by(curve.points(), triangle) }
 
   // Whatever the search comes up with, the check has the last word.
   if @first_fault(curve, triangle) is some(distance)
-      and @bent(curve, triangle, lead, distance) is some(bent)
+      and @bent(curve, triangle, clump_path, distance) is some(bent)
       and not @is_entered_by(bent.points(), triangle) {
     return bent
   }
@@ -83,17 +84,18 @@ fn Keeper.first_fault(self, curve: Curve, triangle: Int) -> F64? {
 // Each segment keeps its own direction if it can, wherever the earlier ones have taken it. So a
 // strand has its old shape again once it's past what turned it. A curl is first turned as a whole,
 // from one turn before the first fault, or it would be flattened.
-fn Keeper.bent(self, curve: Curve, triangle: Int, lead: Curve, fault: F64) -> Curve? {
+fn Keeper.bent(self, curve: Curve, triangle: Int, clump_path: read Ruler?, fault: F64) -> Curve? {
   claim if result is some(bent) { is_only_bent(curve, bent) }
 
-  coil = Coil.new(curve, @turn_lengths)
-  lead_coil = Coil.new(lead, @turn_lengths)
-  lean = lead.reach().normalize_or_zero()
+  ruler = Ruler.new(curve)
+  path = clump_path else ruler
+  (own_coil, path_coil) = (Coil.find(ruler, @turn_lengths), Coil.find(path, @turn_lengths))
   var bent = curve, progress = Progress.new(@barriers, curve, triangle)
   var of_axis = Swerve {}, of_segment = Swerve {}, is_cramped = false
   for edit segment in bent.segments {
-    aside = lead_coil.axis(progress.distance) + lean * reach_weight
-    if progress.distance + coil.turn_length >= fault and not is_cramped {
+    heading = path_coil?.axis(progress.distance) else path.bearing_at(progress.distance).heading
+    aside = heading + path.forward * reach_weight
+    if own_coil is some(coil) and progress.distance + coil.turn_length >= fault and not is_cramped {
       of_axis = @axis_swerve(coil, progress, of_axis, aside)
     }
 

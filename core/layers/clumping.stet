@@ -46,27 +46,27 @@ pub fn Clumps.apply(self, edit blend: Blend, root: Site, ground: Ground, guides:
 
   if @settings.strength == 0.0 { return }
   leader = @leaders[@nearest_joinable(blend, root, ground, guides) else return]
-  blend.lead = leader.blend.lead
+  blend.lead = leader.lead
   if leader.root.spot == root.spot { return }
 
   targets = @settings.targets(edit blend, leader, root.normal)
   follow(edit blend.curve, targets, root.normal)
   mean_pull = @settings.strength / (@settings.taper + 1.0)
-  blend.influences = mixed(blend.influences, leader.blend.influences, mean_pull)
+  blend.influences = mixed(blend.influences, leader.influences, mean_pull)
 }
 
 // Following a leader borrows from its guides. Near the end of a parting, a leader that's in sight
 // may have a guide that isn't, so each of those is checked too.
 fn Clumps.nearest_joinable(self, blend: Blend, root: Site, ground: Ground, guides: Guides) -> Int? {
   claim if result is some(i) and guides.allow(blend.influences, ground, root) {
-    0 <= i < @leaders.size and guides.allow(@leaders[i].blend.influences, ground, root)
+    0 <= i < @leaders.size and guides.allow(@leaders[i].influences, ground, root)
   }
 
   var chosen: Int? = none, tried = 0
   @nearby.search(root.position, i => {
     leader = @leaders[i]
     may_join = ground.straight_way(root, leader.root) is :arrived(_)
-      and leader.blend.influences.all(theirs => {
+      and leader.influences.all(theirs => {
         blend.influences.any(own => own.guide == theirs.guide)
           or guides.is_in_sight(ground, theirs.guide, root)
       })

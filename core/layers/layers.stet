@@ -126,10 +126,7 @@ fn Layers.leader(self, rank: Size, ground: Ground, roots: Roots, guides: Guides)
   root = Site.new(ground.surface, roots.spot(ground.surface, rank))
   var blend = try guides.blend(ground, root)
   @apply(edit blend, rank, root, ground, guides)
-
-  // A small clump in a large one follows the large one's lead.
-  if blend.lead is none { blend.lead = Frozen.of(blend.curve) }
-  Leader { root, blend }
+  Leader.new(root, blend)
 }
 
 pub fn Layers.apply(
@@ -159,7 +156,10 @@ pub fn Layers.apply(
       :clump(clumps) => clumps.apply(edit blend, root, ground, guides)
       :curl(curl, seed) =>
         curl.apply(edit blend.curve, edit blend.windings, random_fraction(seed, rank))
-      :trim(trim, seed) => trim.apply(edit blend.curve, random_fraction(seed, rank))
+      :trim(trim, seed) => {
+        trim.apply(edit blend.curve, random_fraction(seed, rank))
+        blend.windings.truncate(blend.curve.segments.size)
+      }
     }
   }
 }

@@ -2,6 +2,7 @@
 import math { tau }
 import ../curves/coils { Coil }
 import ../curves/curve { Curve }
+import ../curves/ruler { Ruler }
 import ../geometry/vector { Swerve, Vector, level }
 
 // A segment heads along the unit vector `axis`, and its curl adds `sway` to that.
@@ -45,8 +46,8 @@ pub fn drawn_into(curve: Curve) -> List<Winding> {
   // In each turn, a helix bends by a full circle times the sine of its angle to its axis.
   length = curve.length()
   sine = (1.0 - (curve.reach().length() / length).powi(2)).sqrt()
-  coil = Coil.new(curve, [length * tau * sine / bending])
-  if coil.turn_length == 0.0 { return [] }
+  ruler = Ruler.new(curve)
+  coil = Coil.find(ruler, [length * tau * sine / bending]) else return []
 
   var distance = 0.0
   curve.segments.map(segment => {
