@@ -12,6 +12,7 @@ import ./core/guides/guides { Blend, Guides, is_attached }
 import ./core/keeping_out/keeping_out { Keeper }
 import ./core/layers/clumping
 import ./core/layers/curling
+import ./core/layers/hair { Hair }
 import ./core/layers/layers { Layers, after_cuts, seeded, trims_in, turn_lengths }
 import ./core/layers/trimming
 import ./core/lightening { Lightening, is_lighter }
@@ -224,12 +225,12 @@ fn Coat.sprout(self, rank: Size) -> Strand? {
   claim if @unguided_length is not none { result is not none }
 
   root = Site.new(@ground.surface, @roots.spot(@ground.surface, rank))
-  var blend = try @unstyled(root)
-  @layers.apply(edit blend, rank, root, @ground, @guides)
+  var hair = Hair.new(try @unstyled(root))
+  @layers.apply(edit hair, rank, root, @ground, @guides)
   var is_blocked = false
   if @keeper is some(keeper) {
-    match keeper.kept_out(blend.curve, root.spot.triangle, blend.lead?.value) {
-      some(kept) => blend.curve = kept
+    match keeper.kept_out(hair.curve, root.spot.triangle, hair.clump_path?.value) {
+      some(kept) => hair.curve = kept
       none => is_blocked = true
     }
   }
@@ -238,8 +239,8 @@ fn Coat.sprout(self, rank: Size) -> Strand? {
     rank,
     triangle: root.spot.triangle,
     barycentric: root.spot.weights,
-    points: blend.curve.points(),
-    guides: blend.influences,
+    points: hair.curve.points(),
+    guides: hair.influences,
     is_blocked,
   }
 }

@@ -1,10 +1,9 @@
 // Chooses the guides that a root borrows from, and blends them into a curve.
 import vectors { vec3 }
 import ../curves/curve { Curve, Segment }
-import ../curves/ruler { Ruler, even_directions }
+import ../curves/ruler { even_directions }
 import ../geometry/triangle { weighted_sum }
 import ../geometry/vector { Vector }
-import ../layers/windings { Winding }
 import ../partings/ground { Ground }
 import ../problem { Problem, is_in_range }
 import ../surface/walk { Site, no_turn }
@@ -38,14 +37,8 @@ pub type Guides { shapes: List<Shape>, anchors: Anchors, relays: Relays }
 // A guide's part in shaping a strand. `guide` is its position in the caller's list.
 pub data Influence { guide: Int, weight: F64 }
 
-// In a clump, `lead` is the curve that all of its strands follow. `windings` is empty unless the
-// curve is curled. It then has one for each segment.
-pub data Blend {
-  curve: Curve,
-  influences: List<Influence>,
-  lead: Frozen<Ruler>? = none,
-  windings: List<Winding> = [],
-}
+// A strand as its guides shape it, before any layer.
+pub data Blend { curve: Curve, influences: List<Influence> }
 
 // Whether these guides were laid out on this ground.
 pub spec fn Guides.suit(self, ground: Ground) -> Bool { @relays.suit(ground, @anchors.sites) }

@@ -2,11 +2,13 @@
 import ../curves/curve { Curve, is_only_bent }
 import ../geometry/nearby { Nearby }
 import ../geometry/vector { Vector }
-import ../guides/guides { Blend, Guides, Influence }
+import ../guides/guides { Guides, Influence }
 import ../partings/ground { Ground }
 import ../problem { is_fraction }
 import ../surface/walk { Site }
-import ./leading { Lead, Leader }
+import ./hair { Hair }
+import ./leading { Counterpart, Leader }
+import ./windings { Winding }
 
 // A strand that may join none of this many nearest clumps stays loose.
 const max_tried = 6
@@ -38,27 +40,31 @@ pub fn Clumps.new(settings: Clump, take leaders: List<Leader>) -> Clumps {
   Clumps { settings, nearby: Nearby.new(leaders.map(leader => leader.root.position)), leaders }
 }
 
-pub fn Clumps.apply(self, edit blend: Blend, root: Site, ground: Ground, guides: Guides) {
-  claim is_only_bent(old blend.curve, blend.curve)
-  claim if guides.allow(old blend.influences, ground, root) {
-    guides.allow(blend.influences, ground, root)
+pub fn Clumps.apply(self, edit hair: Hair, root: Site, ground: Ground, guides: Guides) {
+  claim is_only_bent(old hair.curve, hair.curve)
+  claim if guides.allow(old hair.influences, ground, root) {
+    guides.allow(hair.influences, ground, root)
   }
 
   if @settings.strength == 0.0 { return }
-  leader = @leaders[@nearest_joinable(blend, root, ground, guides) else return]
-  blend.lead = leader.lead
+  leader = @leaders[@nearest_joinable(hair, root, ground, guides) else return]
+  hair.clump_path = leader.clump_path
   if leader.root.spot == root.spot { return }
 
-  targets = @settings.targets(edit blend, leader, root.normal)
-  follow(edit blend.curve, targets, root.normal)
+  in_step = @settings.in_step(hair, leader)
+  counterparts = leader.counterparts(hair.curve, in_step, root.normal)
+  targets = @settings.targets(hair, in_step, counterparts)
+  follow(edit hair.curve, targets, counterparts, root.normal)
+  hair.windings = in_step
+
   mean_pull = @settings.strength / (@settings.taper + 1.0)
-  blend.influences = mixed(blend.influences, leader.influences, mean_pull)
+  hair.influences = mixed(hair.influences, leader.influences, mean_pull)
 }
 
 // Following a leader borrows from its guides. Near the end of a parting, a leader that's in sight
 // may have a guide that isn't, so each of those is checked too.
-fn Clumps.nearest_joinable(self, blend: Blend, root: Site, ground: Ground, guides: Guides) -> Int? {
-  claim if result is some(i) and guides.allow(blend.influences, ground, root) {
+fn Clumps.nearest_joinable(self, hair: Hair, root: Site, ground: Ground, guides: Guides) -> Int? {
+  claim if result is some(i) and guides.allow(hair.influences, ground, root) {
     0 <= i < @leaders.size and guides.allow(@leaders[i].influences, ground, root)
   }
 
@@ -67,7 +73,7 @@ fn Clumps.nearest_joinable(self, blend: Blend, root: Site, ground: Ground, guide
     leader = @leaders[i]
     may_join = ground.straight_way(root, leader.root) is :arrived(_)
       and leader.influences.all(theirs => {
-        blend.influences.any(own => own.guide == theirs.guide)
+        hair.influences.any(own => own.guide == theirs.guide)
           or guides.is_in_sight(ground, theirs.guide, root)
       })
 
@@ -79,45 +85,49 @@ fn Clumps.nearest_joinable(self, blend: Blend, root: Site, ground: Ground, guide
   chosen
 }
 
-// Where the end of each segment is drawn to. `up` is the surface's normal at the strand's root.
-fn Clump.targets(self, edit blend: Blend, leader: Leader, up: Vector) -> List<Lead> {
-  claim identical(blend.curve, old blend.curve)
-    and identical(blend.influences, old blend.influences)
+// A strand's curl, turned toward being in step with its leader's. Two curls that are out of step
+// would cancel when they're mixed.
+fn Clump.in_step(self, hair: Hair, leader: Leader) -> List<Winding>? {
+  windings = try hair.windings
+  turn = leader.lag(hair.curve, windings) * min(@strength / strength_in_step, 1.0)
+  windings.map(winding => winding.turned(turn.cos(), turn.sin()))
+}
 
-  // Two curls that are out of step would cancel when they're mixed.
-  turn = leader.lag(blend) * min(@strength / strength_in_step, 1.0)
-  turned = blend.windings.map(winding => winding.turned(turn.cos(), turn.sin()))
-  before = replace(edit blend.windings, turned)
-
-  var targets = leader.leads(blend, up)
-  full_length = blend.curve.length()
-  var unbent = blend.curve.root, distance = 0.0, pull = 0.0
-  for i, segment in blend.curve.segments {
+// Where the end of each segment is drawn to. That's part of the way to its counterpart, from where
+// it would be if the strand's curl were `in_step`.
+fn Clump.targets(
+  self,
+  hair: Hair,
+  in_step: List<Winding>?,
+  counterparts: [Counterpart],
+) -> List<Vector> {
+  full_length = hair.curve.length()
+  var unbent = hair.curve.root, distance = 0.0, pull = 0.0
+  List.filled_by(counterparts.size, i => {
+    (segment, counterpart) = (hair.curve.segments[i], counterparts[i].point)
     distance += segment.length
     unbent += segment.direction * segment.length
     along = distance / full_length
     var most = 1.0
-    if blend.windings.get(i) is some(winding) {
-      unbent += (winding.sway - before[i].sway) * segment.length
-      stride = max_stretch * segment.length / (along * winding.side().length())
-      most = pull + stride / (targets[i].point - unbent).length()
+    if hair.windings is some(before) and in_step is some(after) {
+      unbent += (after[i].sway - before[i].sway) * segment.length
+      stride = max_stretch * segment.length / (along * after[i].side().length())
+      most = pull + stride / (counterpart - unbent).length()
     }
 
     pull = min(@strength * along.pow(@taper), most)
-    targets[i].point = unbent.mix(targets[i].point, pull)
-  }
-
-  targets
+    unbent.mix(counterpart, pull)
+  })
 }
 
-// Bends a curve toward its targets.
-fn follow(edit curve: Curve, targets: [Lead], up: Vector) {
+// Bends a curve toward its targets. `up` is the surface's normal at its root.
+fn follow(edit curve: Curve, targets: [Vector], counterparts: [Counterpart], up: Vector) {
   claim is_only_bent(old curve, curve)
 
   start = curve.root
   var last_target = start, reached = start, own_dip = 0.0
   for i, edit segment in curve.segments {
-    target = targets[i].point
+    target = targets[i]
     own_dip -= segment.rise(up)
 
     // A segment can't stretch or shrink to end on its target. Only the sideways part of the miss is
@@ -129,7 +139,7 @@ fn follow(edit curve: Curve, targets: [Lead], up: Vector) {
 
     // A target can be in the skin just because that curves away to the leader's root. So whether
     // the leader is headed down is judged by its own level.
-    dip = max(own_dip, targets[i].dip)
+    dip = max(own_dip, counterparts[i].dip)
     depth = if dip > 0.0 and (start - target).dot(up) > 0.0 { max_sinking * dip } else { 0.0 }
     segment.rise_at_least(min((start - reached).dot(up) - depth, 0.0), up)
     reached += segment.direction * segment.length

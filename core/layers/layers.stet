@@ -2,24 +2,25 @@
 import parallel
 import random
 import splitmix
-import ../guides/guides { Blend, Guides }
+import ../guides/guides { Guides }
 import ../partings/ground { Ground }
 import ../problem { Problem }
 import ../roots/roots { Roots }
 import ../surface/walk { Site }
 import ./clumping { Clump, Clumps }
 import ./curling { Curl }
+import ./hair { Hair }
 import ./leading { Leader }
 import ./trimming { Trim }
 import ./windings { drawn_into }
 
 pub type Layer = clump(Clump) | curl(Curl) | trim(Trim)
 
-// A layer that's ready to apply. The numbers are seeds.
-type Stage = clump(Clumps) | curl(Curl, u64) | trim(Trim, u64)
+// One thing that's done to each strand. Most are layers that are ready to apply, and the numbers
+// are their seeds.
+type Stage = find_drawn_curl | clump(Clumps) | curl(Curl, u64) | trim(Trim, u64)
 
-// `has_clump` is of all the groom's layers, even while leaders are grown through the first few.
-pub type Layers { stages: List<Stage>, has_clump: Bool }
+pub type Layers { stages: List<Stage> }
 
 // A trim, and the seed from which it draws each strand's luck.
 pub spec data Cut { trim: Trim, seed: u64 }
@@ -85,7 +86,12 @@ pub fn Layers.new(
   // Each kind draws its own seeds, so that adding a curl doesn't change how a trim falls.
   var state = u64.wrap(seed)
   var curl_seeds = splitmix.next(edit state), trim_seeds = splitmix.next(edit state)
-  var ready = Layers { stages: [], has_clump: layers.any(layer => layer is :clump(_)) }
+
+  // Only clumps need to know of a curl that was drawn into the guides. It's looked for first, since
+  // a trim could leave too little to find it by.
+  var ready = Layers { stages: [] }
+  if layers.any(layer => layer is :clump(_)) { ready.stages.push(:find_drawn_curl) }
+
   for i, layer in layers {
     invariant identical(ready.cuts(), seeded(trims_in(layers[..i]), seed))
     invariant trim_seeds == trim_state(seed, trims_in(layers[..i]).size)
@@ -124,42 +130,29 @@ fn Layers.leader(self, rank: Size, ground: Ground, roots: Roots, guides: Guides)
   proved require guides.suit(ground)
 
   root = Site.new(ground.surface, roots.spot(ground.surface, rank))
-  var blend = try guides.blend(ground, root)
-  @apply(edit blend, rank, root, ground, guides)
-  Leader.new(root, blend)
+  var hair = Hair.new(try guides.blend(ground, root))
+  @apply(edit hair, rank, root, ground, guides)
+  Leader.new(root, hair)
 }
 
-pub fn Layers.apply(
-  self,
-  edit blend: Blend,
-  rank: Size,
-  root: Site,
-  ground: Ground,
-  guides: Guides,
-) {
-  claim identical(blend.curve.root, old blend.curve.root)
-  claim identical(blend.curve.lengths(), after_cuts((old blend.curve).lengths(), @cuts(), rank))
-  claim if guides.allow(old blend.influences, ground, root) {
-    guides.allow(blend.influences, ground, root)
+pub fn Layers.apply(self, edit hair: Hair, rank: Size, root: Site, ground: Ground, guides: Guides) {
+  claim identical(hair.curve.root, old hair.curve.root)
+  claim identical(hair.curve.lengths(), after_cuts((old hair.curve).lengths(), @cuts(), rank))
+  claim if guides.allow(old hair.influences, ground, root) {
+    guides.allow(hair.influences, ground, root)
   }
-
-  // Only a clump needs this, but a trim could leave too little of the curl to find it by.
-  if @has_clump { blend.windings = drawn_into(blend.curve) }
 
   for i, stage in @stages {
     invariant identical(
-      blend.curve.lengths(),
-      after_cuts((old blend.curve).lengths(), cuts_in(@stages[..i]), rank),
+      hair.curve.lengths(),
+      after_cuts((old hair.curve).lengths(), cuts_in(@stages[..i]), rank),
     )
 
     match stage {
-      :clump(clumps) => clumps.apply(edit blend, root, ground, guides)
-      :curl(curl, seed) =>
-        curl.apply(edit blend.curve, edit blend.windings, random_fraction(seed, rank))
-      :trim(trim, seed) => {
-        trim.apply(edit blend.curve, random_fraction(seed, rank))
-        blend.windings.truncate(blend.curve.segments.size)
-      }
+      :find_drawn_curl => hair.windings = drawn_into(hair.curve)
+      :clump(clumps) => clumps.apply(edit hair, root, ground, guides)
+      :curl(curl, seed) => curl.apply(edit hair, random_fraction(seed, rank))
+      :trim(trim, seed) => trim.apply(edit hair, random_fraction(seed, rank))
     }
   }
 }

@@ -1,6 +1,7 @@
 // Cuts the tip off a curve.
 import ../curves/curve { Curve }
 import ../problem { is_fraction }
+import ./hair { Hair }
 
 // Each strand is cut to `max_length`, and then loses a random share of up to `ragged` of what's
 // left.
@@ -23,7 +24,12 @@ spec fn cut_from(lengths: [F64], i: Int, left: F64, slack: F64) -> [F64] {
 }
 
 // `luck` is at least 0 and less than 1.
-internal fn Trim.apply(self, edit curve: Curve, luck: F64) {
+internal fn Trim.apply(self, edit hair: Hair, luck: F64) {
+  @cut(edit hair.curve, luck)
+  if edit hair.windings is some(windings) { windings.truncate(hair.curve.segments.size) }
+}
+
+fn Trim.cut(self, edit curve: Curve, luck: F64) {
   claim identical(curve.root, old curve.root)
   claim identical(curve.lengths(), @leaves((old curve).lengths(), luck))
 

@@ -1,4 +1,4 @@
-// How a strand's segments wind around the axis of its curl.
+// How a strand's segments wind around the axis of its curl. The layers keep a curl in this form.
 import math { tau }
 import ../curves/coils { Coil }
 import ../curves/curve { Curve }
@@ -33,21 +33,21 @@ pub fn unwound(curve: Curve) -> List<Winding> {
   curve.segments.map(segment => Winding { axis: segment.direction })
 }
 
-// The windings of a curl that was drawn into the guides. It's empty unless the curve's bends add up
-// to over a full circle.
-pub fn drawn_into(curve: Curve) -> List<Winding> {
+// The windings of a curl that was drawn into the guides. There's none unless the curve's bends add
+// up to over a full circle.
+pub fn drawn_into(curve: Curve) -> List<Winding>? {
   var bending = 0.0
   for i in 1..curve.segments.size {
     bending += (curve.segments[i].direction - curve.segments[i - 1].direction).length()
   }
 
-  if bending <= tau { return [] }
+  if bending <= tau { return none }
 
   // In each turn, a helix bends by a full circle times the sine of its angle to its axis.
   length = curve.length()
   sine = (1.0 - (curve.reach().length() / length).powi(2)).sqrt()
   ruler = Ruler.new(curve)
-  coil = Coil.find(ruler, [length * tau * sine / bending]) else return []
+  coil = try Coil.find(ruler, [length * tau * sine / bending])
 
   var distance = 0.0
   curve.segments.map(segment => {
