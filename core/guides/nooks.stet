@@ -1,6 +1,7 @@
 // Feels a way out of a nook, such as a spike on a jagged rim, from one triangle to the next.
 import ../geometry/triangle { on_edge }
-import ../partings/ground { Ground, a_leg_is_a_detour, detours_join, staying_is_a_detour }
+import ../partings/ground { Ground }
+import ../partings/routes { a_leg_is_a_detour, detours_join, has_detour, staying_is_a_detour }
 import ../surface/surface { Edge, Spot }
 import ../surface/walk { Site, Way, no_turn }
 
@@ -12,13 +13,13 @@ pub data Lookout { site: Site, way: Way }
 
 // Returns the root, and then a place on the edge of each triangle around it, by fewest steps.
 pub fn lookouts(ground: Ground, root: Site) -> List<Lookout> {
-  claim every lookout in result { ground.has_detour(lookout.site, root) }
+  claim every lookout in result { has_detour(ground, lookout.site, root) }
 
   proof staying_is_a_detour(ground, root)
   var found: List<Lookout> = [Lookout { site: root, way: Way { length: 0.0, turn: no_turn } }]
   var done = 0
   while done < found.size < max_lookouts {
-    invariant every lookout in found { ground.has_detour(lookout.site, root) }
+    invariant every lookout in found { has_detour(ground, lookout.site, root) }
 
     last = found[done]
     done += 1

@@ -6,8 +6,11 @@
 import parallel
 import ../geometry/nearby { Nearby }
 import ../geometry/triangle { corner_weights }
-import ../partings/ground {
-  Crossing, Ground, a_leg_extends_a_detour, a_leg_is_a_detour, detours_join,
+import ../partings/across { is_across }
+import ../partings/crossing { Crossing }
+import ../partings/ground { Ground }
+import ../partings/routes {
+  a_leg_extends_a_detour, a_leg_is_a_detour, detours_join, has_detour, is_leg,
 }
 import ../roots/density { Patch }
 import ../roots/roots { Roots }
@@ -41,12 +44,12 @@ pub spec fn Relays.suit(self, ground: Ground, guide_sites: [Site]) -> Bool {
 
 // Whether a source has come to `site` by ways that meet no parting.
 spec fn has_come_to(source: Source, site: Site, ground: Ground, guide_sites: [Site]) -> Bool {
-  0 <= source.guide < guide_sites.size and ground.has_detour(guide_sites[source.guide], site)
+  0 <= source.guide < guide_sites.size and has_detour(ground, guide_sites[source.guide], site)
 }
 
 spec fn are_legs(links: [Link], site: Site, ground: Ground, sites: [Site]) -> Bool {
   every link in links {
-    0 <= link.relay < sites.size and ground.is_leg(site, sites[link.relay])
+    0 <= link.relay < sites.size and is_leg(ground, site, sites[link.relay])
   }
 }
 
@@ -180,7 +183,7 @@ fn Relays.spread(edit self, ground: Ground, guide_sites: [Site]) {
 // These ways can take each link that a detour can, and can also hop over partings.
 fn Relays.shortest_ways(self, ground: Ground, links: [List<Link>]) -> Shortest {
   var shortest = Shortest.new(@sites.size)
-  if not ground.has_avoidable_parting() { return shortest }
+  if not ground.partings.is_any_avoidable() { return shortest }
 
   hops = parallel.filled_by(@sites.size, relay => @hops(ground, @sites[relay], links[relay]))
   for relay, known in @known {
@@ -241,7 +244,10 @@ fn accept(
   }
 
   if not found.wants(source) { return false }
-  if ground.is_across(site, guide_sites[source.guide], source.way.length, shortest) { return false }
+  if is_across(ground, site, guide_sites[source.guide], source.way.length, shortest) {
+    return false
+  }
+
   found.add(source)
   true
 }

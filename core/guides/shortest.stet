@@ -1,6 +1,6 @@
 // Finds which partings are crossed by the shortest way from a guide to a relay, if partings are
 // ignored. The way goes from relay to relay, and is only looked for when it's needed.
-import ../partings/ground { Crossing }
+import ../partings/crossing { Crossing }
 
 // A way that ends at a relay.
 pub data Trail { relay: Int, length: F64, crossings: List<Crossing> = [] }

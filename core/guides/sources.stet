@@ -1,5 +1,6 @@
 // The few guides that are nearest to a place, and how much each of them counts there.
 import ../partings/ground { Ground }
+import ../partings/rule { may_borrow }
 import ../surface/walk { Site, Way }
 
 // A root blends at most this many guides.
@@ -20,7 +21,7 @@ pub spec fn Sources.suit(self, ground: Ground, site: Site, guide_sites: [Site]) 
 }
 
 pub spec fn is_allowed(guide: Int, ground: Ground, site: Site, guide_sites: [Site]) -> Bool {
-  0 <= guide < guide_sites.size and ground.may_borrow(site, guide_sites[guide])
+  0 <= guide < guide_sites.size and may_borrow(ground, site, guide_sites[guide])
 }
 
 pub fn Sources.new() -> Sources { Sources { items: [] } }

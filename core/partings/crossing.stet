@@ -7,6 +7,11 @@ import ../surface/walk { Step }
 // than rounding can add up to, so no way slips through a joint in a parting.
 const margin = 1e-12
 
+// Where a way crosses a parting. It's at the fraction `along` of one of the parting's steps.
+pub data Crossing { parting: Int, step: Int, along: F64, direction: Int }
+
+pub fn Crossing.reversed(self) -> Crossing { Crossing { ..self, direction: -@direction } }
+
 // Returns 1 if `cut` crosses `step` from its right to its left, -1 if it crosses the other way, and
 // 0 if it doesn't cross.
 pub fn direction_across(step: Step, cut: Step) -> Int {

@@ -50,9 +50,9 @@ pub fn Enclosures.new(surface: Surface, traces: [Trace]) -> Enclosures {
   Enclosures { regions, partings }
 }
 
-// Whether a way between two places in the region of `site` may cross a parting, at the fraction
-// `along` of one of its steps. It may where that only takes it from one region to another.
-pub fn Enclosures.excuse(self, site: Site, parting: Int, step: Int, along: F64) -> Bool {
+// Whether a parting only closes off a region, at the fraction `along` of one of its steps. A way
+// between two places in the region of `site` may cross it there, since it has to come back.
+pub fn Enclosures.closes_off(self, site: Site, parting: Int, step: Int, along: F64) -> Bool {
   own = @partings[parting]
   distance = own.distances[step] + (own.distances[step + 1] - own.distances[step]) * along
   stretch = own.stretches.last_where(each => each.start <= distance) else return false

@@ -1,16 +1,13 @@
 import vectors { vec3 }
 import ../../demo/shapes { ball, sheet }
-import ../../tests/support/meshes { square, with_hole }
+import ../../tests/support/meshes { parted_ground, square, with_hole }
 import ../../tests/support/places { Tick, is_near, line, on_square, turn }
-import ../surface/surface { Mesh }
 
 fn way(ground: Ground, from: Vector, to: Vector) -> Outcome {
   [start, goal] = [from, to].map(at => Site.new(ground.surface, ground.surface.nearest_spot(at)))
     else panic("there are two")
   ground.straight_way(start, goal)
 }
-
-fn parted(mesh: Mesh, parting: List<Vector>) -> Ground { Ground.new(Surface.new(mesh), [parting]) }
 
 // Twice the signed area of a triangle, worked out exactly.
 fn side(a: (Int, Int), b: (Int, Int), c: (Int, Int)) -> Int {
@@ -27,7 +24,7 @@ test "on flat ground, a way is stopped just when the two lines cross" (
 ) {
   if c == d { return }
   ends = [c, d].map(((x, y)) => vec3(F64(x), F64(y), 0.0) / 24.0)
-  ground = parted(square(each(1, 6)), ends)
+  ground = parted_ground(square(each(1, 6)), ends)
   outcome = way(ground, on_square(a.0, a.1), on_square(b.0, b.1))
   (from, to): ((Int, Int), (Int, Int)) = ((a.0, a.1), (b.0, b.1))
   (first, last): ((Int, Int), (Int, Int)) = ((c.0, c.1), (d.0, d.1))
@@ -39,7 +36,7 @@ test "on flat ground, a way is stopped just when the two lines cross" (
 
 test "no way slips through a joint in a parting" {
   joint = vec3(each(0.5, 0.375, 0.3), 0.5, 0.0)
-  ground = parted(square(4), [vec3(0.5, 0.0, 0.0), joint, vec3(0.5, 1.0, 0.0)])
+  ground = parted_ground(square(4), [vec3(0.5, 0.0, 0.0), joint, vec3(0.5, 1.0, 0.0)])
   offset = vec3(0.25, each(0.0, 0.125, 0.25, -0.25), 0.0)
   expect way(ground, joint - offset, joint + offset) == :stopped
 }
@@ -48,7 +45,7 @@ test "a parting of a few points wraps around a ball" {
   height = each(0.8, 1.0, 1.3)
   ring =
     List.filled_by(4, i => vec3(turn(F64(i) / 3.0).cos(), turn(F64(i) / 3.0).sin(), 0.0) * height)
-  ground = parted(ball(each(12, 13)), ring)
+  ground = parted_ground(ball(each(12, 13)), ring)
   angle = turn(F64(each(0..9)) / 9.0)
   (north, south) = (vec3(angle.cos(), angle.sin(), 0.2), vec3(angle.cos(), angle.sin(), -0.2))
   expect way(ground, north, south) == :stopped
@@ -57,14 +54,14 @@ test "a parting of a few points wraps around a ball" {
 
 test "a parting that's drawn over a valley reaches its floor" {
   valley = sheet(8, 8, (x, y) => vec3(x, y, 3.0 * (x - 0.5).abs()))
-  ground = parted(valley, [vec3(0.0, 0.45, 1.5), vec3(1.0, 0.45, 1.5)])
+  ground = parted_ground(valley, [vec3(0.0, 0.45, 1.5), vec3(1.0, 0.45, 1.5)])
   x = each(0.1, 0.49, 0.5, 0.8)
   expect way(ground, vec3(x, 0.1, 3.0 * (x - 0.5).abs()), vec3(0.5, 0.9, 0.0)) == :stopped
 }
 
 test "a parting carries on beyond a hole" {
   mesh = with_hole(square(8), p => 0.25 < p.x < 0.75 and 0.25 < p.y < 0.75)
-  ground = parted(mesh, [vec3(0.5, 0.0, 0.0), vec3(0.5, 1.0, 0.0)])
+  ground = parted_ground(mesh, [vec3(0.5, 0.0, 0.0), vec3(0.5, 1.0, 0.0)])
   y = each(0.01, 0.2499999, 0.7500001, 0.99)
   expect way(ground, vec3(0.1, y, 0.0), vec3(0.9, y, 0.0)) == :stopped
 }
@@ -72,35 +69,35 @@ test "a parting carries on beyond a hole" {
 test "a parting that isn't a line is refused" {
   start = Vector.zero()
   bad: List<Vector> = each([], [start], [start, start], [start, start + vec3(F64.nan(), 0.0, 0.0)])
-  expect parted(square(1), bad) fails :bad_parting(0)
+  expect parted_ground(square(1), bad) fails :bad_parting(0)
 }
 
 test "what overhangs the surface doesn't part its border" {
-  ground = parted(square(each(1, 4)), [vec3(-1.0, -0.25, 0.0), vec3(2.0, 1.25, 0.0)])
+  ground = parted_ground(square(each(1, 4)), [vec3(-1.0, -0.25, 0.0), vec3(2.0, 1.25, 0.0)])
   expect way(ground, vec3(0.5, 0.1, 0.0), vec3(0.0, 0.125, 0.0)) is :arrived(_)
   expect way(ground, vec3(0.0, 0.24, 0.0), vec3(0.0, 0.26, 0.0)) == :stopped
 }
 
 test "a parting that only grazes the border doesn't run along it" {
-  ground = parted(square(1), [vec3(-0.5, 0.0, 0.0), vec3(0.0, 0.5, 0.0)])
+  ground = parted_ground(square(1), [vec3(-0.5, 0.0, 0.0), vec3(0.0, 0.5, 0.0)])
   expect way(ground, vec3(0.0, 0.0, 0.0), vec3(0.0, 0.4, 0.0)) is :arrived(_)
 }
 
 test "a parting that leaves at a shallow angle stops at the border" {
-  ground = parted(square(6), [vec3(1.0, -22.0, 0.0) / 24.0, vec3(0.0, 25.0, 0.0) / 24.0])
+  ground = parted_ground(square(6), [vec3(1.0, -22.0, 0.0) / 24.0, vec3(0.0, 25.0, 0.0) / 24.0])
   expect way(ground, vec3(0.0, 0.0, 0.0), vec3(0.0, 1.0, 0.0)) is :arrived(_)
 }
 
 test "a parting isn't lost on a bridge between two holes whose rims line up" {
   mesh = with_hole(square(10), p => 0.3 < p.y < 0.7 and (0.1 < p.x < 0.6 or 0.7 < p.x < 0.9))
   y = each(0.301, 0.31, 0.35)
-  ground = parted(mesh, [vec3(0.2, y, 0.0), vec3(0.8, y, each(0.0, 0.001))])
+  ground = parted_ground(mesh, [vec3(0.2, y, 0.0), vec3(0.8, y, each(0.0, 0.001))])
   expect way(ground, vec3(0.65, 0.1, 0.0), vec3(0.65, 0.9, 0.0)) == :stopped
 }
 
 test "a parting isn't lost where it cuts the corner between two holes" {
   mesh = with_hole(square(4), p => is_near(p, vec3(0.375, 0.375, 0.0), 0.1) or min(p.x, p.y) > 0.5)
-  ground = parted(mesh, [vec3(0.48, 0.35, 0.0), vec3(0.52, 0.6, 0.0)])
+  ground = parted_ground(mesh, [vec3(0.48, 0.35, 0.0), vec3(0.52, 0.6, 0.0)])
   expect way(ground, vec3(0.501, 0.499, 0.0), vec3(0.7, 0.49, 0.0)) == :stopped
 }
 
@@ -112,7 +109,7 @@ test "among holes, a parting is laid wherever it's drawn over ground" (
   if c == d { return }
   [from, to] = [c, d].map(((x, y)) => vec3(F64(x) + 0.113, F64(y) + 0.271, 0.0) / 24.0)
     else panic("there are two")
-  ground = parted(with_hole(square(5), point => not is_ground(point, is_hole)), [from, to])
+  ground = parted_ground(with_hole(square(5), point => not is_ground(point, is_hole)), [from, to])
   for i in 0..=100 {
     at = from.mix(to, F64(i) / 100.0)
     if not is_ground(at, is_hole) { continue }
@@ -130,7 +127,7 @@ fn is_ground(point: Vector, is_hole: [Bool; 16]) -> Bool {
 test "a parting is laid as exactly however far it overhangs" {
   (through, along) = (vec3(0.3, 0.8, 0.0), vec3(-1.0, 0.4153846, 0.0) * each(1.5, 1e3, 1e6))
   mesh = with_hole(square(5), p => 0.2 < p.x < 0.4 and 0.6 < p.y < 0.8)
-  ground = parted(mesh, [through - along, through + along * 0.7])
+  ground = parted_ground(mesh, [through - along, through + along * 0.7])
   for x in [0.0, 0.1, 0.2999, 0.4, 0.7, 1.0] {
     at = through + along * ((x - through.x) / along.x)
     expect ground.is_on_parting(Site.new(ground.surface, ground.surface.nearest_spot(at)))
@@ -140,61 +137,14 @@ test "a parting is laid as exactly however far it overhangs" {
 test "a parting that leaves a mesh far from the origin is laid" {
   far = vec3(each(1e9, 1e12, 1e13), -1e9, 0.0)
   mesh = sheet(3, 3, (x, y) => far + vec3(x, y, 0.0))
-  ground = parted(mesh, [far + vec3(-0.3, 0.2, 0.0), far + vec3(1.7, 0.9, 0.0)])
+  ground = parted_ground(mesh, [far + vec3(-0.3, 0.2, 0.0), far + vec3(1.7, 0.9, 0.0)])
   expect way(ground, far + vec3(0.5, 0.1, 0.0), far + vec3(0.5, 0.9, 0.0)) == :stopped
-}
-
-fn site_at(ground: Ground, x: F64, y: F64) -> Site {
-  Site.new(ground.surface, ground.surface.nearest_spot(vec3(x, y, 0.0)))
-}
-
-fn no_way() -> List<Crossing> { panic("the straight way decides") }
-
-fn pond() -> Mesh {
-  with_hole(square(5), p => 0.4 < p.x < 0.6 and 0.4 < p.y < 0.6)
-}
-
-test "crossings on the two sides of a hole are added up as those of one way" {
-  // This goes up on the left of the hole, and comes down on its right.
-  arch = line([(0.3, 0.3), (0.3, 0.9), (0.7, 0.9), (0.7, 0.3)])
-  ground = parted(pond(), arch)
-  (left, right) = (site_at(ground, 0.1, 0.5), site_at(ground, 0.9, 0.52))
-  under_arch = site_at(ground, 0.65, 0.51)
-  expect not ground.is_across(left, right, 2.0, no_way)
-    and not ground.is_across(right, left, 2.0, no_way)
-  expect ground.is_across(left, under_arch, 2.0, no_way)
-    and ground.is_across(under_arch, left, 2.0, no_way)
-}
-
-test "a way that arrives is judged to its end, even over a hole" {
-  ground = parted(pond(), [vec3(0.3, 0.0, 0.0), vec3(0.3, 0.9, 0.0)])
-  y = each(0.1, 0.5)
-  (left, right) = (site_at(ground, 0.05, y), site_at(ground, 0.9, y + 0.02))
-  expect ground.is_across(left, right, 2.0, no_way) and ground.is_across(right, left, 2.0, no_way)
-}
-
-test "a way that never arrives has no say, and the shortest way decides" {
-  // The way ends on top of a closed island, which has no rim to land on.
-  var mesh = with_hole(square(5), p => p.x > 0.4)
-  first = mesh.vertices.size
-  island = ball(4)
-  mesh.vertices.extend(island.vertices.map(at => at * 0.1 + vec3(0.9, 0.5, -0.1)))
-  mesh.triangles.extend(island.triangles.map(([a, b, c]) => [first + a, first + b, first + c]))
-  ground = parted(mesh, [vec3(0.3, 0.0, 0.0), vec3(0.3, 0.9, 0.0)])
-  (left, right) = (site_at(ground, 0.05, 0.5), site_at(ground, 0.9, 0.5))
-  expect ground.survey(left, right, F64.infinity(), :leap) is none
-  over = Crossing { parting: 0, step: 0, along: 0.5, direction: 1 }
-  for (start, goal) in [(left, right), (right, left)] {
-    expect ground.is_across(start, goal, 2.0, () => [over])
-    expect not ground.is_across(start, goal, 2.0, () => [])
-    expect not ground.is_across(start, goal, 2.0, () => [over, over.reversed()])
-  }
 }
 
 test "a parting keeps its direction on both sides of a crack" {
   valley = sheet(9, 8, (x, y) => vec3(x, y, 3.0 * (x - 0.5).abs()))
   cracked = with_hole(valley, p => (p.x - 0.5).abs() < 0.05)
-  ground = parted(cracked, [vec3(0.0, 0.45, 1.5), vec3(1.0, 0.45, 1.5)])
-  expect ground.lines.any(laid => laid.from.x > 0.5 and laid.to.x > laid.from.x + 0.01)
-  expect ground.lines.all(laid => laid.to.x >= laid.from.x - 1e-9)
+  ground = parted_ground(cracked, [vec3(0.0, 0.45, 1.5), vec3(1.0, 0.45, 1.5)])
+  expect ground.partings.lines.any(laid => laid.from.x > 0.5 and laid.to.x > laid.from.x + 0.01)
+  expect ground.partings.lines.all(laid => laid.to.x >= laid.from.x - 1e-9)
 }

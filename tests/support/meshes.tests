@@ -1,7 +1,8 @@
 // Meshes to grow on, and to use as obstacles.
 import vectors { vec3 }
 import ../../core/geometry/vector { Place, Vector, place_of }
-import ../../core/surface/surface { Mesh }
+import ../../core/partings/ground { Ground }
+import ../../core/surface/surface { Mesh, Surface }
 import ../../demo/shapes { ball, sheet }
 import ./places { turn }
 
@@ -168,4 +169,9 @@ pub fn Land.mesh(self) -> Mesh {
     :ring => doughnut(6)
     :blocky => body(1.0, 0)
   }
+}
+
+// A mesh with one parting laid on it.
+pub fn parted_ground(mesh: Mesh, parting: List<Vector>) -> Ground {
+  Ground.new(Surface.new(mesh), [parting])
 }
