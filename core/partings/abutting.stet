@@ -2,7 +2,7 @@
 import ../geometry/vector { Vector }
 import ../surface/surface { Surface }
 import ../surface/walk { Site, Step, max_bend, walk }
-import ./line { Line }
+import ./line { LaidStep, Line }
 import ./network { Network }
 import ./tracing { Trace, parting_width }
 
@@ -11,16 +11,15 @@ pub fn abutted(surface: Surface, take traces: List<Trace>) -> List<Trace> {
   if traces.size < 2 { return traces }
   network = Network.new(traces)
   for parting, edit trace in traces {
-    if not trace.has_loose_end or trace.lines.is_empty() { continue }
-    (first, last) = (trace.lines[0], trace.lines[trace.lines.size - 1])
+    if not trace.has_loose_end or trace.laid.is_empty() { continue }
+    (first, last) = (trace.laid[0].line, trace.laid[trace.laid.size - 1].line)
     before = way_on(surface, network, parting, first, first.from)
       .reversed()
       .map(step => Step { ..step, from: step.to, to: step.from })
     after = way_on(surface, network, parting, last, last.to)
-    trace.lines = before.map(step => Line.of(surface, step, first.lift))
-      + trace.lines
-      + after.map(step => Line.of(surface, step, last.lift))
-    trace.steps = before + trace.steps + after
+    trace.laid = before.map(step => LaidStep.new(surface, step, first.lift))
+      + trace.laid
+      + after.map(step => LaidStep.new(surface, step, last.lift))
   }
 
   traces

@@ -17,11 +17,12 @@ const door = 0.4142135
 pub fn divides(surface: Surface, parting: Trace) -> Bool {
   if parting.has_loose_end { return false }
 
-  cuts = parting.steps.group_by(step => step.triangle)
+  steps = parting.steps()
+  cuts = steps.group_by(step => step.triangle)
 
   // Each hub's side is the sum of the crossings on the way there, and all ways have to agree.
   var sides = List<Int?>.filled(surface.triangles.size, none), ahead = List<(Int, Int)>()
-  for first in parting.steps {
+  for first in steps {
     if sides[first.triangle] is not none { continue }
     sides[first.triangle] = 0
     ahead.push((first.triangle, 0))

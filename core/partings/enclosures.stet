@@ -43,10 +43,10 @@ pub type Enclosures { regions: Regions, partings: List<Parting> }
 type Surveyor { surface: read Surface, regions: read Regions, network: Network, width: F64 }
 
 pub fn Enclosures.new(surface: Surface, traces: [Trace]) -> Enclosures {
-  regions = Regions.new(surface, traces.flat_map(trace => trace.steps))
+  regions = Regions.new(surface, traces.flat_map(trace => trace.steps()))
   width = parting_width(surface)
   surveyor = Surveyor { surface, regions, network: Network.new(traces), width }
-  partings = List.filled_by(traces.size, i => surveyor.parting(i, traces[i].lines))
+  partings = List.filled_by(traces.size, i => surveyor.parting(i, traces[i].lines()))
   Enclosures { regions, partings }
 }
 

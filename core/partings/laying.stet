@@ -29,14 +29,14 @@ pub spec fn Partings.cut_nothing(self) -> Bool { @cuts.all(in_triangle => in_tri
 
 pub fn Partings.new(surface: Surface, partings: [List<Vector>]) -> Partings {
   drawn = traced(surface, partings)
-  lines = drawn.flat_map(laid => laid.lines)
+  lines = drawn.flat_map(trace => trace.lines())
   traces = abutted(surface, drawn)
   var cuts = List.filled(surface.triangles.size, List<Cut>())
-  for parting, laid in traces {
-    for index, step in laid.steps { cuts[step.triangle].push(Cut { parting, index, step }) }
+  for parting, trace in traces {
+    for index, step in trace.steps() { cuts[step.triangle].push(Cut { parting, index, step }) }
   }
 
-  is_dividing = parallel.map(traces, laid => divides(surface, laid))
+  is_dividing = parallel.map(traces, trace => divides(surface, trace))
   may_enclose = traces.size > 1 and is_dividing.has(false)
   enclosures = if may_enclose { some(Enclosures.new(surface, traces)) } else { none }
   Partings { cuts, lines, is_dividing, enclosures }

@@ -11,17 +11,21 @@ const max_leeway = 0.125
 // `lift` is the most that its span of the parting was moved, to lay it on the surface.
 pub data Line { from: Vector, to: Vector, lift: F64 }
 
-pub fn Line.of(surface: Surface, step: Step, lift: F64) -> Line {
+// A step of a parting, both within its triangle and in space.
+pub data LaidStep { step: Step, line: Line }
+
+pub fn LaidStep.new(surface: Surface, step: Step, lift: F64) -> LaidStep {
   corners = surface.corners(step.triangle)
-  Line { from: weighted_sum(corners, step.from), to: weighted_sum(corners, step.to), lift }
+  (from, to) = (weighted_sum(corners, step.from), weighted_sum(corners, step.to))
+  LaidStep { step, line: Line { from, to, lift } }
 }
 
 // The steps that were laid between two drawn points.
-pub fn span(surface: Surface, steps: [Step], from: Vector, to: Vector) -> List<Line> {
+pub fn span(surface: Surface, steps: [Step], from: Vector, to: Vector) -> List<LaidStep> {
   drawn = Line { from, to, lift: 0.0 }
-  laid = steps.map(step => Line.of(surface, step, 0.0))
-  lift = laid.map(line => max(drawn.distance(line.from), drawn.distance(line.to))).max() else 0.0
-  laid.map(line => Line { ..line, lift })
+  lines = steps.map(step => LaidStep.new(surface, step, 0.0).line)
+  lift = lines.map(line => max(drawn.distance(line.from), drawn.distance(line.to))).max() else 0.0
+  steps.map(step => LaidStep.new(surface, step, lift))
 }
 
 pub fn Line.length(self) -> F64 { (@to - @from).length() }

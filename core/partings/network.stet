@@ -15,7 +15,7 @@ pub type Network { members: List<Member>, tree: bvh.Tree }
 pub fn Network.new(traces: [Trace]) -> Network {
   var members = List<Member>()
   for parting, trace in traces {
-    for step, line in trace.lines { members.push(Member { parting, step, line }) }
+    for step, line in trace.lines() { members.push(Member { parting, step, line }) }
   }
 
   boxes = members.map(member => Bounds.from_points([member.line.from, member.line.to]))

@@ -7,7 +7,7 @@ import ./tracing { traced }
 // The region of each point.
 fn regions_of(mesh: Mesh, partings: [List<Vector>], points: [Vector]) -> List<Size?> {
   skin = Surface.new(mesh)
-  regions = Regions.new(skin, traced(skin, partings).flat_map(trace => trace.steps))
+  regions = Regions.new(skin, traced(skin, partings).flat_map(trace => trace.steps()))
   points.map(point => regions.at(skin.nearest_spot(point)))
 }
 

@@ -4,7 +4,7 @@ import ../geometry/vector { Vector }
 import ../surface/surface { Edge, Spot, Surface }
 import ../surface/walk { Site, Step, max_bend, walk }
 import ./joining { joined }
-import ./line { Line, span }
+import ./line { LaidStep, Line, span }
 
 // Where a parting runs off the surface, the place is found to this fraction of the surface's size.
 const precision = 1e-6
@@ -25,16 +25,16 @@ type Pin { drawn: Vector, site: Site, is_on_border: Bool, overhangs: Bool }
 
 // A parting as it's laid. Its steps run in the direction in which it was drawn. An end is loose if
 // it's neither on a border nor joined to the other end.
-pub data Trace {
-  steps: List<Step>,
-  // The same steps, in space.
-  lines: List<Line>,
-  has_loose_end: Bool,
-}
+pub data Trace { laid: List<LaidStep>, has_loose_end: Bool }
+
+pub fn Trace.steps(self) -> List<Step> { @laid.map(each => each.step) }
+
+pub fn Trace.lines(self) -> List<Line> { @laid.map(each => each.line) }
 
 type Tracer {
   surface: read Surface,
   border_vertices: List<Bool>,
+  // Those of the span that's being traced.
   steps: List<Step> = [],
   has_loose_end: Bool = false,
 }
@@ -49,14 +49,14 @@ pub fn traced(surface: Surface, partings: [List<Vector>]) -> List<Trace> {
   for points in joined(partings) {
     ends = [points[0], points[points.size - 1]]
     tracer.has_loose_end = ends[0] != ends[1] and ends.any(end => not tracer.pin(end).is_on_border)
-    var lines = List<Line>()
+    var laid = List<LaidStep>()
     for k in 1..points.size {
       tracer.trace_line(points[k - 1], points[k])
-      lines += span(surface, tracer.steps[lines.size..], points[k - 1], points[k])
+      laid += span(surface, tracer.steps, points[k - 1], points[k])
+      tracer.steps.clear()
     }
 
-    steps = replace(edit tracer.steps, [])
-    all.push(Trace { steps, lines, has_loose_end: tracer.has_loose_end })
+    all.push(Trace { laid, has_loose_end: tracer.has_loose_end })
   }
 
   all
