@@ -14,25 +14,52 @@ pub fn Nearby.new(take points: List<Vector>) -> Nearby {
   Nearby { points, tree, first_width: if spacing > 0.0 { spacing } else { F64.infinity() } }
 }
 
-// Calls `visit` with each point's index, in order of distance from `center` and then of index.
-// `visit` returns the distance beyond which no more points are wanted.
-pub fn Nearby.search(self, center: Vector, visit: fn(Int) -> F64) {
-  var start = 0.0, width = @first_width, inner = -1.0, wanted = F64.infinity(), visited = 0
-  var ring = List<(F64, Int)>()
-  while visited < @points.size and inner < wanted {
-    outer = min(start + width, wanted)
-    @find_ring(center, inner, outer, edit ring)
-    for (distance, i) in ring {
-      if distance > wanted { return }
-      wanted = visit(i)
-    }
+// The points in order of distance from a center, and then of index. They're found as they're
+// needed, one ring at a time.
+pub type Queue {
+  nearby: read Nearby,
+  center: Vector,
+  // The distances and indexes in the latest ring, and how many of those have been taken.
+  ring: List<(F64, Int)> = [],
+  taken: Size = 0,
+  // How many points the rings have held so far, and how far out they reach.
+  found: Size = 0,
+  reached: F64 = -1.0,
+  // The next ring reaches `width` beyond `start`.
+  start: F64 = 0.0,
+  width: F64,
+}
 
-    visited += ring.size
-    (inner, width) = (outer, 2.0 * width)
+pub fn Nearby.around(self, center: Vector) -> Queue {
+  Queue { nearby: self, center, width: @first_width }
+}
 
-    // From far off, a ring that's twice as wide as the last could take in all of the points.
-    if visited == 0 and start == 0.0 { start = @distance(center) }
+// Takes the next point's index. Returns none if there's no other within `limit` of the center.
+pub fn Queue.next(edit self, limit: F64 = F64.infinity()) -> Int? {
+  if not @has_next(limit) { return none }
+  @taken += 1
+  @ring[@taken - 1].1
+}
+
+pub fn Queue.has_next(edit self, limit: F64) -> Bool {
+  while @taken == @ring.size {
+    if @found == @nearby.points.size or @reached >= limit { return false }
+    @widen(limit)
   }
+
+  @ring[@taken].0 <= limit
+}
+
+fn Queue.widen(edit self, limit: F64) {
+  outer = min(@start + @width, limit)
+  @nearby.find_ring(@center, @reached, outer, edit @ring)
+  @taken = 0
+  @found += @ring.size
+  @reached = outer
+  @width *= 2.0
+
+  // From far off, a ring that's twice as wide as the last could take in all of the points.
+  if @found == 0 and @start == 0.0 { @start = @nearby.distance(@center) }
 }
 
 fn Nearby.distance(self, center: Vector) -> F64 {

@@ -31,12 +31,12 @@ pub fn Anchors.in_sight(self, ground: Ground, site: Site, relays: read Relays?) 
   claim result.found.suit(ground, site, @sites)
 
   var sighting = Sighting { found: Sources.new() }, advice: Advice? = none
-  @nearby.search(site.position, guide => {
+  var queue = @nearby.around(site.position)
+  while queue.next(sighting.found.fade_distance()) is some(guide) {
     if sighting.tried.size == max_unadvised { advice = relays?.advice(ground, site) }
-    if advice is some(given) and site.gap(@sites[guide]) > given.radius { return -1.0 }
+    if advice is some(given) and site.gap(@sites[guide]) > given.radius { break }
     @try_way(edit sighting, ground, site, guide)
-    sighting.found.fade_distance()
-  })
+  }
 
   advised = advice else return sighting
   sighting.may_have_missed = not advised.is_out_of_reach

@@ -122,13 +122,12 @@ fn scattered(surface: Surface) -> List<Site> {
 fn Relays.links(self, ground: Ground, site: Site) -> List<Link> {
   claim are_legs(result, site, ground, @sites)
 
-  var links = List<Link>(), tried = 0
-  @nearby.search(site.position, relay => {
+  var links = List<Link>(), queue = @nearby.around(site.position)
+  for _ in 0..max_tried {
+    relay = queue.next() else break
     if ground.straight_way(site, @sites[relay]) is :arrived(way) { links.push(Link { relay, way }) }
-
-    tried += 1
-    if links.size < max_links and tried < max_tried { F64.infinity() } else { -1.0 }
-  })
+    if links.size == max_links { break }
+  }
 
   links
 }
@@ -200,14 +199,13 @@ fn Relays.shortest_ways(self, ground: Ground, links: [List<Link>]) -> Shortest {
 fn Relays.hops(self, ground: Ground, site: Site, links: [Link]) -> List<Trail> {
   var hops = links.map(link => Trail { relay: link.relay, length: link.way.length })
   reach = hops.map(hop => hop.length).max() else 0.0
-  @nearby.search(site.position, relay => {
+  var queue = @nearby.around(site.position)
+  while queue.next(reach) is some(relay) {
     if not links.any(link => link.relay == relay)
         and ground.survey(site, @sites[relay], max_bend * reach, :stop) is some(found) {
       hops.push(Trail { relay, length: found.length, crossings: found.crossings })
     }
-
-    reach
-  })
+  }
 
   hops
 }

@@ -68,8 +68,9 @@ fn Clumps.nearest_joinable(self, hair: Hair, root: Site, ground: Ground, guides:
     0 <= i < @leaders.size and guides.allow(@leaders[i].influences, ground, root)
   }
 
-  var chosen: Int? = none, tried = 0
-  @nearby.search(root.position, i => {
+  var queue = @nearby.around(root.position)
+  for _ in 0..max_tried {
+    i = try queue.next()
     leader = @leaders[i]
     may_join = ground.straight_way(root, leader.root) is :arrived(_)
       and leader.influences.all(theirs => {
@@ -77,12 +78,10 @@ fn Clumps.nearest_joinable(self, hair: Hair, root: Site, ground: Ground, guides:
           or guides.is_in_sight(ground, theirs.guide, root)
       })
 
-    if may_join { chosen = i }
-    tried += 1
-    if may_join or tried == max_tried { -1.0 } else { F64.infinity() }
-  })
+    if may_join { return i }
+  }
 
-  chosen
+  none
 }
 
 // A strand's curl, turned toward being in step with its leader's. Two curls that are out of step
