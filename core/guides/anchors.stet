@@ -2,7 +2,8 @@
 import ../geometry/nearby { Nearby }
 import ../partings/ground { Ground }
 import ../surface/walk { Site }
-import ./relays { Advice, Relays }
+import ./advice { Advice }
+import ./relays { Relays }
 import ./sources { Source, Sources }
 
 // A site tries this many guides before it asks the relays which others are worth trying.
@@ -33,7 +34,10 @@ pub fn Anchors.in_sight(self, ground: Ground, site: Site, relays: read Relays?) 
   var sighting = Sighting { found: Sources.new() }, advice: Advice? = none
   var queue = @nearby.around(site.position)
   while queue.next(sighting.found.fade_distance()) is some(guide) {
-    if sighting.tried.size == max_unadvised { advice = relays?.advice(ground, site) }
+    if sighting.tried.size == max_unadvised {
+      advice = if relays is some(asked) { Advice.ask(asked, ground, site) } else { none }
+    }
+
     if advice is some(given) and site.gap(@sites[guide]) > given.radius { break }
     @try_way(edit sighting, ground, site, guide)
   }

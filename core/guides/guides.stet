@@ -9,6 +9,7 @@ import ../problem { Problem, is_in_range }
 import ../surface/walk { Site, no_turn }
 import ./anchors { Anchors }
 import ./attaching { attachment }
+import ./detours { add_detours }
 import ./relays { Relays }
 import ./sources { Sources, is_allowed }
 
@@ -100,7 +101,7 @@ fn Guides.nearest_sources(self, ground: Ground, root: Site) -> Sources {
 
   var sighting = @anchors.in_sight(ground, root, @relays)
   if sighting.is_any_hidden {
-    @relays.add_detours(edit sighting.found, ground, root, @anchors.sites)
+    add_detours(@relays, edit sighting.found, ground, root, @anchors.sites)
   }
 
   @anchors.settled(sighting, ground, root)
