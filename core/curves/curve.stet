@@ -1,6 +1,5 @@
 // A strand's shape, kept as the direction and length of each segment. Code that changes only the
 // directions can neither stretch a strand nor move its root.
-import vectors
 import ../geometry/vector { Vector }
 
 pub type Segment { pub readonly direction: Vector, pub length: F64 }

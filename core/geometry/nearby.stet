@@ -1,5 +1,4 @@
 // Goes through a set of points, from the nearest to the farthest.
-import vectors
 import extra/space { Bounds }
 import extra/space/bvh
 import ./vector { Vector, nowhere }

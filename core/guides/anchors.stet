@@ -1,77 +1,62 @@
-// Finds the nearest guides to which a site has a straight way.
-import ../geometry/nearby { Nearby }
+// Where the guides are attached, and which of them a site has a straight way to.
+import ../geometry/nearby { Nearby, Queue }
 import ../partings/ground { Ground }
 import ../surface/walk { Site }
-import ./advice { Advice }
-import ./relays { Relays }
 import ./sources { Source, Sources }
 
-// A site tries this many guides before it asks the relays which others are worth trying.
-const max_unadvised = 16
-
-// Where each guide is attached.
 pub type Anchors { pub readonly sites: List<Site>, nearby: Nearby }
 
 pub fn Anchors.new(take sites: List<Site>) -> Anchors {
   Anchors { nearby: Nearby.new(sites.map(site => site.position)), sites }
 }
 
-pub data Sighting {
-  found: Sources,
+// One site's look around for guides, as far as it has gone.
+//
+// No way is shorter than the gap between its ends. So guides are tried in order of that gap, and
+// never once it's too wide for them to count beside those that were found.
+pub type Sighting {
+  pub readonly anchors: read Anchors,
+  pub readonly ground: read Ground,
+  pub readonly site: Site,
+  queue: Queue,
   tried: List<Int> = [],
+  pub readonly found: Sources,
   // A guide that was tried had no straight way.
-  is_any_hidden: Bool = false,
-  // Some weren't tried, and the relays don't rule out that one of those is in sight.
-  may_have_missed: Bool = false,
+  pub readonly is_any_hidden: Bool = false,
+}
+  claim @found.suit(@ground, @site, @anchors.sites)
+
+pub fn Sighting.new(anchors: Anchors, ground: Ground, site: Site) -> Sighting {
+  queue = anchors.nearby.around(site.position)
+  Sighting { anchors, ground, site, queue, found: Sources.new() }
 }
 
-// No way is shorter than the gap between its ends, so guides are tried in order of that, until it's
-// too wide to matter. But any number may be that near, and yet be hidden or farther over the
-// surface. So a search that goes on for long is left to the relays.
-pub fn Anchors.in_sight(self, ground: Ground, site: Site, relays: read Relays?) -> Sighting {
-  claim result.found.suit(ground, site, @sites)
-
-  var sighting = Sighting { found: Sources.new() }, advice: Advice? = none
-  var queue = @nearby.around(site.position)
-  while queue.next(sighting.found.fade_distance()) is some(guide) {
-    if sighting.tried.size == max_unadvised {
-      advice = if relays is some(asked) { Advice.ask(asked, ground, site) } else { none }
-    }
-
-    if advice is some(given) and site.gap(@sites[guide]) > given.radius { break }
-    @try_way(edit sighting, ground, site, guide)
-  }
-
-  advised = advice else return sighting
-  sighting.may_have_missed = not advised.is_out_of_reach
-  for guide in advised.guides.sorted_by(guide => site.gap(@sites[guide])) {
-    if site.gap(@sites[guide]) > sighting.found.fade_distance() { break }
-    if not sighting.tried.has(guide) { @try_way(edit sighting, ground, site, guide) }
-  }
-
-  sighting
+// Tries up to `count` more guides.
+pub fn Sighting.try_nearest(edit self, count: Size) {
+  for _ in 0..count { @try_way(@queue.next(@found.fade_distance()) else return) }
 }
 
-// What was found. Rather than leave a site with no guide, this tries those that were missed.
-pub fn Anchors.settled(self, take sighting: Sighting, ground: Ground, site: Site) -> Sources {
-  claim if sighting.found.suit(ground, site, @sites) { result.suit(ground, site, @sites) }
+// Whether there's another guide that could count.
+pub fn Sighting.has_more(edit self) -> Bool { @queue.has_next(@found.fade_distance()) }
 
-  if sighting.found.items.is_empty() and sighting.may_have_missed {
-    @in_sight(ground, site, none).found
+// Tries the rest of the guides that are within `radius`.
+pub fn Sighting.try_within(edit self, radius: F64) {
+  while @queue.next(min(@found.fade_distance(), radius)) is some(guide) { @try_way(guide) }
+}
+
+// Tries any of these that haven't been tried yet.
+pub fn Sighting.try_among(edit self, guides: [Int]) {
+  for guide in guides.sorted_by(guide => @site.gap(@anchors.sites[guide])) {
+    if @site.gap(@anchors.sites[guide]) > @found.fade_distance() { break }
+    if not @tried.has(guide) { @try_way(guide) }
+  }
+}
+
+fn Sighting.try_way(edit self, guide: Int) {
+  @tried.push(guide)
+  if @ground.straight_way(@site, @anchors.sites[guide]) is :arrived(way) {
+    @found.add(Source { guide, way: way.reversed() })
   } else {
-    sighting.found
-  }
-}
-
-fn Anchors.try_way(self, edit sighting: Sighting, ground: Ground, site: Site, guide: Int) {
-  claim if (old sighting).found.suit(ground, site, @sites) {
-    sighting.found.suit(ground, site, @sites)
-  }
-
-  sighting.tried.push(guide)
-  if ground.straight_way(site, @sites[guide]) is :arrived(way) {
-    sighting.found.add(Source { guide, way: way.reversed() })
-  } else {
-    sighting.is_any_hidden = true
+    @is_any_hidden = true
   }
 }

@@ -7,11 +7,9 @@ import ../geometry/vector { Vector }
 import ../partings/ground { Ground }
 import ../problem { Problem, is_in_range }
 import ../surface/walk { Site, no_turn }
-import ./anchors { Anchors }
 import ./attaching { attachment }
-import ./detours { add_detours }
-import ./relays { Relays }
-import ./sources { Sources, is_allowed }
+import ./search { Finder }
+import ./sources { is_allowed }
 
 // Rounding can leave a strand too low by about this fraction of its length.
 const rounding = 1e-14
@@ -33,7 +31,7 @@ fn Shape.new(length: F64, take directions: List<Vector>) -> Shape {
 // How far one of its segments rises.
 fn Shape.rise(self, k: Int) -> F64 { @directions[k].z * (@length / F64(@directions.size)) }
 
-pub type Guides { shapes: List<Shape>, anchors: Anchors, relays: Relays }
+pub type Guides { shapes: List<Shape>, finder: Finder }
 
 // A guide's part in shaping a strand. `guide` is its position in the caller's list.
 pub data Influence { guide: Int, weight: F64 }
@@ -42,13 +40,13 @@ pub data Influence { guide: Int, weight: F64 }
 pub data Blend { curve: Curve, influences: List<Influence> }
 
 // Whether these guides were laid out on this ground.
-pub spec fn Guides.suit(self, ground: Ground) -> Bool { @relays.suit(ground, @anchors.sites) }
+pub spec fn Guides.suit(self, ground: Ground) -> Bool { @finder.suits(ground) }
 
-pub spec fn Guides.sites(self) -> [Site] { @anchors.sites }
+pub spec fn Guides.sites(self) -> [Site] { @finder.sites() }
 
 // Whether the parting rule lets a strand at `root` borrow from each of these.
 pub spec fn Guides.allow(self, influences: [Influence], ground: Ground, root: Site) -> Bool {
-  every each in influences { is_allowed(each.guide, ground, root, @anchors.sites) }
+  every each in influences { is_allowed(each.guide, ground, root, @finder.sites()) }
 }
 
 // Whether a guide that's drawn through these points is attached at `site`.
@@ -79,32 +77,13 @@ pub fn Guides.new(ground: Ground, curves: [List<Vector>], segments: Size) -> Gui
     sites.push(site)
   }
 
-  anchors = Anchors.new(sites)
-  relays = Relays.new(
-    ground,
-    anchors.sites,
-    (site, scouts) => anchors.settled(anchors.in_sight(ground, site, scouts), ground, site),
-  )
-  Guides { shapes, anchors, relays }
+  Guides { shapes, finder: Finder.new(ground, sites) }
 }
 
-pub fn Guides.is_in_sight(self, ground: Ground, guide: Int, root: Site) -> Bool {
-  claim if result { is_allowed(guide, ground, root, @anchors.sites) }
+pub fn Guides.has_straight_way(self, ground: Ground, guide: Int, root: Site) -> Bool {
+  claim if result { is_allowed(guide, ground, root, @finder.sites()) }
 
-  ground.straight_way(root, @anchors.sites[guide]) is :arrived(_)
-}
-
-fn Guides.nearest_sources(self, ground: Ground, root: Site) -> Sources {
-  proved require @suit(ground)
-
-  claim result.suit(ground, root, @anchors.sites)
-
-  var sighting = @anchors.in_sight(ground, root, @relays)
-  if sighting.is_any_hidden {
-    add_detours(@relays, edit sighting.found, ground, root, @anchors.sites)
-  }
-
-  @anchors.settled(sighting, ground, root)
+  ground.straight_way(root, @finder.sites()[guide]) is :arrived(_)
 }
 
 // Returns none if no guide reaches the root.
@@ -114,7 +93,7 @@ pub fn Guides.blend(self, ground: Ground, root: Site) -> Blend? {
   claim if result is some(blend) { identical(blend.curve.root, root.position) }
   claim if result is some(blend) { @allow(blend.influences, ground, root) }
 
-  found = @nearest_sources(ground, root)
+  found = @finder.nearest(ground, root)
   nearest = try found.items.first()
 
   // Directions and lengths are blended apart, or guides that disagree would give a stunted strand.

@@ -1,6 +1,5 @@
 // Points that are scattered over the surface, and the nearest guides that each of them knows.
 // spreading.stet passes guides between them, and advice.stet and detours.stet ask them for a root.
-import parallel
 import ../geometry/nearby { Nearby }
 import ../geometry/triangle { corner_weights }
 import ../partings/ground { Ground }
@@ -10,12 +9,8 @@ import ../roots/roots { Roots }
 import ../surface/surface { Surface }
 import ../surface/walk { Site, Way }
 import ./sources { Sources }
-import ./spreading { spread }
 
 const relay_count = 1024
-
-// Only this many try every guide that could matter, and they then advise the rest.
-const scout_count = 32
 
 // A place links to this many relays that are in sight, and tries no more than `max_tried`.
 pub const max_links = 8
@@ -42,34 +37,13 @@ pub spec fn are_legs(links: [Link], site: Site, ground: Ground, sites: [Site]) -
   }
 }
 
-// `in_sight` returns the nearest guides to which a site has a straight way, with some relays'
-// advice.
-pub fn Relays.new(
-  ground: Ground,
-  guide_sites: [Site],
-  in_sight: pure fn(Site, read Relays?) -> Sources,
-) -> Relays {
-  proved require every site: Site, scouts: Relays? {
-    if in_sight(site, scouts) returns found { found.suit(ground, site, guide_sites) }
-  }
-
-  claim if succeeds { result.suit(ground, guide_sites) }
-
-  sites = scattered(ground.surface)
-  first = sites[..scout_count]
-  scouts = Relays.at(first, parallel.map(first, site => in_sight(site, none)))
-  var relays = Relays.at(sites, parallel.map(sites, site => in_sight(site, scouts)))
-  spread(edit relays, ground, guide_sites)
-  relays
-}
-
-fn Relays.at(take sites: List<Site>, take known: List<Sources>) -> Relays {
+pub fn Relays.new(take sites: List<Site>, take known: List<Sources>) -> Relays {
   Relays { nearby: Nearby.new(sites.map(site => site.position)), sites, known }
 }
 
 // Half of the relays are spread by area and half by triangle, so that thin, detailed parts such as
 // tails get their share.
-fn scattered(surface: Surface) -> List<Site> {
+pub fn scattered(surface: Surface) -> List<Site> {
   areas = List.filled_by(surface.triangles.size, triangle => surface.area(triangle))
   mean_area = areas.sum() / F64(areas.size)
   var patches = List<Patch>()

@@ -75,7 +75,7 @@ fn Clumps.nearest_joinable(self, hair: Hair, root: Site, ground: Ground, guides:
     may_join = ground.straight_way(root, leader.root) is :arrived(_)
       and leader.influences.all(theirs => {
         hair.influences.any(own => own.guide == theirs.guide)
-          or guides.is_in_sight(ground, theirs.guide, root)
+          or guides.has_straight_way(ground, theirs.guide, root)
       })
 
     if may_join { return i }
