@@ -39,22 +39,25 @@ pub fn even_segment_at(distance: F64, part: F64, count: Size) -> Int {
 // Which of the two segments that meet at a joint is wanted there.
 type AtJoint = earlier | later
 
-// Beyond either end, it's the segment at that end.
-fn Ruler.segment_at(self, distance: F64, at_joint: AtJoint) -> Int {
-  // For a strand, it's at most one from the guess. Only an uneven guide needs a wider search.
-  last = @marks.size - 2
-  guess = even_segment_at(distance, @first_length(), last + 1)
-  var low = max(guess - 1, 0), high = min(guess + 1, last)
-  if distance <= @marks[low].distance { low = 0 }
-  if distance >= @marks[high + 1].distance { high = last }
-  low + @marks[low + 1..high + 1].partition_point(mark => {
-    if at_joint == :earlier { mark.distance < distance } else { mark.distance <= distance }
-  })
+// Whether a distance is beyond the segments before this mark.
+fn Mark.is_reached(self, distance: F64, at_joint: AtJoint) -> Bool {
+  if at_joint == :earlier { @distance < distance } else { @distance <= distance }
 }
 
-// Beyond either end, the curve is taken to carry straight on.
-pub fn Ruler.point_at(self, distance: F64) -> Vector {
-  mark = @marks[@segment_at(distance, :earlier)]
+// Steps from the segment `near` to the one that covers a distance. Beyond either end, that's the
+// segment at that end.
+inline fn Ruler.segment_at(self, distance: F64, at_joint: AtJoint, near: Int) -> Int {
+  var i = near
+  while i > 0 and not @marks[i].is_reached(distance, at_joint) { i -= 1 }
+  while i + 2 < @marks.size and @marks[i + 1].is_reached(distance, at_joint) { i += 1 }
+  i
+}
+
+// Beyond either end, the curve is taken to carry straight on. The search starts at `segment`, which
+// becomes the point's own, so it's quick to read points in order.
+pub fn Ruler.point_at(self, distance: F64, edit segment: Int) -> Vector {
+  segment = @segment_at(distance, :earlier, segment)
+  mark = @marks[segment]
   mark.point + mark.direction * (distance - mark.distance)
 }
 
@@ -64,7 +67,7 @@ pub data Bearing { point: Vector, heading: Vector }
 // This goes by the curve's points, as a caller gets them. So its point differs from `point_at` by
 // rounding. Keeping out can magnify that, so swapping one for the other changes existing coats.
 pub fn Ruler.bearing_at(self, distance: F64) -> Bearing {
-  i = @segment_at(distance, :later)
+  i = @segment_at(distance, :later, even_segment_at(distance, @first_length(), @marks.size - 1))
   heading = (@marks[i + 1].point - @marks[i].point).normalize_or_zero()
   Bearing { point: @marks[i].point + heading * (distance - @marks[i].distance), heading }
 }
@@ -75,8 +78,9 @@ pub fn even_directions(curve: Curve, count: Size) -> List<Vector> {
   ruler = Ruler.new(Curve { ..curve, root: Vector.zero() })
   part = ruler.length() / F64(count)
   var from = ruler.root(), direction = curve.segments[0].direction, directions = List<Vector>()
+  var segment = 0
   for i in 0..count {
-    to = ruler.point_at(part * F64(i + 1))
+    to = ruler.point_at(part * F64(i + 1), edit segment)
     direction = (to - from).normalize() else direction  // A part may fold right back on itself.
     directions.push(direction)
     from = to

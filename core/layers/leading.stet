@@ -50,11 +50,11 @@ pub fn Leader.counterparts(
   onward = @windings?.last()?.axis else @ruler.last_direction()
 
   var counterparts = List<Counterpart>(), beside = head_start, behind = 0
-  var past_tip = onward * max(head_start - length, 0.0)
+  var past_tip = onward * max(head_start - length, 0.0), leaders_segment = 0
   counterparts.reserve(curve.segments.size)
   for i, segment in curve.segments {
     beside += segment.length
-    on_leader = @ruler.point_at(beside.clamp(0.0, length))
+    on_leader = @ruler.point_at(beside.clamp(0.0, length), edit leaders_segment)
     if beside < 0.0 { behind += 1 }
     if beside > length {
       sway = if windings is some(own) { own[i].tilted_to(onward).sway } else { Vector.zero() }
